@@ -1,0 +1,19 @@
+# Notes
+
+## Open questions about the spec
+- **Are numbers whole?** Taken as yes: a number is a 64-bit integer, so prices are in cents and dates
+  are day numbers. Nothing lies between 5 and 6, so `..=5` and `6..` don't conflict.
+- **What is a "possible record"?** Taken as one that fits a schema, which gives each number field its
+  range and each category field its names. A record outside the schema is refused, never locked.
+- **May a thread ask again while it holds locks?** The spec has threads ask for their conditions
+  together. A second request is treated like anyone else's, so it can wait for the thread's first.
+
+## Rules that must always hold
+1. Nobody else holds a lock on a record that I hold for writing, even one that doesn't exist yet.
+2. I wait only if an earlier request, still held or waiting, conflicts with mine: some possible
+   record satisfies both, and at least one of us writes it.
+3. When I wait, the sample that I'm shown is a possible record on which the two requests conflict.
+4. A later request that conflicts with mine is never granted ahead of me.
+5. I get all of my conditions together or none, and what I held or waited for is freed however my
+   work ends.
+6. My update is allowed exactly when my granted write locks cover the record both before and after.
