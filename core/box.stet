@@ -1,0 +1,64 @@
+// The geometry of boxes. A box is a slice with one Side for each field of a record, and a point is
+// a slice with one Coordinate for each. A box covers a point if every side has its coordinate.
+
+pub type Bit = Int where 0 <= it < 64
+
+// One field's value. A number is its own position, with bit 0. Categories are counted off in blocks
+// of 64, so the 70th has position 1 and bit 5. That way a side is three words for either kind of
+// field, however many categories there are.
+pub data Coordinate { position: Int, bit: Bit }
+
+// The coordinates whose position is from low to high, inclusive, and whose bit is set in bits. It's
+// never empty, so neither is a box.
+pub data Side { low: Int, high: Int, bits: u64 } where low <= high and bits != 0
+
+pub fn Side.has(self, value: Coordinate) -> Bool {
+  @low <= value.position <= @high and ((@bits >> value.bit) & 1) == 1
+}
+
+// Returns the coordinates that both sides have, or none if there aren't any.
+pub fn Side.intersection(self, other: Side) -> Side? {
+  claim every value: Coordinate {
+    (result is some(shared) and shared.has(value)) == (@has(value) and other.has(value))
+  }
+
+  low = max(@low, other.low)
+  high = min(@high, other.high)
+  bits = @bits & other.bits
+  if low <= high and bits != 0 { Side { low, high, bits } } else { none }
+}
+
+// Picks a coordinate. It's the one nearest to zero, so that an unbounded field reads well.
+pub fn Side.sample(self) -> Coordinate {
+  claim @has(result)
+
+  Coordinate { position: 0.clamp(@low, @high), bit: @bits.trailing_zeros() }
+}
+
+pub spec fn is_inside(point: [Coordinate], box: [Side]) -> Bool {
+  point.size == box.size and every field in 0..box.size { box[field].has(point[field]) }
+}
+
+pub fn covers(box: [Side], point: [Coordinate]) -> Bool {
+  require box.size == point.size
+  claim result == is_inside(point, box)
+
+  for field, side in box {
+    if not side.has(point[field]) { return false }
+  }
+
+  true
+}
+
+// Returns a point that both boxes cover, or none if there isn't one.
+pub fn shared_point(a: [Side], b: [Side]) -> List<Coordinate>? {
+  require a.size == b.size
+  claim if result is some(point) { is_inside(point, a) and is_inside(point, b) }
+  claim if result is none {
+    every point: [Coordinate] { not (is_inside(point, a) and is_inside(point, b)) }
+  }
+
+  var point = List<Coordinate>()
+  for field, side in a { point.push((try side.intersection(b[field])).sample()) }
+  point
+}
