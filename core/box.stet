@@ -28,6 +28,11 @@ pub fn Side.intersection(self, other: Side) -> Side? {
   if low <= high and bits != 0 { Side { low, high, bits } } else { none }
 }
 
+// The smallest side that has the coordinates of both.
+pub fn Side.hull(self, other: Side) -> Side {
+  Side { low: min(@low, other.low), high: max(@high, other.high), bits: @bits | other.bits }
+}
+
 // Picks a coordinate. It's the one nearest to zero, so that an unbounded field reads well.
 pub fn Side.sample(self) -> Coordinate {
   claim @has(result)
