@@ -33,7 +33,9 @@ pub type BoxIndex {
   nodes: List<Node>,
   // Each node has a row for each field.
   rows: List<Row>,
+  free_nodes: List<NodeId> = [],
   leaf_of_entry: List<NodeId> = [],
+  free_entries: List<EntryId> = [],
 }
 
 pub fn BoxIndex.new(universe: [Side]) -> BoxIndex {
@@ -127,10 +129,46 @@ pub fn BoxIndex.insert(edit self, box: [Side], stamp: Int) -> EntryId {
     id = @nodes[id].children[slot]
   }
 
-  entry = u32(@leaf_of_entry.size)
-  @leaf_of_entry.push(id)
+  entry = @free_entries.pop() else {
+    @leaf_of_entry.push(id)
+    u32(@leaf_of_entry.size - 1)
+  }
+
   @widen(id, @add_child(id, entry), box, stamp)
   entry
+}
+
+// A node is freed once it's empty, and isn't merged with another before that.
+pub fn BoxIndex.remove(edit self, entry: EntryId) {
+  var id = @leaf_of_entry[entry]
+  @remove_child(id, @nodes[id].slot_of(entry))
+  @free_entries.push(entry)
+  while @nodes[id].parent is some(parent) {
+    slot = @nodes[parent].slot_of(id)
+    if @nodes[id].size == 0 {
+      @remove_child(parent, slot)
+      @free_nodes.push(id)
+    } else if not @refit(parent, slot) {
+      break
+    }
+
+    id = parent
+  }
+
+  while not @nodes[@root].is_leaf and @nodes[@root].size == 1 { @remove_level() }
+}
+
+// Replaces what's in the list with the entry's box.
+pub fn BoxIndex.load(self, entry: EntryId, edit box: List<Side>) {
+  leaf = @leaf_of_entry[entry]
+  slot = @nodes[leaf].slot_of(entry)
+  box.clear()
+  for row in @rows_of(leaf) { box.push(row.side(slot)) }
+}
+
+// An unused slot may still hold an old child, but those all come after the ones in use.
+fn Node.slot_of(self, child: u32) -> Slot {
+  masks.bitmask_x16(slot => @children[slot] == child).trailing_zeros()
 }
 
 fn BoxIndex.best_slot(self, id: NodeId, choices: u16, box: [Side]) -> Slot {
@@ -146,25 +184,35 @@ fn BoxIndex.widen(edit self, id: NodeId, slot: Slot, box: [Side], stamp: Int) {
   node.newest[slot] = max(node.newest[slot], stamp)
 }
 
-// Makes a slot's hull the smallest that holds all that's under it.
-simd fn BoxIndex.refit(edit self, id: NodeId, slot: Slot) {
+// Makes a slot's hull the smallest that holds all that's under it. Returns true if it changed.
+simd fn BoxIndex.refit(edit self, id: NodeId, slot: Slot) -> ignorable Bool {
   child = @nodes[id].children[slot]
-  for field in 0..@universe.size {
-    hull = @row(child, field).hull()
-    @row(id, field).set(slot, hull)
-  }
-
   var oldest = Int.max_value(), newest = Int.min_value()
   for below in 0..fanout {
     oldest = min(oldest, @nodes[child].oldest[below])
     newest = max(newest, @nodes[child].newest[below])
   }
 
+  var has_changed = oldest != @nodes[id].oldest[slot] or newest != @nodes[id].newest[slot]
   @nodes[id].oldest[slot] = oldest
   @nodes[id].newest[slot] = newest
+  for field in 0..@universe.size {
+    hull = @row(child, field).hull()
+    edit row = @row(id, field)
+    has_changed |= not row.holds(slot, hull)
+    row.set(slot, hull)
+  }
+
+  has_changed
 }
 
+// A node is only freed with all of its slots unused, so its rows needn't be reset.
 fn BoxIndex.add_node(edit self, is_leaf: Bool) -> NodeId {
+  if @free_nodes.pop() is some(id) {
+    @nodes[id] = Node { is_leaf }
+    return id
+  }
+
   @nodes.push(Node { is_leaf })
   @rows.grow_by(@universe.size, Row {})
   u32(@nodes.size - 1)
@@ -198,6 +246,15 @@ fn BoxIndex.add_level(edit self) {
   old_root = @root
   @root = @add_node(is_leaf: false)
   @refit(@root, @add_child(@root, old_root))
+}
+
+// Makes the root's only child the root.
+fn BoxIndex.remove_level(edit self) {
+  old_root = @root
+  @root = @nodes[old_root].children[0]
+  @nodes[@root].parent = none
+  @remove_child(old_root, 0)
+  @free_nodes.push(old_root)
 }
 
 // Moves some of a full child's children to a new sibling, and returns the sibling's slot.

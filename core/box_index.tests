@@ -44,14 +44,60 @@ fn expect_same_answer(index: BoxIndex, stored: [Stored], probe: [Side], limit: I
   if found is some(one) { expect matching.has(one) }
 }
 
+// A hull that's too large would give right answers slowly, so comparing answers wouldn't show it.
+fn expect_exact_hulls(index: BoxIndex, id: NodeId) {
+  node = index.nodes[id]
+  if node.is_leaf { return }
+  for slot in 0..node.size {
+    child_id = node.children[slot]
+    child = index.nodes[child_id]
+    expect child.parent == id and child.size > 0
+    expect node.oldest[slot] == child.oldest[..child.size].min()
+    expect node.newest[slot] == child.newest[..child.size].max()
+    for field, row in index.rows_of(child_id) {
+      var hull = row.side(0)
+      for below in 1..child.size { hull = hull.hull(row.side(below)) }
+      expect index.row(id, field).side(slot) == hull
+    }
+
+    expect_exact_hulls(index, child_id)
+  }
+}
+
+// The index grows to three levels, churns, empties, and then grows again into its freed nodes.
 test "the index finds what a search of every box does" (seed: u32) {
   var rng = random.new(seed), index = BoxIndex(universe), stored = List<Stored>()
-  for _ in 0..400 {
-    box = random_box(edit rng)
-    stamp = rng.below(300)
-    stored.push(Stored { entry: index.insert(box, stamp), box, stamp })
-    expect_same_answer(index, stored, random_box(edit rng), rng.below(400))
+  var loaded = List<Side>()
+  for (steps, percent_inserts) in [(400, 100), (200, 50), (600, 5), (100, 90)] {
+    for _ in 0..steps {
+      if rng.below(100) < percent_inserts {
+        box = random_box(edit rng)
+        stamp = rng.below(300)
+        stored.push(Stored { entry: index.insert(box, stamp), box, stamp })
+      } else if not stored.is_empty() {
+        leaving = stored.swap_remove(rng.below(stored.size))
+        index.load(leaving.entry, edit loaded)
+        expect loaded == leaving.box
+        index.remove(leaving.entry)
+      }
+
+      expect_same_answer(index, stored, random_box(edit rng), rng.below(400))
+    }
+
+    expect_exact_hulls(index, index.root)
   }
+}
+
+test "memory follows how many boxes there are, and not how many there have been" {
+  var index = BoxIndex(universe), entries = Deque<EntryId>()
+  for stamp in 0..5000 {
+    var box = copy universe
+    box[0] = Side { low: stamp, high: stamp, bits: 1 }
+    entries.push_back(index.insert(box, stamp))
+    if entries.size > 100 and entries.pop_front() is some(oldest) { index.remove(oldest) }
+  }
+
+  expect index.leaf_of_entry.size == 101 and index.nodes.size < 40
 }
 
 test "a queue of identical boxes is searched by stamp" {

@@ -19,6 +19,10 @@ pub inline fn Row.side(self, slot: Slot) -> Side {
   Side { low: @lows[slot], high: @highs[slot], bits: @bits[slot] }
 }
 
+pub inline fn Row.holds(self, slot: Slot, side: Side) -> Bool {
+  @lows[slot] == side.low and @highs[slot] == side.high and @bits[slot] == side.bits
+}
+
 pub inline fn Row.set(edit self, slot: Slot, side: Side) {
   @lows[slot] = side.low
   @highs[slot] = side.high
