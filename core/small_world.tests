@@ -3,6 +3,7 @@
 
 import random { Rng }
 import ./condition { Condition }
+import ./footprint { Lock }
 import ./record { Record }
 import ./schema { Field, Schema }
 
@@ -51,6 +52,24 @@ pub fn matches(record: Record, condition: Condition) -> Bool {
     :all_of(parts) => parts.all(part => matches(record, part))
     :any_of(parts) => parts.any(part => matches(record, part))
   }
+}
+
+pub fn is_written(record: Record, locks: [Lock]) -> Bool {
+  locks.any(lock => lock is :writing(condition) and matches(record, condition))
+}
+
+pub fn is_locked(record: Record, locks: [Lock]) -> Bool {
+  locks.any(lock => match lock {
+    :reading(condition) | :writing(condition) => matches(record, condition)
+  })
+}
+
+// Each is a conjunction, so that two requests often miss each other.
+pub fn random_locks(edit rng: Rng) -> List<Lock> {
+  List.filled_by(1 + rng.below(3), _ => {
+    condition = Condition.all_of([random_condition(edit rng, 2), random_condition(edit rng, 1)])
+    if rng.below(2) == 0 { Lock.reading(condition) } else { Lock.writing(condition) }
+  })
 }
 
 // Some of these have no parts, a range that's backward, or a number outside the field's range.
