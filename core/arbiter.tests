@@ -1,0 +1,137 @@
+import random { Rng }
+import ./footprint { Lock }
+import ./record { Record }
+import ./schema { Field, Schema }
+import ./small_world { is_locked, is_written }
+
+// The plain version knows a request as the records that it covers, by their places in a list of
+// all records.
+data PlainRequest {
+  ticket: Ticket,
+  locks: List<Lock>,
+  locked: Set<Int>,
+  written: Set<Int>,
+  // The numbers of the earlier requests that conflicted with it when it arrived.
+  rivals: Set<Int> = Set(),
+}
+
+fn plain_request(ticket: Ticket, locks: [Lock], records: [Record]) -> PlainRequest {
+  var request = PlainRequest { ticket, locks: copy locks, locked: Set(), written: Set() }
+  for place, record in records {
+    if is_locked(record, locks) { request.locked.add(place) }
+    if is_written(record, locks) { request.written.add(place) }
+  }
+
+  request
+}
+
+fn conflict(a: PlainRequest, b: PlainRequest) -> Bool {
+  a.written.has_any(b.locked) or b.written.has_any(a.locked)
+}
+
+fn must_wait(request: PlainRequest, live: [PlainRequest]) -> Bool {
+  live.any(other => request.rivals.has(other.ticket.number))
+}
+
+fn expect_same_state(arbiter: Arbiter, schema: Schema, live: [PlainRequest]) {
+  for request in live {
+    expect arbiter.is_granted(request.ticket) == not must_wait(request, live)
+    expect (arbiter.obstacle(request.ticket) is not none) == must_wait(request, live)
+
+    obstacle = arbiter.obstacle(request.ticket) else continue
+    blocker = live.first_where(other => other.ticket == obstacle.blocker) else panic("it's gone")
+    expect blocker.ticket.number < request.ticket.number
+    expect obstacle.is_blocker_waiting == must_wait(blocker, live)
+
+    sample = schema.record_at(obstacle.point)
+    expect schema.point_of(sample) succeeds
+    expect is_locked(sample, request.locks) and is_locked(sample, blocker.locks)
+    expect is_written(sample, request.locks) or is_written(sample, blocker.locks)
+  }
+}
+
+// This doesn't rely on the rule for waiting, but looks for the harm that the rule should prevent.
+fn expect_no_harm(arbiter: Arbiter, records: [Record], live: [PlainRequest]) {
+  holders = live.filter(request => arbiter.is_granted(request.ticket))
+  for place in 0..records.size {
+    if holders.any(holder => holder.written.has(place)) {
+      expect holders.count(holder => holder.locked.has(place)) == 1
+    }
+  }
+
+  expect live.is_empty() or not holders.is_empty()
+}
+
+test "grants, waits and samples agree with a version that tries every record" (seed: u32) {
+  schema = small_world.schema()
+  records = small_world.all_records()
+  var rng = random.new(seed), arbiter = Arbiter(schema.universe), live = List<PlainRequest>()
+  for (steps, percent_requests) in [(50, 80), (80, 15)] {
+    for _ in 0..steps {
+      if rng.below(100) < percent_requests {
+        locks = small_world.random_locks(edit rng)
+        var request = plain_request(arbiter.add(Footprint(schema, locks)), locks, records)
+        for other in live {
+          if conflict(request, other) { request.rivals.add(other.ticket.number) }
+        }
+
+        live.push(request)
+      } else if not live.is_empty() {
+        waiting = live.filter_map(each => if must_wait(each, live) { each.ticket } else { none })
+        leaving = live.remove(rng.below(live.size))
+        let_in = live.filter(each => waiting.has(each.ticket) and not must_wait(each, live))
+        granted = arbiter.release(leaving.ticket).sorted_by(ticket => ticket.number)
+        expect granted == let_in.map(each => each.ticket)
+      }
+
+      expect_same_state(arbiter, schema, live)
+      expect_no_harm(arbiter, records, live)
+    }
+  }
+}
+
+fn calendar() -> Schema { Schema([Field { name: "day", domain: :range(1, 365) }]) }
+
+fn Arbiter.write_days(edit self, first: Int, last: Int) -> Ticket {
+  @add(Footprint(calendar(), [:writing(:between("day", first, last))]))
+}
+
+fn Arbiter.read_days(edit self, first: Int, last: Int) -> Ticket {
+  @add(Footprint(calendar(), [:reading(:between("day", first, last))]))
+}
+
+test "a reader doesn't overtake a waiting writer, but an unrelated request does" {
+  var arbiter = Arbiter(calendar().universe)
+  holder = arbiter.read_days(1, 10)
+  writer = arbiter.write_days(10, 20)
+  reader = arbiter.read_days(20, 30)
+  unrelated = arbiter.write_days(31, 40)
+  expect arbiter.is_granted(unrelated)
+  expect arbiter.obstacle(reader) is some(obstacle)
+    and obstacle.blocker == writer
+    and obstacle.is_blocker_waiting
+
+  expect arbiter.release(holder) == [writer]
+  expect arbiter.release(writer) == [reader]
+}
+
+test "a waiter that gives up lets in only those that it alone held back" {
+  var arbiter = Arbiter(calendar().universe)
+  holder = arbiter.write_days(1, 10)
+  quitter = arbiter.write_days(10, 20)
+  behind_both = arbiter.read_days(10, 20)
+  behind_quitter = arbiter.read_days(20, 20)
+  expect arbiter.release(quitter) == [behind_quitter]
+  expect arbiter.release(holder) == [behind_both]
+}
+
+test "a second release doesn't free whoever has the seat now" {
+  var arbiter = Arbiter(calendar().universe)
+  first = arbiter.write_days(1, 1)
+  _ = arbiter.release(first)
+  second = arbiter.write_days(1, 1)
+  third = arbiter.write_days(1, 1)
+  expect second.seat == first.seat and arbiter.release(first).is_empty()
+  expect arbiter.is_granted(second) and not arbiter.is_granted(third)
+  expect not arbiter.is_granted(first)
+}
