@@ -10,7 +10,9 @@
 import ./box { Coordinate, Side }
 import ./box_index { BoxIndex, EntryId }
 import ./footprint { Footprint }
+import ./record { Record }
 import ./region { Region }
+import ./schema { Schema }
 
 // A place in Arbiter.requests, which is used again after a release.
 type Seat = u32
@@ -20,6 +22,8 @@ pub type Ticket { pub readonly number: Int, seat: Seat }
 
 // Why a request waits. Both requests cover the point, and at least one of them writes it.
 pub data Obstacle { blocker: Ticket, is_blocker_waiting: Bool, point: List<Coordinate> }
+
+pub fn Obstacle.sample(self, schema: Schema) -> Record { schema.record_at(@point) }
 
 type Access = reads | writes
 
@@ -53,8 +57,8 @@ pub type Arbiter {
   scratch_box: List<Side> = [],
 }
 
-pub fn Arbiter.new(universe: [Side]) -> Arbiter {
-  shelf = Shelf { index: BoxIndex(universe) }
+pub fn Arbiter.new(schema: Schema) -> Arbiter {
+  shelf = Shelf { index: BoxIndex(schema.universe) }
   Arbiter { readers: shelf, writers: shelf }
 }
 

@@ -1,7 +1,6 @@
 import random { Rng }
 import ./footprint { Lock }
-import ./record { Record }
-import ./schema { Field, Schema }
+import ./schema { Field }
 import ./small_world { is_locked, is_written }
 
 // The plain version knows a request as the records that it covers, by their places in a list of
@@ -43,7 +42,7 @@ fn expect_same_state(arbiter: Arbiter, schema: Schema, live: [PlainRequest]) {
     expect blocker.ticket.number < request.ticket.number
     expect obstacle.is_blocker_waiting == must_wait(blocker, live)
 
-    sample = schema.record_at(obstacle.point)
+    sample = obstacle.sample(schema)
     expect schema.point_of(sample) succeeds
     expect is_locked(sample, request.locks) and is_locked(sample, blocker.locks)
     expect is_written(sample, request.locks) or is_written(sample, blocker.locks)
@@ -65,7 +64,7 @@ fn expect_no_harm(arbiter: Arbiter, records: [Record], live: [PlainRequest]) {
 test "grants, waits and samples agree with a version that tries every record" (seed: u32) {
   schema = small_world.schema()
   records = small_world.all_records()
-  var rng = random.new(seed), arbiter = Arbiter(schema.universe), live = List<PlainRequest>()
+  var rng = random.new(seed), arbiter = Arbiter(schema), live = List<PlainRequest>()
   for (steps, percent_requests) in [(50, 80), (80, 15)] {
     for _ in 0..steps {
       if rng.below(100) < percent_requests {
@@ -101,7 +100,7 @@ fn Arbiter.read_days(edit self, first: Int, last: Int) -> Ticket {
 }
 
 test "a reader doesn't overtake a waiting writer, but an unrelated request does" {
-  var arbiter = Arbiter(calendar().universe)
+  var arbiter = Arbiter(calendar())
   holder = arbiter.read_days(1, 10)
   writer = arbiter.write_days(10, 20)
   reader = arbiter.read_days(20, 30)
@@ -116,7 +115,7 @@ test "a reader doesn't overtake a waiting writer, but an unrelated request does"
 }
 
 test "a waiter that gives up lets in only those that it alone held back" {
-  var arbiter = Arbiter(calendar().universe)
+  var arbiter = Arbiter(calendar())
   holder = arbiter.write_days(1, 10)
   quitter = arbiter.write_days(10, 20)
   behind_both = arbiter.read_days(10, 20)
@@ -126,7 +125,7 @@ test "a waiter that gives up lets in only those that it alone held back" {
 }
 
 test "a second release doesn't free whoever has the seat now" {
-  var arbiter = Arbiter(calendar().universe)
+  var arbiter = Arbiter(calendar())
   first = arbiter.write_days(1, 1)
   _ = arbiter.release(first)
   second = arbiter.write_days(1, 1)

@@ -10,7 +10,6 @@ pub type Lock = reading(Condition) | writing(Condition)
 
 // Why a request may not touch a record.
 pub type Denial =
-  | not_granted
   | cannot_read(Record)
   | cannot_write(Record)
   | cannot_change_from(Record)
@@ -19,7 +18,6 @@ pub type Denial =
 Denial is Shown {
   fn text(self) -> Text {
     match self {
-      :not_granted => "the request is still waiting"
       :cannot_read(record) => "no lock covers {record}"
       :cannot_write(record) => "no write lock covers {record}"
       :cannot_change_from(record) => "no write lock covers the record before the change, {record}"
@@ -28,9 +26,9 @@ Denial is Shown {
   }
 }
 
-internal type Footprint { pub readonly reads: Region, pub readonly writes: Region }
+pub type Footprint { pub readonly reads: Region, pub readonly writes: Region }
 
-internal fn Footprint.new(schema: Schema, locks: [Lock]) -> Footprint fails Mismatch {
+pub fn Footprint.new(schema: Schema, locks: [Lock]) -> Footprint fails Mismatch {
   var reads = Region.empty(schema.universe.size), writes = Region.empty(schema.universe.size)
   for lock in locks {
     match lock {
@@ -42,17 +40,17 @@ internal fn Footprint.new(schema: Schema, locks: [Lock]) -> Footprint fails Mism
   Footprint { reads, writes }
 }
 
-internal fn Footprint.check_read(self, schema: Schema, record: Record) fails Denial | Mismatch {
+pub fn Footprint.check_read(self, schema: Schema, record: Record) fails Denial | Mismatch {
   point = schema.point_of(record)
   if not (@reads.covers(point) or @writes.covers(point)) { fail Denial.cannot_read(record) }
 }
 
-internal fn Footprint.check_write(self, schema: Schema, record: Record) fails Denial | Mismatch {
+pub fn Footprint.check_write(self, schema: Schema, record: Record) fails Denial | Mismatch {
   if not @writes.covers(schema.point_of(record)) { fail Denial.cannot_write(record) }
 }
 
 // The two versions of the record may be covered by different locks.
-internal fn Footprint.check_update(self, schema: Schema, before: Record, after: Record)
+pub fn Footprint.check_update(self, schema: Schema, before: Record, after: Record)
     fails Denial | Mismatch {
   if not @writes.covers(schema.point_of(before)) { fail Denial.cannot_change_from(before) }
   if not @writes.covers(schema.point_of(after)) { fail Denial.cannot_change_to(after) }

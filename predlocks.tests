@@ -1,0 +1,198 @@
+import cores
+import sim
+
+fn holidays() -> Schema {
+  Schema([
+    Field { name: "day", domain: :range(1, 365) },
+    Field { name: "kind", domain: :categories(["city", "beach", "ski"]) },
+  ])
+}
+
+fn holiday(day: Int, kind: Str) -> Record {
+  Record([("day", :number(day)), ("kind", :category(kind))])
+}
+
+fn days(first: Int, last: Int) -> Condition { :between("day", first, last) }
+
+fn july_beaches() -> Condition { :all_of([days(182, 212), :one_of("kind", ["beach"])]) }
+
+fn expect_wait(locks: [Lock]) -> Wait {
+  :waiting(wait) = request(locks) else panic("it should have had to wait")
+  wait
+}
+
+fn is_free(locks: [Lock]) -> Bool { request(locks) is :granted(_) }
+
+with Locks = LockTable(holidays())
+
+test "a wait is explained by a record that needn't exist" {
+  repricing = acquire([:writing(july_beaches())])
+  wait = expect_wait([:writing(days(210, 216))])
+  expect wait.conflict == Conflict {
+    blocker: repricing.number(),
+    is_blocker_waiting: false,
+    sample: holiday(210, "beach"),
+  }
+
+  expect "{wait.conflict}" == "request 1 holds \{day: 210, kind: beach}"
+
+  behind = expect_wait([:reading(days(216, 220))])
+  expect "{behind.conflict}"
+    == "request {wait.number()} is ahead in line for \{day: 216, kind: city}"
+}
+
+test "a grant checks both ends of an update" {
+  grant = acquire([:writing(july_beaches()), :reading(days(1, 365))])
+  july = holiday(212, "beach")
+  august = holiday(213, "beach")
+  expect grant.check_update(july, holiday(182, "beach")) succeeds
+  expect grant.check_update(july, august) fails Denial.cannot_change_to(august)
+  expect grant.check_update(august, july) fails Denial.cannot_change_from(august)
+  expect grant.check_read(august) succeeds
+  expect grant.check_write(july) succeeds
+  expect grant.check_write(august) fails Denial.cannot_write(august)
+}
+
+test "a request that's empty, impossible or misspelled holds nothing" {
+  _empty = acquire([])
+  _impossible = acquire([:writing(days(9, 8))])
+  expect request([:writing(days(1, 9)), :reading(:exactly("dya", 1))]) fails Mismatch.unknown_field(
+    "dya"
+  )
+  expect is_free([:writing(:all_of([]))])
+}
+
+test "a grant lasts until its block ends, even if it isn't used" {
+  for _ in 0..2 {
+    _grant = acquire([:writing(days(1, 1))], 0s)
+    expect not is_free([:reading(days(1, 1))])
+  }
+
+  expect is_free([:writing(days(1, 1))])
+}
+
+test "a poll keeps its place, and says what's in the way now" {
+  first = acquire([:writing(days(1, 1))])
+  second = acquire([:writing(days(2, 2))])
+  wait = expect_wait([:writing(days(1, 3))])
+  later = expect_wait([:writing(days(3, 3))])
+  second.release()
+
+  :waiting(still) = wait.poll(1s) else panic("the first still holds day 1")
+  expect still.conflict.blocker == 1 and still.conflict.sample.number("day") == 1
+  first.release()
+  :granted(grant) = still.poll() else panic("nothing is in the way")
+  expect grant.number() == 3
+  expect later.poll() is :waiting(_)
+}
+
+test "a wait that times out or is canceled says why, and leaves the line" {
+  _holder = acquire([:reading(days(1, 1))])
+  conflict = Conflict { blocker: 1, is_blocker_waiting: false, sample: holiday(1, "city") }
+  expect acquire([:writing(days(1, 2))], each(0s, 5s)) fails GaveUp { reason: :timed_out, conflict }
+  expect tasks.limit_waits(1s, () => acquire([:writing(days(1, 2))]).number()) fails GaveUp {
+    reason: :timed_out,
+    conflict,
+  }
+
+  expect tasks.cancel_when(() => acquire([:writing(days(1, 2))]).number(), () => {}) fails GaveUp {
+    reason: :by_sibling,
+    conflict,
+  }
+
+  timed_out = GaveUp { reason: :timed_out, conflict }
+  expect "{timed_out}" == "timed out while request 1 holds \{day: 1, kind: city}"
+  expect is_free([:writing(days(2, 2))])
+}
+
+test "a panic frees its locks" {
+  sim.allow_panics(1)
+  expect tasks.isolated(() => {
+    grant = acquire([:writing(days(1, 9))])
+    if grant.number() == 1 { panic("a bug in the caller") }
+  }) fails tasks.StopReport { .. }
+
+  expect is_free([:writing(days(1, 9))])
+}
+
+test "a key does nothing in another table" {
+  var one = LockTable(holidays()), other = LockTable(holidays())
+  footprint = Footprint(holidays(), [:writing(days(1, 1))])
+  scope = Scope { schema: one.schema(), footprint }
+  (key, _) = one.add(scope)
+  (other_key, _) = other.add(scope)
+  expect key.ticket == other_key.ticket
+  expect not other.release(key) and not other.is_granted(key) and other.status(key) is none
+  expect other.is_granted(other_key)
+}
+
+type Day = Int where 1 <= it <= 4
+
+// A thread asks for one lock on each of two days, and may be impatient.
+data Job { first: Day, second: Day, writes_first: Bool, writes_second: Bool, is_impatient: Bool }
+
+type Jobs = List<Job> where it.size <= 5
+
+fn Job.uses_day(self, day: Int) -> Bool { day == @first or day == @second }
+
+fn Job.writes_day(self, day: Int) -> Bool {
+  (@writes_first and day == @first) or (@writes_second and day == @second)
+}
+
+fn Job.clashes_with(self, other: Job) -> Bool {
+  any day in 1..5 {
+    (@writes_day(day) and other.uses_day(day)) or (@uses_day(day) and other.writes_day(day))
+  }
+}
+
+fn lock_on(day: Day, is_write: Bool) -> Lock {
+  if is_write { :writing(days(day, day)) } else { :reading(days(day, day)) }
+}
+
+// Sees who is at work, without asking the table.
+type Referee { working: Map<Int, Job> = Map(), started: Map<Int, Job> = Map() }
+
+locked port Referees = Referee { start, finish }
+
+fn Referee.start(edit self, number: Int, job: Job) -> Bool {
+  is_alone = not @working.any((_, other) => other.clashes_with(job))
+  was_overtaken = @started.any((later, other) => later > number and other.clashes_with(job))
+  @working[number] = job
+  @started[number] = job
+  is_alone and not was_overtaken
+}
+
+fn Referee.finish(edit self, number: Int) { _ = @working.swap_remove(number) }
+
+type Outcome = fair | unfair | gave_up
+
+fn run(job: Job) -> Outcome {
+  locks = [lock_on(job.first, job.writes_first), lock_on(job.second, job.writes_second)]
+  grant = acquire(locks, if job.is_impatient { 10ms } else { forever }) catch GaveUp(_) {
+    return :gave_up
+  }
+
+  is_fair = Referees.start(grant.number(), job)
+  _ = tasks.sleep(10ms)
+  Referees.finish(grant.number())
+  if is_fair { :fair } else { :unfair }
+}
+
+test "threads that clash take turns in order, and every patient one is served" (jobs: Jobs)
+    with Referees = Referee {} {
+  outcomes = simulate(only: [], () => cores.map(jobs, job => run(job)))
+  for number, outcome in outcomes {
+    expect outcome == :fair or (outcome == :gave_up and jobs[number].is_impatient)
+  }
+
+  expect is_free([:writing(:all_of([]))])
+}
+
+test "threads that name the same days in opposite orders don't deadlock"
+    with Referees = Referee {} {
+  jobs = [(1, 2), (2, 1), (2, 3), (3, 1)].map(((first, second)) => {
+    Job { first, second, writes_first: true, writes_second: true, is_impatient: false }
+  })
+
+  simulate(only: [], () => cores.each(jobs.size, number => { expect run(jobs[number]) == :fair }))
+}
