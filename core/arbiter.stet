@@ -76,8 +76,8 @@ pub fn Arbiter.add(edit self, footprint: Footprint) -> Ticket {
   ticket = Ticket { number: @next_number, seat }
   @next_number += 1
   @requests[seat].number = ticket.number
-  @add_parts(ticket, :writes, footprint.writes)
-  @add_parts(ticket, :reads, footprint.reads)
+  @add_parts(ticket, :writes, footprint.writes.region)
+  @add_parts(ticket, :reads, footprint.reads.region)
   _ = @try_to_grant(ticket)
   ticket
 }

@@ -12,6 +12,13 @@ pub data Coordinate { position: Int, bit: Bit }
 // never empty, so neither is a box.
 pub data Side { low: Int, high: Int, bits: u64 } where low <= high and bits != 0
 
+// The side that has this coordinate alone.
+pub fn Coordinate.side(self) -> Side {
+  claim every value: Coordinate { result.has(value) == (value == self) }
+
+  Side { low: @position, high: @position, bits: u64(1) << @bit }
+}
+
 pub fn Side.has(self, value: Coordinate) -> Bool {
   @low <= value.position <= @high and ((@bits >> value.bit) & 1) == 1
 }

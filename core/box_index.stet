@@ -66,25 +66,7 @@ pub fn BoxIndex.newest_overlap(self, box: [Side], limit: Int) -> Match? {
 
 simd fn BoxIndex.search(self, id: NodeId, box: [Side], limit: Int, edit best: Match?) {
   node = @nodes[id]
-  var candidates = masks.bitmask_x16(slot => node.oldest[slot] < limit)
-  for field, side in box {
-    if candidates == 0 { return }
-
-    // Whatever the box doesn't restrict is sure to overlap, so those numbers aren't even loaded.
-    row = @row(id, field)
-    whole = @universe[field]
-    if side.low > whole.low {
-      candidates &= masks.bitmask_x16(slot => row.highs[slot] >= side.low)
-    }
-
-    if side.high < whole.high {
-      candidates &= masks.bitmask_x16(slot => row.lows[slot] <= side.high)
-    }
-
-    if side.bits != whole.bits {
-      candidates &= masks.bitmask_x16(slot => (row.bits[slot] & side.bits) != 0)
-    }
-  }
+  var candidates = @overlapping(id, masks.bitmask_x16(slot => node.oldest[slot] < limit), box)
 
   // Going from the newest child to the oldest lets the first match rule out most of the rest.
   while candidates != 0 {
@@ -101,6 +83,33 @@ simd fn BoxIndex.search(self, id: NodeId, box: [Side], limit: Int, edit best: Ma
   }
 }
 
+// Of the slots whose bits are set, returns those whose hulls overlap the box.
+inline fn BoxIndex.overlapping(self, id: NodeId, slots: u16, box: [Side]) -> u16 {
+  var left = slots
+  for field, side in box {
+    if left == 0 { break }
+
+    // Whatever the box doesn't restrict is sure to overlap, so those numbers aren't even loaded.
+    row = @row(id, field)
+    whole = @universe[field]
+    if side.low > whole.low {
+      left &= masks.bitmask_x16(slot => row.highs[slot] >= side.low)
+    }
+
+    if side.high < whole.high {
+      left &= masks.bitmask_x16(slot => row.lows[slot] <= side.high)
+    }
+
+    if side.bits != whole.bits {
+      left &= masks.bitmask_x16(slot => (row.bits[slot] & side.bits) != 0)
+    }
+  }
+
+  left
+}
+
+inline fn Node.used_slots(self) -> u16 { 0xffff >> (fanout - @size) }
+
 inline fn Node.newest_of(self, slots: u16) -> Slot {
   var newest: Slot = slots.trailing_zeros(), rest = slots & (slots - 1)
   while rest != 0 {
@@ -112,6 +121,55 @@ inline fn Node.newest_of(self, slots: u16) -> Slot {
   newest
 }
 
+// Adds the stamp of each box that overlaps this one to the list.
+pub fn BoxIndex.list_overlaps(self, box: [Side], edit stamps: List<Int>) {
+  require box.size == @universe.size
+
+  @list_overlaps_under(@root, box, edit stamps)
+}
+
+simd fn BoxIndex.list_overlaps_under(self, id: NodeId, box: [Side], edit stamps: List<Int>) {
+  node = @nodes[id]
+  var candidates = @overlapping(id, node.used_slots(), box)
+  while candidates != 0 {
+    slot = candidates.trailing_zeros()
+    if node.is_leaf {
+      stamps.push(node.newest[slot])
+    } else {
+      @list_overlaps_under(node.children[slot], box, edit stamps)
+    }
+
+    candidates &= candidates - 1
+  }
+}
+
+// Returns true if the box lies wholly inside one of the index's.
+pub fn BoxIndex.has_container(self, box: [Side]) -> Bool {
+  require box.size == @universe.size
+
+  @has_container_under(@root, box)
+}
+
+simd fn BoxIndex.has_container_under(self, id: NodeId, box: [Side]) -> Bool {
+  node = @nodes[id]
+  var candidates = node.used_slots()
+  for field, side in box {
+    row = @row(id, field)
+    candidates &= masks.bitmask_x16(slot => row.lows[slot] <= side.low)
+      & masks.bitmask_x16(slot => row.highs[slot] >= side.high)
+      & masks.bitmask_x16(slot => (side.bits & ~row.bits[slot]) == 0)
+    if candidates == 0 { return false }
+  }
+
+  if node.is_leaf { return true }
+  while candidates != 0 {
+    if @has_container_under(node.children[candidates.trailing_zeros()], box) { return true }
+    candidates &= candidates - 1
+  }
+
+  false
+}
+
 // Full nodes are split on the way down, so a split always finds room in the parent.
 pub fn BoxIndex.insert(edit self, box: [Side], stamp: Int) -> EntryId {
   require box.size == @universe.size
@@ -119,7 +177,7 @@ pub fn BoxIndex.insert(edit self, box: [Side], stamp: Int) -> EntryId {
   if @nodes[@root].size == fanout { @add_level() }
   var id = @root
   while not @nodes[id].is_leaf {
-    var slot = @best_slot(id, 0xffff >> (fanout - @nodes[id].size), box)
+    var slot = @best_slot(id, @nodes[id].used_slots(), box)
     if @nodes[@nodes[id].children[slot]].size == fanout {
       new_slot = @split_child(id, slot)
       slot = @best_slot(id, (u16(1) << slot) | (u16(1) << new_slot), box)

@@ -30,6 +30,10 @@ fn overlap(a: [Side], b: [Side]) -> Bool {
   }
 }
 
+fn contains(outer: [Side], inner: [Side]) -> Bool {
+  every field in 0..outer.size { outer[field].hull(inner[field]) == outer[field] }
+}
+
 fn expect_same_answer(index: BoxIndex, stored: [Stored], probe: [Side], limit: Int) {
   matching = stored.filter_map(each => {
     if each.stamp < limit and overlap(each.box, probe) {
@@ -42,6 +46,12 @@ fn expect_same_answer(index: BoxIndex, stored: [Stored], probe: [Side], limit: I
   found = index.newest_overlap(probe, limit)
   expect found?.stamp == matching.map(each => each.stamp).max()
   if found is some(one) { expect matching.has(one) }
+
+  var stamps = List<Int>()
+  index.list_overlaps(probe, edit stamps)
+  overlaps = stored.filter_map(each => if overlap(each.box, probe) { each.stamp } else { none })
+  expect stamps.sorted() == overlaps.sorted()
+  expect index.has_container(probe) == stored.any(each => contains(each.box, probe))
 }
 
 // A hull that's too large would give right answers slowly, so comparing answers wouldn't show it.

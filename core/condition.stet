@@ -40,7 +40,7 @@ fn Condition.narrow(self, edit region: Region, schema: Schema) fails Mismatch {
     :any_of(_) => {
       var alternatives = Region.empty(region.field_count)
       @add_to(edit alternatives, schema)
-      region = region.intersection(alternatives)
+      region.intersect(alternatives, schema.universe)
     }
   }
 }
@@ -56,12 +56,7 @@ fn narrow_to_categories(edit region: Region, schema: Schema, name: Str, categori
   field = schema.find_category_field(name)
 
   // A side holds categories from just one block, so a set takes a side for each block that it uses.
-  var sides = List<Side>()
-  for category in categories {
-    value = schema.find_category(field, category)
-    sides.push(Side { low: value.position, high: value.position, bits: u64(1) << value.bit })
-  }
-
+  var sides = categories.map(category => schema.find_category(field, category).side())
   sides.sort_by(side => side.low)
   var blocks = List<Side>()
   for side in sides {
@@ -75,6 +70,6 @@ fn narrow_to_categories(edit region: Region, schema: Schema, name: Str, categori
   if blocks is [block] {
     region.narrow(field, block)
   } else {
-    region = region.intersection(Region.of_sides(schema.universe, field, blocks))
+    region.intersect(Region.of_sides(schema.universe, field, blocks), schema.universe)
   }
 }

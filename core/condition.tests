@@ -1,4 +1,7 @@
 import random
+import ./record { Record }
+import ./region { PrunedRegion }
+import ./schema { Field }
 import ./small_world
 
 fn reduce(condition: Condition, schema: Schema) -> Region {
@@ -14,7 +17,7 @@ test "a condition's boxes cover exactly the records that match it" (seed: u32) {
   points = records.map(record => schema.point_of(record))
   for _ in 0..20 {
     condition = small_world.random_condition(edit rng, 4)
-    region = reduce(condition, schema)
+    region = PrunedRegion(reduce(condition, schema), schema.universe)
     for number, record in records {
       expect region.covers(points[number]) == small_world.matches(record, condition)
     }
@@ -41,4 +44,49 @@ test "a wrong name is reported even where it couldn't change the answer" {
     "kind",
     "ski",
   )
+}
+
+fn grid(size: Int) -> Schema {
+  Schema([
+    Field { name: "x", domain: :range(0, size - 1) },
+    Field { name: "y", domain: :range(0, size - 1) },
+    Field { name: "shade", domain: :categories(["dark", "light"]) },
+  ])
+}
+
+fn random_patches(edit rng: random.Rng) -> Condition {
+  :any_of(List.filled_by(rng.below(100), _ => {
+    (x, y) = (rng.below(20), rng.below(20))
+    Condition.all_of([
+      :between("x", x, x + rng.below(6)),
+      :between("y", y, y + rng.below(6)),
+      :one_of("shade", if rng.below(2) == 0 { ["dark"] } else { ["dark", "light"] }),
+    ])
+  }))
+}
+
+test "conditions with enough boxes to be pruned and indexed are still exact" (seed: u32) {
+  var rng = random.new(seed)
+  schema = grid(20)
+  condition = Condition.all_of(List.filled_by(1 + rng.below(3), _ => random_patches(edit rng)))
+  region = PrunedRegion(reduce(condition, schema), schema.universe)
+  for cell in 0..800 {
+    record = Record([
+      ("x", :number(cell % 20)),
+      ("y", :number(cell / 20 % 20)),
+      ("shade", :category(if cell < 400 { "dark" } else { "light" })),
+    ])
+
+    expect region.covers(schema.point_of(record)) == small_world.matches(record, condition)
+  }
+}
+
+test "a long conjunction of alternatives doesn't double its boxes each time" {
+  schema = grid(1000)
+  condition = Condition.all_of(List.filled_by(100, step => {
+    Condition.any_of([:at_least("x", step), :at_least("y", 900 - step)])
+  }))
+
+  // The answer is a staircase, with a box for each step.
+  expect PrunedRegion(reduce(condition, schema), schema.universe).region.box_count() == 100
 }

@@ -2,7 +2,7 @@
 
 import ./condition { Condition }
 import ./record { Record }
-import ./region { Region }
+import ./region { PrunedRegion, Region }
 import ./schema { Mismatch, Schema }
 
 // A lock for writing allows reading too.
@@ -26,7 +26,7 @@ Denial is Shown {
   }
 }
 
-pub type Footprint { pub readonly reads: Region, pub readonly writes: Region }
+pub type Footprint { pub readonly reads: PrunedRegion, pub readonly writes: PrunedRegion }
 
 pub fn Footprint.new(schema: Schema, locks: [Lock]) -> Footprint fails Mismatch {
   var reads = Region.empty(schema.universe.size), writes = Region.empty(schema.universe.size)
@@ -37,7 +37,10 @@ pub fn Footprint.new(schema: Schema, locks: [Lock]) -> Footprint fails Mismatch 
     }
   }
 
-  Footprint { reads, writes }
+  Footprint {
+    reads: PrunedRegion(reads, schema.universe),
+    writes: PrunedRegion(writes, schema.universe),
+  }
 }
 
 pub fn Footprint.check_read(self, schema: Schema, record: Record) fails Denial | Mismatch {

@@ -1,6 +1,11 @@
 // A set of records, kept as a union of boxes.
 
 import ./box { Coordinate, Side }
+import ./box_index { BoxIndex }
+import ./placement { Yardstick }
+
+// Up to this many boxes, trying each is quicker than building an index.
+const max_unindexed = 16
 
 // The boxes lie end to end in one list. They may overlap.
 pub type Region { pub readonly field_count: Size, sides: List<Side> } where field_count > 0
@@ -26,14 +31,6 @@ pub fn Region.box(self, number: Size) -> [Side] {
   @sides[number * @field_count..(number + 1) * @field_count]
 }
 
-pub fn Region.covers(self, point: [Coordinate]) -> Bool {
-  for number in 0..@box_count() {
-    if box.covers(@box(number), point) { return true }
-  }
-
-  false
-}
-
 pub fn Region.clear(edit self) { @sides.clear() }
 
 pub fn Region.add_all(edit self, take other: Region) {
@@ -55,15 +52,31 @@ pub fn Region.narrow(edit self, field: Size, limit: Side) {
   @sides.truncate(kept_size)
 }
 
-pub fn Region.intersection(self, other: Region) -> Region {
+// Keeps only the records that are in the other region too. This is where the number of boxes can
+// multiply, so both regions are pruned first.
+pub fn Region.intersect(edit self, take other: Region, universe: [Side]) {
   require other.field_count == @field_count
 
-  var shared = Region.empty(@field_count)
-  for mine in 0..@box_count() {
-    for theirs in 0..other.box_count() { shared.add_intersection(@box(mine), other.box(theirs)) }
-  }
+  mine = replace(edit self, Region.empty(other.field_count))
+  if mine.box_count() <= 1 or other.box_count() <= 1 { return @add_intersections(mine, other) }
 
-  shared
+  pruned = PrunedRegion(mine, universe).region
+  theirs = PrunedRegion(other, universe)
+  index = theirs.index else return @add_intersections(pruned, theirs.region)
+  var overlaps = List<Int>()
+  for number in 0..pruned.box_count() {
+    overlaps.clear()
+    index.list_overlaps(pruned.box(number), edit overlaps)
+    for overlap in overlaps {
+      @add_intersection(pruned.box(number), theirs.region.box(overlap))
+    }
+  }
+}
+
+fn Region.add_intersections(edit self, a: Region, b: Region) {
+  for in_a in 0..a.box_count() {
+    for in_b in 0..b.box_count() { @add_intersection(a.box(in_a), b.box(in_b)) }
+  }
 }
 
 fn Region.add_intersection(edit self, a: [Side], b: [Side]) {
@@ -72,4 +85,38 @@ fn Region.add_intersection(edit self, a: [Side], b: [Side]) {
     shared = side.intersection(b[field]) else return @sides.truncate(start)
     @sides.push(shared)
   }
+}
+
+// A finished region. If it had many boxes, those that lie inside others have been dropped, and the
+// rest are indexed, with their numbers as their stamps.
+pub type PrunedRegion { pub readonly region: Region, index: Box<BoxIndex>? }
+
+pub fn PrunedRegion.new(take region: Region, universe: [Side]) -> PrunedRegion {
+  if region.box_count() <= max_unindexed { return PrunedRegion { region, index: none } }
+
+  // Taking the largest first means that a box comes after any that contains it.
+  yardstick = Yardstick(universe)
+  var order =
+    List.filled_by(region.box_count(), number => (yardstick.volume(region.box(number)), number))
+  order.sort_by(((volume, _)) => -volume)
+
+  var kept = Region.empty(region.field_count), index = BoxIndex(universe)
+  for (_, number) in order {
+    candidate = region.box(number)
+    if index.has_container(candidate) { continue }
+    _ = index.insert(candidate, kept.box_count())
+    kept.sides.extend(candidate)
+  }
+
+  PrunedRegion { region: kept, index: Box.of(index) }
+}
+
+pub fn PrunedRegion.covers(self, point: [Coordinate]) -> Bool {
+  if @index is some(index) { return index.has_container(point.map(value => value.side())) }
+
+  for number in 0..@region.box_count() {
+    if box.covers(@region.box(number), point) { return true }
+  }
+
+  false
 }
