@@ -40,6 +40,18 @@ pub fn Side.hull(self, other: Side) -> Side {
   Side { low: min(@low, other.low), high: max(@high, other.high), bits: @bits | other.bits }
 }
 
+// Returns the coordinates that either side has, if ranges that touch or sets in the same block make
+// one side of them.
+pub fn Side.union(self, other: Side) -> Side? {
+  claim if result is some(joined) {
+    every value: Coordinate { joined.has(value) == (@has(value) or other.has(value)) }
+  }
+
+  is_same_range = @low == other.low and @high == other.high
+  has_gap = i128(max(@low, other.low)) > i128(min(@high, other.high)) + 1
+  if is_same_range or (@bits == other.bits and not has_gap) { @hull(other) } else { none }
+}
+
 // Picks a coordinate. It's the one nearest to zero, so that an unbounded field reads well.
 pub fn Side.sample(self) -> Coordinate {
   claim @has(result)

@@ -90,3 +90,17 @@ test "a long conjunction of alternatives doesn't double its boxes each time" {
   // The answer is a staircase, with a box for each step.
   expect PrunedRegion(reduce(condition, schema), schema.universe).region.box_count() == 100
 }
+
+test "neighboring alternatives become one box, and those with a gap don't" {
+  schema = grid(1000)
+  expect reduce(:any_of(List.filled_by(500, x => :exactly("x", x))), schema).box_count() == 1
+  expect reduce(:any_of([:exactly("x", 1), :exactly("x", 3)]), schema).box_count() == 2
+  expect reduce(:any_of([:exactly("x", 1), :exactly("y", 2)]), schema).box_count() == 2
+}
+
+test "a choice of categories in each of 40 fields is one box" {
+  names = List.filled_by(40, number => "field{number}")
+  schema = Schema(names.map(name => Field { name, domain: :categories(["a", "b", "c"]) }))
+  choices = names.map(name => Condition.any_of([:one_of(name, ["a"]), :one_of(name, ["c"])]))
+  expect reduce(:all_of(choices), schema).box_count() == 1
+}

@@ -36,7 +36,30 @@ pub fn Region.clear(edit self) { @sides.clear() }
 pub fn Region.add_all(edit self, take other: Region) {
   require other.field_count == @field_count
 
-  if @sides.is_empty() { @sides = take other.sides } else { @sides.extend(other.sides) }
+  if @sides.is_empty() {
+    @sides = take other.sides
+    return
+  }
+
+  for number in 0..other.box_count() {
+    if not @join_to_last(other.box(number)) { @sides.extend(other.box(number)) }
+  }
+}
+
+// Stretches the last box over a new one, if their union is a box. Alternatives for one field
+// usually come together, so this keeps a run of ids or a choice of categories to a single box.
+fn Region.join_to_last(edit self, next: [Side]) -> Bool {
+  edit last = @sides[@sides.size - @field_count..]
+  var different: Size? = none
+  for field, side in next {
+    if side == last[field] { continue }
+    if different is not none { return false }
+    different = field
+  }
+
+  field = different else return true
+  last[field] = last[field].union(next[field]) else return false
+  true
 }
 
 // Keeps only the records whose value for the field is in the limit.
