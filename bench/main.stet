@@ -134,14 +134,14 @@ fn is_wanted(workload: Str) -> Bool {
 fn main() {
   for shape in Shape.all {
     if not is_wanted(shape.name) { continue }
-    for count in [10, 1000, 100_000, 1_000_000] {
+    for count in [10, 1000, 100_000] {
       with Locks = LockTable(catalog()) { churn(shape, count) }
     }
   }
 
   with Locks = LockTable(catalog()) {
     if is_wanted("queue") { long_queue(1_000_000) }
-    if is_wanted("wide") { wide_request(20_000) }
+    if is_wanted("wide") { wide_request(1_000_000) }
     if is_wanted("threads") {
       for count in [1, 2, 4] { threads(count) }
     }

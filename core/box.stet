@@ -12,6 +12,8 @@ pub data Coordinate { position: Int, bit: Bit }
 // never empty, so neither is a box.
 pub data Side { low: Int, high: Int, bits: u64 } where low <= high and bits != 0
 
+Side is Ordered
+
 // The side that has this coordinate alone.
 pub fn Coordinate.side(self) -> Side {
   claim every value: Coordinate { result.has(value) == (value == self) }

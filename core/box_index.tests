@@ -1,4 +1,5 @@
 import random { Rng }
+import ./box { Coordinate }
 
 const universe: List<Side> = [
   Side { low: Int.min_value(), high: Int.max_value(), bits: 1 },
@@ -117,4 +118,45 @@ test "a queue of identical boxes is searched by stamp" {
   for limit in 1..=1000 {
     expect index.newest_overlap(universe, limit)?.stamp == limit - 1
   }
+}
+
+// Counts the boxes in the leaves that a search could reach.
+fn boxes_compared(index: BoxIndex, id: NodeId, probe: [Side]) -> Int {
+  node = index.nodes[id]
+  if node.is_leaf { return node.size }
+
+  var count = 0
+  for slot in 0..node.size {
+    hull = index.rows_of(id).map(row => row.side(slot))
+    if overlap(hull, probe) { count += boxes_compared(index, node.children[slot], probe) }
+  }
+
+  count
+}
+
+// The number is unrestricted in half of them, and the day in the other half.
+fn narrow_box(edit rng: Rng) -> List<Side> {
+  number = rng.below(100_000)
+  day = rng.below(100)
+  category = Coordinate { position: rng.below(3), bit: rng.below(64) }.side()
+  if rng.below(2) == 0 {
+    [Side { low: number, high: number + 9, bits: 1 }, universe[1], category]
+  } else {
+    [universe[0], Side { low: day, high: day, bits: 1 }, category]
+  }
+}
+
+test "a search skips most boxes, even after they've all been replaced several times" {
+  var rng = random.new(1), index = BoxIndex(universe), entries = List<EntryId>()
+  for stamp in 0..20_000 {
+    if entries.size == 4000 { index.remove(entries.swap_remove(rng.below(4000))) }
+    entries.push(index.insert(narrow_box(edit rng), stamp))
+  }
+
+  var compared = 0
+  for _ in 0..100 {
+    compared += boxes_compared(index, index.root, narrow_box(edit rng))
+  }
+
+  expect compared / 100 < entries.size / 20
 }

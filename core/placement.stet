@@ -70,18 +70,25 @@ data Split { leaving: u16, volume: F64 }
 // Picks the slots that should leave a full node. It sorts them by stamp and then by each field, and
 // tries each place to cut those orders.
 pub fn Yardstick.best_split(self, rows: [Row], stamps: [Int; fanout]) -> u16 {
-  var best = @best_cut(rows, sorted_slots((a, b) => stamps[a] < stamps[b]))
+  // If order of arrival is as good as any, as it is for rising ids, later boxes will join the
+  // newest ones. So the old node is left as full as it can be.
+  by_stamp = sorted_slots((a, b) => stamps[a] < stamps[b])
+  var best = @best_cut(rows, by_stamp, fanout - min_share)
   for row in rows {
+    if row.is_uniform() { continue }
     order = sorted_slots((a, b) => {
       (row.lows[a], row.highs[a], row.bits[a]) < (row.lows[b], row.highs[b], row.bits[b])
     })
 
-    split = @best_cut(rows, order)
-    if split.volume < best.volume { best = split }
+    split = @best_cut(rows, order, fanout / 2)
+    if is_clearly_less(split.volume, best.volume) { best = split }
   }
 
   best.leaving
 }
+
+// The margin keeps rounding errors from breaking a tie.
+fn is_clearly_less(volume: F64, other: F64) -> Bool { volume < other * 0.99 }
 
 fn sorted_slots(is_before: fn(Slot, Slot) -> Bool) -> [Slot; fanout] {
   var order: [Slot; fanout] = [0; fanout]
@@ -90,10 +97,12 @@ fn sorted_slots(is_before: fn(Slot, Slot) -> Bool) -> [Slot; fanout] {
   order
 }
 
-fn Yardstick.best_cut(self, rows: [Row], order: [Slot; fanout]) -> Split {
+fn Yardstick.best_cut(self, rows: [Row], order: [Slot; fanout], usual_cut: Slot) -> Split {
   // These are the volumes of the hulls of the slots up to each place, and from each place on.
   var heads = [whole_volume; fanout], tails = [whole_volume; fanout]
   for field, row in rows {
+    // Such a field scales every candidate's volume alike.
+    if row.is_uniform() { continue }
     var head = row.side(order[0]), tail = row.side(order[fanout - 1])
     for front in 0..fanout - min_share {
       back = fanout - 1 - front
@@ -104,9 +113,9 @@ fn Yardstick.best_cut(self, rows: [Row], order: [Slot; fanout]) -> Split {
     }
   }
 
-  var best = fanout / 2
+  var best = usual_cut
   for cut in min_share..=fanout - min_share {
-    if heads[cut - 1] + tails[cut] < heads[best - 1] + tails[best] { best = cut }
+    if is_clearly_less(heads[cut - 1] + tails[cut], heads[best - 1] + tails[best]) { best = cut }
   }
 
   var leaving: u16 = 0

@@ -117,15 +117,17 @@ pub type PrunedRegion { pub readonly region: Region, index: Box<BoxIndex>? }
 pub fn PrunedRegion.new(take region: Region, universe: [Side]) -> PrunedRegion {
   if region.box_count() <= max_unindexed { return PrunedRegion { region, index: none } }
 
-  // Taking the largest first means that a box comes after any that contains it.
+  // Taking the largest first means that a box comes after any that contains it. Ties are in
+  // order of position, so that one insert after another touches the same nodes.
   yardstick = Yardstick(universe)
-  var order =
-    List.filled_by(region.box_count(), number => (yardstick.volume(region.box(number)), number))
-  order.sort_by(((volume, _)) => -volume)
+  var order = List.filled_by(region.box_count(), number => {
+    (-yardstick.volume(region.box(number)), region.box(number))
+  })
+
+  order.sort()
 
   var kept = Region.empty(region.field_count), index = BoxIndex(universe)
-  for (_, number) in order {
-    candidate = region.box(number)
+  for (_, candidate) in order {
     if index.has_container(candidate) { continue }
     _ = index.insert(candidate, kept.box_count())
     kept.sides.extend(candidate)

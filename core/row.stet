@@ -23,6 +23,16 @@ pub inline fn Row.holds(self, slot: Slot, side: Side) -> Bool {
   @lows[slot] == side.low and @highs[slot] == side.high and @bits[slot] == side.bits
 }
 
+// Returns true if every slot of a full row has the same side.
+pub fn Row.is_uniform(self) -> Bool {
+  first = @side(0)
+  for slot in 1..fanout {
+    if not @holds(slot, first) { return false }
+  }
+
+  true
+}
+
 pub inline fn Row.set(edit self, slot: Slot, side: Side) {
   @lows[slot] = side.low
   @highs[slot] = side.high
