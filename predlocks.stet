@@ -97,10 +97,7 @@ pub fn Wait.until_granted(take self, timeout: Duration = forever) -> Grant fails
 // and the answer has the conflict that's in its way now.
 pub fn Wait.poll(take self, timeout: Duration = 0s) -> Answer uses Locks, tasks {
   Wait { place, wake, .. } = take self
-  if wake.wait_until(timeout, () => Locks.is_granted(place.key)) {
-    return :granted(Grant { place })
-  }
-
+  _ = wake.wait_until(timeout, () => not Locks.is_waiting(place.key))
   status = Locks.status(place.key) else panic(wrong_table)
   answer(place, status)
 }
@@ -179,8 +176,8 @@ internal fn LockTable.add(edit self, scope: Scope) -> (Key, Status) uses tasks {
   (key, :blocked(obstacle, wake))
 }
 
-internal fn LockTable.is_granted(self, key: Key) -> Bool {
-  key.table_id == @id and @arbiter.is_granted(key.ticket)
+internal fn LockTable.is_waiting(self, key: Key) -> Bool {
+  key.table_id == @id and not @arbiter.is_granted(key.ticket)
 }
 
 // Returns none if the request isn't in this table.

@@ -122,8 +122,21 @@ test "a key does nothing in another table" {
   (key, _) = one.add(scope)
   (other_key, _) = other.add(scope)
   expect key.ticket == other_key.ticket
-  expect not other.release(key) and not other.is_granted(key) and other.status(key) is none
-  expect other.is_granted(other_key)
+  expect not other.release(key) and not other.is_waiting(key) and other.status(key) is none
+  expect other.status(other_key) is some(:granted)
+}
+
+fn wait_in_wrong_table() {
+  with Locks = LockTable(holidays()) {
+    _holder = acquire([:writing(days(1, 1))])
+    wait = expect_wait([:writing(days(1, 1))])
+    with Locks = LockTable(holidays()) { wait.until_granted().release() }
+  }
+}
+
+test "waiting in the wrong table panics, and doesn't hang" {
+  sim.allow_panics(1)
+  expect tasks.isolated(wait_in_wrong_table) fails tasks.StopReport { .. }
 }
 
 type Day = Int where 1 <= it <= 4
