@@ -134,3 +134,14 @@ test "a second release doesn't free whoever has the seat now" {
   expect arbiter.is_granted(second) and not arbiter.is_granted(third)
   expect not arbiter.is_granted(first)
 }
+
+// If they all watched the holder, each release would have to look at the whole queue.
+test "a waiter watches the newest request in its way, whether that reads or writes" {
+  var arbiter = Arbiter(calendar())
+  var ahead = arbiter.write_days(1, 1)
+  for place in 0..60 {
+    waiter = if place % 3 == 0 { arbiter.read_days(1, 1) } else { arbiter.write_days(1, 1) }
+    expect arbiter.obstacle(waiter)?.blocker == ahead
+    ahead = waiter
+  }
+}
