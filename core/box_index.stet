@@ -64,6 +64,7 @@ pub fn BoxIndex.newest_overlap(self, box: [Side], limit: Int) -> Match? {
   best
 }
 
+// allow(may-not-terminate): each call goes one level down the tree
 simd fn BoxIndex.search(self, id: NodeId, box: [Side], limit: Int, edit best: Match?) {
   node = @nodes[id]
   var candidates = @overlapping(id, masks.bitmask_x16(slot => node.oldest[slot] < limit), box)
@@ -128,6 +129,7 @@ pub fn BoxIndex.list_overlaps(self, box: [Side], edit stamps: List<Int>) {
   @list_overlaps_under(@root, box, edit stamps)
 }
 
+// allow(may-not-terminate): each call goes one level down the tree
 simd fn BoxIndex.list_overlaps_under(self, id: NodeId, box: [Side], edit stamps: List<Int>) {
   node = @nodes[id]
   var candidates = @overlapping(id, node.used_slots(), box)
@@ -150,6 +152,7 @@ pub fn BoxIndex.has_container(self, box: [Side]) -> Bool {
   @has_container_under(@root, box)
 }
 
+// allow(may-not-terminate): each call goes one level down the tree
 simd fn BoxIndex.has_container_under(self, id: NodeId, box: [Side]) -> Bool {
   node = @nodes[id]
   var candidates = node.used_slots()

@@ -17,6 +17,7 @@ pub type Condition =
 
 // Adds the records that match the condition to the region.
 internal fn Condition.add_to(self, edit region: Region, schema: Schema) fails Mismatch {
+  // allow(may-not-terminate): each call goes into a part of the condition
   if self is :any_of(alternatives) {
     for alternative in alternatives { alternative.add_to(edit region, schema) }
     return
