@@ -17,3 +17,16 @@
 5. I get all of my conditions together or none, and what I held or waited for is freed however my
    work ends.
 6. My update is allowed exactly when my granted write locks cover the record both before and after.
+
+## Other rules
+- A range that's backward or outside its field matches nothing, as does an empty set. A request that
+  matches nothing is granted at once, and covers no record.
+- An unknown field or category refuses the whole request, even where it couldn't change the answer.
+- A record that's checked needs a possible value for every field, and no other fields.
+- A write lock allows reading, and locks in one request never conflict with each other.
+- An update's two versions may be covered by different write locks, but only of the same grant.
+- A wait names one request that's in its way, though there may be more. Within the overlap that it
+  found, the sample has the numbers nearest to zero and the earliest categories in the schema.
+- Conditions may nest as deep as the caller's stack allows. Past that, the caller panics before the
+  table is touched.
+- A table keeps the memory of its busiest moment, and uses it again.
