@@ -6,7 +6,9 @@ pub type Value = number(Int) | category(Text)
 pub data Record { values: Map<Text, Value> }
 
 // If a field is given twice, the last value is kept.
-pub fn Record.new(values: [(Text, Value)]) -> Record { Record { values: Map.of_pairs(values) } }
+pub fn Record.new(take values: List<(Text, Value)>) -> Record {
+  Record { values: Map.of_pairs(values) }
+}
 
 // Returns none if the record has no such field, or if that isn't a number.
 pub fn Record.number(self, field: Str) -> Int? {

@@ -1,6 +1,7 @@
 // A schema says which records are possible, and translates names into the terms of boxes.
 
 import ./box { Coordinate, Side }
+import ./names { Names, Repeated }
 import ./record { Record, Value }
 
 pub data Field { name: Text, domain: Domain }
@@ -48,10 +49,9 @@ Mismatch is Shown {
 }
 
 pub type Schema {
-  fields: List<Field>,
-  field_numbers: Map<Text, Size>,
-  // For each field, the place of each category in its list.
-  category_numbers: List<Map<Text, Size>>,
+  field_names: Names,
+  // This is none for a field that holds numbers.
+  categories: List<Names?>,
   // The box that covers every possible record.
   internal readonly universe: List<Side>,
 }
@@ -59,26 +59,17 @@ pub type Schema {
 pub fn Schema.new(take fields: List<Field>) -> Schema fails SchemaError {
   if fields.is_empty() { fail :no_fields }
 
-  var field_numbers = Map<Text, Size>()
-  for number, field in fields {
-    if field_numbers.has(field.name) { fail :repeated_field(field.name) }
-    field_numbers[field.name] = number
+  field_names = Names(fields.map(field => field.name)) catch Repeated(repeated) {
+    fail :repeated_field(repeated.name)
   }
 
-  category_numbers = fields.map(field => field.number_categories())
-  universe = fields.map(field => field.whole_side())
-  Schema { fields, field_numbers, category_numbers, universe }
+  categories = fields.map(field => field.category_names())
+  Schema { field_names, categories, universe: fields.map(field => field.whole_side()) }
 }
 
-fn Field.number_categories(self) -> Map<Text, Size> fails SchemaError {
-  var numbers = Map<Text, Size>()
-  :categories(names) = @domain else return numbers
-  for number, name in names {
-    if numbers.has(name) { fail :repeated_category(@name, name) }
-    numbers[name] = number
-  }
-
-  numbers
+fn Field.category_names(self) -> Names? fails SchemaError {
+  :categories(list) = @domain else return none
+  Names(list) catch Repeated(repeated) { fail :repeated_category(@name, repeated.name) }
 }
 
 // With more than 64 categories, this side also has the unused bits of the last block. That's
@@ -93,62 +84,69 @@ fn Field.whole_side(self) -> Side fails SchemaError {
   }
 }
 
-fn Schema.find_field(self, name: Str) -> Size fails Mismatch {
-  @field_numbers.get(name) else fail :unknown_field(name)
+inline fn Schema.find_field(self, name: Str) -> Size fails Mismatch {
+  @field_names.find(name) else fail :unknown_field(name)
 }
 
-internal fn Schema.find_number_field(self, name: Str) -> Size fails Mismatch {
+internal inline fn Schema.find_number_field(self, name: Str) -> Size fails Mismatch {
   field = @find_field(name)
-  if @fields[field].domain is :range(_, _) { field } else { fail :not_a_number_field(name) }
+  if @categories[field] is none { field } else { fail :not_a_number_field(name) }
 }
 
-internal fn Schema.find_category_field(self, name: Str) -> Size fails Mismatch {
+internal inline fn Schema.find_category_field(self, name: Str) -> Size fails Mismatch {
   field = @find_field(name)
-  if @fields[field].domain is :categories(_) { field } else { fail :not_a_category_field(name) }
+  if @categories[field] is not none { field } else { fail :not_a_category_field(name) }
 }
 
-internal fn Schema.find_category(self, field: Size, name: Str) -> Coordinate fails Mismatch {
-  number = @category_numbers[field].get(name) else fail :unknown_category(@fields[field].name, name)
+internal inline fn Schema.find_category(self, field: Size, name: Str) -> Coordinate fails Mismatch {
+  categories = @categories[field] else panic("the field was found as one that holds categories")
+  number = categories.find(name) else fail :unknown_category(@field_names.name(field), name)
   Coordinate { position: number / 64, bit: number % 64 }
 }
 
-// Fails unless the record is a possible one.
-internal fn Schema.point_of(self, record: Record) -> List<Coordinate> fails Mismatch {
-  var point = List.filled(@fields.size, Coordinate { position: 0, bit: 0 })
+// Calls visit with each field's number and value. Fails unless the record is a possible one.
+internal inline fn Schema.each_value(self, record: Record, visit: fn(Size, Coordinate))
+    fails Mismatch {
   for name, value in record.values {
     match value {
       :number(number) => {
         field = @find_number_field(name)
-        point[field].position = number
-        if not @universe[field].has(point[field]) { fail :out_of_range(name, number) }
+        whole = @universe[field]
+        if not (whole.low <= number <= whole.high) { fail :out_of_range(name, number) }
+        visit(field, Coordinate { position: number, bit: 0 })
       }
       :category(category) => {
         field = @find_category_field(name)
-        point[field] = @find_category(field, category)
+        visit(field, @find_category(field, category))
       }
     }
   }
 
-  if record.values.size < @fields.size {
-    for field in @fields {
-      if not record.values.has(field.name) { fail :missing_field(field.name) }
+  if record.values.size < @universe.size {
+    for field in 0..@universe.size {
+      name = @field_names.name(field)
+      if not record.values.has(name) { fail :missing_field(name) }
     }
   }
+}
 
+// Fails unless the record is a possible one.
+internal fn Schema.point_of(self, record: Record) -> List<Coordinate> fails Mismatch {
+  var point = List.filled(@universe.size, Coordinate { position: 0, bit: 0 })
+  @each_value(record, (field, value) => { point[field] = value })
   point
 }
 
 internal fn Schema.record_at(self, point: [Coordinate]) -> Record {
-  require point.size == @fields.size
+  require point.size == @universe.size
 
-  var values = Map<Text, Value>()
-  for number, field in @fields {
-    Coordinate { position, bit } = point[number]
-    values[field.name] = match field.domain {
-      :range(_, _) => :number(position)
-      :categories(names) => :category(names[position * 64 + bit])
+  Record(List.filled_by(point.size, field => {
+    Coordinate { position, bit } = point[field]
+    value: Value = match @categories[field] {
+      some(categories) => :category(categories.name(position * 64 + bit))
+      none => :number(position)
     }
-  }
 
-  Record { values }
+    (copy @field_names.name(field), value)
+  }))
 }
