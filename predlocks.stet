@@ -13,6 +13,7 @@ import ./core/condition
 import ./core/footprint { Footprint }
 import ./core/record
 import ./core/schema as schemas
+import ./core/scope as scopes { Scope, Shape }
 
 pub type Schema = schemas.Schema
 pub type Field = schemas.Field
@@ -23,7 +24,7 @@ pub type Record = record.Record
 pub type Value = record.Value
 pub type Condition = condition.Condition
 pub type Lock = footprint.Lock
-pub type Denial = footprint.Denial
+pub type Denial = scopes.Denial
 
 // Provide this around the call that starts the threads, so that they all share one table.
 pub locked port Locks = LockTable
@@ -67,8 +68,8 @@ GaveUp is Shown {
 pub fn request(locks: [Lock]) -> Answer fails Mismatch uses Locks, tasks {
   // The conditions are reduced here, so that other threads can use the table meanwhile.
   schema = Locks.schema()
-  scope = Scope { footprint: Footprint(schema.value, locks), schema }
-  (key, status) = Locks.add(scope)
+  scope = Scope { shape: Shape(schema, locks), schema }
+  (key, status) = Locks.add(Boxes { footprint: scope.footprint() })
   answer(Place { key, scope }, status)
 }
 
@@ -109,17 +110,17 @@ pub fn Grant.number(self) -> Int { @place.key.ticket.number }
 
 // Fails unless one of the locks covers the record.
 pub fn Grant.check_read(self, record: Record) fails Denial | Mismatch {
-  @place.scope.footprint.check_read(@place.scope.schema.value, record)
+  @place.scope.check_read(record)
 }
 
 // Fails unless a write lock covers the record. Call it before an insert or a delete.
 pub fn Grant.check_write(self, record: Record) fails Denial | Mismatch {
-  @place.scope.footprint.check_write(@place.scope.schema.value, record)
+  @place.scope.check_write(record)
 }
 
 // Fails unless write locks cover the record both before and after the change.
 pub fn Grant.check_update(self, before: Record, after: Record) fails Denial | Mismatch {
-  @place.scope.footprint.check_update(@place.scope.schema.value, before, after)
+  @place.scope.check_update(before, after)
 }
 
 // Frees the locks now, and not at the end of the block.
@@ -128,8 +129,7 @@ pub fn Grant.release(take self) uses Locks { _ = take self }
 // A request that's in the table, granted or not.
 unique type Place { key: Key, scope: Scope } cleanup leave(key)
 
-// A request keeps this, so that it can check records without locking the table.
-internal data Scope { schema: Frozen<Schema>, footprint: Footprint }
+internal data Boxes { footprint: Frozen<Footprint> }
 
 // The table's id keeps a ticket from being mistaken for one of another table's.
 internal data Key { table_id: tasks.Notify, ticket: Ticket }
@@ -168,8 +168,8 @@ pub fn LockTable.new(take schema: Schema) -> LockTable uses tasks {
 
 internal fn LockTable.schema(self) -> Frozen<Schema> { @shared_schema }
 
-internal fn LockTable.add(edit self, scope: Scope) -> (Key, Status) uses tasks {
-  key = Key { table_id: @id, ticket: @arbiter.add(scope.footprint) }
+internal fn LockTable.add(edit self, boxes: Boxes) -> (Key, Status) uses tasks {
+  key = Key { table_id: @id, ticket: @arbiter.add(boxes.footprint) }
   obstacle = @arbiter.obstacle(key.ticket) else return (key, :granted)
   wake = tasks.Notify.new()
   @wakes[key.ticket.number] = wake

@@ -117,10 +117,9 @@ test "a panic frees its locks" {
 
 test "a key does nothing in another table" {
   var one = LockTable(holidays()), other = LockTable(holidays())
-  footprint = Footprint(holidays(), [:writing(days(1, 1))])
-  scope = Scope { schema: one.schema(), footprint }
-  (key, _) = one.add(scope)
-  (other_key, _) = other.add(scope)
+  boxes = Boxes { footprint: Frozen.of(Footprint(holidays(), [:writing(days(1, 1))])) }
+  (key, _) = one.add(boxes)
+  (other_key, _) = other.add(boxes)
   expect key.ticket == other_key.ticket
   expect not other.release(key) and not other.is_waiting(key) and other.status(key) is none
   expect other.status(other_key) is some(:granted)

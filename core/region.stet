@@ -75,6 +75,25 @@ pub fn Region.narrow(edit self, field: Size, limit: Side) {
   @sides.truncate(kept_size)
 }
 
+// Replaces each box with some copies of it, which have the chosen sides in the field.
+pub fn Region.multiply(edit self, field: Size, count: Size, side_of: fn(Size) -> Side) {
+  if count > 1 {
+    var copies = List<Side>()
+    copies.reserve(@sides.size * count)
+    for number in 0..@box_count() {
+      for _ in 0..count { copies.extend(@box(number)) }
+    }
+
+    @sides = copies
+  }
+
+  for start in 0..@box_count() by count {
+    for choice in 0..count {
+      @sides[(start + choice) * @field_count + field] = side_of(choice)
+    }
+  }
+}
+
 // Keeps only the records that are in the other region too. This is where the number of boxes can
 // multiply, so both regions are pruned first.
 pub fn Region.intersect(edit self, take other: Region, universe: [Side]) {
@@ -110,30 +129,47 @@ fn Region.add_intersection(edit self, a: [Side], b: [Side]) {
   }
 }
 
+// Ties are in order of position, so that one insert after another touches the same nodes.
+fn Region.largest_first(self, universe: [Side]) -> List<(F64, [Side])> {
+  from self
+
+  yardstick = Yardstick(universe)
+  var order =
+    List.filled_by(@box_count(), number => (-yardstick.volume(@box(number)), @box(number)))
+  order.sort()
+  order
+}
+
 // A finished region. If it had many boxes, those that lie inside others have been dropped, and the
-// rest are indexed, with their numbers as their stamps.
+// rest are in order of size. An index has their numbers as their stamps.
 pub type PrunedRegion { pub readonly region: Region, index: Box<BoxIndex>? }
 
 pub fn PrunedRegion.new(take region: Region, universe: [Side]) -> PrunedRegion {
   if region.box_count() <= max_unindexed { return PrunedRegion { region, index: none } }
 
-  // Taking the largest first means that a box comes after any that contains it. Ties are in
-  // order of position, so that one insert after another touches the same nodes.
-  yardstick = Yardstick(universe)
-  var order = List.filled_by(region.box_count(), number => {
-    (-yardstick.volume(region.box(number)), region.box(number))
-  })
-
-  order.sort()
-
+  // Taking the largest first means that a box comes after any that contains it.
   var kept = Region.empty(region.field_count), index = BoxIndex(universe)
-  for (_, candidate) in order {
+  for (_, candidate) in region.largest_first(universe) {
     if index.has_container(candidate) { continue }
     _ = index.insert(candidate, kept.box_count())
     kept.sides.extend(candidate)
   }
 
   PrunedRegion { region: kept, index: Box.of(index) }
+}
+
+pub fn PrunedRegion.empty(field_count: Size) -> PrunedRegion {
+  PrunedRegion { region: Region.empty(field_count), index: none }
+}
+
+// For boxes that don't overlap, this gives the order that new does, without building an index.
+pub fn PrunedRegion.of_disjoint(take region: Region, universe: [Side]) -> PrunedRegion {
+  if region.box_count() <= max_unindexed { return PrunedRegion { region, index: none } }
+
+  var sorted = Region.empty(region.field_count)
+  sorted.sides.reserve(region.sides.size)
+  for (_, next) in region.largest_first(universe) { sorted.sides.extend(next) }
+  PrunedRegion { region: sorted, index: none }
 }
 
 pub fn PrunedRegion.covers(self, point: [Coordinate]) -> Bool {

@@ -72,6 +72,16 @@ pub fn random_locks(edit rng: Rng) -> List<Lock> {
   })
 }
 
+// One lock whose parts are each about one field. Many of these are products.
+pub fn random_simple_lock(edit rng: Rng) -> List<Lock> {
+  condition = Condition.all_of(List.filled_by(rng.below(4), _ => {
+    if rng.below(4) > 0 { return random_condition(edit rng, 0) }
+    Condition.any_of(List.filled_by(2, _ => :exactly("day", random_number(edit rng, "day"))))
+  }))
+
+  [if rng.below(2) == 0 { Lock.reading(condition) } else { Lock.writing(condition) }]
+}
+
 // Some of these have no parts, a range that's backward, or a number outside the field's range.
 pub fn random_condition(edit rng: Rng, depth: Int) -> Condition {
   if depth > 0 and rng.below(4) > 0 {

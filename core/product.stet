@@ -1,0 +1,186 @@
+// A compact form for the most common request: one lock on a conjunction, each of whose parts is
+// about one field. It keeps a choice of sides for each of those fields, and stands for a box for
+// every combination. So ten hotels in either of two weeks take 12 sides, and not 20 whole boxes.
+//
+// It's only a shortcut. It has the same boxes as the request's Footprint, in the same order, and
+// any request for which that would be hard to ensure is left to Footprint.
+
+import ./box { Coordinate, Side }
+import ./condition { Condition }
+import ./footprint { Footprint, Lock }
+import ./record { Record }
+import ./region { PrunedRegion, Region }
+import ./schema { Mismatch, Schema }
+
+// A larger request is better served by a Footprint, which has an index.
+const max_limits = 32
+const max_boxes = 256
+
+// One of the sides that a field may have.
+pub data Limit { field: Size, side: Side }
+
+// Each field's limits lie together, and don't overlap. A field that has none may have any value.
+pub type Product { pub readonly is_write: Bool, pub readonly limits: List<Limit> }
+
+// Returns none if the request needs a Footprint. If it fails, so would that, in the same way.
+pub fn Product.reduce(schema: Schema, locks: [Lock]) -> Product? fails Mismatch {
+  [lock] = locks else return none
+  var draft = Draft {}
+  is_product = match lock {
+    :reading(condition) | :writing(condition) => draft.narrow(schema, condition)
+  }
+
+  if not is_product { return none }
+  Product { is_write: lock is :writing(_), limits: copy draft.limits[..draft.size] }
+}
+
+// A product that's being built. Each method returns false if there turns out not to be one.
+type Draft {
+  limits: [Limit; max_limits] =
+    [Limit { field: 0, side: Side { low: 0, high: 0, bits: 1 } }; max_limits],
+  size: Int where 0 <= it <= max_limits = 0,
+  box_count: Int where 1 <= it <= max_boxes = 1,
+}
+
+// allow(may-not-terminate): each call goes into a part of the condition
+fn Draft.narrow(edit self, schema: Schema, condition: Condition) -> Bool fails Mismatch {
+  :all_of(parts) = condition else return @add_choice(schema, condition)
+  for part in parts {
+    is_product = if part is :all_of(_) { @narrow(schema, part) } else { @add_choice(schema, part) }
+    if not is_product { return false }
+  }
+
+  true
+}
+
+fn Draft.add_choice(edit self, schema: Schema, condition: Condition) -> Bool fails Mismatch {
+  start = @size
+  is_choice = match condition {
+    :one_of(name, categories) => @add_categories(schema, name, categories)
+    :any_of(alternatives) => @add_ranges(schema, alternatives)
+    else => @add_range(schema, condition, start)
+  }
+
+  is_choice and @size > start and @close_choice(start)
+}
+
+// Adds a side for each block of categories that's used, in order.
+inline fn Draft.add_categories(edit self, schema: Schema, name: Str, categories: [Text]) -> Bool
+    fails Mismatch {
+  field = schema.find_category_field(name)
+  start = @size
+  for category in categories {
+    side = schema.find_category(field, category).side()
+
+    // Counting takes no branches, where stopping at the place would take one that's hard to guess.
+    var place = start
+    for limit in @limits[start..@size] { place += Int(limit.side.low < side.low) }
+    if place < @size and @limits[place].side.low == side.low {
+      @limits[place].side.bits |= side.bits
+    } else if @size == max_limits {
+      return false
+    } else {
+      if place < @size { @limits.copy_items(place, place + 1, @size - place) }
+      @limits[place] = Limit { field, side }
+      @size += 1
+    }
+  }
+
+  true
+}
+
+fn Draft.add_ranges(edit self, schema: Schema, alternatives: [Condition]) -> Bool fails Mismatch {
+  start = @size
+  for alternative in alternatives {
+    if not @add_range(schema, alternative, start) { return false }
+  }
+
+  for later in start + 1..@size {
+    if @limits[start..later].any(limit => limit.meets(@limits[later].side)) { return false }
+  }
+
+  true
+}
+
+// Adds a range to the choice that begins at start, and joins it to the last one if they touch.
+inline fn Draft.add_range(edit self, schema: Schema, condition: Condition, start: Size) -> Bool
+    fails Mismatch {
+  (field, low, high) = match condition {
+    :exactly(name, number) => (schema.find_number_field(name), number, number)
+    :between(name, first, last) => (schema.find_number_field(name), first, last)
+    :at_least(name, first) => (schema.find_number_field(name), first, Int.max_value())
+    :at_most(name, last) => (schema.find_number_field(name), Int.min_value(), last)
+    :one_of(_, _) | :all_of(_) | :any_of(_) => return false
+  }
+
+  if low > high { return true }
+  side = schema.universe[field].intersection(Side { low, high, bits: 1 }) else return true
+  if @size > start {
+    edit previous = @limits[@size - 1]
+    if previous.field != field { return false }
+    if previous.side.union(side) is some(joined) {
+      previous.side = joined
+      return true
+    }
+  }
+
+  if @size == max_limits { return false }
+  @limits[@size] = Limit { field, side }
+  @size += 1
+  true
+}
+
+// Ends the choice that begins at start. A field may come up again only if it has one side each
+// time, as it does with an upper and a lower bound.
+inline fn Draft.close_choice(edit self, start: Size) -> Bool {
+  Limit { field, side } = @limits[start]
+  count = @size - start
+  if @limits[..start].find_where(limit => limit.field == field) is some(earlier) {
+    if count > 1 or choice_end(@limits[..start], earlier) > earlier + 1 { return false }
+    @limits[earlier].side = @limits[earlier].side.intersection(side) else return false
+    @size = start
+  }
+
+  if @box_count * count > max_boxes { return false }
+  @box_count *= count
+  true
+}
+
+inline fn Limit.meets(self, side: Side) -> Bool { @side.intersection(side) is not none }
+
+// Finds the end of the limits that are for the same field as the one at start.
+inline fn choice_end(limits: [Limit], start: Size) -> Size {
+  var end = start + 1
+  while end < limits.size and limits[end].field == limits[start].field { end += 1 }
+  end
+}
+
+// Fails unless the record is a possible one.
+pub fn Product.covers(self, schema: Schema, record: Record) -> Bool fails Mismatch {
+  var is_covered = true
+  schema.each_value(record, (field, value) => { is_covered &= @allows(field, value) })
+  is_covered
+}
+
+inline fn Product.allows(self, field: Size, value: Coordinate) -> Bool {
+  var is_limited = false
+  for limit in @limits {
+    if limit.field != field { continue }
+    if limit.side.has(value) { return true }
+    is_limited = true
+  }
+
+  not is_limited
+}
+
+// Lists the boxes that the product stands for.
+pub fn Product.footprint(self, schema: Schema) -> Footprint {
+  var region = Region.of_box(schema.universe), start = 0
+  while start < @limits.size {
+    end = choice_end(@limits, start)
+    region.multiply(@limits[start].field, end - start, choice => @limits[start + choice].side)
+    start = end
+  }
+
+  Footprint.of_region(PrunedRegion.of_disjoint(region, schema.universe), @is_write)
+}

@@ -1,0 +1,68 @@
+import random
+import ./small_world { is_locked, is_written }
+
+fn scope_of(schema: Schema, locks: [Lock]) -> Scope {
+  Scope { schema: Frozen.of(schema), shape: Shape(schema, locks) }
+}
+
+test "a record may be touched exactly when the locks describe it" (seed: u32) {
+  var rng = random.new(seed)
+  schema = small_world.schema()
+  records = small_world.all_records()
+  for round in 0..10 {
+    locks = if round < 5 {
+      small_world.random_locks(edit rng)
+    } else {
+      small_world.random_simple_lock(edit rng)
+    }
+
+    scope = scope_of(schema, locks)
+    for record in records {
+      if is_locked(record, locks) {
+        expect scope.check_read(record) succeeds
+      } else {
+        expect scope.check_read(record) fails Denial.cannot_read(record)
+      }
+
+      after = records[rng.below(records.size)]
+      if not is_written(record, locks) {
+        expect scope.check_write(record) fails Denial.cannot_write(record)
+        expect scope.check_update(record, after) fails Denial.cannot_change_from(record)
+        continue
+      }
+
+      expect scope.check_write(record) succeeds
+      if is_written(after, locks) {
+        expect scope.check_update(record, after) succeeds
+      } else {
+        expect scope.check_update(record, after) fails Denial.cannot_change_to(after)
+      }
+    }
+  }
+}
+
+test "an update may move a record between two write locks, but not to or from a read lock" {
+  schema = small_world.schema()
+  locks: List<Lock> = [
+    :writing(:exactly("day", -1)),
+    :reading(:exactly("day", 0)),
+    :writing(:exactly("day", 1)),
+  ]
+
+  scope = scope_of(schema, locks)
+  first = small_world.all_records()[0].updated("day", :number(-1))
+  only_read = first.updated("day", :number(0))
+  expect scope.check_update(first, first.updated("day", :number(1))) succeeds
+  expect scope.check_update(first, only_read) fails Denial.cannot_change_to(only_read)
+  expect scope.check_update(only_read, first) fails Denial.cannot_change_from(only_read)
+}
+
+test "a lock on everything doesn't allow an impossible record" {
+  schema = small_world.schema()
+  scope = scope_of(schema, [:writing(:all_of([]))])
+  possible = small_world.all_records()[0]
+  expect scope.check_update(
+    possible,
+    possible.updated("day", :number(3)),
+  ) fails Mismatch.out_of_range("day", 3)
+}
