@@ -36,7 +36,7 @@ pub unique type Grant { place: Place }
 
 // Keeps a request's place in line, until it's dropped. The conflict is the one that was in its way
 // when this was returned.
-pub unique type Wait { pub readonly conflict: Conflict, place: Place, wake: tasks.Notify }
+pub unique type Wait { pub readonly conflict: Conflict, place: Place }
 
 // Why a request has to wait. Both it and the blocker cover the sample, and at least one writes it.
 pub data Conflict {
@@ -97,11 +97,22 @@ pub fn Wait.until_granted(take self, timeout: Duration = forever) -> Grant fails
 // Waits for the grant. If the time runs out or the task is canceled, the request keeps its place,
 // and the answer has the conflict that's in its way now.
 pub fn Wait.poll(take self, timeout: Duration = 0s) -> Answer uses Locks, tasks {
-  Wait { place, wake, .. } = take self
-  _ = wake.wait_until(timeout, () => not Locks.is_waiting(place.key))
-  status = Locks.status(place.key) else panic(wrong_table)
-  answer(place, status)
+  Wait { place, .. } = take self
+  answer(place, tasks.limit_waits(timeout, () => wait_for_turn(place.key)))
 }
+
+// Sleeps until each blocker in turn has left, or until a sleep is cut short.
+fn wait_for_turn(key: Key) -> Status {
+  loop {
+    status = status_of(key)
+    :blocked(obstacle) = status else return status
+    blocker = Key { ..key, ticket: obstacle.blocker }
+    wake = Locks.watch(blocker) else continue
+    if not wake.wait_until(forever, () => not Locks.has(blocker)) { return status_of(key) }
+  }
+}
+
+fn status_of(key: Key) -> Status { Locks.status(key) else panic(wrong_table) }
 
 // A table numbers its requests from 1, in order of arrival.
 pub fn Wait.number(self) -> Int { @place.key.ticket.number }
@@ -134,7 +145,7 @@ internal data Boxes { footprint: Frozen<Footprint> }
 // The table's id keeps a ticket from being mistaken for one of another table's.
 internal data Key { table_id: tasks.Notify, ticket: Ticket }
 
-internal type Status = granted | blocked(Obstacle, tasks.Notify)
+internal type Status = granted | blocked(Obstacle)
 
 const wrong_table = "a Grant or a Wait has to stay with the LockTable that it came from"
 
@@ -143,24 +154,18 @@ fn leave(key: Key) {
 }
 
 fn answer(take place: Place, status: Status) -> Answer {
-  :blocked(obstacle, wake) = status else return :granted(Grant { place })
+  :blocked(obstacle) = status else return :granted(Grant { place })
   conflict = Conflict {
     blocker: obstacle.blocker.number,
     is_blocker_waiting: obstacle.is_blocker_waiting,
     sample: obstacle.sample(place.scope.schema.value),
   }
 
-  :waiting(Wait { conflict, place, wake })
+  :waiting(Wait { conflict, place })
 }
 
 // The locks on one kind of record.
-pub port type LockTable {
-  id: tasks.Notify,
-  shared_schema: Frozen<Schema>,
-  arbiter: Arbiter,
-  // Each waiter has its own, by its number, so a release wakes only those that it lets in.
-  wakes: Map<Int, tasks.Notify> = Map(),
-}
+pub port type LockTable { id: tasks.Notify, shared_schema: Frozen<Schema>, arbiter: Arbiter }
 
 pub fn LockTable.new(take schema: Schema) -> LockTable uses tasks {
   LockTable { id: tasks.Notify.new(), arbiter: Arbiter(schema), shared_schema: Frozen.of(schema) }
@@ -168,34 +173,33 @@ pub fn LockTable.new(take schema: Schema) -> LockTable uses tasks {
 
 internal fn LockTable.schema(self) -> Frozen<Schema> { @shared_schema }
 
-internal fn LockTable.add(edit self, boxes: Boxes) -> (Key, Status) uses tasks {
+internal fn LockTable.add(edit self, boxes: Boxes) -> (Key, Status) {
   key = Key { table_id: @id, ticket: @arbiter.add(boxes.footprint) }
-  obstacle = @arbiter.obstacle(key.ticket) else return (key, :granted)
-  wake = tasks.Notify.new()
-  @wakes[key.ticket.number] = wake
-  (key, :blocked(obstacle, wake))
+  (key, if @arbiter.obstacle(key.ticket) is some(obstacle) { :blocked(obstacle) } else { :granted })
 }
 
-internal fn LockTable.is_waiting(self, key: Key) -> Bool {
-  key.table_id == @id and not @arbiter.is_granted(key.ticket)
+internal fn LockTable.has(self, key: Key) -> Bool {
+  key.table_id == @id and @arbiter.has(key.ticket)
+}
+
+internal fn LockTable.watch(edit self, key: Key) -> tasks.Notify? uses tasks {
+  @arbiter.watch(key.ticket)
 }
 
 // Returns none if the request isn't in this table.
-internal fn LockTable.status(self, key: Key) -> Status? {
-  if key.table_id != @id { return none }
-  if @arbiter.is_granted(key.ticket) { return :granted }
-  :blocked(try @arbiter.obstacle(key.ticket), try @wakes.get(key.ticket.number))
+internal fn LockTable.status(edit self, key: Key) -> Status? {
+  if not @has(key) { return none }
+  if @arbiter.obstacle(key.ticket) is some(obstacle) {
+    Status.blocked(obstacle)
+  } else {
+    Status.granted
+  }
 }
 
 // Returns false if the key is another table's.
 internal fn LockTable.release(edit self, key: Key) -> Bool uses tasks {
   if key.table_id != @id { return false }
 
-  _ = @wakes.swap_remove(key.ticket.number)
-  for granted in @arbiter.release(key.ticket) {
-    wake = @wakes.swap_remove(granted.number) else panic("every waiter has a wake")
-    wake.wake_all()
-  }
-
+  @arbiter.release(key.ticket)
   true
 }

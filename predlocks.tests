@@ -105,6 +105,21 @@ test "a wait that times out or is canceled says why, and leaves the line" {
   expect is_free([:writing(days(2, 2))])
 }
 
+test "one timeout covers a wait for several blockers" {
+  start = Clock.monotonic()
+  _ = tasks.map_index(5, number => {
+    if number < 4 {
+      _holder = acquire([:reading(days(1, 1))])
+      _ = tasks.sleep(1s * (4 - number))
+    } else {
+      expect acquire([:writing(days(1, 1))], 2500ms) fails GaveUp { reason: :timed_out, .. }
+      expect Clock.monotonic() - start == 2500ms
+      acquire([:writing(days(1, 1))]).release()
+      expect Clock.monotonic() - start == 4s
+    }
+  })
+}
+
 test "a panic frees its locks" {
   sim.allow_panics(1)
   expect tasks.isolated(() => {
@@ -121,7 +136,7 @@ test "a key does nothing in another table" {
   (key, _) = one.add(boxes)
   (other_key, _) = other.add(boxes)
   expect key.ticket == other_key.ticket
-  expect not other.release(key) and not other.is_waiting(key) and other.status(key) is none
+  expect not other.release(key) and not other.has(key) and other.status(key) is none
   expect other.status(other_key) is some(:granted)
 }
 

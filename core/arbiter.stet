@@ -4,9 +4,12 @@
 // whether that one is granted or waiting. So waiters are indexed just as holders are, nobody is
 // overtaken, and waits can't form a cycle, since each one is for an earlier request.
 //
-// A waiter watches one blocker, and is looked at again only when that one leaves. It picks the
-// newest, so a long queue for the same records forms a chain, and a release costs one search.
+// That depends only on who is left, so a release does nothing for the waiters but wake those that
+// sleep. Whether one has been granted is worked out when somebody asks. A waiter remembers one
+// blocker, and searches again only once that has left. It picks the newest, so a long queue for the
+// same records forms a chain, and a release wakes only the next in line.
 
+import tasks
 import ./box { Coordinate, Side }
 import ./box_index { BoxIndex, EntryId }
 import ./footprint { Footprint }
@@ -30,8 +33,8 @@ type Access = reads | writes
 // One box of a request.
 data Part { access: Access, entry: EntryId }
 
-// The watched request, the part of it that's in the way, and the waiter's place in its watchers.
-data Watch { seat: Seat, part: Part, place: Size }
+// A request that was found in the way, and the part of it that is.
+data Blocker { ticket: Ticket, part: Part }
 
 type Request {
   // This is none while the seat is free.
@@ -40,8 +43,9 @@ type Request {
   // The parts before this one have no earlier conflict. Earlier requests only ever leave, so those
   // never need another search. The request is granted when this reaches the end.
   cleared: Size = 0,
-  watch: Watch? = none,
-  watchers: List<Seat> = [],
+  blocker: Blocker? = none,
+  // This is made when somebody first sleeps until the request leaves.
+  wake: tasks.Notify? = none,
 }
 
 // The boxes for one kind of access, stamped with their requests' numbers.
@@ -66,7 +70,7 @@ fn Arbiter.shelf(self, access: Access) -> edit Shelf {
   if access is :reads { @readers } else { @writers }
 }
 
-// Puts a request in line, and grants it if nothing is in its way.
+// Puts a request in line.
 pub fn Arbiter.add(edit self, footprint: Footprint) -> Ticket {
   seat = @free_seats.pop() else {
     @requests.push(Request {})
@@ -78,7 +82,6 @@ pub fn Arbiter.add(edit self, footprint: Footprint) -> Ticket {
   @requests[seat].number = ticket.number
   @add_parts(ticket, :writes, footprint.writes.region)
   @add_parts(ticket, :reads, footprint.reads.region)
-  _ = @try_to_grant(ticket)
   ticket
 }
 
@@ -92,23 +95,23 @@ fn Arbiter.add_parts(edit self, ticket: Ticket, access: Access, region: Region) 
   }
 }
 
-// Returns true if the request is now granted. Otherwise it leaves it watching a blocker.
-fn Arbiter.try_to_grant(edit self, ticket: Ticket) -> Bool {
+// Returns none if the request is granted.
+fn Arbiter.find_blocker(edit self, ticket: Ticket) -> Blocker? {
   seat = ticket.seat
+  if @requests[seat].blocker is some(known) and @has(known.ticket) { return known }
+
+  @requests[seat].blocker = none
   while @requests[seat].parts.get(@requests[seat].cleared) is some(part) {
     if @newest_conflict(part, ticket.number) is some(in_the_way) {
-      blocker = @shelf(in_the_way.access).seat_of_entry[in_the_way.entry]
-      place = @requests[blocker].watchers.size
-      @requests[blocker].watchers.push(seat)
-      @requests[seat].watch = Watch { seat: blocker, part: in_the_way, place }
-      return false
+      owner = @ticket_at(@shelf(in_the_way.access).seat_of_entry[in_the_way.entry])
+      @requests[seat].blocker = Blocker { ticket: owner, part: in_the_way }
+      break
     }
 
     @requests[seat].cleared += 1
   }
 
-  @requests[seat].watch = none
-  true
+  @requests[seat].blocker
 }
 
 // Of the parts of requests before the given number that conflict with this one, finds the newest.
@@ -126,55 +129,49 @@ fn Arbiter.newest_conflict(edit self, part: Part, number: Int) -> Part? {
   writer.map(found => Part { access: :writes, entry: found.entry })
 }
 
-// Ends a request, granted or not, and returns those that this lets in. A second call does nothing.
-pub fn Arbiter.release(edit self, ticket: Ticket) -> List<Ticket> {
-  if not @has(ticket) { return [] }
+// Ends a request, granted or not. A second call does nothing.
+pub fn Arbiter.release(edit self, ticket: Ticket) {
+  if not @has(ticket) { return }
 
   seat = ticket.seat
-  if @requests[seat].watch is some(watch) { @stop_watching(watch) }
   while @requests[seat].parts.pop() is some(part) { @shelf(part.access).index.remove(part.entry) }
 
-  var granted = List<Ticket>()
-  while @requests[seat].watchers.pop() is some(watcher) {
-    waiter = @ticket_at(watcher)
-    if @try_to_grant(waiter) { granted.push(waiter) }
-  }
-
   edit request = @requests[seat]
+  if request.wake.take() is some(wake) { wake.wake_all() }
   request.number = none
   request.cleared = 0
-  request.watch = none
+  request.blocker = none
   @free_seats.push(seat)
-  granted
 }
 
-fn Arbiter.stop_watching(edit self, watch: Watch) {
-  _ = @requests[watch.seat].watchers.swap_remove(watch.place)
-  moved = @requests[watch.seat].watchers.get(watch.place) else return
-  edit moved_watch = @requests[moved].watch else panic("a watcher has a watch")
-  moved_watch.place = watch.place
+// Returns what will be woken when the request leaves, or none if it has left.
+pub fn Arbiter.watch(edit self, ticket: Ticket) -> tasks.Notify? {
+  if not @has(ticket) { return none }
+
+  edit request = @requests[ticket.seat]
+  request.wake = request.wake else tasks.Notify.new()
+  request.wake
 }
 
-fn Arbiter.has(self, ticket: Ticket) -> Bool { @requests.get(ticket.seat)?.number == ticket.number }
+pub fn Arbiter.has(self, ticket: Ticket) -> Bool {
+  @requests.get(ticket.seat)?.number == ticket.number
+}
 
 fn Arbiter.ticket_at(self, seat: Seat) -> Ticket {
-  Ticket { number: @requests[seat].number else panic("a watch joins two live requests"), seat }
-}
-
-pub fn Arbiter.is_granted(self, ticket: Ticket) -> Bool {
-  @has(ticket) and @requests[ticket.seat].watch is none
+  Ticket { number: @requests[seat].number else panic("the index only has live requests"), seat }
 }
 
 // Returns none unless the request is waiting.
-pub fn Arbiter.obstacle(self, ticket: Ticket) -> Obstacle? {
+pub fn Arbiter.obstacle(edit self, ticket: Ticket) -> Obstacle? {
   if not @has(ticket) { return none }
 
+  blocker = try @find_blocker(ticket)
+  is_blocker_waiting = @find_blocker(blocker.ticket) is not none
   request = @requests[ticket.seat]
-  watch = try request.watch
-  point = box.shared_point(@box_of(request.parts[request.cleared]), @box_of(watch.part))
+  point = box.shared_point(@box_of(request.parts[request.cleared]), @box_of(blocker.part))
   Obstacle {
-    blocker: @ticket_at(watch.seat),
-    is_blocker_waiting: @requests[watch.seat].watch is not none,
+    blocker: blocker.ticket,
+    is_blocker_waiting,
     point: point else panic("the index only finds boxes that overlap"),
   }
 }

@@ -32,7 +32,25 @@ fn must_wait(request: PlainRequest, live: [PlainRequest]) -> Bool {
   live.any(other => request.rivals.has(other.ticket.number))
 }
 
-fn expect_same_state(arbiter: Arbiter, schema: Schema, live: [PlainRequest]) {
+fn Arbiter.is_granted(edit self, ticket: Ticket) -> Bool {
+  @has(ticket) and @obstacle(ticket) is none
+}
+
+// Releases a request, and returns those that this lets in, in order. It asks a copy, since asking
+// makes waiters look again, and they have to be right however long it is since anybody did.
+fn Arbiter.let_in_by(edit self, leaving: Ticket) -> List<Ticket> {
+  var before = copy self
+  @release(leaving)
+  var after = copy self, granted = List<Ticket>()
+  for seat, request in @requests {
+    ticket = Ticket { number: request.number else continue, seat: u32(seat) }
+    if after.is_granted(ticket) and not before.is_granted(ticket) { granted.push(ticket) }
+  }
+
+  granted.sorted_by(ticket => ticket.number)
+}
+
+fn expect_same_state(edit arbiter: Arbiter, schema: Schema, live: [PlainRequest]) {
   for request in live {
     expect arbiter.is_granted(request.ticket) == not must_wait(request, live)
     expect (arbiter.obstacle(request.ticket) is not none) == must_wait(request, live)
@@ -50,7 +68,7 @@ fn expect_same_state(arbiter: Arbiter, schema: Schema, live: [PlainRequest]) {
 }
 
 // This doesn't rely on the rule for waiting, but looks for the harm that the rule should prevent.
-fn expect_no_harm(arbiter: Arbiter, records: [Record], live: [PlainRequest]) {
+fn expect_no_harm(edit arbiter: Arbiter, records: [Record], live: [PlainRequest]) {
   holders = live.filter(request => arbiter.is_granted(request.ticket))
   for place in 0..records.size {
     if holders.any(holder => holder.written.has(place)) {
@@ -79,12 +97,13 @@ test "grants, waits and samples agree with a version that tries every record" (s
         waiting = live.filter_map(each => if must_wait(each, live) { each.ticket } else { none })
         leaving = live.remove(rng.below(live.size))
         let_in = live.filter(each => waiting.has(each.ticket) and not must_wait(each, live))
-        granted = arbiter.release(leaving.ticket).sorted_by(ticket => ticket.number)
-        expect granted == let_in.map(each => each.ticket)
+        expect arbiter.let_in_by(leaving.ticket) == let_in.map(each => each.ticket)
       }
 
-      expect_same_state(arbiter, schema, live)
-      expect_no_harm(arbiter, records, live)
+      var asked = copy arbiter
+      expect_same_state(edit asked, schema, live)
+      expect_no_harm(edit asked, records, live)
+      if rng.below(4) == 0 { arbiter = asked }
     }
   }
 }
@@ -110,8 +129,8 @@ test "a reader doesn't overtake a waiting writer, but an unrelated request does"
     and obstacle.blocker == writer
     and obstacle.is_blocker_waiting
 
-  expect arbiter.release(holder) == [writer]
-  expect arbiter.release(writer) == [reader]
+  expect arbiter.let_in_by(holder) == [writer]
+  expect arbiter.let_in_by(writer) == [reader]
 }
 
 test "a waiter that gives up lets in only those that it alone held back" {
@@ -120,22 +139,22 @@ test "a waiter that gives up lets in only those that it alone held back" {
   quitter = arbiter.write_days(10, 20)
   behind_both = arbiter.read_days(10, 20)
   behind_quitter = arbiter.read_days(20, 20)
-  expect arbiter.release(quitter) == [behind_quitter]
-  expect arbiter.release(holder) == [behind_both]
+  expect arbiter.let_in_by(quitter) == [behind_quitter]
+  expect arbiter.let_in_by(holder) == [behind_both]
 }
 
 test "a second release doesn't free whoever has the seat now" {
   var arbiter = Arbiter(calendar())
   first = arbiter.write_days(1, 1)
-  _ = arbiter.release(first)
+  arbiter.release(first)
   second = arbiter.write_days(1, 1)
   third = arbiter.write_days(1, 1)
-  expect second.seat == first.seat and arbiter.release(first).is_empty()
+  expect second.seat == first.seat and arbiter.let_in_by(first).is_empty()
   expect arbiter.is_granted(second) and not arbiter.is_granted(third)
   expect not arbiter.is_granted(first)
 }
 
-// If they all watched the holder, each release would have to look at the whole queue.
+// If they all watched the holder, each release would wake the whole queue.
 test "a waiter watches the newest request in its way, whether that reads or writes" {
   var arbiter = Arbiter(calendar())
   var ahead = arbiter.write_days(1, 1)
