@@ -84,18 +84,25 @@ fn Field.whole_side(self) -> Side fails SchemaError {
   }
 }
 
+internal fn Schema.is_category(self, field: Size) -> Bool { @categories[field] is not none }
+
+internal fn Schema.value_count(self, field: Size) -> i128 {
+  if @categories[field] is some(categories) { return categories.count() }
+  i128(@universe[field].high) - @universe[field].low + 1
+}
+
 inline fn Schema.find_field(self, name: Str) -> Size fails Mismatch {
   @field_names.find(name) else fail :unknown_field(name)
 }
 
 internal inline fn Schema.find_number_field(self, name: Str) -> Size fails Mismatch {
   field = @find_field(name)
-  if @categories[field] is none { field } else { fail :not_a_number_field(name) }
+  if @is_category(field) { fail :not_a_number_field(name) } else { field }
 }
 
 internal inline fn Schema.find_category_field(self, name: Str) -> Size fails Mismatch {
   field = @find_field(name)
-  if @categories[field] is not none { field } else { fail :not_a_category_field(name) }
+  if @is_category(field) { field } else { fail :not_a_category_field(name) }
 }
 
 internal inline fn Schema.find_category(self, field: Size, name: Str) -> Coordinate fails Mismatch {
