@@ -1,6 +1,6 @@
 // What a request reads and writes, as boxes.
 
-import ./box { Coordinate }
+import ./box { Coordinate, Side }
 import ./condition { Condition }
 import ./region { PrunedRegion, Region }
 import ./schema { Mismatch, Schema }
@@ -32,6 +32,16 @@ pub fn Footprint.of_region(take region: PrunedRegion, is_write: Bool) -> Footpri
   } else {
     Footprint { reads: region, writes: nothing }
   }
+}
+
+// The boxes are numbered with those that are written first.
+pub fn Footprint.box_count(self) -> Size { @writes.region.box_count() + @reads.region.box_count() }
+
+pub fn Footprint.is_write(self, number: Size) -> Bool { number < @writes.region.box_count() }
+
+pub fn Footprint.box(self, number: Size) -> [Side] {
+  if @is_write(number) { return @writes.region.box(number) }
+  @reads.region.box(number - @writes.region.box_count())
 }
 
 pub fn Footprint.covers(self, point: [Coordinate]) -> Bool {

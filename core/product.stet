@@ -158,19 +158,57 @@ inline fn choice_end(limits: [Limit], start: Size) -> Size {
 // Fails unless the record is a possible one.
 pub fn Product.covers(self, schema: Schema, record: Record) -> Bool fails Mismatch {
   var is_covered = true
-  schema.each_value(record, (field, value) => { is_covered &= @allows(field, value) })
+  schema.each_value(record, (field, value) => {
+    is_covered &= @allows(field, side => side.has(value))
+  })
+
   is_covered
 }
 
-inline fn Product.allows(self, field: Size, value: Coordinate) -> Bool {
+// Returns true if the field has no limits, or has one that passes the test.
+inline fn Product.allows(self, field: Size, test: fn(Side) -> Bool) -> Bool {
   var is_limited = false
   for limit in @limits {
     if limit.field != field { continue }
-    if limit.side.has(value) { return true }
+    if test(limit.side) { return true }
     is_limited = true
   }
 
   not is_limited
+}
+
+pub fn Product.conflicts_with(self, other: Product) -> Bool {
+  (@is_write or other.is_write)
+    and @has_choices(limit => other.allows(limit.field, side => limit.meets(side)))
+}
+
+pub fn Product.overlaps(self, other: [Side]) -> Bool {
+  @has_choices(limit => limit.meets(other[limit.field]))
+}
+
+// Returns true if each field that has limits has one that passes the test.
+inline fn Product.has_choices(self, test: fn(Limit) -> Bool) -> Bool {
+  var is_met = false
+  for at, limit in @limits {
+    is_met = is_met or test(limit)
+    if at + 1 < @limits.size and @limits[at + 1].field == limit.field { continue }
+    if not is_met { return false }
+    is_met = false
+  }
+
+  true
+}
+
+// Returns a point that the box shares with the first of the product's that it overlaps.
+pub fn Product.shared_point(self, other: [Side]) -> List<Coordinate>? {
+  if not @overlaps(other) { return none }
+
+  var chosen = copy other
+  for limit in reverse @limits {
+    if limit.meets(other[limit.field]) { chosen[limit.field] = limit.side }
+  }
+
+  box.shared_point(chosen, other)
 }
 
 // Lists the boxes that the product stands for.

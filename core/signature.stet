@@ -6,8 +6,8 @@
 // Each deals a field's values out among its bits, and sets those that the request has. If two
 // requests conflict, they share a bit in every lane.
 
-import arrays
 import ./box { Side }
+import ./footprint { Footprint }
 import ./product { Limit }
 import ./schema { Schema }
 
@@ -25,9 +25,8 @@ pub fn Signature.probe(self) -> Signature {
   Signature { lanes: [written | (only_read << 16), @lanes[1], @lanes[2], @lanes[3]] }
 }
 
-pub fn Signature.union(self, other: Signature) -> Signature {
-  Signature { lanes: arrays.filled_by(lane => @lanes[lane] | other.lanes[lane]) }
-}
+// Where and how to look for the conflicts of one of a request's boxes.
+pub data Probe { box: Size, stripes: u64, signature: Signature }
 
 // Deals a field's values out among 64 bits, in runs of two to the power of the shift.
 data Dealer { field: Size, is_category: Bool, shift: Int where 0 <= it < 64 }
@@ -80,8 +79,14 @@ pub fn Layout.stripes_of_box(self, box: [Side]) -> u64 { @key.bits(box[@key.fiel
 
 pub fn Layout.stripes_of_product(self, limits: [Limit]) -> u64 { @key.bits_of_product(limits) }
 
-pub fn Layout.sign_box(self, box: [Side], is_write: Bool) -> Signature {
+fn Layout.sign_box(self, box: [Side], is_write: Bool) -> Signature {
   @sign(is_write, dealer => dealer.bits(box[dealer.field]))
+}
+
+pub fn Layout.probe(self, footprint: Footprint, number: Size) -> Probe {
+  sides = footprint.box(number)
+  signature = @sign_box(sides, footprint.is_write(number)).probe()
+  Probe { box: number, stripes: @stripes_of_box(sides), signature }
 }
 
 pub fn Layout.sign_product(self, limits: [Limit], is_write: Bool) -> Signature {

@@ -40,9 +40,6 @@ fn expect_no_conflict_missed(boxes: [Summed]) {
       if not (a.is_write or b.is_write) or box.shared_point(a.box, b.box) is none { continue }
       expect a.stripes.all(mine => b.stripes.all(theirs => (mine & theirs) != 0))
       expect a.signatures.all(mine => b.signatures.all(theirs => mine.may_conflict(theirs)))
-
-      mixed = a.signatures[1].union(boxes[0].signatures[1])
-      expect mixed.may_conflict(b.signatures[0])
     }
   }
 }
