@@ -7,13 +7,19 @@
 
 pub module
 
+part shard
+
 import tasks
-import ./core/arbiter { Arbiter, Obstacle, Ticket }
+import ./core/arbiter { Place }
+import ./core/center { Center }
 import ./core/condition
-import ./core/footprint { Footprint }
+import ./core/footprint
+import ./core/product { Product }
 import ./core/record
 import ./core/schema as schemas
-import ./core/scope as scopes { Scope, Shape }
+import ./core/scope as scopes { Setup }
+import ./core/stripe { Stripe }
+import ./messages { CenterOffer, Key, Obstacle, Plan, Ticket, center_id }
 
 pub type Schema = schemas.Schema
 pub type Field = schemas.Field
@@ -27,7 +33,16 @@ pub type Lock = footprint.Lock
 pub type Denial = scopes.Denial
 
 // Provide this around the call that starts the threads, so that they all share one table.
-pub locked port Locks = LockTable
+pub locked port Locks = Shard
+
+// The locks on one kind of record. Provide it as Locks.
+pub type LockTable { id: tasks.Notify, setup: Setup }
+
+pub fn LockTable.new(take schema: Schema) -> LockTable uses tasks {
+  LockTable { id: tasks.Notify.new(), setup: Setup(schema) }
+}
+
+pub LockTable is Locks { with Locks = new_shards(@id, @setup) }
 
 pub type Answer = granted(Grant) | waiting(Wait)
 
@@ -66,11 +81,8 @@ GaveUp is Shown {
 // Asks for all of the locks together, and answers at once. Locks in one request never conflict with
 // each other.
 pub fn request(locks: [Lock]) -> Answer fails Mismatch uses Locks, tasks {
-  // The conditions are reduced here, so that other threads can use the table meanwhile.
-  schema = Locks.schema()
-  scope = Scope { shape: Shape(schema, locks), schema }
-  (key, status) = Locks.add(Boxes { footprint: scope.footprint() })
-  answer(Place { key, scope }, status)
+  (place, obstacle) = arbiter.enter(locks)
+  answer(place, obstacle)
 }
 
 // Asks for all of the locks together, and waits until they're granted. With a timeout of 0s, it
@@ -98,26 +110,14 @@ pub fn Wait.until_granted(take self, timeout: Duration = forever) -> Grant fails
 // and the answer has the conflict that's in its way now.
 pub fn Wait.poll(take self, timeout: Duration = 0s) -> Answer uses Locks, tasks {
   Wait { place, .. } = take self
-  answer(place, tasks.limit_waits(timeout, () => wait_for_turn(place.key)))
+  obstacle = tasks.limit_waits(timeout, () => place.wait_for_turn())
+  answer(place, obstacle)
 }
-
-// Sleeps until each blocker in turn has left, or until a sleep is cut short.
-fn wait_for_turn(key: Key) -> Status {
-  loop {
-    status = status_of(key)
-    :blocked(obstacle) = status else return status
-    blocker = Key { ..key, ticket: obstacle.blocker }
-    wake = Locks.watch(blocker) else continue
-    if not wake.wait_until(forever, () => not Locks.has(blocker)) { return status_of(key) }
-  }
-}
-
-fn status_of(key: Key) -> Status { Locks.status(key) else panic(wrong_table) }
 
 // A table numbers its requests from 1, in order of arrival.
-pub fn Wait.number(self) -> Int { @place.key.ticket.number }
+pub fn Wait.number(self) -> Int { @place.number }
 
-pub fn Grant.number(self) -> Int { @place.key.ticket.number }
+pub fn Grant.number(self) -> Int { @place.number }
 
 // Fails unless one of the locks covers the record.
 pub fn Grant.check_read(self, record: Record) fails Denial | Mismatch {
@@ -137,69 +137,13 @@ pub fn Grant.check_update(self, before: Record, after: Record) fails Denial | Mi
 // Frees the locks now, and not at the end of the block.
 pub fn Grant.release(take self) uses Locks { _ = take self }
 
-// A request that's in the table, granted or not.
-unique type Place { key: Key, scope: Scope } cleanup leave(key)
-
-internal data Boxes { footprint: Frozen<Footprint> }
-
-// The table's id keeps a ticket from being mistaken for one of another table's.
-internal data Key { table_id: tasks.Notify, ticket: Ticket }
-
-internal type Status = granted | blocked(Obstacle)
-
-const wrong_table = "a Grant or a Wait has to stay with the LockTable that it came from"
-
-fn leave(key: Key) {
-  if not Locks.release(key) { panic(wrong_table) }
-}
-
-fn answer(take place: Place, status: Status) -> Answer {
-  :blocked(obstacle) = status else return :granted(Grant { place })
+fn answer(take place: Place, in_the_way: Obstacle?) -> Answer {
+  obstacle = in_the_way else return :granted(Grant { place })
   conflict = Conflict {
-    blocker: obstacle.blocker.number,
-    is_blocker_waiting: obstacle.is_blocker_waiting,
-    sample: obstacle.sample(place.scope.schema.value),
+    blocker: obstacle.blocker_number,
+    is_blocker_waiting: obstacle.is_blocker_waiting else panic("the arbiter finds that out"),
+    sample: place.sample(obstacle),
   }
 
   :waiting(Wait { conflict, place })
-}
-
-// The locks on one kind of record.
-pub port type LockTable { id: tasks.Notify, shared_schema: Frozen<Schema>, arbiter: Arbiter }
-
-pub fn LockTable.new(take schema: Schema) -> LockTable uses tasks {
-  LockTable { id: tasks.Notify.new(), arbiter: Arbiter(schema), shared_schema: Frozen.of(schema) }
-}
-
-internal fn LockTable.schema(self) -> Frozen<Schema> { @shared_schema }
-
-internal fn LockTable.add(edit self, boxes: Boxes) -> (Key, Status) {
-  key = Key { table_id: @id, ticket: @arbiter.add(boxes.footprint) }
-  (key, if @arbiter.obstacle(key.ticket) is some(obstacle) { :blocked(obstacle) } else { :granted })
-}
-
-internal fn LockTable.has(self, key: Key) -> Bool {
-  key.table_id == @id and @arbiter.has(key.ticket)
-}
-
-internal fn LockTable.watch(edit self, key: Key) -> tasks.Notify? uses tasks {
-  @arbiter.watch(key.ticket)
-}
-
-// Returns none if the request isn't in this table.
-internal fn LockTable.status(edit self, key: Key) -> Status? {
-  if not @has(key) { return none }
-  if @arbiter.obstacle(key.ticket) is some(obstacle) {
-    Status.blocked(obstacle)
-  } else {
-    Status.granted
-  }
-}
-
-// Returns false if the key is another table's.
-internal fn LockTable.release(edit self, key: Key) -> Bool uses tasks {
-  if key.table_id != @id { return false }
-
-  @arbiter.release(key.ticket)
-  true
 }

@@ -130,14 +130,21 @@ test "a panic frees its locks" {
   expect is_free([:writing(days(1, 9))])
 }
 
+test "a caller can hold the whole table while it asks" {
+  first = atomic Locks { request([:writing(days(1, 1))]) }
+  second = atomic Locks { request([:writing(days(1, 1))]) }
+  expect first is :granted(_) and second is :waiting(_)
+}
+
 test "a key does nothing in another table" {
-  var one = LockTable(holidays()), other = LockTable(holidays())
-  boxes = Boxes { footprint: Frozen.of(Footprint(holidays(), [:writing(days(1, 1))])) }
-  (key, _) = one.add(boxes)
-  (other_key, _) = other.add(boxes)
-  expect key.ticket == other_key.ticket
-  expect not other.release(key) and not other.has(key) and other.status(key) is none
-  expect other.status(other_key) is some(:granted)
+  holder = acquire([:writing(days(1, 1))])
+  key = holder.place.key
+  with Locks = LockTable(holidays()) {
+    other = acquire([:writing(days(1, 1))])
+    expect key.ticket == other.place.key.ticket
+    expect not Locks.release(key.ticket.shard, key) and not Locks.has(key.ticket.shard, key)
+    expect other.place.obstacle() is none and not is_free([:writing(days(1, 1))])
+  }
 }
 
 fn wait_in_wrong_table() {

@@ -1,183 +1,59 @@
-// Decides who holds locks and who waits. It never waits itself.
+// Decides who holds locks and who waits.
 //
 // There's one rule: a request is granted once no earlier request that conflicts with it is left,
 // whether that one is granted or waiting. So waiters are indexed just as holders are, nobody is
 // overtaken, and waits can't form a cycle, since each one is for an earlier request.
 //
 // That depends only on who is left, so a release does nothing for the waiters but wake those that
-// sleep. Whether one has been granted is worked out when somebody asks. A waiter remembers one
-// blocker, and searches again only once that has left. It picks the newest, so a long queue for the
-// same records forms a chain, and a release wakes only the next in line.
+// sleep. Whether one has been granted is worked out when somebody asks.
 
-import tasks
-import ./box { Coordinate, Side }
-import ./box_index { BoxIndex, EntryId }
-import ./footprint { Footprint }
+import ../messages { CenterOffer, Key, Obstacle, center_id, reference_id }
+import ../predlocks { Locks }
+import ./footprint { Footprint, Lock }
 import ./record { Record }
-import ./region { Region }
-import ./schema { Schema }
+import ./schema { Mismatch }
+import ./scope { Scope }
 
-// A place in Arbiter.requests, which is used again after a release.
-type Seat = u32
+// A request that's in the table, granted or not.
+pub unique type Place { pub readonly key: Key, pub readonly scope: Scope, pub readonly number: Int }
+  cleanup leave(key)
 
-// Numbers count up in order of arrival, and are never used again.
-pub type Ticket { pub readonly number: Int, seat: Seat }
+const wrong_table = "a Grant or a Wait has to stay with the LockTable that it came from"
 
-// Why a request waits. Both requests cover the point, and at least one of them writes it.
-pub data Obstacle { blocker: Ticket, is_blocker_waiting: Bool, point: List<Coordinate> }
-
-pub fn Obstacle.sample(self, schema: Schema) -> Record { schema.record_at(@point) }
-
-type Access = reads | writes
-
-// One box of a request.
-data Part { access: Access, entry: EntryId }
-
-// A request that was found in the way, and the part of it that is.
-data Blocker { ticket: Ticket, part: Part }
-
-type Request {
-  // This is none while the seat is free.
-  number: Int? = none,
-  parts: List<Part> = [],
-  // The parts before this one have no earlier conflict. Earlier requests only ever leave, so those
-  // never need another search. The request is granted when this reaches the end.
-  cleared: Size = 0,
-  blocker: Blocker? = none,
-  // This is made when somebody first sleeps until the request leaves.
-  wake: tasks.Notify? = none,
+fn leave(key: Key) {
+  if not Locks.release(key.ticket.shard, key) { panic(wrong_table) }
 }
 
-// The boxes for one kind of access, stamped with their requests' numbers.
-type Shelf { index: BoxIndex, seat_of_entry: List<Seat> = [] }
+// Puts a request in line, and says what's in its way.
+pub fn enter(locks: [Lock]) -> (Place, Obstacle?) fails Mismatch {
+  plan = Locks.plan(reference_id, locks)
+  schema = plan.setup.schema
+  footprint = Frozen.of(match plan.product {
+    some(product) => product.footprint(schema)
+    none => Footprint(schema, locks)
+  })
 
-pub type Arbiter {
-  // These are apart so that a reader is never compared with other readers.
-  readers: Shelf,
-  writers: Shelf,
-  requests: List<Request> = [],
-  free_seats: List<Seat> = [],
-  next_number: Int = 1,
-  scratch_box: List<Side> = [],
-}
-
-pub fn Arbiter.new(schema: Schema) -> Arbiter {
-  shelf = Shelf { index: BoxIndex(schema.universe) }
-  Arbiter { readers: shelf, writers: shelf }
-}
-
-fn Arbiter.shelf(self, access: Access) -> edit Shelf {
-  if access is :reads { @readers } else { @writers }
-}
-
-// Puts a request in line.
-pub fn Arbiter.add(edit self, footprint: Footprint) -> Ticket {
-  seat = @free_seats.pop() else {
-    @requests.push(Request {})
-    u32(@requests.size - 1)
-  }
-
-  ticket = Ticket { number: @next_number, seat }
-  @next_number += 1
-  @requests[seat].number = ticket.number
-  @add_parts(ticket, :writes, footprint.writes.region)
-  @add_parts(ticket, :reads, footprint.reads.region)
-  ticket
-}
-
-fn Arbiter.add_parts(edit self, ticket: Ticket, access: Access, region: Region) {
-  for number in 0..region.box_count() {
-    edit shelf = @shelf(access)
-    entry = shelf.index.insert(region.box(number), ticket.number)
-    shelf.seat_of_entry.grow_to(Int(entry) + 1, ticket.seat)
-    shelf.seat_of_entry[entry] = ticket.seat
-    @requests[ticket.seat].parts.push(Part { access, entry })
-  }
+  scope = Scope { setup: plan.setup, shape: :footprint(footprint) }
+  (ticket, obstacle) = Locks.add(center_id, CenterOffer { footprint })
+  (Place { key: Key { table_id: plan.table_id, ticket }, scope, number: ticket.serial }, obstacle)
 }
 
 // Returns none if the request is granted.
-fn Arbiter.find_blocker(edit self, ticket: Ticket) -> Blocker? {
-  seat = ticket.seat
-  if @requests[seat].blocker is some(known) and @has(known.ticket) { return known }
+pub fn Place.obstacle(self) -> Obstacle? {
+  if not Locks.has(@key.ticket.shard, @key) { panic(wrong_table) }
+  Locks.obstacle(center_id, @key.ticket)
+}
 
-  @requests[seat].blocker = none
-  while @requests[seat].parts.get(@requests[seat].cleared) is some(part) {
-    if @newest_conflict(part, ticket.number) is some(in_the_way) {
-      owner = @ticket_at(@shelf(in_the_way.access).seat_of_entry[in_the_way.entry])
-      @requests[seat].blocker = Blocker { ticket: owner, part: in_the_way }
-      break
-    }
+pub fn Place.sample(self, obstacle: Obstacle) -> Record {
+  @scope.setup.schema.record_at(obstacle.point)
+}
 
-    @requests[seat].cleared += 1
+// Sleeps until each blocker in turn has left. If a sleep is cut short, returns what's in the way.
+pub fn Place.wait_for_turn(self) -> Obstacle? {
+  loop {
+    blocker = Key { ..@key, ticket: (try @obstacle()).blocker }
+    shard = blocker.ticket.shard
+    wake = Locks.watch(shard, blocker.ticket) else continue
+    if not wake.wait_until(forever, () => not Locks.has(shard, blocker)) { return @obstacle() }
   }
-
-  @requests[seat].blocker
-}
-
-// Of the parts of requests before the given number that conflict with this one, finds the newest.
-fn Arbiter.newest_conflict(edit self, part: Part, number: Int) -> Part? {
-  var box = replace(edit @scratch_box, [])
-  @shelf(part.access).index.load(part.entry, edit box)
-  writer = @writers.index.newest_overlap(box, number)
-  reader = if part.access is :writes { @readers.index.newest_overlap(box, number) } else { none }
-  @scratch_box = box
-
-  if reader is some(found) and not (writer is some(rival) and rival.stamp >= found.stamp) {
-    return Part { access: :reads, entry: found.entry }
-  }
-
-  writer.map(found => Part { access: :writes, entry: found.entry })
-}
-
-// Ends a request, granted or not. A second call does nothing.
-pub fn Arbiter.release(edit self, ticket: Ticket) {
-  if not @has(ticket) { return }
-
-  seat = ticket.seat
-  while @requests[seat].parts.pop() is some(part) { @shelf(part.access).index.remove(part.entry) }
-
-  edit request = @requests[seat]
-  if request.wake.take() is some(wake) { wake.wake_all() }
-  request.number = none
-  request.cleared = 0
-  request.blocker = none
-  @free_seats.push(seat)
-}
-
-// Returns what will be woken when the request leaves, or none if it has left.
-pub fn Arbiter.watch(edit self, ticket: Ticket) -> tasks.Notify? {
-  if not @has(ticket) { return none }
-
-  edit request = @requests[ticket.seat]
-  request.wake = request.wake else tasks.Notify.new()
-  request.wake
-}
-
-pub fn Arbiter.has(self, ticket: Ticket) -> Bool {
-  @requests.get(ticket.seat)?.number == ticket.number
-}
-
-fn Arbiter.ticket_at(self, seat: Seat) -> Ticket {
-  Ticket { number: @requests[seat].number else panic("the index only has live requests"), seat }
-}
-
-// Returns none unless the request is waiting.
-pub fn Arbiter.obstacle(edit self, ticket: Ticket) -> Obstacle? {
-  if not @has(ticket) { return none }
-
-  blocker = try @find_blocker(ticket)
-  is_blocker_waiting = @find_blocker(blocker.ticket) is not none
-  request = @requests[ticket.seat]
-  point = box.shared_point(@box_of(request.parts[request.cleared]), @box_of(blocker.part))
-  Obstacle {
-    blocker: blocker.ticket,
-    is_blocker_waiting,
-    point: point else panic("the index only finds boxes that overlap"),
-  }
-}
-
-fn Arbiter.box_of(self, part: Part) -> List<Side> {
-  var sides = List<Side>()
-  @shelf(part.access).index.load(part.entry, edit sides)
-  sides
 }

@@ -1,9 +1,10 @@
 // Which records a request may touch. It keeps this, so that it can check them without the table.
 
-import ./footprint { Footprint, Lock }
+import ./footprint { Footprint }
 import ./product { Product }
 import ./record { Record }
 import ./schema { Mismatch, Schema }
+import ./signature { Layout }
 
 // Why a request may not touch a record.
 pub type Denial =
@@ -25,24 +26,19 @@ Denial is Shown {
 
 pub type Shape = product(Frozen<Product>) | footprint(Frozen<Footprint>)
 
-pub fn Shape.new(schema: Schema, locks: [Lock]) -> Shape fails Mismatch {
-  if Product.reduce(schema, locks) is some(simple) { return :product(Frozen.of(simple)) }
-  :footprint(Frozen.of(Footprint(schema, locks)))
+// What never changes about a table.
+pub data Setup { schema: Frozen<Schema>, layout: Layout }
+
+pub fn Setup.new(take schema: Schema) -> Setup {
+  Setup { layout: Layout(schema), schema: Frozen.of(schema) }
 }
 
-pub data Scope { schema: Frozen<Schema>, shape: Shape }
-
-pub fn Scope.footprint(self) -> Frozen<Footprint> {
-  match @shape {
-    :product(product) => Frozen.of(product.footprint(@schema))
-    :footprint(footprint) => footprint
-  }
-}
+pub data Scope { setup: Frozen<Setup>, shape: Shape }
 
 pub fn Scope.check_read(self, record: Record) fails Denial | Mismatch {
   is_covered = match @shape {
-    :product(product) => product.covers(@schema, record)
-    :footprint(footprint) => footprint.covers(@schema.point_of(record))
+    :product(product) => product.covers(@setup.schema, record)
+    :footprint(footprint) => footprint.covers(@setup.schema.point_of(record))
   }
 
   if not is_covered { fail Denial.cannot_read(record) }
@@ -60,7 +56,7 @@ pub fn Scope.check_update(self, before: Record, after: Record) fails Denial | Mi
 
 fn Scope.may_write(self, record: Record) -> Bool fails Mismatch {
   match @shape {
-    :product(product) => product.covers(@schema, record) and product.is_write
-    :footprint(footprint) => footprint.writes.covers(@schema.point_of(record))
+    :product(product) => product.covers(@setup.schema, record) and product.is_write
+    :footprint(footprint) => footprint.writes.covers(@setup.schema.point_of(record))
   }
 }

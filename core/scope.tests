@@ -1,8 +1,15 @@
 import random
+import ./footprint { Lock }
 import ./small_world { is_locked, is_written }
 
+// Makes a product wherever there is one.
 fn scope_of(schema: Schema, locks: [Lock]) -> Scope {
-  Scope { schema: Frozen.of(schema), shape: Shape(schema, locks) }
+  shape: Shape = match Product.reduce(schema, locks) {
+    some(simple) => :product(Frozen.of(simple))
+    none => :footprint(Frozen.of(Footprint(schema, locks)))
+  }
+
+  Scope { setup: Frozen.of(Setup(schema)), shape }
 }
 
 test "a record may be touched exactly when the locks describe it" (seed: u32) {

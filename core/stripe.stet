@@ -7,11 +7,12 @@
 
 import masks
 import tasks
+import ../messages {
+  Admission, Finding, Numbering, Obstacle, Query, Seat, ShardId, Standing, StripeOffer, Ticket,
+}
 import ./box { Side }
-import ./footprint { Footprint }
 import ./product { Product }
-import ./signature { Probe, Signature, lane_count }
-import ./ticket { Obstacle, Seat, StripeId, Ticket }
+import ./signature { Signature, lane_count }
 
 // Past these, a search of the center's R-trees is quicker than a scan.
 const max_seats = 512
@@ -35,6 +36,7 @@ type Request {
 fn Request.is_granted(self) -> Bool { not (@may_wait_here or @may_wait_in_center) }
 
 pub type Stripe {
+  id: ShardId,
   // Each seat has four lanes, which are 0 while it's free.
   lanes: List<u32> = [],
   requests: List<Request> = [],
@@ -46,19 +48,10 @@ pub type Stripe {
   unnumbered: Seat? = none,
 }
 
-pub type Admission =
-  | seated(Ticket)
-  // The arrival that has this serial needs its number first.
-  | behind(Int)
-  | turned_away
+pub fn Stripe.new(id: ShardId) -> Stripe { Stripe { id } }
 
-// The first parameter of each method that the table calls is what picked this stripe.
-pub simd fn Stripe.admit(
-  edit self,
-  id: StripeId,
-  product: Frozen<Product>,
-  signature: Signature,
-) -> Admission {
+pub simd fn Stripe.admit(edit self, offer: StripeOffer) -> Admission {
+  StripeOffer { product, signature } = offer
   if @unnumbered is not none { return :behind(@last_serial) }
 
   seat = @first_free_seat() else return :turned_away
@@ -81,7 +74,7 @@ pub simd fn Stripe.admit(
   @taken[seat / 64] |= u64(1) << (seat % 64)
   @lanes_of(seat).copy_from(signature.lanes)
   @requests[seat] = Request { product, serial: @last_serial, may_wait_here: has_conflict }
-  :seated(Ticket { stripe: id, seat, serial: @last_serial })
+  :seated(Ticket { shard: @id, seat, serial: @last_serial })
 }
 
 // Taking the lowest keeps scans short after a busy spell.
@@ -123,11 +116,8 @@ inline fn Stripe.each_candidate(self, probe: Signature, visit: fn(Seat)) {
   }
 }
 
-// A request's number, and whether the center was empty when that was given out.
-pub data Numbering { number: Int, is_center_empty: Bool }
-
 // Does nothing if the arrival has left or has its number already.
-pub fn Stripe.set_number(edit self, _id: StripeId, serial: Int, numbering: Numbering) {
+pub fn Stripe.set_number(edit self, serial: Int, numbering: Numbering) {
   seat = @unnumbered else return
   if serial != @last_serial { return }
 
@@ -136,11 +126,9 @@ pub fn Stripe.set_number(edit self, _id: StripeId, serial: Int, numbering: Numbe
   @requests[seat].may_wait_in_center = not numbering.is_center_empty
 }
 
-pub type Standing = granted | unsure(Frozen<Product>, may_wait_in_center: Bool)
-
 // Returns the request's number and what's known of it, or none if it has left.
-pub fn Stripe.standing(self, id: StripeId, ticket: Ticket) -> (Int, Standing)? {
-  if not @has(id, ticket) { return none }
+pub fn Stripe.standing(self, ticket: Ticket) -> (Int, Standing)? {
+  if not @has(ticket) { return none }
 
   request = @requests[ticket.seat]
   if request.is_granted() { return (request.number, :granted) }
@@ -148,39 +136,26 @@ pub fn Stripe.standing(self, id: StripeId, ticket: Ticket) -> (Int, Standing)? {
 }
 
 // Returns false if the request has left.
-pub fn Stripe.mark_granted(edit self, id: StripeId, ticket: Ticket) -> Bool {
-  if not @has(id, ticket) { return false }
+pub fn Stripe.mark_granted(edit self, ticket: Ticket) -> Bool {
+  if not @has(ticket) { return false }
 
   @requests[ticket.seat].may_wait_here = false
   @requests[ticket.seat].may_wait_in_center = false
   true
 }
 
-pub data Finding {
-  obstacle: Obstacle?,
-  // The serial of an arrival that was left out, because it has no number yet.
-  unnumbered: Int?,
-  // If nobody is seated, this is how many have been.
-  empty_after: Int?,
-}
-
 // Finds what's in the way of the first of the probed boxes that has a conflict here.
-pub simd fn Stripe.search(
-  self,
-  id: StripeId,
-  footprint: Footprint,
-  number: Int,
-  probes: [Probe],
-) -> Finding {
+pub simd fn Stripe.search(self, query: Query) -> Finding {
+  Query { footprint, number, probes } = query
   var obstacle: Obstacle? = none
   for probe in probes {
-    if ((probe.stripes >> id) & 1) == 0 { continue }
+    if ((probe.stripes >> @id) & 1) == 0 { continue }
     sides = footprint.box(probe.box)
     seat =
       @newest_conflict(sides, footprint.is_write(probe.box), probe.signature, number) else continue
     obstacle = Obstacle {
       box: probe.box,
-      blocker: Ticket { stripe: id, seat, serial: @requests[seat].serial },
+      blocker: Ticket { shard: @id, seat, serial: @requests[seat].serial },
       blocker_number: @requests[seat].number,
       is_blocker_waiting: if @requests[seat].is_granted() { false } else { none },
       point: @product_at(seat).shared_point(sides) else panic("they were found to overlap"),
@@ -217,19 +192,19 @@ inline fn Stripe.newest_conflict(
   newest
 }
 
-pub fn Stripe.has(self, _id: StripeId, ticket: Ticket) -> Bool {
+pub fn Stripe.has(self, ticket: Ticket) -> Bool {
   @requests.get(ticket.seat)?.serial == ticket.serial
 }
 
 // Returns what will be woken when the request leaves, or none if it has left.
-pub fn Stripe.watch(edit self, id: StripeId, ticket: Ticket) -> tasks.Notify? {
-  if not @has(id, ticket) { return none }
+pub fn Stripe.watch(edit self, ticket: Ticket) -> tasks.Notify? {
+  if not @has(ticket) { return none }
   @wakes.get_or_insert_by(ticket.seat, () => tasks.Notify.new())
 }
 
 // Ends a request, granted or not. A second call does nothing.
-pub fn Stripe.release(edit self, id: StripeId, ticket: Ticket) {
-  if not @has(id, ticket) { return }
+pub fn Stripe.release(edit self, ticket: Ticket) {
+  if not @has(ticket) { return }
 
   seat = ticket.seat
   if @unnumbered == seat { @unnumbered = none }

@@ -1,8 +1,8 @@
 import random
 import ./box
-import ./footprint { Lock }
+import ./footprint { Footprint, Lock }
 import ./schema { Schema }
-import ./signature { Layout }
+import ./signature { Layout, Probe }
 import ./wide_world
 
 data Seated { ticket: Ticket, number: Int, footprint: Footprint }
@@ -30,7 +30,7 @@ fn plain_search(seated: [Seated], footprint: Footprint, number: Int) -> (Size, T
 fn Stripe.offer(edit self, schema: Schema, locks: [Lock]) -> Admission {
   simple = Product.reduce(schema, locks) else return :turned_away
   signature = Layout(schema).sign_product(simple.limits, simple.is_write)
-  @admit(0, Frozen.of(simple), signature)
+  @admit(StripeOffer { product: Frozen.of(simple), signature })
 }
 
 fn numbered(number: Int) -> Numbering { Numbering { number, is_center_empty: true } }
@@ -38,25 +38,25 @@ fn numbered(number: Int) -> Numbering { Numbering { number, is_center_empty: tru
 test "a stripe finds what a comparison of every pair of boxes does" (seed: u32) {
   schema = wide_world.schema()
   layout = Layout(schema)
-  var rng = random.new(seed), stripe = Stripe {}, seated = List<Seated>()
+  var rng = random.new(seed), stripe = Stripe(0), seated = List<Seated>()
   for number in 1..=60 {
     if rng.below(3) == 0 and not seated.is_empty() {
-      stripe.release(0, seated.remove(rng.below(seated.size)).ticket)
+      stripe.release(seated.remove(rng.below(seated.size)).ticket)
     }
 
     locks = wide_world.random_locks(edit rng, 10)
     :seated(ticket) = stripe.offer(schema, locks) else continue
-    stripe.set_number(0, ticket.serial, numbered(number))
+    stripe.set_number(ticket.serial, numbered(number))
     seated.push(Seated { ticket, number, footprint: Footprint(schema, locks) })
     is_free = plain_search(seated, Footprint(schema, locks), number) is none
-    expect (stripe.standing(0, ticket) is some((_, :granted))) == is_free
+    expect (stripe.standing(ticket) is some((_, :granted))) == is_free
 
     asker = seated[rng.below(seated.size)]
     probes = List.filled_by(asker.footprint.box_count(), at => {
       Probe { ..layout.probe(asker.footprint, at), stripes: 1 }
     })
 
-    found = stripe.search(0, asker.footprint, asker.number, probes)
+    found = stripe.search(Query { footprint: asker.footprint, number: asker.number, probes })
     expect found.obstacle.map(obstacle => (obstacle.box, obstacle.blocker))
       == plain_search(seated, asker.footprint, asker.number)
   }
@@ -66,29 +66,29 @@ fn write_day(day: Int) -> List<Lock> { [:writing(:exactly("day", day))] }
 
 test "nobody is seated until the last arrival has its number or has left" {
   schema = wide_world.schema()
-  var stripe = Stripe {}
+  var stripe = Stripe(0)
   :seated(first) = stripe.offer(schema, write_day(1)) else panic("it's empty")
   expect stripe.offer(schema, write_day(2)) == :behind(first.serial)
-  stripe.set_number(0, first.serial, numbered(7))
+  stripe.set_number(first.serial, numbered(7))
 
   :seated(second) = stripe.offer(schema, write_day(2)) else panic("the first has its number")
-  stripe.set_number(0, first.serial, numbered(8))
-  expect stripe.standing(0, first)?.0 == 7
+  stripe.set_number(first.serial, numbered(8))
+  expect stripe.standing(first)?.0 == 7
   expect stripe.offer(schema, write_day(3)) == :behind(second.serial)
-  stripe.release(0, second)
+  stripe.release(second)
 
   :seated(third) = stripe.offer(schema, write_day(3)) else panic("the second has left")
-  stripe.release(0, second)
-  expect third.seat == second.seat and stripe.has(0, third) and not stripe.has(0, second)
+  stripe.release(second)
+  expect third.seat == second.seat and stripe.has(third) and not stripe.has(second)
 }
 
 test "a stripe turns requests away once it's full, or once many look alike" {
   (step, expected) = each((0, max_candidates + 1), (1, max_seats))
   schema = wide_world.schema()
-  var stripe = Stripe {}, count = 0
+  var stripe = Stripe(0), count = 0
   while stripe.offer(schema, write_day(count * step)) is :seated(ticket) {
     count += 1
-    stripe.set_number(0, ticket.serial, numbered(count))
+    stripe.set_number(ticket.serial, numbered(count))
   }
 
   expect count == expected

@@ -1,5 +1,6 @@
 import random { Rng }
 import ./footprint { Lock }
+import ./record { Record }
 import ./schema { Field }
 import ./small_world { is_locked, is_written }
 
@@ -29,38 +30,38 @@ fn conflict(a: PlainRequest, b: PlainRequest) -> Bool {
 }
 
 fn must_wait(request: PlainRequest, live: [PlainRequest]) -> Bool {
-  live.any(other => request.rivals.has(other.ticket.number))
+  live.any(other => request.rivals.has(other.ticket.serial))
 }
 
-fn Arbiter.is_granted(edit self, ticket: Ticket) -> Bool {
+fn Center.is_granted(edit self, ticket: Ticket) -> Bool {
   @has(ticket) and @obstacle(ticket) is none
 }
 
 // Releases a request, and returns those that this lets in, in order. It asks a copy, since asking
 // makes waiters look again, and they have to be right however long it is since anybody did.
-fn Arbiter.let_in_by(edit self, leaving: Ticket) -> List<Ticket> {
+fn Center.let_in_by(edit self, leaving: Ticket) -> List<Ticket> {
   var before = copy self
   @release(leaving)
   var after = copy self, granted = List<Ticket>()
   for seat, request in @requests {
-    ticket = Ticket { number: request.number else continue, seat: u32(seat) }
+    ticket = Ticket { shard: center_id, seat: u32(seat), serial: request.number else continue }
     if after.is_granted(ticket) and not before.is_granted(ticket) { granted.push(ticket) }
   }
 
-  granted.sorted_by(ticket => ticket.number)
+  granted.sorted_by(ticket => ticket.serial)
 }
 
-fn expect_same_state(edit arbiter: Arbiter, schema: Schema, live: [PlainRequest]) {
+fn expect_same_state(edit center: Center, schema: Schema, live: [PlainRequest]) {
   for request in live {
-    expect arbiter.is_granted(request.ticket) == not must_wait(request, live)
-    expect (arbiter.obstacle(request.ticket) is not none) == must_wait(request, live)
+    expect center.is_granted(request.ticket) == not must_wait(request, live)
+    expect (center.obstacle(request.ticket) is not none) == must_wait(request, live)
 
-    obstacle = arbiter.obstacle(request.ticket) else continue
+    obstacle = center.obstacle(request.ticket) else continue
     blocker = live.first_where(other => other.ticket == obstacle.blocker) else panic("it's gone")
-    expect blocker.ticket.number < request.ticket.number
+    expect blocker.ticket.serial < request.ticket.serial
     expect obstacle.is_blocker_waiting == must_wait(blocker, live)
 
-    sample = obstacle.sample(schema)
+    sample = schema.record_at(obstacle.point)
     expect schema.point_of(sample) succeeds
     expect is_locked(sample, request.locks) and is_locked(sample, blocker.locks)
     expect is_written(sample, request.locks) or is_written(sample, blocker.locks)
@@ -68,8 +69,8 @@ fn expect_same_state(edit arbiter: Arbiter, schema: Schema, live: [PlainRequest]
 }
 
 // This doesn't rely on the rule for waiting, but looks for the harm that the rule should prevent.
-fn expect_no_harm(edit arbiter: Arbiter, records: [Record], live: [PlainRequest]) {
-  holders = live.filter(request => arbiter.is_granted(request.ticket))
+fn expect_no_harm(edit center: Center, records: [Record], live: [PlainRequest]) {
+  holders = live.filter(request => center.is_granted(request.ticket))
   for place in 0..records.size {
     if holders.any(holder => holder.written.has(place)) {
       expect holders.count(holder => holder.locked.has(place)) == 1
@@ -82,14 +83,14 @@ fn expect_no_harm(edit arbiter: Arbiter, records: [Record], live: [PlainRequest]
 test "grants, waits and samples agree with a version that tries every record" (seed: u32) {
   schema = small_world.schema()
   records = small_world.all_records()
-  var rng = random.new(seed), arbiter = Arbiter(schema), live = List<PlainRequest>()
+  var rng = random.new(seed), center = Center(schema), live = List<PlainRequest>()
   for (steps, percent_requests) in [(50, 80), (80, 15)] {
     for _ in 0..steps {
       if rng.below(100) < percent_requests {
         locks = small_world.random_locks(edit rng)
-        var request = plain_request(arbiter.add(Footprint(schema, locks)), locks, records)
+        var request = plain_request(center.add(Footprint(schema, locks)).0, locks, records)
         for other in live {
-          if conflict(request, other) { request.rivals.add(other.ticket.number) }
+          if conflict(request, other) { request.rivals.add(other.ticket.serial) }
         }
 
         live.push(request)
@@ -97,70 +98,70 @@ test "grants, waits and samples agree with a version that tries every record" (s
         waiting = live.filter_map(each => if must_wait(each, live) { each.ticket } else { none })
         leaving = live.remove(rng.below(live.size))
         let_in = live.filter(each => waiting.has(each.ticket) and not must_wait(each, live))
-        expect arbiter.let_in_by(leaving.ticket) == let_in.map(each => each.ticket)
+        expect center.let_in_by(leaving.ticket) == let_in.map(each => each.ticket)
       }
 
-      var asked = copy arbiter
+      var asked = copy center
       expect_same_state(edit asked, schema, live)
       expect_no_harm(edit asked, records, live)
-      if rng.below(4) == 0 { arbiter = asked }
+      if rng.below(4) == 0 { center = asked }
     }
   }
 }
 
 fn calendar() -> Schema { Schema([Field { name: "day", domain: :range(1, 365) }]) }
 
-fn Arbiter.write_days(edit self, first: Int, last: Int) -> Ticket {
-  @add(Footprint(calendar(), [:writing(:between("day", first, last))]))
+fn Center.write_days(edit self, first: Int, last: Int) -> Ticket {
+  @add(Footprint(calendar(), [:writing(:between("day", first, last))])).0
 }
 
-fn Arbiter.read_days(edit self, first: Int, last: Int) -> Ticket {
-  @add(Footprint(calendar(), [:reading(:between("day", first, last))]))
+fn Center.read_days(edit self, first: Int, last: Int) -> Ticket {
+  @add(Footprint(calendar(), [:reading(:between("day", first, last))])).0
 }
 
 test "a reader doesn't overtake a waiting writer, but an unrelated request does" {
-  var arbiter = Arbiter(calendar())
-  holder = arbiter.read_days(1, 10)
-  writer = arbiter.write_days(10, 20)
-  reader = arbiter.read_days(20, 30)
-  unrelated = arbiter.write_days(31, 40)
-  expect arbiter.is_granted(unrelated)
-  expect arbiter.obstacle(reader) is some(obstacle)
+  var center = Center(calendar())
+  holder = center.read_days(1, 10)
+  writer = center.write_days(10, 20)
+  reader = center.read_days(20, 30)
+  unrelated = center.write_days(31, 40)
+  expect center.is_granted(unrelated)
+  expect center.obstacle(reader) is some(obstacle)
     and obstacle.blocker == writer
-    and obstacle.is_blocker_waiting
+    and obstacle.is_blocker_waiting == true
 
-  expect arbiter.let_in_by(holder) == [writer]
-  expect arbiter.let_in_by(writer) == [reader]
+  expect center.let_in_by(holder) == [writer]
+  expect center.let_in_by(writer) == [reader]
 }
 
 test "a waiter that gives up lets in only those that it alone held back" {
-  var arbiter = Arbiter(calendar())
-  holder = arbiter.write_days(1, 10)
-  quitter = arbiter.write_days(10, 20)
-  behind_both = arbiter.read_days(10, 20)
-  behind_quitter = arbiter.read_days(20, 20)
-  expect arbiter.let_in_by(quitter) == [behind_quitter]
-  expect arbiter.let_in_by(holder) == [behind_both]
+  var center = Center(calendar())
+  holder = center.write_days(1, 10)
+  quitter = center.write_days(10, 20)
+  behind_both = center.read_days(10, 20)
+  behind_quitter = center.read_days(20, 20)
+  expect center.let_in_by(quitter) == [behind_quitter]
+  expect center.let_in_by(holder) == [behind_both]
 }
 
 test "a second release doesn't free whoever has the seat now" {
-  var arbiter = Arbiter(calendar())
-  first = arbiter.write_days(1, 1)
-  arbiter.release(first)
-  second = arbiter.write_days(1, 1)
-  third = arbiter.write_days(1, 1)
-  expect second.seat == first.seat and arbiter.let_in_by(first).is_empty()
-  expect arbiter.is_granted(second) and not arbiter.is_granted(third)
-  expect not arbiter.is_granted(first)
+  var center = Center(calendar())
+  first = center.write_days(1, 1)
+  center.release(first)
+  second = center.write_days(1, 1)
+  third = center.write_days(1, 1)
+  expect second.seat == first.seat and center.let_in_by(first).is_empty()
+  expect center.is_granted(second) and not center.is_granted(third)
+  expect not center.is_granted(first)
 }
 
 // If they all watched the holder, each release would wake the whole queue.
 test "a waiter watches the newest request in its way, whether that reads or writes" {
-  var arbiter = Arbiter(calendar())
-  var ahead = arbiter.write_days(1, 1)
+  var center = Center(calendar())
+  var ahead = center.write_days(1, 1)
   for place in 0..60 {
-    waiter = if place % 3 == 0 { arbiter.read_days(1, 1) } else { arbiter.write_days(1, 1) }
-    expect arbiter.obstacle(waiter)?.blocker == ahead
+    waiter = if place % 3 == 0 { center.read_days(1, 1) } else { center.write_days(1, 1) }
+    expect center.obstacle(waiter)?.blocker == ahead
     ahead = waiter
   }
 }

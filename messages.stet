@@ -1,0 +1,66 @@
+// What the shards of a table are told, and what they answer. These aren't in core/, because a
+// public port can't mention a type that's declared there.
+
+import tasks
+import ./core/box { Coordinate }
+import ./core/footprint { Footprint }
+import ./core/product { Product }
+import ./core/scope { Setup }
+import ./core/signature { Probe, Signature, stripe_count }
+
+// The stripes come first among the shards. Then there's the center, and last is the reference,
+// which never changes, so that threads can read it side by side.
+internal const center_id = stripe_count
+internal const reference_id = stripe_count + 1
+
+internal type ShardId = Int where 0 <= it <= reference_id
+
+// A place in a shard's list of requests, which is used again after a release.
+internal type Seat = u32
+
+// Each shard counts its own arrivals, so a serial is never used again there.
+internal data Ticket { shard: ShardId, seat: Seat, serial: Int }
+
+// The table's id keeps a ticket from being mistaken for one of another table's.
+internal data Key { table_id: tasks.Notify, ticket: Ticket }
+
+// What the reference makes of a request.
+internal data Plan { table_id: tasks.Notify, setup: Frozen<Setup>, product: Product? }
+
+// Why a request waits. Both requests cover the point, and at least one of them writes it.
+internal data Obstacle {
+  // Which of the waiter's boxes has the point.
+  box: Size,
+  blocker: Ticket,
+  blocker_number: Int,
+  // This is none if it depends on shards that haven't been asked.
+  is_blocker_waiting: Bool?,
+  point: List<Coordinate>,
+}
+
+internal data CenterOffer { footprint: Frozen<Footprint> }
+
+internal data StripeOffer { product: Frozen<Product>, signature: Signature }
+
+internal type Admission =
+  | seated(Ticket)
+  // The arrival that has this serial needs its number first.
+  | behind(Int)
+  | turned_away
+
+// A request's number, and whether the center was empty when that was given out.
+internal data Numbering { number: Int, is_center_empty: Bool }
+
+// What a stripe knows of one of its requests.
+internal type Standing = granted | unsure(Frozen<Product>, may_wait_in_center: Bool)
+
+// Asks what's in the way of the request that has this footprint and number.
+internal data Query { footprint: read Footprint, number: Int, probes: [Probe] }
+
+internal data Finding {
+  obstacle: Obstacle?,
+  // The serial of an arrival that was left out, because it has no number yet.
+  unnumbered: Int?,
+  // If nobody is seated, this is how many have been.
+  empty_after: Int?,
+}
