@@ -25,7 +25,13 @@ internal data Ticket { shard: ShardId, seat: Seat, serial: Int }
 internal data Key { table_id: tasks.Notify, ticket: Ticket }
 
 // What the reference makes of a request.
-internal data Plan { table_id: tasks.Notify, setup: Frozen<Setup>, product: Product? }
+internal data Plan { table_id: tasks.Notify, setup: Frozen<Setup>, route: Route }
+
+internal type Route =
+  | to_stripe(ShardId, StripeOffer)
+  | to_center(Product)
+  // It isn't a product, so the caller has to reduce it.
+  | unreduced
 
 // Why a request waits. Both requests cover the point, and at least one of them writes it.
 internal data Obstacle {
@@ -38,7 +44,12 @@ internal data Obstacle {
   point: List<Coordinate>,
 }
 
-internal data CenterOffer { footprint: Frozen<Footprint> }
+// The stripes that may have earlier conflicts for a request in the center, with a bit for each. The
+// boxes before cleared are known to have none there.
+internal data Errand { footprint: Frozen<Footprint>, stripes: u64, cleared: Size = 0 }
+
+// What the center knows of one of its requests. It's granted if both of these are none.
+internal data Inspection { obstacle: Obstacle?, errand: Errand? }
 
 internal data StripeOffer { product: Frozen<Product>, signature: Signature }
 
@@ -52,9 +63,12 @@ internal type Admission =
 internal data Numbering { number: Int, is_center_empty: Bool }
 
 // What a stripe knows of one of its requests.
-internal type Standing = granted | unsure(Frozen<Product>, may_wait_in_center: Bool)
+internal type Standing =
+  | granted
+  | unsure(Frozen<Product>, may_wait_here: Bool, may_wait_in_center: Bool)
 
-// Asks what's in the way of the request that has this footprint and number.
+// Asks what's in the way of the request that has this footprint and number. The center doesn't need
+// probes.
 internal data Query { footprint: read Footprint, number: Int, probes: [Probe] }
 
 internal data Finding {

@@ -19,7 +19,10 @@ import ./core/record
 import ./core/schema as schemas
 import ./core/scope as scopes { Setup }
 import ./core/stripe { Stripe }
-import ./messages { CenterOffer, Key, Obstacle, Plan, Ticket, center_id }
+import ./messages {
+  Admission, Errand, Finding, Inspection, Key, Numbering, Obstacle, Plan, Query, Route, ShardId,
+  Standing, StripeOffer, Ticket, center_id, reference_id,
+}
 
 pub type Schema = schemas.Schema
 pub type Field = schemas.Field

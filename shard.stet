@@ -4,48 +4,134 @@ part of predlocks
 // method's first parameter is what picks the shard.
 pub port type Shard { table_id: tasks.Notify, role: Role }
 
-type Role = stripe(Stripe) | center(Box<Center>) | reference(Frozen<Setup>)
+type Role = stripe(Stripe) | center(Box<Center>) | reference(Reference)
 
 fn new_shards(table_id: tasks.Notify, setup: Setup) -> List<Shard> {
-  var roles = List.filled_by(center_id, id => Role.stripe(Stripe(id)))
-  roles.push(:center(Box.of(Center(setup.schema))))
-  roles.push(:reference(Frozen.of(setup)))
-  roles.map(role => Shard { table_id, role })
+  var shards = List.filled_by(center_id, id => Shard { table_id, role: :stripe(Stripe(id)) })
+  shards.push(Shard { table_id, role: :center(Box.of(Center(setup.schema))) })
+  copies = List.filled_by(reference_id, _ => Frozen.of(setup))
+  shards.push(Shard { table_id, role: :reference(Reference { setup, copies }) })
+  shards
 }
 
 const wrong_role = "a shard's id says what its role is"
+
+// The reference
+
+// A request keeps a copy of the setup. Each of the other shards has its own, so that threads don't
+// all fight over one count of references.
+type Reference { setup: Setup, copies: List<Frozen<Setup>> }
+
+fn Reference.route(self, locks: [Lock]) -> Route fails Mismatch {
+  product = Product.reduce(@setup.schema, locks) else return :unreduced
+  stripes = @setup.layout.stripes_of_product(product.limits)
+  if not stripes.is_power_of_two() { return :to_center(product) }
+
+  signature = @setup.layout.sign_product(product.limits, product.is_write)
+  :to_stripe(stripes.trailing_zeros(), StripeOffer { product: Frozen.of(product), signature })
+}
+
+internal fn Shard.plan(self, _id: Int, locks: [Lock]) -> Plan fails Mismatch {
+  :reference(reference) = @role else panic(wrong_role)
+  route = reference.route(locks)
+  home = if route is :to_stripe(stripe, _) { stripe } else { center_id }
+  Plan { table_id: @table_id, setup: reference.copies[home], route }
+}
+
+// The stripes
+
+fn Shard.stripe(self) -> edit Stripe {
+  :stripe(stripe) = edit @role else panic(wrong_role)
+  stripe
+}
+
+internal fn Shard.admit(edit self, _id: Int, offer: StripeOffer) -> Admission {
+  @stripe().admit(offer)
+}
+
+internal fn Shard.set_number(edit self, _id: Int, serial: Int, numbering: Numbering) {
+  @stripe().set_number(serial, numbering)
+}
+
+internal fn Shard.standing(self, _id: Int, ticket: Ticket) -> (Int, Standing)? {
+  @stripe().standing(ticket)
+}
+
+// Does both of those under one lock.
+internal fn Shard.settle(
+  edit self,
+  _id: Int,
+  ticket: Ticket,
+  numbering: Numbering?,
+) -> (Int, Standing)? {
+  if numbering is some(given) { @stripe().set_number(ticket.serial, given) }
+  @stripe().standing(ticket)
+}
+
+internal fn Shard.search_stripe(self, _id: Int, query: Query) -> Finding { @stripe().search(query) }
+
+internal fn Shard.mark_granted(edit self, _id: Int, ticket: Ticket) -> Bool {
+  @stripe().mark_granted(ticket)
+}
+
+// The center
 
 fn Shard.center(self) -> edit Center {
   :center(center) = edit @role else panic(wrong_role)
   center
 }
 
-internal fn Shard.plan(self, _id: Int, locks: [Lock]) -> Plan fails Mismatch {
-  :reference(setup) = @role else panic(wrong_role)
-  Plan { table_id: @table_id, setup, product: Product.reduce(setup.schema, locks) }
+internal fn Shard.issue_number(edit self, _id: Int, stripe: ShardId, serial: Int) -> Numbering? {
+  @center().issue_number(stripe, serial)
 }
 
-internal fn Shard.add(edit self, _id: Int, offer: CenterOffer) -> (Ticket, Obstacle?) {
-  @center().add(offer.footprint)
+internal fn Shard.forget_stripe(edit self, _id: Int, stripe: ShardId, arrival_count: Int) {
+  @center().forget_stripe(stripe, arrival_count)
 }
 
-internal fn Shard.obstacle(edit self, _id: Int, ticket: Ticket) -> Obstacle? {
-  @center().obstacle(ticket)
+internal fn Shard.add(edit self, _id: Int, offer: Errand) -> (Ticket, Inspection) {
+  @center().add(offer)
 }
+
+internal fn Shard.inspect(edit self, _id: Int, ticket: Ticket) -> Inspection? {
+  @center().inspect(ticket)
+}
+
+internal fn Shard.search_center(self, _id: Int, query: Query) -> Obstacle? {
+  @center().search(query)
+}
+
+internal fn Shard.advance(
+  edit self,
+  _id: Int,
+  ticket: Ticket,
+  stripes: u64,
+  cleared: Size,
+) -> Bool {
+  @center().advance(ticket, stripes, cleared)
+}
+
+// Either of those
 
 internal fn Shard.has(self, _id: Int, key: Key) -> Bool {
-  key.table_id == @table_id and @center().has(key.ticket)
+  if key.table_id != @table_id { return false }
+  if @role is :stripe(stripe) { stripe.has(key.ticket) } else { @center().has(key.ticket) }
 }
 
 // Returns what will be woken when the request leaves, or none if it has left.
 internal fn Shard.watch(edit self, _id: Int, ticket: Ticket) -> tasks.Notify? uses tasks {
-  @center().watch(ticket)
+  if edit @role is :stripe(stripe) { stripe.watch(ticket) } else { @center().watch(ticket) }
 }
 
 // Returns false if the key is another table's.
 internal fn Shard.release(edit self, _id: Int, key: Key) -> Bool uses tasks {
   if key.table_id != @table_id { return false }
 
-  @center().release(key.ticket)
+  if edit @role is :stripe(stripe) {
+    stripe.release(key.ticket)
+  } else {
+    @center().release(key.ticket)
+  }
+
   true
 }

@@ -6,13 +6,24 @@
 //
 // That depends only on who is left, so a release does nothing for the waiters but wake those that
 // sleep. Whether one has been granted is worked out when somebody asks.
+//
+// The table is in shards, so that threads seldom wait for each other. A product whose keys all fall
+// in one stripe is kept there, and anything else in the center. A request has to look in the
+// center, and in each stripe that it has records in. It can do that one shard at a time, because a
+// request is in its shard before it gets its number, and earlier requests only ever leave.
 
-import ../messages { CenterOffer, Key, Obstacle, center_id, reference_id }
+import ../messages {
+  Errand, Inspection, Key, Obstacle, Plan, Query, ShardId, Standing, StripeOffer, Ticket, center_id,
+  reference_id,
+}
 import ../predlocks { Locks }
 import ./footprint { Footprint, Lock }
 import ./record { Record }
 import ./schema { Mismatch }
-import ./scope { Scope }
+import ./scope { Scope, Setup }
+
+// How many of a request's boxes a stripe is asked about at once.
+const boxes_per_query = 32
 
 // A request that's in the table, granted or not.
 pub unique type Place { pub readonly key: Key, pub readonly scope: Scope, pub readonly number: Int }
@@ -24,24 +35,89 @@ fn leave(key: Key) {
   if not Locks.release(key.ticket.shard, key) { panic(wrong_table) }
 }
 
-// Puts a request in line, and says what's in its way.
+// Puts a request in line, and says what's in its way. The Place is built straight after the call
+// that adds the request, so that it's released even if the task is stopped.
 pub fn enter(locks: [Lock]) -> (Place, Obstacle?) fails Mismatch {
-  plan = Locks.plan(reference_id, locks)
-  schema = plan.setup.schema
-  footprint = Frozen.of(match plan.product {
-    some(product) => product.footprint(schema)
-    none => Footprint(schema, locks)
-  })
+  Plan { table_id, setup, route } = Locks.plan(reference_id, locks)
+  footprint = match take route {
+    :to_stripe(stripe, offer) => {
+      if take_seat(stripe, offer) is some(ticket) {
+        scope = Scope { setup, shape: :product(take offer.product) }
+        return settle(Place { key: Key { table_id, ticket }, scope, number: 0 })
+      }
 
-  scope = Scope { setup: plan.setup, shape: :footprint(footprint) }
-  (ticket, obstacle) = Locks.add(center_id, CenterOffer { footprint })
-  (Place { key: Key { table_id: plan.table_id, ticket }, scope, number: ticket.serial }, obstacle)
+      offer.product.footprint(setup.schema)
+    }
+    :to_center(product) => product.footprint(setup.schema)
+    :unreduced => Footprint(setup.schema, locks)
+  }
+
+  errand = Errand {
+    stripes: setup.layout.stripes_of_footprint(footprint),
+    footprint: Frozen.of(footprint),
+  }
+
+  (ticket, inspection) = Locks.add(center_id, errand)
+  scope = Scope { setup, shape: :footprint(take errand.footprint) }
+  place = Place { key: Key { table_id, ticket }, scope, number: ticket.serial }
+  obstacle = place.explain(look_from_center(place.scope.setup, ticket, inspection))
+  (place, obstacle)
+}
+
+// Returns none if the stripe turns the request away.
+fn take_seat(stripe: ShardId, offer: StripeOffer) -> Ticket? {
+  loop {
+    match Locks.admit(stripe, offer) {
+      :seated(ticket) => return ticket
+      :behind(serial) => number_for_another(stripe, serial)
+      :turned_away => return none
+    }
+  }
+}
+
+// Does for another thread's arrival what that thread is about to, so that nobody waits for it.
+fn number_for_another(stripe: ShardId, serial: Int) {
+  if Locks.issue_number(center_id, stripe, serial) is some(numbering) {
+    Locks.set_number(stripe, serial, numbering)
+  }
+}
+
+// Gets a number for a request that has just been seated.
+fn settle(take place: Place) -> (Place, Obstacle?) {
+  ticket = place.key.ticket
+  numbering = Locks.issue_number(center_id, ticket.shard, ticket.serial)
+  (number, standing) = Locks.settle(ticket.shard, ticket, numbering) else panic(wrong_table)
+  place.number = number
+  if standing is :granted { return (place, none) }
+
+  obstacle = place.explain(look_from_stripe(place.scope.setup, ticket, number, standing))
+  (place, obstacle)
 }
 
 // Returns none if the request is granted.
 pub fn Place.obstacle(self) -> Obstacle? {
   if not Locks.has(@key.ticket.shard, @key) { panic(wrong_table) }
-  Locks.obstacle(center_id, @key.ticket)
+  @explain(look(@scope.setup, @key.ticket))
+}
+
+// Finds out whether the blocker is waiting too. If that has just left, it looks for another.
+fn Place.explain(self, take first: Outcome) -> Obstacle? {
+  var outcome = first
+  loop {
+    obstacle = match take outcome {
+      :blocked(found) => found
+      :granted => return none
+      :gone => panic(wrong_table)
+    }
+
+    if obstacle.is_blocker_waiting is not none { return obstacle }
+    theirs = look(@scope.setup, obstacle.blocker)
+    if theirs is not :gone {
+      return Obstacle { ..obstacle, is_blocker_waiting: theirs is :blocked(_) }
+    }
+
+    outcome = look(@scope.setup, @key.ticket)
+  }
 }
 
 pub fn Place.sample(self, obstacle: Obstacle) -> Record {
@@ -56,4 +132,113 @@ pub fn Place.wait_for_turn(self) -> Obstacle? {
     wake = Locks.watch(shard, blocker.ticket) else continue
     if not wake.wait_until(forever, () => not Locks.has(shard, blocker)) { return @obstacle() }
   }
+}
+
+type Outcome = granted | blocked(Obstacle) | gone
+
+// Works out how any request stands, and leaves what it learns with the request.
+fn look(setup: Setup, ticket: Ticket) -> Outcome {
+  if ticket.shard == center_id {
+    look_from_center(setup, ticket, Locks.inspect(center_id, ticket) else return :gone)
+  } else {
+    (number, standing) = Locks.standing(ticket.shard, ticket) else return :gone
+    look_from_stripe(setup, ticket, number, standing)
+  }
+}
+
+fn look_from_stripe(setup: Setup, ticket: Ticket, number: Int, standing: Standing) -> Outcome {
+  :unsure(product, may_wait_here, may_wait_in_center) = standing else return :granted
+  footprint = product.footprint(setup.schema)
+  var search = Search {
+    number,
+    stripes: u64(may_wait_here) << ticket.shard,
+    cleared: 0,
+    best: none,
+  }
+
+  if may_wait_in_center {
+    search.best = Locks.search_center(center_id, Query { footprint, number, probes: [] })
+  }
+
+  search.run(setup, footprint)
+  if take search.best is some(obstacle) { return :blocked(obstacle) }
+  if Locks.mark_granted(ticket.shard, ticket) { :granted } else { :gone }
+}
+
+fn look_from_center(setup: Setup, ticket: Ticket, take inspection: Inspection) -> Outcome {
+  var best = take inspection.obstacle
+  if inspection.errand is some(errand) {
+    var search = Search {
+      number: ticket.serial,
+      stripes: errand.stripes,
+      cleared: errand.cleared,
+      best,
+    }
+
+    search.run(setup, errand.footprint)
+    has_learned = search.cleared > errand.cleared or search.stripes != errand.stripes
+    if has_learned and not Locks.advance(center_id, ticket, search.stripes, search.cleared) {
+      return :gone
+    }
+
+    best = take search.best
+  }
+
+  :blocked(best else return :granted)
+}
+
+// A search of some stripes for what's in a request's way. It drops those that it finds empty.
+type Search { number: Int, stripes: u64, cleared: Size, best: Obstacle? }
+
+// A waiter is told of the first of its boxes that has a conflict, and the newest request there. So
+// a long queue for the same records forms a chain, and a release wakes only the next in line.
+fn Search.consider(edit self, take found: Obstacle) {
+  if @best is some(best)
+      and (best.box, -best.blocker_number) <= (found.box, -found.blocker_number) {
+    return
+  }
+
+  @best = found
+}
+
+fn Search.run(edit self, setup: Setup, footprint: Footprint) {
+  while @stripes != 0 {
+    end = min(
+      @cleared + boxes_per_query,
+      if @best is some(best) { best.box + 1 } else { footprint.box_count() },
+    )
+    if end <= @cleared { return }
+
+    probes = List.filled_by(end - @cleared, at => setup.layout.probe(footprint, @cleared + at))
+    var left: u64 = 0
+    for probe in probes { left |= probe.stripes & @stripes }
+    while left != 0 {
+      @ask(left.trailing_zeros(), Query { footprint, number: @number, probes })
+      left &= left - 1
+    }
+
+    if @best is some(best) and best.box < end {
+      @cleared = best.box
+      return
+    }
+
+    @cleared = end
+  }
+}
+
+fn Search.ask(edit self, stripe: ShardId, query: Query) {
+  var finding = Locks.search_stripe(stripe, query)
+
+  // That arrival may have been given an earlier number than this request. Any after it can't be.
+  if finding.unnumbered is some(serial) {
+    number_for_another(stripe, serial)
+    finding = Locks.search_stripe(stripe, query)
+  }
+
+  if finding.empty_after is some(arrival_count) {
+    Locks.forget_stripe(center_id, stripe, arrival_count)
+    @stripes &= ~(u64(1) << stripe)
+  }
+
+  if take finding.obstacle is some(found) { @consider(found) }
 }

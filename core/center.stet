@@ -4,12 +4,14 @@
 // A waiter remembers one blocker, and searches again only once that has left.
 
 import tasks
-import ../messages { Obstacle, Seat, Ticket, center_id }
+import ../messages {
+  Errand, Inspection, Numbering, Obstacle, Query, Seat, ShardId, Ticket, center_id,
+}
 import ./box { Side }
 import ./box_index { BoxIndex, EntryId }
-import ./footprint { Footprint }
 import ./region { Region }
 import ./schema { Schema }
+import ./signature { stripe_count }
 
 type Access = reads | writes
 
@@ -23,10 +25,11 @@ type Request {
   // This is none while the seat is free.
   number: Int? = none,
   parts: List<Part> = [],
-  // The parts before this one have no earlier conflict. Earlier requests only ever leave, so those
-  // never need another search. The request is granted when this reaches the end.
+  // The parts before this one have no earlier conflict here. Earlier requests only ever leave, so
+  // those never need another search.
   cleared: Size = 0,
   blocker: Blocker? = none,
+  errand: Errand? = none,
   // This is made when somebody first sleeps until the request leaves.
   wake: tasks.Notify? = none,
 }
@@ -34,13 +37,20 @@ type Request {
 // The boxes for one kind of access, stamped with their requests' numbers.
 type Shelf { index: BoxIndex, seat_of_entry: List<Seat> = [] }
 
+// The last of a stripe's arrivals that was given a number.
+data Issued { serial: Int = 0, number: Int = 0 }
+
 pub type Center {
+  next_number: Int = 1,
+  request_count: Size = 0,
+  // This has a bit for each stripe that may have a request with a number.
+  used_stripes: u64 = 0,
+  issued: [Issued; stripe_count] = [Issued {}; stripe_count],
   // These are apart so that a reader is never compared with other readers.
   readers: Shelf,
   writers: Shelf,
   requests: List<Request> = [],
   free_seats: List<Seat> = [],
-  next_number: Int = 1,
   scratch_box: List<Side> = [],
 }
 
@@ -53,8 +63,26 @@ fn Center.shelf(self, access: Access) -> edit Shelf {
   if access is :reads { @readers } else { @writers }
 }
 
-// Puts a request in line. Its ticket's serial is its number.
-pub fn Center.add(edit self, footprint: Footprint) -> (Ticket, Obstacle?) {
+// Gives a stripe's arrival its number. Any thread may ask, and gets the same one. Returns none if
+// the stripe has had another arrival since, which means that it has the number already.
+pub fn Center.issue_number(edit self, stripe: ShardId, serial: Int) -> Numbering? {
+  if serial < @issued[stripe].serial { return none }
+  if serial > @issued[stripe].serial {
+    @issued[stripe] = Issued { serial, number: @next_number }
+    @next_number += 1
+    @used_stripes |= u64(1) << stripe
+  }
+
+  Numbering { number: @issued[stripe].number, is_center_empty: @request_count == 0 }
+}
+
+// Spares later requests a search of a stripe that was found empty after so many arrivals.
+pub fn Center.forget_stripe(edit self, stripe: ShardId, arrival_count: Int) {
+  if @issued[stripe].serial <= arrival_count { @used_stripes &= ~(u64(1) << stripe) }
+}
+
+// Puts a request in line, given the stripes that it has records in. Its serial is its number.
+pub fn Center.add(edit self, offer: Errand) -> (Ticket, Inspection) {
   seat = @free_seats.pop() else {
     @requests.push(Request {})
     u32(@requests.size - 1)
@@ -63,9 +91,12 @@ pub fn Center.add(edit self, footprint: Footprint) -> (Ticket, Obstacle?) {
   ticket = Ticket { shard: center_id, seat, serial: @next_number }
   @next_number += 1
   @requests[seat].number = ticket.serial
-  @add_parts(ticket, :writes, footprint.writes.region)
-  @add_parts(ticket, :reads, footprint.reads.region)
-  (ticket, @obstacle(ticket))
+  @request_count += 1
+  stripes = offer.stripes & @used_stripes
+  if stripes != 0 { @requests[seat].errand = Errand { ..offer, stripes } }
+  @add_parts(ticket, :writes, offer.footprint.writes.region)
+  @add_parts(ticket, :reads, offer.footprint.reads.region)
+  (ticket, Inspection { obstacle: @obstacle(ticket), errand: @requests[seat].errand })
 }
 
 fn Center.add_parts(edit self, ticket: Ticket, access: Access, region: Region) {
@@ -78,38 +109,35 @@ fn Center.add_parts(edit self, ticket: Ticket, access: Access, region: Region) {
   }
 }
 
-// Returns none if the request is granted.
+// Returns none if nothing in the center is in the request's way.
 fn Center.find_blocker(edit self, ticket: Ticket) -> Blocker? {
   seat = ticket.seat
   if @requests[seat].blocker is some(known) and @has(known.ticket) { return known }
 
   @requests[seat].blocker = none
   while @requests[seat].parts.get(@requests[seat].cleared) is some(part) {
-    if @newest_conflict(part, ticket.serial) is some(in_the_way) {
-      owner = @ticket_at(@shelf(in_the_way.access).seat_of_entry[in_the_way.entry])
-      @requests[seat].blocker = Blocker { ticket: owner, part: in_the_way }
-      break
-    }
-
+    var sides = replace(edit @scratch_box, [])
+    @shelf(part.access).index.load(part.entry, edit sides)
+    @requests[seat].blocker = @newest_conflict(sides, part.access, ticket.serial)
+    @scratch_box = sides
+    if @requests[seat].blocker is not none { break }
     @requests[seat].cleared += 1
   }
 
   @requests[seat].blocker
 }
 
-// Of the parts of requests before the given number that conflict with this one, finds the newest.
-fn Center.newest_conflict(edit self, part: Part, number: Int) -> Part? {
-  var box = replace(edit @scratch_box, [])
-  @shelf(part.access).index.load(part.entry, edit box)
-  writer = @writers.index.newest_overlap(box, number)
-  reader = if part.access is :writes { @readers.index.newest_overlap(box, number) } else { none }
-  @scratch_box = box
-
-  if reader is some(found) and not (writer is some(rival) and rival.stamp >= found.stamp) {
-    return Part { access: :reads, entry: found.entry }
+// Of the parts of requests before the given number that conflict with the box, finds the newest.
+fn Center.newest_conflict(self, sides: [Side], access: Access, number: Int) -> Blocker? {
+  writer = @writers.index.newest_overlap(sides, number)
+  reader = if access is :writes { @readers.index.newest_overlap(sides, number) } else { none }
+  part = if reader is some(found) and not (writer is some(rival) and rival.stamp >= found.stamp) {
+    Part { access: :reads, entry: found.entry }
+  } else {
+    Part { access: :writes, entry: (try writer).entry }
   }
 
-  writer.map(found => Part { access: :writes, entry: found.entry })
+  Blocker { ticket: @ticket_at(@shelf(part.access).seat_of_entry[part.entry]), part }
 }
 
 // Ends a request, granted or not. A second call does nothing.
@@ -124,6 +152,8 @@ pub fn Center.release(edit self, ticket: Ticket) {
   request.number = none
   request.cleared = 0
   request.blocker = none
+  request.errand = none
+  @request_count -= 1
   @free_seats.push(seat)
 }
 
@@ -145,21 +175,59 @@ fn Center.ticket_at(self, seat: Seat) -> Ticket {
   Ticket { shard: center_id, seat, serial: number }
 }
 
-// Returns none unless the request is waiting.
-pub fn Center.obstacle(edit self, ticket: Ticket) -> Obstacle? {
+// Returns none if the request has left.
+pub fn Center.inspect(edit self, ticket: Ticket) -> Inspection? {
   if not @has(ticket) { return none }
+  Inspection { obstacle: @obstacle(ticket), errand: @requests[ticket.seat].errand }
+}
 
+// Notes how far a search of the stripes got. Returns false if the request has left.
+pub fn Center.advance(edit self, ticket: Ticket, stripes: u64, cleared: Size) -> Bool {
+  if not @has(ticket) { return false }
+
+  edit request = @requests[ticket.seat]
+  edit errand = request.errand else return true
+  errand.stripes &= stripes
+  errand.cleared = max(errand.cleared, cleared)
+  if errand.stripes == 0 or errand.cleared == request.parts.size { request.errand = none }
+  true
+}
+
+fn Center.obstacle(edit self, ticket: Ticket) -> Obstacle? {
   blocker = try @find_blocker(ticket)
-  is_blocker_waiting = @find_blocker(blocker.ticket) is not none
+  _ = @find_blocker(blocker.ticket)
   request = @requests[ticket.seat]
-  point = box.shared_point(@box_of(request.parts[request.cleared]), @box_of(blocker.part))
+  @describe(request.cleared, @box_of(request.parts[request.cleared]), blocker)
+}
+
+// Finds what's in the way here of a request that's in a stripe.
+pub fn Center.search(self, query: Query) -> Obstacle? {
+  for number in 0..query.footprint.box_count() {
+    sides = query.footprint.box(number)
+    access: Access = if query.footprint.is_write(number) { :writes } else { :reads }
+    if @newest_conflict(sides, access, query.number) is some(blocker) {
+      return @describe(number, sides, blocker)
+    }
+  }
+
+  none
+}
+
+fn Center.describe(self, box_number: Size, sides: [Side], blocker: Blocker) -> Obstacle {
   Obstacle {
-    box: request.cleared,
+    box: box_number,
     blocker: blocker.ticket,
     blocker_number: blocker.ticket.serial,
-    is_blocker_waiting,
-    point: point else panic("the index only finds boxes that overlap"),
+    is_blocker_waiting: @is_waiting(@requests[blocker.ticket.seat]),
+    point: box.shared_point(sides, @box_of(blocker.part))
+      else panic("the index only finds boxes that overlap"),
   }
+}
+
+// Returns none if it would take a search to tell.
+fn Center.is_waiting(self, request: Request) -> Bool? {
+  if request.blocker is some(known) and @has(known.ticket) { return true }
+  if request.cleared == request.parts.size and request.errand is none { false } else { none }
 }
 
 fn Center.box_of(self, part: Part) -> List<Side> {

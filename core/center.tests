@@ -1,5 +1,5 @@
 import random { Rng }
-import ./footprint { Lock }
+import ./footprint { Footprint, Lock }
 import ./record { Record }
 import ./schema { Field }
 import ./small_world { is_locked, is_written }
@@ -33,8 +33,12 @@ fn must_wait(request: PlainRequest, live: [PlainRequest]) -> Bool {
   live.any(other => request.rivals.has(other.ticket.serial))
 }
 
+fn Center.add_locks(edit self, schema: Schema, locks: [Lock]) -> Ticket {
+  @add(Errand { footprint: Frozen.of(Footprint(schema, locks)), stripes: u64.max_value() }).0
+}
+
 fn Center.is_granted(edit self, ticket: Ticket) -> Bool {
-  @has(ticket) and @obstacle(ticket) is none
+  @inspect(ticket) == Inspection { obstacle: none, errand: none }
 }
 
 // Releases a request, and returns those that this lets in, in order. It asks a copy, since asking
@@ -88,7 +92,7 @@ test "grants, waits and samples agree with a version that tries every record" (s
     for _ in 0..steps {
       if rng.below(100) < percent_requests {
         locks = small_world.random_locks(edit rng)
-        var request = plain_request(center.add(Footprint(schema, locks)).0, locks, records)
+        var request = plain_request(center.add_locks(schema, locks), locks, records)
         for other in live {
           if conflict(request, other) { request.rivals.add(other.ticket.serial) }
         }
@@ -112,11 +116,11 @@ test "grants, waits and samples agree with a version that tries every record" (s
 fn calendar() -> Schema { Schema([Field { name: "day", domain: :range(1, 365) }]) }
 
 fn Center.write_days(edit self, first: Int, last: Int) -> Ticket {
-  @add(Footprint(calendar(), [:writing(:between("day", first, last))])).0
+  @add_locks(calendar(), [:writing(:between("day", first, last))])
 }
 
 fn Center.read_days(edit self, first: Int, last: Int) -> Ticket {
-  @add(Footprint(calendar(), [:reading(:between("day", first, last))])).0
+  @add_locks(calendar(), [:reading(:between("day", first, last))])
 }
 
 test "a reader doesn't overtake a waiting writer, but an unrelated request does" {
@@ -164,4 +168,22 @@ test "a waiter watches the newest request in its way, whether that reads or writ
     expect center.obstacle(waiter)?.blocker == ahead
     ahead = waiter
   }
+}
+
+test "an arrival in a stripe gets one number, however many threads ask for it" {
+  var center = Center(calendar())
+  expect center.issue_number(5, 1) == Numbering { number: 1, is_center_empty: true }
+  expect center.write_days(1, 1).serial == 2
+  expect center.issue_number(5, 1) == Numbering { number: 1, is_center_empty: false }
+  expect center.issue_number(5, 2)?.number == 3
+  expect center.issue_number(5, 1) is none and center.issue_number(6, 1)?.number == 4
+}
+
+test "a stripe is forgotten only if nobody has arrived since it was found empty" {
+  var center = Center(calendar())
+  _ = center.issue_number(5, 2)
+  center.forget_stripe(5, 1)
+  expect center.inspect(center.write_days(1, 1))?.errand?.stripes == 1 << 5
+  center.forget_stripe(5, 2)
+  expect center.is_granted(center.write_days(2, 2))
 }

@@ -16,6 +16,9 @@ import ./schema { Mismatch, Schema }
 const max_limits = 32
 const max_boxes = 256
 
+// This keeps the reduction from running out of stack, since it's done under a lock.
+const max_nesting = 8
+
 // One of the sides that a field may have.
 pub data Limit { field: Size, side: Side }
 
@@ -27,7 +30,7 @@ pub fn Product.reduce(schema: Schema, locks: [Lock]) -> Product? fails Mismatch 
   [lock] = locks else return none
   var draft = Draft {}
   is_product = match lock {
-    :reading(condition) | :writing(condition) => draft.narrow(schema, condition)
+    :reading(condition) | :writing(condition) => draft.narrow(schema, condition, max_nesting)
   }
 
   if not is_product { return none }
@@ -42,11 +45,19 @@ type Draft {
   box_count: Int where 1 <= it <= max_boxes = 1,
 }
 
-// allow(may-not-terminate): each call goes into a part of the condition
-fn Draft.narrow(edit self, schema: Schema, condition: Condition) -> Bool fails Mismatch {
+fn Draft.narrow(edit self, schema: Schema, condition: Condition, levels_left: Size) -> Bool
+    fails Mismatch {
+  decreases levels_left
+
   :all_of(parts) = condition else return @add_choice(schema, condition)
+  if levels_left == 0 { return false }
   for part in parts {
-    is_product = if part is :all_of(_) { @narrow(schema, part) } else { @add_choice(schema, part) }
+    is_product = if part is :all_of(_) {
+      @narrow(schema, part, levels_left - 1)
+    } else {
+      @add_choice(schema, part)
+    }
+
     if not is_product { return false }
   }
 

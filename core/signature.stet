@@ -75,7 +75,13 @@ pub fn Layout.new(schema: Schema) -> Layout {
 fn shift_for(whole: Side) -> Int { max(u64.wrap(whole.high -% whole.low).bit_width() - 6, 0) }
 
 // Returns a bit for each stripe that the box has records in.
-pub fn Layout.stripes_of_box(self, box: [Side]) -> u64 { @key.bits(box[@key.field]) }
+fn Layout.stripes_of_box(self, box: [Side]) -> u64 { @key.bits(box[@key.field]) }
+
+pub fn Layout.stripes_of_footprint(self, footprint: Footprint) -> u64 {
+  var stripes: u64 = 0
+  for number in 0..footprint.box_count() { stripes |= @stripes_of_box(footprint.box(number)) }
+  stripes
+}
 
 pub fn Layout.stripes_of_product(self, limits: [Limit]) -> u64 { @key.bits_of_product(limits) }
 

@@ -132,7 +132,7 @@ pub fn Stripe.standing(self, ticket: Ticket) -> (Int, Standing)? {
 
   request = @requests[ticket.seat]
   if request.is_granted() { return (request.number, :granted) }
-  (request.number, :unsure(try request.product, request.may_wait_in_center))
+  (request.number, :unsure(try request.product, request.may_wait_here, request.may_wait_in_center))
 }
 
 // Returns false if the request has left.

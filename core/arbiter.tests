@@ -1,0 +1,268 @@
+import cores
+import random { Rng }
+import sim
+import tasks
+import ../predlocks { Answer, Conflict, LockTable }
+import ./box
+import ./condition { Condition }
+import ./schema { Schema }
+import ./wide_world
+
+// The plain version keeps every request in one list, in order, and compares every pair of boxes.
+data PlainRequest {
+  number: Int,
+  footprint: Footprint,
+  // For each earlier request that conflicted with it on arrival, the first of its boxes that did.
+  rivals: List<(Int, Size)>,
+}
+
+// Returns a point for each of the other request's boxes that conflicts with this one of mine.
+fn clashes(mine: Footprint, number: Size, other: Footprint) -> List<List<box.Coordinate>> {
+  var points = List<List<box.Coordinate>>()
+  for theirs in 0..other.box_count() {
+    if not (mine.is_write(number) or other.is_write(theirs)) { continue }
+    points.push(box.shared_point(mine.box(number), other.box(theirs)) else continue)
+  }
+
+  points
+}
+
+fn plain_request(number: Int, take footprint: Footprint, live: [PlainRequest]) -> PlainRequest {
+  var rivals = List<(Int, Size)>()
+  for other in live {
+    for at in 0..footprint.box_count() {
+      if clashes(footprint, at, other.footprint).is_empty() { continue }
+      rivals.push((other.number, at))
+      break
+    }
+  }
+
+  PlainRequest { number, footprint, rivals }
+}
+
+// Returns the newest request that's in the way of the first box that has one, and that box.
+fn PlainRequest.blocker(self, live: [PlainRequest]) -> (Int, Size)? {
+  left = @rivals.filter(((number, _)) => live.any(other => other.number == number))
+  copy left.min_by(((number, at)) => (at, -number))
+}
+
+fn expect_same_answer(schema: Schema, answer: Answer, request: PlainRequest, live: [PlainRequest]) {
+  match answer {
+    :granted(grant) => {
+      expect grant.number() == request.number and request.blocker(live) is none
+    }
+    :waiting(wait) => {
+      (number, at) = request.blocker(live) else panic("nothing is in its way")
+      blocker = live.first_where(other => other.number == number) else panic("it was found there")
+      Conflict { blocker: named, is_blocker_waiting, sample } = wait.conflict
+      expect wait.number() == request.number and named == number
+      expect is_blocker_waiting == (blocker.blocker(live) is not none)
+      expect clashes(request.footprint, at, blocker.footprint).has(schema.point_of(sample))
+    }
+  }
+}
+
+fn poll(take answer: Answer) -> Answer {
+  match take answer {
+    :granted(grant) => :granted(grant)
+    :waiting(wait) => wait.poll()
+  }
+}
+
+// Fills a table, keeps replacing its requests and then empties it, polling a few along the way.
+fn expect_same_as_plain(edit rng: Rng, size: Size, next_locks: fn(edit Rng) -> List<Lock>) {
+  schema = wide_world.schema()
+  var live = List<PlainRequest>(), answers = List<Answer>()
+  for number in 1..=size * 3 {
+    if number > size {
+      leaving = rng.below(live.size)
+      _ = live.remove(leaving)
+      _ = answers.remove(leaving)
+    }
+
+    if number <= size * 2 {
+      locks = next_locks(edit rng)
+      live.push(plain_request(number, Footprint(schema, locks), live))
+      answers.push(predlocks.request(locks))
+      expect_same_answer(schema, answers[live.size - 1], live[live.size - 1], live)
+    }
+
+    if not live.is_empty() and rng.below(2) == 0 {
+      asked = rng.below(live.size)
+      answers.insert(asked, poll(answers.remove(asked)))
+      expect_same_answer(schema, answers[asked], live[asked], live)
+    }
+  }
+}
+
+with Locks = LockTable(wide_world.schema())
+
+test "grants, blockers and samples agree with a comparison of every pair of boxes" (seed: u32) {
+  var rng = random.new(seed)
+  percent_anywhere = [0, 10, 60][rng.below(3)]
+  expect_same_as_plain(
+    edit rng,
+    25,
+    (edit draw) => wide_world.random_locks(edit draw, percent_anywhere),
+  )
+}
+
+fn in_region(region: Int, take parts: List<Condition>) -> Condition {
+  :all_of([Condition.one_of("region", ["region{region}"])].list() + parts)
+}
+
+fn days(edit rng: Rng, count: Int) -> Condition {
+  first = rng.below(100)
+  :between("day", first, first + count - 1)
+}
+
+fn hotels(edit rng: Rng, count: Size) -> Condition {
+  :one_of("hotel", List.filled_by(count, _ => "hotel{rng.below(30) * 65}"))
+}
+
+// These are the requests of bench/catalog.stet, in a corner of the catalog.
+fn catalog_locks(edit rng: Rng) -> List<Lock> {
+  region = rng.below(2) * 64
+  [
+    match rng.below(20) {
+      0 => Lock.writing(in_region(region, [
+        :one_of("kind", ["kind{rng.below(8)}"]),
+        days(edit rng, 30),
+      ]))
+      1..=4 => Lock.reading(in_region(region, [
+        hotels(edit rng, 10),
+        :any_of([days(edit rng, 7), days(edit rng, 7)]),
+        :at_most("price", rng.below(1_000_000)),
+      ]))
+      else => Lock.writing(in_region(region, [hotels(edit rng, 1), days(edit rng, 7)]))
+    },
+  ]
+}
+
+test "they agree on a holiday catalog" {
+  var rng = random.new(1)
+  expect_same_as_plain(edit rng, 100, catalog_locks)
+}
+
+test "they agree on a queue that overflows from its stripe into the center" {
+  var rng = random.new(1)
+  expect_same_as_plain(edit rng, 60, (edit draw) => {
+    day = in_region(1, [:between("day", draw.below(3), 2)])
+    [if draw.below(3) == 0 { Lock.reading(day) } else { Lock.writing(day) }]
+  })
+}
+
+// One region is in a stripe, two are in the center, and the first two regions share a stripe.
+data Job { regions: Int where 1 <= it <= 7, is_write: Bool, is_impatient: Bool }
+
+type Jobs = List<Job> where it.size <= 5
+
+fn Job.lock(self) -> Lock {
+  var names = List<Text>()
+  for bit, name in ["region0", "region64", "region1"] {
+    if ((@regions >> bit) & 1) == 1 { names.push(name) }
+  }
+
+  if @is_write { :writing(:one_of("region", names)) } else { :reading(:one_of("region", names)) }
+}
+
+fn Job.clashes_with(self, other: Job) -> Bool {
+  (@regions & other.regions) != 0 and (@is_write or other.is_write)
+}
+
+// Sees who is at work, without asking the table.
+type Referee { working: Map<Int, Job> = Map(), started: Map<Int, Job> = Map() }
+
+locked port Referees = Referee { start, finish }
+
+fn Referee.start(edit self, number: Int, job: Job) -> Bool {
+  is_alone = not @working.any((_, other) => other.clashes_with(job))
+  was_overtaken = @started.any((later, other) => later > number and other.clashes_with(job))
+  @working[number] = job
+  @started[number] = job
+  is_alone and not was_overtaken
+}
+
+fn Referee.finish(edit self, number: Int) { _ = @working.swap_remove(number) }
+
+// Returns the request's number, and its blocker's if it had to wait.
+fn run(job: Job) -> (Int, Int?) {
+  var blocker: Int? = none
+  grant = match predlocks.request([job.lock()]) {
+    :granted(at_once) => at_once
+    :waiting(wait) => {
+      blocker = wait.conflict.blocker
+      if job.is_impatient { return (wait.number(), blocker) }
+      wait.until_granted()
+    }
+  }
+
+  expect Referees.start(grant.number(), job)
+  Referees.finish(grant.number())
+  (grant.number(), blocker)
+}
+
+fn expect_turns_taken(jobs: [Job]) {
+  results = cores.map(jobs, job => run(job))
+  expect results.map(((number, _)) => number).sorted() == List.filled_by(jobs.size, at => at + 1)
+  for at, (number, blocker) in results {
+    earlier = blocker else continue
+    theirs =
+      results.find_where(((other, _)) => other == earlier) else panic("nobody has that number")
+    expect earlier < number and jobs[at].clashes_with(jobs[theirs])
+  }
+
+  expect predlocks.request([:writing(:all_of([]))]) is :granted(_)
+}
+
+test "threads in any shards are numbered with no gaps, and take turns in that order" (jobs: Jobs)
+    with Referees = Referee {} {
+  simulate(only: [], () => expect_turns_taken(jobs))
+}
+
+test "that holds when they all arrive in one stripe, or race one in the center"
+    with Referees = Referee {} {
+  jobs = [1, 1, 1, each(1, 5)].map(regions => Job { regions, is_write: true, is_impatient: false })
+  simulate(only: [], () => expect_turns_taken(jobs))
+}
+
+// A thread that has been seated, and then stalls before it has asked for its number.
+fn stall(locks: [Lock]) -> Place {
+  Plan { table_id, setup, route } = Locks.plan(reference_id, locks)
+  :to_stripe(stripe, offer) = route else panic("it's in one region")
+  ticket = take_seat(stripe, offer) else panic("the stripe has room")
+  Place {
+    key: Key { table_id, ticket },
+    scope: Scope { setup, shape: :product(offer.product) },
+    number: 0,
+  }
+}
+
+fn writing_regions(regions: Int) -> Lock {
+  Job { regions, is_write: true, is_impatient: false }.lock()
+}
+
+test "a thread that stalls before it has its number holds nobody up, and keeps its place" {
+  stalled = stall([writing_regions(1)])
+  :waiting(next) = predlocks.request([writing_regions(1)]) else panic("the stalled one came first")
+  expect next.number() == 2 and next.conflict.blocker == 1 and not next.conflict.is_blocker_waiting
+
+  (place, obstacle) = settle(stalled)
+  expect place.number == 1 and obstacle is none
+}
+
+test "a request in the center sees one that has a number, but hasn't told its stripe yet" {
+  stalled = stall([writing_regions(1)])
+  _ = Locks.issue_number(center_id, stalled.key.ticket.shard, stalled.key.ticket.serial)
+  expect predlocks.request([writing_regions(5)]) is :waiting(wait) and wait.conflict.blocker == 1
+}
+
+test "a thread that's stopped before it has its number leaves nothing behind" {
+  sim.allow_panics(1)
+  expect tasks.isolated(() => {
+    stalled = stall([writing_regions(1)])
+    if stalled.number == 0 { panic("stopped") }
+  }) fails tasks.StopReport { .. }
+
+  expect predlocks.request([writing_regions(1)]) is :granted(grant) and grant.number() == 1
+}
