@@ -8,6 +8,10 @@ pub type Bit = Int where 0 <= it < 64
 // field, however many categories there are.
 pub data Coordinate { position: Int, bit: Bit }
 
+pub fn Coordinate.of_category(number: Size) -> Coordinate {
+  Coordinate { position: number / 64, bit: number % 64 }
+}
+
 // The coordinates whose position is from low to high, inclusive, and whose bit is set in bits. It's
 // never empty, so neither is a box.
 pub data Side { low: Int, high: Int, bits: u64 } where low <= high and bits != 0

@@ -1,93 +1,145 @@
 // A list of distinct names, in which a name's number is found quickly. A request looks up some
-// twenty of them, so this is built for short ones, which it compares as two words.
+// twenty of them, so a short name takes one slot of a perfect hash table, and is compared as two
+// words.
+//
+// The names are hashed into small groups, and each group has a seed that sends its names to slots
+// of their own. The hash has no secret, so names could be chosen to collide. A group for which no
+// seed works goes in a Map, which keeps every lookup short.
 
-// The hash has no secret, so names could be chosen to collide. Those that find this many slots
-// taken go in a Map, which keeps every lookup short.
-const max_probes = 8
+const max_short = 16
 
-// A name's first and last bytes. Along with its size, that's all of a name of up to 16.
-data Ends { head: u64, tail: u64 }
+// A name's first and last bytes, and its size. That's all there is to a short name.
+data Sketch { head: u64, tail: u64, size: u8 }
 
-data Entry { ends: Ends, start: Size }
+// A free slot's size is one that no sketch has.
+data Slot { head: u64 = 0, tail: u64 = 0, size: u8 = 255, number: u32 = 0 }
 
 pub type Names {
-  // The names lie end to end. There's one more entry than names, which marks the end of the last.
-  text: Text,
-  entries: List<Entry>,
-  // Each holds a name's number plus one, or 0 if it's free.
-  slots: List<u32>,
+  seeds: List<u8>,
+  slots: List<Slot>,
   overflow: Map<Text, Size> = Map(),
+  // The names lie end to end. The last start is where they end.
+  text: Text = "",
+  starts: List<Size> = [0],
 }
 
 pub data Repeated { name: Text }
 
 pub fn Names.new(list: [Text]) -> Names fails Repeated {
-  var names = Names { text: "", entries: [], slots: List.filled(list.size * 2 + 32, u32(0)) }
+  var names = Names {
+    seeds: List.filled(list.size / 2 + 1, u8(0)),
+    slots: List.filled(list.size + list.size / 8 + 4, Slot {}),
+  }
+
   names.text.reserve(list.sum(name => name.size))
-  names.entries.reserve(list.size + 1)
-  names.entries.push(Entry { ends: ends_of(""), start: 0 })
+  names.starts.reserve(list.size)
   for name in list {
-    if names.find(name) is not none { fail Repeated { name } }
-    names.add(name)
+    names.text.add(name)
+    names.starts.push(names.text.size)
+  }
+
+  // A repeated name has the same hash both times, so its group is one of those left over.
+  for number in names.place_all().sorted() {
+    if names.overflow.put(list[number], number) is not none { fail Repeated { name: list[number] } }
   }
 
   names
 }
 
-fn Names.add(edit self, name: Str) {
-  number = @count()
-  ends = ends_of(name)
-  @entries[number].ends = ends
-  @text.add(name)
-  @entries.push(Entry { ends, start: @text.size })
+// Returns the numbers of the names that didn't get a slot.
+fn Names.place_all(edit self) -> List<Size> {
+  var sizes = List.filled(@seeds.size, 0)
+  for number in 0..@count() { sizes[@group_at(number)] += 1 }
 
-  first = @first_slot(ends, name.size)
-  for slot in first..first + max_probes {
-    if @slots[slot] != 0 { continue }
-    @slots[slot] = u32.of(number + 1) else break
-    return
+  // The largest groups go first, while there's the most room.
+  var order = List<Size>.filled_by(@count(), number => number), left_over = List<Size>(), start = 0
+  order.sort_by_int(number => @group_at(number) - sizes[@group_at(number)] * sizes.size)
+  while start < order.size {
+    group = @group_at(order[start])
+    members = order[start..start + sizes[group]]
+    if not @find_seed(group, members) { left_over.extend(members) }
+    start += members.size
   }
 
-  @overflow[name] = number
+  left_over
 }
 
-pub fn Names.count(self) -> Size { @entries.size - 1 }
+fn Names.find_seed(edit self, group: Size, members: [Size]) -> Bool {
+  for seed in 0..256 {
+    if @place(u8(seed), members) {
+      @seeds[group] = u8(seed)
+      return true
+    }
+  }
 
-pub fn Names.name(self, number: Size) -> Str {
-  @text[@entries[number].start..@entries[number + 1].start]
+  false
 }
+
+// Returns false, and changes nothing, unless the seed gives every member a free slot.
+fn Names.place(edit self, seed: u8, members: [Size]) -> Bool {
+  for done, number in members {
+    sketch = Sketch(@name(number))
+    slot = @slot_of(sketch, seed)
+    if @slots[slot] != Slot {} or number > u32.max_value() {
+      for placed in members[..done] { @slots[@slot_of(Sketch(@name(placed)), seed)] = Slot {} }
+      return false
+    }
+
+    @slots[slot] = Slot {
+      head: sketch.head,
+      tail: sketch.tail,
+      size: sketch.size,
+      number: u32(number),
+    }
+  }
+
+  true
+}
+
+pub fn Names.count(self) -> Size { @starts.size - 1 }
+
+pub fn Names.name(self, number: Size) -> Str { @text[@starts[number]..@starts[number + 1]] }
 
 pub inline fn Names.find(self, name: Str) -> Size? {
-  ends = ends_of(name)
-  first = @first_slot(ends, name.size)
-  for slot in first..first + max_probes {
-    next = Int(@slots[slot])
-    if next == 0 { break }
-    entry = @entries[next - 1]
-    if entry.ends == ends and @entries[next].start - entry.start == name.size {
-      if name.size <= 16 or @name(next - 1) == name { return next - 1 }
-    }
+  sketch = Sketch(name)
+  slot = @slots[@slot_of(sketch, @seeds[@group_of(sketch)])]
+  if (slot.head == sketch.head) & (slot.tail == sketch.tail) & (slot.size == sketch.size) {
+    if name.size <= max_short or @name(slot.number) == name { return slot.number }
   }
 
   @overflow.get(name)
 }
 
-inline fn Names.first_slot(self, ends: Ends, size: Size) -> Size {
-  head = (ends.head +% u64(size)) *% 0x9e37_79b9_7f4a_7c15
-  hash = (head.rotate_left(29) ^ ends.tail) *% 0xd6e8_feb8_6659_fd93
-  Int(hash.mul_high(u64(@slots.size - max_probes)))
+fn Names.group_at(self, number: Size) -> Size { @group_of(Sketch(@name(number))) }
+
+inline fn Names.group_of(self, sketch: Sketch) -> Size {
+  Int(sketch.hash().mul_high(u64(@seeds.size)))
 }
 
-inline fn ends_of(name: [u8]) -> Ends {
-  size = name.size
+inline fn Names.slot_of(self, sketch: Sketch, seed: u8) -> Size {
+  mixed = (sketch.hash().rotate_left(32) ^ (u64(seed) *% golden)) *% golden
+  Int(mixed.mul_high(u64(@slots.size)))
+}
+
+// Multiplying by these spreads a word's bits upward.
+const golden: u64 = 0x9e37_79b9_7f4a_7c15
+const odd: u64 = 0xd6e8_feb8_6659_fd93
+
+inline fn Sketch.hash(self) -> u64 {
+  start = (@head *% golden) +% (u64(@size) *% odd)
+  (start.rotate_left(29) ^ @tail) *% odd
+}
+
+inline fn Sketch.new(name: [u8]) -> Sketch {
+  size = u8(min(name.size, max_short + 1))
   if size >= 8 {
-    return Ends { head: name.load_le64(0), tail: name.load_le64(size - 8) }
+    return Sketch { head: name.load_le64(0), tail: name.load_le64(name.size - 8), size }
   }
 
   if size >= 4 {
-    return Ends { head: name.load_le32(0), tail: name.load_le32(size - 4) }
+    return Sketch { head: name.load_le32(0), tail: name.load_le32(name.size - 4), size }
   }
 
-  if size == 0 { return Ends { head: 0, tail: 0 } }
-  Ends { head: (u64(name[0]) << 8) | u64(name[size / 2]), tail: name[size - 1] }
+  if size == 0 { return Sketch { head: 0, tail: 0, size } }
+  Sketch { head: (u64(name[0]) << 8) | u64(name[size / 2]), tail: name[size - 1], size }
 }

@@ -24,14 +24,19 @@ test "names that differ in one byte or only in length are told apart" {
 
 test "names that all have the same hash are still found" {
   list = List.filled_by(1000, number => "the same start {number.zero_pad(3)} and the same end")
-  expect Names(list).overflow.size == list.size - max_probes
+  expect Names(list).overflow.size == list.size
   expect_same_as_list(list[..500], list[500..])
 }
 
 test "nearly all ordinary names get a slot" {
-  expect Names(List.filled_by(20_000, number => "hotel {number}")).overflow.size < 200
+  prefix = each("", "h", "hotel ", "the grand hotel number ")
+  expect Names(List.filled_by(20_000, number => "{prefix}{number}")).overflow.size < 20
 }
 
 test "a repeated name is refused" {
   expect Names(["ski", "city", "ski", "city"]) fails Repeated { name: "ski" }
+}
+
+test "a long name isn't taken for one that only has the same ends" {
+  expect_same_as_list(["the same start 1 and the same end"], ["the same start 2 and the same end"])
 }

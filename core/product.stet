@@ -79,25 +79,41 @@ fn Draft.add_choice(edit self, schema: Schema, condition: Condition) -> Bool fai
 inline fn Draft.add_categories(edit self, schema: Schema, name: Str, categories: [Text]) -> Bool
     fails Mismatch {
   field = schema.find_category_field(name)
-  start = @size
-  for category in categories {
-    side = schema.find_category(field, category).side()
+  if categories.size > max_limits - @size { return false }
+  if categories is [only] {
+    @push(Limit { field, side: schema.find_category(field, only).side() })
+    return true
+  }
 
-    // Counting takes no branches, where stopping at the place would take one that's hard to guess.
-    var place = start
-    for limit in @limits[start..@size] { place += Int(limit.side.low < side.low) }
-    if place < @size and @limits[place].side.low == side.low {
-      @limits[place].side.bits |= side.bits
-    } else if @size == max_limits {
-      return false
+  // They're all looked up before any is used, so that their cache misses overlap.
+  var found = [0; max_limits], ranked = [0; max_limits]
+  for at, category in categories { found[at] = schema.find_category_number(field, category) }
+
+  // Counting the smaller ones takes no branches, where a sort would take many that are hard to
+  // guess.
+  count = categories.size
+  for at in 0..count {
+    var rank = 0
+    for other in 0..count { rank += Int(found[other] < found[at] + Int(other < at)) }
+    ranked[rank] = found[at]
+  }
+
+  start = @size
+  for number in ranked[..count] {
+    side = Coordinate.of_category(number).side()
+    if @size > start and @limits[@size - 1].side.low == side.low {
+      @limits[@size - 1].side.bits |= side.bits
     } else {
-      if place < @size { @limits.copy_items(place, place + 1, @size - place) }
-      @limits[place] = Limit { field, side }
-      @size += 1
+      @push(Limit { field, side })
     }
   }
 
   true
+}
+
+inline fn Draft.push(edit self, limit: Limit) {
+  @limits[@size] = limit
+  @size += 1
 }
 
 fn Draft.add_ranges(edit self, schema: Schema, alternatives: [Condition]) -> Bool fails Mismatch {
@@ -136,8 +152,7 @@ inline fn Draft.add_range(edit self, schema: Schema, condition: Condition, start
   }
 
   if @size == max_limits { return false }
-  @limits[@size] = Limit { field, side }
-  @size += 1
+  @push(Limit { field, side })
   true
 }
 

@@ -105,10 +105,14 @@ internal inline fn Schema.find_category_field(self, name: Str) -> Size fails Mis
   if @is_category(field) { field } else { fail :not_a_category_field(name) }
 }
 
-internal inline fn Schema.find_category(self, field: Size, name: Str) -> Coordinate fails Mismatch {
+internal inline fn Schema.find_category_number(self, field: Size, name: Str) -> Size
+    fails Mismatch {
   categories = @categories[field] else panic("the field was found as one that holds categories")
-  number = categories.find(name) else fail :unknown_category(@field_names.name(field), name)
-  Coordinate { position: number / 64, bit: number % 64 }
+  categories.find(name) else fail :unknown_category(@field_names.name(field), name)
+}
+
+internal inline fn Schema.find_category(self, field: Size, name: Str) -> Coordinate fails Mismatch {
+  Coordinate.of_category(@find_category_number(field, name))
 }
 
 // Calls visit with each field's number and value. Fails unless the record is a possible one.
