@@ -25,7 +25,12 @@ internal data Ticket { shard: ShardId, seat: Seat, serial: Int }
 internal data Key { table_id: tasks.Notify, ticket: Ticket }
 
 // What the reference makes of a request.
-internal data Plan { table_id: tasks.Notify, setup: Frozen<Setup>, route: Route }
+internal data Plan {
+  table_id: tasks.Notify,
+  setup: Frozen<Setup>,
+  is_setup_shared: Bool,
+  route: Route,
+}
 
 internal type Route =
   | to_stripe(ShardId, StripeOffer)

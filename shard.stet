@@ -9,8 +9,8 @@ type Role = stripe(Stripe) | center(Box<Center>) | reference(Reference)
 fn new_shards(table_id: tasks.Notify, setup: Setup) -> List<Shard> {
   var shards = List.filled_by(center_id, id => Shard { table_id, role: :stripe(Stripe(id)) })
   shards.push(Shard { table_id, role: :center(Box.of(Center(setup.schema))) })
-  copies = List.filled_by(reference_id, _ => Frozen.of(setup))
-  shards.push(Shard { table_id, role: :reference(Reference { setup, copies }) })
+  shard_copies = List.filled_by(reference_id, _ => Frozen.of(setup))
+  shards.push(Shard { table_id, role: :reference(Reference { setup, shard_copies }) })
   shards
 }
 
@@ -18,9 +18,15 @@ const wrong_role = "a shard's id says what its role is"
 
 // The reference
 
-// A request keeps a copy of the setup. Each of the other shards has its own, so that threads don't
-// all fight over one count of references.
-type Reference { setup: Setup, copies: List<Frozen<Setup>> }
+// A request keeps a counted reference to a copy of the setup. A count that threads share costs a
+// cache miss each time, so a busy thread gets a copy of its own. Others use their shard's.
+type Reference {
+  setup: Setup,
+  shard_copies: List<Frozen<Setup>>,
+  own_copies: List<(tasks.UnitId, Frozen<Setup>)> = [],
+}
+
+const max_own_copies = 32
 
 fn Reference.route(self, locks: [Lock]) -> Route fails Mismatch {
   product = Product.reduce(@setup.schema, locks) else return :unreduced
@@ -31,11 +37,25 @@ fn Reference.route(self, locks: [Lock]) -> Route fails Mismatch {
   :to_stripe(stripes.trailing_zeros(), StripeOffer { product: Frozen.of(product), signature })
 }
 
-internal fn Shard.plan(self, _id: Int, locks: [Lock]) -> Plan fails Mismatch {
+internal fn Shard.plan(self, _id: Int, locks: [Lock]) -> Plan fails Mismatch uses tasks {
   :reference(reference) = @role else panic(wrong_role)
   route = reference.route(locks)
+  unit = tasks.current_unit()
+  for (owner, setup) in reference.own_copies {
+    if owner == unit {
+      return Plan { table_id: @table_id, setup, is_setup_shared: false, route }
+    }
+  }
+
   home = if route is :to_stripe(stripe, _) { stripe } else { center_id }
-  Plan { table_id: @table_id, setup: reference.copies[home], route }
+  Plan { table_id: @table_id, setup: reference.shard_copies[home], is_setup_shared: true, route }
+}
+
+// This holds up every thread for a moment, so it should be rare.
+internal fn Shard.give_own_setup(edit self, _id: Int) uses tasks {
+  :reference(reference) = edit @role else panic(wrong_role)
+  if reference.own_copies.size == max_own_copies { reference.own_copies.clear() }
+  reference.own_copies.push((tasks.current_unit(), Frozen.of(reference.setup)))
 }
 
 // The stripes

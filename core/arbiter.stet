@@ -25,6 +25,9 @@ import ./scope { Scope, Setup }
 // How many of a request's boxes a stripe is asked about at once.
 const boxes_per_query = 32
 
+// It's prime, so that threads that take regular turns all draw a multiple of it.
+const own_setup_period = 1009
+
 // A request that's in the table, granted or not.
 pub unique type Place { pub readonly key: Key, pub readonly scope: Scope, pub readonly number: Int }
   cleanup leave(key)
@@ -35,10 +38,21 @@ fn leave(key: Key) {
   if not Locks.release(key.ticket.shard, key) { panic(wrong_table) }
 }
 
-// Puts a request in line, and says what's in its way. The Place is built straight after the call
-// that adds the request, so that it's released even if the task is stopped.
+// Puts a request in line, and says what's in its way.
 pub fn enter(locks: [Lock]) -> (Place, Obstacle?) fails Mismatch {
-  Plan { table_id, setup, route } = Locks.plan(reference_id, locks)
+  plan = Locks.plan(reference_id, locks)
+  is_setup_shared = plan.is_setup_shared
+  (place, obstacle) = follow(plan, locks)
+
+  // A busy thread soon draws one of these numbers.
+  if is_setup_shared and place.number % own_setup_period == 0 { Locks.give_own_setup(reference_id) }
+  (place, obstacle)
+}
+
+// The Place is built straight after the call that adds the request, so that it's released even if
+// the task is stopped.
+fn follow(take plan: Plan, locks: [Lock]) -> (Place, Obstacle?) fails Mismatch {
+  Plan { table_id, setup, route, .. } = take plan
   footprint = match take route {
     :to_stripe(stripe, offer) => {
       if take_seat(stripe, offer) is some(ticket) {

@@ -228,7 +228,7 @@ test "that holds when they all arrive in one stripe, or race one in the center"
 
 // A thread that has been seated, and then stalls before it has asked for its number.
 fn stall(locks: [Lock]) -> Place {
-  Plan { table_id, setup, route } = Locks.plan(reference_id, locks)
+  Plan { table_id, setup, route, .. } = Locks.plan(reference_id, locks)
   :to_stripe(stripe, offer) = route else panic("it's in one region")
   ticket = take_seat(stripe, offer) else panic("the stripe has room")
   Place {
@@ -265,4 +265,12 @@ test "a thread that's stopped before it has its number leaves nothing behind" {
   }) fails tasks.StopReport { .. }
 
   expect predlocks.request([writing_regions(1)]) is :granted(grant) and grant.number() == 1
+}
+
+test "a busy thread gets a setup of its own, and short units of work don't pile theirs up" {
+  for _ in 0..own_setup_period { _ = predlocks.request([writing_regions(1)]) }
+  expect not Locks.plan(reference_id, []).is_setup_shared
+
+  for _ in 0..100 { tasks.isolated(() => Locks.give_own_setup(reference_id)) }
+  expect Locks.plan(reference_id, []).is_setup_shared
 }
