@@ -183,11 +183,33 @@ inline fn choice_end(limits: [Limit], start: Size) -> Size {
 
 // Fails unless the record is a possible one.
 pub fn Product.covers(self, schema: Schema, record: Record) -> Bool fails Mismatch {
-  var is_covered = true
-  schema.each_value(record, (field, value) => {
-    is_covered &= @allows(field, side => side.has(value))
-  })
+  @covers_values(schema, record, _ => true)
+}
 
+// The same, for a new version of a record that's covered. Only what has changed is looked up.
+pub fn Product.still_covers(self, schema: Schema, before: Record, after: Record) -> Bool
+    fails Mismatch {
+  @covers_values(schema, after, at => {
+    at >= before.values.size
+      or before.values.key_at(at) != after.values.key_at(at)
+      or before.values.value_at(at) != after.values.value_at(at)
+  })
+}
+
+inline fn Product.covers_values(
+  self,
+  schema: Schema,
+  record: Record,
+  needs_check: fn(Size) -> Bool,
+) -> Bool fails Mismatch {
+  var is_covered = true
+  for at in 0..record.values.size {
+    if not needs_check(at) { continue }
+    (field, value) = schema.locate(record.values.key_at(at), record.values.value_at(at))
+    is_covered &= @allows(field, side => side.has(value))
+  }
+
+  schema.check_complete(record)
   is_covered
 }
 

@@ -115,24 +115,25 @@ internal inline fn Schema.find_category(self, field: Size, name: Str) -> Coordin
   Coordinate.of_category(@find_category_number(field, name))
 }
 
-// Calls visit with each field's number and value. Fails unless the record is a possible one.
-internal inline fn Schema.each_value(self, record: Record, visit: fn(Size, Coordinate))
+// Returns a field's number and value. Fails unless the field can have that value.
+internal inline fn Schema.locate(self, name: Str, value: Value) -> (Size, Coordinate)
     fails Mismatch {
-  for name, value in record.values {
-    match value {
-      :number(number) => {
-        field = @find_number_field(name)
-        whole = @universe[field]
-        if not (whole.low <= number <= whole.high) { fail :out_of_range(name, number) }
-        visit(field, Coordinate { position: number, bit: 0 })
-      }
-      :category(category) => {
-        field = @find_category_field(name)
-        visit(field, @find_category(field, category))
-      }
+  match value {
+    :number(number) => {
+      field = @find_number_field(name)
+      whole = @universe[field]
+      if not (whole.low <= number <= whole.high) { fail :out_of_range(name, number) }
+      (field, Coordinate { position: number, bit: 0 })
+    }
+    :category(category) => {
+      field = @find_category_field(name)
+      (field, @find_category(field, category))
     }
   }
+}
 
+// Fails if a record, all of whose values have been located, lacks a field.
+internal fn Schema.check_complete(self, record: Record) fails Mismatch {
   if record.values.size < @universe.size {
     for field in 0..@universe.size {
       name = @field_names.name(field)
@@ -144,7 +145,12 @@ internal inline fn Schema.each_value(self, record: Record, visit: fn(Size, Coord
 // Fails unless the record is a possible one.
 internal fn Schema.point_of(self, record: Record) -> List<Coordinate> fails Mismatch {
   var point = List.filled(@universe.size, Coordinate { position: 0, bit: 0 })
-  @each_value(record, (field, value) => { point[field] = value })
+  for name, value in record.values {
+    (field, coordinate) = @locate(name, value)
+    point[field] = coordinate
+  }
+
+  @check_complete(record)
   point
 }
 

@@ -51,7 +51,12 @@ pub fn Scope.check_write(self, record: Record) fails Denial | Mismatch {
 // The two versions of the record may be covered by different locks.
 pub fn Scope.check_update(self, before: Record, after: Record) fails Denial | Mismatch {
   if not @may_write(before) { fail Denial.cannot_change_from(before) }
-  if not @may_write(after) { fail Denial.cannot_change_to(after) }
+  is_still_covered = match @shape {
+    :product(product) => product.still_covers(@setup.schema, before, after)
+    :footprint(_) => @may_write(after)
+  }
+
+  if not is_still_covered { fail Denial.cannot_change_to(after) }
 }
 
 fn Scope.may_write(self, record: Record) -> Bool fails Mismatch {

@@ -73,3 +73,20 @@ test "a lock on everything doesn't allow an impossible record" {
     possible.updated("day", :number(3)),
   ) fails Mismatch.out_of_range("day", 3)
 }
+
+test "the new version is checked in full, whatever its order and whichever fields it has" {
+  scope = scope_of(small_world.schema(), [:writing(:at_most("day", 0))])
+  before = small_world.all_records()[0]
+  values = copy before.values.into_list()
+  moved = Record(values.reversed()).updated("day", :number(1))
+  expect scope.check_update(before, Record(values.reversed())) succeeds
+  expect scope.check_update(before, moved) fails Denial.cannot_change_to(moved)
+  expect scope.check_update(before, Record(values[..3])) fails Mismatch.missing_field("hotel")
+  expect scope.check_update(before, before.updated("dya", :number(1))) fails Mismatch.unknown_field(
+    "dya"
+  )
+
+  // This has the old version's values in the same places, but two of them under each other's names.
+  swapped = Record([("price", values[0].1), values[1], ("day", values[2].1), values[3]])
+  expect scope.check_update(before, swapped) fails Mismatch.out_of_range("price", -1)
+}
