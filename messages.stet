@@ -9,7 +9,7 @@ import ./core/scope { Setup }
 import ./core/signature { Probe, Signature, stripe_count }
 
 // The stripes come first among the shards. Then there's the center, and last is the reference,
-// which never changes, so that threads can read it side by side.
+// which seldom changes, so that threads can read it side by side.
 internal const center_id = stripe_count
 internal const reference_id = stripe_count + 1
 

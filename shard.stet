@@ -24,12 +24,20 @@ type Reference {
   setup: Setup,
   shard_copies: List<Frozen<Setup>>,
   own_copies: List<(tasks.UnitId, Frozen<Setup>)> = [],
+  uses_stripes: Bool = true,
 }
 
 const max_own_copies = 32
 
+fn Shard.reference(self) -> edit Reference {
+  :reference(reference) = edit @role else panic(wrong_role)
+  reference
+}
+
 fn Reference.route(self, locks: [Lock]) -> Route fails Mismatch {
   product = Product.reduce(@setup.schema, locks) else return :unreduced
+  if not @uses_stripes { return :to_center(product) }
+
   stripes = @setup.layout.stripes_of_product(product.limits)
   if not stripes.is_power_of_two() { return :to_center(product) }
 
@@ -38,7 +46,7 @@ fn Reference.route(self, locks: [Lock]) -> Route fails Mismatch {
 }
 
 internal fn Shard.plan(self, _id: Int, locks: [Lock]) -> Plan fails Mismatch uses tasks {
-  :reference(reference) = @role else panic(wrong_role)
+  reference = @reference()
   route = reference.route(locks)
   unit = tasks.current_unit()
   for (owner, setup) in reference.own_copies {
@@ -51,9 +59,15 @@ internal fn Shard.plan(self, _id: Int, locks: [Lock]) -> Plan fails Mismatch use
   Plan { table_id: @table_id, setup: reference.shard_copies[home], is_setup_shared: true, route }
 }
 
-// This holds up every thread for a moment, so it should be rare.
+internal fn Shard.uses_stripes(self, _id: Int) -> Bool { @reference().uses_stripes }
+
+// These two hold up every thread for a moment, so they should be rare.
+internal fn Shard.set_uses_stripes(edit self, _id: Int, uses_stripes: Bool) {
+  @reference().uses_stripes = uses_stripes
+}
+
 internal fn Shard.give_own_setup(edit self, _id: Int) uses tasks {
-  :reference(reference) = edit @role else panic(wrong_role)
+  edit reference = @reference()
   if reference.own_copies.size == max_own_copies { reference.own_copies.clear() }
   reference.own_copies.push((tasks.current_unit(), Frozen.of(reference.setup)))
 }
@@ -108,6 +122,8 @@ internal fn Shard.issue_number(edit self, _id: Int, stripe: ShardId, serial: Int
 internal fn Shard.forget_stripe(edit self, _id: Int, stripe: ShardId, arrival_count: Int) {
   @center().forget_stripe(stripe, arrival_count)
 }
+
+internal fn Shard.take_wide_count(edit self, _id: Int) -> Int { @center().take_wide_count() }
 
 internal fn Shard.add(edit self, _id: Int, offer: Errand) -> (Ticket, Inspection) {
   @center().add(offer)

@@ -25,8 +25,9 @@ import ./scope { Scope, Setup }
 // How many of a request's boxes a stripe is asked about at once.
 const boxes_per_query = 32
 
-// It's prime, so that threads that take regular turns all draw a multiple of it.
-const own_setup_period = 1009
+// One request in this many reviews the table. It's prime, so that if threads take regular turns,
+// they all get to.
+const review_period = 1009
 
 // A request that's in the table, granted or not.
 pub unique type Place { pub readonly key: Key, pub readonly scope: Scope, pub readonly number: Int }
@@ -43,10 +44,20 @@ pub fn enter(locks: [Lock]) -> (Place, Obstacle?) fails Mismatch {
   plan = Locks.plan(reference_id, locks)
   is_setup_shared = plan.is_setup_shared
   (place, obstacle) = follow(plan, locks)
-
-  // A busy thread soon draws one of these numbers.
-  if is_setup_shared and place.number % own_setup_period == 0 { Locks.give_own_setup(reference_id) }
+  if place.number % review_period == 0 { review(is_setup_shared) }
   (place, obstacle)
+}
+
+// Adjusts the table to how it's being used. This changes no answer.
+fn review(is_setup_shared: Bool) {
+  if is_setup_shared { Locks.give_own_setup(reference_id) }
+
+  // A request that has records in many stripes has to search each of them. If those are common,
+  // it's quicker to keep every new request in the center.
+  uses_stripes = Locks.take_wide_count(center_id) < review_period / 8
+  if uses_stripes != Locks.uses_stripes(reference_id) {
+    Locks.set_uses_stripes(reference_id, uses_stripes)
+  }
 }
 
 // The Place is built straight after the call that adds the request, so that it's released even if

@@ -45,6 +45,8 @@ pub type Center {
   request_count: Size = 0,
   // This has a bit for each stripe that may have a request with a number.
   used_stripes: u64 = 0,
+  // How many requests have had records in several stripes, since that was last asked.
+  wide_count: Int = 0,
   issued: [Issued; stripe_count] = [Issued {}; stripe_count],
   // These are apart so that a reader is never compared with other readers.
   readers: Shelf,
@@ -81,6 +83,8 @@ pub fn Center.forget_stripe(edit self, stripe: ShardId, arrival_count: Int) {
   if @issued[stripe].serial <= arrival_count { @used_stripes &= ~(u64(1) << stripe) }
 }
 
+pub fn Center.take_wide_count(edit self) -> Int { replace(edit @wide_count, 0) }
+
 // Puts a request in line, given the stripes that it has records in. Its serial is its number.
 pub fn Center.add(edit self, offer: Errand) -> (Ticket, Inspection) {
   seat = @free_seats.pop() else {
@@ -92,6 +96,7 @@ pub fn Center.add(edit self, offer: Errand) -> (Ticket, Inspection) {
   @next_number += 1
   @requests[seat].number = ticket.serial
   @request_count += 1
+  @wide_count += Int(offer.stripes.count_ones() > 1)
   stripes = offer.stripes & @used_stripes
   if stripes != 0 { @requests[seat].errand = Errand { ..offer, stripes } }
   @add_parts(ticket, :writes, offer.footprint.writes.region)
