@@ -9,11 +9,15 @@ import ../messages {
 }
 import ./box { Side }
 import ./box_index { BoxIndex, EntryId }
-import ./region { Region }
+import ./footprint { Footprint }
 import ./schema { Schema }
 import ./signature { stripe_count }
 
 type Access = reads | writes
+
+fn access_to(footprint: Footprint, number: Size) -> Access {
+  if footprint.is_write(number) { :writes } else { :reads }
+}
 
 // One box of a request.
 data Part { access: Access, entry: EntryId }
@@ -99,15 +103,20 @@ pub fn Center.add(edit self, offer: Errand) -> (Ticket, Inspection) {
   @wide_count += Int(offer.stripes.count_ones() > 1)
   stripes = offer.stripes & @used_stripes
   if stripes != 0 { @requests[seat].errand = Errand { ..offer, stripes } }
-  @add_parts(ticket, :writes, offer.footprint.writes.region)
-  @add_parts(ticket, :reads, offer.footprint.reads.region)
+
+  // Searching now, while the boxes are at hand, saves loading them from the index.
+  conflict = @first_conflict(offer.footprint, ticket.serial)
+  @requests[seat].cleared = conflict?.0 else offer.footprint.box_count()
+  @requests[seat].blocker = conflict?.1
+  @add_parts(ticket, offer.footprint)
   (ticket, Inspection { obstacle: @obstacle(ticket), errand: @requests[seat].errand })
 }
 
-fn Center.add_parts(edit self, ticket: Ticket, access: Access, region: Region) {
-  for number in 0..region.box_count() {
+fn Center.add_parts(edit self, ticket: Ticket, footprint: Footprint) {
+  for number in 0..footprint.box_count() {
+    access = access_to(footprint, number)
     edit shelf = @shelf(access)
-    entry = shelf.index.insert(region.box(number), ticket.serial)
+    entry = shelf.index.insert(footprint.box(number), ticket.serial)
     shelf.seat_of_entry.grow_to(Int(entry) + 1, ticket.seat)
     shelf.seat_of_entry[entry] = ticket.seat
     @requests[ticket.seat].parts.push(Part { access, entry })
@@ -207,12 +216,16 @@ fn Center.obstacle(edit self, ticket: Ticket) -> Obstacle? {
 
 // Finds what's in the way here of a request that's in a stripe.
 pub fn Center.search(self, query: Query) -> Obstacle? {
-  for number in 0..query.footprint.box_count() {
-    sides = query.footprint.box(number)
-    access: Access = if query.footprint.is_write(number) { :writes } else { :reads }
-    if @newest_conflict(sides, access, query.number) is some(blocker) {
-      return @describe(number, sides, blocker)
-    }
+  (number, blocker) = try @first_conflict(query.footprint, query.number)
+  @describe(number, query.footprint.box(number), blocker)
+}
+
+// Finds the first of the boxes that conflicts with a request before the limit, and the newest such.
+fn Center.first_conflict(self, footprint: Footprint, limit: Int) -> (Size, Blocker)? {
+  for number in 0..footprint.box_count() {
+    blocker =
+      @newest_conflict(footprint.box(number), access_to(footprint, number), limit) else continue
+    return (number, blocker)
   }
 
   none

@@ -1,5 +1,5 @@
 import random { Rng }
-import ./footprint { Footprint, Lock }
+import ./footprint { Lock }
 import ./record { Record }
 import ./schema { Field }
 import ./small_world { is_locked, is_written }

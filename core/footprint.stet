@@ -8,7 +8,13 @@ import ./schema { Mismatch, Schema }
 // A lock for writing allows reading too.
 pub type Lock = reading(Condition) | writing(Condition)
 
-pub type Footprint { pub readonly reads: PrunedRegion, pub readonly writes: PrunedRegion }
+// The boxes are numbered with those that are written first. They're counted once, as that divides.
+pub type Footprint {
+  pub readonly reads: PrunedRegion,
+  pub readonly writes: PrunedRegion,
+  write_count: Size,
+  box_count: Size,
+}
 
 pub fn Footprint.new(schema: Schema, locks: [Lock]) -> Footprint fails Mismatch {
   var reads = Region.empty(schema.universe.size), writes = Region.empty(schema.universe.size)
@@ -19,29 +25,33 @@ pub fn Footprint.new(schema: Schema, locks: [Lock]) -> Footprint fails Mismatch 
     }
   }
 
-  Footprint {
-    reads: PrunedRegion(reads, schema.universe),
-    writes: PrunedRegion(writes, schema.universe),
-  }
+  Footprint.of_regions(PrunedRegion(reads, schema.universe), PrunedRegion(writes, schema.universe))
+}
+
+fn Footprint.of_regions(take reads: PrunedRegion, take writes: PrunedRegion) -> Footprint {
+  write_count = writes.region.box_count()
+  Footprint { write_count, box_count: write_count + reads.region.box_count(), reads, writes }
 }
 
 pub fn Footprint.of_region(take region: PrunedRegion, is_write: Bool) -> Footprint {
   nothing = PrunedRegion.empty(region.region.field_count)
   if is_write {
-    Footprint { reads: nothing, writes: region }
+    Footprint.of_regions(nothing, region)
   } else {
-    Footprint { reads: region, writes: nothing }
+    Footprint.of_regions(region, nothing)
   }
 }
 
-// The boxes are numbered with those that are written first.
-pub fn Footprint.box_count(self) -> Size { @writes.region.box_count() + @reads.region.box_count() }
+pub fn Footprint.box_count(self) -> Size { @box_count }
 
-pub fn Footprint.is_write(self, number: Size) -> Bool { number < @writes.region.box_count() }
+pub fn Footprint.is_write(self, number: Size) -> Bool { number < @write_count }
 
 pub fn Footprint.box(self, number: Size) -> [Side] {
-  if @is_write(number) { return @writes.region.box(number) }
-  @reads.region.box(number - @writes.region.box_count())
+  if @is_write(number) {
+    @writes.region.box(number)
+  } else {
+    @reads.region.box(number - @write_count)
+  }
 }
 
 pub fn Footprint.covers(self, point: [Coordinate]) -> Bool {

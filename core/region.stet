@@ -77,19 +77,23 @@ pub fn Region.narrow(edit self, field: Size, limit: Side) {
 
 // Replaces each box with some copies of it, which have the chosen sides in the field.
 pub fn Region.multiply(edit self, field: Size, count: Size, side_of: fn(Size) -> Side) {
+  require count > 0
+
   if count > 1 {
     var copies = List<Side>()
     copies.reserve(@sides.size * count)
-    for number in 0..@box_count() {
-      for _ in 0..count { copies.extend(@box(number)) }
+    for sides in @sides.chunks(@field_count) {
+      for _ in 0..count { copies.extend(sides) }
     }
 
     @sides = copies
   }
 
-  for start in 0..@box_count() by count {
+  var at = field
+  while at < @sides.size {
     for choice in 0..count {
-      @sides[(start + choice) * @field_count + field] = side_of(choice)
+      @sides[at] = side_of(choice)
+      at += @field_count
     }
   }
 }
