@@ -6,7 +6,10 @@
 // of their own. The hash has no secret, so names could be chosen to collide. A group for which no
 // seed works goes in a Map, which keeps every lookup short.
 
+import hint
+
 const max_short = 16
+const max_leading = 8
 
 // A name's first and last bytes, and its size. That's all there is to a short name.
 data Sketch { head: u64, tail: u64, size: u8 }
@@ -18,6 +21,8 @@ pub type Names {
   seeds: List<u8>,
   slots: List<Slot>,
   overflow: Map<Text, Size> = Map(),
+  // The sketches of the first few names, in order.
+  leading: List<Sketch>,
   // The names lie end to end. The last start is where they end.
   text: Text = "",
   starts: List<Size> = [0],
@@ -29,6 +34,7 @@ pub fn Names.new(list: [Text]) -> Names fails Repeated {
   var names = Names {
     seeds: List.filled(list.size / 2 + 1, u8(0)),
     slots: List.filled(list.size + list.size / 8 + 4, Slot {}),
+    leading: list.first_items(max_leading).map(name => Sketch(name)),
   }
 
   names.text.reserve(list.sum(name => name.size))
@@ -108,6 +114,24 @@ pub inline fn Names.find(self, name: Str) -> Size? {
   }
 
   @overflow.get(name)
+}
+
+// This is quicker than find where there are few names and the processor can guess which is next, as
+// with fields, since it goes ahead on its guess without waiting for a hash.
+pub inline fn Names.find_predictable(self, name: Str) -> Size? {
+  if name.size <= max_short {
+    sketch = Sketch(name)
+    for number, known in @leading {
+      if known == sketch { return number }
+    }
+  }
+
+  @find_by_call(name)
+}
+
+fn Names.find_by_call(self, name: Str) -> Size? {
+  hint.no_inline()
+  @find(name)
 }
 
 fn Names.group_at(self, number: Size) -> Size { @group_of(Sketch(@name(number))) }

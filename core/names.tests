@@ -2,10 +2,14 @@ fn expect_same_as_list(list: [Text], strangers: [Text]) {
   names = Names(list)
   expect names.count() == list.size
   for number, name in list {
-    expect names.find(name) == number and names.name(number) == name[..]
+    expect names.find(name) == number and names.find_predictable(name) == number
+    expect names.name(number) == name[..]
   }
 
-  for stranger in strangers { expect names.find(stranger) == list.find(stranger) }
+  for stranger in strangers {
+    expect names.find(stranger) == list.find(stranger)
+    expect names.find_predictable(stranger) == list.find(stranger)
+  }
 }
 
 test "names are found as a search of the list finds them" (list: List<Text>, others: List<Text>) {

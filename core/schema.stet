@@ -92,7 +92,7 @@ internal fn Schema.value_count(self, field: Size) -> i128 {
 }
 
 inline fn Schema.find_field(self, name: Str) -> Size fails Mismatch {
-  @field_names.find(name) else fail :unknown_field(name)
+  @field_names.find_predictable(name) else fail :unknown_field(name)
 }
 
 internal inline fn Schema.find_number_field(self, name: Str) -> Size fails Mismatch {
