@@ -21,7 +21,7 @@ import ./core/scope as scopes { Setup }
 import ./core/stripe { Stripe }
 import ./messages {
   Admission, Errand, Finding, Inspection, Key, Numbering, Obstacle, Plan, Query, Route, ShardId,
-  Standing, StripeOffer, Ticket, center_id, reference_id,
+  Standing, StripeOffer, Ticket, center_id,
 }
 
 pub type Schema = schemas.Schema

@@ -9,8 +9,11 @@ type Role = stripe(Stripe) | center(Box<Center>) | reference(Reference)
 fn new_shards(table_id: tasks.Notify, setup: Setup) -> List<Shard> {
   var shards = List.filled_by(center_id, id => Shard { table_id, role: :stripe(Stripe(id)) })
   shards.push(Shard { table_id, role: :center(Box.of(Center(setup.schema))) })
-  shard_copies = List.filled_by(reference_id, _ => Frozen.of(setup))
-  shards.push(Shard { table_id, role: :reference(Reference { setup, shard_copies }) })
+  shards.push(Shard {
+    table_id,
+    role: :reference(Reference { setup, shared_copy: Frozen.of(setup) }),
+  })
+
   shards
 }
 
@@ -19,10 +22,10 @@ const wrong_role = "a shard's id says what its role is"
 // The reference
 
 // A request keeps a counted reference to a copy of the setup. A count that threads share costs a
-// cache miss each time, so a busy thread gets a copy of its own. Others use their shard's.
+// cache miss each time, so a busy thread gets a copy of its own.
 type Reference {
   setup: Setup,
-  shard_copies: List<Frozen<Setup>>,
+  shared_copy: Frozen<Setup>,
   own_copies: List<(tasks.UnitId, Frozen<Setup>)> = [],
   uses_stripes: Bool = true,
 }
@@ -55,8 +58,7 @@ internal fn Shard.plan(self, _id: Int, locks: [Lock]) -> Plan fails Mismatch use
     }
   }
 
-  home = if route is :to_stripe(stripe, _) { stripe } else { center_id }
-  Plan { table_id: @table_id, setup: reference.shard_copies[home], is_setup_shared: true, route }
+  Plan { table_id: @table_id, setup: reference.shared_copy, is_setup_shared: true, route }
 }
 
 internal fn Shard.uses_stripes(self, _id: Int) -> Bool { @reference().uses_stripes }

@@ -45,6 +45,7 @@ type Draft {
   box_count: Int where 1 <= it <= max_boxes = 1,
 }
 
+// allow(deep-input): levels_left limits the depth
 fn Draft.narrow(edit self, schema: Schema, condition: Condition, levels_left: Size) -> Bool
     fails Mismatch {
   decreases levels_left

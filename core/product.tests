@@ -59,3 +59,11 @@ test "the first wrong name is the one that's reported" {
     "kind"
   )
 }
+
+test "a deeply nested request is left to a footprint" {
+  var condition = Condition.exactly("day", 1)
+  for level in 1..=max_nesting + 1 {
+    expect box_count([condition]) == Int(level <= max_nesting)
+    condition = :all_of([condition])
+  }
+}
