@@ -64,34 +64,52 @@ waiter is never overtaken. Dropping a Grant or a Wait takes it out of the table.
   says which kind each is. Using a Wait or releasing a Grant under another table's `with` panics.
 
 ## Speed
-Conditions are reduced to boxes on the caller's thread. The boxes of holders and waiters are kept in
-R-trees (core/box_index.stet), and the rule for waiting is in core/arbiter.stet. These times, from
-bench/main.stet on a shared four-core server, are for building a request, making it and releasing one.
+Conditions are reduced to boxes on the caller's thread, and the rule for waiting is in
+core/arbiter.stet. The table is split by the values of one field, the *key*, into 64 stripes that
+have a lock each.
+
+- **The quickest request** is one lock on a conjunction that holds the key to one value. Its parts
+  may be ranges, sets, or alternative ranges of one field, up to 32 values and ranges in all. It's
+  kept in its stripe, where a scan of 16-byte signatures skips most comparisons.
+- **Any other** is kept in R-trees under one lock, as is whatever a stripe has no room for. Each has
+  room for 512. While more than an eighth of the requests span several stripes, all go in the trees.
+- **The key** is the category field with the fewest values, of those that have at least 16. Failing
+  that it's such a number field, and failing that the field with the most values.
+
+These times are from a shared four-core server. In bench/catalog.stet, four threads make 2,000,000
+requests on a catalog whose key is the region, and check an update for most of them. That takes
+0.75 s if each is released before the next, and 1.1 s with 10,000 kept in the table. The process
+peaks at 11 MB. About 0.3 s of each time is the caller building its conditions and records.
+
+These, from bench/main.stet, are for one thread to build a request, make it and release one.
 
 | Requests in the table | 10 | 1,000 | 100,000 |
 |-|-|-|-|
-| Single ids | 0.2 µs | 0.7 µs | 2.3 µs |
-| A week in one hotel | 0.3 µs | 0.9 µs | 4.3 µs |
-| Mixed shapes, of which two thirds wait at 100,000 | 0.4 µs | 1.0 µs | 14 µs |
+| Single ids, which aren't the key | 0.3 µs | 0.9 µs | 2.9 µs |
+| A week in one hotel, which is | 0.3 µs | 0.4 µs | 4.1 µs |
+| Mixed shapes, of which two thirds wait at 100,000 | 0.5 µs | 1.2 µs | 11 µs |
 
-Threads take turns at the table, so four of them together make a little under a million requests a
-second. With five fields, a box in the table takes about 1 KB. A conjunction of alternatives on
-different fields takes a box for each combination, so limit the size of conditions from untrusted
-callers.
+Every request takes its number under one lock, which holds four threads to about three million
+requests a second. With five fields, a request in a stripe takes about 300 bytes, and a box in the
+trees about 1 KB. A conjunction of alternatives on different fields takes a box for each
+combination, so limit the size of conditions from untrusted callers.
 
 ## What's proved and what's tested
 These are proved for every input, in core/box.stet:
 - The sample that's picked for two boxes lies in both, and none is picked only if they share no point.
 - The intersection of two of a box's sides has exactly the values that both have. If two sides are
   joined, the result has exactly the values that either has.
-- The plain test of whether a box covers a point is exact.
+- The plain test of whether a box covers a point is exact. A request in a stripe has its own test.
 
 The rest is only tested, including that locks exclude each other and that nobody is overtaken:
-- Reducing conditions to boxes, grants, waits, samples as records and the three checks are compared
-  with a plain version that tries every record of a small schema. The index is compared with a
-  search of every box.
-- Turn-taking, timeouts and opposite lock orders run on simulated threads, in many orders. Plain tests
-  cover cancels and panics.
-- Scripts run four real threads, 100,000 holders, a queue of 100,000 and a request for 100,000 ids.
+- Reducing conditions to boxes, the three checks, and the trees' grants, waits and samples are
+  compared with a plain version that tries every record of a small schema. The trees are compared
+  with a search of every box.
+- The compact form that stripes keep is compared with the plain reduction. Their signatures, and the
+  whole table's grants, blockers and samples, are compared with a test of every pair of boxes.
+- Numbering, turn-taking, timeouts and opposite lock orders run on simulated threads, in many orders.
+  Plain tests cover cancels, panics and a thread that stalls in mid request.
+- Scripts run four real threads, units of work that are stopped at a limit, 100,000 holders, a queue
+  of 100,000 and a request for 100,000 ids.
 
 Indexes and arithmetic that the compiler can't prove safe are checked at run time.

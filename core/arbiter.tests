@@ -152,7 +152,8 @@ test "they agree on a queue that overflows from its stripe into the center" {
   })
 }
 
-// One region is in a stripe, two are in the center, and the first two regions share a stripe.
+// A job has a bit for each of three regions. The first two share a stripe, so one that has either
+// of those and the third is kept in the center.
 data Job { regions: Int where 1 <= it <= 7, is_write: Bool, is_impatient: Bool }
 
 type Jobs = List<Job> where it.size <= 5
