@@ -6,8 +6,6 @@
 // of their own. The hash has no secret, so names could be chosen to collide. A group for which no
 // seed works goes in a Map, which keeps every lookup short.
 
-import hint
-
 const max_short = 16
 const max_leading = 8
 
@@ -126,11 +124,6 @@ pub inline fn Names.find_predictable(self, name: Str) -> Size? {
     }
   }
 
-  @find_by_call(name)
-}
-
-fn Names.find_by_call(self, name: Str) -> Size? {
-  hint.no_inline()
   @find(name)
 }
 
