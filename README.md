@@ -71,8 +71,9 @@ have a lock each.
 - **The quickest request** is one lock on a conjunction that holds the key to one value. Its parts
   may be ranges, sets, or alternative ranges of one field, up to 32 values and ranges in all. It's
   kept in its stripe, where a scan of 16-byte signatures skips most comparisons.
-- **Any other** is kept in R-trees under one lock, as is whatever a stripe has no room for. Each has
-  room for 512. While more than an eighth of the requests span several stripes, all go in the trees.
+- **Any other** is kept in R-trees under one lock, as is whatever a stripe has no room for. A stripe
+  holds 512, or about 32 that look alike. While more than an eighth of the requests span several
+  stripes, all new ones go in the trees.
 - **The key** is the category field with the fewest values, of those that have at least 16. Failing
   that it's such a number field, and failing that the field with the most values.
 
@@ -107,8 +108,8 @@ The rest is only tested, including that locks exclude each other and that nobody
   with a search of every box.
 - The compact form that stripes keep is compared with the plain reduction. Their signatures, and the
   whole table's grants, blockers and samples, are compared with a test of every pair of boxes.
-- Numbering, turn-taking, timeouts and opposite lock orders run on simulated threads, in many orders.
-  Plain tests cover cancels, panics and a thread that stalls in mid request.
+- Numbering, turn-taking, timeouts and opposite lock orders run on simulated threads, in many
+  orders. Plain tests cover cancels, panics and a thread that stalls in mid request.
 - Scripts run four real threads, units of work that are stopped at a limit, 100,000 holders, a queue
   of 100,000 and a request for 100,000 ids.
 
