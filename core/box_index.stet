@@ -219,14 +219,6 @@ pub fn BoxIndex.remove(edit self, entry: EntryId) {
   while not @nodes[@root].is_leaf and @nodes[@root].size == 1 { @remove_level() }
 }
 
-// Replaces what's in the list with the entry's box.
-pub fn BoxIndex.load(self, entry: EntryId, edit box: List<Side>) {
-  leaf = @leaf_of_entry[entry]
-  slot = @nodes[leaf].slot_of(entry)
-  box.clear()
-  for row in @rows_of(leaf) { box.push(row.side(slot)) }
-}
-
 // An unused slot may still hold an old child, but those all come after the ones in use.
 fn Node.slot_of(self, child: u32) -> Slot {
   masks.bitmask_x16(slot => @children[slot] == child).trailing_zeros()

@@ -78,7 +78,6 @@ fn expect_exact_hulls(index: BoxIndex, id: NodeId) {
 // The index grows to three levels, churns, empties, and then grows again into its freed nodes.
 test "the index finds what a search of every box does" (seed: u32) {
   var rng = random.new(seed), index = BoxIndex(universe), stored = List<Stored>()
-  var loaded = List<Side>()
   for (steps, percent_inserts) in [(400, 100), (200, 50), (600, 5), (100, 90)] {
     for _ in 0..steps {
       if rng.below(100) < percent_inserts {
@@ -86,10 +85,7 @@ test "the index finds what a search of every box does" (seed: u32) {
         stamp = rng.below(300)
         stored.push(Stored { entry: index.insert(box, stamp), box, stamp })
       } else if not stored.is_empty() {
-        leaving = stored.swap_remove(rng.below(stored.size))
-        index.load(leaving.entry, edit loaded)
-        expect loaded == leaving.box
-        index.remove(leaving.entry)
+        index.remove(stored.swap_remove(rng.below(stored.size)).entry)
       }
 
       expect_same_answer(index, stored, random_box(edit rng), rng.below(400))

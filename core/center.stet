@@ -1,5 +1,5 @@
-// The part of the table that gives out numbers, and that can keep any request. Their boxes are in
-// R-trees, each stamped with its request's number.
+// The part of the table that gives out numbers, and that can keep any request. Their boxes are on
+// shelves, which are R-trees.
 //
 // A waiter remembers one blocker, and searches again only once that has left.
 
@@ -8,28 +8,19 @@ import ../messages {
   Errand, Inspection, Numbering, Obstacle, Query, Seat, ShardId, Ticket, center_id,
 }
 import ./box { Side }
-import ./box_index { BoxIndex, EntryId }
 import ./footprint { Footprint }
 import ./schema { Schema }
+import ./shelves { Part, Shelves }
 import ./signature { stripe_count }
 
-type Access = reads | writes
-
-fn access_to(footprint: Footprint, number: Size) -> Access {
-  if footprint.is_write(number) { :writes } else { :reads }
-}
-
-// One box of a request.
-data Part { access: Access, entry: EntryId }
-
-// A request that was found in the way, and the part of it that is.
-data Blocker { ticket: Ticket, part: Part }
+// A request that was found in the way, and which of its boxes is.
+data Blocker { ticket: Ticket, box: Size }
 
 type Request {
   // This is none while the seat is free.
   number: Int? = none,
-  parts: List<Part> = [],
-  // The parts before this one have no earlier conflict here. Earlier requests only ever leave, so
+  box_count: Size = 0,
+  // The boxes before this one have no earlier conflict here. Earlier requests only ever leave, so
   // those never need another search.
   cleared: Size = 0,
   blocker: Blocker? = none,
@@ -37,9 +28,6 @@ type Request {
   // This is made when somebody first sleeps until the request leaves.
   wake: tasks.Notify? = none,
 }
-
-// The boxes for one kind of access, stamped with their requests' numbers.
-type Shelf { index: BoxIndex, seat_of_entry: List<Seat> = [] }
 
 // The last of a stripe's arrivals that was given a number.
 data Issued { serial: Int = 0, number: Int = 0 }
@@ -52,22 +40,12 @@ pub type Center {
   // How many requests have had records in several stripes, since that was last asked.
   wide_count: Int = 0,
   issued: [Issued; stripe_count] = [Issued {}; stripe_count],
-  // These are apart so that a reader is never compared with other readers.
-  readers: Shelf,
-  writers: Shelf,
+  shelves: Shelves,
   requests: List<Request> = [],
   free_seats: List<Seat> = [],
-  scratch_box: List<Side> = [],
 }
 
-pub fn Center.new(schema: Schema) -> Center {
-  shelf = Shelf { index: BoxIndex(schema.universe) }
-  Center { readers: shelf, writers: shelf }
-}
-
-fn Center.shelf(self, access: Access) -> edit Shelf {
-  if access is :reads { @readers } else { @writers }
-}
+pub fn Center.new(schema: Schema) -> Center { Center { shelves: Shelves(schema.universe) } }
 
 // Gives a stripe's arrival its number. Any thread may ask, and gets the same one. Returns none if
 // the stripe has had another arrival since, which means that it has the number already.
@@ -104,54 +82,24 @@ pub fn Center.add(edit self, offer: Errand) -> (Ticket, Inspection) {
   stripes = offer.stripes & @used_stripes
   if stripes != 0 { @requests[seat].errand = Errand { ..offer, stripes } }
 
-  // Searching now, while the boxes are at hand, saves loading them from the index.
-  conflict = @first_conflict(offer.footprint, ticket.serial)
+  conflict = @first_conflict(offer.footprint, 0, ticket.serial)
+  @requests[seat].box_count = offer.footprint.box_count()
   @requests[seat].cleared = conflict?.0 else offer.footprint.box_count()
   @requests[seat].blocker = conflict?.1
-  @add_parts(ticket, offer.footprint)
+  @shelves.add(seat, ticket.serial, offer.footprint)
   (ticket, Inspection { obstacle: @obstacle(ticket), errand: @requests[seat].errand })
-}
-
-fn Center.add_parts(edit self, ticket: Ticket, footprint: Footprint) {
-  for number in 0..footprint.box_count() {
-    access = access_to(footprint, number)
-    edit shelf = @shelf(access)
-    entry = shelf.index.insert(footprint.box(number), ticket.serial)
-    shelf.seat_of_entry.grow_to(Int(entry) + 1, ticket.seat)
-    shelf.seat_of_entry[entry] = ticket.seat
-    @requests[ticket.seat].parts.push(Part { access, entry })
-  }
 }
 
 // Returns none if nothing in the center is in the request's way.
 fn Center.find_blocker(edit self, ticket: Ticket) -> Blocker? {
-  seat = ticket.seat
-  if @requests[seat].blocker is some(known) and @has(known.ticket) { return known }
+  request = @requests[ticket.seat]
+  if request.cleared == request.box_count { return none }
+  if request.blocker is some(known) and @has(known.ticket) { return known }
 
-  @requests[seat].blocker = none
-  while @requests[seat].parts.get(@requests[seat].cleared) is some(part) {
-    var sides = replace(edit @scratch_box, [])
-    @shelf(part.access).index.load(part.entry, edit sides)
-    @requests[seat].blocker = @newest_conflict(sides, part.access, ticket.serial)
-    @scratch_box = sides
-    if @requests[seat].blocker is not none { break }
-    @requests[seat].cleared += 1
-  }
-
-  @requests[seat].blocker
-}
-
-// Of the parts of requests before the given number that conflict with the box, finds the newest.
-fn Center.newest_conflict(self, sides: [Side], access: Access, number: Int) -> Blocker? {
-  writer = @writers.index.newest_overlap(sides, number)
-  reader = if access is :writes { @readers.index.newest_overlap(sides, number) } else { none }
-  part = if reader is some(found) and not (writer is some(rival) and rival.stamp >= found.stamp) {
-    Part { access: :reads, entry: found.entry }
-  } else {
-    Part { access: :writes, entry: (try writer).entry }
-  }
-
-  Blocker { ticket: @ticket_at(@shelf(part.access).seat_of_entry[part.entry]), part }
+  conflict = @first_conflict(@shelves.footprint(ticket.seat), request.cleared, ticket.serial)
+  @requests[ticket.seat].cleared = conflict?.0 else @requests[ticket.seat].box_count
+  @requests[ticket.seat].blocker = conflict?.1
+  conflict?.1
 }
 
 // Ends a request, granted or not. A second call does nothing.
@@ -159,7 +107,7 @@ pub fn Center.release(edit self, ticket: Ticket) {
   if not @has(ticket) { return }
 
   seat = ticket.seat
-  while @requests[seat].parts.pop() is some(part) { @shelf(part.access).index.remove(part.entry) }
+  @shelves.remove(seat)
 
   edit request = @requests[seat]
   if request.wake.take() is some(wake) { wake.wake_all() }
@@ -203,29 +151,33 @@ pub fn Center.advance(edit self, ticket: Ticket, stripes: u64, cleared: Size) ->
   edit errand = request.errand else return true
   errand.stripes &= stripes
   errand.cleared = max(errand.cleared, cleared)
-  if errand.stripes == 0 or errand.cleared == request.parts.size { request.errand = none }
+  if errand.stripes == 0 or errand.cleared == request.box_count { request.errand = none }
   true
 }
 
 fn Center.obstacle(edit self, ticket: Ticket) -> Obstacle? {
   blocker = try @find_blocker(ticket)
   _ = @find_blocker(blocker.ticket)
-  request = @requests[ticket.seat]
-  @describe(request.cleared, @box_of(request.parts[request.cleared]), blocker)
+  number = @requests[ticket.seat].cleared
+  @describe(number, @shelves.footprint(ticket.seat).box(number), blocker)
 }
 
 // Finds what's in the way here of a request that's in a stripe.
 pub fn Center.search(self, query: Query) -> Obstacle? {
-  (number, blocker) = try @first_conflict(query.footprint, query.number)
+  (number, blocker) = try @first_conflict(query.footprint, 0, query.number)
   @describe(number, query.footprint.box(number), blocker)
 }
 
-// Finds the first of the boxes that conflicts with a request before the limit, and the newest such.
-fn Center.first_conflict(self, footprint: Footprint, limit: Int) -> (Size, Blocker)? {
-  for number in 0..footprint.box_count() {
-    blocker =
-      @newest_conflict(footprint.box(number), access_to(footprint, number), limit) else continue
-    return (number, blocker)
+// Of the boxes from start on, finds the first that conflicts with a request before the limit, and
+// the newest such request.
+fn Center.first_conflict(self, footprint: Footprint, start: Size, limit: Int) -> (Size, Blocker)? {
+  for number in start..footprint.box_count() {
+    Part { seat, box } = @shelves.newest_conflict(
+      footprint.box(number),
+      footprint.is_write(number),
+      limit,
+    ) else continue
+    return (number, Blocker { ticket: @ticket_at(seat), box })
   }
 
   none
@@ -237,7 +189,7 @@ fn Center.describe(self, box_number: Size, sides: [Side], blocker: Blocker) -> O
     blocker: blocker.ticket,
     blocker_number: blocker.ticket.serial,
     is_blocker_waiting: @is_waiting(@requests[blocker.ticket.seat]),
-    point: box.shared_point(sides, @box_of(blocker.part))
+    point: box.shared_point(sides, @shelves.footprint(blocker.ticket.seat).box(blocker.box))
       else panic("the index only finds boxes that overlap"),
   }
 }
@@ -245,11 +197,5 @@ fn Center.describe(self, box_number: Size, sides: [Side], blocker: Blocker) -> O
 // Returns none if it would take a search to tell.
 fn Center.is_waiting(self, request: Request) -> Bool? {
   if request.blocker is some(known) and @has(known.ticket) { return true }
-  if request.cleared == request.parts.size and request.errand is none { false } else { none }
-}
-
-fn Center.box_of(self, part: Part) -> List<Side> {
-  var sides = List<Side>()
-  @shelf(part.access).index.load(part.entry, edit sides)
-  sides
+  if request.cleared == request.box_count and request.errand is none { false } else { none }
 }
