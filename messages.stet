@@ -82,4 +82,6 @@ internal data Finding {
   unnumbered: Int?,
   // If nobody is seated, this is how many have been.
   empty_after: Int?,
+  // How many requests were compared in full because their signatures didn't rule them out.
+  comparison_count: Int,
 }

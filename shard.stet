@@ -7,7 +7,9 @@ pub port type Shard { table_id: tasks.Notify, role: Role }
 type Role = stripe(Stripe) | center(Box<Center>) | reference(Reference)
 
 fn new_shards(table_id: tasks.Notify, setup: Setup) -> List<Shard> {
-  var shards = List.filled_by(center_id, id => Shard { table_id, role: :stripe(Stripe(id)) })
+  var shards =
+    List.filled_by(center_id, id => { Shard { table_id, role: :stripe(Stripe(id, setup.schema)) } })
+
   shards.push(Shard { table_id, role: :center(Box.of(Center(setup.schema))) })
   shards.push(Shard {
     table_id,
@@ -105,6 +107,10 @@ internal fn Shard.settle(
 }
 
 internal fn Shard.search_stripe(self, _id: Int, query: Query) -> Finding { @stripe().search(query) }
+
+internal fn Shard.count_comparisons(edit self, _id: Int, count: Int) {
+  @stripe().count_comparisons(count)
+}
 
 internal fn Shard.mark_granted(edit self, _id: Int, ticket: Ticket) -> Bool {
   @stripe().mark_granted(ticket)

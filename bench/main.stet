@@ -115,6 +115,33 @@ fn wide_request(count: Size) {
   report("{count.with_commas()} ids locked and checked, each", count, start)
 }
 
+// Every day here has the same bit in a signature, so the stripes have to use R-trees.
+fn reads_of_every_hotel() {
+  hotels = List.filled_by(hotel_count, number => "h{number}")
+  schema = Schema([
+    Field { name: "day", domain: :range(0, 2_147_483_647) },
+    Field { name: "hotel", domain: :categories(hotels) },
+  ])
+
+  with Locks = LockTable(schema) {
+    var rng = random.new(1)
+    _writers = List.filled_by(10_000, _ => {
+      first = 20_800 + rng.below(350)
+      predlocks.request([
+        :writing(:all_of([some_hotel(edit rng), :between("day", first, first + 6)])),
+      ])
+    })
+
+    start = Clock.monotonic()
+    for _ in 0..20_000 {
+      first = 21_200 + rng.below(350)
+      predlocks.acquire([:reading(:between("day", first, first + 6))], 0s).release()
+    }
+
+    report("a week in every hotel, among 10,000 writers", 20_000, start)
+  }
+}
+
 fn threads(count: Int) {
   start = Clock.monotonic()
   cores.each(count, thread => {
@@ -139,6 +166,7 @@ fn main() {
     }
   }
 
+  if is_wanted("hotels") { reads_of_every_hotel() }
   with Locks = LockTable(catalog()) {
     if is_wanted("queue") { long_queue(1_000_000) }
     if is_wanted("wide") { wide_request(1_000_000) }

@@ -25,6 +25,9 @@ import ./scope { Scope, Setup }
 // How many of a request's boxes a stripe is asked about at once.
 const boxes_per_query = 32
 
+// Telling a stripe of fewer than this would cost about as much as making them.
+const min_reported_comparisons = 4
+
 // One request in this many reviews the table. It's prime, so that if threads take regular turns,
 // they all get to.
 const review_period = 1009
@@ -258,6 +261,10 @@ fn Search.ask(edit self, stripe: ShardId, query: Query) {
   if finding.unnumbered is some(serial) {
     number_for_another(stripe, serial)
     finding = Locks.search_stripe(stripe, query)
+  }
+
+  if finding.comparison_count >= min_reported_comparisons {
+    Locks.count_comparisons(stripe, finding.comparison_count)
   }
 
   if finding.empty_after is some(arrival_count) {

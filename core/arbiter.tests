@@ -5,7 +5,7 @@ import tasks
 import ../predlocks { Answer, Conflict, LockTable }
 import ./box
 import ./condition { Condition }
-import ./schema { Schema }
+import ./schema { Field, Schema }
 import ./wide_world
 
 // The plain version keeps every request in one list, in order, and compares every pair of boxes.
@@ -227,6 +227,13 @@ test "that holds when they all arrive in one stripe, or race one in the center"
   simulate(only: [], () => expect_turns_taken(jobs))
 }
 
+test "it holds while stripes are setting up shelves" (jobs: Jobs) with Referees = Referee {} {
+  simulate(only: [], () => cores.each(2, thread => {
+    if thread == 0 { return expect_turns_taken(jobs) }
+    for stripe in 0..2 { Locks.count_comparisons(stripe, 1_000_000) }
+  }))
+}
+
 // A thread that has been seated, and then stalls before it has asked for its number.
 fn stall(locks: [Lock]) -> Place {
   Plan { table_id, setup, route, .. } = Locks.plan(reference_id, locks)
@@ -286,4 +293,43 @@ test "stripes are given up while wide requests are common, and those in them sti
   for _ in 0..review_period { _ = predlocks.request([writing_regions(1)]) }
   :waiting(back) = predlocks.request([writing_regions(4)]) else panic("that's held")
   expect back.place.key.ticket.shard == 1 and back.conflict.blocker == in_center.number()
+}
+
+fn week(first: Int) -> Condition { :between("day", first, first + 6) }
+
+fn comparisons_so_far() -> Int {
+  Locks.search_stripe.calls.sum(call => call.result?.comparison_count else 0)
+}
+
+// Every day here has the same bit in a signature. The reads come after the writers' weeks, or in a
+// gap between them.
+test "reads of every hotel skip most comparisons, even where signatures can't tell days apart" {
+  starts = each([20_800, 20_800], [20_800, 21_600])
+  names = List.filled_by(20_000, number => "{number}")
+  schema = Schema([
+    Field { name: "day", domain: :range(0, 2_147_483_647) },
+    Field { name: "hotel", domain: :categories(names) },
+  ])
+
+  with Locks = LockTable(schema) {
+    writers = List.filled_by(10_000, at => {
+      stay = Condition.all_of([:one_of("hotel", [names[at]]), week(starts[at % 2] + at % 350)])
+      predlocks.acquire([:writing(stay)], 0s)
+    })
+
+    for at in 0..100 {
+      predlocks.acquire([:reading(week(21_200 + at))], 0s).release()
+    }
+
+    settled = comparisons_so_far()
+    expect 0 < settled < 60 * writers.size
+    for at in 100..350 {
+      predlocks.acquire([:reading(week(21_200 + at))], 0s).release()
+    }
+
+    expect comparisons_so_far() == settled
+
+    expect predlocks.request([:reading(:exactly("day", 20_800))]) is :waiting(wait)
+      and wait.conflict.blocker == 9801
+  }
 }

@@ -113,6 +113,8 @@ test "on any schema, answers and checks agree with a version that tries every re
   var rng = random.new(seed)
   world = World(edit rng)
   with Locks = LockTable(world.schema()) {
+    // A stripe that's told of this many comparisons keeps R-trees.
+    for stripe in 0..[0, 0, 32, 64][rng.below(4)] { Locks.count_comparisons(stripe, 1_000_000) }
     expect_rules_kept(edit rng, world, [2, 4, 8, 20][rng.below(4)])
     expect predlocks.request([:writing(:all_of([]))]) is :granted(_)
   }

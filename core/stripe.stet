@@ -2,6 +2,9 @@
 // it, and finds their conflicts by scanning their signatures. It turns away a request that would
 // make that slow, which then goes to the center.
 //
+// Signatures are coarse, so a search for a wide request may be unable to rule out any of them. A
+// stripe where that keeps happening puts its requests on shelves too, and searches those instead.
+//
 // A request is seated first and gets its number afterward, since numbers come from under another
 // lock. Nobody else is seated in between, so a stripe's order of arrival is that of its numbers.
 
@@ -12,6 +15,8 @@ import ../messages {
 }
 import ./box { Side }
 import ./product { Product }
+import ./schema { Schema }
+import ./shelves { Shelves }
 import ./signature { Signature, lane_count }
 
 // Past these, a search of the center's R-trees is quicker than a scan.
@@ -19,6 +24,12 @@ const max_seats = 512
 const max_candidates = 32
 
 const seats_per_block = 16
+
+// Shelves slow each arrival down, so after this many they're dropped until they're needed again.
+const arrivals_per_spell = max_seats
+
+// This many comparisons take about as long as keeping shelves for a spell.
+const max_comparisons = 16 * arrivals_per_spell
 
 // A request that has no number yet comes after every one that has.
 const no_number = Int.max_value()
@@ -35,8 +46,15 @@ type Request {
 
 fn Request.is_granted(self) -> Bool { not (@may_wait_here or @may_wait_in_center) }
 
+fn Request.shelve(self, edit shelves: Shelves, seat: Seat, schema: Schema) {
+  if @product is some(product) and @number != no_number {
+    shelves.add(seat, @number, Frozen.of(product.footprint(schema)))
+  }
+}
+
 pub type Stripe {
   id: ShardId,
+  schema: Frozen<Schema>,
   // Each seat has four lanes, which are 0 while it's free.
   lanes: List<u32> = [],
   requests: List<Request> = [],
@@ -46,9 +64,13 @@ pub type Stripe {
   last_serial: Int = 0,
   // The newest arrival's seat, until that has its number.
   unnumbered: Seat? = none,
+  // How many comparisons searches have reported in this spell.
+  comparison_count: Int = 0,
+  // If there are any, they have every request that has a number.
+  shelves: Box<Shelves>? = none,
 }
 
-pub fn Stripe.new(id: ShardId) -> Stripe { Stripe { id } }
+pub fn Stripe.new(id: ShardId, take schema: Frozen<Schema>) -> Stripe { Stripe { id, schema } }
 
 pub simd fn Stripe.admit(edit self, offer: StripeOffer) -> Admission {
   StripeOffer { product, signature } = offer
@@ -70,6 +92,7 @@ pub simd fn Stripe.admit(edit self, offer: StripeOffer) -> Admission {
   }
 
   @last_serial += 1
+  if @last_serial % arrivals_per_spell == 0 { (@comparison_count, @shelves) = (0, none) }
   @unnumbered = seat
   @taken[seat / 64] |= u64(1) << (seat % 64)
   @lanes_of(seat).copy_from(signature.lanes)
@@ -124,6 +147,18 @@ pub fn Stripe.set_number(edit self, serial: Int, numbering: Numbering) {
   @unnumbered = none
   @requests[seat].number = numbering.number
   @requests[seat].may_wait_in_center = not numbering.is_center_empty
+  if edit @shelves is some(shelves) { @requests[seat].shelve(edit shelves, seat, @schema) }
+}
+
+// Notes that a search made this many comparisons, and sets up shelves once there have been enough.
+pub fn Stripe.count_comparisons(edit self, count: Int) {
+  if @shelves is not none { return }
+  @comparison_count += count
+  if @comparison_count < max_comparisons { return }
+
+  var shelves = Shelves(@schema.universe)
+  for seat, request in @requests { request.shelve(edit shelves, u32(seat), @schema) }
+  @shelves = Box.of(shelves)
 }
 
 // Returns the request's number and what's known of it, or none if it has left.
@@ -147,12 +182,18 @@ pub fn Stripe.mark_granted(edit self, ticket: Ticket) -> Bool {
 // Finds what's in the way of the first of the probed boxes that has a conflict here.
 pub simd fn Stripe.search(self, query: Query) -> Finding {
   Query { footprint, number, probes } = query
-  var obstacle: Obstacle? = none
+  var obstacle: Obstacle? = none, comparison_count = 0
   for probe in probes {
     if ((probe.stripes >> @id) & 1) == 0 { continue }
     sides = footprint.box(probe.box)
-    seat =
-      @newest_conflict(sides, footprint.is_write(probe.box), probe.signature, number) else continue
+    is_write = footprint.is_write(probe.box)
+    seat = if @shelves is some(shelves) {
+      shelves.newest_conflict(sides, is_write, number)?.seat else continue
+    } else {
+      @newest_conflict(sides, is_write, probe.signature, number, edit comparison_count)
+        else continue
+    }
+
     obstacle = Obstacle {
       box: probe.box,
       blocker: Ticket { shard: @id, seat, serial: @requests[seat].serial },
@@ -168,6 +209,7 @@ pub simd fn Stripe.search(self, query: Query) -> Finding {
     obstacle,
     unnumbered: if @unnumbered is not none { @last_serial } else { none },
     empty_after: if @taken.all(bits => bits == 0) { @last_serial } else { none },
+    comparison_count,
   }
 }
 
@@ -177,12 +219,14 @@ inline fn Stripe.newest_conflict(
   is_write: Bool,
   probe: Signature,
   limit: Int,
+  edit comparison_count: Int,
 ) -> Seat? {
   var newest: Seat? = none, newest_number = 0
   @each_candidate(probe, seat => {
     number = @requests[seat].number
     if not (newest_number < number < limit) { return }
 
+    comparison_count += 1
     product = @product_at(seat)
     if (is_write or product.is_write) and product.overlaps(sides) {
       (newest, newest_number) = (seat, number)
@@ -211,5 +255,6 @@ pub fn Stripe.release(edit self, ticket: Ticket) {
   @taken[seat / 64] &= ~(u64(1) << (seat % 64))
   @lanes_of(seat).fill(0)
   @requests[seat] = Request {}
+  if edit @shelves is some(shelves) { shelves.remove(seat) }
   if not @wakes.is_empty() and @wakes.swap_remove(seat) is some(wake) { wake.wake_all() }
 }

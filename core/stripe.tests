@@ -35,10 +35,13 @@ fn Stripe.offer(edit self, schema: Schema, locks: [Lock]) -> Admission {
 
 fn numbered(number: Int) -> Numbering { Numbering { number, is_center_empty: true } }
 
-test "a stripe finds what a comparison of every pair of boxes does" (seed: u32) {
+test "a stripe finds what a comparison of every pair of boxes does, with shelves or without" (
+  seed: u32,
+) {
   schema = wide_world.schema()
   layout = Layout(schema)
-  var rng = random.new(seed), stripe = Stripe(0), seated = List<Seated>()
+  var rng = random.new(seed), stripe = Stripe(0, Frozen.of(schema)), seated = List<Seated>()
+  first_shelved = rng.below(90)
   for number in 1..=60 {
     if rng.below(3) == 0 and not seated.is_empty() {
       stripe.release(seated.remove(rng.below(seated.size)).ticket)
@@ -46,6 +49,7 @@ test "a stripe finds what a comparison of every pair of boxes does" (seed: u32) 
 
     locks = wide_world.random_locks(edit rng, 10)
     :seated(ticket) = stripe.offer(schema, locks) else continue
+    if number >= first_shelved { stripe.count_comparisons(max_comparisons) }
     stripe.set_number(ticket.serial, numbered(number))
     seated.push(Seated { ticket, number, footprint: Footprint(schema, locks) })
     is_free = plain_search(seated, Footprint(schema, locks), number) is none
@@ -66,7 +70,7 @@ fn write_day(day: Int) -> List<Lock> { [:writing(:exactly("day", day))] }
 
 test "nobody is seated until the last arrival has its number or has left" {
   schema = wide_world.schema()
-  var stripe = Stripe(0)
+  var stripe = Stripe(0, Frozen.of(schema))
   :seated(first) = stripe.offer(schema, write_day(1)) else panic("it's empty")
   expect stripe.offer(schema, write_day(2)) == :behind(first.serial)
   stripe.set_number(first.serial, numbered(7))
@@ -85,11 +89,27 @@ test "nobody is seated until the last arrival has its number or has left" {
 test "a stripe turns requests away once it's full, or once many look alike" {
   (step, expected) = each((0, max_candidates + 1), (1, max_seats))
   schema = wide_world.schema()
-  var stripe = Stripe(0), count = 0
+  var stripe = Stripe(0, Frozen.of(schema)), count = 0
   while stripe.offer(schema, write_day(count * step)) is :seated(ticket) {
     count += 1
     stripe.set_number(ticket.serial, numbered(count))
   }
 
   expect count == expected
+}
+
+test "shelves are set up after many comparisons, and dropped after many arrivals" {
+  schema = wide_world.schema()
+  var stripe = Stripe(0, Frozen.of(schema))
+  stripe.count_comparisons(max_comparisons - 1)
+  expect stripe.shelves is none
+  stripe.count_comparisons(1)
+  for number in 1..=arrivals_per_spell {
+    expect stripe.shelves is not none
+    :seated(ticket) = stripe.offer(schema, write_day(1)) else panic("it's empty")
+    stripe.set_number(ticket.serial, numbered(number))
+    stripe.release(ticket)
+  }
+
+  expect stripe.shelves is none and stripe.comparison_count == 0
 }
