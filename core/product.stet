@@ -22,6 +22,16 @@ const max_nesting = 8
 // One of the sides that a field may have.
 pub data Limit { field: Size, side: Side }
 
+// A field that has no limits may have any value.
+pub spec fn is_allowed(limits: [Limit], field: Int, value: Coordinate) -> Bool {
+  (every limit in limits { limit.field != field })
+    or any limit in limits { limit.field == field and limit.side.has(value) }
+}
+
+pub spec fn is_within(point: [Coordinate], limits: [Limit]) -> Bool {
+  every field in 0..point.size { is_allowed(limits, field, point[field]) }
+}
+
 // Each field's limits lie together, and don't overlap. A field that has none may have any value.
 pub type Product { pub readonly is_write: Bool, pub readonly limits: List<Limit> }
 
