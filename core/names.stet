@@ -13,33 +13,60 @@ const max_leading = 8
 data Sketch { head: u64, tail: u64, size: u8 }
 
 // A free slot's size is one that no sketch has.
-data Slot { head: u64 = 0, tail: u64 = 0, size: u8 = 255, number: u32 = 0 }
+const free = 255
+
+data Slot { head: u64 = 0, tail: u64 = 0, size: u8 = free, number: u32 = 0 }
+
+fn Slot.sketch(self) -> Sketch { Sketch { head: @head, tail: @tail, size: @size } }
 
 pub type Names {
+  pub readonly list: ProofOnly<List<Text>>,
   seeds: List<u8>,
   slots: List<Slot>,
   overflow: Map<Text, Size> = Map(),
   // The sketches of the first few names, in order.
   leading: List<Sketch>,
   // The names lie end to end. The last start is where they end.
-  text: Text = "",
-  starts: List<Size> = [0],
-}
+  text: Text,
+  starts: List<Size>,
+} where seeds.size > 0 and slots.size > 0 and starts.size > 0
+  claim @starts.size == @list.size + 1 and @leading.size <= @list.size
+  claim every number, name in @list {
+    @starts[number] <= @starts[number + 1] <= @text.size
+      and @text.bytes[@starts[number]..@starts[number + 1]] == name.bytes
+  }
+  claim every number, sketch in @leading { sketch.is_of(@list[number]) }
+  claim every slot in @slots {
+    slot.size == free or (slot.number < @list.size and slot.sketch().is_of(@list[slot.number]))
+  }
+  claim every name, number in @overflow { number < @list.size and @list[number] == name }
 
 pub data Repeated { name: Text }
 
 pub fn Names.new(list: [Text]) -> Names fails Repeated {
+  claim if succeeds { result.list == list }
+
+  var text = "", starts: List<Size> = [0]
+  text.reserve(list.sum(name => name.size))
+  starts.reserve(list.size)
+  for done, name in list {
+    invariant starts.size == done + 1 and starts[done] == text.size
+    invariant every number in 0..done {
+      starts[number] <= starts[number + 1] <= text.size
+        and text.bytes[starts[number]..starts[number + 1]] == list[number].bytes
+    }
+
+    text.add(name)
+    starts.push(text.size)
+  }
+
   var names = Names {
+    list: proof_only(list),
     seeds: List.filled(list.size / 2 + 1, u8(0)),
     slots: List.filled(list.size + list.size / 8 + 4, Slot {}),
     leading: list.first_items(max_leading).map(name => Sketch(name)),
-  }
-
-  names.text.reserve(list.sum(name => name.size))
-  names.starts.reserve(list.size)
-  for name in list {
-    names.text.add(name)
-    names.starts.push(names.text.size)
+    text,
+    starts,
   }
 
   // A repeated name has the same hash both times, so its group is one of those left over.
@@ -52,6 +79,8 @@ pub fn Names.new(list: [Text]) -> Names fails Repeated {
 
 // Returns the numbers of the names that didn't get a slot.
 fn Names.place_all(edit self) -> List<Size> {
+  claim @list == old @list
+
   var sizes = List.filled(@seeds.size, 0)
   for number in 0..@count() { sizes[@group_at(number)] += 1 }
 
@@ -102,13 +131,23 @@ fn Names.place(edit self, seed: u8, members: [Size]) -> Bool {
 
 pub fn Names.count(self) -> Size { @starts.size - 1 }
 
-pub fn Names.name(self, number: Size) -> Str { @text[@starts[number]..@starts[number + 1]] }
+pub fn Names.name(self, number: Size) -> Str {
+  claim number < @list.size and result == @list[number]
+
+  @text[@starts[number]..@starts[number + 1]]
+}
+
+fn Names.bytes_of(self, number: Size) -> [u8] { @text.bytes[@starts[number]..@starts[number + 1]] }
 
 pub inline fn Names.find(self, name: Str) -> Size? {
+  claim if result is some(number) { number < @list.size and @list[number] == name }
+
+  claim never panics
+
   sketch = Sketch(name)
   slot = @slots[@slot_of(sketch, @seeds[@group_of(sketch)])]
   if (slot.head == sketch.head) & (slot.tail == sketch.tail) & (slot.size == sketch.size) {
-    if name.size <= max_short or @name(slot.number) == name { return slot.number }
+    if name.size <= max_short or @bytes_of(slot.number) == name.bytes { return slot.number }
   }
 
   @overflow.get(name)
@@ -117,6 +156,8 @@ pub inline fn Names.find(self, name: Str) -> Size? {
 // This is quicker than find where there are few names and the processor can guess which is next, as
 // with fields, since it goes ahead on its guess without waiting for a hash.
 pub inline fn Names.find_predictable(self, name: Str) -> Size? {
+  claim if result is some(number) { number < @list.size and @list[number] == name }
+
   if name.size <= max_short {
     sketch = Sketch(name)
     for number, known in @leading {
@@ -147,7 +188,29 @@ inline fn Sketch.hash(self) -> u64 {
   (start.rotate_left(29) ^ @tail) *% odd
 }
 
+spec fn Sketch.is_of(self, name: [u8]) -> Bool {
+  opaque
+
+  if @size != min(name.size, max_short + 1) { return false }
+  if @size >= 8 {
+    return @head == name.load_le64(0) and @tail == name.load_le64(name.size - 8)
+  }
+
+  if @size >= 4 {
+    return @head == name.load_le32(0) and @tail == name.load_le32(name.size - 4)
+  }
+
+  @size == 0 or (@head == Int(name[0]) * 256 + name[@size / 2] and @tail == name[@size - 1])
+}
+
+proof fn sketch_tells_short_names_apart(sketch: Sketch, a: [u8], b: [u8]) {
+  about sketch.is_of(a), sketch.is_of(b)
+  claim if sketch.is_of(a) and sketch.is_of(b) and a.size <= max_short { a == b }
+}
+
 inline fn Sketch.new(name: [u8]) -> Sketch {
+  claim result.is_of(name) and result.size != free
+
   size = u8(min(name.size, max_short + 1))
   if size >= 8 {
     return Sketch { head: name.load_le64(0), tail: name.load_le64(name.size - 8), size }

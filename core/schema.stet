@@ -54,6 +54,23 @@ pub type Schema {
   categories: List<Names?>,
   // The box that covers every possible record.
   internal readonly universe: List<Side>,
+} where universe.size > 0 and categories.size == universe.size
+  claim @field_names.list.size == @universe.size
+  claim every field, side in @universe {
+    match @categories[field] {
+      none => side.bits == 1
+      some(names) => every number in 0..names.list.size { side.has(category(number)) }
+    }
+  }
+
+internal spec fn category(number: Int) -> Coordinate {
+  opaque
+
+  if 0 <= number <= 1 << 56 {
+    Coordinate { position: number / 64, bit: number % 64 }
+  } else {
+    Coordinate { position: 0, bit: 0 }
+  }
 }
 
 pub fn Schema.new(take fields: List<Field>) -> Schema fails SchemaError {
@@ -63,11 +80,42 @@ pub fn Schema.new(take fields: List<Field>) -> Schema fails SchemaError {
     fail :repeated_field(repeated.name)
   }
 
-  categories = fields.map(field => field.category_names())
-  Schema { field_names, categories, universe: fields.map(field => field.whole_side()) }
+  var categories = List<Names?>(), universe = List<Side>()
+  for done, field in fields {
+    invariant categories.size == done
+    invariant every at in 0..done { fields[at].has_names(categories[at]) }
+
+    categories.push(field.category_names())
+  }
+
+  for done, field in fields {
+    invariant universe.size == done
+    invariant every at in 0..done { fields[at].has_side(universe[at]) }
+
+    universe.push(field.whole_side())
+  }
+
+  Schema { field_names, categories, universe }
+}
+
+spec fn Field.has_names(self, found: Names?) -> Bool {
+  if @domain is :categories(list) {
+    found is some(names) and names.list == list
+  } else {
+    found is none
+  }
+}
+
+spec fn Field.has_side(self, side: Side) -> Bool {
+  match @domain {
+    :range(low, high) => side.low == low and side.high == high and side.bits == 1
+    :categories(names) => every number in 0..names.size { side.has(category(number)) }
+  }
 }
 
 fn Field.category_names(self) -> Names? fails SchemaError {
+  claim if succeeds { @has_names(result) }
+
   :categories(list) = @domain else return none
   Names(list) catch Repeated(repeated) { fail :repeated_category(@name, repeated.name) }
 }
@@ -75,6 +123,8 @@ fn Field.category_names(self) -> Names? fails SchemaError {
 // With more than 64 categories, this side also has the unused bits of the last block. That's
 // harmless: no record has them, no narrower side has them, and this side's sample is category 0.
 fn Field.whole_side(self) -> Side fails SchemaError {
+  claim if succeeds { @has_side(result) }
+
   match @domain {
     :range(low, high) if low <= high => Side { low, high, bits: 1 }
     :categories(names) if not names.is_empty() => {
@@ -82,6 +132,39 @@ fn Field.whole_side(self) -> Side fails SchemaError {
     }
     else => fail :no_values(@name)
   }
+}
+
+// The terms in which claims speak of names. These lookups are proved to find only what's named.
+
+internal spec fn Schema.field_named(self, name: Str) -> Size? {
+  claim if result is some(field) { field < @universe.size and @field_names.list[field] == name }
+
+  @field_names.find_predictable(name)
+}
+
+internal spec fn Schema.category_named(self, field: Int, name: Str) -> Coordinate? {
+  opaque
+
+  claim if result is some(value) { 0 <= field < @universe.size and @universe[field].has(value) }
+
+  if not 0 <= field < @universe.size { return none }
+  names = try @categories[field]
+  number = try names.find(name)
+  prove number < names.list.size
+  prove @universe[field].has(category(number))
+  category(number)
+}
+
+// Says what the point has for the named field, if that holds numbers.
+internal spec fn Schema.number_in(self, point: [Coordinate], name: Str) -> Int? {
+  field = try @field_named(name)
+  if @categories[field] is none and field < point.size { point[field].position } else { none }
+}
+
+internal spec fn Schema.has_category(self, point: [Coordinate], name: Str, value: Str) -> Bool {
+  @field_named(name) is some(field)
+    and field < point.size
+    and @category_named(field, value) == point[field]
 }
 
 internal fn Schema.is_category(self, field: Size) -> Bool { @categories[field] is not none }
@@ -92,6 +175,9 @@ internal fn Schema.value_count(self, field: Size) -> i128 {
 }
 
 inline fn Schema.find_field(self, name: Str) -> Size fails Mismatch {
+  claim succeeds == (@field_named(name) is not none)
+  claim if succeeds { @field_named(name) == result }
+
   @field_names.find_predictable(name) else fail :unknown_field(name)
 }
 
@@ -107,11 +193,20 @@ internal inline fn Schema.find_category_field(self, name: Str) -> Size fails Mis
 
 internal inline fn Schema.find_category_number(self, field: Size, name: Str) -> Size
     fails Mismatch {
+  claim if succeeds { @category_named(field, name) == category(result) }
+  claim if fails { @category_named(field, name) is none }
+
   categories = @categories[field] else panic("the field was found as one that holds categories")
   categories.find(name) else fail :unknown_category(@field_names.name(field), name)
 }
 
 internal inline fn Schema.find_category(self, field: Size, name: Str) -> Coordinate fails Mismatch {
+  claim if succeeds {
+    @category_named(field, name) == result
+  } else {
+    @category_named(field, name) is none
+  }
+
   Coordinate.of_category(@find_category_number(field, name))
 }
 
