@@ -1,6 +1,7 @@
 // Conditions, and how they're reduced to boxes.
 
-import ./box { Side }
+import ./box { Coordinate, Side, is_inside }
+import ./record { Record }
 import ./region { Region }
 import ./schema { Mismatch, Schema }
 
@@ -14,6 +15,64 @@ pub type Condition =
   | one_of(Text, List<Text>)
   | all_of(List<Condition>)
   | any_of(List<Condition>)
+
+// What a condition means. This knows nothing of schemas or boxes.
+internal spec fn Condition.matches(self, record: Record) -> Bool {
+  match self {
+    :exactly(name, number) => record.number(name) == number
+    :between(name, low, high) => record.number(name) is some(number) and low <= number <= high
+    :at_least(name, low) => record.number(name) is some(number) and number >= low
+    :at_most(name, high) => record.number(name) is some(number) and number <= high
+    :one_of(name, categories) =>
+      record.values.get(name) is some(:category(value)) and categories.has(value)
+    :all_of(parts) => every part in parts { part.matches(record) }
+    :any_of(parts) => any part in parts { part.matches(record) }
+  }
+}
+
+// The same, for a record's point.
+internal spec fn Condition.holds_at(self, schema: Schema, point: [Coordinate]) -> Bool {
+  match self {
+    :exactly(name, number) => schema.number_in(point, name) == number
+    :between(name, low, high) =>
+      schema.number_in(point, name) is some(number) and low <= number <= high
+    :at_least(name, low) => schema.number_in(point, name) is some(number) and number >= low
+    :at_most(name, high) => schema.number_in(point, name) is some(number) and number <= high
+    :one_of(name, categories) => any category in categories {
+      schema.has_category(point, name, category)
+    }
+    :all_of(parts) => every part in parts { part.holds_at(schema, point) }
+    :any_of(parts) => any part in parts { part.holds_at(schema, point) }
+  }
+}
+
+internal proof fn Condition.means_the_same(
+  self,
+  schema: Schema,
+  record: Record,
+  point: [Coordinate],
+) {
+  require schema.is_possible(record), schema.is_point_of(point, record)
+  claim @holds_at(schema, point) == @matches(record)
+
+  match self {
+    :exactly(name, _) | :between(name, _, _) | :at_least(name, _) | :at_most(name, _) =>
+      schema.same_number(record, point, name)
+    :one_of(name, categories) => {
+      prove every category in categories {
+        schema.has_category(point, name, category)
+          == (record.values.get(name) is some(:category(value)) and value == category)
+      } by {
+        schema.same_category(record, point, name, category)
+      }
+    }
+    :all_of(parts) | :any_of(parts) => {
+      prove every part in parts { part.holds_at(schema, point) == part.matches(record) } by {
+        part.means_the_same(schema, record, point)
+      }
+    }
+  }
+}
 
 // Adds the records that match the condition to the region.
 internal fn Condition.add_to(self, edit region: Region, schema: Schema) fails Mismatch {

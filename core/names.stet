@@ -157,6 +157,7 @@ pub inline fn Names.find(self, name: Str) -> Size? {
 // with fields, since it goes ahead on its guess without waiting for a hash.
 pub inline fn Names.find_predictable(self, name: Str) -> Size? {
   claim if result is some(number) { number < @list.size and @list[number] == name }
+  claim never panics
 
   if name.size <= max_short {
     sketch = Sketch(name)

@@ -1,6 +1,8 @@
 // A schema says which records are possible, and translates names into the terms of boxes.
 
-import ./box { Coordinate, Side }
+part proofs/schema
+
+import ./box { Coordinate, Side, is_inside }
 import ./names { Names, Repeated }
 import ./record { Record, Value }
 
@@ -137,7 +139,11 @@ fn Field.whole_side(self) -> Side fails SchemaError {
 // The terms in which claims speak of names. These lookups are proved to find only what's named.
 
 internal spec fn Schema.field_named(self, name: Str) -> Size? {
-  claim if result is some(field) { field < @universe.size and @field_names.list[field] == name }
+  opaque
+
+  claim if result is some(field) {
+    0 <= field < @universe.size and @field_names.list[field] == name
+  }
 
   @field_names.find_predictable(name)
 }
@@ -165,6 +171,44 @@ internal spec fn Schema.has_category(self, point: [Coordinate], name: Str, value
   @field_named(name) is some(field)
     and field < point.size
     and @category_named(field, value) == point[field]
+}
+
+// A field's number and coordinate, or none if the field can't have that value.
+internal spec fn Schema.located(self, name: Str, value: Value) -> (Size, Coordinate)? {
+  opaque
+
+  claim if result is some((field, at)) { 0 <= field < @universe.size and @universe[field].has(at) }
+
+  field = try @field_named(name)
+  at = match value {
+    :number(number) if @categories[field] is none => Coordinate { position: number, bit: 0 }
+    :number(_) => return none
+    :category(category) => try @category_named(field, category)
+  }
+
+  if @universe[field].has(at) { (field, at) } else { none }
+}
+
+internal spec fn Schema.located_at(self, record: Record, at: Int) -> (Size, Coordinate)? {
+  entry = try record.values.entry_list().get(at)
+  @located(entry.key, entry.value)
+}
+
+internal spec fn Schema.is_possible(self, record: Record) -> Bool {
+  record.values.size >= @universe.size
+    and every at in 0..record.values.size { @located_at(record, at) is not none }
+}
+
+internal spec fn Schema.is_point_of(self, point: [Coordinate], record: Record) -> Bool {
+  point.size == @universe.size and every at in 0..record.values.size {
+    @located_at(record, at) is some((field, value)) and point[field] == value
+  }
+}
+
+spec fn Schema.field_at(self, record: Record, at: Int) -> Int { @located_at(record, at)?.0 else -1 }
+
+internal spec fn Schema.has_value_for(self, record: Record, field: Int) -> Bool {
+  any at in 0..record.values.size { @field_at(record, at) == field }
 }
 
 internal fn Schema.is_category(self, field: Size) -> Bool { @categories[field] is not none }
@@ -213,6 +257,8 @@ internal inline fn Schema.find_category(self, field: Size, name: Str) -> Coordin
 // Returns a field's number and value. Fails unless the field can have that value.
 internal inline fn Schema.locate(self, name: Str, value: Value) -> (Size, Coordinate)
     fails Mismatch {
+  claim if succeeds { @located(name, value) == result } else { @located(name, value) is none }
+
   match value {
     :number(number) => {
       field = @find_number_field(name)
@@ -229,19 +275,36 @@ internal inline fn Schema.locate(self, name: Str, value: Value) -> (Size, Coordi
 
 // Fails if a record, all of whose values have been located, lacks a field.
 internal fn Schema.check_complete(self, record: Record) fails Mismatch {
+  claim succeeds == (record.values.size >= @universe.size)
+
   if record.values.size < @universe.size {
     for field in 0..@universe.size {
       name = @field_names.name(field)
       if not record.values.has(name) { fail :missing_field(name) }
     }
+
+    panic("the fields have different names")
   }
 }
 
 // Fails unless the record is a possible one.
 internal fn Schema.point_of(self, record: Record) -> List<Coordinate> fails Mismatch {
+  claim succeeds == @is_possible(record)
+  claim if succeeds { @is_point_of(result, record) }
+
   var point = List.filled(@universe.size, Coordinate { position: 0, bit: 0 })
-  for name, value in record.values {
-    (field, coordinate) = @locate(name, value)
+  for at in 0..record.values.size {
+    invariant point.size == @universe.size
+    invariant every done in 0..at {
+      @located_at(record, done) is some((field, value)) and point[field] == value
+    }
+
+    prove @located_at(record, at) == @located(record.values.key_at(at), record.values.value_at(at))
+    (field, coordinate) = @locate(record.values.key_at(at), record.values.value_at(at))
+    prove every done in 0..at { @located_at(record, done)?.0 != field } by {
+      if @located_at(record, done)?.0 == field { @fields_differ(record, done, at) }
+    }
+
     point[field] = coordinate
   }
 
