@@ -8,6 +8,24 @@ import ./schema { Mismatch, Schema }
 // A lock for writing allows reading too.
 pub type Lock = reading(Condition) | writing(Condition)
 
+pub spec fn Lock.condition(self) -> Condition {
+  match self {
+    :reading(condition) | :writing(condition) => condition
+  }
+}
+
+// Some lock covers the point, and it's one for writing if that's asked for.
+pub spec fn is_locked_at(
+  locks: [Lock],
+  schema: Schema,
+  point: [Coordinate],
+  for_writing: Bool,
+) -> Bool {
+  any lock in locks {
+    (lock is :writing(_) or not for_writing) and lock.condition().holds_at(schema, point)
+  }
+}
+
 // The boxes are numbered with those that are written first. They're counted once, as that divides.
 pub type Footprint {
   pub readonly reads: PrunedRegion,

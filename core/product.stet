@@ -5,12 +5,12 @@
 // It's only a shortcut. It has the same boxes as the request's Footprint, in the same order, and
 // any request for which that would be hard to ensure is left to Footprint.
 
-import ./box { Coordinate, Side }
+import ./box { Coordinate, Side, is_inside }
 import ./condition { Condition }
-import ./footprint { Footprint, Lock }
+import ./footprint { Footprint, Lock, is_locked_at }
 import ./record { Record }
 import ./region { PrunedRegion, Region }
-import ./schema { Mismatch, Schema }
+import ./schema { Mismatch, Schema, coordinate_of }
 
 // A larger request is better served by a Footprint, which has an index.
 const max_limits = 32
@@ -34,9 +34,40 @@ pub spec fn is_within(point: [Coordinate], limits: [Limit]) -> Bool {
 
 // Each field's limits lie together, and don't overlap. A field that has none may have any value.
 pub type Product { pub readonly is_write: Bool, pub readonly limits: List<Limit> }
+  claim is_grouped(@limits)
+
+spec fn is_grouped(limits: [Limit]) -> Bool {
+  every last in 0..limits.size {
+    every first in 0..last {
+      limits[first].field != limits[last].field
+        or every at in first..last { limits[at].field == limits[last].field }
+    }
+  }
+}
+
+pub spec fn are_possible(limits: [Limit], universe: [Side]) -> Bool {
+  every limit in limits {
+    limit.field < universe.size and limit.side.is_in(universe[limit.field])
+  }
+}
+
+pub spec fn Product.has(self, point: [Coordinate], for_writing: Bool) -> Bool {
+  (@is_write or not for_writing) and is_within(point, @limits)
+}
 
 // Returns none if the request needs a Footprint. If it fails, so would that, in the same way.
 pub fn Product.reduce(schema: Schema, locks: [Lock]) -> Product? fails Mismatch {
+  claim if succeeds and result is some(product) { are_possible(product.limits, schema.universe) }
+  claim if succeeds and result is some(product) {
+    every point: [Coordinate] {
+      every for_writing: Bool {
+        if is_inside(point, schema.universe) {
+          product.has(point, for_writing) == is_locked_at(locks, schema, point, for_writing)
+        }
+      }
+    }
+  }
+
   [lock] = locks else return none
   var draft = Draft {}
   is_product = match lock {
@@ -55,14 +86,70 @@ type Draft {
   box_count: Int where 1 <= it <= max_boxes = 1,
 }
 
+spec fn Draft.used(self) -> [Limit] { @limits[..@size] }
+
+spec fn Draft.is_tidy(self, schema: Schema) -> Bool {
+  is_grouped(@used()) and are_possible(@used(), schema.universe)
+}
+
+// It has those of the earlier draft's points that meet the condition.
+spec fn Draft.narrows(self, earlier: Draft, schema: Schema, condition: Condition) -> Bool {
+  every point: [Coordinate] {
+    if is_inside(point, schema.universe) {
+      is_within(point, @used())
+        == (is_within(point, earlier.used()) and condition.holds_at(schema, point))
+    }
+  }
+}
+
+// It's the earlier draft up to start, and the limits from there on are all for one field.
+spec fn Draft.has_open_choice(self, earlier: Draft, start: Int, schema: Schema) -> Bool {
+  0 <= start <= @size
+    and (every at in 0..start { @limits[at] == earlier.limits[at] })
+    and every at in start..@size {
+      limit = @limits[at]
+      limit.field == @limits[start].field
+        and limit.field < schema.universe.size
+        and limit.side.is_in(schema.universe[limit.field])
+    }
+}
+
+spec fn Draft.is_chosen(self, start: Size, point: [Coordinate]) -> Bool {
+  any at in start..@size { @limits[at].has(point) }
+}
+
+spec fn Limit.has(self, point: [Coordinate]) -> Bool {
+  @field < point.size and @side.has(point[@field])
+}
+
+// Its open choice is that of the condition.
+spec fn Draft.chooses(self, start: Size, schema: Schema, condition: Condition) -> Bool {
+  every point: [Coordinate] {
+    if is_inside(point, schema.universe) {
+      @is_chosen(start, point) == condition.holds_at(schema, point)
+    }
+  }
+}
+
 // allow(deep-input): levels_left limits the depth
 fn Draft.narrow(edit self, schema: Schema, condition: Condition, levels_left: Size) -> Bool
     fails Mismatch {
+  proved require @is_tidy(schema)
+  claim if succeeds and result { @is_tidy(schema) and @narrows(old self, schema, condition) }
   decreases levels_left
 
   :all_of(parts) = condition else return @add_choice(schema, condition)
   if levels_left == 0 { return false }
-  for part in parts {
+  for done, part in parts {
+    invariant @is_tidy(schema)
+    invariant every point: [Coordinate] {
+      if is_inside(point, schema.universe) {
+        is_within(point, @used())
+          == (is_within(point, (old self).used())
+            and every at in 0..done { parts[at].holds_at(schema, point) })
+      }
+    }
+
     is_product = if part is :all_of(_) {
       @narrow(schema, part, levels_left - 1)
     } else {
@@ -76,6 +163,9 @@ fn Draft.narrow(edit self, schema: Schema, condition: Condition, levels_left: Si
 }
 
 fn Draft.add_choice(edit self, schema: Schema, condition: Condition) -> Bool fails Mismatch {
+  proved require @is_tidy(schema)
+  claim if succeeds and result { @is_tidy(schema) and @narrows(old self, schema, condition) }
+
   start = @size
   is_choice = match condition {
     :one_of(name, categories) => @add_categories(schema, name, categories)
@@ -83,12 +173,25 @@ fn Draft.add_choice(edit self, schema: Schema, condition: Condition) -> Bool fai
     else => @add_range(schema, condition, start)
   }
 
-  is_choice and @size > start and @close_choice(start)
+  if not is_choice or @size == start { return false }
+  prove @chooses(start, schema, condition)
+  prove @limits[..start] == (old self).used()
+  @close_choice(start, proof_only(schema))
 }
 
 // Adds a side for each block of categories that's used, in order.
 inline fn Draft.add_categories(edit self, schema: Schema, name: Str, categories: [Text]) -> Bool
     fails Mismatch {
+  claim if succeeds and result { @has_open_choice(old self, old @size, schema) }
+  claim if succeeds and result {
+    every point: [Coordinate] {
+      if is_inside(point, schema.universe) {
+        @is_chosen(old @size, point)
+          == any category in categories { schema.has_category(point, name, category) }
+      }
+    }
+  }
+
   field = schema.find_category_field(name)
   if categories.size > max_limits - @size { return false }
   if categories is [only] {
@@ -97,23 +200,33 @@ inline fn Draft.add_categories(edit self, schema: Schema, name: Str, categories:
   }
 
   // They're all looked up before any is used, so that their cache misses overlap.
-  var found = [0; max_limits], ranked = [0; max_limits]
-  for at, category in categories { found[at] = schema.find_category_number(field, category) }
+  var found: Numbers = [0; max_limits]
+  for at, category in categories {
+    invariant every done in 0..at {
+      schema.category_named(field, categories[done]) == coordinate_of(found[done])
+    }
 
-  // Counting the smaller ones takes no branches, where a sort would take many that are hard to
-  // guess.
-  count = categories.size
-  for at in 0..count {
-    var rank = 0
-    for other in 0..count { rank += Int(found[other] < found[at] + Int(other < at)) }
-    ranked[rank] = found[at]
+    found[at] = schema.find_category_number(field, category)
   }
 
+  count = categories.size
+  ranked = sort_first(found, count)
   start = @size
-  for number in ranked[..count] {
-    side = Coordinate.of_category(number).side()
+  for at in 0..count {
+    invariant start <= @size <= start + at
+    invariant every kept in 0..start { @limits[kept] == (old self).limits[kept] }
+    invariant every added in start..@size {
+      @limits[added].field == field and @limits[added].side.low == @limits[added].side.high
+    }
+
+    invariant every value: Coordinate {
+      (any added in start..@size { @limits[added].side.has(value) })
+        == any done in 0..at { coordinate_of(ranked[done]) == value }
+    }
+
+    side = Coordinate.of_category(ranked[at]).side()
     if @size > start and @limits[@size - 1].side.low == side.low {
-      @limits[@size - 1].side.bits |= side.bits
+      @limits[@size - 1].side = @limits[@size - 1].side.hull(side)
     } else {
       @push(Limit { field, side })
     }
@@ -122,14 +235,92 @@ inline fn Draft.add_categories(edit self, schema: Schema, name: Str, categories:
   true
 }
 
+type Numbers = [Size; max_limits]
+
+// How many of the first few numbers go before the one at the given place.
+spec fn rank_of(numbers: Numbers, at: Int, count: Int) -> Int {
+  claim 0 <= result <= max(count, 0)
+
+  if not (0 <= at < max_limits and 0 < count <= max_limits) { return 0 }
+  rank_of(numbers, at, count - 1) + Int((numbers[count - 1], count - 1) < (numbers[at], at))
+}
+
+proof fn ranks_differ(numbers: Numbers, a: Int, b: Int, count: Int) {
+  require 0 <= a < max_limits, 0 <= b < max_limits, 0 <= count <= max_limits
+  claim rank_of(numbers, a, count) + Int(a < count) <= count
+  claim if (numbers[a], a) < (numbers[b], b) {
+    rank_of(numbers, a, count) + Int(a < count) <= rank_of(numbers, b, count)
+  }
+
+  if count > 0 { ranks_differ(numbers, a, b, count - 1) }
+}
+
+// Counting the smaller ones takes no branches, where a sort would take many that are hard to guess.
+inline fn sort_first(numbers: Numbers, count: Int) -> Numbers {
+  require 0 <= count <= max_limits
+  claim every at in 0..count {
+    any from in 0..count { result[at] == numbers[from] }
+  }
+
+  claim every from in 0..count {
+    any at in 0..count { result[at] == numbers[from] }
+  }
+
+  var ranked = numbers
+  for at in 0..count {
+    invariant every to in 0..count {
+      any from in 0..count { ranked[to] == numbers[from] }
+    }
+
+    invariant every from in 0..at {
+      rank_of(numbers, from, count) < count
+        and ranked[rank_of(numbers, from, count)] == numbers[from]
+    }
+
+    var rank = 0
+    for other in 0..count {
+      invariant rank == rank_of(numbers, at, other)
+
+      rank += Int(numbers[other] < numbers[at] + Int(other < at))
+    }
+
+    proof ranks_differ(numbers, at, at, count)
+    prove every from in 0..at { rank_of(numbers, from, count) != rank } by {
+      ranks_differ(numbers, from, at, count)
+      ranks_differ(numbers, at, from, count)
+    }
+
+    ranked[rank] = numbers[at]
+  }
+
+  ranked
+}
+
 inline fn Draft.push(edit self, limit: Limit) {
   @limits[@size] = limit
   @size += 1
 }
 
 fn Draft.add_ranges(edit self, schema: Schema, alternatives: [Condition]) -> Bool fails Mismatch {
+  claim if succeeds and result { @has_open_choice(old self, old @size, schema) }
+  claim if succeeds and result {
+    every point: [Coordinate] {
+      if is_inside(point, schema.universe) {
+        @is_chosen(old @size, point)
+          == any alternative in alternatives { alternative.holds_at(schema, point) }
+      }
+    }
+  }
+
   start = @size
-  for alternative in alternatives {
+  for done, alternative in alternatives {
+    invariant @has_open_choice(old self, start, schema)
+    invariant every point: [Coordinate] {
+      if is_inside(point, schema.universe) {
+        @is_chosen(start, point) == any at in 0..done { alternatives[at].holds_at(schema, point) }
+      }
+    }
+
     if not @add_range(schema, alternative, start) { return false }
   }
 
@@ -143,6 +334,17 @@ fn Draft.add_ranges(edit self, schema: Schema, alternatives: [Condition]) -> Boo
 // Adds a range to the choice that begins at start, and joins it to the last one if they touch.
 inline fn Draft.add_range(edit self, schema: Schema, condition: Condition, start: Size) -> Bool
     fails Mismatch {
+  proved require @has_open_choice(self, start, schema)
+  claim if succeeds and result { @has_open_choice(old self, start, schema) }
+  claim if succeeds and result {
+    every point: [Coordinate] {
+      if is_inside(point, schema.universe) {
+        @is_chosen(start, point)
+          == ((old self).is_chosen(start, point) or condition.holds_at(schema, point))
+      }
+    }
+  }
+
   (field, low, high) = match condition {
     :exactly(name, number) => (schema.find_number_field(name), number, number)
     :between(name, first, last) => (schema.find_number_field(name), first, last)
@@ -151,8 +353,22 @@ inline fn Draft.add_range(edit self, schema: Schema, condition: Condition, start
     :one_of(_, _) | :all_of(_) | :any_of(_) => return false
   }
 
+  prove field < schema.universe.size and schema.universe[field].bits == 1
+  prove every point: [Coordinate] {
+    if is_inside(point, schema.universe) {
+      point[field].bit == 0
+        and condition.holds_at(schema, point) == (low <= point[field].position <= high)
+    }
+  }
+
   if low > high { return true }
   side = schema.universe[field].intersection(Side { low, high, bits: 1 }) else return true
+  prove every point: [Coordinate] {
+    if is_inside(point, schema.universe) {
+      condition.holds_at(schema, point) == side.has(point[field])
+    }
+  }
+
   if @size > start {
     edit previous = @limits[@size - 1]
     if previous.field != field { return false }
@@ -169,7 +385,19 @@ inline fn Draft.add_range(edit self, schema: Schema, condition: Condition, start
 
 // Ends the choice that begins at start. A field may come up again only if it has one side each
 // time, as it does with an upper and a lower bound.
-inline fn Draft.close_choice(edit self, start: Size) -> Bool {
+inline fn Draft.close_choice(edit self, start: Size, schema: ProofOnly<Schema>) -> Bool {
+  proved require start < @size and @has_open_choice(self, start, schema)
+  proved require is_grouped(@limits[..start]) and are_possible(@limits[..start], schema.universe)
+  claim if result { @is_tidy(schema) }
+  claim if result {
+    every point: [Coordinate] {
+      if point.size == schema.universe.size {
+        is_within(point, @used())
+          == (is_within(point, (old self).limits[..start]) and (old self).is_chosen(start, point))
+      }
+    }
+  }
+
   Limit { field, side } = @limits[start]
   count = @size - start
   if @limits[..start].find_where(limit => limit.field == field) is some(earlier) {
@@ -187,6 +415,11 @@ inline fn Limit.meets(self, side: Side) -> Bool { @side.intersection(side) is no
 
 // Finds the end of the limits that are for the same field as the one at start.
 inline fn choice_end(limits: [Limit], start: Size) -> Size {
+  proved require start < limits.size
+  claim start < result <= limits.size
+  claim every at in start..result { limits[at].field == limits[start].field }
+  claim result == limits.size or limits[result].field != limits[start].field
+
   var end = start + 1
   while end < limits.size and limits[end].field == limits[start].field { end += 1 }
   end

@@ -61,11 +61,11 @@ pub type Schema {
   claim every field, side in @universe {
     match @categories[field] {
       none => side.bits == 1
-      some(names) => every number in 0..names.list.size { side.has(category(number)) }
+      some(names) => every number in 0..names.list.size { side.has(coordinate_of(number)) }
     }
   }
 
-internal spec fn category(number: Int) -> Coordinate {
+internal spec fn coordinate_of(number: Int) -> Coordinate {
   opaque
 
   if 0 <= number <= 1 << 56 {
@@ -111,7 +111,7 @@ spec fn Field.has_names(self, found: Names?) -> Bool {
 spec fn Field.has_side(self, side: Side) -> Bool {
   match @domain {
     :range(low, high) => side.low == low and side.high == high and side.bits == 1
-    :categories(names) => every number in 0..names.size { side.has(category(number)) }
+    :categories(names) => every number in 0..names.size { side.has(coordinate_of(number)) }
   }
 }
 
@@ -157,8 +157,8 @@ internal spec fn Schema.category_named(self, field: Int, name: Str) -> Coordinat
   names = try @categories[field]
   number = try names.find(name)
   prove number < names.list.size
-  prove @universe[field].has(category(number))
-  category(number)
+  prove @universe[field].has(coordinate_of(number))
+  coordinate_of(number)
 }
 
 // Says what the point has for the named field, if that holds numbers.
@@ -237,7 +237,7 @@ internal inline fn Schema.find_category_field(self, name: Str) -> Size fails Mis
 
 internal inline fn Schema.find_category_number(self, field: Size, name: Str) -> Size
     fails Mismatch {
-  claim if succeeds { @category_named(field, name) == category(result) }
+  claim if succeeds { @category_named(field, name) == coordinate_of(result) }
   claim if fails { @category_named(field, name) is none }
 
   categories = @categories[field] else panic("the field was found as one that holds categories")
