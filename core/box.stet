@@ -89,6 +89,8 @@ pub fn covers(box: [Side], point: [Coordinate]) -> Bool {
 // Returns a point that both boxes cover, or none if there isn't one.
 pub fn shared_point(a: [Side], b: [Side]) -> List<Coordinate>? {
   require a.size == b.size
+  claim (result is not none)
+    == every field in 0..a.size { a[field].intersection(b[field]) is not none }
   claim if result is some(point) { is_inside(point, a) and is_inside(point, b) }
   claim if result is none {
     every point: [Coordinate] { not (is_inside(point, a) and is_inside(point, b)) }

@@ -33,8 +33,12 @@ pub spec fn is_within(point: [Coordinate], limits: [Limit]) -> Bool {
 }
 
 // Each field's limits lie together, and don't overlap. A field that has none may have any value.
-pub type Product { pub readonly is_write: Bool, pub readonly limits: List<Limit> }
-  claim is_grouped(@limits)
+pub type Product {
+  pub readonly is_write: Bool,
+  pub readonly field_count: Size,
+  pub readonly limits: List<Limit>,
+}
+  claim is_grouped(@limits) and every limit in @limits { limit.field < @field_count }
 
 spec fn is_grouped(limits: [Limit]) -> Bool {
   every last in 0..limits.size {
@@ -57,7 +61,10 @@ pub spec fn Product.has(self, point: [Coordinate], for_writing: Bool) -> Bool {
 
 // Returns none if the request needs a Footprint. If it fails, so would that, in the same way.
 pub fn Product.reduce(schema: Schema, locks: [Lock]) -> Product? fails Mismatch {
-  claim if succeeds and result is some(product) { are_possible(product.limits, schema.universe) }
+  claim if succeeds and result is some(product) {
+    product.field_count == schema.universe.size and are_possible(product.limits, schema.universe)
+  }
+
   claim if succeeds and result is some(product) {
     every point: [Coordinate] {
       every for_writing: Bool {
@@ -75,7 +82,11 @@ pub fn Product.reduce(schema: Schema, locks: [Lock]) -> Product? fails Mismatch 
   }
 
   if not is_product { return none }
-  Product { is_write: lock is :writing(_), limits: copy draft.limits[..draft.size] }
+  Product {
+    is_write: lock is :writing(_),
+    field_count: schema.universe.size,
+    limits: copy draft.limits[..draft.size],
+  }
 }
 
 // A product that's being built. Each method returns false if there turns out not to be one.
@@ -411,7 +422,13 @@ inline fn Draft.close_choice(edit self, start: Size, schema: ProofOnly<Schema>) 
   true
 }
 
-inline fn Limit.meets(self, side: Side) -> Bool { @side.intersection(side) is not none }
+inline fn Limit.meets(self, side: Side) -> Bool {
+  claim every value: Coordinate {
+    if @side.has(value) and side.has(value) { result }
+  }
+
+  @side.intersection(side) is not none
+}
 
 // Finds the end of the limits that are for the same field as the one at start.
 inline fn choice_end(limits: [Limit], start: Size) -> Size {
@@ -458,7 +475,11 @@ inline fn Product.covers_values(
 }
 
 // Returns true if the field has no limits, or has one that passes the test.
-inline fn Product.allows(self, field: Size, test: fn(Side) -> Bool) -> Bool {
+inline fn Product.allows(self, field: Size, test: pure fn(Side) -> Bool) -> Bool {
+  claim result
+    == ((every limit in @limits { limit.field != field })
+      or any limit in @limits { limit.field == field and test(limit.side) })
+
   var is_limited = false
   for limit in @limits {
     if limit.field != field { continue }
@@ -469,19 +490,86 @@ inline fn Product.allows(self, field: Size, test: fn(Side) -> Bool) -> Bool {
   not is_limited
 }
 
-pub fn Product.conflicts_with(self, other: Product) -> Bool {
+// Both products have the point, and at least one of them writes it.
+pub spec fn Product.clashes_at(self, other: Product, point: [Coordinate]) -> Bool {
   (@is_write or other.is_write)
-    and @has_choices(limit => other.allows(limit.field, side => limit.meets(side)))
+    and point.size == @field_count
+    and is_within(point, @limits)
+    and is_within(point, other.limits)
+}
+
+pub fn Product.conflicts_with(self, other: Product) -> Bool {
+  claim every point: [Coordinate] {
+    if @clashes_at(other, point) { result }
+  }
+
+  prove every point: [Coordinate] {
+    every limit in @limits {
+      if @clashes_at(other, point) {
+        any choice in @limits {
+          choice.field == limit.field and other.leaves_room_for(choice)
+        }
+      }
+    }
+  } by {
+    if @clashes_at(other, point) {
+      prove is_allowed(@limits, limit.field, point[limit.field])
+      prove is_allowed(other.limits, limit.field, point[limit.field])
+    }
+  }
+
+  (@is_write or other.is_write) and @has_choices(limit => other.leaves_room_for(limit))
+}
+
+inline fn Product.leaves_room_for(self, limit: Limit) -> Bool {
+  claim every value: Coordinate {
+    if limit.side.has(value) and is_allowed(@limits, limit.field, value) { result }
+  }
+
+  claim never panics
+
+  @allows(limit.field, side => limit.meets(side))
+}
+
+// For each field that it limits, it has a choice that meets the box.
+pub spec fn Product.meets(self, other: [Side]) -> Bool {
+  other.size == @field_count and every limit in @limits {
+    any choice in @limits {
+      choice.field == limit.field and choice.meets(other[choice.field])
+    }
+  }
 }
 
 pub fn Product.overlaps(self, other: [Side]) -> Bool {
+  require other.size == @field_count
+  claim result == @meets(other)
+  claim every point: [Coordinate] {
+    if is_inside(point, other) and is_within(point, @limits) { result }
+  }
+
   @has_choices(limit => limit.meets(other[limit.field]))
 }
 
 // Returns true if each field that has limits has one that passes the test.
-inline fn Product.has_choices(self, test: fn(Limit) -> Bool) -> Bool {
+inline fn Product.has_choices(self, test: pure fn(Limit) -> Bool) -> Bool {
+  claim result == every limit in @limits {
+    any choice in @limits { choice.field == limit.field and test(choice) }
+  }
+
   var is_met = false
   for at, limit in @limits {
+    invariant if is_met { at < @limits.size }
+    invariant at == @limits.size
+      or is_met == any done in 0..at {
+        @limits[done].field == @limits[at].field and test(@limits[done])
+      }
+
+    invariant every done in 0..at {
+      (at < @limits.size and @limits[done].field == @limits[at].field) or any choice in 0..at {
+        @limits[choice].field == @limits[done].field and test(@limits[choice])
+      }
+    }
+
     is_met = is_met or test(limit)
     if at + 1 < @limits.size and @limits[at + 1].field == limit.field { continue }
     if not is_met { return false }
@@ -493,10 +581,22 @@ inline fn Product.has_choices(self, test: fn(Limit) -> Bool) -> Bool {
 
 // Returns a point that the box shares with the first of the product's that it overlaps.
 pub fn Product.shared_point(self, other: [Side]) -> List<Coordinate>? {
+  require other.size == @field_count
+  claim (result is not none) == @meets(other)
+  claim if result is some(point) { is_inside(point, other) and is_within(point, @limits) }
+
   if not @overlaps(other) { return none }
 
   var chosen = copy other
-  for limit in reverse @limits {
+  for at, limit in reverse @limits {
+    invariant chosen.size == other.size
+    invariant every field in 0..other.size { chosen[field].intersection(other[field]) is not none }
+    invariant every done in at..@limits.size {
+      not @limits[done].meets(other[@limits[done].field]) or any choice in @limits {
+        choice.field == @limits[done].field and choice.side == chosen[choice.field]
+      }
+    }
+
     if limit.meets(other[limit.field]) { chosen[limit.field] = limit.side }
   }
 
