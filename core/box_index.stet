@@ -4,24 +4,12 @@
 
 import masks
 import ./box { Side }
+import ./node { Node, NodeId }
 import ./placement { Yardstick }
-import ./row { Row, Slot, fanout }
+import ./row { Slot, fanout }
 
 // Names a box for as long as it's in the index. After that, the number is used again.
 pub type EntryId = u32
-
-type NodeId = u32
-
-type Node {
-  // The children of a leaf are entries, and their hulls are the boxes themselves.
-  is_leaf: Bool,
-  size: Size = 0,
-  parent: NodeId? = none,
-  children: [u32; fanout] = [0; fanout],
-  // The range of stamps under each child.
-  oldest: [Int; fanout] = [Int.max_value(); fanout],
-  newest: [Int; fanout] = [Int.min_value(); fanout],
-}
 
 pub data Match { entry: EntryId, stamp: Int }
 
@@ -31,8 +19,6 @@ pub type BoxIndex {
   yardstick: Yardstick,
   root: NodeId = 0,
   nodes: List<Node>,
-  // Each node has a row for each field.
-  rows: List<Row>,
   free_nodes: List<NodeId> = [],
   leaf_of_entry: List<NodeId> = [],
   free_entries: List<EntryId> = [],
@@ -42,17 +28,8 @@ pub fn BoxIndex.new(universe: [Side]) -> BoxIndex {
   BoxIndex {
     universe: copy universe,
     yardstick: Yardstick(universe),
-    nodes: [Node { is_leaf: true }],
-    rows: List.filled(universe.size, Row {}),
+    nodes: [Node(0, universe.size)],
   }
-}
-
-fn BoxIndex.row(self, node: NodeId, field: Size) -> edit Row {
-  @rows[Int(node) * @universe.size + field]
-}
-
-fn BoxIndex.rows_of(self, node: NodeId) -> [Row] {
-  @rows[Int(node) * @universe.size..(Int(node) + 1) * @universe.size]
 }
 
 // Of the boxes that overlap this one and are stamped before the limit, finds the newest.
@@ -67,14 +44,15 @@ pub fn BoxIndex.newest_overlap(self, box: [Side], limit: Int) -> Match? {
 // allow(may-not-terminate): each call goes one level down the tree
 simd fn BoxIndex.search(self, id: NodeId, box: [Side], limit: Int, edit best: Match?) {
   node = @nodes[id]
-  var candidates = @overlapping(id, masks.bitmask_x16(slot => node.oldest[slot] < limit), box)
+  var candidates =
+    node.overlapping(masks.bitmask_x16(slot => node.oldest[slot] < limit), box, @universe)
 
   // Going from the newest child to the oldest lets the first match rule out most of the rest.
   while candidates != 0 {
     slot = node.newest_of(candidates)
     stamp = node.newest[slot]
     if best is some(found) and found.stamp >= stamp { return }
-    if node.is_leaf {
+    if node.is_leaf() {
       best = Match { entry: node.children[slot], stamp }
       return
     }
@@ -82,44 +60,6 @@ simd fn BoxIndex.search(self, id: NodeId, box: [Side], limit: Int, edit best: Ma
     @search(node.children[slot], box, limit, edit best)
     candidates ^= u16(1) << slot
   }
-}
-
-// Of the slots whose bits are set, returns those whose hulls overlap the box.
-inline fn BoxIndex.overlapping(self, id: NodeId, slots: u16, box: [Side]) -> u16 {
-  var left = slots
-  for field, side in box {
-    if left == 0 { break }
-
-    // Whatever the box doesn't restrict is sure to overlap, so those numbers aren't even loaded.
-    row = @row(id, field)
-    whole = @universe[field]
-    if side.low > whole.low {
-      left &= masks.bitmask_x16(slot => row.highs[slot] >= side.low)
-    }
-
-    if side.high < whole.high {
-      left &= masks.bitmask_x16(slot => row.lows[slot] <= side.high)
-    }
-
-    if side.bits != whole.bits {
-      left &= masks.bitmask_x16(slot => (row.bits[slot] & side.bits) != 0)
-    }
-  }
-
-  left
-}
-
-inline fn Node.used_slots(self) -> u16 { 0xffff >> (fanout - @size) }
-
-inline fn Node.newest_of(self, slots: u16) -> Slot {
-  var newest: Slot = slots.trailing_zeros(), rest = slots & (slots - 1)
-  while rest != 0 {
-    slot = rest.trailing_zeros()
-    if @newest[slot] > @newest[newest] { newest = slot }
-    rest &= rest - 1
-  }
-
-  newest
 }
 
 // Adds the stamp of each box that overlaps this one to the list.
@@ -132,10 +72,10 @@ pub fn BoxIndex.list_overlaps(self, box: [Side], edit stamps: List<Int>) {
 // allow(may-not-terminate): each call goes one level down the tree
 simd fn BoxIndex.list_overlaps_under(self, id: NodeId, box: [Side], edit stamps: List<Int>) {
   node = @nodes[id]
-  var candidates = @overlapping(id, node.used_slots(), box)
+  var candidates = node.overlapping(node.used_slots(), box, @universe)
   while candidates != 0 {
     slot = candidates.trailing_zeros()
-    if node.is_leaf {
+    if node.is_leaf() {
       stamps.push(node.newest[slot])
     } else {
       @list_overlaps_under(node.children[slot], box, edit stamps)
@@ -155,16 +95,8 @@ pub fn BoxIndex.has_container(self, box: [Side]) -> Bool {
 // allow(may-not-terminate): each call goes one level down the tree
 simd fn BoxIndex.has_container_under(self, id: NodeId, box: [Side]) -> Bool {
   node = @nodes[id]
-  var candidates = node.used_slots()
-  for field, side in box {
-    row = @row(id, field)
-    candidates &= masks.bitmask_x16(slot => row.lows[slot] <= side.low)
-      & masks.bitmask_x16(slot => row.highs[slot] >= side.high)
-      & masks.bitmask_x16(slot => (side.bits & ~row.bits[slot]) == 0)
-    if candidates == 0 { return false }
-  }
-
-  if node.is_leaf { return true }
+  var candidates = node.containing(box)
+  if node.is_leaf() { return candidates != 0 }
   while candidates != 0 {
     if @has_container_under(node.children[candidates.trailing_zeros()], box) { return true }
     candidates &= candidates - 1
@@ -179,14 +111,14 @@ pub fn BoxIndex.insert(edit self, box: [Side], stamp: Int) -> EntryId {
 
   if @nodes[@root].size == fanout { @add_level() }
   var id = @root
-  while not @nodes[id].is_leaf {
+  while not @nodes[id].is_leaf() {
     var slot = @best_slot(id, @nodes[id].used_slots(), box)
     if @nodes[@nodes[id].children[slot]].size == fanout {
       new_slot = @split_child(id, slot)
       slot = @best_slot(id, (u16(1) << slot) | (u16(1) << new_slot), box)
     }
 
-    @widen(id, slot, box, stamp)
+    @nodes[id].widen(slot, box, stamp)
     id = @nodes[id].children[slot]
   }
 
@@ -195,19 +127,23 @@ pub fn BoxIndex.insert(edit self, box: [Side], stamp: Int) -> EntryId {
     u32(@leaf_of_entry.size - 1)
   }
 
-  @widen(id, @add_child(id, entry), box, stamp)
+  @leaf_of_entry[entry] = id
+  edit leaf = @nodes[id]
+  slot = leaf.push(entry)
+  leaf.widen(slot, box, stamp)
   entry
 }
 
 // A node is freed once it's empty, and isn't merged with another before that.
 pub fn BoxIndex.remove(edit self, entry: EntryId) {
   var id = @leaf_of_entry[entry]
-  @remove_child(id, @nodes[id].slot_of(entry))
+  @nodes[id].swap_remove(@nodes[id].slot_of(entry))
   @free_entries.push(entry)
   while @nodes[id].parent is some(parent) {
     slot = @nodes[parent].slot_of(id)
     if @nodes[id].size == 0 {
-      @remove_child(parent, slot)
+      @nodes[parent].swap_remove(slot)
+      @nodes[id].parent = none
       @free_nodes.push(id)
     } else if not @refit(parent, slot) {
       break
@@ -216,89 +152,36 @@ pub fn BoxIndex.remove(edit self, entry: EntryId) {
     id = parent
   }
 
-  while not @nodes[@root].is_leaf and @nodes[@root].size == 1 { @remove_level() }
-}
-
-// An unused slot may still hold an old child, but those all come after the ones in use.
-fn Node.slot_of(self, child: u32) -> Slot {
-  masks.bitmask_x16(slot => @children[slot] == child).trailing_zeros()
+  while not @nodes[@root].is_leaf() and @nodes[@root].size == 1 { @remove_level() }
 }
 
 fn BoxIndex.best_slot(self, id: NodeId, choices: u16, box: [Side]) -> Slot {
-  @yardstick.best_slot(@rows_of(id), @nodes[id].newest, choices, box)
-}
-
-// Makes a slot's hull take in the box.
-fn BoxIndex.widen(edit self, id: NodeId, slot: Slot, box: [Side], stamp: Int) {
-  for field, side in box { @row(id, field).widen(slot, side) }
-
-  edit node = @nodes[id]
-  node.oldest[slot] = min(node.oldest[slot], stamp)
-  node.newest[slot] = max(node.newest[slot], stamp)
+  @yardstick.best_slot(@nodes[id].rows, @nodes[id].newest, choices, box)
 }
 
 // Makes a slot's hull the smallest that holds all that's under it. Returns true if it changed.
-simd fn BoxIndex.refit(edit self, id: NodeId, slot: Slot) -> ignorable Bool {
-  child = @nodes[id].children[slot]
-  var oldest = Int.max_value(), newest = Int.min_value()
-  for below in 0..fanout {
-    oldest = min(oldest, @nodes[child].oldest[below])
-    newest = max(newest, @nodes[child].newest[below])
-  }
-
-  var has_changed = oldest != @nodes[id].oldest[slot] or newest != @nodes[id].newest[slot]
-  @nodes[id].oldest[slot] = oldest
-  @nodes[id].newest[slot] = newest
-  for field in 0..@universe.size {
-    hull = @row(child, field).hull()
-    edit row = @row(id, field)
-    has_changed |= not row.holds(slot, hull)
-    row.set(slot, hull)
-  }
-
-  has_changed
+fn BoxIndex.refit(edit self, id: NodeId, slot: Slot) -> ignorable Bool {
+  @nodes.edit_two(id, @nodes[id].children[slot], (node, child) => node.fit(slot, child))
 }
 
-// A node is only freed with all of its slots unused, so its rows needn't be reset.
-fn BoxIndex.add_node(edit self, is_leaf: Bool) -> NodeId {
+// A node is only freed with all of its slots unused, so they needn't be reset.
+fn BoxIndex.add_node(edit self, level: Size) -> NodeId {
   if @free_nodes.pop() is some(id) {
-    @nodes[id] = Node { is_leaf }
+    @nodes[id].level = level
     return id
   }
 
-  @nodes.push(Node { is_leaf })
-  @rows.grow_by(@universe.size, Row {})
+  @nodes.push(Node(level, @universe.size))
   u32(@nodes.size - 1)
-}
-
-// Returns the child's slot, whose hull is still empty.
-fn BoxIndex.add_child(edit self, id: NodeId, child: u32) -> Slot {
-  slot: Slot = @nodes[id].size
-  @nodes[id].children[slot] = child
-  @nodes[id].size += 1
-  if @nodes[id].is_leaf { @leaf_of_entry[child] = id } else { @nodes[child].parent = id }
-  slot
-}
-
-// Moves the node's last child into the gap.
-fn BoxIndex.remove_child(edit self, id: NodeId, slot: Slot) {
-  last: Slot = @nodes[id].size - 1
-  for field in 0..@universe.size { @row(id, field).swap_remove(slot, last) }
-
-  edit node = @nodes[id]
-  node.children[slot] = node.children[last]
-  node.oldest[slot] = node.oldest[last]
-  node.newest[slot] = node.newest[last]
-  node.oldest[last] = Int.max_value()
-  node.newest[last] = Int.min_value()
-  node.size = last
 }
 
 // Puts a new root above the old one.
 fn BoxIndex.add_level(edit self) {
   old_root = @root
-  @root = @add_node(is_leaf: false)
-  @refit(@root, @add_child(@root, old_root))
+  @root = @add_node(@nodes[old_root].level + 1)
+  @nodes[old_root].parent = @root
+  slot = @nodes[@root].push(old_root)
+  @refit(@root, slot)
 }
 
 // Makes the root's only child the root.
@@ -306,31 +189,31 @@ fn BoxIndex.remove_level(edit self) {
   old_root = @root
   @root = @nodes[old_root].children[0]
   @nodes[@root].parent = none
-  @remove_child(old_root, 0)
+  @nodes[old_root].swap_remove(0)
   @free_nodes.push(old_root)
 }
 
 // Moves some of a full child's children to a new sibling, and returns the sibling's slot.
 fn BoxIndex.split_child(edit self, id: NodeId, slot: Slot) -> Slot {
   full = @nodes[id].children[slot]
-  sibling = @add_node(@nodes[full].is_leaf)
-  leaving = @yardstick.best_split(@rows_of(full), @nodes[full].newest)
+  sibling = @add_node(@nodes[full].level)
+  leaving = @yardstick.best_split(@nodes[full].rows, @nodes[full].newest)
 
   // Going backward, a removal only moves a child that stays.
   for from in reverse 0..fanout {
     if ((leaving >> from) & 1) == 0 { continue }
-    to = @add_child(sibling, @nodes[full].children[from])
-    for field in 0..@universe.size {
-      side = @row(full, field).side(from)
-      @row(sibling, field).set(to, side)
+    moved = @nodes[full].children[from]
+    @nodes.edit_two(sibling, full, (to, other) => to.push_from(other, from))
+    @nodes[full].swap_remove(from)
+    if @nodes[full].is_leaf() {
+      @leaf_of_entry[moved] = sibling
+    } else {
+      @nodes[moved].parent = sibling
     }
-
-    @nodes[sibling].oldest[to] = @nodes[full].oldest[from]
-    @nodes[sibling].newest[to] = @nodes[full].newest[from]
-    @remove_child(full, from)
   }
 
-  new_slot = @add_child(id, sibling)
+  new_slot = @nodes[id].push(sibling)
+  @nodes[sibling].parent = id
   @refit(id, slot)
   @refit(id, new_slot)
   new_slot

@@ -58,17 +58,17 @@ fn expect_same_answer(index: BoxIndex, stored: [Stored], probe: [Side], limit: I
 // A hull that's too large would give right answers slowly, so comparing answers wouldn't show it.
 fn expect_exact_hulls(index: BoxIndex, id: NodeId) {
   node = index.nodes[id]
-  if node.is_leaf { return }
+  if node.is_leaf() { return }
   for slot in 0..node.size {
     child_id = node.children[slot]
     child = index.nodes[child_id]
     expect child.parent == id and child.size > 0
     expect node.oldest[slot] == child.oldest[..child.size].min()
     expect node.newest[slot] == child.newest[..child.size].max()
-    for field, row in index.rows_of(child_id) {
+    for field, row in child.rows {
       var hull = row.side(0)
       for below in 1..child.size { hull = hull.hull(row.side(below)) }
-      expect index.row(id, field).side(slot) == hull
+      expect node.rows[field].side(slot) == hull
     }
 
     expect_exact_hulls(index, child_id)
@@ -119,11 +119,11 @@ test "a queue of identical boxes is searched by stamp" {
 // Counts the boxes in the leaves that a search could reach.
 fn boxes_compared(index: BoxIndex, id: NodeId, probe: [Side]) -> Int {
   node = index.nodes[id]
-  if node.is_leaf { return node.size }
+  if node.is_leaf() { return node.size }
 
   var count = 0
   for slot in 0..node.size {
-    hull = index.rows_of(id).map(row => row.side(slot))
+    hull = node.rows.map(row => row.side(slot))
     if overlap(hull, probe) { count += boxes_compared(index, node.children[slot], probe) }
   }
 
