@@ -75,6 +75,14 @@ pub spec fn is_inside(point: [Coordinate], box: [Side]) -> Bool {
   point.size == box.size and every field in 0..box.size { box[field].has(point[field]) }
 }
 
+pub spec fn Side.meets(self, other: Side) -> Bool {
+  @low <= other.high and other.low <= @high and (@bits & other.bits) != 0
+}
+
+pub spec fn do_overlap(a: [Side], b: [Side]) -> Bool {
+  a.size == b.size and every field in 0..a.size { a[field].meets(b[field]) }
+}
+
 pub fn covers(box: [Side], point: [Coordinate]) -> Bool {
   require box.size == point.size
   claim result == is_inside(point, box)
@@ -89,8 +97,7 @@ pub fn covers(box: [Side], point: [Coordinate]) -> Bool {
 // Returns a point that both boxes cover, or none if there isn't one.
 pub fn shared_point(a: [Side], b: [Side]) -> List<Coordinate>? {
   require a.size == b.size
-  claim (result is not none)
-    == every field in 0..a.size { a[field].intersection(b[field]) is not none }
+  claim (result is not none) == do_overlap(a, b)
   claim if result is some(point) { is_inside(point, a) and is_inside(point, b) }
   claim if result is none {
     every point: [Coordinate] { not (is_inside(point, a) and is_inside(point, b)) }

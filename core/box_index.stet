@@ -2,31 +2,64 @@
 // whose hull it misses. Every box also has a stamp, such as its place in a queue, and a search can
 // ask for the newest overlap before a given stamp.
 
+part proofs/box_index
+
 import masks
-import ./box { Side }
-import ./node { Node, NodeId }
+import ./box { Side, do_overlap }
+import ./node { Node, NodeId, first_of, passes, span_of, without }
 import ./placement { Yardstick }
-import ./row { Slot, fanout }
+import ./row { Slot, Span, fanout }
 
 // Names a box for as long as it's in the index. After that, the number is used again.
 pub type EntryId = u32
 
 pub data Match { entry: EntryId, stamp: Int }
 
+pub spec data Item { box: List<Side>, stamp: Int }
+
 pub type BoxIndex {
+  pub readonly field_count: Size,
   // Every box lies inside this one.
-  universe: List<Side>,
+  bounds: List<Side>,
   yardstick: Yardstick,
   root: NodeId = 0,
   nodes: List<Node>,
   free_nodes: List<NodeId> = [],
   leaf_of_entry: List<NodeId> = [],
   free_entries: List<EntryId> = [],
+  items: ProofOnly<List<Item?>> = proof_only([]),
+}
+  claim @has_right_sizes()
+  claim every id in 0..@nodes.size {
+    every slot in 0..@nodes[id].size { @is_right_slot(id, slot) }
+  }
+  claim every id in 0..@nodes.size { @is_attached_or_empty(id) }
+  claim every entry in 0..@items.size { @is_right_entry(entry) }
+  claim @has_right_free_nodes()
+  claim @has_right_free_entries()
+
+// What the index holds under this id.
+pub spec fn BoxIndex.item(self, entry: Int) -> Item? {
+  if 0 <= entry < @items.size { @items[entry] } else { none }
 }
 
+pub spec fn BoxIndex.is_match(self, entry: Int, box: [Side], limit: Int) -> Bool {
+  @item(entry) is some(item) and item.stamp < limit and do_overlap(item.box, box)
+}
+
+pub spec fn BoxIndex.is_container(self, entry: Int, box: [Side]) -> Bool {
+  @item(entry) is some(item)
+    and item.box.size == box.size
+    and every field in 0..box.size { Span.of(item.box[field]).contains(Span.of(box[field])) }
+}
+
+// The universe is only a guide. Boxes needn't lie inside it.
 pub fn BoxIndex.new(universe: [Side]) -> BoxIndex {
+  claim result.field_count == universe.size and every entry: Int { result.item(entry) is none }
+
   BoxIndex {
-    universe: copy universe,
+    field_count: universe.size,
+    bounds: copy universe,
     yardstick: Yardstick(universe),
     nodes: [Node(0, universe.size)],
   }
@@ -34,72 +67,229 @@ pub fn BoxIndex.new(universe: [Side]) -> BoxIndex {
 
 // Of the boxes that overlap this one and are stamped before the limit, finds the newest.
 pub fn BoxIndex.newest_overlap(self, box: [Side], limit: Int) -> Match? {
-  require box.size == @universe.size
+  require box.size == @field_count
+  claim if result is some(found) {
+    @is_match(found.entry, box, limit) and @item(found.entry)?.stamp == found.stamp
+  }
+
+  claim every entry: Int {
+    if @is_match(entry, box, limit) { @is_beaten(entry, result) }
+  }
 
   var best: Match? = none
   @search(@root, box, limit, edit best)
+  proof @root_leads_to_all()
   best
 }
 
-// allow(may-not-terminate): each call goes one level down the tree
+pub spec fn BoxIndex.is_beaten(self, entry: Int, best: Match?) -> Bool {
+  best is some(found) and @item(entry) is some(item) and item.stamp <= found.stamp
+}
+
+// allow(deep-input): each call goes one level down the tree
 simd fn BoxIndex.search(self, id: NodeId, box: [Side], limit: Int, edit best: Match?) {
+  proved require id < @nodes.size and box.size == @field_count
+  claim @improves(best, old best, box, limit)
+  claim every slot in 0..fanout { @is_searched(id, slot, box, limit, best) }
+  claim terminates
+  decreases @nodes[id].level
+
   node = @nodes[id]
   var candidates =
-    node.overlapping(masks.bitmask_x16(slot => node.oldest[slot] < limit), box, @universe)
+    node.overlapping(masks.bitmask_x16(slot => node.oldest[slot] < limit), box, @bounds)
+  spec first_candidates = candidates
+  prove every slot in 0..fanout {
+    has_bit(candidates, slot) == (node.oldest[slot] < limit and @is_candidate(id, slot, box))
+  }
+
+  prove every slot in 0..fanout {
+    if node.oldest[slot] < limit { slot < node.size }
+  } by {
+    prove slot < node.size or node.span(slot, -1) == Span {}
+  }
+
+  prove every slot in 0..fanout {
+    every entry: Int {
+      if @leads_to(id, slot, entry) {
+        @item(entry) is some(item)
+          and item.stamp <= node.newest[slot]
+          and (has_bit(candidates, slot) or not @is_match(entry, box, limit))
+      }
+    }
+  } by {
+    @hull_has_all_below(id, slot, entry)
+    @overlap_is_candidate(id, slot, entry, box)
+  }
 
   // Going from the newest child to the oldest lets the first match rule out most of the rest.
   while candidates != 0 {
+    invariant @improves(best, old best, box, limit)
+    invariant every slot in 0..fanout {
+      if has_bit(candidates, slot) {
+        has_bit(first_candidates, slot)
+      } else {
+        @is_searched(id, slot, box, limit, best)
+      }
+    }
+
     slot = node.newest_of(candidates)
     stamp = node.newest[slot]
     if best is some(found) and found.stamp >= stamp { return }
     if node.is_leaf() {
+      proof @candidate_overlaps(id, slot, box)
       best = Match { entry: node.children[slot], stamp }
       return
     }
 
+    prove @is_right_slot(id, slot)
     @search(node.children[slot], box, limit, edit best)
-    candidates ^= u16(1) << slot
+    prove @is_searched(id, slot, box, limit, best)
+    candidates = without(candidates, slot)
   }
 }
 
-// Adds the stamp of each box that overlaps this one to the list.
+// Lists the stamp of each box that overlaps this one.
 pub fn BoxIndex.list_overlaps(self, box: [Side], edit stamps: List<Int>) {
-  require box.size == @universe.size
+  require box.size == @field_count
+  claim every entry: Int { @is_listed(entry, box, stamps) }
+  claim every stamp in stamps { @has_stamp(stamp) }
 
+  stamps.clear()
   @list_overlaps_under(@root, box, edit stamps)
+  proof @root_leads_to_all()
 }
 
-// allow(may-not-terminate): each call goes one level down the tree
+pub spec fn BoxIndex.is_listed(self, entry: Int, box: [Side], stamps: [Int]) -> Bool {
+  if @item(entry) is some(item) and do_overlap(item.box, box) {
+    stamps.has(item.stamp)
+  } else {
+    true
+  }
+}
+
+pub spec fn BoxIndex.has_stamp(self, stamp: Int) -> Bool {
+  any entry: Int { @item(entry)?.stamp == stamp }
+}
+
+// allow(deep-input): each call goes one level down the tree
 simd fn BoxIndex.list_overlaps_under(self, id: NodeId, box: [Side], edit stamps: List<Int>) {
+  proved require id < @nodes.size and box.size == @field_count
+  proved require every stamp in stamps { @has_stamp(stamp) }
+  claim every stamp in stamps { @has_stamp(stamp) }
+  claim every stamp: Int {
+    if (old stamps).has(stamp) { stamps.has(stamp) }
+  }
+
+  claim every slot in 0..fanout {
+    every entry: Int {
+      if @leads_to(id, slot, entry) { @is_listed(entry, box, stamps) }
+    }
+  }
+
+  claim terminates
+  decreases @nodes[id].level
+
   node = @nodes[id]
-  var candidates = node.overlapping(node.used_slots(), box, @universe)
+  var candidates = node.overlapping(node.used_slots(), box, @bounds)
+  prove every slot in 0..fanout {
+    has_bit(candidates, slot) == (slot < node.size and @is_candidate(id, slot, box))
+  }
+
+  prove every slot in 0..fanout {
+    every entry: Int {
+      if @leads_to(id, slot, entry) { has_bit(candidates, slot) or @is_listed(entry, box, stamps) }
+    }
+  } by {
+    @overlap_is_candidate(id, slot, entry, box)
+  }
+
   while candidates != 0 {
-    slot = candidates.trailing_zeros()
+    invariant every stamp in stamps { @has_stamp(stamp) }
+    invariant every stamp: Int {
+      if (old stamps).has(stamp) { stamps.has(stamp) }
+    }
+
+    invariant every slot in 0..fanout {
+      if has_bit(candidates, slot) { slot < node.size }
+    }
+
+    invariant every slot in 0..fanout {
+      every entry: Int {
+        if @leads_to(id, slot, entry) {
+          has_bit(candidates, slot) or @is_listed(entry, box, stamps)
+        }
+      }
+    }
+
+    slot = first_of(candidates)
+    prove @is_right_slot(id, slot)
     if node.is_leaf() {
+      prove @item(node.children[slot])?.stamp == node.newest[slot] by { @leaf_has_stamp(id, slot) }
       stamps.push(node.newest[slot])
     } else {
       @list_overlaps_under(node.children[slot], box, edit stamps)
     }
 
-    candidates &= candidates - 1
+    candidates = without(candidates, slot)
   }
 }
 
 // Returns true if the box lies wholly inside one of the index's.
 pub fn BoxIndex.has_container(self, box: [Side]) -> Bool {
-  require box.size == @universe.size
+  require box.size == @field_count
+  claim result == any entry: Int { @is_container(entry, box) }
 
+  proof @root_leads_to_all()
   @has_container_under(@root, box)
 }
 
-// allow(may-not-terminate): each call goes one level down the tree
+// allow(deep-input): each call goes one level down the tree
 simd fn BoxIndex.has_container_under(self, id: NodeId, box: [Side]) -> Bool {
+  proved require id < @nodes.size and box.size == @field_count
+  claim if result {
+    any entry: Int { @is_container(entry, box) }
+  }
+
+  claim every slot in 0..fanout {
+    every entry: Int {
+      if @leads_to(id, slot, entry) and @is_container(entry, box) { result }
+    }
+  }
+
+  claim terminates
+  decreases @nodes[id].level
+
   node = @nodes[id]
   var candidates = node.containing(box)
-  if node.is_leaf() { return candidates != 0 }
+  spec first_candidates = candidates
+  prove every slot in 0..fanout {
+    every entry: Int {
+      if @leads_to(id, slot, entry) and @is_container(entry, box) { has_bit(candidates, slot) }
+    }
+  } by {
+    @hull_has_all_below(id, slot, entry)
+  }
+
   while candidates != 0 {
-    if @has_container_under(node.children[candidates.trailing_zeros()], box) { return true }
-    candidates &= candidates - 1
+    invariant every slot in 0..fanout {
+      if has_bit(candidates, slot) { has_bit(first_candidates, slot) }
+    }
+
+    invariant every slot in 0..fanout {
+      every entry: Int {
+        if @leads_to(id, slot, entry) and @is_container(entry, box) { has_bit(candidates, slot) }
+      }
+    }
+
+    slot = first_of(candidates)
+    prove @is_right_slot(id, slot)
+    if node.is_leaf() {
+      prove @is_container(node.children[slot], box)
+      return true
+    }
+
+    if @has_container_under(node.children[slot], box) { return true }
+    candidates = without(candidates, slot)
   }
 
   false
@@ -107,114 +297,361 @@ simd fn BoxIndex.has_container_under(self, id: NodeId, box: [Side]) -> Bool {
 
 // Full nodes are split on the way down, so a split always finds room in the parent.
 pub fn BoxIndex.insert(edit self, box: [Side], stamp: Int) -> EntryId {
-  require box.size == @universe.size
+  require box.size == @field_count
+  claim @field_count == old @field_count and (old self).item(result) is none
+  claim @item(result) is some(item) and item.box == box and item.stamp == stamp
+  claim every other: Int { other == result or @item(other) == (old self).item(other) }
 
   if @nodes[@root].size == fanout { @add_level() }
   var id = @root
   while not @nodes[id].is_leaf() {
-    var slot = @best_slot(id, @nodes[id].used_slots(), box)
-    if @nodes[@nodes[id].children[slot]].size == fanout {
-      new_slot = @split_child(id, slot)
-      slot = @best_slot(id, (u16(1) << slot) | (u16(1) << new_slot), box)
-    }
+    invariant @has_same_items(old self) and @has_room_for(id, box, stamp)
 
-    @nodes[id].widen(slot, box, stamp)
-    id = @nodes[id].children[slot]
+    id = @descend(id, box, stamp)
   }
 
-  entry = @free_entries.pop() else {
-    @leaf_of_entry.push(id)
-    u32(@leaf_of_entry.size - 1)
+  @add_entry(id, box, stamp)
+}
+
+// Picks the child that the box should go under, and makes room for it there.
+fn BoxIndex.descend(edit self, id: NodeId, box: [Side], stamp: Int) -> NodeId {
+  proved require box.size == @field_count and @has_room_for(id, box, stamp) and @nodes[id].level > 0
+  claim @has_same_items(old self) and @has_room_for(result, box, stamp)
+
+  var slot = @best_slot(id, @nodes[id].used_slots(), box)
+  prove @is_right_slot(id, slot)
+  if @nodes[@nodes[id].children[slot]].size == fanout {
+    new_slot = @split_child(id, slot)
+    prove @is_expected(id, box, stamp)
+    slot = @best_slot(id, (u16(1) << slot) | (u16(1) << new_slot), box)
   }
 
+  @widen(id, slot, box, stamp)
+  prove @is_right_slot(id, slot)
+  @nodes[id].children[slot]
+}
+
+fn BoxIndex.widen(edit self, id: NodeId, slot: Slot, box: [Side], stamp: Int) {
+  proved require box.size == @field_count and @is_branch(id, slot) and @is_expected(id, box, stamp)
+  claim @differs_only_in(old self, id, slot)
+  claim @holds(id, slot, box, stamp)
+
+  @nodes[id].widen(slot, box, stamp)
+  prove every axis in -1..@field_count {
+    @nodes[id].span(slot, axis).contains((old self).nodes[id].span(slot, axis))
+  }
+
+  prove (old self).is_held(id, slot, @nodes[id])
+  prove every other in 0..@nodes.size {
+    every at in 0..@nodes[other].size { @is_right_slot(other, at) }
+  } by {
+    prove (old self).is_right_slot(other, at)
+    cases other == id
+    cases @nodes[other].children[at] == id
+  }
+}
+
+fn BoxIndex.add_entry(edit self, id: NodeId, box: [Side], stamp: Int) -> EntryId {
+  proved require box.size == @field_count
+    and @has_room_for(id, box, stamp)
+    and @nodes[id].level == 0
+  claim @field_count == old @field_count and (old self).item(result) is none
+  claim @item(result) is some(item) and item.box == box and item.stamp == stamp
+  claim every other: Int { other == result or @item(other) == (old self).item(other) }
+
+  entry = @unused_entry()
+  @stretch_bounds(box)
   @leaf_of_entry[entry] = id
+  @items = proof_only(@items.with_item_at(entry, Item { box, stamp }))
   edit leaf = @nodes[id]
   slot = leaf.push(entry)
   leaf.widen(slot, box, stamp)
   entry
 }
 
+fn BoxIndex.unused_entry(edit self) -> EntryId {
+  claim @has_same_items(old self) and identical(@nodes, old @nodes) and @root == old @root
+  claim result < @items.size and @items[result] is none and not @free_entries.has(result)
+
+  if @free_entries.pop() is some(entry) { return entry }
+  entry = u32.of(@leaf_of_entry.size) else panic(too_many)
+  @leaf_of_entry.push(0)
+  @items = proof_only(@items + [none])
+  entry
+}
+
+const too_many = "an index has fewer than 2^32 boxes"
+
+inline fn BoxIndex.stretch_bounds(edit self, box: [Side]) {
+  require box.size == @field_count
+  claim identical(self, BoxIndex { ..old self, bounds: @bounds }) and is_bounded(box, @bounds)
+
+  stretch(edit @bounds, box)
+}
+
+inline fn stretch(edit bounds: List<Side>, box: [Side]) {
+  proved require box.size == bounds.size
+  claim is_bounded(box, bounds) and is_bounded(old bounds, bounds)
+
+  for field, side in box {
+    invariant is_bounded(old bounds, bounds)
+    invariant every done in 0..field { Span.of(bounds[done]).contains(Span.of(box[done])) }
+
+    bounds[field] = bounds[field].hull(side)
+  }
+}
+
 // A node is freed once it's empty, and isn't merged with another before that.
 pub fn BoxIndex.remove(edit self, entry: EntryId) {
-  var id = @leaf_of_entry[entry]
-  @nodes[id].swap_remove(@nodes[id].slot_of(entry))
-  @free_entries.push(entry)
+  proved require @item(entry) is not none
+  claim @field_count == old @field_count and @item(entry) is none
+  claim every other: Int { other == entry or @item(other) == (old self).item(other) }
+
+  var id = @remove_entry(entry)
+  spec removed = self
   while @nodes[id].parent is some(parent) {
+    invariant id < @nodes.size and @has_same_items(removed)
+
+    prove @is_attached_or_empty(id)
     slot = @nodes[parent].slot_of(id)
-    if @nodes[id].size == 0 {
-      @nodes[parent].swap_remove(slot)
-      @nodes[id].parent = none
-      @free_nodes.push(id)
-    } else if not @refit(parent, slot) {
-      break
-    }
+    if @nodes[id].size == 0 { @free_child(parent, slot) } else if not @refit(parent, slot) { break }
 
     id = parent
   }
 
-  while not @nodes[@root].is_leaf() and @nodes[@root].size == 1 { @remove_level() }
+  while not @nodes[@root].is_leaf() and @nodes[@root].size == 1 {
+    invariant @has_same_items(removed)
+
+    @remove_level()
+  }
+}
+
+// Returns the leaf that it was in.
+fn BoxIndex.remove_entry(edit self, entry: EntryId) -> NodeId {
+  proved require @item(entry) is not none
+  claim result < @nodes.size and @field_count == old @field_count and @item(entry) is none
+  claim every other: Int { other == entry or @item(other) == (old self).item(other) }
+
+  prove @is_right_entry(entry)
+  id = @leaf_of_entry[entry]
+  slot = @nodes[id].slot_of(entry)
+  @nodes[id].swap_remove(slot)
+  @free_entries.push(entry)
+  @items = proof_only(@items.with_item_at(entry, none))
+  id
+}
+
+fn BoxIndex.free_child(edit self, id: NodeId, slot: Slot) {
+  proved require @is_branch(id, slot) and @size_under(id, slot) == 0
+  claim @has_same_items(old self) and @nodes.size == old @nodes.size
+
+  prove @is_right_slot(id, slot)
+  child = @nodes[id].children[slot]
+  @nodes[id].swap_remove(slot)
+  @nodes[child].set_parent(none)
+  @free_nodes.push(child)
 }
 
 fn BoxIndex.best_slot(self, id: NodeId, choices: u16, box: [Side]) -> Slot {
+  proved require id < @nodes.size and box.size == @field_count
+  claim has_bit(choices, result)
+
+  if choices == 0 {
+    panic("a node above the leaves is freed with its last child")
+  }
+
   @yardstick.best_slot(@nodes[id].rows, @nodes[id].newest, choices, box)
 }
 
 // Makes a slot's hull the smallest that holds all that's under it. Returns true if it changed.
 fn BoxIndex.refit(edit self, id: NodeId, slot: Slot) -> ignorable Bool {
-  @nodes.edit_two(id, @nodes[id].children[slot], (node, child) => node.fit(slot, child))
+  proved require @is_branch(id, slot)
+  claim @differs_only_in(old self, id, slot)
+
+  prove @is_right_slot(id, slot)
+  has_changed = fit(edit @nodes, id, slot, @nodes[id].children[slot])
+  prove every axis in -1..@field_count {
+    (old self).nodes[id].span(slot, axis).contains(@nodes[id].span(slot, axis))
+  }
+
+  prove (old self).is_held(id, slot, @nodes[id])
+  prove every other in 0..@nodes.size {
+    every at in 0..@nodes[other].size { @is_right_slot(other, at) }
+  } by {
+    prove (old self).is_right_slot(other, at)
+    cases other == id
+    cases @nodes[other].children[at] == id
+  }
+
+  has_changed
+}
+
+inline fn fit(edit nodes: List<Node>, id: NodeId, slot: Slot, child: NodeId) -> ignorable Bool {
+  proved require id < nodes.size and child < nodes.size and id != child
+  proved require slot < nodes[id].size and nodes[id].rows.size == nodes[child].rows.size
+  claim nodes.size == old nodes.size and nodes[id].differs_only_in((old nodes)[id], slot)
+  claim every other in 0..nodes.size { other == id or identical(nodes[other], (old nodes)[other]) }
+  claim nodes[id].fits(slot, nodes[child])
+
+  nodes.edit_two(id, child, (node, below) => node.fit(slot, below))
 }
 
 // A node is only freed with all of its slots unused, so they needn't be reset.
 fn BoxIndex.add_node(edit self, level: Size) -> NodeId {
+  claim @has_same_items(old self) and @root == old @root and @nodes.size >= old @nodes.size
+  claim @is_spare(result) and not @free_nodes.has(result) and @nodes[result].level == level
+  claim every id in 0..old @nodes.size {
+    if id == result { (old self).is_spare(id) } else { identical(@nodes[id], (old self).nodes[id]) }
+  }
+
   if @free_nodes.pop() is some(id) {
-    @nodes[id].level = level
+    prove (old self).is_spare(id)
+    @nodes[id].set_level(level)
     return id
   }
 
-  @nodes.push(Node(level, @universe.size))
-  u32(@nodes.size - 1)
+  id = u32.of(@nodes.size) else panic(too_many)
+  @nodes.push(Node(level, @field_count))
+  id
 }
 
 // Puts a new root above the old one.
 fn BoxIndex.add_level(edit self) {
+  claim @has_same_items(old self) and @nodes[@root].size == 1
+
   old_root = @root
-  @root = @add_node(@nodes[old_root].level + 1)
-  @nodes[old_root].parent = @root
-  slot = @nodes[@root].push(old_root)
-  @refit(@root, slot)
+  root = @add_node(Size.of(@nodes[old_root].level + 1) else panic(too_many))
+  slot = @nodes[root].push(old_root)
+  fit(edit @nodes, root, slot, old_root)
+  @nodes[old_root].set_parent(root)
+  @root = root
 }
 
 // Makes the root's only child the root.
 fn BoxIndex.remove_level(edit self) {
+  proved require @nodes[@root].level > 0 and @nodes[@root].size == 1
+  claim @has_same_items(old self)
+
+  prove @is_right_slot(@root, 0)
   old_root = @root
   @root = @nodes[old_root].children[0]
-  @nodes[@root].parent = none
+  @nodes[@root].set_parent(none)
   @nodes[old_root].swap_remove(0)
   @free_nodes.push(old_root)
 }
 
 // Moves some of a full child's children to a new sibling, and returns the sibling's slot.
 fn BoxIndex.split_child(edit self, id: NodeId, slot: Slot) -> Slot {
+  proved require @is_branch(id, slot)
+    and @nodes[id].size < fanout
+    and @size_under(id, slot) == fanout
+  claim @keeps_levels_above(old self, id) and @is_branch(id, slot) and @is_branch(id, result)
+  claim @size_under(id, slot) < fanout and @size_under(id, result) < fanout
+
+  prove @is_right_slot(id, slot)
   full = @nodes[id].children[slot]
-  sibling = @add_node(@nodes[full].level)
   leaving = @yardstick.best_split(@nodes[full].rows, @nodes[full].newest)
+  new_slot = @add_sibling(id, slot)
 
   // Going backward, a removal only moves a child that stays.
   for from in reverse 0..fanout {
-    if ((leaving >> from) & 1) == 0 { continue }
-    moved = @nodes[full].children[from]
-    @nodes.edit_two(sibling, full, (to, other) => to.push_from(other, from))
-    @nodes[full].swap_remove(from)
-    if @nodes[full].is_leaf() {
-      @leaf_of_entry[moved] = sibling
-    } else {
-      @nodes[moved].parent = sibling
+    invariant @keeps_levels_above(old self, id) and @can_move(id, slot, new_slot)
+    invariant @size_under(id, slot) + @size_under(id, new_slot) == fanout
+      and @size_under(id, slot) >= from
+    invariant every done in from..fanout {
+      if has_bit(leaving, done) {
+        @size_under(id, new_slot) > 0
+      } else {
+        @size_under(id, slot) > from
+      }
     }
+
+    if ((leaving >> from) & 1) == 1 { @move_child(id, slot, new_slot, from) }
   }
 
-  new_slot = @nodes[id].push(sibling)
-  @nodes[sibling].parent = id
   @refit(id, slot)
   @refit(id, new_slot)
   new_slot
+}
+
+// Adds an empty node beside a child, with the same hull, and returns its slot.
+fn BoxIndex.add_sibling(edit self, id: NodeId, slot: Slot) -> Slot {
+  proved require @is_branch(id, slot) and @nodes[id].size < fanout
+  claim @keeps_levels_above(old self, id) and @can_move(id, slot, result)
+  claim @size_under(id, slot) == (old self).size_under(id, slot) and @size_under(id, result) == 0
+
+  prove @is_right_slot(id, slot)
+  child = @nodes[id].children[slot]
+  sibling = @add_node(@nodes[child].level)
+  spec before = self
+  prove @is_right_slot(id, slot)
+  new_slot = @nodes[id].push(sibling)
+  fit(edit @nodes, id, new_slot, child)
+  prove every axis in -1..@field_count {
+    before.nodes[id].span(slot, axis).contains(@nodes[id].span(new_slot, axis))
+  }
+
+  prove before.is_held(id, new_slot, @nodes[id])
+  @nodes[sibling].set_parent(id)
+  prove every at in 0..fanout {
+    every axis in -1..@field_count { @nodes[sibling].span(at, axis) == Span {} }
+  }
+
+  prove @nodes[id].children[new_slot] == sibling
+    and sibling != id
+    and @nodes[sibling].level == @nodes[id].level - 1
+  prove @is_right_slot(id, new_slot)
+  prove every at in 0..new_slot { @is_right_slot(id, at) } by { prove before.is_right_slot(id, at) }
+  prove every other in 0..@nodes.size {
+    every at in 0..@nodes[other].size {
+      if other != id and @nodes[other].level > 0 and @nodes[other].children[at] == id {
+        @is_right_slot(other, at)
+      }
+    }
+  } by {
+    prove before.is_right_slot(other, at) and identical(@nodes[other], before.nodes[other])
+    prove every axis in -1..@field_count {
+      before.nodes[id].is_inside(@nodes[other].span(at, axis), axis)
+    }
+
+    prove every axis in -1..@field_count {
+      @nodes[other].span(at, axis).contains(@nodes[id].span(new_slot, axis))
+    }
+  }
+
+  prove every other in 0..@nodes.size {
+    every at in 0..@nodes[other].size { @is_right_slot(other, at) }
+  } by {
+    prove (other == id and at == new_slot) or before.is_right_slot(other, at)
+    cases other == id
+    cases @nodes[other].children[at] == id
+  }
+
+  new_slot
+}
+
+// Moves a grandchild from under one of the node's slots to under another.
+fn BoxIndex.move_child(edit self, id: NodeId, slot: Slot, new_slot: Slot, from: Slot) {
+  proved require @can_move(id, slot, new_slot)
+    and from < @size_under(id, slot)
+    and @size_under(id, new_slot) < fanout
+  claim @keeps_levels_above(old self, id) and @can_move(id, slot, new_slot)
+  claim @size_under(id, slot) == (old self).size_under(id, slot) - 1
+  claim @size_under(id, new_slot) == (old self).size_under(id, new_slot) + 1
+
+  (source, target) = (@nodes[id].children[slot], @nodes[id].children[new_slot])
+  prove @is_right_slot(id, slot) and @is_right_slot(id, new_slot) and @is_right_slot(source, from)
+  moved = @nodes[source].children[from]
+  prove not @nodes[target].has_child(moved)
+  @nodes.edit_two(target, source, (to, other) => to.push_from(other, from))
+  @nodes[source].swap_remove(from)
+  prove every axis in -1..@field_count {
+    @nodes[source].is_inside(@nodes[id].span(new_slot, axis), axis)
+  }
+
+  if @nodes[source].is_leaf() {
+    @leaf_of_entry[moved] = target
+  } else {
+    @nodes[moved].set_parent(target)
+  }
 }

@@ -66,9 +66,9 @@ fn expect_exact_hulls(index: BoxIndex, id: NodeId) {
     expect node.oldest[slot] == child.oldest[..child.size].min()
     expect node.newest[slot] == child.newest[..child.size].max()
     for field, row in child.rows {
-      var hull = row.side(0)
-      for below in 1..child.size { hull = hull.hull(row.side(below)) }
-      expect node.rows[field].side(slot) == hull
+      var hull = row.span(0)
+      for below in 1..child.size { hull = hull.hull(row.span(below)) }
+      expect node.rows[field].span(slot) == hull
     }
 
     expect_exact_hulls(index, child_id)
@@ -123,7 +123,12 @@ fn boxes_compared(index: BoxIndex, id: NodeId, probe: [Side]) -> Int {
 
   var count = 0
   for slot in 0..node.size {
-    hull = node.rows.map(row => row.side(slot))
+    hull = node.rows.map(row => Side {
+      low: row.lows[slot],
+      high: row.highs[slot],
+      bits: row.bits[slot],
+    })
+
     if overlap(hull, probe) { count += boxes_compared(index, node.children[slot], probe) }
   }
 

@@ -38,7 +38,7 @@ fn Center.add_locks(edit self, schema: Schema, locks: [Lock]) -> Ticket {
 }
 
 fn Center.is_granted(edit self, ticket: Ticket) -> Bool {
-  @inspect(ticket) == Inspection { obstacle: none, errand: none }
+  @inspect(ticket) is some(Inspection { obstacle: none, errand: none })
 }
 
 // Releases a request, and returns those that this lets in, in order. It asks a copy, since asking

@@ -33,6 +33,25 @@ pub type Footprint {
   write_count: Size,
   box_count: Size,
 }
+  claim @write_count == @writes.region.box_count()
+    and @box_count == @write_count + @reads.region.box_count()
+  claim @reads.region.field_count == @writes.region.field_count
+
+pub fn Footprint.field_count(self) -> Size { @writes.region.field_count }
+
+pub spec fn Footprint.writes_box(self, number: Int) -> Bool { number < @write_count }
+
+pub spec fn Footprint.sides(self, number: Int) -> [Side] {
+  opaque
+
+  claim if 0 <= number < @box_count { result.size == @field_count() }
+
+  if @writes_box(number) {
+    @writes.region.sides_of(number)
+  } else {
+    @reads.region.sides_of(number - @write_count)
+  }
+}
 
 pub fn Footprint.new(schema: Schema, locks: [Lock]) -> Footprint fails Mismatch {
   var reads = Region.empty(schema.universe.size), writes = Region.empty(schema.universe.size)
@@ -47,6 +66,8 @@ pub fn Footprint.new(schema: Schema, locks: [Lock]) -> Footprint fails Mismatch 
 }
 
 fn Footprint.of_regions(take reads: PrunedRegion, take writes: PrunedRegion) -> Footprint {
+  require reads.region.field_count == writes.region.field_count
+
   write_count = writes.region.box_count()
   Footprint { write_count, box_count: write_count + reads.region.box_count(), reads, writes }
 }
@@ -65,6 +86,8 @@ pub fn Footprint.box_count(self) -> Size { @box_count }
 pub fn Footprint.is_write(self, number: Size) -> Bool { number < @write_count }
 
 pub fn Footprint.box(self, number: Size) -> [Side] {
+  claim number < @box_count and result == @sides(number)
+
   if @is_write(number) {
     @writes.region.box(number)
   } else {

@@ -27,7 +27,23 @@ pub fn Region.of_sides(box: [Side], field: Size, sides: [Side]) -> Region {
 
 pub fn Region.box_count(self) -> Size { @sides.size / @field_count }
 
+// The box that has this number, or nothing if there isn't one.
+pub spec fn Region.sides_of(self, number: Int) -> [Side] {
+  opaque
+
+  claim if 0 <= number < @box_count() { result.size == @field_count }
+
+  if 0 <= number < @box_count() {
+    @sides[number * @field_count..(number + 1) * @field_count]
+  } else {
+    []
+  }
+}
+
 pub fn Region.box(self, number: Size) -> [Side] {
+  require number < @box_count()
+  claim result == @sides_of(number)
+
   @sides[number * @field_count..(number + 1) * @field_count]
 }
 
@@ -111,7 +127,6 @@ pub fn Region.intersect(edit self, take other: Region, universe: [Side]) {
   index = theirs.index else return @add_intersections(pruned, theirs.region)
   var overlaps = List<Int>()
   for number in 0..pruned.box_count() {
-    overlaps.clear()
     index.list_overlaps(pruned.box(number), edit overlaps)
     for overlap in overlaps {
       @add_intersection(pruned.box(number), theirs.region.box(overlap))

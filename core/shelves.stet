@@ -1,7 +1,7 @@
 // The boxes of some requests, in R-trees. Each is stamped with its request's number.
 
 import ../messages { Seat }
-import ./box { Side }
+import ./box { Side, do_overlap }
 import ./box_index { BoxIndex, EntryId }
 import ./footprint { Footprint }
 
@@ -12,55 +12,208 @@ pub data Part { seat: Seat, box: Size }
 type Shelf { index: BoxIndex, part_of_entry: List<Part> = [] }
 
 // What's kept for a seat. The footprint is none while that's free.
-type Filed { footprint: Frozen<Footprint>? = none, entries: List<EntryId> = [] }
+type Filed { footprint: Frozen<Footprint>? = none, number: Int = 0, entries: List<EntryId> = [] }
 
 pub type Shelves {
+  pub readonly field_count: Size,
   // These are apart so that a reader is never compared with other readers.
   readers: Shelf,
   writers: Shelf,
   seats: List<Filed> = [],
 }
+  claim @readers.index.field_count == @field_count and @writers.index.field_count == @field_count
+  claim every filed in @seats {
+    if filed.footprint is some(footprint) {
+      filed.entries.size == footprint.box_count() and footprint.field_count() == @field_count
+    } else {
+      filed.entries.is_empty()
+    }
+  }
+  claim @readers.agrees_with(@seats, false) and @writers.agrees_with(@seats, true)
+
+// The shelf has just the seats' entries for its kind of access, and knows whose each is.
+spec fn Shelf.agrees_with(self, seats: [Filed], is_write: Bool) -> Bool {
+  (every seat in 0..seats.size {
+    every box in 0..seats[seat].entries.size { @has_part(seats, is_write, seat, box) }
+  }) and every entry: EntryId { @is_owned(seats, is_write, entry) }
+}
+
+spec fn Shelf.has_part(self, seats: [Filed], is_write: Bool, seat: Int, box: Int) -> Bool {
+  filed = seats.get(seat) else return false
+  footprint = filed.footprint else return false
+  entry = filed.entries.get(box) else return false
+  footprint.writes_box(box) != is_write
+    or (@index.item(entry) is some(item)
+      and item.box == footprint.sides(box)
+      and item.stamp == filed.number
+      and @part_of_entry.get(entry) is some(part)
+      and part.seat == seat
+      and part.box == box)
+}
+
+spec fn Shelf.is_owned(self, seats: [Filed], is_write: Bool, entry: EntryId) -> Bool {
+  @index.item(entry) is none
+    or (@part_of_entry.get(entry) is some(part)
+      and seats.get(part.seat) is some(filed)
+      and filed.entries.get(part.box) == entry
+      and filed.footprint is some(footprint)
+      and footprint.writes_box(part.box) == is_write)
+}
+
+// The number and footprint of the request in a seat.
+pub spec fn Shelves.request(self, seat: Int) -> (Int, Footprint)? {
+  filed = try @seats.get(seat)
+  footprint: Footprint = try filed.footprint
+  (filed.number, footprint)
+}
+
+// The box of the request in the seat came before the limit, and conflicts with the given one.
+pub spec fn Shelves.is_in_the_way(
+  self,
+  seat: Int,
+  box: Int,
+  sides: [Side],
+  is_write: Bool,
+  limit: Int,
+) -> Bool {
+  @request(seat) is some((number, footprint))
+    and number < limit
+    and 0 <= box < footprint.box_count()
+    and (is_write or footprint.writes_box(box))
+    and do_overlap(footprint.sides(box), sides)
+}
 
 pub fn Shelves.new(universe: [Side]) -> Shelves {
+  claim result.field_count == universe.size and every seat: Int { result.request(seat) is none }
+
   shelf = Shelf { index: BoxIndex(universe) }
-  Shelves { readers: shelf, writers: shelf }
+  Shelves { field_count: universe.size, readers: shelf, writers: shelf }
 }
 
 pub fn Shelves.footprint(self, seat: Seat) -> read Footprint {
-  @seats[seat].footprint else panic("the seat is taken")
+  claim @request(seat) is some((_, footprint)) and identical(footprint, result)
+  claim result.field_count() == @field_count
+
+  @seats.get(seat)?.footprint else panic("the seat is taken")
 }
 
-// The seat has to be free.
 pub fn Shelves.add(edit self, seat: Seat, number: Int, take footprint: Frozen<Footprint>) {
-  @seats.grow_to(Int(seat) + 1, Filed {})
-  for box in 0..footprint.box_count() {
-    edit shelf = if footprint.is_write(box) { @writers } else { @readers }
-    entry = shelf.index.insert(footprint.box(box), number)
-    shelf.part_of_entry.grow_to(Int(entry) + 1, Part { seat, box })
-    shelf.part_of_entry[entry] = Part { seat, box }
-    @seats[seat].entries.push(entry)
+  require footprint.field_count() == @field_count
+  claim @field_count == old @field_count
+  claim @request(seat) is some((given, kept)) and given == number and identical(kept, old footprint)
+  claim every other: Int {
+    other == seat or identical(@request(other), (old self).request(other))
   }
 
+  @seats.grow_to(Int(seat) + 1, Filed {})
+  if @seats[seat].footprint is not none { panic("the seat is free") }
+  @seats[seat].number = number
   @seats[seat].footprint = footprint
+  spec start = @seats
+  for box in 0..footprint.box_count() {
+    invariant @readers.index.field_count == @field_count
+      and @writers.index.field_count == @field_count
+    invariant differ_only_in_entries(@seats, start, seat) and @seats[seat].entries.size == box
+    invariant @readers.agrees_with(@seats, false) and @writers.agrees_with(@seats, true)
+
+    if footprint.is_write(box) {
+      @writers.file(edit @seats, Part { seat, box }, footprint)
+    } else {
+      @readers.file(edit @seats, Part { seat, box }, footprint)
+    }
+  }
+}
+
+spec fn differ_only_in_entries(seats: [Filed], earlier: [Filed], seat: Int) -> Bool {
+  0 <= seat < seats.size
+    and seats.size == earlier.size
+    and identical(seats[seat].footprint, earlier[seat].footprint)
+    and seats[seat].number == earlier[seat].number
+    and every other in 0..seats.size { other == seat or identical(seats[other], earlier[other]) }
+}
+
+inline fn Shelf.file(edit self, edit seats: List<Filed>, part: Part, footprint: Footprint) {
+  proved require part.seat < seats.size
+    and seats[part.seat].footprint is some(kept)
+    and identical(kept, footprint)
+  proved require seats[part.seat].entries.size == part.box
+    and part.box < footprint.box_count()
+    and footprint.field_count() == @index.field_count
+  proved require @agrees_with(seats, footprint.writes_box(part.box))
+  claim @agrees_with(seats, footprint.writes_box(part.box))
+    and @index.field_count == old @index.field_count
+  claim differ_only_in_entries(seats, old seats, part.seat)
+    and seats[part.seat].entries.size == part.box + 1
+  claim every box in 0..part.box {
+    seats[part.seat].entries[box] == (old seats)[part.seat].entries[box]
+  }
+
+  entry = @index.insert(footprint.box(part.box), seats[part.seat].number)
+  @part_of_entry.grow_to(Int(entry) + 1, part)
+  @part_of_entry[entry] = part
+  seats[part.seat].entries.push(entry)
 }
 
 // Does nothing if the seat is free.
 pub fn Shelves.remove(edit self, seat: Seat) {
-  edit filed = @seats.get(seat) else return
-  footprint = filed.footprint.take() else return
-  while filed.entries.pop() is some(entry) {
-    edit shelf = if footprint.is_write(filed.entries.size) { @writers } else { @readers }
-    shelf.index.remove(entry)
+  claim @field_count == old @field_count and @request(seat) is none
+  claim every other: Int {
+    other == seat or identical(@request(other), (old self).request(other))
   }
+
+  if seat >= @seats.size { return }
+  footprint = @seats[seat].footprint else return
+  while @seats[seat].entries.last() is some(entry) {
+    invariant @readers.index.field_count == @field_count
+      and @writers.index.field_count == @field_count
+    invariant differ_only_in_entries(@seats, old @seats, seat)
+    invariant @readers.agrees_with(@seats, false) and @writers.agrees_with(@seats, true)
+
+    box = @seats[seat].entries.size - 1
+    prove @readers.has_part(@seats, false, seat, box) and @writers.has_part(@seats, true, seat, box)
+    if footprint.is_write(box) {
+      @writers.index.remove(entry)
+    } else {
+      @readers.index.remove(entry)
+    }
+
+    _ = @seats[seat].entries.pop()
+  }
+
+  @seats[seat].footprint = none
 }
 
 // Of the parts of requests before the limit that conflict with the box, finds the newest.
 pub fn Shelves.newest_conflict(self, sides: [Side], is_write: Bool, limit: Int) -> Part? {
+  require sides.size == @field_count
+  claim if result is some(part) { @is_in_the_way(part.seat, part.box, sides, is_write, limit) }
+  claim every seat: Int {
+    every box: Int {
+      if @is_in_the_way(seat, box, sides, is_write, limit) { result is not none }
+    }
+  }
+
   writer = @writers.index.newest_overlap(sides, limit)
   reader = if is_write { @readers.index.newest_overlap(sides, limit) } else { none }
+  prove every seat: Int {
+    every box: Int {
+      if @is_in_the_way(seat, box, sides, is_write, limit) {
+        writer is not none or reader is not none
+      }
+    }
+  } by {
+    prove @readers.has_part(@seats, false, seat, box) and @writers.has_part(@seats, true, seat, box)
+    entry = @seats[seat].entries[box]
+    prove @writers.index.is_match(entry, sides, limit)
+      or (is_write and @readers.index.is_match(entry, sides, limit))
+  }
+
   if reader is some(found) and not (writer is some(rival) and rival.stamp >= found.stamp) {
+    prove @readers.is_owned(@seats, false, found.entry)
     @readers.part_of_entry[found.entry]
   } else {
-    @writers.part_of_entry[(try writer).entry]
+    entry = (try writer).entry
+    prove @writers.is_owned(@seats, true, entry)
+    @writers.part_of_entry[entry]
   }
 }
