@@ -15,6 +15,8 @@ internal const reference_id = stripe_count + 1
 
 internal type ShardId = Int where 0 <= it <= reference_id
 
+internal type StripeId = Int where 0 <= it < stripe_count
+
 // A place in a shard's list of requests, which is used again after a release.
 internal type Seat = u32
 
@@ -33,7 +35,7 @@ internal data Plan {
 }
 
 internal type Route =
-  | to_stripe(ShardId, StripeOffer)
+  | to_stripe(StripeId, StripeOffer)
   | to_center(Product)
   // It isn't a product, so the caller has to reduce it.
   | unreduced

@@ -20,8 +20,8 @@ import ./core/schema as schemas
 import ./core/scope as scopes { Setup }
 import ./core/stripe { Stripe }
 import ./messages {
-  Admission, Errand, Finding, Inspection, Key, Numbering, Obstacle, Plan, Query, Route, ShardId,
-  Standing, StripeOffer, Ticket, center_id,
+  Admission, Errand, Finding, Inspection, Key, Numbering, Obstacle, Plan, Query, Route, Standing,
+  StripeId, StripeOffer, Ticket, center_id,
 }
 
 pub type Schema = schemas.Schema

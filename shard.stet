@@ -123,11 +123,11 @@ fn Shard.center(self) -> edit Center {
   center
 }
 
-internal fn Shard.issue_number(edit self, _id: Int, stripe: ShardId, serial: Int) -> Numbering? {
+internal fn Shard.issue_number(edit self, _id: Int, stripe: StripeId, serial: Int) -> Numbering? {
   @center().issue_number(stripe, serial)
 }
 
-internal fn Shard.forget_stripe(edit self, _id: Int, stripe: ShardId, arrival_count: Int) {
+internal fn Shard.forget_stripe(edit self, _id: Int, stripe: StripeId, arrival_count: Int) {
   @center().forget_stripe(stripe, arrival_count)
 }
 

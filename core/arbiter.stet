@@ -13,8 +13,8 @@
 // request is in its shard before it gets its number, and earlier requests only ever leave.
 
 import ../messages {
-  Errand, Inspection, Key, Obstacle, Plan, Query, ShardId, Standing, StripeOffer, Ticket, center_id,
-  reference_id,
+  Errand, Inspection, Key, Obstacle, Plan, Query, StripeId, Standing, StripeOffer, Ticket,
+  center_id, reference_id,
 }
 import ../predlocks { Locks }
 import ./footprint { Footprint, Lock }
@@ -93,7 +93,7 @@ fn follow(take plan: Plan, locks: [Lock]) -> (Place, Obstacle?) fails Mismatch {
 }
 
 // Returns none if the stripe turns the request away.
-fn take_seat(stripe: ShardId, offer: StripeOffer) -> Ticket? {
+fn take_seat(stripe: StripeId, offer: StripeOffer) -> Ticket? {
   loop {
     match Locks.admit(stripe, offer) {
       :seated(ticket) => return ticket
@@ -104,7 +104,7 @@ fn take_seat(stripe: ShardId, offer: StripeOffer) -> Ticket? {
 }
 
 // Does for another thread's arrival what that thread is about to, so that nobody waits for it.
-fn number_for_another(stripe: ShardId, serial: Int) {
+fn number_for_another(stripe: StripeId, serial: Int) {
   if Locks.issue_number(center_id, stripe, serial) is some(numbering) {
     Locks.set_number(stripe, serial, numbering)
   }
@@ -254,7 +254,7 @@ fn Search.run(edit self, setup: Setup, footprint: Footprint) {
   }
 }
 
-fn Search.ask(edit self, stripe: ShardId, query: Query) {
+fn Search.ask(edit self, stripe: StripeId, query: Query) {
   var finding = Locks.search_stripe(stripe, query)
 
   // That arrival may have been given an earlier number than this request. Any after it can't be.

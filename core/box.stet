@@ -83,6 +83,11 @@ pub spec fn do_overlap(a: [Side], b: [Side]) -> Bool {
   a.size == b.size and every field in 0..a.size { a[field].meets(b[field]) }
 }
 
+pub proof fn shared_point_is_overlap(point: [Coordinate], a: [Side], b: [Side]) {
+  about is_inside(point, a), do_overlap(a, b)
+  claim if is_inside(point, a) and is_inside(point, b) { do_overlap(a, b) }
+}
+
 pub fn covers(box: [Side], point: [Coordinate]) -> Bool {
   require box.size == point.size
   claim result == is_inside(point, box)

@@ -3,11 +3,13 @@
 //
 // A waiter remembers one blocker, and searches again only once that has left.
 
+part proofs/center
+
 import tasks
 import ../messages {
-  Errand, Inspection, Numbering, Obstacle, Query, Seat, ShardId, Ticket, center_id,
+  Errand, Inspection, Numbering, Obstacle, Query, Seat, StripeId, Ticket, center_id,
 }
-import ./box { Side }
+import ./box { Coordinate, is_inside }
 import ./footprint { Footprint }
 import ./schema { Schema }
 import ./shelves { Part, Shelves }
@@ -44,12 +46,74 @@ pub type Center {
   requests: List<Request> = [],
   free_seats: List<Seat> = [],
 }
+  claim every seat: Int { @is_shelved_right(seat) }
+  claim every seat in 0..@requests.size { @knows_its_way(seat) }
+  claim @request_count == @requests.count(request => request.number is not none)
+  claim every at, seat in @free_seats {
+    seat < @requests.size
+      and @requests[seat].number is none
+      and every earlier in 0..at { @free_seats[earlier] != seat }
+  }
+  claim every issued in @issued { issued.number < @next_number }
+
+// The number and footprint of the request in a seat.
+pub spec fn Center.request(self, seat: Int) -> (Int, Footprint)? { @shelves.request(seat) }
+
+// The request in the seat is before the one with this footprint and number, and they conflict.
+pub spec fn Center.blocks_at(
+  self,
+  seat: Int,
+  footprint: Footprint,
+  number: Int,
+  point: [Coordinate],
+) -> Bool {
+  @request(seat) is some((earlier, theirs))
+    and earlier < number
+    and footprint.clashes_at(theirs, point)
+}
+
+// If there's an obstacle, it names an earlier request and a point at which the two conflict.
+// Otherwise there's no such request here.
+pub spec fn Center.is_right_answer(
+  self,
+  answer: Obstacle?,
+  footprint: Footprint,
+  number: Int,
+) -> Bool {
+  obstacle = answer else return every seat: Seat {
+    every point: [Coordinate] { not @blocks_at(seat, footprint, number, point) }
+  }
+
+  @blocks_at(obstacle.blocker.seat, footprint, number, obstacle.point)
+    and @request(obstacle.blocker.seat)?.0 == obstacle.blocker_number
+    and obstacle.blocker.serial == obstacle.blocker_number
+    and obstacle.blocker.shard == center_id
+}
+
+pub spec fn Center.keeps_others(self, earlier: Center, seat: Int) -> Bool {
+  every other: Int {
+    other == seat or identical(@request(other), earlier.request(other))
+  }
+}
 
 pub fn Center.new(schema: Schema) -> Center { Center { shelves: Shelves(schema.universe) } }
 
 // Gives a stripe's arrival its number. Any thread may ask, and gets the same one. Returns none if
 // the stripe has had another arrival since, which means that it has the number already.
-pub fn Center.issue_number(edit self, stripe: ShardId, serial: Int) -> Numbering? {
+pub fn Center.issue_number(edit self, stripe: StripeId, serial: Int) -> Numbering? {
+  claim identical(@shelves, old @shelves)
+  claim if serial > old @issued[stripe].serial {
+    result?.number == old @next_number and has_bit(@used_stripes, stripe)
+  }
+
+  claim every other in 0..stripe_count {
+    if has_bit(old @used_stripes, other) { has_bit(@used_stripes, other) }
+  }
+
+  claim if result is some(numbering) and numbering.is_center_empty {
+    every seat: Seat { @request(seat) is none }
+  }
+
   if serial < @issued[stripe].serial { return none }
   if serial > @issued[stripe].serial {
     @issued[stripe] = Issued { serial, number: @next_number }
@@ -61,7 +125,13 @@ pub fn Center.issue_number(edit self, stripe: ShardId, serial: Int) -> Numbering
 }
 
 // Spares later requests a search of a stripe that was found empty after so many arrivals.
-pub fn Center.forget_stripe(edit self, stripe: ShardId, arrival_count: Int) {
+pub fn Center.forget_stripe(edit self, stripe: StripeId, arrival_count: Int) {
+  claim every other in 0..stripe_count {
+    if has_bit(old @used_stripes, other) {
+      has_bit(@used_stripes, other) or (other == stripe and @issued[stripe].serial <= arrival_count)
+    }
+  }
+
   if @issued[stripe].serial <= arrival_count { @used_stripes &= ~(u64(1) << stripe) }
 }
 
@@ -69,29 +139,100 @@ pub fn Center.take_wide_count(edit self) -> Int { replace(edit @wide_count, 0) }
 
 // Puts a request in line, given the stripes that it has records in. Its serial is its number.
 pub fn Center.add(edit self, offer: Errand) -> (Ticket, Inspection) {
-  seat = @free_seats.pop() else {
-    @requests.push(Request {})
-    u32(@requests.size - 1)
+  claim result.0.serial == old @next_number and (old self).request(result.0.seat) is none
+  claim @request(result.0.seat) is some((number, kept))
+    and number == result.0.serial
+    and identical(kept, offer.footprint)
+  claim @keeps_others(old self, result.0.seat)
+  claim @is_right_answer(result.1.obstacle, offer.footprint, result.0.serial)
+
+  // It's sent to each of its stripes that may have an earlier request.
+  claim (result.1.errand?.stripes else 0) == offer.stripes & old @used_stripes
+  claim if result.1.errand is some(errand) {
+    identical(errand.footprint, offer.footprint) and errand.cleared == offer.cleared
   }
 
-  ticket = Ticket { shard: center_id, seat, serial: @next_number }
+  ticket = @put_in_line(offer)
+  obstacle = @obstacle(ticket)
+  (ticket, Inspection { obstacle, errand: @requests[ticket.seat].errand })
+}
+
+fn Center.put_in_line(edit self, offer: Errand) -> Ticket {
+  claim result.serial == old @next_number
+    and (old self).request(result.seat) is none
+    and @has(result)
+  claim @request(result.seat) is some((number, kept))
+    and number == result.serial
+    and identical(kept, offer.footprint)
+  claim @keeps_others(old self, result.seat)
+  claim (@requests[result.seat].errand?.stripes else 0) == offer.stripes & old @used_stripes
+  claim if @requests[result.seat].errand is some(errand) {
+    identical(errand.footprint, offer.footprint) and errand.cleared == offer.cleared
+  }
+
+  if offer.footprint.field_count() != @shelves.field_count { panic(wrong_schema) }
+  seat = @unused_seat()
+  spec before = self
+  number = @next_number
+  stripes = offer.stripes & @used_stripes
+
+  // A search afterward would have to go down to the request's own boxes.
+  conflict = @first_conflict(offer.footprint, 0, number)
+  edit request = @requests[seat]
+  request.number = number
+  request.box_count = offer.footprint.box_count()
+  request.cleared = conflict?.0 else request.box_count
+  request.blocker = conflict?.1
+  request.errand = if stripes == 0 { none } else { Errand { ..offer, stripes } }
+  @shelves.add(seat, number, offer.footprint)
   @next_number += 1
-  @requests[seat].number = ticket.serial
   @request_count += 1
   @wide_count += Int(offer.stripes.count_ones() > 1)
-  stripes = offer.stripes & @used_stripes
-  if stripes != 0 { @requests[seat].errand = Errand { ..offer, stripes } }
+  prove every other: Int { @is_shelved_right(other) } by { prove before.is_shelved_right(other) }
+  prove if conflict is some((_, blocker)) {
+    blocker.ticket.seat != seat and blocker.ticket.serial < number
+  }
 
-  conflict = @first_conflict(offer.footprint, 0, ticket.serial)
-  @requests[seat].box_count = offer.footprint.box_count()
-  @requests[seat].cleared = conflict?.0 else offer.footprint.box_count()
-  @requests[seat].blocker = conflict?.1
-  @shelves.add(seat, ticket.serial, offer.footprint)
-  (ticket, Inspection { obstacle: @obstacle(ticket), errand: @requests[seat].errand })
+  prove @knows_its_way(seat)
+  prove every other in 0..@requests.size { other == seat or @knows_its_way(other) } by {
+    prove before.knows_its_way(other) and before.is_shelved_right(other)
+    prove if @requests[other].blocker is some(known)
+        and other != seat
+        and @request(other) is not none {
+      known.ticket.serial < number
+    }
+  }
+
+  Ticket { shard: center_id, seat, serial: number }
+}
+
+const wrong_schema = "a table's requests are all reduced by its own schema"
+
+fn Center.unused_seat(edit self) -> Seat {
+  claim identical(self, Center { ..old self, requests: @requests, free_seats: @free_seats })
+  claim result < @requests.size and @requests[result].number is none and not @free_seats.has(result)
+
+  if @free_seats.pop() is some(seat) { return seat }
+  seat = u32.of(@requests.size) else panic("the center has fewer than 2^32 requests")
+  @requests.push(Request {})
+  prove every other: Int { @is_shelved_right(other) } by {
+    prove (old self).is_shelved_right(other)
+  }
+
+  seat
 }
 
 // Returns none if nothing in the center is in the request's way.
 fn Center.find_blocker(edit self, ticket: Ticket) -> Blocker? {
+  proved require @has(ticket)
+  claim @has_same_requests(old self)
+  claim if result is some(blocker) {
+    @has(blocker.ticket) and @requests[ticket.seat].blocker == blocker
+  } else {
+    @requests[ticket.seat].cleared == @requests[ticket.seat].box_count
+  }
+
+  prove @is_shelved_right(ticket.seat) and @knows_its_way(ticket.seat)
   request = @requests[ticket.seat]
   if request.cleared == request.box_count { return none }
   if request.blocker is some(known) and @has(known.ticket) { return known }
@@ -99,11 +240,26 @@ fn Center.find_blocker(edit self, ticket: Ticket) -> Blocker? {
   conflict = @first_conflict(@shelves.footprint(ticket.seat), request.cleared, ticket.serial)
   @requests[ticket.seat].cleared = conflict?.0 else @requests[ticket.seat].box_count
   @requests[ticket.seat].blocker = conflict?.1
+  prove @knows_its_way(ticket.seat)
+  prove every other in 0..@requests.size { @knows_its_way(other) } by {
+    prove (old self).knows_its_way(other)
+  }
+
+  prove every other: Int { @is_shelved_right(other) } by {
+    prove (old self).is_shelved_right(other)
+  }
+
   conflict?.1
 }
 
 // Ends a request, granted or not. A second call does nothing.
 pub fn Center.release(edit self, ticket: Ticket) {
+  claim @keeps_others(old self, ticket.seat)
+  claim identical(
+    @request(ticket.seat),
+    if (old self).has(ticket) { none } else { (old self).request(ticket.seat) },
+  )
+
   if not @has(ticket) { return }
 
   seat = ticket.seat
@@ -117,6 +273,14 @@ pub fn Center.release(edit self, ticket: Ticket) {
   request.errand = none
   @request_count -= 1
   @free_seats.push(seat)
+  prove every other: Int { @is_shelved_right(other) } by {
+    prove (old self).is_shelved_right(other)
+  }
+
+  prove every other in 0..@requests.size { @knows_its_way(other) } by {
+    prove (old self).knows_its_way(other)
+    cases other == seat
+  }
 }
 
 // Returns what will be woken when the request leaves, or none if it has left.
@@ -129,18 +293,33 @@ pub fn Center.watch(edit self, ticket: Ticket) -> tasks.Notify? {
 }
 
 pub fn Center.has(self, ticket: Ticket) -> Bool {
+  claim result == (@request(ticket.seat)?.0 == ticket.serial)
+
+  prove @is_shelved_right(ticket.seat)
   @requests.get(ticket.seat)?.number == ticket.serial
 }
 
 fn Center.ticket_at(self, seat: Seat) -> Ticket {
-  number = @requests[seat].number else panic("the index only has live requests")
+  proved require @request(seat) is not none
+  claim @has(result) and result.seat == seat and result.shard == center_id
+
+  prove @is_shelved_right(seat)
+  number = @requests[seat].number else never
   Ticket { shard: center_id, seat, serial: number }
 }
 
 // Returns none if the request has left.
 pub fn Center.inspect(edit self, ticket: Ticket) -> Inspection? {
+  claim identical(@shelves, old @shelves) and (result is not none) == (old self).has(ticket)
+  claim if result is some(inspection) {
+    @request(ticket.seat) is some((number, footprint))
+      and @is_right_answer(inspection.obstacle, footprint, number)
+      and identical(inspection.errand, (old self).requests[ticket.seat].errand)
+  }
+
   if not @has(ticket) { return none }
-  Inspection { obstacle: @obstacle(ticket), errand: @requests[ticket.seat].errand }
+  obstacle = @obstacle(ticket)
+  Inspection { obstacle, errand: @requests[ticket.seat].errand }
 }
 
 // Notes how far a search of the stripes got. Returns false if the request has left.
@@ -156,22 +335,56 @@ pub fn Center.advance(edit self, ticket: Ticket, stripes: u64, cleared: Size) ->
 }
 
 fn Center.obstacle(edit self, ticket: Ticket) -> Obstacle? {
-  blocker = try @find_blocker(ticket)
-  _ = @find_blocker(blocker.ticket)
+  proved require @has(ticket)
+  claim @has_same_requests(old self)
+  claim @request(ticket.seat) is some((number, footprint))
+    and @is_right_answer(result, footprint, number)
+
+  found = @find_blocker(ticket)
+  prove @is_shelved_right(ticket.seat) and @knows_its_way(ticket.seat)
+  blocker = found else {
+    proof if @request(ticket.seat) is some((number, footprint)) {
+      @clear_boxes_have_no_conflict(footprint, number)
+    }
+
+    return none
+  }
+
   number = @requests[ticket.seat].cleared
-  @describe(number, @shelves.footprint(ticket.seat).box(number), blocker)
+  _ = @find_blocker(blocker.ticket)
+  @describe(@shelves.footprint(ticket.seat), ticket.serial, number, blocker)
 }
 
 // Finds what's in the way here of a request that's in a stripe.
 pub fn Center.search(self, query: Query) -> Obstacle? {
-  (number, blocker) = try @first_conflict(query.footprint, 0, query.number)
-  @describe(number, query.footprint.box(number), blocker)
+  claim @is_right_answer(result, query.footprint, query.number)
+
+  if query.footprint.field_count() != @shelves.field_count { panic(wrong_schema) }
+  (box, blocker) = @first_conflict(query.footprint, 0, query.number) else {
+    proof @clear_boxes_have_no_conflict(query.footprint, query.number)
+    return none
+  }
+
+  @describe(query.footprint, query.number, box, blocker)
 }
 
 // Of the boxes from start on, finds the first that conflicts with a request before the limit, and
 // the newest such request.
 fn Center.first_conflict(self, footprint: Footprint, start: Size, limit: Int) -> (Size, Blocker)? {
+  proved require footprint.field_count() == @shelves.field_count
+  claim every box in start..(result?.0 else footprint.box_count()) {
+    is_clear(@shelves, footprint, limit, box)
+  }
+
+  claim if result is some((box, blocker)) {
+    start <= box
+      and @has(blocker.ticket)
+      and is_blocked_by(@shelves, footprint, limit, box, blocker)
+  }
+
   for number in start..footprint.box_count() {
+    invariant every box in start..number { is_clear(@shelves, footprint, limit, box) }
+
     Part { seat, box } = @shelves.newest_conflict(
       footprint.box(number),
       footprint.is_write(number),
@@ -183,14 +396,27 @@ fn Center.first_conflict(self, footprint: Footprint, start: Size, limit: Int) ->
   none
 }
 
-fn Center.describe(self, box_number: Size, sides: [Side], blocker: Blocker) -> Obstacle {
+fn Center.describe(
+  self,
+  footprint: Footprint,
+  number: Int,
+  box_number: Size,
+  blocker: Blocker,
+) -> Obstacle {
+  proved require @has(blocker.ticket)
+    and is_blocked_by(@shelves, footprint, number, box_number, blocker)
+  claim @is_right_answer(result, footprint, number)
+
+  theirs = @shelves.footprint(blocker.ticket.seat)
+  point = box.shared_point(theirs.box(blocker.box), footprint.box(box_number)) else never
+  prove theirs.has(point, theirs.writes_box(blocker.box)) and theirs.has(point, false)
+  prove footprint.has(point, footprint.writes_box(box_number)) and footprint.has(point, false)
   Obstacle {
     box: box_number,
     blocker: blocker.ticket,
     blocker_number: blocker.ticket.serial,
     is_blocker_waiting: @is_waiting(@requests[blocker.ticket.seat]),
-    point: box.shared_point(sides, @shelves.footprint(blocker.ticket.seat).box(blocker.box))
-      else panic("the index only finds boxes that overlap"),
+    point,
   }
 }
 

@@ -1,6 +1,6 @@
 // What a request reads and writes, as boxes.
 
-import ./box { Coordinate, Side }
+import ./box { Coordinate, Side, is_inside }
 import ./condition { Condition }
 import ./region { PrunedRegion, Region }
 import ./schema { Mismatch, Schema }
@@ -51,6 +51,17 @@ pub spec fn Footprint.sides(self, number: Int) -> [Side] {
   } else {
     @reads.region.sides_of(number - @write_count)
   }
+}
+
+pub spec fn Footprint.has(self, point: [Coordinate], for_writing: Bool) -> Bool {
+  any number in 0..@box_count {
+    (@writes_box(number) or not for_writing) and is_inside(point, @sides(number))
+  }
+}
+
+// Both requests have the point, and at least one of them writes it.
+pub spec fn Footprint.clashes_at(self, other: Footprint, point: [Coordinate]) -> Bool {
+  (@has(point, true) and other.has(point, false)) or (@has(point, false) and other.has(point, true))
 }
 
 pub fn Footprint.new(schema: Schema, locks: [Lock]) -> Footprint fails Mismatch {

@@ -216,7 +216,7 @@ pub spec fn Layout.is_probe_for(self, probe: Probe, box: [Side], is_write: Bool)
 
 pub fn Layout.probe(self, footprint: Footprint, number: Size) -> Probe {
   claim result.box == number
-    and @is_probe_for(result, footprint.box(number), footprint.is_write(number))
+    and @is_probe_for(result, footprint.sides(number), footprint.writes_box(number))
 
   sides = footprint.box(number)
   signature = @sign_box(sides, footprint.is_write(number)).probe()

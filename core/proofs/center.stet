@@ -1,0 +1,99 @@
+// What always holds of the center, and why a request with no blocker there has no conflict there.
+
+part of center
+
+spec fn Center.is_shelved_right(self, seat: Int) -> Bool {
+  number = @requests.get(seat)?.number else return @request(seat) is none
+  number < @next_number
+    and @request(seat) is some((shelved, footprint))
+    and shelved == number
+    and footprint.box_count() == @requests[seat].box_count
+}
+
+// No request before the given number conflicts with this box of the footprint.
+spec fn is_clear(shelves: Shelves, footprint: Footprint, number: Int, box: Int) -> Bool {
+  every seat: Int {
+    every theirs: Int {
+      not shelves.is_in_the_way(
+        seat,
+        theirs,
+        footprint.sides(box),
+        footprint.writes_box(box),
+        number,
+      )
+    }
+  }
+}
+
+spec fn is_blocked_by(
+  shelves: Shelves,
+  footprint: Footprint,
+  number: Int,
+  box: Int,
+  blocker: Blocker,
+) -> Bool {
+  0 <= box < footprint.box_count()
+    and blocker.ticket.shard == center_id
+    and shelves.is_in_the_way(
+      blocker.ticket.seat,
+      blocker.box,
+      footprint.sides(box),
+      footprint.writes_box(box),
+      number,
+    )
+}
+
+// What a request remembers of its last search is still true. Its blocker's number is never given
+// out again, so a newcomer in that seat can't be mistaken for it.
+spec fn Center.knows_its_way(self, seat: Int) -> Bool {
+  request = @requests.get(seat) else return true
+  (number, footprint) = @request(seat) else return true
+  request.cleared <= footprint.box_count()
+    and (every box in 0..request.cleared { is_clear(@shelves, footprint, number, box) })
+    and if request.blocker is some(known) {
+      known.ticket.serial < number
+        and (@request(known.ticket.seat)?.0 != known.ticket.serial
+          or is_blocked_by(@shelves, footprint, number, request.cleared, known))
+    } else {
+      true
+    }
+}
+
+spec fn Center.has_same_requests(self, earlier: Center) -> Bool {
+  identical(@shelves, earlier.shelves)
+    and @requests.size == earlier.requests.size
+    and every seat, request in @requests {
+      request.number == earlier.requests[seat].number
+        and identical(request.errand, earlier.requests[seat].errand)
+    }
+}
+
+proof fn Center.clear_boxes_have_no_conflict(self, footprint: Footprint, number: Int) {
+  require every box in 0..footprint.box_count() { is_clear(@shelves, footprint, number, box) }
+  claim @is_right_answer(none, footprint, number)
+
+  prove every seat: Seat {
+    every point: [Coordinate] {
+      every mine in 0..footprint.box_count() {
+        if @request(seat) is some((earlier, other))
+            and earlier < number
+            and is_inside(point, footprint.sides(mine)) {
+          every theirs in 0..other.box_count() {
+            not ((footprint.writes_box(mine) or other.writes_box(theirs))
+              and is_inside(point, other.sides(theirs)))
+          }
+        }
+      }
+    }
+  } by {
+    prove every box: Int {
+      not @shelves.is_in_the_way(
+        seat,
+        box,
+        footprint.sides(mine),
+        footprint.writes_box(mine),
+        number,
+      )
+    }
+  }
+}
