@@ -29,12 +29,6 @@ pub fn Side.has(self, value: Coordinate) -> Bool {
   @low <= value.position <= @high and ((@bits >> value.bit) & 1) == 1
 }
 
-pub spec fn Side.is_in(self, other: Side) -> Bool {
-  every value: Coordinate {
-    if @has(value) { other.has(value) }
-  }
-}
-
 // Returns the coordinates that both sides have, or none if there aren't any.
 pub fn Side.intersection(self, other: Side) -> Side? {
   claim every value: Coordinate {

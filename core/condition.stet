@@ -76,9 +76,30 @@ internal proof fn Condition.means_the_same(
 
 // Adds the records that match the condition to the region.
 internal fn Condition.add_to(self, edit region: Region, schema: Schema) fails Mismatch {
+  require region.field_count == schema.universe.size
+  claim region.field_count == old region.field_count
+  claim if succeeds {
+    every point: [Coordinate] {
+      region.has(point)
+        == ((old region).has(point)
+          or (is_inside(point, schema.universe) and @holds_at(schema, point)))
+    }
+  }
+
   // allow(may-not-terminate): each call goes into a part of the condition
   if self is :any_of(alternatives) {
-    for alternative in alternatives { alternative.add_to(edit region, schema) }
+    for done, alternative in alternatives {
+      invariant region.field_count == old region.field_count
+      invariant every point: [Coordinate] {
+        region.has(point)
+          == ((old region).has(point)
+            or (is_inside(point, schema.universe)
+              and any at in 0..done { alternatives[at].holds_at(schema, point) }))
+      }
+
+      alternative.add_to(edit region, schema)
+    }
+
     return
   }
 
@@ -87,16 +108,38 @@ internal fn Condition.add_to(self, edit region: Region, schema: Schema) fails Mi
   region.add_all(matching)
 }
 
+spec fn is_possible(region: Region, schema: Schema) -> Bool {
+  region.field_count == schema.universe.size and every point: [Coordinate] {
+    if region.has(point) { is_inside(point, schema.universe) }
+  }
+}
+
 // Removes the records that don't match the condition from the region. It goes on even if nothing is
 // left, so that a misspelled name is always reported.
 fn Condition.narrow(self, edit region: Region, schema: Schema) fails Mismatch {
+  proved require is_possible(region, schema)
+  claim region.field_count == old region.field_count
+  claim if succeeds {
+    every point: [Coordinate] {
+      region.has(point) == ((old region).has(point) and @holds_at(schema, point))
+    }
+  }
+
   match self {
     :exactly(name, number) => narrow_to_range(edit region, schema, name, number, number)
     :between(name, low, high) => narrow_to_range(edit region, schema, name, low, high)
     :at_least(name, low) => narrow_to_range(edit region, schema, name, low, Int.max_value())
     :at_most(name, high) => narrow_to_range(edit region, schema, name, Int.min_value(), high)
     :one_of(name, categories) => narrow_to_categories(edit region, schema, name, categories)
-    :all_of(parts) => for part in parts { part.narrow(edit region, schema) }
+    :all_of(parts) => for done, part in parts {
+      invariant region.field_count == old region.field_count
+      invariant every point: [Coordinate] {
+        region.has(point)
+          == ((old region).has(point) and every at in 0..done { parts[at].holds_at(schema, point) })
+      }
+
+      part.narrow(edit region, schema)
+    }
     :any_of(_) => {
       var alternatives = Region.empty(region.field_count)
       @add_to(edit alternatives, schema)
@@ -107,29 +150,89 @@ fn Condition.narrow(self, edit region: Region, schema: Schema) fails Mismatch {
 
 fn narrow_to_range(edit region: Region, schema: Schema, name: Str, low: Int, high: Int)
     fails Mismatch {
+  proved require is_possible(region, schema)
+  claim region.field_count == old region.field_count
+  claim if succeeds {
+    every point: [Coordinate] {
+      region.has(point)
+        == ((old region).has(point)
+          and schema.number_in(point, name) is some(number)
+          and low <= number <= high)
+    }
+  }
+
   field = schema.find_number_field(name)
-  if low <= high { region.narrow(field, Side { low, high, bits: 1 }) } else { region.clear() }
+  prove field < schema.universe.size and schema.universe[field].bits == 1
+  prove every point: [Coordinate] {
+    if is_inside(point, schema.universe) {
+      point[field].bit == 0 and schema.number_in(point, name) == point[field].position
+    }
+  }
+
+  if low <= high { region.narrow(field, Side { low, high, bits: 1 }) } else { region.truncate(0) }
 }
 
 fn narrow_to_categories(edit region: Region, schema: Schema, name: Str, categories: [Text])
     fails Mismatch {
-  field = schema.find_category_field(name)
+  proved require is_possible(region, schema)
+  claim region.field_count == old region.field_count
+  claim if succeeds {
+    every point: [Coordinate] {
+      region.has(point)
+        == ((old region).has(point)
+          and any category in categories { schema.has_category(point, name, category) })
+    }
+  }
 
-  // A side holds categories from just one block, so a set takes a side for each block that it uses.
-  var sides = categories.map(category => schema.find_category(field, category).side())
-  sides.sort_by(side => side.low)
+  field = schema.find_category_field(name)
+  var values = List<Coordinate>()
+  values.reserve(categories.size)
+  for at, category in categories {
+    invariant values.size == at and every done in 0..at {
+      schema.category_named(field, categories[done]) == values[done]
+    }
+
+    values.push(schema.find_category(field, category))
+  }
+
+  prove every point: [Coordinate] {
+    if point.size == schema.universe.size {
+      values.has(point[field])
+        == any category in categories { schema.has_category(point, name, category) }
+    }
+  }
+
+  blocks = sides_of(values)
+  if blocks is [block] {
+    region.narrow(field, block)
+  } else {
+    var chosen = Region.of_box(schema.universe)
+    chosen.narrow_to_any(field, blocks)
+    region.intersect(chosen, schema.universe)
+  }
+}
+
+// A side holds categories from just one block, so a set takes a side for each block that it uses.
+fn sides_of(take values: List<Coordinate>) -> List<Side> {
+  claim every value: Coordinate {
+    (any block in result { block.has(value) }) == (old values).has(value)
+  }
+
+  values.sort_by(value => value.position)
   var blocks = List<Side>()
-  for side in sides {
+  for at, next in values {
+    invariant every block in blocks { block.low == block.high }
+    invariant every value: Coordinate {
+      (any block in blocks { block.has(value) }) == any done in 0..at { values[done] == value }
+    }
+
+    side = next.side()
     if edit blocks.last() is some(block) and block.low == side.low {
-      block.bits |= side.bits
+      block = block.hull(side)
     } else {
       blocks.push(side)
     }
   }
 
-  if blocks is [block] {
-    region.narrow(field, block)
-  } else {
-    region.intersect(Region.of_sides(schema.universe, field, blocks), schema.universe)
-  }
+  blocks
 }

@@ -59,14 +59,53 @@ pub spec fn Footprint.has(self, point: [Coordinate], for_writing: Bool) -> Bool 
   }
 }
 
+// It has exactly the possible points that the locks describe.
+pub spec fn Footprint.is_of(self, locks: [Lock], schema: Schema) -> Bool {
+  @field_count() == schema.universe.size and every point: [Coordinate] {
+    every for_writing: Bool {
+      @has(point, for_writing)
+        == (is_inside(point, schema.universe) and is_locked_at(locks, schema, point, for_writing))
+    }
+  }
+}
+
+proof fn Footprint.is_its_regions(self, point: [Coordinate], for_writing: Bool) {
+  claim @has(point, for_writing)
+    == (@writes.region.has(point) or (not for_writing and @reads.region.has(point)))
+
+  prove every number in 0..@reads.region.box_count() {
+    @sides(number + @write_count) == @reads.region.sides_of(number)
+  }
+
+  prove every number in 0..@write_count { @sides(number) == @writes.region.sides_of(number) }
+}
+
 // Both requests have the point, and at least one of them writes it.
 pub spec fn Footprint.clashes_at(self, other: Footprint, point: [Coordinate]) -> Bool {
   (@has(point, true) and other.has(point, false)) or (@has(point, false) and other.has(point, true))
 }
 
 pub fn Footprint.new(schema: Schema, locks: [Lock]) -> Footprint fails Mismatch {
+  claim if succeeds { result.is_of(locks, schema) }
+
   var reads = Region.empty(schema.universe.size), writes = Region.empty(schema.universe.size)
-  for lock in locks {
+  for done, lock in locks {
+    invariant reads.field_count == schema.universe.size
+      and writes.field_count == schema.universe.size
+    invariant every point: [Coordinate] {
+      writes.has(point)
+        == (is_inside(point, schema.universe) and any at in 0..done {
+          locks[at] is :writing(condition) and condition.holds_at(schema, point)
+        })
+    }
+
+    invariant every point: [Coordinate] {
+      reads.has(point)
+        == (is_inside(point, schema.universe) and any at in 0..done {
+          locks[at] is :reading(condition) and condition.holds_at(schema, point)
+        })
+    }
+
     match lock {
       :reading(condition) => condition.add_to(edit reads, schema)
       :writing(condition) => condition.add_to(edit writes, schema)
@@ -77,10 +116,34 @@ pub fn Footprint.new(schema: Schema, locks: [Lock]) -> Footprint fails Mismatch 
 }
 
 fn Footprint.of_regions(take reads: PrunedRegion, take writes: PrunedRegion) -> Footprint {
-  require reads.region.field_count == writes.region.field_count
+  proved require reads.region.field_count == writes.region.field_count
+  claim result.field_count() == (old writes).region.field_count
+  claim every point: [Coordinate] {
+    every for_writing: Bool {
+      result.has(point, for_writing)
+        == ((old writes).region.has(point) or (not for_writing and (old reads).region.has(point)))
+    }
+  }
 
   write_count = writes.region.box_count()
-  Footprint { write_count, box_count: write_count + reads.region.box_count(), reads, writes }
+  footprint = Footprint {
+    write_count,
+    box_count: write_count + reads.region.box_count(),
+    reads,
+    writes,
+  }
+
+  prove every point: [Coordinate] {
+    every for_writing: Bool {
+      footprint.has(point, for_writing)
+        == (footprint.writes.region.has(point)
+          or (not for_writing and footprint.reads.region.has(point)))
+    }
+  } by {
+    footprint.is_its_regions(point, for_writing)
+  }
+
+  footprint
 }
 
 pub fn Footprint.of_region(take region: PrunedRegion, is_write: Bool) -> Footprint {
@@ -106,6 +169,9 @@ pub fn Footprint.box(self, number: Size) -> [Side] {
   }
 }
 
-pub fn Footprint.covers(self, point: [Coordinate]) -> Bool {
-  @reads.covers(point) or @writes.covers(point)
+pub fn Footprint.covers(self, point: [Coordinate], for_writing: Bool) -> Bool {
+  claim result == @has(point, for_writing)
+
+  proof @is_its_regions(point, for_writing)
+  (not for_writing and @reads.covers(point)) or @writes.covers(point)
 }

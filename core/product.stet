@@ -49,21 +49,13 @@ spec fn is_grouped(limits: [Limit]) -> Bool {
   }
 }
 
-pub spec fn are_possible(limits: [Limit], universe: [Side]) -> Bool {
-  every limit in limits {
-    limit.field < universe.size and limit.side.is_in(universe[limit.field])
-  }
-}
-
 pub spec fn Product.has(self, point: [Coordinate], for_writing: Bool) -> Bool {
   (@is_write or not for_writing) and is_within(point, @limits)
 }
 
 // Returns none if the request needs a Footprint. If it fails, so would that, in the same way.
 pub fn Product.reduce(schema: Schema, locks: [Lock]) -> Product? fails Mismatch {
-  claim if succeeds and result is some(product) {
-    product.field_count == schema.universe.size and are_possible(product.limits, schema.universe)
-  }
+  claim if succeeds and result is some(product) { product.field_count == schema.universe.size }
 
   claim if succeeds and result is some(product) {
     every point: [Coordinate] {
@@ -99,9 +91,11 @@ type Draft {
 
 spec fn Draft.used(self) -> [Limit] { @limits[..@size] }
 
-spec fn Draft.is_tidy(self, schema: Schema) -> Bool {
-  is_grouped(@used()) and are_possible(@used(), schema.universe)
+spec fn is_tidy(limits: [Limit], schema: Schema) -> Bool {
+  is_grouped(limits) and every limit in limits { limit.field < schema.universe.size }
 }
+
+spec fn Draft.is_tidy(self, schema: Schema) -> Bool { is_tidy(@used(), schema) }
 
 // It has those of the earlier draft's points that meet the condition.
 spec fn Draft.narrows(self, earlier: Draft, schema: Schema, condition: Condition) -> Bool {
@@ -119,9 +113,7 @@ spec fn Draft.has_open_choice(self, earlier: Draft, start: Int, schema: Schema) 
     and (every at in 0..start { @limits[at] == earlier.limits[at] })
     and every at in start..@size {
       limit = @limits[at]
-      limit.field == @limits[start].field
-        and limit.field < schema.universe.size
-        and limit.side.is_in(schema.universe[limit.field])
+      limit.field == @limits[start].field and limit.field < schema.universe.size
     }
 }
 
@@ -398,7 +390,7 @@ inline fn Draft.add_range(edit self, schema: Schema, condition: Condition, start
 // time, as it does with an upper and a lower bound.
 inline fn Draft.close_choice(edit self, start: Size, schema: ProofOnly<Schema>) -> Bool {
   proved require start < @size and @has_open_choice(self, start, schema)
-  proved require is_grouped(@limits[..start]) and are_possible(@limits[..start], schema.universe)
+  proved require is_tidy(@limits[..start], schema)
   claim if result { @is_tidy(schema) }
   claim if result {
     every point: [Coordinate] {
@@ -603,12 +595,67 @@ pub fn Product.shared_point(self, other: [Side]) -> List<Coordinate>? {
   box.shared_point(chosen, other)
 }
 
+proof fn with_choice(limits: [Limit], start: Int, end: Int, point: [Coordinate]) {
+  require 0 <= start < end <= limits.size, limits[start].field < point.size
+  require every at in 0..end { (limits[at].field == limits[start].field) == (at >= start) }
+  claim is_within(point, limits[..end])
+    == (is_within(point, limits[..start])
+      and any at in start..end { limits[at].side.has(point[limits[start].field]) })
+
+  prove every field in 0..point.size {
+    field == limits[start].field
+      or is_allowed(limits[..end], field, point[field])
+        == is_allowed(limits[..start], field, point[field])
+  }
+}
+
 // Lists the boxes that the product stands for.
 pub fn Product.footprint(self, schema: Schema) -> Footprint {
-  var region = Region.of_box(schema.universe), start = 0
+  require schema.universe.size == @field_count
+  claim result.field_count() == @field_count
+  claim every point: [Coordinate] {
+    every for_writing: Bool {
+      result.has(point, for_writing)
+        == (is_inside(point, schema.universe) and @has(point, for_writing))
+    }
+  }
+
+  var region = Region.of_box(schema.universe), start: Size = 0
   while start < @limits.size {
+    invariant region.field_count == @field_count and start <= @limits.size
+    invariant start == @limits.size
+      or every done in 0..start { @limits[done].field != @limits[start].field }
+    invariant every point: [Coordinate] {
+      region.has(point)
+        == (is_inside(point, schema.universe) and is_within(point, @limits[..start]))
+    }
+
     end = choice_end(@limits, start)
-    region.multiply(@limits[start].field, end - start, choice => @limits[start + choice].side)
+    spec before = region
+    field = @limits[start].field
+    if end == start + 1 {
+      region.narrow(field, @limits[start].side)
+    } else {
+      choices = @limits[start..end].map(limit => limit.side)
+      prove every at in start..end { choices[at - start] == @limits[at].side }
+      region.narrow_to_any(field, choices)
+    }
+
+    prove every point: [Coordinate] {
+      region.has(point)
+        == (before.has(point) and any at in start..end { @limits[at].side.has(point[field]) })
+    }
+
+    prove every point: [Coordinate] {
+      if point.size == @field_count {
+        is_within(point, @limits[..end])
+          == (is_within(point, @limits[..start])
+            and any at in start..end { @limits[at].side.has(point[field]) })
+      }
+    } by {
+      with_choice(@limits, start, end, point)
+    }
+
     start = end
   }
 

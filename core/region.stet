@@ -1,6 +1,6 @@
 // A set of records, kept as a union of boxes.
 
-import ./box { Coordinate, Side }
+import ./box { Coordinate, Side, do_overlap, is_inside }
 import ./box_index { BoxIndex }
 import ./placement { Yardstick }
 
@@ -8,153 +8,395 @@ import ./placement { Yardstick }
 const max_unindexed = 16
 
 // The boxes lie end to end in one list. They may overlap.
-pub type Region { pub readonly field_count: Size, sides: List<Side> } where field_count > 0
-
-pub fn Region.empty(field_count: Size) -> Region { Region { field_count, sides: [] } }
-
-pub fn Region.of_box(box: [Side]) -> Region { Region { field_count: box.size, sides: copy box } }
-
-// Makes a copy of the box for each of the sides, with that side in the given field.
-pub fn Region.of_sides(box: [Side], field: Size, sides: [Side]) -> Region {
-  var region = Region.empty(box.size)
-  for number, side in sides {
-    region.sides.extend(box)
-    region.sides[number * box.size + field] = side
-  }
-
-  region
-}
-
-pub fn Region.box_count(self) -> Size { @sides.size / @field_count }
+pub type Region { pub readonly field_count: Size, count: Size = 0, sides: List<Side> = [] }
+  where field_count > 0
+  claim @sides.size == @count * @field_count
 
 // The box that has this number, or nothing if there isn't one.
 pub spec fn Region.sides_of(self, number: Int) -> [Side] {
   opaque
 
-  claim if 0 <= number < @box_count() { result.size == @field_count }
+  claim if 0 <= number < @count { result.size == @field_count }
 
-  if 0 <= number < @box_count() {
-    @sides[number * @field_count..(number + 1) * @field_count]
-  } else {
-    []
+  if 0 <= number < @count { @sides[number * @field_count..(number + 1) * @field_count] } else { [] }
+}
+
+pub spec fn Region.has(self, point: [Coordinate]) -> Bool { @has_before(@count, point) }
+
+spec fn Region.has_before(self, end: Int, point: [Coordinate]) -> Bool {
+  any number in 0..end { is_inside(point, @sides_of(number)) }
+}
+
+spec fn Region.keeps_others(self, earlier: Region, changed: Int) -> Bool {
+  @field_count == earlier.field_count and every number in 0..@count {
+    number == changed or @sides_of(number) == earlier.sides_of(number)
   }
 }
 
+proof fn boxes_lie_apart(a: Int, b: Int, size: Int) {
+  require size > 0
+  claim if a < b { (a + 1) * size <= b * size }
+  claim if b < a { (b + 1) * size <= a * size }
+  claim if a >= 0 { a * size >= 0 }
+  claim (a + 1) * size == a * size + size
+}
+
+pub fn Region.empty(field_count: Size) -> Region { Region { field_count } }
+
+pub fn Region.of_box(box: [Side]) -> Region {
+  claim result.field_count == box.size and result.box_count() == 1 and result.sides_of(0) == box
+  claim every point: [Coordinate] { result.has(point) == is_inside(point, box) }
+
+  Region { field_count: box.size, count: 1, sides: copy box }
+}
+
+pub fn Region.box_count(self) -> Size { @count }
+
+// Only the next five methods know how the boxes are laid out.
+
 pub fn Region.box(self, number: Size) -> [Side] {
-  require number < @box_count()
+  require number < @count
   claim result == @sides_of(number)
 
   @sides[number * @field_count..(number + 1) * @field_count]
 }
 
-pub fn Region.clear(edit self) { @sides.clear() }
+inline fn Region.push(edit self, box: [Side]) {
+  proved require box.size == @field_count
+  claim @count == old @count + 1
+    and @sides_of(old @count) == box
+    and @keeps_others(old self, old @count)
+  claim every point: [Coordinate] {
+    @has(point) == ((old self).has(point) or is_inside(point, box))
+  }
+
+  @sides.extend(box)
+  @count += 1
+  prove @sides_of(@count - 1) == box
+  prove every number in 0..@count - 1 { @sides_of(number) == (old self).sides_of(number) } by {
+    boxes_lie_apart(number, @count - 1, @field_count)
+  }
+}
+
+inline fn Region.set_side(edit self, number: Size, field: Size, side: Side) {
+  proved require number < @count and field < @field_count
+  claim @count == old @count and @keeps_others(old self, number)
+  claim @sides_of(number) == (old self).sides_of(number).with_item_at(field, side)
+
+  proof boxes_lie_apart(number, @count, @field_count)
+  @sides[number * @field_count + field] = side
+  prove every other in 0..@count {
+    other == number or @sides_of(other) == (old self).sides_of(other)
+  } by {
+    boxes_lie_apart(other, number, @field_count)
+    boxes_lie_apart(other, @count, @field_count)
+  }
+}
+
+inline fn Region.copy_box(edit self, from: Size, to: Size) {
+  proved require to < from < @count
+  claim @count == old @count
+    and @keeps_others(old self, to)
+    and @sides_of(to) == (old self).sides_of(from)
+
+  proof boxes_lie_apart(from, @count, @field_count)
+  proof boxes_lie_apart(to, from, @field_count)
+  @sides.copy_items(from * @field_count, to * @field_count, @field_count)
+  prove every other in 0..@count {
+    other == to or @sides_of(other) == (old self).sides_of(other)
+  } by {
+    boxes_lie_apart(other, to, @field_count)
+    boxes_lie_apart(other, @count, @field_count)
+  }
+}
+
+pub inline fn Region.truncate(edit self, count: Size) {
+  proved require count <= @count
+  claim @count == count and @keeps_others(old self, -1)
+
+  proof boxes_lie_apart(count, @count, @field_count)
+  @sides.truncate(count * @field_count)
+  @count = count
+  prove every number in 0..count { @sides_of(number) == (old self).sides_of(number) } by {
+    boxes_lie_apart(number, count, @field_count)
+  }
+}
 
 pub fn Region.add_all(edit self, take other: Region) {
   require other.field_count == @field_count
+  claim @field_count == old @field_count
+  claim every point: [Coordinate] {
+    @has(point) == ((old self).has(point) or (old other).has(point))
+  }
 
-  if @sides.is_empty() {
-    @sides = take other.sides
+  if @count == 0 {
+    self = other
     return
   }
 
-  for number in 0..other.box_count() {
-    if not @join_to_last(other.box(number)) { @sides.extend(other.box(number)) }
+  for number in 0..other.count {
+    invariant @field_count == old @field_count and @count > 0
+    invariant every point: [Coordinate] {
+      @has(point) == ((old self).has(point) or other.has_before(number, point))
+    }
+
+    if not @join_to_last(other.box(number)) { @push(other.box(number)) }
   }
 }
 
 // Stretches the last box over a new one, if their union is a box. Alternatives for one field
 // usually come together, so this keeps a run of ids or a choice of categories to a single box.
 fn Region.join_to_last(edit self, next: [Side]) -> Bool {
-  edit last = @sides[@sides.size - @field_count..]
+  proved require @count > 0 and next.size == @field_count
+  claim @count == old @count and @field_count == old @field_count
+  claim every point: [Coordinate] {
+    @has(point) == ((old self).has(point) or (result and is_inside(point, next)))
+  }
+
+  last = @box(@count - 1)
   var different: Size? = none
   for field, side in next {
+    invariant different is none or different is some(found) and found < field
+    invariant every done in 0..field { different == done or next[done] == last[done] }
+
     if side == last[field] { continue }
     if different is not none { return false }
     different = field
   }
 
-  field = different else return true
-  last[field] = last[field].union(next[field]) else return false
+  field = different else {
+    prove next == last
+    return true
+  }
+
+  joined = last[field].union(next[field]) else return false
+  @set_side(@count - 1, field, joined)
+  prove every point: [Coordinate] {
+    is_inside(point, @sides_of(@count - 1))
+      == (is_inside(point, (old self).sides_of(@count - 1)) or is_inside(point, next))
+  }
+
   true
 }
 
 // Keeps only the records whose value for the field is in the limit.
 pub fn Region.narrow(edit self, field: Size, limit: Side) {
-  var kept_size = 0
-  for start in 0..@sides.size by @field_count {
-    side = @sides[start + field].intersection(limit) else continue
-    if kept_size < start { @sides.copy_items(start, kept_size, @field_count) }
-    @sides[kept_size + field] = side
-    kept_size += @field_count
+  require field < @field_count
+  claim @field_count == old @field_count
+  claim every point: [Coordinate] {
+    @has(point) == ((old self).has(point) and limit.has(point[field]))
   }
 
-  @sides.truncate(kept_size)
+  var kept: Size = 0
+  for number in 0..@count {
+    invariant kept <= number and @count == old @count and @field_count == old @field_count
+    invariant every later in number..@count { @sides_of(later) == (old self).sides_of(later) }
+    invariant every point: [Coordinate] {
+      @has_before(kept, point) == ((old self).has_before(number, point) and limit.has(point[field]))
+    }
+
+    spec before = self
+    side = @box(number)[field].intersection(limit) else continue
+    if kept < number { @copy_box(number, kept) }
+    @set_side(kept, field, side)
+    prove every point: [Coordinate] {
+      is_inside(point, @sides_of(kept))
+        == (is_inside(point, (old self).sides_of(number)) and limit.has(point[field]))
+    }
+
+    prove every point: [Coordinate] { @has_before(kept, point) == before.has_before(kept, point) }
+    kept += 1
+  }
+
+  @truncate(kept)
 }
 
-// Replaces each box with some copies of it, which have the chosen sides in the field.
-pub fn Region.multiply(edit self, field: Size, count: Size, side_of: fn(Size) -> Side) {
-  require count > 0
-
-  if count > 1 {
-    var copies = List<Side>()
-    copies.reserve(@sides.size * count)
-    for sides in @sides.chunks(@field_count) {
-      for _ in 0..count { copies.extend(sides) }
-    }
-
-    @sides = copies
+// Keeps only the records whose value for the field is in one of the choices. Each box becomes one
+// for each choice that it meets.
+pub fn Region.narrow_to_any(edit self, field: Size, choices: [Side]) {
+  require field < @field_count
+  claim @field_count == old @field_count
+  claim every point: [Coordinate] {
+    @has(point) == ((old self).has(point) and any choice in choices { choice.has(point[field]) })
   }
 
-  var at = field
-  while at < @sides.size {
-    for choice in 0..count {
-      @sides[at] = side_of(choice)
-      at += @field_count
+  var copies = Region.empty(@field_count)
+  copies.sides.reserve(@sides.size.saturating_mul(choices.size))
+  for number in 0..@count {
+    invariant copies.field_count == @field_count
+    invariant every point: [Coordinate] {
+      copies.has(point)
+        == (@has_before(number, point) and any choice in choices { choice.has(point[field]) })
     }
+
+    spec before = copies
+    for at, choice in choices {
+      invariant copies.field_count == @field_count
+      invariant every point: [Coordinate] {
+        copies.has(point)
+          == (before.has(point)
+            or (is_inside(point, @sides_of(number))
+              and any done in 0..at { choices[done].has(point[field]) }))
+      }
+
+      copies.push_narrowed(@box(number), field, choice)
+    }
+  }
+
+  self = copies
+}
+
+inline fn Region.push_narrowed(edit self, box: [Side], field: Size, limit: Side) {
+  proved require box.size == @field_count and field < box.size
+  claim @field_count == old @field_count
+  claim every point: [Coordinate] {
+    @has(point) == ((old self).has(point) or (is_inside(point, box) and limit.has(point[field])))
+  }
+
+  side = box[field].intersection(limit) else return
+  @push(box)
+  @set_side(@count - 1, field, side)
+  prove every point: [Coordinate] {
+    is_inside(point, @sides_of(@count - 1)) == (is_inside(point, box) and limit.has(point[field]))
   }
 }
 
 // Keeps only the records that are in the other region too. This is where the number of boxes can
 // multiply, so both regions are pruned first.
 pub fn Region.intersect(edit self, take other: Region, universe: [Side]) {
-  require other.field_count == @field_count
+  require other.field_count == @field_count and universe.size == @field_count
+  claim @field_count == old @field_count
+  claim every point: [Coordinate] {
+    @has(point) == ((old self).has(point) and (old other).has(point))
+  }
 
   mine = replace(edit self, Region.empty(other.field_count))
-  if mine.box_count() <= 1 or other.box_count() <= 1 { return @add_intersections(mine, other) }
+  if mine.count <= 1 or other.count <= 1 { return @add_intersections(mine, other) }
 
   pruned = PrunedRegion(mine, universe).region
   theirs = PrunedRegion(other, universe)
   index = theirs.index else return @add_intersections(pruned, theirs.region)
   var overlaps = List<Int>()
-  for number in 0..pruned.box_count() {
-    index.list_overlaps(pruned.box(number), edit overlaps)
-    for overlap in overlaps {
-      @add_intersection(pruned.box(number), theirs.region.box(overlap))
+  for number in 0..pruned.count {
+    invariant @field_count == old @field_count
+    invariant every point: [Coordinate] {
+      @has(point) == (pruned.has_before(number, point) and theirs.region.has(point))
     }
+
+    sides = pruned.box(number)
+    index.list_overlaps(sides, edit overlaps)
+    prove every overlap in overlaps { 0 <= overlap < theirs.region.count }
+    prove every at in 0..theirs.region.count {
+      if do_overlap(theirs.region.sides_of(at), sides) { overlaps.has(at) }
+    }
+
+    @add_listed_intersections(sides, theirs.region, overlaps)
+  }
+}
+
+// The list has to have the number of each of the other's boxes that overlaps this one.
+fn Region.add_listed_intersections(edit self, sides: [Side], other: Region, numbers: [Int]) {
+  proved require sides.size == @field_count and other.field_count == @field_count
+  proved require every number in numbers { 0 <= number < other.count }
+  proved require every at in 0..other.count {
+    if do_overlap(other.sides_of(at), sides) { numbers.has(at) }
+  }
+
+  claim @field_count == old @field_count
+  claim every point: [Coordinate] {
+    @has(point) == ((old self).has(point) or (is_inside(point, sides) and other.has(point)))
+  }
+
+  for at, number in numbers {
+    invariant @field_count == old @field_count
+    invariant every point: [Coordinate] {
+      @has(point)
+        == ((old self).has(point)
+          or (is_inside(point, sides)
+            and any done in 0..at { is_inside(point, other.sides_of(numbers[done])) }))
+    }
+
+    @add_intersection(sides, other.box(number))
+  }
+
+  prove every point: [Coordinate] {
+    every at in 0..other.count {
+      if is_inside(point, sides) and is_inside(point, other.sides_of(at)) { numbers.has(at) }
+    }
+  } by {
+    box.shared_point_is_overlap(point, other.sides_of(at), sides)
   }
 }
 
 fn Region.add_intersections(edit self, a: Region, b: Region) {
-  for in_a in 0..a.box_count() {
-    for in_b in 0..b.box_count() { @add_intersection(a.box(in_a), b.box(in_b)) }
+  proved require @count == 0 and a.field_count == @field_count and b.field_count == @field_count
+  claim @field_count == old @field_count
+  claim every point: [Coordinate] { @has(point) == (a.has(point) and b.has(point)) }
+
+  for in_a in 0..a.count {
+    invariant @field_count == old @field_count
+    invariant every point: [Coordinate] {
+      @has(point) == (a.has_before(in_a, point) and b.has(point))
+    }
+
+    spec before = self
+    for in_b in 0..b.count {
+      invariant @field_count == old @field_count
+      invariant every point: [Coordinate] {
+        @has(point)
+          == (before.has(point)
+            or (is_inside(point, a.sides_of(in_a)) and b.has_before(in_b, point)))
+      }
+
+      @add_intersection(a.box(in_a), b.box(in_b))
+    }
   }
 }
 
 fn Region.add_intersection(edit self, a: [Side], b: [Side]) {
-  start = @sides.size
+  proved require a.size == @field_count and b.size == @field_count
+  claim @field_count == old @field_count
+  claim every point: [Coordinate] {
+    @has(point) == ((old self).has(point) or (is_inside(point, a) and is_inside(point, b)))
+  }
+
+  number = @count
+  @push(a)
   for field, side in a {
-    shared = side.intersection(b[field]) else return @sides.truncate(start)
-    @sides.push(shared)
+    invariant @count == number + 1 and @keeps_others(old self, number)
+    invariant every done in 0..field { a[done].intersection(b[done]) == @sides_of(number)[done] }
+
+    shared = side.intersection(b[field]) else return @truncate(number)
+    @set_side(number, field, shared)
+  }
+
+  prove every point: [Coordinate] {
+    is_inside(point, @sides_of(number)) == (is_inside(point, a) and is_inside(point, b))
   }
 }
 
 // Ties are in order of position, so that one insert after another touches the same nodes.
 fn Region.largest_first(self, universe: [Side]) -> List<(F64, [Side])> {
   from self
+  proved require universe.size == @field_count
+  claim every entry in result { entry.1.size == @field_count }
+  claim every point: [Coordinate] {
+    @has(point) == any entry in result { is_inside(point, entry.1) }
+  }
 
   yardstick = Yardstick(universe)
-  var order =
-    List.filled_by(@box_count(), number => (-yardstick.volume(@box(number)), @box(number)))
+  var order = List<(F64, [Side])>()
+  order.reserve(@count)
+  for number in 0..@count {
+    invariant order.size == number and every done in 0..number { order[done].1 == @sides_of(done) }
+
+    order.push((-yardstick.volume(@box(number)), @box(number)))
+  }
+
+  prove every point: [Coordinate] {
+    @has(point) == any entry in order { is_inside(point, entry.1) }
+  }
+
   order.sort()
   order
 }
@@ -162,19 +404,67 @@ fn Region.largest_first(self, universe: [Side]) -> List<(F64, [Side])> {
 // A finished region. If it had many boxes, those that lie inside others have been dropped, and the
 // rest are in order of size. An index has their numbers as their stamps.
 pub type PrunedRegion { pub readonly region: Region, index: Box<BoxIndex>? }
+  claim if @index is some(index) { is_index_of(index, @region) }
+
+spec fn is_index_of(index: BoxIndex, region: Region) -> Bool {
+  index.field_count == region.field_count
+    and (every entry: Int {
+      if index.item(entry) is some(item) {
+        0 <= item.stamp < region.count and item.box == region.sides_of(item.stamp)
+      }
+    })
+    and every number in 0..region.count { index.has_stamp(number) }
+}
+
+pub spec fn Region.is_same_set(self, other: Region) -> Bool {
+  @field_count == other.field_count
+    and every point: [Coordinate] { @has(point) == other.has(point) }
+}
 
 pub fn PrunedRegion.new(take region: Region, universe: [Side]) -> PrunedRegion {
-  if region.box_count() <= max_unindexed { return PrunedRegion { region, index: none } }
+  require universe.size == region.field_count
+  claim result.region.is_same_set(old region)
+
+  if region.count <= max_unindexed { return PrunedRegion { region, index: none } }
 
   // Taking the largest first means that a box comes after any that contains it.
   var kept = Region.empty(region.field_count), index = BoxIndex(universe)
-  for (_, candidate) in region.largest_first(universe) {
-    if index.has_container(candidate) { continue }
-    _ = index.insert(candidate, kept.box_count())
-    kept.sides.extend(candidate)
+  order = region.largest_first(universe)
+  for at, (_, candidate) in order {
+    invariant kept.field_count == region.field_count and is_index_of(index, kept)
+    invariant every point: [Coordinate] {
+      kept.has(point) == any done in 0..at { is_inside(point, order[done].1) }
+    }
+
+    if index.has_container(candidate) {
+      prove every point: [Coordinate] {
+        if is_inside(point, candidate) { kept.has(point) }
+      } by {
+        container_has_point(index, kept, candidate, point)
+      }
+
+      continue
+    }
+
+    entry = index.insert(candidate, kept.count)
+    prove index.item(entry)?.stamp == kept.count
+    kept.push(candidate)
   }
 
   PrunedRegion { region: kept, index: Box.of(index) }
+}
+
+proof fn container_has_point(index: BoxIndex, region: Region, sides: [Side], point: [Coordinate]) {
+  require is_index_of(index, region), is_inside(point, sides)
+  claim every entry: Int {
+    if index.is_container(entry, sides) { region.has(point) }
+  }
+
+  prove every entry: Int {
+    if index.is_container(entry, sides) {
+      index.item(entry) is some(item) and is_inside(point, item.box)
+    }
+  }
 }
 
 pub fn PrunedRegion.empty(field_count: Size) -> PrunedRegion {
@@ -183,18 +473,44 @@ pub fn PrunedRegion.empty(field_count: Size) -> PrunedRegion {
 
 // For boxes that don't overlap, this gives the order that new does, without building an index.
 pub fn PrunedRegion.of_disjoint(take region: Region, universe: [Side]) -> PrunedRegion {
-  if region.box_count() <= max_unindexed { return PrunedRegion { region, index: none } }
+  require universe.size == region.field_count
+  claim result.region.is_same_set(old region)
+
+  if region.count <= max_unindexed { return PrunedRegion { region, index: none } }
 
   var sorted = Region.empty(region.field_count)
   sorted.sides.reserve(region.sides.size)
-  for (_, next) in region.largest_first(universe) { sorted.sides.extend(next) }
+  order = region.largest_first(universe)
+  for at, (_, next) in order {
+    invariant sorted.field_count == region.field_count
+    invariant every point: [Coordinate] {
+      sorted.has(point) == any done in 0..at { is_inside(point, order[done].1) }
+    }
+
+    sorted.push(next)
+  }
+
   PrunedRegion { region: sorted, index: none }
 }
 
 pub fn PrunedRegion.covers(self, point: [Coordinate]) -> Bool {
-  if @index is some(index) { return index.has_container(point.map(value => value.side())) }
+  require point.size == @region.field_count
+  claim result == @region.has(point)
 
-  for number in 0..@region.box_count() {
+  if @index is some(index) {
+    sides = point.map(value => value.side())
+    prove is_inside(point, sides)
+    proof container_has_point(index, @region, sides, point)
+    prove every entry: Int {
+      if index.item(entry) is some(item) and is_inside(point, item.box) {
+        index.is_container(entry, sides)
+      }
+    }
+
+    return index.has_container(sides)
+  }
+
+  for number in 0..@region.count {
     if box.covers(@region.box(number), point) { return true }
   }
 

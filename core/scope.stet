@@ -38,7 +38,7 @@ pub data Scope { setup: Frozen<Setup>, shape: Shape }
 pub fn Scope.check_read(self, record: Record) fails Denial | Mismatch {
   is_covered = match @shape {
     :product(product) => product.covers(@setup.schema, record)
-    :footprint(footprint) => footprint.covers(@setup.schema.point_of(record))
+    :footprint(footprint) => footprint.covers(@setup.schema.point_of(record), for_writing: false)
   }
 
   if not is_covered { fail Denial.cannot_read(record) }
@@ -62,6 +62,6 @@ pub fn Scope.check_update(self, before: Record, after: Record) fails Denial | Mi
 fn Scope.may_write(self, record: Record) -> Bool fails Mismatch {
   match @shape {
     :product(product) => product.covers(@setup.schema, record) and product.is_write
-    :footprint(footprint) => footprint.writes.covers(@setup.schema.point_of(record))
+    :footprint(footprint) => footprint.covers(@setup.schema.point_of(record), for_writing: true)
   }
 }
