@@ -3,7 +3,7 @@
 
 import tasks
 import ./core/box { Coordinate }
-import ./core/footprint { Footprint }
+import ./core/footprint { Footprint, Lock }
 import ./core/product { Product }
 import ./core/scope { Setup }
 import ./core/signature { Probe, Signature, stripe_count }
@@ -27,11 +27,46 @@ internal data Ticket { shard: ShardId, seat: Seat, serial: Int }
 internal data Key { table_id: tasks.Notify, ticket: Ticket }
 
 // What the reference makes of a request.
-internal data Plan {
+internal type Plan {
+  internal readonly table_id: tasks.Notify,
+  internal readonly setup: Frozen<Setup>,
+  internal readonly is_setup_shared: Bool,
+  internal readonly route: Route,
+  internal readonly locks: ProofOnly<List<Lock>>,
+}
+  claim @route.is_for(@locks, @setup)
+
+internal inline fn Plan.new(
   table_id: tasks.Notify,
-  setup: Frozen<Setup>,
+  take setup: Frozen<Setup>,
   is_setup_shared: Bool,
-  route: Route,
+  take route: Route,
+  locks: [Lock],
+) -> Plan {
+  proved require route.is_for(locks, setup)
+
+  Plan { table_id, setup, is_setup_shared, route, locks: proof_only(locks) }
+}
+
+internal inline fn Plan.into_parts(take self) -> (tasks.Notify, Frozen<Setup>, Route) {
+  claim identical(result.1, (old self).setup) and identical(result.2, (old self).route)
+
+  Plan { table_id, setup, route, .. } = take self
+  (table_id, setup, route)
+}
+
+// A product goes to a stripe only if all of its records are there.
+internal spec fn Route.is_for(self, locks: [Lock], setup: Setup) -> Bool {
+  match self {
+    :to_stripe(stripe, offer) => offer.product.is_of(locks, setup.schema)
+      and every point: [Coordinate] {
+        if point.size == setup.layout.field_count and offer.product.has(point, false) {
+          setup.layout.stripe_of(point) == stripe
+        }
+      }
+    :to_center(product) => product.is_of(locks, setup.schema)
+    :unreduced => true
+  }
 }
 
 internal type Route =

@@ -56,6 +56,14 @@ pub unique type Grant { place: Place }
 // when this was returned.
 pub unique type Wait { pub readonly conflict: Conflict, place: Place }
 
+// The locks that were asked for.
+spec fn Answer.locks(self) -> [Lock] {
+  match self {
+    :granted(grant) => grant.place.scope.locks
+    :waiting(wait) => wait.place.scope.locks
+  }
+}
+
 // Why a request has to wait. Both it and the blocker cover the sample, and at least one writes it.
 pub data Conflict {
   // The number of an earlier request. There may be others in the way too.
@@ -84,6 +92,8 @@ GaveUp is Shown {
 // Asks for all of the locks together, and answers at once. Locks in one request never conflict with
 // each other.
 pub fn request(locks: [Lock]) -> Answer fails Mismatch uses Locks, tasks {
+  claim if succeeds and arbiter.is_plan_relayed() { result.locks() == locks }
+
   (place, obstacle) = arbiter.enter(locks)
   answer(place, obstacle)
 }
@@ -92,6 +102,8 @@ pub fn request(locks: [Lock]) -> Answer fails Mismatch uses Locks, tasks {
 // only succeeds if they're free.
 pub fn acquire(locks: [Lock], timeout: Duration = forever) -> Grant fails Mismatch | GaveUp
     uses Locks, tasks {
+  claim if succeeds and arbiter.is_plan_relayed() { result.place.scope.locks == locks }
+
   match request(locks) {
     :granted(grant) => grant
     :waiting(wait) => wait.until_granted(timeout)
@@ -101,6 +113,8 @@ pub fn acquire(locks: [Lock], timeout: Duration = forever) -> Grant fails Mismat
 // Waits for the grant. If the time runs out or the task is canceled, the request leaves the line.
 pub fn Wait.until_granted(take self, timeout: Duration = forever) -> Grant fails GaveUp
     uses Locks, tasks {
+  claim if succeeds { result.place.scope.locks == (old self).place.scope.locks }
+
   match @poll(timeout) {
     :granted(grant) => grant
     :waiting(wait) => {
@@ -112,6 +126,8 @@ pub fn Wait.until_granted(take self, timeout: Duration = forever) -> Grant fails
 // Waits for the grant. If the time runs out or the task is canceled, the request keeps its place,
 // and the answer has the conflict that's in its way now.
 pub fn Wait.poll(take self, timeout: Duration = 0s) -> Answer uses Locks, tasks {
+  claim result.locks() == (old self).place.scope.locks
+
   Wait { place, .. } = take self
   obstacle = tasks.limit_waits(timeout, () => place.wait_for_turn())
   answer(place, obstacle)
@@ -124,16 +140,24 @@ pub fn Grant.number(self) -> Int { @place.number }
 
 // Fails unless one of the locks covers the record.
 pub fn Grant.check_read(self, record: Record) fails Denial | Mismatch {
+  claim succeeds == @place.scope.allows(record, for_writing: false)
+
   @place.scope.check_read(record)
 }
 
 // Fails unless a write lock covers the record. Call it before an insert or a delete.
 pub fn Grant.check_write(self, record: Record) fails Denial | Mismatch {
+  claim succeeds == @place.scope.allows(record, for_writing: true)
+
   @place.scope.check_write(record)
 }
 
 // Fails unless write locks cover the record both before and after the change.
 pub fn Grant.check_update(self, before: Record, after: Record) fails Denial | Mismatch {
+  claim succeeds
+    == (@place.scope.allows(before, for_writing: true)
+      and @place.scope.allows(after, for_writing: true))
+
   @place.scope.check_update(before, after)
 }
 

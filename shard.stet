@@ -39,28 +39,28 @@ fn Shard.reference(self) -> edit Reference {
   reference
 }
 
-fn Reference.route(self, locks: [Lock]) -> Route fails Mismatch {
-  product = Product.reduce(@setup.schema, locks) else return :unreduced
+fn Reference.route(self, setup: Setup, locks: [Lock]) -> Route fails Mismatch {
+  claim if succeeds { result.is_for(locks, setup) }
+
+  product = Product.reduce(setup.schema, locks) else return :unreduced
   if not @uses_stripes { return :to_center(product) }
 
-  stripes = @setup.layout.stripes_of_product(product.limits)
+  stripes = setup.layout.stripes_of_product(product.limits)
   if not stripes.is_power_of_two() { return :to_center(product) }
 
-  signature = @setup.layout.sign_product(product.limits, product.is_write)
+  signature = setup.layout.sign_product(product.limits, product.is_write)
   :to_stripe(stripes.trailing_zeros(), StripeOffer { product: Frozen.of(product), signature })
 }
 
 internal fn Shard.plan(self, _id: Int, locks: [Lock]) -> Plan fails Mismatch uses tasks {
-  reference = @reference()
-  route = reference.route(locks)
-  unit = tasks.current_unit()
-  for (owner, setup) in reference.own_copies {
-    if owner == unit {
-      return Plan { table_id: @table_id, setup, is_setup_shared: false, route }
-    }
-  }
+  claim if succeeds { result.locks == locks }
 
-  Plan { table_id: @table_id, setup: reference.shared_copy, is_setup_shared: true, route }
+  reference = @reference()
+  unit = tasks.current_unit()
+  own = reference.own_copies.first_where(((owner, _)) => owner == unit)
+  setup = if own is some((_, copied)) { copied } else { reference.shared_copy }
+  route = reference.route(setup, locks)
+  Plan(@table_id, setup, is_setup_shared: own is none, route, locks)
 }
 
 internal fn Shard.uses_stripes(self, _id: Int) -> Bool { @reference().uses_stripes }

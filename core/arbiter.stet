@@ -42,8 +42,15 @@ fn leave(key: Key) {
   if not Locks.release(key.ticket.shard, key) { panic(wrong_table) }
 }
 
+// Shard.plan is proved to do this, but a proof can't see through the port to it.
+pub spec fn is_plan_relayed() -> Bool {
+  every Locks.plan(_, locks) returned plan { plan.locks == locks }
+}
+
 // Puts a request in line, and says what's in its way.
 pub fn enter(locks: [Lock]) -> (Place, Obstacle?) fails Mismatch {
+  claim if succeeds and is_plan_relayed() { result.0.scope.locks == locks }
+
   plan = Locks.plan(reference_id, locks)
   is_setup_shared = plan.is_setup_shared
   (place, obstacle) = follow(plan, locks)
@@ -66,11 +73,15 @@ fn review(is_setup_shared: Bool) {
 // The Place is built straight after the call that adds the request, so that it's released even if
 // the task is stopped.
 fn follow(take plan: Plan, locks: [Lock]) -> (Place, Obstacle?) fails Mismatch {
-  Plan { table_id, setup, route, .. } = take plan
+  claim if succeeds and (old plan).locks == locks { result.0.scope.locks == locks }
+
+  described: ProofOnly<List<Lock>> =
+    proof_only(if plan.route is :unreduced { locks } else { plan.locks[..] })
+  (table_id, setup, route) = plan.into_parts()
   footprint = match take route {
     :to_stripe(stripe, offer) => {
       if take_seat(stripe, offer) is some(ticket) {
-        scope = Scope { setup, shape: :product(take offer.product) }
+        scope = Scope(setup, :product(take offer.product), described)
         return settle(Place { key: Key { table_id, ticket }, scope, number: 0 })
       }
 
@@ -86,7 +97,7 @@ fn follow(take plan: Plan, locks: [Lock]) -> (Place, Obstacle?) fails Mismatch {
   }
 
   (ticket, inspection) = Locks.add(center_id, errand)
-  scope = Scope { setup, shape: :footprint(take errand.footprint) }
+  scope = Scope(setup, :footprint(take errand.footprint), described)
   place = Place { key: Key { table_id, ticket }, scope, number: ticket.serial }
   obstacle = place.explain(look_from_center(place.scope.setup, ticket, inspection))
   (place, obstacle)
@@ -112,6 +123,8 @@ fn number_for_another(stripe: StripeId, serial: Int) {
 
 // Gets a number for a request that has just been seated.
 fn settle(take place: Place) -> (Place, Obstacle?) {
+  claim identical(result.0.scope, (old place).scope)
+
   ticket = place.key.ticket
   numbering = Locks.issue_number(center_id, ticket.shard, ticket.serial)
   (number, standing) = Locks.settle(ticket.shard, ticket, numbering) else panic(wrong_table)

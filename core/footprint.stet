@@ -2,6 +2,7 @@
 
 import ./box { Coordinate, Side, is_inside }
 import ./condition { Condition }
+import ./record { Record }
 import ./region { PrunedRegion, Region }
 import ./schema { Mismatch, Schema }
 
@@ -14,7 +15,33 @@ pub spec fn Lock.condition(self) -> Condition {
   }
 }
 
-// Some lock covers the point, and it's one for writing if that's asked for.
+// Some lock's condition matches the record, and it's one for writing if that's asked for.
+pub spec fn is_locked(locks: [Lock], record: Record, for_writing: Bool) -> Bool {
+  any lock in locks {
+    (lock is :writing(_) or not for_writing) and lock.condition().matches(record)
+  }
+}
+
+pub proof fn locks_mean_the_same(
+  locks: [Lock],
+  schema: Schema,
+  record: Record,
+  point: [Coordinate],
+  for_writing: Bool,
+) {
+  require schema.is_possible(record), schema.is_point_of(point, record)
+  claim is_inside(point, schema.universe)
+  claim is_locked_at(locks, schema, point, for_writing) == is_locked(locks, record, for_writing)
+
+  schema.point_is_possible(record, point)
+  prove every lock in locks {
+    lock.condition().holds_at(schema, point) == lock.condition().matches(record)
+  } by {
+    lock.condition().means_the_same(schema, record, point)
+  }
+}
+
+// The same, for a record's point.
 pub spec fn is_locked_at(
   locks: [Lock],
   schema: Schema,

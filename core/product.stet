@@ -53,19 +53,20 @@ pub spec fn Product.has(self, point: [Coordinate], for_writing: Bool) -> Bool {
   (@is_write or not for_writing) and is_within(point, @limits)
 }
 
-// Returns none if the request needs a Footprint. If it fails, so would that, in the same way.
-pub fn Product.reduce(schema: Schema, locks: [Lock]) -> Product? fails Mismatch {
-  claim if succeeds and result is some(product) { product.field_count == schema.universe.size }
-
-  claim if succeeds and result is some(product) {
-    every point: [Coordinate] {
-      every for_writing: Bool {
-        if is_inside(point, schema.universe) {
-          product.has(point, for_writing) == is_locked_at(locks, schema, point, for_writing)
-        }
+// Of the possible points, it has exactly those that the locks describe.
+pub spec fn Product.is_of(self, locks: [Lock], schema: Schema) -> Bool {
+  @field_count == schema.universe.size and every point: [Coordinate] {
+    every for_writing: Bool {
+      if is_inside(point, schema.universe) {
+        @has(point, for_writing) == is_locked_at(locks, schema, point, for_writing)
       }
     }
   }
+}
+
+// Returns none if the request needs a Footprint. If it fails, so would that, in the same way.
+pub fn Product.reduce(schema: Schema, locks: [Lock]) -> Product? fails Mismatch {
+  claim if succeeds and result is some(product) { product.is_of(locks, schema) }
 
   [lock] = locks else return none
   var draft = Draft {}
@@ -434,36 +435,75 @@ inline fn choice_end(limits: [Limit], start: Size) -> Size {
   end
 }
 
+spec fn Product.allows_value(self, schema: Schema, record: Record, at: Int) -> Bool {
+  schema.located_at(record, at) is some((field, value)) and is_allowed(@limits, field, value)
+}
+
+pub spec fn Product.allows_record(self, schema: Schema, record: Record) -> Bool {
+  every at in 0..record.values.size { @allows_value(schema, record, at) }
+}
+
+pub proof fn Product.allows_its_point(self, schema: Schema, record: Record, point: [Coordinate]) {
+  require schema.is_possible(record), schema.is_point_of(point, record)
+  claim @allows_record(schema, record) == is_within(point, @limits)
+
+  prove every field in 0..point.size { schema.has_value_for(record, field) } by {
+    schema.has_every_field(record, field)
+  }
+}
+
 // Fails unless the record is a possible one.
 pub fn Product.covers(self, schema: Schema, record: Record) -> Bool fails Mismatch {
-  @covers_values(schema, record, _ => true)
+  claim succeeds == schema.is_possible(record)
+  claim if succeeds { result == @allows_record(schema, record) }
+
+  var is_covered = true
+  for at in 0..record.values.size {
+    invariant every done in 0..at { schema.located_at(record, done) is not none }
+    invariant is_covered == every done in 0..at { @allows_value(schema, record, done) }
+
+    is_covered &= @covers_value(schema, record, at)
+  }
+
+  schema.check_complete(record)
+  is_covered
 }
 
 // The same, for a new version of a record that's covered. Only what has changed is looked up.
 pub fn Product.still_covers(self, schema: Schema, before: Record, after: Record) -> Bool
     fails Mismatch {
-  @covers_values(schema, after, at => {
-    at >= before.values.size
-      or before.values.key_at(at) != after.values.key_at(at)
-      or before.values.value_at(at) != after.values.value_at(at)
-  })
-}
+  proved require @allows_record(schema, before)
+  claim succeeds == schema.is_possible(after)
+  claim if succeeds { result == @allows_record(schema, after) }
 
-inline fn Product.covers_values(
-  self,
-  schema: Schema,
-  record: Record,
-  needs_check: fn(Size) -> Bool,
-) -> Bool fails Mismatch {
   var is_covered = true
-  for at in 0..record.values.size {
-    if not needs_check(at) { continue }
-    (field, value) = schema.locate(record.values.key_at(at), record.values.value_at(at))
-    is_covered &= @allows(field, side => side.has(value))
+  for at in 0..after.values.size {
+    invariant every done in 0..at { schema.located_at(after, done) is not none }
+    invariant is_covered == every done in 0..at { @allows_value(schema, after, done) }
+
+    is_same = at < before.values.size
+      and before.values.key_at(at) == after.values.key_at(at)
+      and before.values.value_at(at) == after.values.value_at(at)
+    prove if is_same {
+      schema.located_at(after, at) == schema.located_at(before, at)
+        and @allows_value(schema, before, at)
+    }
+
+    if not is_same { is_covered &= @covers_value(schema, after, at) }
   }
 
-  schema.check_complete(record)
+  schema.check_complete(after)
   is_covered
+}
+
+inline fn Product.covers_value(self, schema: Schema, record: Record, at: Size) -> Bool
+    fails Mismatch {
+  proved require at < record.values.size
+  claim succeeds == (schema.located_at(record, at) is not none)
+  claim if succeeds { result == @allows_value(schema, record, at) }
+
+  (field, value) = schema.locate(record.values.key_at(at), record.values.value_at(at))
+  @allows(field, side => side.has(value))
 }
 
 // Returns true if the field has no limits, or has one that passes the test.

@@ -205,6 +205,16 @@ internal spec fn Schema.is_point_of(self, point: [Coordinate], record: Record) -
   }
 }
 
+// The point that a possible record is at.
+internal spec fn Schema.point_for(self, record: Record) -> [Coordinate] {
+  opaque
+
+  range_list(0, @universe.size).map(field => {
+    at = range_list(0, record.values.size).find_where(place => @field_at(record, place) == field)
+    @located_at(record, at else -1)?.1 else coordinate_of(0)
+  })
+}
+
 spec fn Schema.field_at(self, record: Record, at: Int) -> Int { @located_at(record, at)?.0 else -1 }
 
 internal spec fn Schema.has_value_for(self, record: Record, field: Int) -> Bool {

@@ -1,6 +1,6 @@
 // Which records a request may touch. It keeps this, so that it can check them without the table.
 
-import ./footprint { Footprint }
+import ./footprint { Footprint, Lock, is_locked, locks_mean_the_same }
 import ./product { Product }
 import ./record { Record }
 import ./schema { Mismatch, Schema }
@@ -33,35 +33,89 @@ pub fn Setup.new(take schema: Schema) -> Setup {
   Setup { layout: Layout(schema), schema: Frozen.of(schema) }
 }
 
-pub data Scope { setup: Frozen<Setup>, shape: Shape }
+pub spec fn Shape.is_of(self, locks: [Lock], schema: Schema) -> Bool {
+  match self {
+    :product(product) => product.is_of(locks, schema)
+    :footprint(footprint) => footprint.is_of(locks, schema)
+  }
+}
+
+pub type Scope {
+  pub readonly setup: Frozen<Setup>,
+  shape: Shape,
+  pub readonly locks: ProofOnly<List<Lock>>,
+}
+  claim @shape.is_of(@locks, @setup.schema)
+
+pub fn Scope.new(
+  take setup: Frozen<Setup>,
+  take shape: Shape,
+  locks: ProofOnly<List<Lock>>,
+) -> Scope {
+  proved require shape.is_of(locks, setup.schema)
+  claim result.locks == locks and identical(result.setup, old setup)
+
+  Scope { setup, shape, locks }
+}
+
+// The record is a possible one, and matches the condition of a lock that's strong enough.
+pub spec fn Scope.allows(self, record: Record, for_writing: Bool) -> Bool {
+  @setup.schema.is_possible(record) and is_locked(@locks, record, for_writing)
+}
 
 pub fn Scope.check_read(self, record: Record) fails Denial | Mismatch {
-  is_covered = match @shape {
-    :product(product) => product.covers(@setup.schema, record)
-    :footprint(footprint) => footprint.covers(@setup.schema.point_of(record), for_writing: false)
-  }
+  claim succeeds == @allows(record, false)
 
-  if not is_covered { fail Denial.cannot_read(record) }
+  if not @covers(record, for_writing: false) { fail Denial.cannot_read(record) }
 }
 
 pub fn Scope.check_write(self, record: Record) fails Denial | Mismatch {
-  if not @may_write(record) { fail Denial.cannot_write(record) }
+  claim succeeds == @allows(record, true)
+
+  if not @covers(record, for_writing: true) { fail Denial.cannot_write(record) }
 }
 
 // The two versions of the record may be covered by different locks.
 pub fn Scope.check_update(self, before: Record, after: Record) fails Denial | Mismatch {
-  if not @may_write(before) { fail Denial.cannot_change_from(before) }
+  claim succeeds == (@allows(before, true) and @allows(after, true))
+
+  if not @covers(before, for_writing: true) { fail Denial.cannot_change_from(before) }
+  proof @product_is_exact(before, true)
+  proof @product_is_exact(after, true)
   is_still_covered = match @shape {
     :product(product) => product.still_covers(@setup.schema, before, after)
-    :footprint(_) => @may_write(after)
+    :footprint(_) => @covers(after, for_writing: true)
   }
 
   if not is_still_covered { fail Denial.cannot_change_to(after) }
 }
 
-fn Scope.may_write(self, record: Record) -> Bool fails Mismatch {
+fn Scope.covers(self, record: Record, for_writing: Bool) -> Bool fails Mismatch {
+  claim succeeds == @setup.schema.is_possible(record)
+  claim if succeeds { result == is_locked(@locks, record, for_writing) }
+
+  proof @product_is_exact(record, for_writing)
   match @shape {
-    :product(product) => product.covers(@setup.schema, record) and product.is_write
-    :footprint(footprint) => footprint.covers(@setup.schema.point_of(record), for_writing: true)
+    :product(product) =>
+      product.covers(@setup.schema, record) and (product.is_write or not for_writing)
+    :footprint(footprint) => {
+      point = @setup.schema.point_of(record)
+      proof locks_mean_the_same(@locks, @setup.schema, record, point, for_writing)
+      footprint.covers(point, for_writing)
+    }
+  }
+}
+
+proof fn Scope.product_is_exact(self, record: Record, for_writing: Bool) {
+  claim if @shape is :product(product) and @setup.schema.is_possible(record) {
+    is_locked(@locks, record, for_writing)
+      == (product.allows_record(@setup.schema, record) and (product.is_write or not for_writing))
+  }
+
+  if @shape is :product(product) and @setup.schema.is_possible(record) {
+    point = @setup.schema.point_for(record)
+    @setup.schema.has_point_for(record)
+    locks_mean_the_same(@locks, @setup.schema, record, point, for_writing)
+    product.allows_its_point(@setup.schema, record, point)
   }
 }

@@ -1,6 +1,5 @@
 import random
-import ./footprint { Lock }
-import ./small_world { is_locked, is_written }
+import ./small_world { is_written }
 
 // Makes a product wherever there is one.
 fn scope_of(schema: Schema, locks: [Lock]) -> Scope {
@@ -9,7 +8,7 @@ fn scope_of(schema: Schema, locks: [Lock]) -> Scope {
     none => :footprint(Frozen.of(Footprint(schema, locks)))
   }
 
-  Scope { setup: Frozen.of(Setup(schema)), shape }
+  Scope(Frozen.of(Setup(schema)), shape, proof_only(locks))
 }
 
 test "a record may be touched exactly when the locks describe it" (seed: u32) {
@@ -25,7 +24,7 @@ test "a record may be touched exactly when the locks describe it" (seed: u32) {
 
     scope = scope_of(schema, locks)
     for record in records {
-      if is_locked(record, locks) {
+      if small_world.is_locked(record, locks) {
         expect scope.check_read(record) succeeds
       } else {
         expect scope.check_read(record) fails Denial.cannot_read(record)

@@ -24,6 +24,19 @@ internal proof fn Schema.has_every_field(self, record: Record, field: Int) {
   pigeonhole_in_range(places, at => @field_at(record, at), 0, @universe.size)
 }
 
+internal proof fn Schema.has_point_for(self, record: Record) {
+  require @is_possible(record)
+  claim @is_point_of(@point_for(record), record)
+
+  prove every at in 0..record.values.size {
+    every other in 0..record.values.size {
+      at == other or @field_at(record, at) != @field_at(record, other)
+    }
+  } by {
+    if @field_at(record, at) == @field_at(record, other) { @fields_differ(record, at, other) }
+  }
+}
+
 internal proof fn Schema.point_is_possible(self, record: Record, point: [Coordinate]) {
   require @is_possible(record), @is_point_of(point, record)
   claim is_inside(point, @universe)
