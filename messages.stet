@@ -6,7 +6,7 @@ import ./core/box { Coordinate }
 import ./core/footprint { Footprint, Lock }
 import ./core/product { Product }
 import ./core/scope { Setup }
-import ./core/signature { Probe, Signature, stripe_count }
+import ./core/signature { Probe, stripe_count }
 
 // The stripes come first among the shards. Then there's the center, and last is the reference,
 // which seldom changes, so that threads can read it side by side.
@@ -58,9 +58,9 @@ internal inline fn Plan.into_parts(take self) -> (tasks.Notify, Frozen<Setup>, R
 // A product goes to a stripe only if all of its records are there.
 internal spec fn Route.is_for(self, locks: [Lock], setup: Setup) -> Bool {
   match self {
-    :to_stripe(stripe, offer) => offer.product.is_of(locks, setup.schema)
+    :to_stripe(stripe, product) => product.is_of(locks, setup.schema)
       and every point: [Coordinate] {
-        if point.size == setup.layout.field_count and offer.product.has(point, false) {
+        if point.size == setup.layout.field_count and product.has(point, false) {
           setup.layout.stripe_of(point) == stripe
         }
       }
@@ -70,7 +70,7 @@ internal spec fn Route.is_for(self, locks: [Lock], setup: Setup) -> Bool {
 }
 
 internal type Route =
-  | to_stripe(StripeId, StripeOffer)
+  | to_stripe(StripeId, Frozen<Product>)
   | to_center(Product)
   // It isn't a product, so the caller has to reduce it.
   | unreduced
@@ -92,8 +92,6 @@ internal data Errand { footprint: Frozen<Footprint>, stripes: u64, cleared: Size
 
 // What the center knows of one of its requests. It's granted if both of these are none.
 internal data Inspection { obstacle: Obstacle?, errand: Errand? }
-
-internal data StripeOffer { product: Frozen<Product>, signature: Signature }
 
 internal type Admission =
   | seated(Ticket)

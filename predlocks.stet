@@ -14,15 +14,33 @@ import ./core/arbiter { Place }
 import ./core/center { Center }
 import ./core/condition
 import ./core/footprint
-import ./core/product { Product }
+import ./core/product
 import ./core/record
 import ./core/schema as schemas
 import ./core/scope as scopes { Setup }
 import ./core/stripe { Stripe }
 import ./messages {
   Admission, Errand, Finding, Inspection, Key, Numbering, Obstacle, Plan, Query, Route, Standing,
-  StripeId, StripeOffer, Ticket, center_id,
+  StripeId, Ticket, center_id,
 }
+import ./core/box
+import ./core/region
+
+pub type Region = region.Region
+
+pub type PrunedRegion = region.PrunedRegion
+
+pub type Footprint = footprint.Footprint
+
+pub type Bit = box.Bit
+
+pub type Coordinate = box.Coordinate
+
+pub type Side = box.Side
+
+pub type Limit = product.Limit
+
+pub type Product = product.Product
 
 pub type Schema = schemas.Schema
 pub type Field = schemas.Field

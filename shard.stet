@@ -8,7 +8,7 @@ type Role = stripe(Stripe) | center(Box<Center>) | reference(Reference)
 
 fn new_shards(table_id: tasks.Notify, setup: Setup) -> List<Shard> {
   var shards =
-    List.filled_by(center_id, id => { Shard { table_id, role: :stripe(Stripe(id, setup.schema)) } })
+    List.filled_by(center_id, id => { Shard { table_id, role: :stripe(Stripe(id, setup)) } })
 
   shards.push(Shard { table_id, role: :center(Box.of(Center(setup.schema))) })
   shards.push(Shard {
@@ -48,8 +48,7 @@ fn Reference.route(self, setup: Setup, locks: [Lock]) -> Route fails Mismatch {
   stripes = setup.layout.stripes_of_product(product.limits)
   if not stripes.is_power_of_two() { return :to_center(product) }
 
-  signature = setup.layout.sign_product(product.limits, product.is_write)
-  :to_stripe(stripes.trailing_zeros(), StripeOffer { product: Frozen.of(product), signature })
+  :to_stripe(stripes.trailing_zeros(), Frozen.of(product))
 }
 
 internal fn Shard.plan(self, _id: Int, locks: [Lock]) -> Plan fails Mismatch uses tasks {
@@ -83,8 +82,8 @@ fn Shard.stripe(self) -> edit Stripe {
   stripe
 }
 
-internal fn Shard.admit(edit self, _id: Int, offer: StripeOffer) -> Admission {
-  @stripe().admit(offer)
+internal fn Shard.admit(edit self, _id: Int, product: Frozen<Product>) -> Admission {
+  @stripe().admit(product)
 }
 
 internal fn Shard.set_number(edit self, _id: Int, serial: Int, numbering: Numbering) {

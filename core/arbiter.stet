@@ -13,11 +13,12 @@
 // request is in its shard before it gets its number, and earlier requests only ever leave.
 
 import ../messages {
-  Errand, Inspection, Key, Obstacle, Plan, Query, StripeId, Standing, StripeOffer, Ticket,
-  center_id, reference_id,
+  Errand, Inspection, Key, Obstacle, Plan, Query, StripeId, Standing, Ticket, center_id,
+  reference_id,
 }
 import ../predlocks { Locks }
 import ./footprint { Footprint, Lock }
+import ./product { Product }
 import ./record { Record }
 import ./schema { Mismatch }
 import ./scope { Scope, Setup }
@@ -79,13 +80,13 @@ fn follow(take plan: Plan, locks: [Lock]) -> (Place, Obstacle?) fails Mismatch {
     proof_only(if plan.route is :unreduced { locks } else { plan.locks[..] })
   (table_id, setup, route) = plan.into_parts()
   footprint = match take route {
-    :to_stripe(stripe, offer) => {
-      if take_seat(stripe, offer) is some(ticket) {
-        scope = Scope(setup, :product(take offer.product), described)
+    :to_stripe(stripe, product) => {
+      if take_seat(stripe, product) is some(ticket) {
+        scope = Scope(setup, :product(product), described)
         return settle(Place { key: Key { table_id, ticket }, scope, number: 0 })
       }
 
-      offer.product.footprint(setup.schema)
+      product.footprint(setup.schema)
     }
     :to_center(product) => product.footprint(setup.schema)
     :unreduced => Footprint(setup.schema, locks)
@@ -104,9 +105,9 @@ fn follow(take plan: Plan, locks: [Lock]) -> (Place, Obstacle?) fails Mismatch {
 }
 
 // Returns none if the stripe turns the request away.
-fn take_seat(stripe: StripeId, offer: StripeOffer) -> Ticket? {
+fn take_seat(stripe: StripeId, product: Frozen<Product>) -> Ticket? {
   loop {
-    match Locks.admit(stripe, offer) {
+    match Locks.admit(stripe, product) {
       :seated(ticket) => return ticket
       :behind(serial) => number_for_another(stripe, serial)
       :turned_away => return none

@@ -237,11 +237,11 @@ test "it holds while stripes are setting up shelves" (jobs: Jobs) with Referees 
 // A thread that has been seated, and then stalls before it has asked for its number.
 fn stall(locks: [Lock]) -> Place {
   (table_id, setup, route) = Locks.plan(reference_id, locks).into_parts()
-  :to_stripe(stripe, offer) = route else panic("it's in one region")
-  ticket = take_seat(stripe, offer) else panic("the stripe has room")
+  :to_stripe(stripe, product) = route else panic("it's in one region")
+  ticket = take_seat(stripe, product) else panic("the stripe has room")
   Place {
     key: Key { table_id, ticket },
-    scope: Scope(setup, :product(offer.product), proof_only(locks)),
+    scope: Scope(setup, :product(product), proof_only(locks)),
     number: 0,
   }
 }

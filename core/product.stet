@@ -567,7 +567,7 @@ inline fn Product.leaves_room_for(self, limit: Limit) -> Bool {
 pub spec fn Product.meets(self, other: [Side]) -> Bool {
   other.size == @field_count and every limit in @limits {
     any choice in @limits {
-      choice.field == limit.field and choice.meets(other[choice.field])
+      choice.field == limit.field and choice.side.meets(other[choice.field])
     }
   }
 }

@@ -28,6 +28,7 @@ pub type Shape = product(Frozen<Product>) | footprint(Frozen<Footprint>)
 
 // What never changes about a table.
 pub data Setup { schema: Frozen<Schema>, layout: Layout }
+  where layout.field_count == schema.universe.size
 
 pub fn Setup.new(take schema: Schema) -> Setup {
   Setup { layout: Layout(schema), schema: Frozen.of(schema) }

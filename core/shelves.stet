@@ -1,7 +1,7 @@
 // The boxes of some requests, in R-trees. Each is stamped with its request's number.
 
 import ../messages { Seat }
-import ./box { Side, do_overlap }
+import ./box { Coordinate, Side, do_overlap, is_inside, shared_point_is_overlap }
 import ./box_index { BoxIndex, EntryId }
 import ./footprint { Footprint }
 
@@ -81,6 +81,30 @@ pub spec fn Shelves.is_in_the_way(
     and 0 <= box < footprint.box_count()
     and (is_write or footprint.writes_box(box))
     and do_overlap(footprint.sides(box), sides)
+}
+
+pub proof fn Shelves.point_is_in_the_way(
+  self,
+  seat: Int,
+  sides: [Side],
+  is_write: Bool,
+  limit: Int,
+  point: [Coordinate],
+) {
+  require is_inside(point, sides)
+  require @request(seat) is some((number, footprint))
+    and number < limit
+    and footprint.has(point, not is_write)
+  claim any box: Int { @is_in_the_way(seat, box, sides, is_write, limit) }
+
+  (_, footprint) = @request(seat) else return
+  prove every box in 0..footprint.box_count() {
+    if (footprint.writes_box(box) or is_write) and is_inside(point, footprint.sides(box)) {
+      @is_in_the_way(seat, box, sides, is_write, limit)
+    }
+  } by {
+    shared_point_is_overlap(point, footprint.sides(box), sides)
+  }
 }
 
 pub fn Shelves.new(universe: [Side]) -> Shelves {

@@ -8,22 +8,29 @@
 // A request is seated first and gets its number afterward, since numbers come from under another
 // lock. Nobody else is seated in between, so a stripe's order of arrival is that of its numbers.
 
+part proofs/stripe
+
 import masks
 import tasks
 import ../messages {
-  Admission, Finding, Numbering, Obstacle, Query, Seat, ShardId, Standing, StripeOffer, Ticket,
+  Admission, Finding, Numbering, Obstacle, Query, Seat, Standing, StripeId, Ticket,
 }
-import ./box { Side }
-import ./product { Product }
+import ./box { Coordinate, Side, is_inside }
+import ./footprint { Footprint }
+import ./product { Product, is_within }
 import ./schema { Schema }
+import ./scope { Setup }
 import ./shelves { Shelves }
-import ./signature { Signature, lane_count }
+import ./signature { Probe, Signature, conflict_is_found, lane_count }
 
 // Past these, a search of the center's R-trees is quicker than a scan.
 const max_seats = 512
 const max_candidates = 32
 
 const seats_per_block = 16
+
+// A free seat's signature, which no probe finds.
+const blank = Signature { lanes: [0; lane_count] }
 
 // Shelves slow each arrival down, so after this many they're dropped until they're needed again.
 const arrivals_per_spell = max_seats
@@ -47,15 +54,23 @@ type Request {
 fn Request.is_granted(self) -> Bool { not (@may_wait_here or @may_wait_in_center) }
 
 fn Request.shelve(self, edit shelves: Shelves, seat: Seat, schema: Schema) {
+  proved require shelves.field_count == schema.universe.size and shelves.request(seat) is none
+  proved require if @product is some(product) { product.field_count == schema.universe.size }
+  claim shelves.field_count == old shelves.field_count
+    and @is_shelved_as(shelves.request(seat), schema)
+  claim every other: Int {
+    other == seat or identical(shelves.request(other), (old shelves).request(other))
+  }
+
   if @product is some(product) and @number != no_number {
     shelves.add(seat, @number, Frozen.of(product.footprint(schema)))
   }
 }
 
 pub type Stripe {
-  id: ShardId,
-  schema: Frozen<Schema>,
-  // Each seat has four lanes, which are 0 while it's free.
+  id: StripeId,
+  setup: Setup,
+  // Each seat has the four lanes of a signature.
   lanes: List<u32> = [],
   requests: List<Request> = [],
   // A seat has one of these once somebody sleeps until its request leaves.
@@ -69,95 +84,338 @@ pub type Stripe {
   // If there are any, they have every request that has a number.
   shelves: Box<Shelves>? = none,
 }
+  claim @has_right_sizes()
+  claim every seat in 0..max_seats { @is_taken(seat) == (@product_in(seat) is not none) }
+  claim every seat in 0..@requests.size { @is_signed_right(seat) }
+  claim if @unnumbered is some(seat) {
+    @product_in(seat) is not none and @requests[seat].number == no_number
+  }
+  claim if @shelves is some(shelves) {
+    are_shelved(@requests, shelves, @setup.schema, @requests.size)
+  }
 
-pub fn Stripe.new(id: ShardId, take schema: Frozen<Schema>) -> Stripe { Stripe { id, schema } }
+pub spec fn Stripe.product_in(self, seat: Int) -> Product? {
+  product: Product = try (try @requests.get(seat)).product
+  product
+}
 
-pub simd fn Stripe.admit(edit self, offer: StripeOffer) -> Admission {
-  StripeOffer { product, signature } = offer
+// The request in the seat has a number before the limit, and conflicts with the box at the point.
+pub spec fn Stripe.blocks_at(
+  self,
+  seat: Int,
+  sides: [Side],
+  is_write: Bool,
+  limit: Int,
+  point: [Coordinate],
+) -> Bool {
+  @product_in(seat) is some(product)
+    and @requests[seat].number < limit
+    and is_inside(point, sides)
+    and product.has(point, not is_write)
+}
+
+pub spec fn Stripe.keeps_others(self, earlier: Stripe, seat: Int) -> Bool {
+  every other: Int {
+    other == seat or identical(@product_in(other), earlier.product_in(other))
+  }
+}
+
+pub fn Stripe.new(id: StripeId, take setup: Setup) -> Stripe { Stripe { id, setup } }
+
+const wrong_schema = "a table's requests are all reduced by its own schema"
+
+pub simd fn Stripe.admit(edit self, product: Frozen<Product>) -> Admission {
+  claim if result is :seated(ticket) {
+    (old self).product_in(ticket.seat) is none
+      and @keeps_others(old self, ticket.seat)
+      and @has(ticket)
+      and @product_in(ticket.seat) is some(kept)
+      and identical(kept, product)
+  } else {
+    identical(self, old self)
+  }
+
+  // It skips the search of this stripe only if nobody here conflicts with it.
+  claim if result is :seated(ticket) and not @requests[ticket.seat].may_wait_here {
+    (old self).has_no_rival(product, max_seats)
+  }
+
+  claim if result is :seated(ticket) { @requests[ticket.seat].may_wait_in_center }
+
   if @unnumbered is not none { return :behind(@last_serial) }
+  if product.field_count != @setup.layout.field_count { panic(wrong_schema) }
 
   seat = @first_free_seat() else return :turned_away
-  var candidate_count = 0, has_conflict = false
-  @each_candidate(signature.probe(), other => {
-    candidate_count += 1
-    if not has_conflict and candidate_count <= max_candidates {
-      has_conflict = product.conflicts_with(@product_at(other))
-    }
-  })
-
-  if candidate_count > max_candidates { return :turned_away }
-  if seat == @requests.size {
-    @requests.grow_by(seats_per_block, Request {})
-    @lanes.grow_by(seats_per_block * lane_count, 0)
-  }
+  signature = @setup.layout.sign_product(product.limits, product.is_write)
+  has_conflict = @has_conflict(product, signature) else return :turned_away
+  if seat == @requests.size { @add_block() }
 
   @last_serial += 1
   if @last_serial % arrivals_per_spell == 0 { (@comparison_count, @shelves) = (0, none) }
-  @unnumbered = seat
-  @taken[seat / 64] |= u64(1) << (seat % 64)
-  @lanes_of(seat).copy_from(signature.lanes)
-  @requests[seat] = Request { product, serial: @last_serial, may_wait_here: has_conflict }
+  @seat(seat, Request { product, serial: @last_serial, may_wait_here: has_conflict }, signature)
   :seated(Ticket { shard: @id, seat, serial: @last_serial })
+}
+
+// Returns none if there are too many requests that the signature can't rule out.
+inline fn Stripe.has_conflict(self, product: Product, signature: Signature) -> Bool? {
+  proved require @is_signature_of(signature, product)
+  claim if result == false { @has_no_rival(product, max_seats) }
+
+  probe = signature.probe()
+  end = @end_of_taken()
+  prove every seat in 0..max_seats {
+    every point: [Coordinate] {
+      if @product_in(seat) is some(other) and product.clashes_at(other, point) {
+        @is_candidate(seat, probe)
+      }
+    }
+  } by {
+    prove @is_signed_right(seat)
+    if @product_in(seat) is some(other) {
+      conflict_is_found(
+        probe,
+        @signature_in(seat),
+        @setup.layout.spot_of(point),
+        product.is_write,
+        other.is_write,
+      )
+    }
+  }
+
+  var candidate_count = 0, has_conflict = false, from: Size = 0
+  while @next_candidate(probe, from, end) is some(seat) {
+    invariant from <= end and (has_conflict or @has_no_rival(product, from))
+
+    candidate_count += 1
+    if candidate_count > max_candidates { return none }
+    has_conflict = has_conflict or product.conflicts_with(@product_at(seat))
+    from = Int(seat) + 1
+  }
+
+  has_conflict
+}
+
+fn Stripe.add_block(edit self) {
+  proved require @requests.size < max_seats
+  claim identical(self, Stripe { ..old self, requests: @requests, lanes: @lanes })
+    and @requests.size > old @requests.size
+  claim @keeps_others(old self, -1)
+
+  @requests.grow_by(seats_per_block, Request {})
+  @lanes.grow_by(seats_per_block * lane_count, 0)
+  prove every seat in 0..@requests.size { @is_signed_right(seat) } by {
+    prove seat >= old @requests.size
+      or ((old self).is_signed_right(seat) and @signature_in(seat) == (old self).signature_in(seat))
+  }
+}
+
+inline fn Stripe.seat(edit self, seat: Seat, take request: Request, signature: Signature) {
+  proved require seat < @requests.size and @product_in(seat) is none and request.number == no_number
+  proved require request.product is some(product) and @is_signature_of(signature, product)
+  claim @keeps_others(old self, seat)
+    and seat < @requests.size
+    and identical(@requests[seat], old request)
+    and @last_serial == old @last_serial
+
+  @unnumbered = seat
+  set_taken(edit @taken, seat, true)
+  set_lanes(edit @lanes, seat, signature)
+  @requests[seat] = request
+  prove every other in 0..@requests.size { @is_signed_right(other) } by {
+    prove (old self).is_signed_right(other)
+  }
+}
+
+inline fn set_taken(edit taken: [u64; max_seats / 64], seat: Seat, is_taken: Bool) {
+  proved require seat < max_seats
+  claim every other in 0..max_seats {
+    is_in(taken, other) == if other == seat { is_taken } else { is_in(old taken, other) }
+  }
+
+  bit = u64(1) << (seat % 64)
+  if is_taken { taken[seat / 64] |= bit } else { taken[seat / 64] &= ~bit }
+}
+
+inline fn set_lanes(edit lanes: List<u32>, seat: Seat, signature: Signature) {
+  proved require (seat + 1) * lane_count <= lanes.size
+  claim lanes.size == old lanes.size
+  claim every other in 0..max_seats {
+    signature_at(lanes, other)
+      == if other == seat { signature } else { signature_at(old lanes, other) }
+  }
+
+  lanes[Int(seat) * lane_count..][..lane_count].copy_from(signature.lanes)
 }
 
 // Taking the lowest keeps scans short after a busy spell.
 inline fn Stripe.first_free_seat(self) -> Seat? {
+  claim if result is some(seat) {
+    seat < max_seats and seat <= @requests.size and @product_in(seat) is none
+  }
+
   for word, bits in @taken {
-    if ~bits != 0 { return u32(word * 64 + (~bits).trailing_zeros()) }
+    invariant every seat in 0..word * 64 { @is_taken(seat) }
+
+    if ~bits == 0 { continue }
+    seat = word * 64 + (~bits).trailing_zeros()
+    prove not @is_taken(seat) and (seat == 0 or @is_taken(seat - 1))
+    return u32(seat)
   }
 
   none
 }
 
-fn Stripe.lanes_of(self, seat: Seat) -> edit [u32] {
-  @lanes[Int(seat) * lane_count..(Int(seat) + 1) * lane_count]
+// No seat is taken from this one on.
+inline fn Stripe.end_of_taken(self) -> Size {
+  claim result <= @requests.size and every seat in result..max_seats { not @is_taken(seat) }
+
+  var end: Size = 0
+  for word, bits in @taken {
+    invariant end <= @requests.size and every seat in end..word * 64 { not @is_taken(seat) }
+
+    if bits == 0 { continue }
+    end = word * 64 + bits.bit_width()
+    prove @is_taken(end - 1)
+  }
+
+  end
 }
 
 inline fn Stripe.product_at(self, seat: Seat) -> read Product {
-  @requests[seat].product else panic("a free seat's signature matches nothing")
+  proved require @product_in(seat) is not none
+  claim identical(@product_in(seat), result)
+
+  @requests[seat].product else never
 }
 
-// Calls visit with each seat whose signature shares a bit with the probe in every lane.
-inline fn Stripe.each_candidate(self, probe: Signature, visit: fn(Seat)) {
+// Of the seats from the given one on, finds the first whose signature shares a bit with the probe
+// in every lane.
+inline fn Stripe.next_candidate(self, probe: Signature, from: Size, end: Size) -> Seat? {
+  proved require from <= end <= @requests.size
+    and every seat in end..max_seats { not @is_taken(seat) }
+  claim if result is some(seat) { from <= seat < end and @product_in(seat) is not none }
+  claim every seat in from..(result else max_seats) { not @is_candidate(seat, probe) }
+
+  prove every seat in 0..max_seats {
+    if @is_candidate(seat, probe) { @product_in(seat) is not none }
+  } by {
+    prove seat >= @requests.size or @is_signed_right(seat)
+  }
+
+  for block in from / seats_per_block..end.ceil_div(seats_per_block) {
+    invariant every seat in from..block * seats_per_block { not @is_candidate(seat, probe) }
+
+    first = block * seats_per_block
+    matched = matching(@lanes[first * lane_count..][..64], probe)
+    prove every place in 0..seats_per_block {
+      has_bit(matched, place * lane_count) == @is_candidate(first + place, probe)
+    } by {
+      prove signature_at(@lanes[first * lane_count..][..64], place) == @signature_in(first + place)
+    }
+
+    place = first_place(matched, max(from - first, 0)) else {
+      prove every seat in max(from, first)..first + seats_per_block {
+        not has_bit(matched, (seat - first) * lane_count)
+      }
+
+      continue
+    }
+
+    prove every seat in max(from, first)..first + place {
+      not has_bit(matched, (seat - first) * lane_count)
+    }
+
+    return u32(first + place)
+  }
+
+  none
+}
+
+// Sets every fourth bit, for each of a block's seats that the probe finds.
+inline fn matching(block: [u32], probe: Signature) -> u64 {
+  require block.size == 64
+  claim every place in 0..seats_per_block {
+    has_bit(result, place * lane_count) == probe.finds(signature_at(block, place))
+  }
+
   var wanted = [u32(0); 32]
   for lane in 0..32 { wanted[lane] = probe.lanes[lane % lane_count] }
 
-  for word, bits in @taken {
-    for first in word * 64..word * 64 + bits.bit_width() by seats_per_block {
-      block = @lanes[first * lane_count..][..64]
-      var missed = u64(masks.bitmask_x32(lane => (block[lane] & wanted[lane]) == 0))
-        | (u64(masks.bitmask_x32(lane => (block[32 + lane] & wanted[lane]) == 0)) << 32)
-      missed |= missed >> 1
-      missed |= missed >> 2
-
-      var matched = ~missed & 0x1111_1111_1111_1111
-      while matched != 0 {
-        visit(u32(first + matched.trailing_zeros() / lane_count))
-        matched &= matched - 1
-      }
-    }
+  low = masks.bitmask_x32(lane => (block[lane] & wanted[lane]) == 0)
+  high = masks.bitmask_x32(lane => (block[32 + lane] & wanted[lane]) == 0)
+  missed = join_halves(low, high)
+  prove every lane in 0..64 {
+    has_bit(missed, lane) == ((block[lane] & probe.lanes[lane % lane_count]) == 0)
   }
+
+  none_of_four(missed)
+}
+
+inline fn join_halves(low: u32, high: u32) -> u64 {
+  claim every bit in 0..64 {
+    has_bit(result, bit) == if bit < 32 { has_bit(low, bit) } else { has_bit(high, bit - 32) }
+  }
+
+  u64(low) | (u64(high) << 32)
+}
+
+inline fn none_of_four(bits: u64) -> u64 {
+  claim every place in 0..16 {
+    has_bit(result, place * 4)
+      == not (has_bit(bits, place * 4)
+        or has_bit(bits, place * 4 + 1)
+        or has_bit(bits, place * 4 + 2)
+        or has_bit(bits, place * 4 + 3))
+  }
+
+  pairs = bits | (bits >> 1)
+  ~(pairs | (pairs >> 2))
+}
+
+inline fn first_place(matched: u64, from: Int) -> Int? {
+  require 0 <= from < seats_per_block
+  claim if result is some(place) {
+    from <= place < seats_per_block and has_bit(matched, place * lane_count)
+  }
+
+  claim every place in 0..seats_per_block {
+    if from <= place < (result else seats_per_block) { not has_bit(matched, place * lane_count) }
+  }
+
+  left = matched & (u64(0x1111_1111_1111_1111) <<% (from * lane_count))
+  if left == 0 { none } else { left.trailing_zeros() / lane_count }
 }
 
 // Does nothing if the arrival has left or has its number already.
 pub fn Stripe.set_number(edit self, serial: Int, numbering: Numbering) {
+  claim @keeps_others(old self, -1)
+
   seat = @unnumbered else return
   if serial != @last_serial { return }
 
   @unnumbered = none
   @requests[seat].number = numbering.number
   @requests[seat].may_wait_in_center = not numbering.is_center_empty
-  if edit @shelves is some(shelves) { @requests[seat].shelve(edit shelves, seat, @schema) }
+  prove (old self).is_signed_right(seat)
+  if edit @shelves is some(shelves) { @requests[seat].shelve(edit shelves, seat, @setup.schema) }
 }
 
 // Notes that a search made this many comparisons, and sets up shelves once there have been enough.
 pub fn Stripe.count_comparisons(edit self, count: Int) {
+  claim identical(@requests, old @requests)
+
   if @shelves is not none { return }
-  @comparison_count += count
+  @comparison_count = @comparison_count.saturating_add(count)
   if @comparison_count < max_comparisons { return }
 
-  var shelves = Shelves(@schema.universe)
-  for seat, request in @requests { request.shelve(edit shelves, u32(seat), @schema) }
+  var shelves = Shelves(@setup.schema.universe)
+  for seat, request in @requests {
+    invariant are_shelved(@requests, shelves, @setup.schema, seat)
+
+    prove (old self).is_signed_right(seat)
+    request.shelve(edit shelves, u32(seat), @setup.schema)
+  }
+
   @shelves = Box.of(shelves)
 }
 
@@ -181,25 +439,37 @@ pub fn Stripe.mark_granted(edit self, ticket: Ticket) -> Bool {
 
 // Finds what's in the way of the first of the probed boxes that has a conflict here.
 pub simd fn Stripe.search(self, query: Query) -> Finding {
-  Query { footprint, number, probes } = query
-  var obstacle: Obstacle? = none, comparison_count = 0
-  for probe in probes {
-    if ((probe.stripes >> @id) & 1) == 0 { continue }
-    sides = footprint.box(probe.box)
-    is_write = footprint.is_write(probe.box)
-    seat = if @shelves is some(shelves) {
-      shelves.newest_conflict(sides, is_write, number)?.seat else continue
-    } else {
-      @newest_conflict(sides, is_write, probe.signature, number, edit comparison_count)
-        else continue
-    }
+  claim if result.obstacle is some(found) {
+    @is_right_obstacle(found, query.footprint, query.number)
+  }
 
+  claim every at, probe in query.probes {
+    @is_clear_for(probe, query.footprint, query.number)
+      or (result.obstacle is some(found)
+        and any earlier in 0..=at { found.box == query.probes[earlier].box })
+  }
+
+  claim if result.empty_after is not none {
+    every seat: Int { @product_in(seat) is none }
+  }
+
+  Query { footprint, number, probes } = query
+  if footprint.field_count() != @setup.layout.field_count { panic(wrong_schema) }
+
+  var obstacle: Obstacle? = none, comparison_count = 0
+  for at, probe in probes {
+    invariant obstacle is none
+      and every done in 0..at { @is_clear_for(probes[done], footprint, number) }
+
+    if ((probe.stripes >> @id) & 1) == 0 { continue }
+    if probe.box >= footprint.box_count() { panic("a query's probes are made from its footprint") }
+    (seat, point) = @find_conflict(probe, footprint, number, edit comparison_count) else continue
     obstacle = Obstacle {
       box: probe.box,
       blocker: Ticket { shard: @id, seat, serial: @requests[seat].serial },
       blocker_number: @requests[seat].number,
       is_blocker_waiting: if @requests[seat].is_granted() { false } else { none },
-      point: @product_at(seat).shared_point(sides) else panic("they were found to overlap"),
+      point,
     }
 
     break
@@ -208,9 +478,102 @@ pub simd fn Stripe.search(self, query: Query) -> Finding {
   Finding {
     obstacle,
     unnumbered: if @unnumbered is not none { @last_serial } else { none },
-    empty_after: if @taken.all(bits => bits == 0) { @last_serial } else { none },
+    empty_after: if @end_of_taken() == 0 { @last_serial } else { none },
     comparison_count,
   }
+}
+
+// It names a request here that's before the limit, and a point at which the two conflict.
+pub spec fn Stripe.is_right_obstacle(
+  self,
+  found: Obstacle,
+  footprint: Footprint,
+  limit: Int,
+) -> Bool {
+  found.box < footprint.box_count()
+    and @blocks_at(
+      found.blocker.seat,
+      footprint.sides(found.box),
+      footprint.writes_box(found.box),
+      limit,
+      found.point,
+    )
+    and found.blocker.shard == @id
+    and @has(found.blocker)
+    and found.blocker_number == @requests[found.blocker.seat].number
+}
+
+// If the probe was made for its box, nobody before the limit conflicts with that in this stripe.
+pub spec fn Stripe.is_clear_for(self, probe: Probe, footprint: Footprint, limit: Int) -> Bool {
+  (sides, is_write) = (footprint.sides(probe.box), footprint.writes_box(probe.box))
+  not @setup.layout.is_probe_for(probe, sides, is_write) or every seat: Int {
+    every point: [Coordinate] {
+      not (is_inside(point, @setup.schema.universe)
+        and @setup.layout.stripe_of(point) == @id
+        and @blocks_at(seat, sides, is_write, limit, point))
+    }
+  }
+}
+
+// Finds the newest request before the limit that conflicts with the probe's box, and a point.
+inline fn Stripe.find_conflict(
+  self,
+  probe: Probe,
+  footprint: Footprint,
+  limit: Int,
+  edit comparison_count: Int,
+) -> (Seat, List<Coordinate>)? {
+  proved require probe.box < footprint.box_count()
+    and footprint.field_count() == @setup.layout.field_count
+  claim if result is some((seat, point)) {
+    @blocks_at(seat, footprint.sides(probe.box), footprint.writes_box(probe.box), limit, point)
+  }
+
+  claim if result is none { @is_clear_for(probe, footprint, limit) }
+
+  (sides, is_write) = (footprint.box(probe.box), footprint.is_write(probe.box))
+  if @shelves is some(shelves) {
+    prove every seat: Int {
+      every point: [Coordinate] {
+        if is_inside(point, @setup.schema.universe)
+            and @blocks_at(seat, sides, is_write, limit, point) {
+          any theirs: Int { shelves.is_in_the_way(seat, theirs, sides, is_write, limit) }
+        }
+      }
+    } by {
+      prove shelves.request(seat) is some((_, shelved)) and shelved.has(point, not is_write)
+      shelves.point_is_in_the_way(seat, sides, is_write, limit, point)
+    }
+
+    part = try shelves.newest_conflict(sides, is_write, limit)
+    theirs = shelves.footprint(part.seat)
+    point = box.shared_point(theirs.box(part.box), sides) else never
+    prove theirs.has(point, not is_write)
+    return (part.seat, point)
+  }
+
+  prove every seat: Int {
+    every point: [Coordinate] {
+      if @setup.layout.is_probe_for(probe, sides, is_write)
+          and @blocks_at(seat, sides, is_write, limit, point) {
+        @is_candidate(seat, probe.signature)
+      }
+    }
+  } by {
+    prove @is_signed_right(seat)
+    if @product_in(seat) is some(other) {
+      conflict_is_found(
+        probe.signature,
+        @signature_in(seat),
+        @setup.layout.spot_of(point),
+        is_write,
+        other.is_write,
+      )
+    }
+  }
+
+  seat = try @newest_conflict(sides, is_write, probe.signature, limit, edit comparison_count)
+  (seat, @product_at(seat).shared_point(sides) else never)
 }
 
 inline fn Stripe.newest_conflict(
@@ -221,17 +584,31 @@ inline fn Stripe.newest_conflict(
   limit: Int,
   edit comparison_count: Int,
 ) -> Seat? {
-  var newest: Seat? = none, newest_number = 0
-  @each_candidate(probe, seat => {
+  proved require sides.size == @setup.layout.field_count
+  claim if result is some(seat) { @meets(seat, sides, is_write, limit) }
+  claim if result is none { @has_no_blocker(probe, sides, is_write, limit, max_seats) }
+
+  end = @end_of_taken()
+  var newest: Seat? = none, newest_number = 0, from: Size = 0
+  while @next_candidate(probe, from, end) is some(seat) {
+    invariant from <= end
+    invariant if newest is some(found) {
+      @meets(found, sides, is_write, limit)
+    } else {
+      @has_no_blocker(probe, sides, is_write, limit, from)
+    }
+
+    from = Int(seat) + 1
     number = @requests[seat].number
-    if not (newest_number < number < limit) { return }
+    if number >= limit or (newest is not none and number < newest_number) { continue }
 
     comparison_count += 1
+    prove @is_signed_right(seat)
     product = @product_at(seat)
     if (is_write or product.is_write) and product.overlaps(sides) {
       (newest, newest_number) = (seat, number)
     }
-  })
+  }
 
   newest
 }
@@ -248,13 +625,24 @@ pub fn Stripe.watch(edit self, ticket: Ticket) -> tasks.Notify? {
 
 // Ends a request, granted or not. A second call does nothing.
 pub fn Stripe.release(edit self, ticket: Ticket) {
+  claim @keeps_others(old self, ticket.seat)
+  claim if (old self).has(ticket) {
+    @product_in(ticket.seat) is none
+  } else {
+    identical(self, old self)
+  }
+
   if not @has(ticket) { return }
 
   seat = ticket.seat
   if @unnumbered == seat { @unnumbered = none }
-  @taken[seat / 64] &= ~(u64(1) << (seat % 64))
-  @lanes_of(seat).fill(0)
+  set_taken(edit @taken, seat, false)
+  set_lanes(edit @lanes, seat, blank)
   @requests[seat] = Request {}
   if edit @shelves is some(shelves) { shelves.remove(seat) }
+  prove every other in 0..@requests.size { @is_signed_right(other) } by {
+    prove (old self).is_signed_right(other)
+  }
+
   if not @wakes.is_empty() and @wakes.swap_remove(seat) is some(wake) { wake.wake_all() }
 }

@@ -1,8 +1,6 @@
 import random
-import ./box
-import ./footprint { Footprint, Lock }
-import ./schema { Schema }
-import ./signature { Layout, Probe }
+import ./footprint { Lock }
+import ./signature { Layout }
 import ./wide_world
 
 data Seated { ticket: Ticket, number: Int, footprint: Footprint }
@@ -29,8 +27,7 @@ fn plain_search(seated: [Seated], footprint: Footprint, number: Int) -> (Size, T
 
 fn Stripe.offer(edit self, schema: Schema, locks: [Lock]) -> Admission {
   simple = Product.reduce(schema, locks) else return :turned_away
-  signature = Layout(schema).sign_product(simple.limits, simple.is_write)
-  @admit(StripeOffer { product: Frozen.of(simple), signature })
+  @admit(Frozen.of(simple))
 }
 
 fn numbered(number: Int) -> Numbering { Numbering { number, is_center_empty: true } }
@@ -40,7 +37,7 @@ test "a stripe finds what a comparison of every pair of boxes does, with shelves
 ) {
   schema = wide_world.schema()
   layout = Layout(schema)
-  var rng = random.new(seed), stripe = Stripe(0, Frozen.of(schema)), seated = List<Seated>()
+  var rng = random.new(seed), stripe = Stripe(0, Setup(schema)), seated = List<Seated>()
   first_shelved = rng.below(90)
   for number in 1..=60 {
     if rng.below(3) == 0 and not seated.is_empty() {
@@ -70,7 +67,7 @@ fn write_day(day: Int) -> List<Lock> { [:writing(:exactly("day", day))] }
 
 test "nobody is seated until the last arrival has its number or has left" {
   schema = wide_world.schema()
-  var stripe = Stripe(0, Frozen.of(schema))
+  var stripe = Stripe(0, Setup(schema))
   :seated(first) = stripe.offer(schema, write_day(1)) else panic("it's empty")
   expect stripe.offer(schema, write_day(2)) == :behind(first.serial)
   stripe.set_number(first.serial, numbered(7))
@@ -89,7 +86,7 @@ test "nobody is seated until the last arrival has its number or has left" {
 test "a stripe turns requests away once it's full, or once many look alike" {
   (step, expected) = each((0, max_candidates + 1), (1, max_seats))
   schema = wide_world.schema()
-  var stripe = Stripe(0, Frozen.of(schema)), count = 0
+  var stripe = Stripe(0, Setup(schema)), count = 0
   while stripe.offer(schema, write_day(count * step)) is :seated(ticket) {
     count += 1
     stripe.set_number(ticket.serial, numbered(count))
@@ -100,7 +97,7 @@ test "a stripe turns requests away once it's full, or once many look alike" {
 
 test "shelves are set up after many comparisons, and dropped after many arrivals" {
   schema = wide_world.schema()
-  var stripe = Stripe(0, Frozen.of(schema))
+  var stripe = Stripe(0, Setup(schema))
   stripe.count_comparisons(max_comparisons - 1)
   expect stripe.shelves is none
   stripe.count_comparisons(1)
