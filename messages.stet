@@ -111,6 +111,17 @@ internal type Standing =
 // probes.
 internal data Query { footprint: read Footprint, number: Int, probes: [Probe] }
 
+// A stripe stops at the first probe that has a conflict, so it matters that they're in order.
+internal spec fn Query.is_in_order(self) -> Bool {
+  every last in 0..@probes.size {
+    every first in 0..last { @probes[first].box < @probes[last].box }
+  }
+}
+
+internal spec fn Finding.passes(self, box: Int) -> Bool {
+  not (@obstacle is some(found) and found.box <= box)
+}
+
 internal data Finding {
   obstacle: Obstacle?,
   // The serial of an arrival that was left out, because it has no number yet.

@@ -17,11 +17,13 @@ import ../messages {
   reference_id,
 }
 import ../predlocks { Locks }
+import ./box { Coordinate, is_inside }
 import ./footprint { Footprint, Lock }
 import ./product { Product }
 import ./record { Record }
 import ./schema { Mismatch }
 import ./scope { Scope, Setup }
+import ./signature { Layout, Probe, stripe_count }
 
 // How many of a request's boxes a stripe is asked about at once.
 const boxes_per_query = 32
@@ -75,6 +77,16 @@ fn review(is_setup_shared: Bool) {
 // the task is stopped.
 fn follow(take plan: Plan, locks: [Lock]) -> (Place, Obstacle?) fails Mismatch {
   claim if succeeds and (old plan).locks == locks { result.0.scope.locks == locks }
+
+  // The center is told of every stripe that the request has a record in.
+  claim before Locks.add(_, errand) {
+    errand.cleared == 0 and every point: [Coordinate] {
+      layout = (old plan).setup.layout
+      if point.size == layout.field_count and errand.footprint.has(point, false) {
+        has_bit(errand.stripes, layout.stripe_of(point))
+      }
+    }
+  }
 
   described: ProofOnly<List<Lock>> =
     proof_only(if plan.route is :unreduced { locks } else { plan.locks[..] })
@@ -189,6 +201,25 @@ fn look(setup: Setup, ticket: Ticket) -> Outcome {
 }
 
 fn look_from_stripe(setup: Setup, ticket: Ticket, number: Int, standing: Standing) -> Outcome {
+  // A request that was unsure is granted only once each doubt has been looked into.
+  claim if result is :granted and standing is :unsure(_, _, _) { Locks.mark_granted called }
+  claim before Locks.mark_granted(_, _) {
+    standing is :unsure(product, may_wait_here, may_wait_in_center)
+      and any Product.footprint(listed, _) returned footprint {
+        identical(listed, product)
+          and (not may_wait_in_center or was_cleared_in_center(footprint, number))
+          and (not may_wait_here
+            or are_cleared(
+              setup.layout,
+              footprint,
+              number,
+              u64(1) <<% ticket.shard,
+              0,
+              footprint.box_count(),
+            ))
+      }
+  }
+
   :unsure(product, may_wait_here, may_wait_in_center) = standing else return :granted
   footprint = product.footprint(setup.schema)
   var search = Search {
@@ -208,6 +239,31 @@ fn look_from_stripe(setup: Setup, ticket: Ticket, number: Int, standing: Standin
 }
 
 fn look_from_center(setup: Setup, ticket: Ticket, take inspection: Inspection) -> Outcome {
+  claim if result is :granted { (old inspection).obstacle is none }
+  claim if result is :granted and (old inspection).errand is some(errand) {
+    are_cleared(
+      setup.layout,
+      errand.footprint,
+      ticket.serial,
+      errand.stripes,
+      errand.cleared,
+      errand.footprint.box_count(),
+    )
+  }
+
+  // The center is told to forget only what has been searched.
+  claim before Locks.advance(_, _, stripes, cleared) {
+    (old inspection).errand is some(errand)
+      and are_cleared(
+        setup.layout, errand.footprint, ticket.serial, errand.stripes, errand.cleared, cleared,
+      )
+      and every stripe in 0..stripe_count {
+        if has_bit(errand.stripes, stripe) and not has_bit(stripes, stripe) {
+          was_found_empty(stripe)
+        }
+      }
+  }
+
   var best = take inspection.obstacle
   if inspection.errand is some(errand) {
     var search = Search {
@@ -229,12 +285,95 @@ fn look_from_center(setup: Setup, ticket: Ticket, take inspection: Inspection) -
   :blocked(best else return :granted)
 }
 
+spec fn was_cleared_in_center(footprint: Footprint, number: Int) -> Bool {
+  any Locks.search_center(_, query) returned found {
+    found is none and query.number == number and identical(query.footprint, footprint)
+  }
+}
+
+spec fn was_found_empty(stripe: Int) -> Bool {
+  any Locks.search_stripe(id, _) returned finding {
+    id == stripe and finding.empty_after is not none
+  }
+}
+
+// The stripe was asked about the box, in a way that its claims cover, and found nothing in its way.
+spec fn was_cleared(
+  layout: Layout,
+  footprint: Footprint,
+  number: Int,
+  stripe: Int,
+  box: Int,
+) -> Bool {
+  any Locks.search_stripe(id, query) returned finding {
+    id == stripe and finding.passes(box) and is_asked(query, layout, footprint, number, box)
+  }
+}
+
+spec fn is_asked(
+  query: Query,
+  layout: Layout,
+  footprint: Footprint,
+  number: Int,
+  box: Int,
+) -> Bool {
+  query.number == number
+    and identical(query.footprint, footprint)
+    and query.is_in_order()
+    and any probe in query.probes {
+      probe.box == box
+        and layout.is_probe_for(probe, footprint.sides(box), footprint.writes_box(box))
+    }
+}
+
+spec fn has_record_in(layout: Layout, footprint: Footprint, box: Int, stripe: Int) -> Bool {
+  any point: [Coordinate] {
+    point.size == layout.field_count
+      and is_inside(point, footprint.sides(box))
+      and layout.stripe_of(point) == stripe
+  }
+}
+
+// Each box from start to end is clear in each of the stripes that it has a record in.
+spec fn are_cleared(
+  layout: Layout,
+  footprint: Footprint,
+  number: Int,
+  stripes: u64,
+  start: Int,
+  end: Int,
+) -> Bool {
+  every box in start..end {
+    every stripe in 0..stripe_count {
+      if has_bit(stripes, stripe) and has_record_in(layout, footprint, box, stripe) {
+        was_found_empty(stripe) or was_cleared(layout, footprint, number, stripe, box)
+      }
+    }
+  }
+}
+
 // A search of some stripes for what's in a request's way. It drops those that it finds empty.
 type Search { number: Int, stripes: u64, cleared: Size, best: Obstacle? }
+
+spec fn Search.passes(self, box: Int) -> Bool { not (@best is some(best) and best.box <= box) }
+
+// It has kept any obstacle that it had, or found an earlier one, and dropped only empty stripes.
+spec fn Search.is_no_better_than(self, earlier: Search) -> Bool {
+  @number == earlier.number and not (earlier.best is some(best) and @passes(best.box))
+}
+
+spec fn Search.keeps_stripes(self, earlier: Search) -> Bool {
+  every stripe in 0..stripe_count {
+    not has_bit(earlier.stripes, stripe) or has_bit(@stripes, stripe) or was_found_empty(stripe)
+  }
+}
 
 // A waiter is told of the first of its boxes that has a conflict, and the newest request there. So
 // a long queue for the same records forms a chain, and a release wakes only the next in line.
 fn Search.consider(edit self, take found: Obstacle) {
+  claim identical(self, Search { ..old self, best: @best })
+  claim not @passes((old found).box) and @is_no_better_than(old self)
+
   if @best is some(best)
       and (best.box, -best.blocker_number) <= (found.box, -found.blocker_number) {
     return
@@ -244,21 +383,28 @@ fn Search.consider(edit self, take found: Obstacle) {
 }
 
 fn Search.run(edit self, setup: Setup, footprint: Footprint) {
+  claim @is_no_better_than(old self) and @keeps_stripes(old self)
+  claim are_cleared(
+    setup.layout,
+    footprint,
+    @number,
+    old @stripes,
+    old @cleared,
+    if @best is none { footprint.box_count() } else { @cleared },
+  )
+  claim are_cleared(setup.layout, footprint, @number, old @stripes, old @cleared, @cleared)
+
   while @stripes != 0 {
+    invariant @is_no_better_than(old self) and @keeps_stripes(old self)
+    invariant are_cleared(setup.layout, footprint, @number, old @stripes, old @cleared, @cleared)
+
     end = min(
       @cleared + boxes_per_query,
       if @best is some(best) { best.box + 1 } else { footprint.box_count() },
     )
     if end <= @cleared { return }
 
-    probes = List.filled_by(end - @cleared, at => setup.layout.probe(footprint, @cleared + at))
-    var left: u64 = 0
-    for probe in probes { left |= probe.stripes & @stripes }
-    while left != 0 {
-      @ask(left.trailing_zeros(), Query { footprint, number: @number, probes })
-      left &= left - 1
-    }
-
+    @run_batch(setup.layout, footprint, end)
     if @best is some(best) and best.box < end {
       @cleared = best.box
       return
@@ -268,7 +414,71 @@ fn Search.run(edit self, setup: Setup, footprint: Footprint) {
   }
 }
 
+// Asks about the boxes from the first that isn't cleared up to the end.
+fn Search.run_batch(edit self, layout: Layout, footprint: Footprint, end: Size) {
+  require @cleared < end
+  claim @cleared == old @cleared and @is_no_better_than(old self) and @keeps_stripes(old self)
+  claim every box in @cleared..end {
+    every stripe in 0..stripe_count {
+      if @passes(box)
+          and has_bit(old @stripes, stripe)
+          and has_record_in(layout, footprint, box, stripe) {
+        was_cleared(layout, footprint, @number, stripe, box)
+      }
+    }
+  }
+
+  var probes = List<Probe>(), left: u64 = 0
+  probes.reserve(end - @cleared)
+  for box in @cleared..end {
+    invariant probes.size == box - @cleared
+    invariant every at, probe in probes {
+      probe.box == @cleared + at
+        and layout.is_probe_for(probe, footprint.sides(probe.box), footprint.writes_box(probe.box))
+    }
+
+    invariant every done in @cleared..box {
+      every stripe in 0..stripe_count {
+        if has_record_in(layout, footprint, done, stripe) { has_bit(left, stripe) }
+      }
+    }
+
+    probe = layout.probe(footprint, box)
+    left |= probe.stripes
+    probes.push(probe)
+  }
+
+  query = Query { footprint, number: @number, probes }
+  prove every box in @cleared..end { is_asked(query, layout, footprint, @number, box) } by {
+    prove probes[box - @cleared].box == box
+  }
+
+  left &= @stripes
+  spec wanted = left
+  while left != 0 {
+    invariant @cleared == old @cleared and @is_no_better_than(old self) and @keeps_stripes(old self)
+    invariant every box in @cleared..end {
+      every stripe in 0..stripe_count {
+        if @passes(box) and has_bit(wanted, stripe) and not has_bit(left, stripe) {
+          was_cleared(layout, footprint, @number, stripe, box)
+        }
+      }
+    }
+
+    stripe = left.trailing_zeros()
+    @ask(stripe, query)
+    left &= ~(u64(1) << stripe)
+  }
+}
+
 fn Search.ask(edit self, stripe: StripeId, query: Query) {
+  claim @cleared == old @cleared and @is_no_better_than(old self) and @keeps_stripes(old self)
+  claim any Locks.search_stripe(id, asked) returned finding {
+    id == stripe
+      and identical(asked, query)
+      and not (finding.obstacle is some(found) and @passes(found.box))
+  }
+
   var finding = Locks.search_stripe(stripe, query)
 
   // That arrival may have been given an earlier number than this request. Any after it can't be.

@@ -324,6 +324,22 @@ pub fn Center.inspect(edit self, ticket: Ticket) -> Inspection? {
 
 // Notes how far a search of the stripes got. Returns false if the request has left.
 pub fn Center.advance(edit self, ticket: Ticket, stripes: u64, cleared: Size) -> Bool {
+  claim identical(@shelves, old @shelves)
+
+  // The errand loses only what the search has dealt with.
+  claim if result and (old self).requests[ticket.seat].errand is some(was) {
+    if @requests[ticket.seat].errand is some(now) {
+      identical(now, Errand {
+        ..was,
+        stripes: was.stripes & stripes,
+        cleared: max(was.cleared, cleared),
+      })
+    } else {
+      (was.stripes & stripes) == 0
+        or @request(ticket.seat)?.1.box_count() == max(was.cleared, cleared)
+    }
+  }
+
   if not @has(ticket) { return false }
 
   edit request = @requests[ticket.seat]

@@ -389,6 +389,11 @@ inline fn first_place(matched: u64, from: Int) -> Int? {
 // Does nothing if the arrival has left or has its number already.
 pub fn Stripe.set_number(edit self, serial: Int, numbering: Numbering) {
   claim @keeps_others(old self, -1)
+  claim every seat, request in @requests {
+    was = (old self).requests[seat]
+    request.may_wait_here == was.may_wait_here
+      and (request.may_wait_in_center or not was.may_wait_in_center or numbering.is_center_empty)
+  }
 
   seat = @unnumbered else return
   if serial != @last_serial { return }
@@ -421,6 +426,16 @@ pub fn Stripe.count_comparisons(edit self, count: Int) {
 
 // Returns the request's number and what's known of it, or none if it has left.
 pub fn Stripe.standing(self, ticket: Ticket) -> (Int, Standing)? {
+  claim if result is some((_, standing)) {
+    request = @requests[ticket.seat]
+    match standing {
+      :granted => not request.may_wait_here and not request.may_wait_in_center
+      :unsure(product, here, in_center) => identical(request.product, product)
+        and here == request.may_wait_here
+        and in_center == request.may_wait_in_center
+    }
+  }
+
   if not @has(ticket) { return none }
 
   request = @requests[ticket.seat]
@@ -443,10 +458,10 @@ pub simd fn Stripe.search(self, query: Query) -> Finding {
     @is_right_obstacle(found, query.footprint, query.number)
   }
 
-  claim every at, probe in query.probes {
-    @is_clear_for(probe, query.footprint, query.number)
-      or (result.obstacle is some(found)
-        and any earlier in 0..=at { found.box == query.probes[earlier].box })
+  claim every probe in query.probes {
+    if query.is_in_order() and result.passes(probe.box) {
+      @is_clear_for(probe, query.footprint, query.number)
+    }
   }
 
   claim if result.empty_after is not none {
