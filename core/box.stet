@@ -1,6 +1,8 @@
 // The geometry of boxes. A box is a slice with one Side for each field of a record, and a point is
 // a slice with one Coordinate for each. A box covers a point if every side has its coordinate.
 
+must only panic explicitly
+
 pub type Bit = Int where 0 <= it < 64
 
 // One field's value. A number is its own position, with bit 0. Categories are counted off in blocks

@@ -4,6 +4,8 @@
 
 part proofs/box_index
 
+must only panic explicitly
+
 import masks
 import ./box { Side, do_overlap }
 import ./node { Node, NodeId, first_of, passes, span_of, without }
@@ -43,6 +45,11 @@ pub spec fn BoxIndex.item(self, entry: Int) -> Item? {
   if 0 <= entry < @items.size { @items[entry] } else { none }
 }
 
+// This holds between one call and the next.
+pub spec fn BoxIndex.is_tidy(self) -> Bool {
+  every id in 0..@nodes.size { not @is_bare(id) }
+}
+
 pub spec fn BoxIndex.is_match(self, entry: Int, box: [Side], limit: Int) -> Bool {
   @item(entry) is some(item) and item.stamp < limit and do_overlap(item.box, box)
 }
@@ -55,6 +62,7 @@ pub spec fn BoxIndex.is_container(self, entry: Int, box: [Side]) -> Bool {
 
 // The universe is only a guide. Boxes needn't lie inside it.
 pub fn BoxIndex.new(universe: [Side]) -> BoxIndex {
+  claim result.is_tidy()
   claim result.field_count == universe.size and every entry: Int { result.item(entry) is none }
 
   BoxIndex {
@@ -298,6 +306,8 @@ simd fn BoxIndex.has_container_under(self, id: NodeId, box: [Side]) -> Bool {
 // Full nodes are split on the way down, so a split always finds room in the parent.
 pub fn BoxIndex.insert(edit self, box: [Side], stamp: Int) -> EntryId {
   require box.size == @field_count
+  proved require @is_tidy()
+  claim @is_tidy()
   claim @field_count == old @field_count and (old self).item(result) is none
   claim @item(result) is some(item) and item.box == box and item.stamp == stamp
   claim every other: Int { other == result or @item(other) == (old self).item(other) }
@@ -305,7 +315,7 @@ pub fn BoxIndex.insert(edit self, box: [Side], stamp: Int) -> EntryId {
   if @nodes[@root].size == fanout { @add_level() }
   var id = @root
   while not @nodes[id].is_leaf() {
-    invariant @has_same_items(old self) and @has_room_for(id, box, stamp)
+    invariant @is_tidy() and @has_same_items(old self) and @has_room_for(id, box, stamp)
 
     id = @descend(id, box, stamp)
   }
@@ -316,8 +326,11 @@ pub fn BoxIndex.insert(edit self, box: [Side], stamp: Int) -> EntryId {
 // Picks the child that the box should go under, and makes room for it there.
 fn BoxIndex.descend(edit self, id: NodeId, box: [Side], stamp: Int) -> NodeId {
   proved require box.size == @field_count and @has_room_for(id, box, stamp) and @nodes[id].level > 0
+  proved require @is_tidy()
+  claim @is_tidy()
   claim @has_same_items(old self) and @has_room_for(result, box, stamp)
 
+  prove not @is_bare(id)
   var slot = @best_slot(id, @nodes[id].used_slots(), box)
   prove @is_right_slot(id, slot)
   if @nodes[@nodes[id].children[slot]].size == fanout {
@@ -355,6 +368,7 @@ fn BoxIndex.add_entry(edit self, id: NodeId, box: [Side], stamp: Int) -> EntryId
   proved require box.size == @field_count
     and @has_room_for(id, box, stamp)
     and @nodes[id].level == 0
+  claim @bares_only(old self, -1)
   claim @field_count == old @field_count and (old self).item(result) is none
   claim @item(result) is some(item) and item.box == box and item.stamp == stamp
   claim every other: Int { other == result or @item(other) == (old self).item(other) }
@@ -404,13 +418,25 @@ inline fn stretch(edit bounds: List<Side>, box: [Side]) {
 // A node is freed once it's empty, and isn't merged with another before that.
 pub fn BoxIndex.remove(edit self, entry: EntryId) {
   proved require @item(entry) is not none
+  proved require @is_tidy()
+  claim @is_tidy()
   claim @field_count == old @field_count and @item(entry) is none
   claim every other: Int { other == entry or @item(other) == (old self).item(other) }
 
+  // Doing this first means that the root can't lose its last child.
+  while not @nodes[@root].is_leaf() and @nodes[@root].size == 1 {
+    invariant @is_tidy() and @has_same_items(old self)
+
+    @remove_level()
+  }
+
+  prove not @is_bare(@root)
   var id = @remove_entry(entry)
   spec removed = self
   while @nodes[id].parent is some(parent) {
     invariant id < @nodes.size and @has_same_items(removed)
+    invariant every other in 0..@nodes.size { other == id or not @is_bare(other) }
+    invariant @nodes[@root].is_leaf() or @nodes[@root].size >= if id == @root { 1 } else { 2 }
 
     prove @is_attached_or_empty(id)
     slot = @nodes[parent].slot_of(id)
@@ -418,17 +444,13 @@ pub fn BoxIndex.remove(edit self, entry: EntryId) {
 
     id = parent
   }
-
-  while not @nodes[@root].is_leaf() and @nodes[@root].size == 1 {
-    invariant @has_same_items(removed)
-
-    @remove_level()
-  }
 }
 
 // Returns the leaf that it was in.
 fn BoxIndex.remove_entry(edit self, entry: EntryId) -> NodeId {
   proved require @item(entry) is not none
+  claim @root == old @root and @bares_only(old self, -1)
+  claim @nodes[@root].is_leaf() or identical(@nodes[@root], (old self).nodes[@root])
   claim result < @nodes.size and @field_count == old @field_count and @item(entry) is none
   claim every other: Int { other == entry or @item(other) == (old self).item(other) }
 
@@ -443,7 +465,10 @@ fn BoxIndex.remove_entry(edit self, entry: EntryId) -> NodeId {
 
 fn BoxIndex.free_child(edit self, id: NodeId, slot: Slot) {
   proved require @is_branch(id, slot) and @size_under(id, slot) == 0
-  claim @has_same_items(old self) and @nodes.size == old @nodes.size
+  claim @has_same_items(old self) and @nodes.size == old @nodes.size and @root == old @root
+  claim @bares_only(old self, id) and not @is_bare((old self).nodes[id].children[slot])
+  claim @nodes[@root].level == (old self).nodes[@root].level
+  claim @nodes[@root].size == (old self).nodes[@root].size - Int(id == @root)
 
   prove @is_right_slot(id, slot)
   child = @nodes[id].children[slot]
@@ -453,12 +478,8 @@ fn BoxIndex.free_child(edit self, id: NodeId, slot: Slot) {
 }
 
 fn BoxIndex.best_slot(self, id: NodeId, choices: u16, box: [Side]) -> Slot {
-  proved require id < @nodes.size and box.size == @field_count
+  proved require id < @nodes.size and box.size == @field_count and choices != 0
   claim has_bit(choices, result)
-
-  if choices == 0 {
-    panic("a node above the leaves is freed with its last child")
-  }
 
   @yardstick.best_slot(@nodes[id].rows, @nodes[id].newest, choices, box)
 }
@@ -517,6 +538,7 @@ fn BoxIndex.add_node(edit self, level: Size) -> NodeId {
 
 // Puts a new root above the old one.
 fn BoxIndex.add_level(edit self) {
+  claim @bares_only(old self, -1)
   claim @has_same_items(old self) and @nodes[@root].size == 1
 
   old_root = @root
@@ -530,7 +552,7 @@ fn BoxIndex.add_level(edit self) {
 // Makes the root's only child the root.
 fn BoxIndex.remove_level(edit self) {
   proved require @nodes[@root].level > 0 and @nodes[@root].size == 1
-  claim @has_same_items(old self)
+  claim @has_same_items(old self) and @bares_only(old self, -1)
 
   prove @is_right_slot(@root, 0)
   old_root = @root
@@ -547,6 +569,7 @@ fn BoxIndex.split_child(edit self, id: NodeId, slot: Slot) -> Slot {
     and @size_under(id, slot) == fanout
   claim @keeps_levels_above(old self, id) and @is_branch(id, slot) and @is_branch(id, result)
   claim @size_under(id, slot) < fanout and @size_under(id, result) < fanout
+  claim @bares_only(old self, -1)
 
   prove @is_right_slot(id, slot)
   full = @nodes[id].children[slot]
@@ -556,6 +579,13 @@ fn BoxIndex.split_child(edit self, id: NodeId, slot: Slot) -> Slot {
   // Going backward, a removal only moves a child that stays.
   for from in reverse 0..fanout {
     invariant @keeps_levels_above(old self, id) and @can_move(id, slot, new_slot)
+    invariant every other in 0..@nodes.size {
+      (old self).is_bare(other)
+        or not @is_bare(other)
+        or other == @nodes[id].children[slot]
+        or other == @nodes[id].children[new_slot]
+    }
+
     invariant @size_under(id, slot) + @size_under(id, new_slot) == fanout
       and @size_under(id, slot) >= from
     invariant every done in from..fanout {
@@ -579,6 +609,7 @@ fn BoxIndex.add_sibling(edit self, id: NodeId, slot: Slot) -> Slot {
   proved require @is_branch(id, slot) and @nodes[id].size < fanout
   claim @keeps_levels_above(old self, id) and @can_move(id, slot, result)
   claim @size_under(id, slot) == (old self).size_under(id, slot) and @size_under(id, result) == 0
+  claim @bares_only(old self, @nodes[id].children[result])
 
   prove @is_right_slot(id, slot)
   child = @nodes[id].children[slot]
@@ -638,6 +669,8 @@ fn BoxIndex.move_child(edit self, id: NodeId, slot: Slot, new_slot: Slot, from: 
   claim @keeps_levels_above(old self, id) and @can_move(id, slot, new_slot)
   claim @size_under(id, slot) == (old self).size_under(id, slot) - 1
   claim @size_under(id, new_slot) == (old self).size_under(id, new_slot) + 1
+  claim @nodes[id].children == (old self).nodes[id].children
+    and @bares_only(old self, @nodes[id].children[slot])
 
   (source, target) = (@nodes[id].children[slot], @nodes[id].children[new_slot])
   prove @is_right_slot(id, slot) and @is_right_slot(id, new_slot) and @is_right_slot(source, from)

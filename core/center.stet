@@ -5,6 +5,9 @@
 
 part proofs/center
 
+// A panic while a shard is being changed would end the process.
+must only panic explicitly
+
 import tasks
 import ../messages {
   Errand, Inspection, Numbering, Obstacle, Query, Seat, StripeId, Ticket, center_id,
@@ -187,7 +190,7 @@ fn Center.put_in_line(edit self, offer: Errand) -> Ticket {
   @shelves.add(seat, number, offer.footprint)
   @next_number += 1
   @request_count += 1
-  @wide_count += Int(offer.stripes.count_ones() > 1)
+  if offer.stripes.count_ones() > 1 { @wide_count += 1 }
   prove every other: Int { @is_shelved_right(other) } by { prove before.is_shelved_right(other) }
   prove if conflict is some((_, blocker)) {
     blocker.ticket.seat != seat and blocker.ticket.serial < number

@@ -1,5 +1,7 @@
 // What a request reads and writes, as boxes.
 
+must only panic explicitly
+
 import ./box { Coordinate, Side, is_inside }
 import ./condition { Condition }
 import ./record { Record }
@@ -187,7 +189,8 @@ pub fn Footprint.box_count(self) -> Size { @box_count }
 pub fn Footprint.is_write(self, number: Size) -> Bool { number < @write_count }
 
 pub fn Footprint.box(self, number: Size) -> [Side] {
-  claim number < @box_count and result == @sides(number)
+  require number < @box_count
+  claim result == @sides(number)
 
   if @is_write(number) {
     @writes.region.box(number)
@@ -197,6 +200,7 @@ pub fn Footprint.box(self, number: Size) -> [Side] {
 }
 
 pub fn Footprint.covers(self, point: [Coordinate], for_writing: Bool) -> Bool {
+  require point.size == @field_count()
   claim result == @has(point, for_writing)
 
   proof @is_its_regions(point, for_writing)

@@ -1,5 +1,7 @@
 // A node of the index, which keeps the hull of each of its children.
 
+must only panic explicitly
+
 import masks
 import ./box { Side }
 import ./row { Row, Slot, Span, fanout }

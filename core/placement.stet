@@ -5,6 +5,8 @@
 // don't depend on a field's unit. Where volumes tie, as they do for a queue of identical boxes, it
 // keeps stamps that are close together in the same node.
 
+must only panic explicitly
+
 import ./box { Side }
 import ./row { Row, Slot, fanout }
 
@@ -26,6 +28,8 @@ pub fn Yardstick.new(universe: [Side]) -> Yardstick {
 }
 
 pub fn Yardstick.volume(self, box: [Side]) -> F64 {
+  proved require box.size == @field_count()
+
   var volume = whole_volume
   for field, side in box {
     volume *= @scales[field] * value_count(side.low, side.high, side.bits)

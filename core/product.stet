@@ -5,6 +5,8 @@
 // It's only a shortcut. It has the same boxes as the request's Footprint, in the same order, and
 // any request for which that would be hard to ensure is left to Footprint.
 
+must only panic explicitly
+
 import ./box { Coordinate, Side, is_inside }
 import ./condition { Condition }
 import ./footprint { Footprint, Lock, is_locked_at }

@@ -1,5 +1,7 @@
 // A set of records, kept as a union of boxes.
 
+must only panic explicitly
+
 import ./box { Coordinate, Side, do_overlap, is_inside }
 import ./box_index { BoxIndex }
 import ./placement { Yardstick }
@@ -41,9 +43,14 @@ proof fn boxes_lie_apart(a: Int, b: Int, size: Int) {
   claim (a + 1) * size == a * size + size
 }
 
-pub fn Region.empty(field_count: Size) -> Region { Region { field_count } }
+pub fn Region.empty(field_count: Size) -> Region {
+  require field_count > 0
+
+  Region { field_count }
+}
 
 pub fn Region.of_box(box: [Side]) -> Region {
+  require box.size > 0
   claim result.field_count == box.size and result.box_count() == 1 and result.sides_of(0) == box
   claim every point: [Coordinate] { result.has(point) == is_inside(point, box) }
 
@@ -431,7 +438,9 @@ pub fn PrunedRegion.new(take region: Region, universe: [Side]) -> PrunedRegion {
   var kept = Region.empty(region.field_count), index = BoxIndex(universe)
   order = region.largest_first(universe)
   for at, (_, candidate) in order {
-    invariant kept.field_count == region.field_count and is_index_of(index, kept)
+    invariant kept.field_count == region.field_count
+      and is_index_of(index, kept)
+      and index.is_tidy()
     invariant every point: [Coordinate] {
       kept.has(point) == any done in 0..at { is_inside(point, order[done].1) }
     }
@@ -468,6 +477,8 @@ proof fn container_has_point(index: BoxIndex, region: Region, sides: [Side], poi
 }
 
 pub fn PrunedRegion.empty(field_count: Size) -> PrunedRegion {
+  require field_count > 0
+
   PrunedRegion { region: Region.empty(field_count), index: none }
 }
 

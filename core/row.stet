@@ -1,5 +1,7 @@
 // How a node of the index stores its children's hulls.
 
+must only panic explicitly
+
 import ./box { Side }
 
 // The most children that a node has.

@@ -1,5 +1,7 @@
 // The boxes of some requests, in R-trees. Each is stamped with its request's number.
 
+must only panic explicitly
+
 import ../messages { Seat }
 import ./box { Coordinate, Side, do_overlap, is_inside, shared_point_is_overlap }
 import ./box_index { BoxIndex, EntryId }
@@ -21,7 +23,7 @@ pub type Shelves {
   writers: Shelf,
   seats: List<Filed> = [],
 }
-  claim @readers.index.field_count == @field_count and @writers.index.field_count == @field_count
+  claim @readers.is_for(@field_count) and @writers.is_for(@field_count)
   claim every filed in @seats {
     if filed.footprint is some(footprint) {
       filed.entries.size == footprint.box_count() and footprint.field_count() == @field_count
@@ -30,6 +32,10 @@ pub type Shelves {
     }
   }
   claim @readers.agrees_with(@seats, false) and @writers.agrees_with(@seats, true)
+
+spec fn Shelf.is_for(self, field_count: Int) -> Bool {
+  @index.field_count == field_count and @index.is_tidy()
+}
 
 // The shelf has just the seats' entries for its kind of access, and knows whose each is.
 spec fn Shelf.agrees_with(self, seats: [Filed], is_write: Bool) -> Bool {
@@ -115,14 +121,15 @@ pub fn Shelves.new(universe: [Side]) -> Shelves {
 }
 
 pub fn Shelves.footprint(self, seat: Seat) -> read Footprint {
+  proved require @request(seat) is not none
   claim @request(seat) is some((_, footprint)) and identical(footprint, result)
   claim result.field_count() == @field_count
 
-  @seats.get(seat)?.footprint else panic("the seat is taken")
+  @seats[seat].footprint else never
 }
 
 pub fn Shelves.add(edit self, seat: Seat, number: Int, take footprint: Frozen<Footprint>) {
-  require footprint.field_count() == @field_count
+  proved require @request(seat) is none and footprint.field_count() == @field_count
   claim @field_count == old @field_count
   claim @request(seat) is some((given, kept)) and given == number and identical(kept, old footprint)
   claim every other: Int {
@@ -130,13 +137,11 @@ pub fn Shelves.add(edit self, seat: Seat, number: Int, take footprint: Frozen<Fo
   }
 
   @seats.grow_to(Int(seat) + 1, Filed {})
-  if @seats[seat].footprint is not none { panic("the seat is free") }
   @seats[seat].number = number
   @seats[seat].footprint = footprint
   spec start = @seats
   for box in 0..footprint.box_count() {
-    invariant @readers.index.field_count == @field_count
-      and @writers.index.field_count == @field_count
+    invariant @readers.is_for(@field_count) and @writers.is_for(@field_count)
     invariant differ_only_in_entries(@seats, start, seat) and @seats[seat].entries.size == box
     invariant @readers.agrees_with(@seats, false) and @writers.agrees_with(@seats, true)
 
@@ -162,10 +167,9 @@ inline fn Shelf.file(edit self, edit seats: List<Filed>, part: Part, footprint: 
     and identical(kept, footprint)
   proved require seats[part.seat].entries.size == part.box
     and part.box < footprint.box_count()
-    and footprint.field_count() == @index.field_count
+    and @is_for(footprint.field_count())
   proved require @agrees_with(seats, footprint.writes_box(part.box))
-  claim @agrees_with(seats, footprint.writes_box(part.box))
-    and @index.field_count == old @index.field_count
+  claim @agrees_with(seats, footprint.writes_box(part.box)) and @is_for(footprint.field_count())
   claim differ_only_in_entries(seats, old seats, part.seat)
     and seats[part.seat].entries.size == part.box + 1
   claim every box in 0..part.box {
@@ -188,8 +192,7 @@ pub fn Shelves.remove(edit self, seat: Seat) {
   if seat >= @seats.size { return }
   footprint = @seats[seat].footprint else return
   while @seats[seat].entries.last() is some(entry) {
-    invariant @readers.index.field_count == @field_count
-      and @writers.index.field_count == @field_count
+    invariant @readers.is_for(@field_count) and @writers.is_for(@field_count)
     invariant differ_only_in_entries(@seats, old @seats, seat)
     invariant @readers.agrees_with(@seats, false) and @writers.agrees_with(@seats, true)
 

@@ -6,6 +6,8 @@
 // Each deals a field's values out among its bits, and sets those that the request has. If two
 // requests conflict, they share a bit in every lane.
 
+must only panic explicitly
+
 import arrays
 import ./box { Coordinate, Side, is_inside }
 import ./footprint { Footprint }
@@ -172,14 +174,16 @@ fn shift_for(whole: Side) -> Int { max(u64.wrap(whole.high -% whole.low).bit_wid
 
 // Returns a bit for each stripe that the box has records in.
 fn Layout.stripes_of_box(self, box: [Side]) -> u64 {
+  require box.size == @field_count
   claim every point: [Coordinate] {
-    if box.size == @field_count and is_inside(point, box) { has_bit(result, @stripe_of(point)) }
+    if is_inside(point, box) { has_bit(result, @stripe_of(point)) }
   }
 
   @key.bits(box[@key.field])
 }
 
 pub fn Layout.stripes_of_footprint(self, footprint: Footprint) -> u64 {
+  require footprint.field_count() == @field_count
   claim every point: [Coordinate] {
     if point.size == @field_count and footprint.has(point, false) {
       has_bit(result, @stripe_of(point))
@@ -213,10 +217,9 @@ pub fn Layout.stripes_of_product(self, limits: [Limit]) -> u64 {
 }
 
 fn Layout.sign_box(self, box: [Side], is_write: Bool) -> Signature {
+  require box.size == @field_count
   claim every point: [Coordinate] {
-    if box.size == @field_count and is_inside(point, box) {
-      result.marks(@spot_of(point), is_write)
-    }
+    if is_inside(point, box) { result.marks(@spot_of(point), is_write) }
   }
 
   sign(is_write, arrays.map(@lanes, dealer => dealer.bits(box[dealer.field])))
@@ -232,6 +235,7 @@ pub spec fn Layout.is_probe_for(self, probe: Probe, box: [Side], is_write: Bool)
 }
 
 pub fn Layout.probe(self, footprint: Footprint, number: Size) -> Probe {
+  require footprint.field_count() == @field_count and number < footprint.box_count()
   claim result.box == number
     and @is_probe_for(result, footprint.sides(number), footprint.writes_box(number))
 

@@ -10,6 +10,9 @@
 
 part proofs/stripe
 
+// A panic while a shard is being changed would end the process.
+must only panic explicitly
+
 import masks
 import tasks
 import ../messages {

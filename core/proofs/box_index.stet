@@ -75,6 +75,15 @@ spec fn BoxIndex.has_right_free_entries(self) -> Bool {
 
 // Edits
 
+// An insert couldn't go down from such a node. An edit may leave one for a moment.
+spec fn BoxIndex.is_bare(self, id: Int) -> Bool {
+  0 <= id < @nodes.size and @nodes[id].level > 0 and @nodes[id].size == 0 and not @is_spare(id)
+}
+
+spec fn BoxIndex.bares_only(self, earlier: BoxIndex, allowed: Int) -> Bool {
+  every id in 0..@nodes.size { id == allowed or earlier.is_bare(id) or not @is_bare(id) }
+}
+
 spec fn BoxIndex.has_same_items(self, earlier: BoxIndex) -> Bool {
   @field_count == earlier.field_count and every entry: Int { @item(entry) == earlier.item(entry) }
 }
