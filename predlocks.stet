@@ -146,6 +146,9 @@ pub fn Wait.until_granted(take self, timeout: Duration = forever) -> Grant fails
 pub fn Wait.poll(take self, timeout: Duration = 0s) -> Answer uses Locks, tasks {
   claim result.locks() == (old self).place.scope.locks
 
+  // Neither a wakeup nor the end of a sleep is taken for a grant.
+  claim if result is :granted(_) { arbiter.was_seen_granted((old self).place.key.ticket) }
+
   Wait { place, .. } = take self
   obstacle = tasks.limit_waits(timeout, () => place.wait_for_turn())
   answer(place, obstacle)

@@ -148,16 +148,26 @@ fn settle(take place: Place) -> (Place, Obstacle?) {
   (place, obstacle)
 }
 
+pub spec fn was_seen_granted(ticket: Ticket) -> Bool {
+  any look(_, asked) returned outcome { asked == ticket and outcome is :granted }
+}
+
 // Returns none if the request is granted.
 pub fn Place.obstacle(self) -> Obstacle? {
+  claim if result is none { was_seen_granted(@key.ticket) }
+
   if not Locks.has(@key.ticket.shard, @key) { panic(wrong_table) }
   @explain(look(@scope.setup, @key.ticket))
 }
 
 // Finds out whether the blocker is waiting too. If that has just left, it looks for another.
 fn Place.explain(self, take first: Outcome) -> Obstacle? {
+  claim if result is none { (old first) is :granted or was_seen_granted(@key.ticket) }
+
   var outcome = first
   loop {
+    invariant outcome is not :granted or (old first) is :granted or was_seen_granted(@key.ticket)
+
     obstacle = match take outcome {
       :blocked(found) => found
       :granted => return none
@@ -180,6 +190,8 @@ pub fn Place.sample(self, obstacle: Obstacle) -> Record {
 
 // Sleeps until each blocker in turn has left. If a sleep is cut short, returns what's in the way.
 pub fn Place.wait_for_turn(self) -> Obstacle? {
+  claim if result is none { was_seen_granted(@key.ticket) }
+
   loop {
     blocker = Key { ..@key, ticket: (try @obstacle()).blocker }
     shard = blocker.ticket.shard
@@ -467,7 +479,7 @@ fn Search.run_batch(edit self, layout: Layout, footprint: Footprint, end: Size) 
 
     stripe = left.trailing_zeros()
     @ask(stripe, query)
-    left &= ~(u64(1) << stripe)
+    left &= left - 1
   }
 }
 

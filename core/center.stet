@@ -13,7 +13,8 @@ import ../messages {
   Errand, Inspection, Numbering, Obstacle, Query, Seat, StripeId, Ticket, center_id,
 }
 import ./box { Coordinate, is_inside }
-import ./footprint { Footprint }
+import ./footprint { Footprint, Lock, is_locked, locks_mean_the_same }
+import ./record { Record }
 import ./schema { Schema }
 import ./shelves { Part, Shelves }
 import ./signature { stripe_count }

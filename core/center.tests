@@ -1,8 +1,6 @@
 import random { Rng }
-import ./footprint { Lock }
-import ./record { Record }
 import ./schema { Field }
-import ./small_world { is_locked, is_written }
+import ./small_world { is_written }
 
 // The plain version knows a request as the records that it covers, by their places in a list of
 // all records.
@@ -18,7 +16,7 @@ data PlainRequest {
 fn plain_request(ticket: Ticket, locks: [Lock], records: [Record]) -> PlainRequest {
   var request = PlainRequest { ticket, locks: copy locks, locked: Set(), written: Set() }
   for place, record in records {
-    if is_locked(record, locks) { request.locked.add(place) }
+    if small_world.is_locked(record, locks) { request.locked.add(place) }
     if is_written(record, locks) { request.written.add(place) }
   }
 
@@ -67,7 +65,8 @@ fn expect_same_state(edit center: Center, schema: Schema, live: [PlainRequest]) 
 
     sample = schema.record_at(obstacle.point)
     expect schema.point_of(sample) succeeds
-    expect is_locked(sample, request.locks) and is_locked(sample, blocker.locks)
+    expect small_world.is_locked(sample, request.locks)
+      and small_world.is_locked(sample, blocker.locks)
     expect is_written(sample, request.locks) or is_written(sample, blocker.locks)
   }
 }

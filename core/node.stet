@@ -113,6 +113,13 @@ pub inline fn without(slots: u16, slot: Slot) -> u16 {
   slots & ~(u16(1) << slot)
 }
 
+inline fn without_first(slots: u16) -> u16 {
+  require slots != 0
+  claim result == without(slots, first_of(slots)) and result < slots
+
+  slots & (slots - 1)
+}
+
 pub inline fn Node.newest_of(self, slots: u16) -> Slot {
   proved require slots != 0
   claim has_bit(slots, result)
@@ -120,7 +127,7 @@ pub inline fn Node.newest_of(self, slots: u16) -> Slot {
     if has_bit(slots, slot) { @newest[slot] <= @newest[result] }
   }
 
-  var newest = first_of(slots), rest = without(slots, newest)
+  var newest = first_of(slots), rest = without_first(slots)
   while rest != 0 {
     invariant has_bit(slots, newest)
     invariant every slot in 0..fanout {
@@ -133,7 +140,7 @@ pub inline fn Node.newest_of(self, slots: u16) -> Slot {
 
     slot = first_of(rest)
     if @newest[slot] > @newest[newest] { newest = slot }
-    rest = without(rest, slot)
+    rest = without_first(rest)
   }
 
   newest

@@ -576,6 +576,7 @@ pub spec fn Product.meets(self, other: [Side]) -> Bool {
 
 pub fn Product.overlaps(self, other: [Side]) -> Bool {
   require other.size == @field_count
+  claim never panics
   claim result == @meets(other)
   claim every point: [Coordinate] {
     if is_inside(point, other) and is_within(point, @limits) { result }

@@ -76,6 +76,14 @@ internal spec fn coordinate_of(number: Int) -> Coordinate {
 }
 
 pub fn Schema.new(take fields: List<Field>) -> Schema fails SchemaError {
+  claim if succeeds {
+    result.universe.size == (old fields).size and every at, field in old fields {
+      result.field_names.list[at] == field.name
+        and field.has_names(result.categories[at])
+        and field.has_side(result.universe[at])
+    }
+  }
+
   if fields.is_empty() { fail :no_fields }
 
   field_names = Names(fields.map(field => field.name)) catch Repeated(repeated) {

@@ -609,6 +609,7 @@ inline fn Stripe.newest_conflict(
   end = @end_of_taken()
   var newest: Seat? = none, newest_number = 0, from: Size = 0
   while @next_candidate(probe, from, end) is some(seat) {
+    decreases end - from
     invariant from <= end
     invariant if newest is some(found) {
       @meets(found, sides, is_write, limit)

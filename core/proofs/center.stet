@@ -97,3 +97,39 @@ proof fn Center.clear_boxes_have_no_conflict(self, footprint: Footprint, number:
     }
   }
 }
+
+// The harm, in a caller's terms. If the center finds nothing in my way, then no possible record is
+// both mine and an earlier request's there, unless we both only read it.
+pub proof fn Center.no_record_is_shared(
+  self,
+  schema: Schema,
+  mine: [Lock],
+  footprint: Footprint,
+  number: Int,
+  theirs: [Lock],
+  seat: Seat,
+  record: Record,
+) {
+  require footprint.is_of(mine, schema), @is_right_answer(none, footprint, number)
+  require @request(seat) is some((earlier, other))
+    and earlier < number
+    and other.is_of(theirs, schema)
+  require schema.is_possible(record)
+  claim not (is_locked(mine, record, for_writing: true)
+    and is_locked(theirs, record, for_writing: false))
+  claim not (is_locked(mine, record, for_writing: false)
+    and is_locked(theirs, record, for_writing: true))
+
+  point = schema.point_for(record)
+  schema.has_point_for(record)
+  prove every for_writing: Bool {
+    footprint.has(point, for_writing) == is_locked(mine, record, for_writing)
+      and @request(seat) is some((_, other))
+      and other.has(point, for_writing) == is_locked(theirs, record, for_writing)
+  } by {
+    locks_mean_the_same(mine, schema, record, point, for_writing)
+    locks_mean_the_same(theirs, schema, record, point, for_writing)
+  }
+
+  prove not @blocks_at(seat, footprint, number, point)
+}
