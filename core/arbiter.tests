@@ -234,6 +234,47 @@ test "it holds while stripes are setting up shelves" (jobs: Jobs) with Referees 
   }))
 }
 
+// A Grant can't leave its thread, so this one is put in the table with no Place to release it.
+fn hold_for_good(lock: Lock) {
+  :to_stripe(stripe, product) =
+    Locks.plan(reference_id, [lock]).route else panic("it's in one region")
+  number_for_another(stripe, take_seat(stripe, product)?.serial else panic("the stripe has room"))
+}
+
+test "a stripe that's found empty isn't forgotten if a request arrives meanwhile" {
+  simulate(only: [], () => {
+    predlocks.acquire([writing_regions(1)]).release()
+    cores.each(2, thread => {
+      if thread == 0 { return hold_for_good(writing_regions(1)) }
+      predlocks.acquire([writing_regions(6)], 0s).release()
+    })
+
+    expect predlocks.request([writing_regions(5)]) is :waiting(_)
+  })
+}
+
+test "a waiter that's leaving is never taken for a holder" {
+  regions = each(1, 5)
+  simulate(only: [], () => {
+    holder = predlocks.acquire([writing_regions(1)])
+    cores.each(2, _ => {
+      :waiting(wait) = predlocks.request([writing_regions(regions)]) else panic("it's held")
+      expect wait.conflict.is_blocker_waiting == (wait.conflict.blocker != holder.number())
+    })
+  })
+}
+
+test "a release wakes every reader that sleeps behind it, in a stripe or in the center" {
+  regions = each(1, 5)
+  start = Clock.monotonic()
+  _ = tasks.map_index(4, number => {
+    job = Job { regions, is_write: number == 0, is_impatient: false }
+    _grant = predlocks.acquire([job.lock()], 1h)
+    expect Clock.monotonic() - start == if job.is_write { 0s } else { 1s }
+    _ = tasks.sleep(1s)
+  })
+}
+
 // A thread that has been seated, and then stalls before it has asked for its number.
 fn stall(locks: [Lock]) -> Place {
   (table_id, setup, route) = Locks.plan(reference_id, locks).into_parts()

@@ -467,8 +467,8 @@ pub simd fn Stripe.search(self, query: Query) -> Finding {
     }
   }
 
-  claim if result.empty_after is not none {
-    every seat: Int { @product_in(seat) is none }
+  claim if result.empty_after is some(arrival_count) {
+    arrival_count == @last_serial and every seat: Int { @product_in(seat) is none }
   }
 
   Query { footprint, number, probes } = query
