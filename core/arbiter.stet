@@ -166,8 +166,6 @@ fn Place.explain(self, take first: Outcome) -> Obstacle? {
 
   var outcome = first
   loop {
-    invariant outcome is not :granted or (old first) is :granted or was_seen_granted(@key.ticket)
-
     obstacle = match take outcome {
       :blocked(found) => found
       :granted => return none
@@ -461,14 +459,11 @@ fn Search.run_batch(edit self, layout: Layout, footprint: Footprint, end: Size) 
   }
 
   query = Query { footprint, number: @number, probes }
-  prove every box in @cleared..end { is_asked(query, layout, footprint, @number, box) } by {
-    prove probes[box - @cleared].box == box
-  }
+  prove every box in @cleared..end { is_asked(query, layout, footprint, @number, box) }
 
   left &= @stripes
   spec wanted = left
   while left != 0 {
-    invariant @cleared == old @cleared and @is_no_better_than(old self) and @keeps_stripes(old self)
     invariant every box in @cleared..end {
       every stripe in 0..stripe_count {
         if @passes(box) and has_bit(wanted, stripe) and not has_bit(left, stripe) {

@@ -106,9 +106,6 @@ simd fn BoxIndex.search(self, id: NodeId, box: [Side], limit: Int, edit best: Ma
   var candidates =
     node.overlapping(masks.bitmask_x16(slot => node.oldest[slot] < limit), box, @bounds)
   spec first_candidates = candidates
-  prove every slot in 0..fanout {
-    has_bit(candidates, slot) == (node.oldest[slot] < limit and @is_candidate(id, slot, box))
-  }
 
   prove every slot in 0..fanout {
     if node.oldest[slot] < limit { slot < node.size }
@@ -131,7 +128,6 @@ simd fn BoxIndex.search(self, id: NodeId, box: [Side], limit: Int, edit best: Ma
 
   // Going from the newest child to the oldest lets the first match rule out most of the rest.
   while candidates != 0 {
-    invariant @improves(best, old best, box, limit)
     invariant every slot in 0..fanout {
       if has_bit(candidates, slot) {
         has_bit(first_candidates, slot)
@@ -149,7 +145,6 @@ simd fn BoxIndex.search(self, id: NodeId, box: [Side], limit: Int, edit best: Ma
       return
     }
 
-    prove @is_right_slot(id, slot)
     @search(node.children[slot], box, limit, edit best)
     prove @is_searched(id, slot, box, limit, best)
     candidates = without(candidates, slot)
@@ -199,9 +194,6 @@ simd fn BoxIndex.list_overlaps_under(self, id: NodeId, box: [Side], edit stamps:
 
   node = @nodes[id]
   var candidates = node.overlapping(node.used_slots(), box, @bounds)
-  prove every slot in 0..fanout {
-    has_bit(candidates, slot) == (slot < node.size and @is_candidate(id, slot, box))
-  }
 
   prove every slot in 0..fanout {
     every entry: Int {
@@ -212,11 +204,6 @@ simd fn BoxIndex.list_overlaps_under(self, id: NodeId, box: [Side], edit stamps:
   }
 
   while candidates != 0 {
-    invariant every stamp in stamps { @has_stamp(stamp) }
-    invariant every stamp: Int {
-      if (old stamps).has(stamp) { stamps.has(stamp) }
-    }
-
     invariant every slot in 0..fanout {
       if has_bit(candidates, slot) { slot < node.size }
     }
@@ -230,7 +217,6 @@ simd fn BoxIndex.list_overlaps_under(self, id: NodeId, box: [Side], edit stamps:
     }
 
     slot = first_of(candidates)
-    prove @is_right_slot(id, slot)
     if node.is_leaf() {
       prove @item(node.children[slot])?.stamp == node.newest[slot] by { @leaf_has_stamp(id, slot) }
       stamps.push(node.newest[slot])
@@ -315,6 +301,7 @@ pub fn BoxIndex.insert(edit self, box: [Side], stamp: Int) -> EntryId {
   if @nodes[@root].size == fanout { @add_level() }
   var id = @root
   while not @nodes[id].is_leaf() {
+    // Each hull is widened before the one below it, so the tree is right at every step.
     invariant @is_tidy() and @has_same_items(old self) and @has_room_for(id, box, stamp)
 
     id = @descend(id, box, stamp)
@@ -330,9 +317,7 @@ fn BoxIndex.descend(edit self, id: NodeId, box: [Side], stamp: Int) -> NodeId {
   claim @is_tidy()
   claim @has_same_items(old self) and @has_room_for(result, box, stamp)
 
-  prove not @is_bare(id)
   var slot = @best_slot(id, @nodes[id].used_slots(), box)
-  prove @is_right_slot(id, slot)
   if @nodes[@nodes[id].children[slot]].size == fanout {
     new_slot = @split_child(id, slot)
     prove @is_expected(id, box, stamp)
@@ -359,8 +344,6 @@ fn BoxIndex.widen(edit self, id: NodeId, slot: Slot, box: [Side], stamp: Int) {
     every at in 0..@nodes[other].size { @is_right_slot(other, at) }
   } by {
     prove (old self).is_right_slot(other, at)
-    cases other == id
-    cases @nodes[other].children[at] == id
   }
 }
 
@@ -407,12 +390,7 @@ inline fn stretch(edit bounds: List<Side>, box: [Side]) {
   proved require box.size == bounds.size
   claim is_bounded(box, bounds) and is_bounded(old bounds, bounds)
 
-  for field, side in box {
-    invariant is_bounded(old bounds, bounds)
-    invariant every done in 0..field { Span.of(bounds[done]).contains(Span.of(box[done])) }
-
-    bounds[field] = bounds[field].hull(side)
-  }
+  for field, side in box { bounds[field] = bounds[field].hull(side) }
 }
 
 // A node is freed once it's empty, and isn't merged with another before that.
@@ -430,11 +408,8 @@ pub fn BoxIndex.remove(edit self, entry: EntryId) {
     @remove_level()
   }
 
-  prove not @is_bare(@root)
   var id = @remove_entry(entry)
-  spec removed = self
   while @nodes[id].parent is some(parent) {
-    invariant id < @nodes.size and @has_same_items(removed)
     invariant every other in 0..@nodes.size { other == id or not @is_bare(other) }
     invariant @nodes[@root].is_leaf() or @nodes[@root].size >= if id == @root { 1 } else { 2 }
 
@@ -454,7 +429,6 @@ fn BoxIndex.remove_entry(edit self, entry: EntryId) -> NodeId {
   claim result < @nodes.size and @field_count == old @field_count and @item(entry) is none
   claim every other: Int { other == entry or @item(other) == (old self).item(other) }
 
-  prove @is_right_entry(entry)
   id = @leaf_of_entry[entry]
   slot = @nodes[id].slot_of(entry)
   @nodes[id].swap_remove(slot)
@@ -491,17 +465,11 @@ fn BoxIndex.refit(edit self, id: NodeId, slot: Slot) -> ignorable Bool {
 
   prove @is_right_slot(id, slot)
   has_changed = fit(edit @nodes, id, slot, @nodes[id].children[slot])
-  prove every axis in -1..@field_count {
-    (old self).nodes[id].span(slot, axis).contains(@nodes[id].span(slot, axis))
-  }
 
-  prove (old self).is_held(id, slot, @nodes[id])
   prove every other in 0..@nodes.size {
     every at in 0..@nodes[other].size { @is_right_slot(other, at) }
   } by {
     prove (old self).is_right_slot(other, at)
-    cases other == id
-    cases @nodes[other].children[at] == id
   }
 
   has_changed
@@ -526,7 +494,6 @@ fn BoxIndex.add_node(edit self, level: Size) -> NodeId {
   }
 
   if @free_nodes.pop() is some(id) {
-    prove (old self).is_spare(id)
     @nodes[id].set_level(level)
     return id
   }
@@ -554,7 +521,6 @@ fn BoxIndex.remove_level(edit self) {
   proved require @nodes[@root].level > 0 and @nodes[@root].size == 1
   claim @has_same_items(old self) and @bares_only(old self, -1)
 
-  prove @is_right_slot(@root, 0)
   old_root = @root
   @root = @nodes[old_root].children[0]
   @nodes[@root].set_parent(none)
@@ -571,7 +537,6 @@ fn BoxIndex.split_child(edit self, id: NodeId, slot: Slot) -> Slot {
   claim @size_under(id, slot) < fanout and @size_under(id, result) < fanout
   claim @bares_only(old self, -1)
 
-  prove @is_right_slot(id, slot)
   full = @nodes[id].children[slot]
   leaving = @yardstick.best_split(@nodes[full].rows, @nodes[full].newest)
   new_slot = @add_sibling(id, slot)
@@ -650,14 +615,6 @@ fn BoxIndex.add_sibling(edit self, id: NodeId, slot: Slot) -> Slot {
     }
   }
 
-  prove every other in 0..@nodes.size {
-    every at in 0..@nodes[other].size { @is_right_slot(other, at) }
-  } by {
-    prove (other == id and at == new_slot) or before.is_right_slot(other, at)
-    cases other == id
-    cases @nodes[other].children[at] == id
-  }
-
   new_slot
 }
 
@@ -678,9 +635,6 @@ fn BoxIndex.move_child(edit self, id: NodeId, slot: Slot, new_slot: Slot, from: 
   prove not @nodes[target].has_child(moved)
   @nodes.edit_two(target, source, (to, other) => to.push_from(other, from))
   @nodes[source].swap_remove(from)
-  prove every axis in -1..@field_count {
-    @nodes[source].is_inside(@nodes[id].span(new_slot, axis), axis)
-  }
 
   if @nodes[source].is_leaf() {
     @leaf_of_entry[moved] = target

@@ -219,9 +219,6 @@ fn Center.unused_seat(edit self) -> Seat {
   if @free_seats.pop() is some(seat) { return seat }
   seat = u32.of(@requests.size) else panic("the center has fewer than 2^32 requests")
   @requests.push(Request {})
-  prove every other: Int { @is_shelved_right(other) } by {
-    prove (old self).is_shelved_right(other)
-  }
 
   seat
 }
@@ -236,7 +233,6 @@ fn Center.find_blocker(edit self, ticket: Ticket) -> Blocker? {
     @requests[ticket.seat].cleared == @requests[ticket.seat].box_count
   }
 
-  prove @is_shelved_right(ticket.seat) and @knows_its_way(ticket.seat)
   request = @requests[ticket.seat]
   if request.cleared == request.box_count { return none }
   if request.blocker is some(known) and @has(known.ticket) { return known }
@@ -244,14 +240,6 @@ fn Center.find_blocker(edit self, ticket: Ticket) -> Blocker? {
   conflict = @first_conflict(@shelves.footprint(ticket.seat), request.cleared, ticket.serial)
   @requests[ticket.seat].cleared = conflict?.0 else @requests[ticket.seat].box_count
   @requests[ticket.seat].blocker = conflict?.1
-  prove @knows_its_way(ticket.seat)
-  prove every other in 0..@requests.size { @knows_its_way(other) } by {
-    prove (old self).knows_its_way(other)
-  }
-
-  prove every other: Int { @is_shelved_right(other) } by {
-    prove (old self).is_shelved_right(other)
-  }
 
   conflict?.1
 }
@@ -277,13 +265,9 @@ pub fn Center.release(edit self, ticket: Ticket) {
   request.errand = none
   @request_count -= 1
   @free_seats.push(seat)
-  prove every other: Int { @is_shelved_right(other) } by {
-    prove (old self).is_shelved_right(other)
-  }
 
   prove every other in 0..@requests.size { @knows_its_way(other) } by {
     prove (old self).knows_its_way(other)
-    cases other == seat
   }
 }
 
@@ -299,7 +283,6 @@ pub fn Center.watch(edit self, ticket: Ticket) -> tasks.Notify? {
 pub fn Center.has(self, ticket: Ticket) -> Bool {
   claim result == (@request(ticket.seat)?.0 == ticket.serial)
 
-  prove @is_shelved_right(ticket.seat)
   @requests.get(ticket.seat)?.number == ticket.serial
 }
 
@@ -307,7 +290,6 @@ fn Center.ticket_at(self, seat: Seat) -> Ticket {
   proved require @request(seat) is not none
   claim @has(result) and result.seat == seat and result.shard == center_id
 
-  prove @is_shelved_right(seat)
   number = @requests[seat].number else never
   Ticket { shard: center_id, seat, serial: number }
 }
@@ -362,13 +344,7 @@ fn Center.obstacle(edit self, ticket: Ticket) -> Obstacle? {
 
   found = @find_blocker(ticket)
   prove @is_shelved_right(ticket.seat) and @knows_its_way(ticket.seat)
-  blocker = found else {
-    proof if @request(ticket.seat) is some((number, footprint)) {
-      @clear_boxes_have_no_conflict(footprint, number)
-    }
-
-    return none
-  }
+  blocker = found else return none
 
   number = @requests[ticket.seat].cleared
   _ = @find_blocker(blocker.ticket)
@@ -380,10 +356,7 @@ pub fn Center.search(self, query: Query) -> Obstacle? {
   claim @is_right_answer(result, query.footprint, query.number)
 
   if query.footprint.field_count() != @shelves.field_count { panic(wrong_schema) }
-  (box, blocker) = @first_conflict(query.footprint, 0, query.number) else {
-    proof @clear_boxes_have_no_conflict(query.footprint, query.number)
-    return none
-  }
+  (box, blocker) = @first_conflict(query.footprint, 0, query.number) else return none
 
   @describe(query.footprint, query.number, box, blocker)
 }
@@ -403,6 +376,7 @@ fn Center.first_conflict(self, footprint: Footprint, start: Size, limit: Int) ->
   }
 
   for number in start..footprint.box_count() {
+    // This is what a request remembers as cleared.
     invariant every box in start..number { is_clear(@shelves, footprint, limit, box) }
 
     Part { seat, box } = @shelves.newest_conflict(
@@ -429,8 +403,6 @@ fn Center.describe(
 
   theirs = @shelves.footprint(blocker.ticket.seat)
   point = box.shared_point(theirs.box(blocker.box), footprint.box(box_number)) else never
-  prove theirs.has(point, theirs.writes_box(blocker.box)) and theirs.has(point, false)
-  prove footprint.has(point, footprint.writes_box(box_number)) and footprint.has(point, false)
   Obstacle {
     box: box_number,
     blocker: blocker.ticket,

@@ -88,17 +88,7 @@ internal fn Condition.add_to(self, edit region: Region, schema: Schema) fails Mi
 
   // allow(may-not-terminate): each call goes into a part of the condition
   if self is :any_of(alternatives) {
-    for done, alternative in alternatives {
-      invariant region.field_count == old region.field_count
-      invariant every point: [Coordinate] {
-        region.has(point)
-          == ((old region).has(point)
-            or (is_inside(point, schema.universe)
-              and any at in 0..done { alternatives[at].holds_at(schema, point) }))
-      }
-
-      alternative.add_to(edit region, schema)
-    }
+    for alternative in alternatives { alternative.add_to(edit region, schema) }
 
     return
   }
@@ -132,7 +122,6 @@ fn Condition.narrow(self, edit region: Region, schema: Schema) fails Mismatch {
     :at_most(name, high) => narrow_to_range(edit region, schema, name, Int.min_value(), high)
     :one_of(name, categories) => narrow_to_categories(edit region, schema, name, categories)
     :all_of(parts) => for done, part in parts {
-      invariant region.field_count == old region.field_count
       invariant every point: [Coordinate] {
         region.has(point)
           == ((old region).has(point) and every at in 0..done { parts[at].holds_at(schema, point) })
@@ -162,12 +151,6 @@ fn narrow_to_range(edit region: Region, schema: Schema, name: Str, low: Int, hig
   }
 
   field = schema.find_number_field(name)
-  prove field < schema.universe.size and schema.universe[field].bits == 1
-  prove every point: [Coordinate] {
-    if is_inside(point, schema.universe) {
-      point[field].bit == 0 and schema.number_in(point, name) == point[field].position
-    }
-  }
 
   if low <= high { region.narrow(field, Side { low, high, bits: 1 }) } else { region.truncate(0) }
 }
@@ -193,13 +176,6 @@ fn narrow_to_categories(edit region: Region, schema: Schema, name: Str, categori
     }
 
     values.push(schema.find_category(field, category))
-  }
-
-  prove every point: [Coordinate] {
-    if point.size == schema.universe.size {
-      values.has(point[field])
-        == any category in categories { schema.has_category(point, name, category) }
-    }
   }
 
   blocks = sides_of(values)

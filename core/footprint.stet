@@ -105,8 +105,6 @@ proof fn Footprint.is_its_regions(self, point: [Coordinate], for_writing: Bool) 
   prove every number in 0..@reads.region.box_count() {
     @sides(number + @write_count) == @reads.region.sides_of(number)
   }
-
-  prove every number in 0..@write_count { @sides(number) == @writes.region.sides_of(number) }
 }
 
 // Both requests have the point, and at least one of them writes it.
@@ -119,8 +117,6 @@ pub fn Footprint.new(schema: Schema, locks: [Lock]) -> Footprint fails Mismatch 
 
   var reads = Region.empty(schema.universe.size), writes = Region.empty(schema.universe.size)
   for done, lock in locks {
-    invariant reads.field_count == schema.universe.size
-      and writes.field_count == schema.universe.size
     invariant every point: [Coordinate] {
       writes.has(point)
         == (is_inside(point, schema.universe) and any at in 0..done {

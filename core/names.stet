@@ -51,10 +51,6 @@ pub fn Names.new(list: [Text]) -> Names fails Repeated {
   starts.reserve(list.size)
   for done, name in list {
     invariant starts.size == done + 1 and starts[done] == text.size
-    invariant every number in 0..done {
-      starts[number] <= starts[number + 1] <= text.size
-        and text.bytes[starts[number]..starts[number + 1]] == list[number].bytes
-    }
 
     text.add(name)
     starts.push(text.size)

@@ -129,7 +129,6 @@ pub inline fn Node.newest_of(self, slots: u16) -> Slot {
 
   var newest = first_of(slots), rest = without_first(slots)
   while rest != 0 {
-    invariant has_bit(slots, newest)
     invariant every slot in 0..fanout {
       if has_bit(rest, slot) {
         has_bit(slots, slot)
@@ -271,17 +270,7 @@ pub fn Node.widen(edit self, slot: Slot, box: [Side], stamp: Int) {
 
 // Gives one slot a new span in each row.
 inline fn set_all(edit rows: List<Row>, slot: Slot, next: pure fn(Size, Span) -> Span) {
-  for field in 0..rows.size {
-    invariant rows.size == old rows.size
-    invariant every at in 0..rows.size {
-      every other in 0..fanout {
-        was = (old rows)[at].span(other)
-        rows[at].span(other) == if at < field and other == slot { next(at, was) } else { was }
-      }
-    }
-
-    rows[field].set(slot, next(field, rows[field].span(slot)))
-  }
+  for field in 0..rows.size { rows[field].set(slot, next(field, rows[field].span(slot))) }
 }
 
 // The span contains all of the node's hulls.
@@ -306,7 +295,6 @@ pub simd fn Node.fit(edit self, slot: Slot, child: Node) -> Bool {
   stamps = child.stamps()
   var has_changed = stamps.low != @oldest[slot] or stamps.high != @newest[slot]
   for field in 0..@rows.size {
-    invariant @differs_only_in(old self, slot)
     invariant every done in 0..field { child.is_inside(@span(slot, done), done) }
     invariant every done in 0..field {
       every outer: Span {
@@ -369,18 +357,6 @@ pub fn Node.swap_remove(edit self, slot: Slot) {
 
   last: Slot = @size - 1
   for field in 0..@rows.size {
-    invariant @rows.size == old @rows.size
-    invariant every done in 0..@rows.size {
-      every at in 0..fanout {
-        @rows[done].span(at)
-          == if done < field and at == last {
-            Span {}
-          } else {
-            (old @rows)[done].span(if done < field and at == slot { last } else { at })
-          }
-      }
-    }
-
     edit row = @rows[field]
     row.set(slot, row.span(last))
     row.set(last, Span {})

@@ -67,8 +67,6 @@ pub simd fn Yardstick.best_slot(
 
   var best: Slot = choices.trailing_zeros()
   for slot in best + 1..fanout {
-    invariant has_bit(choices, best)
-
     if ((choices >> slot) & 1) == 0 { continue }
     cost = (grown[slot] - volumes[slot], volumes[slot], stamps[best])
     if cost < (grown[best] - volumes[best], volumes[best], stamps[slot]) { best = slot }
@@ -97,8 +95,6 @@ pub fn Yardstick.best_split(self, rows: [Row], stamps: [Int; fanout]) -> u16 {
   by_stamp = sorted_slots((a, b) => stamps[a] < stamps[b])
   var best = @best_cut(rows, by_stamp, fanout - min_share)
   for row in rows {
-    invariant is_split(best.leaving)
-
     if row.is_uniform() { continue }
     order = sorted_slots((a, b) => {
       (row.lows[a], row.highs[a], row.bits[a]) < (row.lows[b], row.highs[b], row.bits[b])

@@ -128,15 +128,6 @@ spec fn Limit.has(self, point: [Coordinate]) -> Bool {
   @field < point.size and @side.has(point[@field])
 }
 
-// Its open choice is that of the condition.
-spec fn Draft.chooses(self, start: Size, schema: Schema, condition: Condition) -> Bool {
-  every point: [Coordinate] {
-    if is_inside(point, schema.universe) {
-      @is_chosen(start, point) == condition.holds_at(schema, point)
-    }
-  }
-}
-
 // allow(deep-input): levels_left limits the depth
 fn Draft.narrow(edit self, schema: Schema, condition: Condition, levels_left: Size) -> Bool
     fails Mismatch {
@@ -147,7 +138,6 @@ fn Draft.narrow(edit self, schema: Schema, condition: Condition, levels_left: Si
   :all_of(parts) = condition else return @add_choice(schema, condition)
   if levels_left == 0 { return false }
   for done, part in parts {
-    invariant @is_tidy(schema)
     invariant every point: [Coordinate] {
       if is_inside(point, schema.universe) {
         is_within(point, @used())
@@ -180,8 +170,6 @@ fn Draft.add_choice(edit self, schema: Schema, condition: Condition) -> Bool fai
   }
 
   if not is_choice or @size == start { return false }
-  prove @chooses(start, schema, condition)
-  prove @limits[..start] == (old self).used()
   @close_choice(start, proof_only(schema))
 }
 
@@ -220,7 +208,6 @@ inline fn Draft.add_categories(edit self, schema: Schema, name: Str, categories:
   start = @size
   for at in 0..count {
     invariant start <= @size <= start + at
-    invariant every kept in 0..start { @limits[kept] == (old self).limits[kept] }
     invariant every added in start..@size {
       @limits[added].field == field and @limits[added].side.low == @limits[added].side.high
     }
@@ -319,14 +306,7 @@ fn Draft.add_ranges(edit self, schema: Schema, alternatives: [Condition]) -> Boo
   }
 
   start = @size
-  for done, alternative in alternatives {
-    invariant @has_open_choice(old self, start, schema)
-    invariant every point: [Coordinate] {
-      if is_inside(point, schema.universe) {
-        @is_chosen(start, point) == any at in 0..done { alternatives[at].holds_at(schema, point) }
-      }
-    }
-
+  for alternative in alternatives {
     if not @add_range(schema, alternative, start) { return false }
   }
 
@@ -359,21 +339,8 @@ inline fn Draft.add_range(edit self, schema: Schema, condition: Condition, start
     :one_of(_, _) | :all_of(_) | :any_of(_) => return false
   }
 
-  prove field < schema.universe.size and schema.universe[field].bits == 1
-  prove every point: [Coordinate] {
-    if is_inside(point, schema.universe) {
-      point[field].bit == 0
-        and condition.holds_at(schema, point) == (low <= point[field].position <= high)
-    }
-  }
-
   if low > high { return true }
   side = schema.universe[field].intersection(Side { low, high, bits: 1 }) else return true
-  prove every point: [Coordinate] {
-    if is_inside(point, schema.universe) {
-      condition.holds_at(schema, point) == side.has(point[field])
-    }
-  }
 
   if @size > start {
     edit previous = @limits[@size - 1]
@@ -460,12 +427,7 @@ pub fn Product.covers(self, schema: Schema, record: Record) -> Bool fails Mismat
   claim if succeeds { result == @allows_record(schema, record) }
 
   var is_covered = true
-  for at in 0..record.values.size {
-    invariant every done in 0..at { schema.located_at(record, done) is not none }
-    invariant is_covered == every done in 0..at { @allows_value(schema, record, done) }
-
-    is_covered &= @covers_value(schema, record, at)
-  }
+  for at in 0..record.values.size { is_covered &= @covers_value(schema, record, at) }
 
   schema.check_complete(record)
   is_covered
@@ -486,10 +448,6 @@ pub fn Product.still_covers(self, schema: Schema, before: Record, after: Record)
     is_same = at < before.values.size
       and before.values.key_at(at) == after.values.key_at(at)
       and before.values.value_at(at) == after.values.value_at(at)
-    prove if is_same {
-      schema.located_at(after, at) == schema.located_at(before, at)
-        and @allows_value(schema, before, at)
-    }
 
     if not is_same { is_covered &= @covers_value(schema, after, at) }
   }
@@ -546,10 +504,7 @@ pub fn Product.conflicts_with(self, other: Product) -> Bool {
       }
     }
   } by {
-    if @clashes_at(other, point) {
-      prove is_allowed(@limits, limit.field, point[limit.field])
-      prove is_allowed(other.limits, limit.field, point[limit.field])
-    }
+    if @clashes_at(other, point) { prove is_allowed(@limits, limit.field, point[limit.field]) }
   }
 
   (@is_write or other.is_write) and @has_choices(limit => other.leaves_room_for(limit))
@@ -624,7 +579,6 @@ pub fn Product.shared_point(self, other: [Side]) -> List<Coordinate>? {
 
   var chosen = copy other
   for at, limit in reverse @limits {
-    invariant chosen.size == other.size
     invariant every field in 0..other.size { chosen[field].intersection(other[field]) is not none }
     invariant every done in at..@limits.size {
       not @limits[done].meets(other[@limits[done].field]) or any choice in @limits {
@@ -636,20 +590,6 @@ pub fn Product.shared_point(self, other: [Side]) -> List<Coordinate>? {
   }
 
   box.shared_point(chosen, other)
-}
-
-proof fn with_choice(limits: [Limit], start: Int, end: Int, point: [Coordinate]) {
-  require 0 <= start < end <= limits.size, limits[start].field < point.size
-  require every at in 0..end { (limits[at].field == limits[start].field) == (at >= start) }
-  claim is_within(point, limits[..end])
-    == (is_within(point, limits[..start])
-      and any at in start..end { limits[at].side.has(point[limits[start].field]) })
-
-  prove every field in 0..point.size {
-    field == limits[start].field
-      or is_allowed(limits[..end], field, point[field])
-        == is_allowed(limits[..start], field, point[field])
-  }
 }
 
 // Lists the boxes that the product stands for.
@@ -665,7 +605,6 @@ pub fn Product.footprint(self, schema: Schema) -> Footprint {
 
   var region = Region.of_box(schema.universe), start: Size = 0
   while start < @limits.size {
-    invariant region.field_count == @field_count and start <= @limits.size
     invariant start == @limits.size
       or every done in 0..start { @limits[done].field != @limits[start].field }
     invariant every point: [Coordinate] {
@@ -680,23 +619,12 @@ pub fn Product.footprint(self, schema: Schema) -> Footprint {
       region.narrow(field, @limits[start].side)
     } else {
       choices = @limits[start..end].map(limit => limit.side)
-      prove every at in start..end { choices[at - start] == @limits[at].side }
       region.narrow_to_any(field, choices)
     }
 
     prove every point: [Coordinate] {
       region.has(point)
         == (before.has(point) and any at in start..end { @limits[at].side.has(point[field]) })
-    }
-
-    prove every point: [Coordinate] {
-      if point.size == @field_count {
-        is_within(point, @limits[..end])
-          == (is_within(point, @limits[..start])
-            and any at in start..end { @limits[at].side.has(point[field]) })
-      }
-    } by {
-      with_choice(@limits, start, end, point)
     }
 
     start = end

@@ -35,14 +35,6 @@ spec fn Region.keeps_others(self, earlier: Region, changed: Int) -> Bool {
   }
 }
 
-proof fn boxes_lie_apart(a: Int, b: Int, size: Int) {
-  require size > 0
-  claim if a < b { (a + 1) * size <= b * size }
-  claim if b < a { (b + 1) * size <= a * size }
-  claim if a >= 0 { a * size >= 0 }
-  claim (a + 1) * size == a * size + size
-}
-
 pub fn Region.empty(field_count: Size) -> Region {
   require field_count > 0
 
@@ -80,9 +72,6 @@ inline fn Region.push(edit self, box: [Side]) {
   @sides.extend(box)
   @count += 1
   prove @sides_of(@count - 1) == box
-  prove every number in 0..@count - 1 { @sides_of(number) == (old self).sides_of(number) } by {
-    boxes_lie_apart(number, @count - 1, @field_count)
-  }
 }
 
 inline fn Region.set_side(edit self, number: Size, field: Size, side: Side) {
@@ -90,14 +79,7 @@ inline fn Region.set_side(edit self, number: Size, field: Size, side: Side) {
   claim @count == old @count and @keeps_others(old self, number)
   claim @sides_of(number) == (old self).sides_of(number).with_item_at(field, side)
 
-  proof boxes_lie_apart(number, @count, @field_count)
   @sides[number * @field_count + field] = side
-  prove every other in 0..@count {
-    other == number or @sides_of(other) == (old self).sides_of(other)
-  } by {
-    boxes_lie_apart(other, number, @field_count)
-    boxes_lie_apart(other, @count, @field_count)
-  }
 }
 
 inline fn Region.copy_box(edit self, from: Size, to: Size) {
@@ -106,27 +88,15 @@ inline fn Region.copy_box(edit self, from: Size, to: Size) {
     and @keeps_others(old self, to)
     and @sides_of(to) == (old self).sides_of(from)
 
-  proof boxes_lie_apart(from, @count, @field_count)
-  proof boxes_lie_apart(to, from, @field_count)
   @sides.copy_items(from * @field_count, to * @field_count, @field_count)
-  prove every other in 0..@count {
-    other == to or @sides_of(other) == (old self).sides_of(other)
-  } by {
-    boxes_lie_apart(other, to, @field_count)
-    boxes_lie_apart(other, @count, @field_count)
-  }
 }
 
 pub inline fn Region.truncate(edit self, count: Size) {
   proved require count <= @count
   claim @count == count and @keeps_others(old self, -1)
 
-  proof boxes_lie_apart(count, @count, @field_count)
   @sides.truncate(count * @field_count)
   @count = count
-  prove every number in 0..count { @sides_of(number) == (old self).sides_of(number) } by {
-    boxes_lie_apart(number, count, @field_count)
-  }
 }
 
 pub fn Region.add_all(edit self, take other: Region) {
@@ -142,7 +112,6 @@ pub fn Region.add_all(edit self, take other: Region) {
   }
 
   for number in 0..other.count {
-    invariant @field_count == old @field_count and @count > 0
     invariant every point: [Coordinate] {
       @has(point) == ((old self).has(point) or other.has_before(number, point))
     }
@@ -163,7 +132,6 @@ fn Region.join_to_last(edit self, next: [Side]) -> Bool {
   last = @box(@count - 1)
   var different: Size? = none
   for field, side in next {
-    invariant different is none or different is some(found) and found < field
     invariant every done in 0..field { different == done or next[done] == last[done] }
 
     if side == last[field] { continue }
@@ -171,17 +139,10 @@ fn Region.join_to_last(edit self, next: [Side]) -> Bool {
     different = field
   }
 
-  field = different else {
-    prove next == last
-    return true
-  }
+  field = different else return true
 
   joined = last[field].union(next[field]) else return false
   @set_side(@count - 1, field, joined)
-  prove every point: [Coordinate] {
-    is_inside(point, @sides_of(@count - 1))
-      == (is_inside(point, (old self).sides_of(@count - 1)) or is_inside(point, next))
-  }
 
   true
 }
@@ -202,16 +163,10 @@ pub fn Region.narrow(edit self, field: Size, limit: Side) {
       @has_before(kept, point) == ((old self).has_before(number, point) and limit.has(point[field]))
     }
 
-    spec before = self
     side = @box(number)[field].intersection(limit) else continue
     if kept < number { @copy_box(number, kept) }
     @set_side(kept, field, side)
-    prove every point: [Coordinate] {
-      is_inside(point, @sides_of(kept))
-        == (is_inside(point, (old self).sides_of(number)) and limit.has(point[field]))
-    }
 
-    prove every point: [Coordinate] { @has_before(kept, point) == before.has_before(kept, point) }
     kept += 1
   }
 
@@ -230,7 +185,6 @@ pub fn Region.narrow_to_any(edit self, field: Size, choices: [Side]) {
   var copies = Region.empty(@field_count)
   copies.sides.reserve(@sides.size.saturating_mul(choices.size))
   for number in 0..@count {
-    invariant copies.field_count == @field_count
     invariant every point: [Coordinate] {
       copies.has(point)
         == (@has_before(number, point) and any choice in choices { choice.has(point[field]) })
@@ -238,7 +192,6 @@ pub fn Region.narrow_to_any(edit self, field: Size, choices: [Side]) {
 
     spec before = copies
     for at, choice in choices {
-      invariant copies.field_count == @field_count
       invariant every point: [Coordinate] {
         copies.has(point)
           == (before.has(point)
@@ -263,9 +216,6 @@ inline fn Region.push_narrowed(edit self, box: [Side], field: Size, limit: Side)
   side = box[field].intersection(limit) else return
   @push(box)
   @set_side(@count - 1, field, side)
-  prove every point: [Coordinate] {
-    is_inside(point, @sides_of(@count - 1)) == (is_inside(point, box) and limit.has(point[field]))
-  }
 }
 
 // Keeps only the records that are in the other region too. This is where the number of boxes can
@@ -285,14 +235,12 @@ pub fn Region.intersect(edit self, take other: Region, universe: [Side]) {
   index = theirs.index else return @add_intersections(pruned, theirs.region)
   var overlaps = List<Int>()
   for number in 0..pruned.count {
-    invariant @field_count == old @field_count
     invariant every point: [Coordinate] {
       @has(point) == (pruned.has_before(number, point) and theirs.region.has(point))
     }
 
     sides = pruned.box(number)
     index.list_overlaps(sides, edit overlaps)
-    prove every overlap in overlaps { 0 <= overlap < theirs.region.count }
     prove every at in 0..theirs.region.count {
       if do_overlap(theirs.region.sides_of(at), sides) { overlaps.has(at) }
     }
@@ -315,7 +263,6 @@ fn Region.add_listed_intersections(edit self, sides: [Side], other: Region, numb
   }
 
   for at, number in numbers {
-    invariant @field_count == old @field_count
     invariant every point: [Coordinate] {
       @has(point)
         == ((old self).has(point)
@@ -325,14 +272,6 @@ fn Region.add_listed_intersections(edit self, sides: [Side], other: Region, numb
 
     @add_intersection(sides, other.box(number))
   }
-
-  prove every point: [Coordinate] {
-    every at in 0..other.count {
-      if is_inside(point, sides) and is_inside(point, other.sides_of(at)) { numbers.has(at) }
-    }
-  } by {
-    box.shared_point_is_overlap(point, other.sides_of(at), sides)
-  }
 }
 
 fn Region.add_intersections(edit self, a: Region, b: Region) {
@@ -341,14 +280,8 @@ fn Region.add_intersections(edit self, a: Region, b: Region) {
   claim every point: [Coordinate] { @has(point) == (a.has(point) and b.has(point)) }
 
   for in_a in 0..a.count {
-    invariant @field_count == old @field_count
-    invariant every point: [Coordinate] {
-      @has(point) == (a.has_before(in_a, point) and b.has(point))
-    }
-
     spec before = self
     for in_b in 0..b.count {
-      invariant @field_count == old @field_count
       invariant every point: [Coordinate] {
         @has(point)
           == (before.has(point)
@@ -493,7 +426,6 @@ pub fn PrunedRegion.of_disjoint(take region: Region, universe: [Side]) -> Pruned
   sorted.sides.reserve(region.sides.size)
   order = region.largest_first(universe)
   for at, (_, next) in order {
-    invariant sorted.field_count == region.field_count
     invariant every point: [Coordinate] {
       sorted.has(point) == any done in 0..at { is_inside(point, order[done].1) }
     }

@@ -79,13 +79,6 @@ pub inline fn Row.hull(self) -> Span {
 
   var low = Int.max_value(), high = Int.min_value(), bits: u64 = 0
   for slot in 0..fanout {
-    invariant every done in 0..slot { Span { low, high, bits }.contains(@span(done)) }
-    invariant every outer: Span {
-      if every done in 0..slot { outer.contains(@span(done)) } {
-        outer.contains(Span { low, high, bits })
-      }
-    }
-
     low = min(low, @lows[slot])
     high = max(high, @highs[slot])
     bits |= @bits[slot]

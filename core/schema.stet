@@ -312,16 +312,11 @@ internal fn Schema.point_of(self, record: Record) -> List<Coordinate> fails Mism
 
   var point = List.filled(@universe.size, Coordinate { position: 0, bit: 0 })
   for at in 0..record.values.size {
-    invariant point.size == @universe.size
     invariant every done in 0..at {
       @located_at(record, done) is some((field, value)) and point[field] == value
     }
 
-    prove @located_at(record, at) == @located(record.values.key_at(at), record.values.value_at(at))
     (field, coordinate) = @locate(record.values.key_at(at), record.values.value_at(at))
-    prove every done in 0..at { @located_at(record, done)?.0 != field } by {
-      if @located_at(record, done)?.0 == field { @fields_differ(record, done, at) }
-    }
 
     point[field] = coordinate
   }

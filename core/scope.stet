@@ -82,7 +82,6 @@ pub fn Scope.check_update(self, before: Record, after: Record) fails Denial | Mi
 
   if not @covers(before, for_writing: true) { fail Denial.cannot_change_from(before) }
   proof @product_is_exact(before, true)
-  proof @product_is_exact(after, true)
   is_still_covered = match @shape {
     :product(product) => product.still_covers(@setup.schema, before, after)
     :footprint(_) => @covers(after, for_writing: true)

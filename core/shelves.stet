@@ -102,15 +102,6 @@ pub proof fn Shelves.point_is_in_the_way(
     and number < limit
     and footprint.has(point, not is_write)
   claim any box: Int { @is_in_the_way(seat, box, sides, is_write, limit) }
-
-  (_, footprint) = @request(seat) else return
-  prove every box in 0..footprint.box_count() {
-    if (footprint.writes_box(box) or is_write) and is_inside(point, footprint.sides(box)) {
-      @is_in_the_way(seat, box, sides, is_write, limit)
-    }
-  } by {
-    shared_point_is_overlap(point, footprint.sides(box), sides)
-  }
 }
 
 pub fn Shelves.new(universe: [Side]) -> Shelves {
@@ -141,7 +132,6 @@ pub fn Shelves.add(edit self, seat: Seat, number: Int, take footprint: Frozen<Fo
   @seats[seat].footprint = footprint
   spec start = @seats
   for box in 0..footprint.box_count() {
-    invariant @readers.is_for(@field_count) and @writers.is_for(@field_count)
     invariant differ_only_in_entries(@seats, start, seat) and @seats[seat].entries.size == box
     invariant @readers.agrees_with(@seats, false) and @writers.agrees_with(@seats, true)
 
@@ -192,7 +182,6 @@ pub fn Shelves.remove(edit self, seat: Seat) {
   if seat >= @seats.size { return }
   footprint = @seats[seat].footprint else return
   while @seats[seat].entries.last() is some(entry) {
-    invariant @readers.is_for(@field_count) and @writers.is_for(@field_count)
     invariant differ_only_in_entries(@seats, old @seats, seat)
     invariant @readers.agrees_with(@seats, false) and @writers.agrees_with(@seats, true)
 
@@ -222,25 +211,11 @@ pub fn Shelves.newest_conflict(self, sides: [Side], is_write: Bool, limit: Int) 
 
   writer = @writers.index.newest_overlap(sides, limit)
   reader = if is_write { @readers.index.newest_overlap(sides, limit) } else { none }
-  prove every seat: Int {
-    every box: Int {
-      if @is_in_the_way(seat, box, sides, is_write, limit) {
-        writer is not none or reader is not none
-      }
-    }
-  } by {
-    prove @readers.has_part(@seats, false, seat, box) and @writers.has_part(@seats, true, seat, box)
-    entry = @seats[seat].entries[box]
-    prove @writers.index.is_match(entry, sides, limit)
-      or (is_write and @readers.index.is_match(entry, sides, limit))
-  }
 
   if reader is some(found) and not (writer is some(rival) and rival.stamp >= found.stamp) {
-    prove @readers.is_owned(@seats, false, found.entry)
     @readers.part_of_entry[found.entry]
   } else {
     entry = (try writer).entry
-    prove @writers.is_owned(@seats, true, entry)
     @writers.part_of_entry[entry]
   }
 }

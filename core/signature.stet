@@ -191,17 +191,7 @@ pub fn Layout.stripes_of_footprint(self, footprint: Footprint) -> u64 {
   }
 
   var stripes: u64 = 0
-  for number in 0..footprint.box_count() {
-    invariant every point: [Coordinate] {
-      every done in 0..number {
-        if point.size == @field_count and is_inside(point, footprint.sides(done)) {
-          has_bit(stripes, @stripe_of(point))
-        }
-      }
-    }
-
-    stripes |= @stripes_of_box(footprint.box(number))
-  }
+  for number in 0..footprint.box_count() { stripes |= @stripes_of_box(footprint.box(number)) }
 
   stripes
 }

@@ -173,7 +173,6 @@ inline fn Stripe.has_conflict(self, product: Product, signature: Signature) -> B
       }
     }
   } by {
-    prove @is_signed_right(seat)
     if @product_in(seat) is some(other) {
       conflict_is_found(
         probe,
@@ -206,10 +205,6 @@ fn Stripe.add_block(edit self) {
 
   @requests.grow_by(seats_per_block, Request {})
   @lanes.grow_by(seats_per_block * lane_count, 0)
-  prove every seat in 0..@requests.size { @is_signed_right(seat) } by {
-    prove seat >= old @requests.size
-      or ((old self).is_signed_right(seat) and @signature_in(seat) == (old self).signature_in(seat))
-  }
 }
 
 inline fn Stripe.seat(edit self, seat: Seat, take request: Request, signature: Signature) {
@@ -224,9 +219,6 @@ inline fn Stripe.seat(edit self, seat: Seat, take request: Request, signature: S
   set_taken(edit @taken, seat, true)
   set_lanes(edit @lanes, seat, signature)
   @requests[seat] = request
-  prove every other in 0..@requests.size { @is_signed_right(other) } by {
-    prove (old self).is_signed_right(other)
-  }
 }
 
 inline fn set_taken(edit taken: [u64; max_seats / 64], seat: Seat, is_taken: Bool) {
@@ -301,8 +293,6 @@ inline fn Stripe.next_candidate(self, probe: Signature, from: Size, end: Size) -
 
   prove every seat in 0..max_seats {
     if @is_candidate(seat, probe) { @product_in(seat) is not none }
-  } by {
-    prove seat >= @requests.size or @is_signed_right(seat)
   }
 
   for block in from / seats_per_block..end.ceil_div(seats_per_block) {
@@ -312,21 +302,9 @@ inline fn Stripe.next_candidate(self, probe: Signature, from: Size, end: Size) -
     matched = matching(@lanes[first * lane_count..][..64], probe)
     prove every place in 0..seats_per_block {
       has_bit(matched, place * lane_count) == @is_candidate(first + place, probe)
-    } by {
-      prove signature_at(@lanes[first * lane_count..][..64], place) == @signature_in(first + place)
     }
 
-    place = first_place(matched, max(from - first, 0)) else {
-      prove every seat in max(from, first)..first + seats_per_block {
-        not has_bit(matched, (seat - first) * lane_count)
-      }
-
-      continue
-    }
-
-    prove every seat in max(from, first)..first + place {
-      not has_bit(matched, (seat - first) * lane_count)
-    }
+    place = first_place(matched, max(from - first, 0)) else continue
 
     return u32(first + place)
   }
@@ -404,7 +382,6 @@ pub fn Stripe.set_number(edit self, serial: Int, numbering: Numbering) {
   @unnumbered = none
   @requests[seat].number = numbering.number
   @requests[seat].may_wait_in_center = not numbering.is_center_empty
-  prove (old self).is_signed_right(seat)
   if edit @shelves is some(shelves) { @requests[seat].shelve(edit shelves, seat, @setup.schema) }
 }
 
@@ -420,7 +397,6 @@ pub fn Stripe.count_comparisons(edit self, count: Int) {
   for seat, request in @requests {
     invariant are_shelved(@requests, shelves, @setup.schema, seat)
 
-    prove (old self).is_signed_right(seat)
     request.shelve(edit shelves, u32(seat), @setup.schema)
   }
 
@@ -475,10 +451,7 @@ pub simd fn Stripe.search(self, query: Query) -> Finding {
   if footprint.field_count() != @setup.layout.field_count { panic(wrong_schema) }
 
   var obstacle: Obstacle? = none, comparison_count = 0
-  for at, probe in probes {
-    invariant obstacle is none
-      and every done in 0..at { @is_clear_for(probes[done], footprint, number) }
-
+  for probe in probes {
     if ((probe.stripes >> @id) & 1) == 0 { continue }
     if probe.box >= footprint.box_count() { panic("a query's probes are made from its footprint") }
     (seat, point) = @find_conflict(probe, footprint, number, edit comparison_count) else continue
@@ -603,6 +576,7 @@ inline fn Stripe.newest_conflict(
   edit comparison_count: Int,
 ) -> Seat? {
   proved require sides.size == @setup.layout.field_count
+  claim terminates
   claim if result is some(seat) { @meets(seat, sides, is_write, limit) }
   claim if result is none { @has_no_blocker(probe, sides, is_write, limit, max_seats) }
 
@@ -610,7 +584,6 @@ inline fn Stripe.newest_conflict(
   var newest: Seat? = none, newest_number = 0, from: Size = 0
   while @next_candidate(probe, from, end) is some(seat) {
     decreases end - from
-    invariant from <= end
     invariant if newest is some(found) {
       @meets(found, sides, is_write, limit)
     } else {
@@ -622,7 +595,6 @@ inline fn Stripe.newest_conflict(
     if number >= limit or (newest is not none and number < newest_number) { continue }
 
     comparison_count += 1
-    prove @is_signed_right(seat)
     product = @product_at(seat)
     if (is_write or product.is_write) and product.overlaps(sides) {
       (newest, newest_number) = (seat, number)
@@ -659,9 +631,6 @@ pub fn Stripe.release(edit self, ticket: Ticket) {
   set_lanes(edit @lanes, seat, blank)
   @requests[seat] = Request {}
   if edit @shelves is some(shelves) { shelves.remove(seat) }
-  prove every other in 0..@requests.size { @is_signed_right(other) } by {
-    prove (old self).is_signed_right(other)
-  }
 
   if not @wakes.is_empty() and @wakes.swap_remove(seat) is some(wake) { wake.wake_all() }
 }

@@ -218,7 +218,6 @@ proof fn BoxIndex.hull_has_all_below(self, id: Int, slot: Int, entry: Int) {
   decreases @level_of(id)
 
   if not @leads_to(id, slot, entry) { return }
-  prove @is_right_slot(id, slot)
   child = @nodes[id].children[slot]
   if @nodes[id].level > 0 {
     prove every below in 0..fanout {
@@ -230,8 +229,6 @@ proof fn BoxIndex.hull_has_all_below(self, id: Int, slot: Int, entry: Int) {
     }
   }
 
-  prove @is_right_entry(entry)
-  prove @item(entry) is some(item) and @holds(id, slot, item.box, item.stamp)
   prove @item(entry) is some(item)
     and @nodes[id].span(slot, -1).contains(span_of(item.box, item.stamp, -1))
 }
@@ -250,7 +247,6 @@ proof fn BoxIndex.leaf_has_stamp(self, id: Int, slot: Int) {
     and item.stamp == @nodes[id].oldest[slot]
     and item.stamp == @nodes[id].newest[slot]
 
-  prove @is_right_slot(id, slot) and @is_right_entry(@nodes[id].children[slot])
   prove @item(@nodes[id].children[slot]) is some(item)
     and @nodes[id].span(slot, -1) == span_of(item.box, item.stamp, -1)
 }
@@ -266,7 +262,6 @@ proof fn BoxIndex.candidate_overlaps(self, id: Int, slot: Int, box: [Side]) {
     and item.stamp == @nodes[id].newest[slot]
 
   @leaf_has_stamp(id, slot)
-  prove @is_right_slot(id, slot) and @is_right_entry(@nodes[id].children[slot])
 }
 
 proof fn BoxIndex.leads_up(self, id: Int, slot: Int, entry: Int) {
@@ -274,15 +269,12 @@ proof fn BoxIndex.leads_up(self, id: Int, slot: Int, entry: Int) {
   claim any top in 0..fanout { @leads_to(@root, top, entry) }
   decreases (1 << 56) - @level_of(id)
 
-  prove @is_attached_or_empty(id)
-
   parent = @nodes[id].parent else return
   prove every above in 0..@nodes[parent].size {
     if @nodes[parent].children[above] == id {
       any top in 0..fanout { @leads_to(@root, top, entry) }
     }
   } by {
-    prove @is_right_slot(parent, above)
     @leads_up(parent, above, entry)
   }
 }
@@ -299,7 +291,6 @@ proof fn BoxIndex.root_leads_to_all(self) {
       any top in 0..fanout { @leads_to(@root, top, entry) }
     }
   } by {
-    prove @is_right_entry(entry)
     leaf = @leaf_of_entry[entry]
     prove every slot in 0..@nodes[leaf].size {
       if @nodes[leaf].children[slot] == entry {

@@ -68,36 +68,6 @@ spec fn Center.has_same_requests(self, earlier: Center) -> Bool {
     }
 }
 
-proof fn Center.clear_boxes_have_no_conflict(self, footprint: Footprint, number: Int) {
-  require every box in 0..footprint.box_count() { is_clear(@shelves, footprint, number, box) }
-  claim @is_right_answer(none, footprint, number)
-
-  prove every seat: Seat {
-    every point: [Coordinate] {
-      every mine in 0..footprint.box_count() {
-        if @request(seat) is some((earlier, other))
-            and earlier < number
-            and is_inside(point, footprint.sides(mine)) {
-          every theirs in 0..other.box_count() {
-            not ((footprint.writes_box(mine) or other.writes_box(theirs))
-              and is_inside(point, other.sides(theirs)))
-          }
-        }
-      }
-    }
-  } by {
-    prove every box: Int {
-      not @shelves.is_in_the_way(
-        seat,
-        box,
-        footprint.sides(mine),
-        footprint.writes_box(mine),
-        number,
-      )
-    }
-  }
-}
-
 // The harm, in a caller's terms. If the center finds nothing in my way, then no possible record is
 // both mine and an earlier request's there, unless we both only read it.
 pub proof fn Center.no_record_is_shared(

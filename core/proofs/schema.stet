@@ -2,24 +2,12 @@
 
 part of schema
 
-proof fn Schema.fields_differ(self, record: Record, a: Int, b: Int) {
-  require @located_at(record, a) is some(first)
-    and @located_at(record, b) is some(second)
-    and first.0 == second.0
-  claim a == b
-}
-
 // Its names are distinct, and there are enough of them.
 internal proof fn Schema.has_every_field(self, record: Record, field: Int) {
   require @is_possible(record), 0 <= field < @universe.size
   claim @has_value_for(record, field)
 
   places = range_list(0, record.values.size)
-  prove every a in places {
-    every b in places { a == b or @field_at(record, a) != @field_at(record, b) }
-  } by {
-    if @field_at(record, a) == @field_at(record, b) { @fields_differ(record, a, b) }
-  }
 
   pigeonhole_in_range(places, at => @field_at(record, at), 0, @universe.size)
 }
@@ -27,14 +15,6 @@ internal proof fn Schema.has_every_field(self, record: Record, field: Int) {
 internal proof fn Schema.has_point_for(self, record: Record) {
   require @is_possible(record)
   claim @is_point_of(@point_for(record), record)
-
-  prove every at in 0..record.values.size {
-    every other in 0..record.values.size {
-      at == other or @field_at(record, at) != @field_at(record, other)
-    }
-  } by {
-    if @field_at(record, at) == @field_at(record, other) { @fields_differ(record, at, other) }
-  }
 }
 
 internal proof fn Schema.point_is_possible(self, record: Record, point: [Coordinate]) {
@@ -54,9 +34,6 @@ proof fn Schema.same_value(self, record: Record, point: [Coordinate], name: Str)
   }
 
   if @field_named(name) is some(field) { @has_every_field(record, field) }
-  prove every at, entry in record.values.entry_list() {
-    @located_at(record, at) == @located(entry.key, entry.value)
-  }
 }
 
 internal proof fn Schema.same_number(self, record: Record, point: [Coordinate], name: Str) {
