@@ -74,6 +74,11 @@ have a lock each.
 - **Any other** is kept in R-trees under one lock, as is whatever a stripe has no room for. A stripe
   holds 512, or about 32 that look alike. While more than an eighth of the requests span several
   stripes, all new ones go in the trees.
+- **A signature is coarse.** It spreads a number field's whole range over 32 bits, so if a day may
+  be anything up to 2^31, all real days look alike. A stripe that has had to compare about 8,000
+  requests in full within 512 arrivals puts its requests in R-trees too, for the rest of those
+  arrivals. A read of one week in every hotel among 10,000 such writers takes about 3.5 µs, most of
+  it in asking all 64 stripes. Giving a field its real range makes for better signatures.
 - **The key** is the category field with the fewest values, of those that have at least 16. Failing
   that it's such a number field, and failing that the field with the most values.
 
@@ -96,21 +101,52 @@ trees about 1 KB. A conjunction of alternatives on different fields takes a box 
 combination, so limit the size of conditions from untrusted callers.
 
 ## What's proved and what's tested
-These are proved for every input, in core/box.stet:
-- The sample that's picked for two boxes lies in both, and none is picked only if they share no point.
-- The intersection of two of a box's sides has exactly the values that both have. If two sides are
-  joined, the result has exactly the values that either has.
-- The plain test of whether a box covers a point is exact. A request in a stripe has its own test.
+NOTES.md has the six rules. The table is in shards: 64 stripes, and a center that has the trees.
+What each shard does is proved. That their answers add up to the rules while other threads come and
+go is only tested, so **rules 1 to 5 aren't proved of the table as a whole.**
 
-The rest is only tested, including that locks exclude each other and that nobody is overtaken:
-- Reducing conditions to boxes, the three checks, and the trees' grants, waits and samples are
-  compared with a plain version that tries every record of a small schema. The trees are compared
-  with a search of every box.
-- The compact form that stripes keep is compared with the plain reduction. Their signatures, and the
-  whole table's grants, blockers and samples, are compared with a test of every pair of boxes.
-- Numbering, turn-taking, timeouts and opposite lock orders run on simulated threads, in many
-  orders. Plain tests cover cancels, panics and a thread that stalls in mid request.
+### Proved, for every schema and every request
+- **A request's boxes have exactly the possible records that its locks describe,** and so does the
+  compact form that a stripe keeps. `Condition.matches` in core/condition.stet is the meaning that
+  they're held to.
+- **Each of the three checks succeeds exactly when** its records are possible and match a lock
+  that's strong enough (rule 6). Those are the locks that were asked for, however long the request
+  waited. That assumes that the Locks port is the package's own LockTable.
+- **The center reports a conflict exactly when** an earlier request there has one. It names such a
+  request, and a point that both cover and one writes. That takes in the R-trees, through any
+  inserts and removals, and what a waiter remembers of its last search.
+- **A stripe misses no conflict** on its own records with a request that it knows to have an earlier
+  number, and reports only real ones, with such a point. An arrival skips that search only if nobody
+  there conflicts with it. A request is sent to a stripe only if all of its records belong there.
+- **A search asks about each box** in each stripe that it was sent to and that the box has a record
+  in, until it finds a conflict or finds the stripe empty. A request in the center is sent to each
+  of its stripes that the center has marked as in use.
+- **A waiter is granted only by looking again,** and never just because it woke or timed out.
+- **A release takes that request out of its shard,** and no other.
+- **No index, sum or conversion can fail while a stripe or the center is being changed,** where a
+  panic would end the process, apart from those under "Checked at run time".
+
+The proofs are about calls that return. They show that a name is never taken for another, but a
+record counts as possible only if its names are found.
+
+### Only tested
+- **The whole table** is compared with a plain version that knows only records, on random schemas of
+  up to six fields and 20,000 categories, and with a test of every pair of boxes on a catalog. That
+  checks grants, blockers, samples and the three checks. Plain tests put a conflict in each box of a
+  wide request in turn.
+- **Threads.** Numbering, turn-taking, marking stripes as in use, waking, timeouts and opposite lock
+  orders run on simulated threads, in many orders. Plain tests cover cancels, a thread that stalls
+  in mid request, and that locks are freed by a drop or a panic.
+- **Names.** That each name in the schema is found, which requests are refused, which failure a
+  check gives, and turning a sample's point back into a possible record.
+- **Which blocker is named,** and whether it's said to be waiting.
+- **Skipping most comparisons.** Tests count them in the trees, and in stripes whose signatures all
+  look alike. The times above aren't tested.
 - Scripts run four real threads, units of work that are stopped at a limit, 100,000 holders, a queue
   of 100,000 and a request for 100,000 ids.
 
-Indexes and arithmetic that the compiler can't prove safe are checked at run time.
+### Checked at run time
+These end the process if they fail: that a counter stays below 2^63, that there are fewer than 2^32
+requests and boxes, that a tree's height fits the stack, and that the package sends each shard its
+own kind of call, for its own schema. Outside those changes, any index or sum that isn't proved is
+checked, and a failure is an ordinary panic in the caller.
