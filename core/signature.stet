@@ -8,7 +8,6 @@
 
 must only panic explicitly
 
-import arrays
 import ./box { Coordinate, Side, is_inside }
 import ./footprint { Footprint }
 import ./product { Limit, is_allowed, is_within }
@@ -212,7 +211,7 @@ fn Layout.sign_box(self, box: [Side], is_write: Bool) -> Signature {
     if is_inside(point, box) { result.marks(@spot_of(point), is_write) }
   }
 
-  sign(is_write, arrays.map(@lanes, dealer => dealer.bits(box[dealer.field])))
+  sign(is_write, @deal(dealer => dealer.bits(box[dealer.field])))
 }
 
 // The probe leads to every stripe that the box has a record in, and to its conflicts there.
@@ -241,7 +240,7 @@ pub fn Layout.sign_product(self, limits: [Limit], is_write: Bool) -> Signature {
     }
   }
 
-  sign(is_write, arrays.map(@lanes, dealer => dealer.bits_of_product(limits)))
+  sign(is_write, @deal(dealer => dealer.bits_of_product(limits)))
 }
 
 inline fn Dealer.bits_of_product(self, limits: [Limit]) -> u64 {
@@ -264,6 +263,10 @@ inline fn Dealer.bits_of_product(self, limits: [Limit]) -> u64 {
   }
 
   if bits == 0 { u64.max_value() } else { bits }
+}
+
+inline fn Layout.deal(self, bits_of: fn(Dealer) -> u64) -> [u64; lane_count] {
+  [bits_of(@lanes[0]), bits_of(@lanes[1]), bits_of(@lanes[2]), bits_of(@lanes[3])]
 }
 
 inline fn sign(is_write: Bool, bits: [u64; lane_count]) -> Signature {
