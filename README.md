@@ -145,6 +145,10 @@ record counts as possible only if its names are found.
 - Scripts run four real threads, units of work that are stopped at a limit, 100,000 holders, a queue
   of 100,000 and a request for 100,000 ids.
 
+### In a program that uses the package
+Its `stet prove` goes over the hundred or so claims that the guards rest on, which takes up to a
+minute the first time. After changing a claim here, run slow/as_a_dependency.sh, which tries that.
+
 ### Checked at run time
 These end the process if they fail: that a counter stays below 2^63, that there are fewer than 2^32
 requests and boxes, that a tree's height fits the stack, and that the package sends each shard its

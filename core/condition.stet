@@ -19,10 +19,10 @@ pub type Condition =
 // What a condition means. This knows nothing of schemas or boxes.
 internal spec fn Condition.matches(self, record: Record) -> Bool {
   match self {
-    :exactly(name, number) => record.number(name) == number
-    :between(name, low, high) => record.number(name) is some(number) and low <= number <= high
-    :at_least(name, low) => record.number(name) is some(number) and number >= low
-    :at_most(name, high) => record.number(name) is some(number) and number <= high
+    :exactly(name, number) => record.number_named(name) == number
+    :between(name, low, high) => record.number_named(name) is some(number) and low <= number <= high
+    :at_least(name, low) => record.number_named(name) is some(number) and number >= low
+    :at_most(name, high) => record.number_named(name) is some(number) and number <= high
     :one_of(name, categories) =>
       record.values.get(name) is some(:category(value)) and categories.has(value)
     :all_of(parts) => every part in parts { part.matches(record) }

@@ -15,6 +15,11 @@ pub fn Record.number(self, field: Str) -> Int? {
   if @values.get(field) is some(:number(number)) { number } else { none }
 }
 
+// The same, for claims.
+internal spec fn Record.number_named(self, field: Str) -> Int? {
+  if @values.get(field) is some(:number(number)) { number } else { none }
+}
+
 // Returns none if the record has no such field, or if that isn't a category.
 pub fn Record.category(self, field: Str) -> Str? {
   if @values.get(field) is some(:category(name)) { name } else { none }

@@ -153,7 +153,16 @@ internal spec fn Schema.field_named(self, name: Str) -> Size? {
     0 <= field < @universe.size and @field_names.list[field] == name
   }
 
-  @field_names.find_predictable(name)
+  // A proof's text may be longer than any that code can have.
+  if name.size > Size.max_items() { none } else { @field_names.find_predictable(name) }
+}
+
+spec fn place_of(names: Names, name: Str) -> Size? {
+  opaque
+
+  claim if result is some(number) { number < names.list.size and names.list[number] == name }
+
+  if name.size > Size.max_items() { none } else { names.find(name) }
 }
 
 internal spec fn Schema.category_named(self, field: Int, name: Str) -> Coordinate? {
@@ -163,7 +172,7 @@ internal spec fn Schema.category_named(self, field: Int, name: Str) -> Coordinat
 
   if not 0 <= field < @universe.size { return none }
   names = try @categories[field]
-  number = try names.find(name)
+  number = try place_of(names, name)
   prove number < names.list.size
   prove @universe[field].has(coordinate_of(number))
   coordinate_of(number)

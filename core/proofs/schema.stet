@@ -38,7 +38,7 @@ proof fn Schema.same_value(self, record: Record, point: [Coordinate], name: Str)
 
 internal proof fn Schema.same_number(self, record: Record, point: [Coordinate], name: Str) {
   require @is_possible(record), @is_point_of(point, record)
-  claim @number_in(point, name) == record.number(name)
+  claim @number_in(point, name) == record.number_named(name)
 
   @same_value(record, point, name)
 }
