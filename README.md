@@ -146,8 +146,8 @@ record counts as possible only if its names are found.
   of 100,000 and a request for 100,000 ids.
 
 ### In a program that uses the package
-Its `stet prove` goes over the hundred or so claims that the guards rest on, which takes up to a
-minute the first time. After changing a claim here, run slow/as_a_dependency.sh, which tries that.
+Its `stet prove` goes over the hundred or so claims that the guards rest on, which takes about 12 s
+the first time. After changing a claim here, run slow/as_a_dependency.sh, which tries that.
 
 ### Checked at run time
 These end the process if they fail: that a counter stays below 2^63, that there are fewer than 2^32
