@@ -1,0 +1,36 @@
+#!/bin/sh
+# Each `with` has locks of its own, so a program that provides one table twice mustn't build.
+set -eu
+
+program=tmp/one_table.stet
+mkdir -p tmp
+trap 'rm -f "$program"' EXIT
+
+# Checks a program that makes a table and then runs the given lines.
+check() {
+  cat > "$program" <<END
+import tasks
+import predlocks { Field, LockTable, Locks, Schema }
+
+fn write_day() {
+  _grant = predlocks.acquire([:writing(:exactly("day", 1))])
+  _ = tasks.sleep(1s)
+}
+
+fn main() {
+  table = LockTable(Schema([Field { name: "day", domain: :range(1, 365) }]))
+  $1
+}
+END
+  stet check "$program" 2>&1
+}
+
+expect_refused() {
+  if report=$(check "$1") || ! echo "$report" | grep -qF "can't be copied"; then
+    printf 'This should be refused, as a copy of the table: %s\n%s\n' "$1" "$report"
+    exit 1
+  fi
+}
+
+check 'with Locks = table { tasks.each_index(2, _ => write_day()) }'
+expect_refused 'tasks.each_index(2, _ => { with Locks = table { write_day() } })'
