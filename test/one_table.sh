@@ -3,12 +3,14 @@
 set -eu
 
 program=tmp/one_table.stet
+status=0
 mkdir -p tmp
 trap 'rm -f "$program"' EXIT
 
 # Checks a program that makes a table and then runs the given lines.
 check() {
   cat > "$program" <<END
+import cores
 import tasks
 import predlocks { Field, LockTable, Locks, Schema }
 
@@ -28,9 +30,14 @@ END
 expect_refused() {
   if report=$(check "$1") || ! echo "$report" | grep -qF "can't be copied"; then
     printf 'This should be refused, as a copy of the table: %s\n%s\n' "$1" "$report"
-    exit 1
+    status=1
   fi
 }
 
-check 'with Locks = table { tasks.each_index(2, _ => write_day()) }'
+check 'with Locks = table { cores.each(2, _ => write_day()) }'
 expect_refused 'tasks.each_index(2, _ => { with Locks = table { write_day() } })'
+expect_refused 'cores.each(2, _ => { with Locks = table { write_day() } })'
+expect_refused 'for _ in 0..2 { with Locks = table { write_day() } }'
+expect_refused 'with Locks = table { with Locks = table { write_day() } }'
+expect_refused 'with Locks = copy table { with Locks = table { write_day() } }'
+exit $status
