@@ -60,6 +60,8 @@ waiter is never overtaken. Dropping a Grant or a Wait takes it out of the table.
   it holds a grant can, even with itself, so give that call a timeout.
 - **The package doesn't hold your records.** Call a check before each change, and guard your
   storage's own memory as usual.
+- **A table is provided once,** by a `with` around all the threads that share it. It can't be
+  copied, so a program that gives the same one to a second `with` doesn't build.
 - **A table has one schema.** To lock several kinds of record together, add a category field that
   says which kind each is. Using a Wait or releasing a Grant under another table's `with` panics.
 

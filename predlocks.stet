@@ -56,14 +56,13 @@ pub type Denial = scopes.Denial
 // Provide this around the call that starts the threads, so that they all share one table.
 pub locked port Locks = Shard
 
-// The locks on one kind of record. Provide it as Locks.
-pub type LockTable { id: tasks.Notify, setup: Setup }
+// Names the call that makes a table, as in `with Locks = LockTable(schema)`.
+pub type LockTable {}
 
-pub fn LockTable.new(take schema: Schema) -> LockTable uses tasks {
-  LockTable { id: tasks.Notify.new(), setup: Setup(schema) }
+// Makes the locks on one kind of record. They can't be copied, so only one `with` can provide them.
+pub fn LockTable.new(take schema: Schema) -> List<Shard> uses tasks {
+  new_shards(tasks.Notify.new(), Setup(schema))
 }
-
-pub LockTable is Locks { with Locks = new_shards(@id, @setup) }
 
 pub type Answer = granted(Grant) | waiting(Wait)
 

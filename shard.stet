@@ -1,8 +1,8 @@
 part of predlocks
 
 // One of the separately locked parts of a table. Only core/arbiter.stet talks to them. Each
-// method's first parameter is what picks the shard.
-pub port type Shard { table_id: tasks.Notify, role: Role }
+// method's first parameter is what picks the shard. A copy would grant the same records again.
+pub unique port type Shard { table_id: tasks.Notify, role: Role }
 
 type Role = stripe(Stripe) | center(Box<Center>) | reference(Reference)
 

@@ -27,17 +27,18 @@ END
   stet check "$program" 2>&1
 }
 
+# Takes the code of the error, and the lines.
 expect_refused() {
-  if report=$(check "$1") || ! echo "$report" | grep -qF "can't be copied"; then
-    printf 'This should be refused, as a copy of the table: %s\n%s\n' "$1" "$report"
+  if report=$(check "$2") || ! echo "$report" | grep -qF "($1): 1 error"; then
+    printf 'This should be refused with %s: %s\n%s\n' "$1" "$2" "$report"
     status=1
   fi
 }
 
 check 'with Locks = table { cores.each(2, _ => write_day()) }'
-expect_refused 'tasks.each_index(2, _ => { with Locks = table { write_day() } })'
-expect_refused 'cores.each(2, _ => { with Locks = table { write_day() } })'
-expect_refused 'for _ in 0..2 { with Locks = table { write_day() } }'
-expect_refused 'with Locks = table { with Locks = table { write_day() } }'
-expect_refused 'with Locks = copy table { with Locks = table { write_day() } }'
+expect_refused move-borrowed 'tasks.each_index(2, _ => { with Locks = table { write_day() } })'
+expect_refused move-borrowed 'cores.each(2, _ => { with Locks = table { write_day() } })'
+expect_refused use-after-move 'for _ in 0..2 { with Locks = table { write_day() } }'
+expect_refused use-after-move 'with Locks = table { with Locks = table { write_day() } }'
+expect_refused unmet-trait 'with Locks = copy table { with Locks = table { write_day() } }'
 exit $status
