@@ -104,3 +104,20 @@ test "a choice of categories in each of 40 fields is one box" {
   choices = names.map(name => Condition.any_of([:one_of(name, ["a"]), :one_of(name, ["c"])]))
   expect reduce(:all_of(choices), schema).box_count() == 1
 }
+
+// Each alternative says that at least one of the four fields is under a ceiling.
+fn box_count_under_ceilings(low: Int, high: Int) -> Size {
+  names = ["x", "y", "z", "w"]
+  schema = Schema(names.map(name => Field { name, domain: :range(low, high) }))
+  var rng = random.new(1)
+  condition = Condition.all_of(List.filled_by(40, _ => {
+    Condition.any_of(names.map(name => Condition.at_most(name, rng.below(1000))))
+  }))
+
+  PrunedRegion(reduce(condition, schema), schema.universe).region.box_count()
+}
+
+test "a condition takes no more boxes where its fields may be any Int" {
+  expect box_count_under_ceilings(Int.min_value(), Int.max_value())
+    == box_count_under_ceilings(0, 1000)
+}
