@@ -18,8 +18,6 @@ pub fn Coordinate.of_category(number: Size) -> Coordinate {
 // never empty, so neither is a box.
 pub data Side { low: Int, high: Int, bits: u64 } where low <= high and bits != 0
 
-Side is Ordered
-
 // The side that has this coordinate alone.
 pub fn Coordinate.side(self) -> Side {
   claim every value: Coordinate { result.has(value) == (value == self) }
@@ -107,4 +105,17 @@ pub fn shared_point(a: [Side], b: [Side]) -> List<Coordinate>? {
   var point = List<Coordinate>()
   for field, side in a { point.push((try side.intersection(b[field])).sample()) }
   point
+}
+
+// Orders boxes by position, and puts each before any that lies inside it.
+pub fn goes_before(a: [Side], b: [Side]) -> Bool {
+  require a.size == b.size
+
+  for field, mine in a {
+    theirs = b[field]
+    if mine == theirs { continue }
+    return (mine.low, theirs.high, theirs.bits) < (theirs.low, mine.high, mine.bits)
+  }
+
+  false
 }

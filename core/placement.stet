@@ -27,17 +27,6 @@ pub fn Yardstick.new(universe: [Side]) -> Yardstick {
   Yardstick { scales: universe.map(side => 1.0 / value_count(side.low, side.high, side.bits)) }
 }
 
-pub fn Yardstick.volume(self, box: [Side]) -> F64 {
-  proved require box.size == @field_count()
-
-  var volume = whole_volume
-  for field, side in box {
-    volume *= @scales[field] * value_count(side.low, side.high, side.bits)
-  }
-
-  volume
-}
-
 // The subtraction wraps because a width can need all 64 bits.
 inline fn value_count(low: Int, high: Int, bits: u64) -> F64 {
   (F64(u64.wrap(high -% low)) + 1.0) * F64(bits.count_ones())

@@ -630,5 +630,5 @@ pub fn Product.footprint(self, schema: Schema) -> Footprint {
     start = end
   }
 
-  Footprint.of_region(PrunedRegion.of_disjoint(region, schema.universe), @is_write)
+  Footprint.of_region(PrunedRegion.of_disjoint(region), @is_write)
 }

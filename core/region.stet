@@ -4,7 +4,6 @@ must only panic explicitly
 
 import ./box { Coordinate, Side, do_overlap, is_inside }
 import ./box_index { BoxIndex }
-import ./placement { Yardstick }
 
 // Up to this many boxes, trying each is quicker than building an index.
 const max_unindexed = 16
@@ -315,34 +314,32 @@ fn Region.add_intersection(edit self, a: [Side], b: [Side]) {
   }
 }
 
-// Ties are in order of position, so that one insert after another touches the same nodes.
-fn Region.largest_first(self, universe: [Side]) -> List<(F64, [Side])> {
+// Lists the boxes in order of position, in which each comes after any that contains it.
+fn Region.in_order(self) -> List<[Side]> {
   from self
-  proved require universe.size == @field_count
-  claim every entry in result { entry.1.size == @field_count }
+  claim every sides in result { sides.size == @field_count }
   claim every point: [Coordinate] {
-    @has(point) == any entry in result { is_inside(point, entry.1) }
+    @has(point) == any sides in result { is_inside(point, sides) }
   }
 
-  yardstick = Yardstick(universe)
-  var order = List<(F64, [Side])>()
+  var order = List<[Side]>()
   order.reserve(@count)
   for number in 0..@count {
-    invariant order.size == number and every done in 0..number { order[done].1 == @sides_of(done) }
+    invariant order.size == number and every done in 0..number { order[done] == @sides_of(done) }
 
-    order.push((-yardstick.volume(@box(number)), @box(number)))
+    order.push(@box(number))
   }
 
   prove every point: [Coordinate] {
-    @has(point) == any entry in order { is_inside(point, entry.1) }
+    @has(point) == any sides in order { is_inside(point, sides) }
   }
 
-  order.sort()
+  order.sort_with(box.goes_before)
   order
 }
 
 // A finished region. If it had many boxes, those that lie inside others have been dropped, and the
-// rest are in order of size. An index has their numbers as their stamps.
+// rest are in order of position. An index has their numbers as their stamps.
 pub type PrunedRegion { pub readonly region: Region, index: Box<BoxIndex>? }
   claim if @index is some(index) { is_index_of(index, @region) }
 
@@ -367,15 +364,14 @@ pub fn PrunedRegion.new(take region: Region, universe: [Side]) -> PrunedRegion {
 
   if region.count <= max_unindexed { return PrunedRegion { region, index: none } }
 
-  // Taking the largest first means that a box comes after any that contains it.
   var kept = Region.empty(region.field_count), index = BoxIndex(universe)
-  order = region.largest_first(universe)
-  for at, (_, candidate) in order {
+  order = region.in_order()
+  for at, candidate in order {
     invariant kept.field_count == region.field_count
       and is_index_of(index, kept)
       and index.is_tidy()
     invariant every point: [Coordinate] {
-      kept.has(point) == any done in 0..at { is_inside(point, order[done].1) }
+      kept.has(point) == any done in 0..at { is_inside(point, order[done]) }
     }
 
     if index.has_container(candidate) {
@@ -416,18 +412,17 @@ pub fn PrunedRegion.empty(field_count: Size) -> PrunedRegion {
 }
 
 // For boxes that don't overlap, this gives the order that new does, without building an index.
-pub fn PrunedRegion.of_disjoint(take region: Region, universe: [Side]) -> PrunedRegion {
-  require universe.size == region.field_count
+pub fn PrunedRegion.of_disjoint(take region: Region) -> PrunedRegion {
   claim result.region.is_same_set(old region)
 
   if region.count <= max_unindexed { return PrunedRegion { region, index: none } }
 
   var sorted = Region.empty(region.field_count)
   sorted.sides.reserve(region.sides.size)
-  order = region.largest_first(universe)
-  for at, (_, next) in order {
+  order = region.in_order()
+  for at, next in order {
     invariant every point: [Coordinate] {
-      sorted.has(point) == any done in 0..at { is_inside(point, order[done].1) }
+      sorted.has(point) == any done in 0..at { is_inside(point, order[done]) }
     }
 
     sorted.push(next)
