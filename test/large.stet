@@ -1,6 +1,7 @@
 // Sizes at which comparing every pair of requests or boxes would take far too long.
 
 import predlocks { Answer, Condition, Field, LockTable, Locks, Record, Schema }
+import tasks
 
 const count = 100_000
 
@@ -53,11 +54,26 @@ fn deep_condition() {
   predlocks.acquire([:writing(condition)], 0s).check_update(with_id(0), with_id(1000))
 }
 
+// There's no "not", so each id that's left out is a pair of alternatives.
+fn all_but_many_ids() {
+  others = Condition.all_of(List.filled_by(count, number => {
+    Condition.any_of([:at_most("id", number * 2 - 1), :at_least("id", number * 2 + 1)])
+  }))
+
+  grant = predlocks.acquire([:writing(others)], 0s)
+  for id in 0..count * 2 {
+    if (write_id(id) is :granted(_)) != (id % 2 == 0) { panic("just the even ids are left free") }
+  }
+
+  grant.release()
+}
+
 fn main() {
   schema = Schema([Field { name: "id", domain: :range(Int.min_value(), Int.max_value()) }])
   with Locks = LockTable(schema) {
     wide_request_behind_many_holders()
     long_queue()
     deep_condition()
+    tasks.isolated(limits: tasks.Limits { cpu: :total(30s) }, all_but_many_ids)
   }
 }
