@@ -99,8 +99,11 @@ These, from bench/main.stet, are for one thread to build a request, make it and 
 
 Every request takes its number under one lock, which holds four threads to about three million
 requests a second. With five fields, a request in a stripe takes about 300 bytes, and a box in the
-trees about 1 KB. A conjunction of alternatives on different fields takes a box for each
-combination, so limit the size of conditions from untrusted callers.
+trees about 1 KB.
+
+Alternatives for one field that come together in a conjunction are reduced in about linear time, so
+"every id but these 100,000" takes half a second. A conjunction of alternatives on different fields
+takes a box for each combination, so limit the size of conditions from untrusted callers.
 
 ## What's proved and what's tested
 NOTES.md has the six rules. The table is in shards: 64 stripes, and a center that has the trees.
@@ -145,7 +148,8 @@ record counts as possible only if its names are found.
 - **Skipping most comparisons.** Tests count them in the trees, and in stripes whose signatures all
   look alike. The times above aren't tested.
 - Scripts run four real threads, units of work that are stopped at a limit, 100,000 holders, a queue
-  of 100,000 and a request for 100,000 ids.
+  of 100,000, a request for 100,000 ids and conjunctions of 100,000 ranges. One checks that a table
+  can't be provided twice.
 
 ### In a program that uses the package
 Its `stet prove` goes over the hundred or so claims that the guards rest on, which takes about 12 s

@@ -1,6 +1,7 @@
 // Conditions, and how they're reduced to boxes.
 
 import ./box { Coordinate, Side, is_inside }
+import ./conjunction { Conjunction }
 import ./record { Record }
 import ./region { Region }
 import ./schema { Mismatch, Schema }
@@ -93,58 +94,59 @@ internal fn Condition.add_to(self, edit region: Region, schema: Schema) fails Mi
     return
   }
 
-  var matching = Region.of_box(schema.universe)
+  var matching = Conjunction(schema.universe)
   @narrow(edit matching, schema)
-  region.add_all(matching)
+  region.add_all(matching.into_region(schema.universe))
 }
 
-spec fn is_possible(region: Region, schema: Schema) -> Bool {
-  region.field_count == schema.universe.size and every point: [Coordinate] {
-    if region.has(point) { is_inside(point, schema.universe) }
+spec fn is_possible(matching: Conjunction, schema: Schema) -> Bool {
+  matching.field_count() == schema.universe.size and every point: [Coordinate] {
+    if matching.has(point) { is_inside(point, schema.universe) }
   }
 }
 
-// Removes the records that don't match the condition from the region. It goes on even if nothing is
-// left, so that a misspelled name is always reported.
-fn Condition.narrow(self, edit region: Region, schema: Schema) fails Mismatch {
-  proved require is_possible(region, schema)
-  claim region.field_count == old region.field_count
+// Removes the records that don't match the condition. It goes on even if nothing is left, so that a
+// misspelled name is always reported.
+fn Condition.narrow(self, edit matching: Conjunction, schema: Schema) fails Mismatch {
+  proved require is_possible(matching, schema)
+  claim matching.field_count() == (old matching).field_count()
   claim if succeeds {
     every point: [Coordinate] {
-      region.has(point) == ((old region).has(point) and @holds_at(schema, point))
+      matching.has(point) == ((old matching).has(point) and @holds_at(schema, point))
     }
   }
 
   match self {
-    :exactly(name, number) => narrow_to_range(edit region, schema, name, number, number)
-    :between(name, low, high) => narrow_to_range(edit region, schema, name, low, high)
-    :at_least(name, low) => narrow_to_range(edit region, schema, name, low, Int.max_value())
-    :at_most(name, high) => narrow_to_range(edit region, schema, name, Int.min_value(), high)
-    :one_of(name, categories) => narrow_to_categories(edit region, schema, name, categories)
+    :exactly(name, number) => narrow_to_range(edit matching, schema, name, number, number)
+    :between(name, low, high) => narrow_to_range(edit matching, schema, name, low, high)
+    :at_least(name, low) => narrow_to_range(edit matching, schema, name, low, Int.max_value())
+    :at_most(name, high) => narrow_to_range(edit matching, schema, name, Int.min_value(), high)
+    :one_of(name, categories) => narrow_to_categories(edit matching, schema, name, categories)
     :all_of(parts) => for done, part in parts {
       invariant every point: [Coordinate] {
-        region.has(point)
-          == ((old region).has(point) and every at in 0..done { parts[at].holds_at(schema, point) })
+        matching.has(point)
+          == ((old matching).has(point)
+            and every at in 0..done { parts[at].holds_at(schema, point) })
       }
 
-      part.narrow(edit region, schema)
+      part.narrow(edit matching, schema)
     }
     :any_of(_) => {
-      var alternatives = Region.empty(region.field_count)
+      var alternatives = Region.empty(schema.universe.size)
       @add_to(edit alternatives, schema)
-      region.intersect(alternatives, schema.universe)
+      matching.intersect(alternatives, schema.universe)
     }
   }
 }
 
-fn narrow_to_range(edit region: Region, schema: Schema, name: Str, low: Int, high: Int)
+fn narrow_to_range(edit matching: Conjunction, schema: Schema, name: Str, low: Int, high: Int)
     fails Mismatch {
-  proved require is_possible(region, schema)
-  claim region.field_count == old region.field_count
+  proved require is_possible(matching, schema)
+  claim matching.field_count() == (old matching).field_count()
   claim if succeeds {
     every point: [Coordinate] {
-      region.has(point)
-        == ((old region).has(point)
+      matching.has(point)
+        == ((old matching).has(point)
           and schema.number_in(point, name) is some(number)
           and low <= number <= high)
     }
@@ -152,17 +154,17 @@ fn narrow_to_range(edit region: Region, schema: Schema, name: Str, low: Int, hig
 
   field = schema.find_number_field(name)
 
-  if low <= high { region.narrow(field, Side { low, high, bits: 1 }) } else { region.truncate(0) }
+  if low <= high { matching.narrow(field, Side { low, high, bits: 1 }) } else { matching.clear() }
 }
 
-fn narrow_to_categories(edit region: Region, schema: Schema, name: Str, categories: [Text])
+fn narrow_to_categories(edit matching: Conjunction, schema: Schema, name: Str, categories: [Text])
     fails Mismatch {
-  proved require is_possible(region, schema)
-  claim region.field_count == old region.field_count
+  proved require is_possible(matching, schema)
+  claim matching.field_count() == (old matching).field_count()
   claim if succeeds {
     every point: [Coordinate] {
-      region.has(point)
-        == ((old region).has(point)
+      matching.has(point)
+        == ((old matching).has(point)
           and any category in categories { schema.has_category(point, name, category) })
     }
   }
@@ -180,11 +182,11 @@ fn narrow_to_categories(edit region: Region, schema: Schema, name: Str, categori
 
   blocks = sides_of(values)
   if blocks is [block] {
-    region.narrow(field, block)
+    matching.narrow(field, block)
   } else {
     var chosen = Region.of_box(schema.universe)
     chosen.narrow_to_any(field, blocks)
-    region.intersect(chosen, schema.universe)
+    matching.intersect(chosen, schema.universe)
   }
 }
 

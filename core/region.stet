@@ -146,6 +146,37 @@ fn Region.join_to_last(edit self, next: [Side]) -> Bool {
   true
 }
 
+// Returns the same records, with any boxes that are neighbors by position joined where they can be.
+pub fn Region.joined(self) -> Region {
+  claim result.is_same_set(self)
+
+  var joined = Region.empty(@field_count)
+  order = @in_order()
+  for at, next in order {
+    invariant every point: [Coordinate] {
+      joined.has(point) == any done in 0..at { is_inside(point, order[done]) }
+    }
+
+    if joined.count == 0 or not joined.join_to_last(next) { joined.push(next) }
+  }
+
+  joined
+}
+
+// If the boxes differ in just one field, returns that.
+pub fn Region.varying_field(self) -> Size? {
+  var varying: Size? = none
+  for number in 1..@count {
+    for field, side in @box(number) {
+      if side == @box(0)[field] or varying == field { continue }
+      if varying is not none { return none }
+      varying = field
+    }
+  }
+
+  varying
+}
+
 // Keeps only the records whose value for the field is in the limit.
 pub fn Region.narrow(edit self, field: Size, limit: Side) {
   require field < @field_count
