@@ -441,6 +441,7 @@ fn Search.run_batch(edit self, layout: Layout, footprint: Footprint, end: Size) 
   var probes = List<Probe>(), left: u64 = 0
   probes.reserve(end - @cleared)
   for box in @cleared..end {
+    // The probes are in order, one for each box, which is what a stripe's claims ask of a query.
     invariant probes.size == box - @cleared
     invariant every at, probe in probes {
       probe.box == @cleared + at

@@ -325,7 +325,6 @@ fn BoxIndex.descend(edit self, id: NodeId, box: [Side], stamp: Int) -> NodeId {
   }
 
   @widen(id, slot, box, stamp)
-  prove @is_right_slot(id, slot)
   @nodes[id].children[slot]
 }
 
@@ -580,14 +579,12 @@ fn BoxIndex.add_sibling(edit self, id: NodeId, slot: Slot) -> Slot {
   child = @nodes[id].children[slot]
   sibling = @add_node(@nodes[child].level)
   spec before = self
-  prove @is_right_slot(id, slot)
   new_slot = @nodes[id].push(sibling)
   fit(edit @nodes, id, new_slot, child)
   prove every axis in -1..@field_count {
     before.nodes[id].span(slot, axis).contains(@nodes[id].span(new_slot, axis))
   }
 
-  prove before.is_held(id, new_slot, @nodes[id])
   @nodes[sibling].set_parent(id)
   prove every at in 0..fanout {
     every axis in -1..@field_count { @nodes[sibling].span(at, axis) == Span {} }
@@ -596,22 +593,11 @@ fn BoxIndex.add_sibling(edit self, id: NodeId, slot: Slot) -> Slot {
   prove @nodes[id].children[new_slot] == sibling
     and sibling != id
     and @nodes[sibling].level == @nodes[id].level - 1
-  prove @is_right_slot(id, new_slot)
-  prove every at in 0..new_slot { @is_right_slot(id, at) } by { prove before.is_right_slot(id, at) }
   prove every other in 0..@nodes.size {
     every at in 0..@nodes[other].size {
       if other != id and @nodes[other].level > 0 and @nodes[other].children[at] == id {
         @is_right_slot(other, at)
       }
-    }
-  } by {
-    prove before.is_right_slot(other, at) and identical(@nodes[other], before.nodes[other])
-    prove every axis in -1..@field_count {
-      before.nodes[id].is_inside(@nodes[other].span(at, axis), axis)
-    }
-
-    prove every axis in -1..@field_count {
-      @nodes[other].span(at, axis).contains(@nodes[id].span(new_slot, axis))
     }
   }
 

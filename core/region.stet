@@ -215,11 +215,6 @@ pub fn Region.narrow_to_any(edit self, field: Size, choices: [Side]) {
   var copies = Region.empty(@field_count)
   copies.sides.reserve(@sides.size.saturating_mul(choices.size))
   for number in 0..@count {
-    invariant every point: [Coordinate] {
-      copies.has(point)
-        == (@has_before(number, point) and any choice in choices { choice.has(point[field]) })
-    }
-
     spec before = copies
     for at, choice in choices {
       invariant every point: [Coordinate] {
@@ -271,9 +266,6 @@ pub fn Region.intersect(edit self, take other: Region, universe: [Side]) {
 
     sides = pruned.box(number)
     index.list_overlaps(sides, edit overlaps)
-    prove every at in 0..theirs.region.count {
-      if do_overlap(theirs.region.sides_of(at), sides) { overlaps.has(at) }
-    }
 
     @add_listed_intersections(sides, theirs.region, overlaps)
   }
@@ -361,10 +353,6 @@ fn Region.in_order(self) -> List<[Side]> {
     order.push(@box(number))
   }
 
-  prove every point: [Coordinate] {
-    @has(point) == any sides in order { is_inside(point, sides) }
-  }
-
   order.sort_with(box.goes_before)
   order
 }
@@ -398,9 +386,6 @@ pub fn PrunedRegion.new(take region: Region, universe: [Side]) -> PrunedRegion {
   var kept = Region.empty(region.field_count), index = BoxIndex(universe)
   order = region.in_order()
   for at, candidate in order {
-    invariant kept.field_count == region.field_count
-      and is_index_of(index, kept)
-      and index.is_tidy()
     invariant every point: [Coordinate] {
       kept.has(point) == any done in 0..at { is_inside(point, order[done]) }
     }

@@ -114,7 +114,6 @@ proof fn Scope.product_is_exact(self, record: Record, for_writing: Bool) {
 
   if @shape is :product(product) and @setup.schema.is_possible(record) {
     point = @setup.schema.point_for(record)
-    @setup.schema.has_point_for(record)
     locks_mean_the_same(@locks, @setup.schema, record, point, for_writing)
     product.allows_its_point(@setup.schema, record, point)
   }

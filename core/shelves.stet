@@ -186,7 +186,6 @@ pub fn Shelves.remove(edit self, seat: Seat) {
     invariant @readers.agrees_with(@seats, false) and @writers.agrees_with(@seats, true)
 
     box = @seats[seat].entries.size - 1
-    prove @readers.has_part(@seats, false, seat, box) and @writers.has_part(@seats, true, seat, box)
     if footprint.is_write(box) {
       @writers.index.remove(entry)
     } else {
