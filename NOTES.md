@@ -7,6 +7,9 @@
   range and each category field its names. A record outside the schema is refused, never locked.
 - **May a thread ask again while it holds locks?** The spec has threads ask for their conditions
   together. A second request is treated like anyone else's, so it can wait for the thread's first.
+- **Should a request that needs very many boxes be refused?** Taken as no, since the spec gives no
+  limit. So three sets of 200 categories can take 1.6 GB. The alternative is a limit on boxes, with
+  a failure that callers would have to handle.
 
 ## Rules that must always hold
 1. Nobody else holds a lock on a record that I hold for writing, even one that doesn't exist yet.

@@ -102,13 +102,21 @@ requests a second. With five fields, a request in a stripe takes about 300 bytes
 trees about 1 KB.
 
 Alternatives for one field that come together in a conjunction are reduced in about linear time, so
-"every id but these 100,000" takes half a second. A conjunction of alternatives on different fields
-takes a box for each combination, so limit the size of conditions from untrusted callers.
+"every id but these 100,000" takes half a second. These cases are slow:
+
+- **A conjunction of alternatives on different fields takes a box for each combination,** so limit
+  the size of conditions from untrusted callers. A set counts as one alternative for each block of
+  64 categories that it touches. Three sets of 200 among 20,000 take 5 s and 1.6 GB.
+- **Each part of a conjunction whose alternatives span fields goes over all the boxes so far.**
+  Leaving out 1,000 single pairs of values takes 4 s.
+- **The trees skip less when requests limit different fields.** Among readers of one field each and
+  writers of single records, a request takes 9 µs with 100,000 in the table and 50 µs with 400,000.
 
 ## What's proved and what's tested
 NOTES.md has the six rules. The table is in shards: 64 stripes, and a center that has the trees.
-What each shard does is proved. That their answers add up to the rules while other threads come and
-go is only tested, so **rules 1 to 5 aren't proved of the table as a whole.**
+Each shard's search is proved. The calls that reach the shards, and that their answers add up to the
+rules while other threads come and go, are only tested. So **rules 1 to 5 aren't proved of the table
+as a whole.**
 
 ### Proved, for every schema and every request
 - **A request's boxes have exactly the possible records that its locks describe,** and so does the
@@ -132,7 +140,8 @@ go is only tested, so **rules 1 to 5 aren't proved of the table as a whole.**
   panic would end the process, apart from those under "Checked at run time".
 
 The proofs are about calls that return. They show that a name is never taken for another, but a
-record counts as possible only if its names are found.
+record counts as possible only if its names are found. A shard's conflict is proved to be a point in
+both requests' boxes, and that every such point is a possible record is only tested.
 
 ### Only tested
 - **The whole table** is compared with a plain version that knows only records, on random schemas of
@@ -144,9 +153,11 @@ record counts as possible only if its names are found.
   in mid request, and that locks are freed by a drop or a panic.
 - **Names.** That each name in the schema is found, which requests are refused, which failure a
   check gives, and turning a sample's point back into a possible record.
+- **Granting.** That a stripe stores the right number for a request and marks the right one as
+  granted, and that the answer to a request or a poll is what the searches found.
 - **Which blocker is named,** and whether it's said to be waiting.
 - **Skipping most comparisons.** Tests count them in the trees, and in stripes whose signatures all
-  look alike. The times above aren't tested.
+  look alike, and check that pruning leaves no box inside another. The times above aren't tested.
 - Scripts run four real threads, units of work that are stopped at a limit, 100,000 holders, a queue
   of 100,000, a request for 100,000 ids and conjunctions of 100,000 ranges. One checks that a table
   can't be provided twice.
@@ -158,5 +169,7 @@ the first time. After changing a claim here, run slow/as_a_dependency.sh, which 
 ### Checked at run time
 These end the process if they fail: that a counter stays below 2^63, that there are fewer than 2^32
 requests and boxes, that a tree's height fits the stack, and that the package sends each shard its
-own kind of call, for its own schema. Outside those changes, any index or sum that isn't proved is
-checked, and a failure is an ordinary panic in the caller.
+own kind of call, for its own schema. That last one relies on you leaving the list that
+`LockTable(schema)` returns as it is. Going far past the process's memory limit while a shard is
+being changed ends it too. Outside those changes, any index or sum that isn't proved is checked, and
+a failure is an ordinary panic in the caller.
