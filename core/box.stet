@@ -93,6 +93,15 @@ pub fn covers(box: [Side], point: [Coordinate]) -> Bool {
   true
 }
 
+pub fn contains(outer: [Side], inner: [Side]) -> Bool {
+  require outer.size == inner.size
+  claim every point: [Coordinate] {
+    if result and is_inside(point, inner) { is_inside(point, outer) }
+  }
+
+  every field in 0..outer.size { outer[field].hull(inner[field]) == outer[field] }
+}
+
 // Returns a point that both boxes cover, or none if there isn't one.
 pub fn shared_point(a: [Side], b: [Side]) -> List<Coordinate>? {
   require a.size == b.size

@@ -180,6 +180,34 @@ pub fn Footprint.of_region(take region: PrunedRegion, is_write: Bool) -> Footpri
   }
 }
 
+// Adds the other's records. This renumbers the boxes, so it's not for a footprint in the table.
+pub fn Footprint.add_all(edit self, other: Footprint, universe: [Side]) {
+  require other.field_count() == @field_count() and universe.size == @field_count()
+  claim @field_count() == other.field_count()
+  claim every point: [Coordinate] {
+    every for_writing: Bool {
+      @has(point, for_writing)
+        == ((old self).has(point, for_writing) or other.has(point, for_writing))
+    }
+  }
+
+  @reads.add_all(other.reads.region, universe)
+  @writes.add_all(other.writes.region, universe)
+  @write_count = @writes.region.box_count()
+  @box_count = @write_count + @reads.region.box_count()
+
+  prove every point: [Coordinate] {
+    every for_writing: Bool {
+      @has(point, for_writing)
+        == ((old self).has(point, for_writing) or other.has(point, for_writing))
+    }
+  } by {
+    @is_its_regions(point, for_writing)
+    (old self).is_its_regions(point, for_writing)
+    other.is_its_regions(point, for_writing)
+  }
+}
+
 pub fn Footprint.box_count(self) -> Size { @box_count }
 
 pub fn Footprint.is_write(self, number: Size) -> Bool { number < @write_count }

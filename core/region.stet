@@ -357,13 +357,15 @@ fn Region.in_order(self) -> List<[Side]> {
   order
 }
 
-// A finished region. If it had many boxes, those that lie inside others have been dropped, and the
-// rest are in order of position. An index has their numbers as their stamps.
+// A region that's ready to be searched. If it had many boxes, those that lie inside others have
+// been dropped, and the rest are in order of position, before any that were added since. An index
+// has their numbers as their stamps.
 pub type PrunedRegion { pub readonly region: Region, index: Box<BoxIndex>? }
   claim if @index is some(index) { is_index_of(index, @region) }
 
 spec fn is_index_of(index: BoxIndex, region: Region) -> Bool {
   index.field_count == region.field_count
+    and index.is_tidy()
     and (every entry: Int {
       if index.item(entry) is some(item) {
         0 <= item.stamp < region.count and item.box == region.sides_of(item.stamp)
@@ -469,4 +471,59 @@ pub fn PrunedRegion.covers(self, point: [Coordinate]) -> Bool {
   }
 
   false
+}
+
+// Returns true if the box lies wholly inside one of the region's.
+pub fn PrunedRegion.has_container(self, sides: [Side]) -> Bool {
+  require sides.size == @region.field_count
+  claim every point: [Coordinate] {
+    if result and is_inside(point, sides) { @region.has(point) }
+  }
+
+  if @index is some(index) {
+    prove every point: [Coordinate] {
+      every entry: Int {
+        if is_inside(point, sides) and index.is_container(entry, sides) { @region.has(point) }
+      }
+    } by {
+      container_has_point(index, @region, sides, point)
+    }
+
+    return index.has_container(sides)
+  }
+
+  for number in 0..@region.count {
+    if box.contains(@region.box(number), sides) { return true }
+  }
+
+  false
+}
+
+// Takes time for the boxes that are added, and not for those that are there.
+pub fn PrunedRegion.add_all(edit self, other: Region, universe: [Side]) {
+  require other.field_count == @region.field_count and universe.size == other.field_count
+  claim @region.field_count == other.field_count
+  claim every point: [Coordinate] {
+    @region.has(point) == ((old self).region.has(point) or other.has(point))
+  }
+
+  for number in 0..other.count {
+    invariant every point: [Coordinate] {
+      @region.has(point) == ((old self).region.has(point) or other.has_before(number, point))
+    }
+
+    if not @has_container(other.box(number)) { @push(other.box(number)) }
+    if @index is none and @region.count > max_unindexed { self = PrunedRegion(@region, universe) }
+  }
+}
+
+fn PrunedRegion.push(edit self, sides: [Side]) {
+  proved require sides.size == @region.field_count
+  claim @region.field_count == sides.size
+  claim every point: [Coordinate] {
+    @region.has(point) == ((old self).region.has(point) or is_inside(point, sides))
+  }
+
+  if edit @index is some(index) { _ = index.insert(sides, @region.count) }
+  @region.push(sides)
 }

@@ -24,7 +24,11 @@ Denial is Shown {
   }
 }
 
-pub type Shape = product(Frozen<Product>) | footprint(Frozen<Footprint>)
+pub type Shape =
+  | product(Frozen<Product>)
+  | footprint(Frozen<Footprint>)
+  // This isn't shared with the table, so adding to it never copies it.
+  | growing(Box<Footprint>)
 
 // What never changes about a table.
 pub data Setup { schema: Frozen<Schema>, layout: Layout }
@@ -38,6 +42,7 @@ pub spec fn Shape.is_of(self, locks: [Lock], schema: Schema) -> Bool {
   match self {
     :product(product) => product.is_of(locks, schema)
     :footprint(footprint) => footprint.is_of(locks, schema)
+    :growing(footprint) => footprint.is_of(locks, schema)
   }
 }
 
@@ -57,6 +62,30 @@ pub fn Scope.new(
   claim result.locks == locks and identical(result.setup, old setup)
 
   Scope { setup, shape, locks }
+}
+
+// Gets ready to be added to. This changes no answer.
+pub fn Scope.start_growing(edit self) {
+  claim @locks == old @locks and identical(@setup, old @setup) and @shape is :growing(_)
+
+  footprint: Footprint = match @shape {
+    :product(product) => product.footprint(@setup.schema)
+    :footprint(shared) => shared.value
+    :growing(_) => return
+  }
+
+  @shape = :growing(Box.of(footprint))
+}
+
+// Adds the locks that the footprint was made from.
+pub fn Scope.add(edit self, footprint: Footprint, locks: ProofOnly<List<Lock>>) {
+  proved require footprint.is_of(locks, @setup.schema)
+  claim @locks == old @locks + locks and identical(@setup, old @setup)
+
+  @start_growing()
+  :growing(held) = edit @shape else never
+  held.add_all(footprint, @setup.schema.universe)
+  @locks = proof_only(@locks + locks)
 }
 
 // The record is a possible one, and matches the condition of a lock that's strong enough.
@@ -84,7 +113,7 @@ pub fn Scope.check_update(self, before: Record, after: Record) fails Denial | Mi
   proof @product_is_exact(before, true)
   is_still_covered = match @shape {
     :product(product) => product.still_covers(@setup.schema, before, after)
-    :footprint(_) => @covers(after, for_writing: true)
+    :footprint(_) | :growing(_) => @covers(after, for_writing: true)
   }
 
   if not is_still_covered { fail Denial.cannot_change_to(after) }
@@ -98,12 +127,20 @@ fn Scope.covers(self, record: Record, for_writing: Bool) -> Bool fails Mismatch 
   match @shape {
     :product(product) =>
       product.covers(@setup.schema, record) and (product.is_write or not for_writing)
-    :footprint(footprint) => {
-      point = @setup.schema.point_of(record)
-      proof locks_mean_the_same(@locks, @setup.schema, record, point, for_writing)
-      footprint.covers(point, for_writing)
-    }
+    :footprint(footprint) => @boxes_cover(footprint, record, for_writing)
+    :growing(footprint) => @boxes_cover(footprint, record, for_writing)
   }
+}
+
+fn Scope.boxes_cover(self, footprint: Footprint, record: Record, for_writing: Bool) -> Bool
+    fails Mismatch {
+  proved require footprint.is_of(@locks, @setup.schema)
+  claim succeeds == @setup.schema.is_possible(record)
+  claim if succeeds { result == is_locked(@locks, record, for_writing) }
+
+  point = @setup.schema.point_of(record)
+  proof locks_mean_the_same(@locks, @setup.schema, record, point, for_writing)
+  footprint.covers(point, for_writing)
 }
 
 proof fn Scope.product_is_exact(self, record: Record, for_writing: Bool) {

@@ -1,4 +1,5 @@
 import random
+import ./any_world { World }
 import ./small_world { is_written }
 
 // Makes a product wherever there is one.
@@ -88,4 +89,22 @@ test "the new version is checked in full, whatever its order and whichever field
   // This has the old version's values in the same places, but two of them under each other's names.
   swapped = Record([("price", values[0].1), values[1], ("day", values[2].1), values[3]])
   expect scope.check_update(before, swapped) fails Mismatch.out_of_range("price", -1)
+}
+
+test "a scope that's added to allows what its old and new locks describe" (seed: u32) {
+  var rng = random.new(seed)
+  world = World(edit rng)
+  schema = world.schema()
+  records = world.records()
+  var locks = world.random_locks(edit rng), scope = scope_of(schema, locks)
+  for _ in 0..12 {
+    more = world.random_locks(edit rng)
+    scope.add(Footprint(schema, more), proof_only(more))
+    locks.extend(more)
+    for _ in 0..30 {
+      record = records[rng.below(records.size)]
+      expect scope.covers(record, for_writing: false) == small_world.is_locked(record, locks)
+      expect scope.covers(record, for_writing: true) == is_written(record, locks)
+    }
+  }
 }
