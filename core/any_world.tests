@@ -39,6 +39,12 @@ pub fn World.new(edit rng: Rng) -> World {
   World { axes: List.filled_by(count, at => Axis(edit rng, "f{at}", landmark_counts[count - 1])) }
 }
 
+// One with so few landmarks that a test can try their neighbors too.
+pub fn World.small(edit rng: Rng) -> World {
+  count = 1 + rng.below(3)
+  World { axes: List.filled_by(count, at => Axis(edit rng, "f{at}", [40, 6, 3][count - 1])) }
+}
+
 fn Axis.new(edit rng: Rng, name: Str, landmark_count: Size) -> Axis {
   is_category = rng.below(2) == 0
   (low, high) = if is_category {
@@ -81,6 +87,22 @@ pub fn World.records(self) -> List<Record> {
   }
 
   records
+}
+
+// What one condition has and another lacks may have no landmark. But it has a record made of
+// landmarks and the values next to them.
+pub fn World.records_and_neighbors(self) -> List<Record> {
+  World { axes: @axes.map(axis => Axis { ..axis, landmarks: axis.neighborhood() }) }.records()
+}
+
+fn Axis.neighborhood(self) -> List<Int> {
+  var values = copy @landmarks
+  for number in @landmarks {
+    if number > @low { values.push_unique(number - 1) }
+    if number < @high { values.push_unique(number + 1) }
+  }
+
+  values
 }
 
 pub fn World.is_possible(self, record: Record) -> Bool {

@@ -58,6 +58,25 @@ pub fn Side.union(self, other: Side) -> Side? {
   if is_same_range or (@bits == other.bits and not has_gap) { @hull(other) } else { none }
 }
 
+// Returns sides that don't overlap, and have just the coordinates that this one lacks.
+pub fn Side.complement(self) -> List<Side> {
+  claim every value: Coordinate {
+    (any side in result { side.has(value) }) == not @has(value)
+  }
+
+  var sides = List<Side>()
+  if @high < Int.max_value() {
+    sides.push(Side { low: @high + 1, high: Int.max_value(), bits: u64.max_value() })
+  }
+
+  if ~@bits != 0 { sides.push(Side { low: @low, high: @high, bits: ~@bits }) }
+  if @low > Int.min_value() {
+    sides.push(Side { low: Int.min_value(), high: @low - 1, bits: u64.max_value() })
+  }
+
+  sides
+}
+
 // Picks a coordinate. It's the one nearest to zero, so that an unbounded field reads well.
 pub fn Side.sample(self) -> Coordinate {
   claim @has(result)

@@ -140,7 +140,7 @@ pub fn Footprint.new(schema: Schema, locks: [Lock]) -> Footprint fails Mismatch 
   Footprint.of_regions(PrunedRegion(reads, schema.universe), PrunedRegion(writes, schema.universe))
 }
 
-fn Footprint.of_regions(take reads: PrunedRegion, take writes: PrunedRegion) -> Footprint {
+pub fn Footprint.of_regions(take reads: PrunedRegion, take writes: PrunedRegion) -> Footprint {
   proved require reads.region.field_count == writes.region.field_count
   claim result.field_count() == (old writes).region.field_count
   claim every point: [Coordinate] {
@@ -229,4 +229,20 @@ pub fn Footprint.covers(self, point: [Coordinate], for_writing: Bool) -> Bool {
 
   proof @is_its_regions(point, for_writing)
   (not for_writing and @reads.covers(point)) or @writes.covers(point)
+}
+
+// Returns true if the box lies wholly inside one that's strong enough.
+pub fn Footprint.has_container(self, sides: [Side], for_writing: Bool) -> Bool {
+  require sides.size == @field_count()
+
+  (not for_writing and @reads.has_container(sides)) or @writes.has_container(sides)
+}
+
+// Returns a box that's strong enough and overlaps this one. It prefers those that were added last.
+pub fn Footprint.last_overlap(self, sides: [Side], for_writing: Bool) -> [Side]? {
+  from self
+  require sides.size == @field_count()
+
+  if not for_writing and @reads.last_overlap(sides) is some(found) { return found }
+  @writes.last_overlap(sides)
 }

@@ -243,6 +243,23 @@ inline fn Region.push_narrowed(edit self, box: [Side], field: Size, limit: Side)
   @set_side(@count - 1, field, side)
 }
 
+// The records of a box that aren't in the hole.
+pub fn Region.difference(sides: [Side], hole: [Side]) -> Region {
+  require sides.size > 0 and hole.size == sides.size
+  claim result.field_count == sides.size
+  claim every point: [Coordinate] {
+    result.has(point) == (is_inside(point, sides) and not is_inside(point, hole))
+  }
+
+  var pieces = Region.empty(sides.size), rest = copy sides
+  for field, gap in hole {
+    for outside in gap.complement() { pieces.push_narrowed(rest, field, outside) }
+    rest[field] = rest[field].intersection(gap) else return pieces
+  }
+
+  pieces
+}
+
 // Keeps only the records that are in the other region too. This is where the number of boxes can
 // multiply, so both regions are pruned first.
 pub fn Region.intersect(edit self, take other: Region, universe: [Side]) {
@@ -497,6 +514,22 @@ pub fn PrunedRegion.has_container(self, sides: [Side]) -> Bool {
   }
 
   false
+}
+
+// Of the region's boxes that overlap this one, returns the last.
+pub fn PrunedRegion.last_overlap(self, sides: [Side]) -> [Side]? {
+  from self
+  require sides.size == @region.field_count
+
+  if @index is some(index) {
+    return @region.box((try index.newest_overlap(sides, @region.count)).stamp)
+  }
+
+  for number in reverse 0..@region.count {
+    if box.shared_point(@region.box(number), sides) is not none { return @region.box(number) }
+  }
+
+  none
 }
 
 // Takes time for the boxes that are added, and not for those that are there.

@@ -130,8 +130,9 @@ fn Field.category_names(self) -> Names? fails SchemaError {
   Names(list) catch Repeated(repeated) { fail :repeated_category(@name, repeated.name) }
 }
 
-// With more than 64 categories, this side also has the unused bits of the last block. That's
-// harmless: no record has them, no narrower side has them, and this side's sample is category 0.
+// With more than 64 categories, this side also has the spare bits of the last block. No record has
+// them, no condition names them, and this side's sample is category 0. But cutting a hole in a box
+// can leave little else, so its pieces have to go through without_spares.
 fn Field.whole_side(self) -> Side fails SchemaError {
   claim if succeeds { @has_side(result) }
 
@@ -243,6 +244,31 @@ internal fn Schema.is_category(self, field: Size) -> Bool { @categories[field] i
 internal fn Schema.value_count(self, field: Size) -> i128 {
   if @categories[field] is some(categories) { return categories.count() }
   i128(@universe[field].high) - @universe[field].low + 1
+}
+
+// One of the point's coordinates comes after its field's last category.
+internal spec fn Schema.has_spare(self, point: [Coordinate]) -> Bool {
+  any field in 0..min(point.size, @categories.size) {
+    @categories[field] is some(names)
+      and point[field].position * 64 + point[field].bit >= names.list.size
+  }
+}
+
+// Returns a box with the same possible records, whose sample is one of them. So is the sample of
+// its overlap with any other such box. Returns none if it has no possible record.
+internal fn Schema.without_spares(self, sides: [Side]) -> List<Side>? {
+  require sides.size == @universe.size
+
+  var real = copy sides
+  for field, side in sides {
+    names = @categories[field] else continue
+    if side.low != names.count() / 64 { continue }
+    bits = side.bits & ((u64(1) << (names.count() % 64)) - 1)
+    if bits == 0 { return none }
+    real[field] = Side { ..side, bits }
+  }
+
+  real
 }
 
 inline fn Schema.find_field(self, name: Str) -> Size fails Mismatch {
