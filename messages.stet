@@ -3,6 +3,7 @@
 
 import tasks
 import ./core/box { Coordinate }
+import ./core/cutoff { Cutoff }
 import ./core/footprint { Footprint, Lock }
 import ./core/product { Product }
 import ./core/scope { Setup }
@@ -88,7 +89,17 @@ internal data Obstacle {
 
 // The stripes that may have earlier conflicts for a request in the center, with a bit for each. The
 // boxes before cleared are known to have none there.
-internal data Errand { footprint: Frozen<Footprint>, stripes: u64, cleared: Size = 0 }
+internal data Errand {
+  footprint: Frozen<Footprint>,
+  stripes: u64,
+  cleared: Size = 0,
+  // The numbers of earlier requests that it doesn't wait for, here or in the center.
+  excused: Frozen<Set<Int>>? = none,
+}
+
+internal fn Errand.cutoff(self, ticket: Ticket) -> Cutoff {
+  Cutoff { limit: ticket.serial, excused: @excused }
+}
 
 // What the center knows of one of its requests. It's granted if both of these are none.
 internal data Inspection { obstacle: Obstacle?, errand: Errand? }
@@ -107,9 +118,9 @@ internal type Standing =
   | granted
   | unsure(Frozen<Product>, may_wait_here: Bool, may_wait_in_center: Bool)
 
-// Asks what's in the way of the request that has this footprint and number. The center doesn't need
+// Asks what's in the way of the request that has this footprint and cutoff. The center doesn't need
 // probes.
-internal data Query { footprint: read Footprint, number: Int, probes: [Probe] }
+internal data Query { footprint: read Footprint, cutoff: Cutoff, probes: [Probe] }
 
 // A stripe stops at the first probe that has a conflict, so it matters that they're in order.
 internal spec fn Query.is_in_order(self) -> Bool {

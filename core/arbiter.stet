@@ -18,6 +18,7 @@ import ../messages {
 }
 import ../predlocks { Locks }
 import ./box { Coordinate, is_inside }
+import ./cutoff { Cutoff }
 import ./footprint { Footprint, Lock }
 import ./product { Product }
 import ./record { Record }
@@ -217,12 +218,12 @@ fn look_from_stripe(setup: Setup, ticket: Ticket, number: Int, standing: Standin
     standing is :unsure(product, may_wait_here, may_wait_in_center)
       and any Product.footprint(listed, _) returned footprint {
         identical(listed, product)
-          and (not may_wait_in_center or was_cleared_in_center(footprint, number))
+          and (not may_wait_in_center or was_cleared_in_center(footprint, Cutoff { limit: number }))
           and (not may_wait_here
             or are_cleared(
               setup.layout,
               footprint,
-              number,
+              Cutoff { limit: number },
               u64(1) <<% ticket.shard,
               0,
               footprint.box_count(),
@@ -233,14 +234,15 @@ fn look_from_stripe(setup: Setup, ticket: Ticket, number: Int, standing: Standin
   :unsure(product, may_wait_here, may_wait_in_center) = standing else return :granted
   footprint = product.footprint(setup.schema)
   var search = Search {
-    number,
+    cutoff: Cutoff { limit: number },
     stripes: u64(may_wait_here) << ticket.shard,
     cleared: 0,
     best: none,
   }
 
   if may_wait_in_center {
-    search.best = Locks.search_center(center_id, Query { footprint, number, probes: [] })
+    search.best =
+      Locks.search_center(center_id, Query { footprint, cutoff: search.cutoff, probes: [] })
   }
 
   search.run(setup, footprint)
@@ -254,7 +256,7 @@ fn look_from_center(setup: Setup, ticket: Ticket, take inspection: Inspection) -
     are_cleared(
       setup.layout,
       errand.footprint,
-      ticket.serial,
+      errand.cutoff(ticket),
       errand.stripes,
       errand.cleared,
       errand.footprint.box_count(),
@@ -265,7 +267,12 @@ fn look_from_center(setup: Setup, ticket: Ticket, take inspection: Inspection) -
   claim before Locks.advance(_, _, stripes, cleared) {
     (old inspection).errand is some(errand)
       and are_cleared(
-        setup.layout, errand.footprint, ticket.serial, errand.stripes, errand.cleared, cleared,
+        setup.layout,
+        errand.footprint,
+        errand.cutoff(ticket),
+        errand.stripes,
+        errand.cleared,
+        cleared,
       )
       and every stripe in 0..stripe_count {
         if has_bit(errand.stripes, stripe) and not has_bit(stripes, stripe) {
@@ -277,7 +284,7 @@ fn look_from_center(setup: Setup, ticket: Ticket, take inspection: Inspection) -
   var best = take inspection.obstacle
   if inspection.errand is some(errand) {
     var search = Search {
-      number: ticket.serial,
+      cutoff: errand.cutoff(ticket),
       stripes: errand.stripes,
       cleared: errand.cleared,
       best,
@@ -295,9 +302,9 @@ fn look_from_center(setup: Setup, ticket: Ticket, take inspection: Inspection) -
   :blocked(best else return :granted)
 }
 
-spec fn was_cleared_in_center(footprint: Footprint, number: Int) -> Bool {
+spec fn was_cleared_in_center(footprint: Footprint, cutoff: Cutoff) -> Bool {
   any Locks.search_center(_, query) returned found {
-    found is none and query.number == number and identical(query.footprint, footprint)
+    found is none and identical(query.cutoff, cutoff) and identical(query.footprint, footprint)
   }
 }
 
@@ -311,12 +318,12 @@ spec fn was_found_empty(stripe: Int) -> Bool {
 spec fn was_cleared(
   layout: Layout,
   footprint: Footprint,
-  number: Int,
+  cutoff: Cutoff,
   stripe: Int,
   box: Int,
 ) -> Bool {
   any Locks.search_stripe(id, query) returned finding {
-    id == stripe and finding.passes(box) and is_asked(query, layout, footprint, number, box)
+    id == stripe and finding.passes(box) and is_asked(query, layout, footprint, cutoff, box)
   }
 }
 
@@ -324,10 +331,10 @@ spec fn is_asked(
   query: Query,
   layout: Layout,
   footprint: Footprint,
-  number: Int,
+  cutoff: Cutoff,
   box: Int,
 ) -> Bool {
-  query.number == number
+  identical(query.cutoff, cutoff)
     and identical(query.footprint, footprint)
     and query.is_in_order()
     and any probe in query.probes {
@@ -348,7 +355,7 @@ spec fn has_record_in(layout: Layout, footprint: Footprint, box: Int, stripe: In
 spec fn are_cleared(
   layout: Layout,
   footprint: Footprint,
-  number: Int,
+  cutoff: Cutoff,
   stripes: u64,
   start: Int,
   end: Int,
@@ -356,20 +363,20 @@ spec fn are_cleared(
   every box in start..end {
     every stripe in 0..stripe_count {
       if has_bit(stripes, stripe) and has_record_in(layout, footprint, box, stripe) {
-        was_found_empty(stripe) or was_cleared(layout, footprint, number, stripe, box)
+        was_found_empty(stripe) or was_cleared(layout, footprint, cutoff, stripe, box)
       }
     }
   }
 }
 
 // A search of some stripes for what's in a request's way. It drops those that it finds empty.
-type Search { number: Int, stripes: u64, cleared: Size, best: Obstacle? }
+type Search { cutoff: Cutoff, stripes: u64, cleared: Size, best: Obstacle? }
 
 spec fn Search.passes(self, box: Int) -> Bool { not (@best is some(best) and best.box <= box) }
 
 // It has kept any obstacle that it had, or found an earlier one, and dropped only empty stripes.
 spec fn Search.is_no_better_than(self, earlier: Search) -> Bool {
-  @number == earlier.number and not (earlier.best is some(best) and @passes(best.box))
+  identical(@cutoff, earlier.cutoff) and not (earlier.best is some(best) and @passes(best.box))
 }
 
 spec fn Search.keeps_stripes(self, earlier: Search) -> Bool {
@@ -397,16 +404,16 @@ fn Search.run(edit self, setup: Setup, footprint: Footprint) {
   claim are_cleared(
     setup.layout,
     footprint,
-    @number,
+    @cutoff,
     old @stripes,
     old @cleared,
     if @best is none { footprint.box_count() } else { @cleared },
   )
-  claim are_cleared(setup.layout, footprint, @number, old @stripes, old @cleared, @cleared)
+  claim are_cleared(setup.layout, footprint, @cutoff, old @stripes, old @cleared, @cleared)
 
   while @stripes != 0 {
     invariant @is_no_better_than(old self) and @keeps_stripes(old self)
-    invariant are_cleared(setup.layout, footprint, @number, old @stripes, old @cleared, @cleared)
+    invariant are_cleared(setup.layout, footprint, @cutoff, old @stripes, old @cleared, @cleared)
 
     end = min(
       @cleared + boxes_per_query,
@@ -433,7 +440,7 @@ fn Search.run_batch(edit self, layout: Layout, footprint: Footprint, end: Size) 
       if @passes(box)
           and has_bit(old @stripes, stripe)
           and has_record_in(layout, footprint, box, stripe) {
-        was_cleared(layout, footprint, @number, stripe, box)
+        was_cleared(layout, footprint, @cutoff, stripe, box)
       }
     }
   }
@@ -459,8 +466,8 @@ fn Search.run_batch(edit self, layout: Layout, footprint: Footprint, end: Size) 
     probes.push(probe)
   }
 
-  query = Query { footprint, number: @number, probes }
-  prove every box in @cleared..end { is_asked(query, layout, footprint, @number, box) }
+  query = Query { footprint, cutoff: @cutoff, probes }
+  prove every box in @cleared..end { is_asked(query, layout, footprint, @cutoff, box) }
 
   left &= @stripes
   spec wanted = left
@@ -468,7 +475,7 @@ fn Search.run_batch(edit self, layout: Layout, footprint: Footprint, end: Size) 
     invariant every box in @cleared..end {
       every stripe in 0..stripe_count {
         if @passes(box) and has_bit(wanted, stripe) and not has_bit(left, stripe) {
-          was_cleared(layout, footprint, @number, stripe, box)
+          was_cleared(layout, footprint, @cutoff, stripe, box)
         }
       }
     }

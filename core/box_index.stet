@@ -8,6 +8,7 @@ must only panic explicitly
 
 import masks
 import ./box { Side, do_overlap }
+import ./cutoff { Cutoff }
 import ./node { Node, NodeId, first_of, passes, span_of, without }
 import ./placement { Yardstick }
 import ./row { Slot, Span, fanout }
@@ -50,8 +51,8 @@ pub spec fn BoxIndex.is_tidy(self) -> Bool {
   every id in 0..@nodes.size { not @is_bare(id) }
 }
 
-pub spec fn BoxIndex.is_match(self, entry: Int, box: [Side], limit: Int) -> Bool {
-  @item(entry) is some(item) and item.stamp < limit and do_overlap(item.box, box)
+pub spec fn BoxIndex.is_match(self, entry: Int, box: [Side], cutoff: Cutoff) -> Bool {
+  @item(entry) is some(item) and cutoff.admits(item.stamp) and do_overlap(item.box, box)
 }
 
 pub spec fn BoxIndex.is_container(self, entry: Int, box: [Side]) -> Bool {
@@ -73,19 +74,19 @@ pub fn BoxIndex.new(universe: [Side]) -> BoxIndex {
   }
 }
 
-// Of the boxes that overlap this one and are stamped before the limit, finds the newest.
-pub fn BoxIndex.newest_overlap(self, box: [Side], limit: Int) -> Match? {
+// Of the boxes that overlap this one and are stamped within the cutoff, finds the newest.
+pub fn BoxIndex.newest_overlap(self, box: [Side], cutoff: Cutoff) -> Match? {
   require box.size == @field_count
   claim if result is some(found) {
-    @is_match(found.entry, box, limit) and @item(found.entry)?.stamp == found.stamp
+    @is_match(found.entry, box, cutoff) and @item(found.entry)?.stamp == found.stamp
   }
 
   claim every entry: Int {
-    if @is_match(entry, box, limit) { @is_beaten(entry, result) }
+    if @is_match(entry, box, cutoff) { @is_beaten(entry, result) }
   }
 
   var best: Match? = none
-  @search(@root, box, limit, edit best)
+  @search(@root, box, cutoff, edit best)
   proof @root_leads_to_all()
   best
 }
@@ -95,20 +96,20 @@ pub spec fn BoxIndex.is_beaten(self, entry: Int, best: Match?) -> Bool {
 }
 
 // allow(deep-input): each call goes one level down the tree
-simd fn BoxIndex.search(self, id: NodeId, box: [Side], limit: Int, edit best: Match?) {
+simd fn BoxIndex.search(self, id: NodeId, box: [Side], cutoff: Cutoff, edit best: Match?) {
   proved require id < @nodes.size and box.size == @field_count
-  claim @improves(best, old best, box, limit)
-  claim every slot in 0..fanout { @is_searched(id, slot, box, limit, best) }
+  claim @improves(best, old best, box, cutoff)
+  claim every slot in 0..fanout { @is_searched(id, slot, box, cutoff, best) }
   claim terminates
   decreases @nodes[id].level
 
   node = @nodes[id]
   var candidates =
-    node.overlapping(masks.bitmask_x16(slot => node.oldest[slot] < limit), box, @bounds)
+    node.overlapping(masks.bitmask_x16(slot => node.oldest[slot] < cutoff.limit), box, @bounds)
   spec first_candidates = candidates
 
   prove every slot in 0..fanout {
-    if node.oldest[slot] < limit { slot < node.size }
+    if node.oldest[slot] < cutoff.limit { slot < node.size }
   } by {
     prove slot < node.size or node.span(slot, -1) == Span {}
   }
@@ -118,7 +119,7 @@ simd fn BoxIndex.search(self, id: NodeId, box: [Side], limit: Int, edit best: Ma
       if @leads_to(id, slot, entry) {
         @item(entry) is some(item)
           and item.stamp <= node.newest[slot]
-          and (has_bit(candidates, slot) or not @is_match(entry, box, limit))
+          and (has_bit(candidates, slot) or not @is_match(entry, box, cutoff))
       }
     }
   } by {
@@ -132,21 +133,24 @@ simd fn BoxIndex.search(self, id: NodeId, box: [Side], limit: Int, edit best: Ma
       if has_bit(candidates, slot) {
         has_bit(first_candidates, slot)
       } else {
-        @is_searched(id, slot, box, limit, best)
+        @is_searched(id, slot, box, cutoff, best)
       }
     }
 
     slot = node.newest_of(candidates)
     stamp = node.newest[slot]
     if best is some(found) and found.stamp >= stamp { return }
-    if node.is_leaf() {
+    if not node.is_leaf() {
+      @search(node.children[slot], box, cutoff, edit best)
+    } else {
       proof @candidate_overlaps(id, slot, box)
-      best = Match { entry: node.children[slot], stamp }
-      return
+      if cutoff.admits(stamp) {
+        best = Match { entry: node.children[slot], stamp }
+        return
+      }
     }
 
-    @search(node.children[slot], box, limit, edit best)
-    prove @is_searched(id, slot, box, limit, best)
+    prove @is_searched(id, slot, box, cutoff, best)
     candidates = without(candidates, slot)
   }
 }

@@ -35,16 +35,22 @@ fn contains(outer: [Side], inner: [Side]) -> Bool {
   every field in 0..outer.size { outer[field].hull(inner[field]) == outer[field] }
 }
 
-fn expect_same_answer(index: BoxIndex, stored: [Stored], probe: [Side], limit: Int) {
+fn expect_same_answer(
+  index: BoxIndex,
+  stored: [Stored],
+  probe: [Side],
+  limit: Int,
+  excused: Set<Int>,
+) {
   matching = stored.filter_map(each => {
-    if each.stamp < limit and overlap(each.box, probe) {
+    if each.stamp < limit and not excused.has(each.stamp) and overlap(each.box, probe) {
       Match { entry: each.entry, stamp: each.stamp }
     } else {
       none
     }
   })
 
-  found = index.newest_overlap(probe, limit)
+  found = index.newest_overlap(probe, Cutoff { limit, excused: Frozen.of(excused) })
   expect found?.stamp == matching.map(each => each.stamp).max()
   if found is some(one) { expect matching.has(one) }
 
@@ -88,7 +94,8 @@ test "the index finds what a search of every box does" (seed: u32) {
         index.remove(stored.swap_remove(rng.below(stored.size)).entry)
       }
 
-      expect_same_answer(index, stored, random_box(edit rng), rng.below(400))
+      excused = Set.of(List.filled_by([0, 100][rng.below(2)], _ => rng.below(300)))
+      expect_same_answer(index, stored, random_box(edit rng), rng.below(400), excused)
     }
 
     expect_exact_hulls(index, index.root)
@@ -110,9 +117,9 @@ test "memory follows how many boxes there are, and not how many there have been"
 test "a queue of identical boxes is searched by stamp" {
   var index = BoxIndex(universe)
   for stamp in 0..1000 { _ = index.insert(universe, stamp) }
-  expect index.newest_overlap(universe, 0) is none
+  expect index.newest_overlap(universe, Cutoff { limit: 0 }) is none
   for limit in 1..=1000 {
-    expect index.newest_overlap(universe, limit)?.stamp == limit - 1
+    expect index.newest_overlap(universe, Cutoff { limit })?.stamp == limit - 1
   }
 }
 

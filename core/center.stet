@@ -13,6 +13,7 @@ import ../messages {
   Errand, Inspection, Numbering, Obstacle, Query, Seat, StripeId, Ticket, center_id,
 }
 import ./box { Coordinate, is_inside }
+import ./cutoff { Cutoff }
 import ./footprint { Footprint, Lock, is_locked, locks_mean_the_same }
 import ./record { Record }
 import ./schema { Schema }
@@ -31,6 +32,7 @@ type Request {
   cleared: Size = 0,
   blocker: Blocker? = none,
   errand: Errand? = none,
+  excused: Frozen<Set<Int>>? = none,
   // This is made when somebody first sleeps until the request leaves.
   wake: tasks.Notify? = none,
 }
@@ -63,32 +65,37 @@ pub type Center {
 // The number and footprint of the request in a seat.
 pub spec fn Center.request(self, seat: Int) -> (Int, Footprint)? { @shelves.request(seat) }
 
-// The request in the seat is before the one with this footprint and number, and they conflict.
+// The requests that the one with this ticket may have to wait for.
+pub fn Center.cutoff(self, ticket: Ticket) -> Cutoff {
+  Cutoff { limit: ticket.serial, excused: @requests.get(ticket.seat)?.excused }
+}
+
+// The request in the seat is within the cutoff, and conflicts with the footprint.
 pub spec fn Center.blocks_at(
   self,
   seat: Int,
   footprint: Footprint,
-  number: Int,
+  cutoff: Cutoff,
   point: [Coordinate],
 ) -> Bool {
   @request(seat) is some((earlier, theirs))
-    and earlier < number
+    and cutoff.admits(earlier)
     and footprint.clashes_at(theirs, point)
 }
 
-// If there's an obstacle, it names an earlier request and a point at which the two conflict.
+// If there's an obstacle, it names a request within the cutoff, and a point at which they conflict.
 // Otherwise there's no such request here.
 pub spec fn Center.is_right_answer(
   self,
   answer: Obstacle?,
   footprint: Footprint,
-  number: Int,
+  cutoff: Cutoff,
 ) -> Bool {
   obstacle = answer else return every seat: Seat {
-    every point: [Coordinate] { not @blocks_at(seat, footprint, number, point) }
+    every point: [Coordinate] { not @blocks_at(seat, footprint, cutoff, point) }
   }
 
-  @blocks_at(obstacle.blocker.seat, footprint, number, obstacle.point)
+  @blocks_at(obstacle.blocker.seat, footprint, cutoff, obstacle.point)
     and @request(obstacle.blocker.seat)?.0 == obstacle.blocker_number
     and obstacle.blocker.serial == obstacle.blocker_number
     and obstacle.blocker.shard == center_id
@@ -148,12 +155,15 @@ pub fn Center.add(edit self, offer: Errand) -> (Ticket, Inspection) {
     and number == result.0.serial
     and identical(kept, offer.footprint)
   claim @keeps_others(old self, result.0.seat)
-  claim @is_right_answer(result.1.obstacle, offer.footprint, result.0.serial)
+  claim @is_right_answer(result.1.obstacle, offer.footprint, offer.cutoff(result.0))
+  claim identical(@cutoff(result.0), offer.cutoff(result.0))
 
   // It's sent to each of its stripes that may have an earlier request.
   claim (result.1.errand?.stripes else 0) == offer.stripes & old @used_stripes
   claim if result.1.errand is some(errand) {
-    identical(errand.footprint, offer.footprint) and errand.cleared == offer.cleared
+    identical(errand.footprint, offer.footprint)
+      and errand.cleared == offer.cleared
+      and identical(errand.excused, offer.excused)
   }
 
   ticket = @put_in_line(offer)
@@ -168,10 +178,12 @@ fn Center.put_in_line(edit self, offer: Errand) -> Ticket {
   claim @request(result.seat) is some((number, kept))
     and number == result.serial
     and identical(kept, offer.footprint)
-  claim @keeps_others(old self, result.seat)
+  claim @keeps_others(old self, result.seat) and identical(@cutoff(result), offer.cutoff(result))
   claim (@requests[result.seat].errand?.stripes else 0) == offer.stripes & old @used_stripes
   claim if @requests[result.seat].errand is some(errand) {
-    identical(errand.footprint, offer.footprint) and errand.cleared == offer.cleared
+    identical(errand.footprint, offer.footprint)
+      and errand.cleared == offer.cleared
+      and identical(errand.excused, offer.excused)
   }
 
   if offer.footprint.field_count() != @shelves.field_count { panic(wrong_schema) }
@@ -181,13 +193,14 @@ fn Center.put_in_line(edit self, offer: Errand) -> Ticket {
   stripes = offer.stripes & @used_stripes
 
   // A search afterward would have to go down to the request's own boxes.
-  conflict = @first_conflict(offer.footprint, 0, number)
+  conflict = @first_conflict(offer.footprint, 0, Cutoff { limit: number, excused: offer.excused })
   edit request = @requests[seat]
   request.number = number
   request.box_count = offer.footprint.box_count()
   request.cleared = conflict?.0 else request.box_count
   request.blocker = conflict?.1
   request.errand = if stripes == 0 { none } else { Errand { ..offer, stripes } }
+  request.excused = offer.excused
   @shelves.add(seat, number, offer.footprint)
   @next_number += 1
   @request_count += 1
@@ -237,7 +250,7 @@ fn Center.find_blocker(edit self, ticket: Ticket) -> Blocker? {
   if request.cleared == request.box_count { return none }
   if request.blocker is some(known) and @has(known.ticket) { return known }
 
-  conflict = @first_conflict(@shelves.footprint(ticket.seat), request.cleared, ticket.serial)
+  conflict = @first_conflict(@shelves.footprint(ticket.seat), request.cleared, @cutoff(ticket))
   @requests[ticket.seat].cleared = conflict?.0 else @requests[ticket.seat].box_count
   @requests[ticket.seat].blocker = conflict?.1
 
@@ -263,6 +276,7 @@ pub fn Center.release(edit self, ticket: Ticket) {
   request.cleared = 0
   request.blocker = none
   request.errand = none
+  request.excused = none
   @request_count -= 1
   @free_seats.push(seat)
 
@@ -298,8 +312,8 @@ fn Center.ticket_at(self, seat: Seat) -> Ticket {
 pub fn Center.inspect(edit self, ticket: Ticket) -> Inspection? {
   claim identical(@shelves, old @shelves) and (result is not none) == (old self).has(ticket)
   claim if result is some(inspection) {
-    @request(ticket.seat) is some((number, footprint))
-      and @is_right_answer(inspection.obstacle, footprint, number)
+    @request(ticket.seat) is some((_, footprint))
+      and @is_right_answer(inspection.obstacle, footprint, (old self).cutoff(ticket))
       and identical(inspection.errand, (old self).requests[ticket.seat].errand)
   }
 
@@ -339,8 +353,8 @@ pub fn Center.advance(edit self, ticket: Ticket, stripes: u64, cleared: Size) ->
 fn Center.obstacle(edit self, ticket: Ticket) -> Obstacle? {
   proved require @has(ticket)
   claim @has_same_requests(old self)
-  claim @request(ticket.seat) is some((number, footprint))
-    and @is_right_answer(result, footprint, number)
+  claim @request(ticket.seat) is some((_, footprint))
+    and @is_right_answer(result, footprint, @cutoff(ticket))
 
   found = @find_blocker(ticket)
   prove @is_shelved_right(ticket.seat) and @knows_its_way(ticket.seat)
@@ -348,41 +362,46 @@ fn Center.obstacle(edit self, ticket: Ticket) -> Obstacle? {
 
   number = @requests[ticket.seat].cleared
   _ = @find_blocker(blocker.ticket)
-  @describe(@shelves.footprint(ticket.seat), ticket.serial, number, blocker)
+  @describe(@shelves.footprint(ticket.seat), @cutoff(ticket), number, blocker)
 }
 
 // Finds what's in the way here of a request that's in a stripe.
 pub fn Center.search(self, query: Query) -> Obstacle? {
-  claim @is_right_answer(result, query.footprint, query.number)
+  claim @is_right_answer(result, query.footprint, query.cutoff)
 
   if query.footprint.field_count() != @shelves.field_count { panic(wrong_schema) }
-  (box, blocker) = @first_conflict(query.footprint, 0, query.number) else return none
+  (box, blocker) = @first_conflict(query.footprint, 0, query.cutoff) else return none
 
-  @describe(query.footprint, query.number, box, blocker)
+  @describe(query.footprint, query.cutoff, box, blocker)
 }
 
-// Of the boxes from start on, finds the first that conflicts with a request before the limit, and
+// Of the boxes from start on, finds the first that conflicts with a request within the cutoff, and
 // the newest such request.
-fn Center.first_conflict(self, footprint: Footprint, start: Size, limit: Int) -> (Size, Blocker)? {
+fn Center.first_conflict(
+  self,
+  footprint: Footprint,
+  start: Size,
+  cutoff: Cutoff,
+) -> (Size, Blocker)? {
   proved require footprint.field_count() == @shelves.field_count
   claim every box in start..(result?.0 else footprint.box_count()) {
-    is_clear(@shelves, footprint, limit, box)
+    is_clear(@shelves, footprint, cutoff, box)
   }
 
   claim if result is some((box, blocker)) {
     start <= box
       and @has(blocker.ticket)
-      and is_blocked_by(@shelves, footprint, limit, box, blocker)
+      and is_blocked_by(@shelves, footprint, cutoff, box, blocker)
   }
 
   for number in start..footprint.box_count() {
     // This is what a request remembers as cleared.
-    invariant every box in start..number { is_clear(@shelves, footprint, limit, box) }
+    invariant every box in start..number { is_clear(@shelves, footprint, cutoff, box) }
 
     Part { seat, box } = @shelves.newest_conflict(
       footprint.box(number),
       footprint.is_write(number),
-      limit,
+      cutoff,
     ) else continue
     return (number, Blocker { ticket: @ticket_at(seat), box })
   }
@@ -393,13 +412,13 @@ fn Center.first_conflict(self, footprint: Footprint, start: Size, limit: Int) ->
 fn Center.describe(
   self,
   footprint: Footprint,
-  number: Int,
+  cutoff: Cutoff,
   box_number: Size,
   blocker: Blocker,
 ) -> Obstacle {
   proved require @has(blocker.ticket)
-    and is_blocked_by(@shelves, footprint, number, box_number, blocker)
-  claim @is_right_answer(result, footprint, number)
+    and is_blocked_by(@shelves, footprint, cutoff, box_number, blocker)
+  claim @is_right_answer(result, footprint, cutoff)
 
   theirs = @shelves.footprint(blocker.ticket.seat)
   point = box.shared_point(theirs.box(blocker.box), footprint.box(box_number)) else never

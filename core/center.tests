@@ -186,3 +186,18 @@ test "a stripe is forgotten only if nobody has arrived since it was found empty"
   center.forget_stripe(5, 2)
   expect center.is_granted(center.write_days(2, 2))
 }
+
+test "a request never waits for one that it excuses, but others wait for both" {
+  var center = Center(calendar())
+  (first, excused, last) = (center.read_days(1, 1), center.read_days(1, 1), center.read_days(1, 1))
+  (writer, _) = center.add(Errand {
+    footprint: Frozen.of(Footprint(calendar(), [:writing(:between("day", 1, 2))])),
+    stripes: 0,
+    excused: Frozen.of(Set.of([excused.serial])),
+  })
+
+  behind = center.write_days(1, 1)
+  expect center.let_in_by(last).is_empty() and center.obstacle(writer)?.blocker == first
+  expect center.let_in_by(first) == [writer]
+  expect center.let_in_by(writer).is_empty() and center.let_in_by(excused) == [behind]
+}

@@ -4,6 +4,7 @@ must only panic explicitly
 
 import ./box { Coordinate, Side, do_overlap, is_inside }
 import ./box_index { BoxIndex }
+import ./cutoff { Cutoff }
 
 // Up to this many boxes, trying each is quicker than building an index.
 const max_unindexed = 16
@@ -522,7 +523,7 @@ pub fn PrunedRegion.last_overlap(self, sides: [Side]) -> [Side]? {
   require sides.size == @region.field_count
 
   if @index is some(index) {
-    return @region.box((try index.newest_overlap(sides, @region.count)).stamp)
+    return @region.box((try index.newest_overlap(sides, Cutoff { limit: @region.count })).stamp)
   }
 
   for number in reverse 0..@region.count {

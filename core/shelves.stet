@@ -5,6 +5,7 @@ must only panic explicitly
 import ../messages { Seat }
 import ./box { Coordinate, Side, do_overlap, is_inside, shared_point_is_overlap }
 import ./box_index { BoxIndex, EntryId }
+import ./cutoff { Cutoff }
 import ./footprint { Footprint }
 
 // One box of a request.
@@ -73,17 +74,17 @@ pub spec fn Shelves.request(self, seat: Int) -> (Int, Footprint)? {
   (filed.number, footprint)
 }
 
-// The box of the request in the seat came before the limit, and conflicts with the given one.
+// The box of the request in the seat came within the cutoff, and conflicts with the given one.
 pub spec fn Shelves.is_in_the_way(
   self,
   seat: Int,
   box: Int,
   sides: [Side],
   is_write: Bool,
-  limit: Int,
+  cutoff: Cutoff,
 ) -> Bool {
   @request(seat) is some((number, footprint))
-    and number < limit
+    and cutoff.admits(number)
     and 0 <= box < footprint.box_count()
     and (is_write or footprint.writes_box(box))
     and do_overlap(footprint.sides(box), sides)
@@ -94,14 +95,14 @@ pub proof fn Shelves.point_is_in_the_way(
   seat: Int,
   sides: [Side],
   is_write: Bool,
-  limit: Int,
+  cutoff: Cutoff,
   point: [Coordinate],
 ) {
   require is_inside(point, sides)
   require @request(seat) is some((number, footprint))
-    and number < limit
+    and cutoff.admits(number)
     and footprint.has(point, not is_write)
-  claim any box: Int { @is_in_the_way(seat, box, sides, is_write, limit) }
+  claim any box: Int { @is_in_the_way(seat, box, sides, is_write, cutoff) }
 }
 
 pub fn Shelves.new(universe: [Side]) -> Shelves {
@@ -198,18 +199,18 @@ pub fn Shelves.remove(edit self, seat: Seat) {
   @seats[seat].footprint = none
 }
 
-// Of the parts of requests before the limit that conflict with the box, finds the newest.
-pub fn Shelves.newest_conflict(self, sides: [Side], is_write: Bool, limit: Int) -> Part? {
+// Of the parts of requests within the cutoff that conflict with the box, finds the newest.
+pub fn Shelves.newest_conflict(self, sides: [Side], is_write: Bool, cutoff: Cutoff) -> Part? {
   require sides.size == @field_count
-  claim if result is some(part) { @is_in_the_way(part.seat, part.box, sides, is_write, limit) }
+  claim if result is some(part) { @is_in_the_way(part.seat, part.box, sides, is_write, cutoff) }
   claim every seat: Int {
     every box: Int {
-      if @is_in_the_way(seat, box, sides, is_write, limit) { result is not none }
+      if @is_in_the_way(seat, box, sides, is_write, cutoff) { result is not none }
     }
   }
 
-  writer = @writers.index.newest_overlap(sides, limit)
-  reader = if is_write { @readers.index.newest_overlap(sides, limit) } else { none }
+  writer = @writers.index.newest_overlap(sides, cutoff)
+  reader = if is_write { @readers.index.newest_overlap(sides, cutoff) } else { none }
 
   if reader is some(found) and not (writer is some(rival) and rival.stamp >= found.stamp) {
     @readers.part_of_entry[found.entry]

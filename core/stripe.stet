@@ -19,6 +19,7 @@ import ../messages {
   Admission, Finding, Numbering, Obstacle, Query, Seat, Standing, StripeId, Ticket,
 }
 import ./box { Coordinate, Side, is_inside }
+import ./cutoff { Cutoff }
 import ./footprint { Footprint }
 import ./product { Product, is_within }
 import ./schema { Schema }
@@ -102,17 +103,17 @@ pub spec fn Stripe.product_in(self, seat: Int) -> Product? {
   product
 }
 
-// The request in the seat has a number before the limit, and conflicts with the box at the point.
+// The request in the seat has a number within the cutoff, and conflicts with the box at the point.
 pub spec fn Stripe.blocks_at(
   self,
   seat: Int,
   sides: [Side],
   is_write: Bool,
-  limit: Int,
+  cutoff: Cutoff,
   point: [Coordinate],
 ) -> Bool {
   @product_in(seat) is some(product)
-    and @requests[seat].number < limit
+    and cutoff.admits(@requests[seat].number)
     and is_inside(point, sides)
     and product.has(point, not is_write)
 }
@@ -434,12 +435,12 @@ pub fn Stripe.mark_granted(edit self, ticket: Ticket) -> Bool {
 // Finds what's in the way of the first of the probed boxes that has a conflict here.
 pub simd fn Stripe.search(self, query: Query) -> Finding {
   claim if result.obstacle is some(found) {
-    @is_right_obstacle(found, query.footprint, query.number)
+    @is_right_obstacle(found, query.footprint, query.cutoff)
   }
 
   claim every probe in query.probes {
     if query.is_in_order() and result.passes(probe.box) {
-      @is_clear_for(probe, query.footprint, query.number)
+      @is_clear_for(probe, query.footprint, query.cutoff)
     }
   }
 
@@ -447,14 +448,14 @@ pub simd fn Stripe.search(self, query: Query) -> Finding {
     arrival_count == @last_serial and every seat: Int { @product_in(seat) is none }
   }
 
-  Query { footprint, number, probes } = query
+  Query { footprint, cutoff, probes } = query
   if footprint.field_count() != @setup.layout.field_count { panic(wrong_schema) }
 
   var obstacle: Obstacle? = none, comparison_count = 0
   for probe in probes {
     if ((probe.stripes >> @id) & 1) == 0 { continue }
     if probe.box >= footprint.box_count() { panic("a query's probes are made from its footprint") }
-    (seat, point) = @find_conflict(probe, footprint, number, edit comparison_count) else continue
+    (seat, point) = @find_conflict(probe, footprint, cutoff, edit comparison_count) else continue
     obstacle = Obstacle {
       box: probe.box,
       blocker: Ticket { shard: @id, seat, serial: @requests[seat].serial },
@@ -474,19 +475,19 @@ pub simd fn Stripe.search(self, query: Query) -> Finding {
   }
 }
 
-// It names a request here that's before the limit, and a point at which the two conflict.
+// It names a request here that's within the cutoff, and a point at which the two conflict.
 pub spec fn Stripe.is_right_obstacle(
   self,
   found: Obstacle,
   footprint: Footprint,
-  limit: Int,
+  cutoff: Cutoff,
 ) -> Bool {
   found.box < footprint.box_count()
     and @blocks_at(
       found.blocker.seat,
       footprint.sides(found.box),
       footprint.writes_box(found.box),
-      limit,
+      cutoff,
       found.point,
     )
     and found.blocker.shard == @id
@@ -494,49 +495,49 @@ pub spec fn Stripe.is_right_obstacle(
     and found.blocker_number == @requests[found.blocker.seat].number
 }
 
-// If the probe was made for its box, nobody before the limit conflicts with that in this stripe.
-pub spec fn Stripe.is_clear_for(self, probe: Probe, footprint: Footprint, limit: Int) -> Bool {
+// If the probe was made for its box, nobody within the cutoff conflicts with that in this stripe.
+pub spec fn Stripe.is_clear_for(self, probe: Probe, footprint: Footprint, cutoff: Cutoff) -> Bool {
   (sides, is_write) = (footprint.sides(probe.box), footprint.writes_box(probe.box))
   not @setup.layout.is_probe_for(probe, sides, is_write) or every seat: Int {
     every point: [Coordinate] {
       not (is_inside(point, @setup.schema.universe)
         and @setup.layout.stripe_of(point) == @id
-        and @blocks_at(seat, sides, is_write, limit, point))
+        and @blocks_at(seat, sides, is_write, cutoff, point))
     }
   }
 }
 
-// Finds the newest request before the limit that conflicts with the probe's box, and a point.
+// Finds the newest request within the cutoff that conflicts with the probe's box, and a point.
 inline fn Stripe.find_conflict(
   self,
   probe: Probe,
   footprint: Footprint,
-  limit: Int,
+  cutoff: Cutoff,
   edit comparison_count: Int,
 ) -> (Seat, List<Coordinate>)? {
   proved require probe.box < footprint.box_count()
     and footprint.field_count() == @setup.layout.field_count
   claim if result is some((seat, point)) {
-    @blocks_at(seat, footprint.sides(probe.box), footprint.writes_box(probe.box), limit, point)
+    @blocks_at(seat, footprint.sides(probe.box), footprint.writes_box(probe.box), cutoff, point)
   }
 
-  claim if result is none { @is_clear_for(probe, footprint, limit) }
+  claim if result is none { @is_clear_for(probe, footprint, cutoff) }
 
   (sides, is_write) = (footprint.box(probe.box), footprint.is_write(probe.box))
   if @shelves is some(shelves) {
     prove every seat: Int {
       every point: [Coordinate] {
         if is_inside(point, @setup.schema.universe)
-            and @blocks_at(seat, sides, is_write, limit, point) {
-          any theirs: Int { shelves.is_in_the_way(seat, theirs, sides, is_write, limit) }
+            and @blocks_at(seat, sides, is_write, cutoff, point) {
+          any theirs: Int { shelves.is_in_the_way(seat, theirs, sides, is_write, cutoff) }
         }
       }
     } by {
       prove shelves.request(seat) is some((_, shelved)) and shelved.has(point, not is_write)
-      shelves.point_is_in_the_way(seat, sides, is_write, limit, point)
+      shelves.point_is_in_the_way(seat, sides, is_write, cutoff, point)
     }
 
-    part = try shelves.newest_conflict(sides, is_write, limit)
+    part = try shelves.newest_conflict(sides, is_write, cutoff)
     theirs = shelves.footprint(part.seat)
     point = box.shared_point(theirs.box(part.box), sides) else never
     prove theirs.has(point, not is_write)
@@ -546,7 +547,7 @@ inline fn Stripe.find_conflict(
   prove every seat: Int {
     every point: [Coordinate] {
       if @setup.layout.is_probe_for(probe, sides, is_write)
-          and @blocks_at(seat, sides, is_write, limit, point) {
+          and @blocks_at(seat, sides, is_write, cutoff, point) {
         @is_candidate(seat, probe.signature)
       }
     }
@@ -563,7 +564,7 @@ inline fn Stripe.find_conflict(
     }
   }
 
-  seat = try @newest_conflict(sides, is_write, probe.signature, limit, edit comparison_count)
+  seat = try @newest_conflict(sides, is_write, probe.signature, cutoff, edit comparison_count)
   (seat, @product_at(seat).shared_point(sides) else never)
 }
 
@@ -572,27 +573,27 @@ inline fn Stripe.newest_conflict(
   sides: [Side],
   is_write: Bool,
   probe: Signature,
-  limit: Int,
+  cutoff: Cutoff,
   edit comparison_count: Int,
 ) -> Seat? {
   proved require sides.size == @setup.layout.field_count
   claim terminates
-  claim if result is some(seat) { @meets(seat, sides, is_write, limit) }
-  claim if result is none { @has_no_blocker(probe, sides, is_write, limit, max_seats) }
+  claim if result is some(seat) { @meets(seat, sides, is_write, cutoff) }
+  claim if result is none { @has_no_blocker(probe, sides, is_write, cutoff, max_seats) }
 
   end = @end_of_taken()
   var newest: Seat? = none, newest_number = 0, from: Size = 0
   while @next_candidate(probe, from, end) is some(seat) {
     decreases end - from
     invariant if newest is some(found) {
-      @meets(found, sides, is_write, limit)
+      @meets(found, sides, is_write, cutoff)
     } else {
-      @has_no_blocker(probe, sides, is_write, limit, from)
+      @has_no_blocker(probe, sides, is_write, cutoff, from)
     }
 
     from = Int(seat) + 1
     number = @requests[seat].number
-    if number >= limit or (newest is not none and number < newest_number) { continue }
+    if not cutoff.admits(number) or (newest is not none and number < newest_number) { continue }
 
     comparison_count += 1
     product = @product_at(seat)

@@ -57,9 +57,14 @@ test "a stripe finds what a comparison of every pair of boxes does, with shelves
       Probe { ..layout.probe(asker.footprint, at), stripes: 1 }
     })
 
-    found = stripe.search(Query { footprint: asker.footprint, number: asker.number, probes })
-    expect found.obstacle.map(obstacle => (obstacle.box, obstacle.blocker))
-      == plain_search(seated, asker.footprint, asker.number)
+    for excused_count in [0, 20] {
+      excused = Set.of(List.filled_by(excused_count, _ => rng.below(number)))
+      cutoff = Cutoff { limit: asker.number, excused: Frozen.of(excused) }
+      found = stripe.search(Query { footprint: asker.footprint, cutoff, probes })
+      rest = seated.filter(other => not excused.has(other.number))
+      expect found.obstacle.map(obstacle => (obstacle.box, obstacle.blocker))
+        == plain_search(rest, asker.footprint, asker.number)
+    }
   }
 }
 

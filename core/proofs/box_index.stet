@@ -191,18 +191,24 @@ spec fn BoxIndex.is_searched(
   id: Int,
   slot: Int,
   box: [Side],
-  limit: Int,
+  cutoff: Cutoff,
   best: Match?,
 ) -> Bool {
   every entry: Int {
-    if @leads_to(id, slot, entry) and @is_match(entry, box, limit) { @is_beaten(entry, best) }
+    if @leads_to(id, slot, entry) and @is_match(entry, box, cutoff) { @is_beaten(entry, best) }
   }
 }
 
-spec fn BoxIndex.improves(self, best: Match?, earlier: Match?, box: [Side], limit: Int) -> Bool {
+spec fn BoxIndex.improves(
+  self,
+  best: Match?,
+  earlier: Match?,
+  box: [Side],
+  cutoff: Cutoff,
+) -> Bool {
   best == earlier
     or (best is some(found)
-      and @is_match(found.entry, box, limit)
+      and @is_match(found.entry, box, cutoff)
       and @item(found.entry)?.stamp == found.stamp
       and not (earlier is some(rival) and rival.stamp > found.stamp))
 }

@@ -10,8 +10,8 @@ spec fn Center.is_shelved_right(self, seat: Int) -> Bool {
     and footprint.box_count() == @requests[seat].box_count
 }
 
-// No request before the given number conflicts with this box of the footprint.
-spec fn is_clear(shelves: Shelves, footprint: Footprint, number: Int, box: Int) -> Bool {
+// No request within the cutoff conflicts with this box of the footprint.
+spec fn is_clear(shelves: Shelves, footprint: Footprint, cutoff: Cutoff, box: Int) -> Bool {
   every seat: Int {
     every theirs: Int {
       not shelves.is_in_the_way(
@@ -19,7 +19,7 @@ spec fn is_clear(shelves: Shelves, footprint: Footprint, number: Int, box: Int) 
         theirs,
         footprint.sides(box),
         footprint.writes_box(box),
-        number,
+        cutoff,
       )
     }
   }
@@ -28,7 +28,7 @@ spec fn is_clear(shelves: Shelves, footprint: Footprint, number: Int, box: Int) 
 spec fn is_blocked_by(
   shelves: Shelves,
   footprint: Footprint,
-  number: Int,
+  cutoff: Cutoff,
   box: Int,
   blocker: Blocker,
 ) -> Bool {
@@ -39,7 +39,7 @@ spec fn is_blocked_by(
       blocker.box,
       footprint.sides(box),
       footprint.writes_box(box),
-      number,
+      cutoff,
     )
 }
 
@@ -48,12 +48,13 @@ spec fn is_blocked_by(
 spec fn Center.knows_its_way(self, seat: Int) -> Bool {
   request = @requests.get(seat) else return true
   (number, footprint) = @request(seat) else return true
+  cutoff = Cutoff { limit: number, excused: request.excused }
   request.cleared <= footprint.box_count()
-    and (every box in 0..request.cleared { is_clear(@shelves, footprint, number, box) })
+    and (every box in 0..request.cleared { is_clear(@shelves, footprint, cutoff, box) })
     and if request.blocker is some(known) {
       known.ticket.serial < number
         and (@request(known.ticket.seat)?.0 != known.ticket.serial
-          or is_blocked_by(@shelves, footprint, number, request.cleared, known))
+          or is_blocked_by(@shelves, footprint, cutoff, request.cleared, known))
     } else {
       true
     }
@@ -65,24 +66,25 @@ spec fn Center.has_same_requests(self, earlier: Center) -> Bool {
     and every seat, request in @requests {
       request.number == earlier.requests[seat].number
         and identical(request.errand, earlier.requests[seat].errand)
+        and identical(request.excused, earlier.requests[seat].excused)
     }
 }
 
 // The harm, in a caller's terms. If the center finds nothing in my way, then no possible record is
-// both mine and an earlier request's there, unless we both only read it.
+// both mine and an earlier request's there, unless we both only read it or I've excused that one.
 pub proof fn Center.no_record_is_shared(
   self,
   schema: Schema,
   mine: [Lock],
   footprint: Footprint,
-  number: Int,
+  cutoff: Cutoff,
   theirs: [Lock],
   seat: Seat,
   record: Record,
 ) {
-  require footprint.is_of(mine, schema), @is_right_answer(none, footprint, number)
+  require footprint.is_of(mine, schema), @is_right_answer(none, footprint, cutoff)
   require @request(seat) is some((earlier, other))
-    and earlier < number
+    and cutoff.admits(earlier)
     and other.is_of(theirs, schema)
   require schema.is_possible(record)
   claim not (is_locked(mine, record, for_writing: true)
@@ -101,5 +103,5 @@ pub proof fn Center.no_record_is_shared(
     locks_mean_the_same(theirs, schema, record, point, for_writing)
   }
 
-  prove not @blocks_at(seat, footprint, number, point)
+  prove not @blocks_at(seat, footprint, cutoff, point)
 }

@@ -70,9 +70,9 @@ spec fn Stripe.has_no_rival(self, product: Product, end: Int) -> Bool {
   }
 }
 
-spec fn Stripe.meets(self, seat: Int, sides: [Side], is_write: Bool, limit: Int) -> Bool {
+spec fn Stripe.meets(self, seat: Int, sides: [Side], is_write: Bool, cutoff: Cutoff) -> Bool {
   @product_in(seat) is some(product)
-    and @requests[seat].number < limit
+    and cutoff.admits(@requests[seat].number)
     and (is_write or product.is_write)
     and product.meets(sides)
 }
@@ -82,12 +82,12 @@ spec fn Stripe.has_no_blocker(
   probe: Signature,
   sides: [Side],
   is_write: Bool,
-  limit: Int,
+  cutoff: Cutoff,
   end: Int,
 ) -> Bool {
   every seat in 0..end {
     every point: [Coordinate] {
-      not (@is_candidate(seat, probe) and @blocks_at(seat, sides, is_write, limit, point))
+      not (@is_candidate(seat, probe) and @blocks_at(seat, sides, is_write, cutoff, point))
     }
   }
 }
