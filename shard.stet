@@ -1,6 +1,6 @@
 part of predlocks
 
-// One of the separately locked parts of a table. Only core/arbiter.stet talks to them. Each
+// One of the separately locked parts of a table. Only the code in core/ talks to them. Each
 // method's first parameter is what picks the shard. A copy would grant the same records again.
 pub unique port type Shard { table_id: tasks.Notify, role: Role }
 
@@ -107,6 +107,12 @@ internal fn Shard.settle(
 
 internal fn Shard.search_stripe(self, _id: Int, query: Query) -> Finding { @stripe().search(query) }
 
+internal fn Shard.start_stripe_sweep(edit self, _id: Int) -> Int? { @stripe().start_sweep() }
+
+internal fn Shard.sweep_stripe(edit self, _id: Int, query: Query) -> List<Obstacle> {
+  @stripe().sweep(query)
+}
+
 internal fn Shard.count_comparisons(edit self, _id: Int, count: Int) {
   @stripe().count_comparisons(count)
 }
@@ -142,6 +148,12 @@ internal fn Shard.inspect(edit self, _id: Int, ticket: Ticket) -> Inspection? {
 
 internal fn Shard.search_center(self, _id: Int, query: Query) -> Obstacle? {
   @center().search(query)
+}
+
+internal fn Shard.start_center_sweep(edit self, _id: Int) -> u64 { @center().start_sweep() }
+
+internal fn Shard.sweep_center(edit self, _id: Int, query: Query) -> List<Obstacle> {
+  @center().sweep(query)
 }
 
 internal fn Shard.advance(

@@ -129,7 +129,7 @@ fn take_seat(stripe: StripeId, product: Frozen<Product>) -> Ticket? {
 }
 
 // Does for another thread's arrival what that thread is about to, so that nobody waits for it.
-fn number_for_another(stripe: StripeId, serial: Int) {
+pub fn number_for_another(stripe: StripeId, serial: Int) {
   if Locks.issue_number(center_id, stripe, serial) is some(numbering) {
     Locks.set_number(stripe, serial, numbering)
   }

@@ -232,6 +232,63 @@ simd fn BoxIndex.list_overlaps_under(self, id: NodeId, box: [Side], edit stamps:
   }
 }
 
+// What a sweep has listed. A node has a bit for each slot that has nothing else under it. It means
+// nothing once the index has changed.
+pub type Swept { slots: Map<NodeId, u16> = Map() }
+
+pub fn Swept.new() -> Swept { Swept {} }
+
+// Lists the boxes that overlap this one and are stamped within the cutoff, apart from those that
+// have been swept.
+pub fn BoxIndex.sweep(self, box: [Side], cutoff: Cutoff, edit swept: Swept) -> List<EntryId> {
+  require box.size == @field_count
+  claim every entry in result { @is_match(entry, box, cutoff) }
+
+  var found = List<EntryId>()
+  _ = @sweep_under(@root, box, cutoff, edit swept, edit found)
+  found
+}
+
+// Returns true if everything under the node has now been swept.
+// allow(deep-input): each call goes one level down the tree
+simd fn BoxIndex.sweep_under(
+  self,
+  id: NodeId,
+  box: [Side],
+  cutoff: Cutoff,
+  edit swept: Swept,
+  edit found: List<EntryId>,
+) -> Bool {
+  proved require id < @nodes.size and box.size == @field_count
+  proved require every entry in found { @is_match(entry, box, cutoff) }
+  claim every entry in found { @is_match(entry, box, cutoff) }
+  claim terminates
+  decreases @nodes[id].level
+
+  node = @nodes[id]
+  before = swept.slots.get(id) else 0
+  early = masks.bitmask_x16(slot => node.oldest[slot] < cutoff.limit)
+  var done = before
+  var candidates = node.overlapping(early & node.used_slots() & ~before, box, @bounds)
+  while candidates != 0 {
+    slot = first_of(candidates)
+    if not node.is_leaf() {
+      if @sweep_under(node.children[slot], box, cutoff, edit swept, edit found) {
+        done |= u16(1) << slot
+      }
+    } else if cutoff.admits(node.newest[slot]) {
+      proof @candidate_overlaps(id, slot, box)
+      found.push(node.children[slot])
+      done |= u16(1) << slot
+    }
+
+    candidates = without(candidates, slot)
+  }
+
+  if done != before { swept.slots[id] = done }
+  done == node.used_slots()
+}
+
 // Returns true if the box lies wholly inside one of the index's.
 pub fn BoxIndex.has_container(self, box: [Side]) -> Bool {
   require box.size == @field_count

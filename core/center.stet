@@ -17,7 +17,7 @@ import ./cutoff { Cutoff }
 import ./footprint { Footprint, Lock, is_locked, locks_mean_the_same }
 import ./record { Record }
 import ./schema { Schema }
-import ./shelves { Part, Shelves }
+import ./shelves { Part, Shelves, SweptShelves }
 import ./signature { stripe_count }
 
 // A request that was found in the way, and which of its boxes is.
@@ -51,6 +51,7 @@ pub type Center {
   shelves: Shelves,
   requests: List<Request> = [],
   free_seats: List<Seat> = [],
+  swept: SweptShelves = SweptShelves(),
 }
   claim every seat: Int { @is_shelved_right(seat) }
   claim every seat in 0..@requests.size { @knows_its_way(seat) }
@@ -373,6 +374,34 @@ pub fn Center.search(self, query: Query) -> Obstacle? {
   (box, blocker) = @first_conflict(query.footprint, 0, query.cutoff) else return none
 
   @describe(query.footprint, query.cutoff, box, blocker)
+}
+
+// Forgets what has been swept, and returns the stripes that are in use.
+pub fn Center.start_sweep(edit self) -> u64 {
+  claim identical(self, Center { ..old self, swept: @swept }) and result == @used_stripes
+
+  @swept = SweptShelves()
+  @used_stripes
+}
+
+// Lists each box that's in the way here, and hasn't been swept.
+pub fn Center.sweep(edit self, query: Query) -> List<Obstacle> {
+  claim identical(self, Center { ..old self, swept: @swept })
+  claim every found in result { @is_right_answer(found, query.footprint, query.cutoff) }
+
+  Query { footprint, cutoff, .. } = query
+  if footprint.field_count() != @shelves.field_count { panic(wrong_schema) }
+
+  var found = List<Obstacle>()
+  for number in 0..footprint.box_count() {
+    parts = @shelves.sweep(footprint.box(number), footprint.is_write(number), cutoff, edit @swept)
+    for part in parts {
+      blocker = Blocker { ticket: @ticket_at(part.seat), box: part.box }
+      found.push(@describe(footprint, cutoff, number, blocker))
+    }
+  }
+
+  found
 }
 
 // Of the boxes from start on, finds the first that conflicts with a request within the cutoff, and

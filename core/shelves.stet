@@ -4,7 +4,7 @@ must only panic explicitly
 
 import ../messages { Seat }
 import ./box { Coordinate, Side, do_overlap, is_inside, shared_point_is_overlap }
-import ./box_index { BoxIndex, EntryId }
+import ./box_index { BoxIndex, EntryId, Swept }
 import ./cutoff { Cutoff }
 import ./footprint { Footprint }
 
@@ -218,4 +218,32 @@ pub fn Shelves.newest_conflict(self, sides: [Side], is_write: Bool, cutoff: Cuto
     entry = (try writer).entry
     @writers.part_of_entry[entry]
   }
+}
+
+pub type SweptShelves { readers: Swept = Swept(), writers: Swept = Swept() }
+
+pub fn SweptShelves.new() -> SweptShelves { SweptShelves {} }
+
+// Lists the parts of requests within the cutoff that conflict with the box, and haven't been swept.
+pub fn Shelves.sweep(
+  self,
+  sides: [Side],
+  is_write: Bool,
+  cutoff: Cutoff,
+  edit swept: SweptShelves,
+) -> List<Part> {
+  require sides.size == @field_count
+  claim every part in result { @is_in_the_way(part.seat, part.box, sides, is_write, cutoff) }
+
+  var parts = List<Part>()
+  for entry in @writers.index.sweep(sides, cutoff, edit swept.writers) {
+    parts.push(@writers.part_of_entry[entry])
+  }
+
+  if not is_write { return parts }
+  for entry in @readers.index.sweep(sides, cutoff, edit swept.readers) {
+    parts.push(@readers.part_of_entry[entry])
+  }
+
+  parts
 }

@@ -87,6 +87,8 @@ pub type Stripe {
   comparison_count: Int = 0,
   // If there are any, they have every request that has a number.
   shelves: Box<Shelves>? = none,
+  // The seats that the latest sweep has listed.
+  swept: [u64; max_seats / 64] = [0; max_seats / 64],
 }
   claim @has_right_sizes()
   claim every seat in 0..max_seats { @is_taken(seat) == (@product_in(seat) is not none) }
@@ -456,14 +458,7 @@ pub simd fn Stripe.search(self, query: Query) -> Finding {
     if ((probe.stripes >> @id) & 1) == 0 { continue }
     if probe.box >= footprint.box_count() { panic("a query's probes are made from its footprint") }
     (seat, point) = @find_conflict(probe, footprint, cutoff, edit comparison_count) else continue
-    obstacle = Obstacle {
-      box: probe.box,
-      blocker: Ticket { shard: @id, seat, serial: @requests[seat].serial },
-      blocker_number: @requests[seat].number,
-      is_blocker_waiting: if @requests[seat].is_granted() { false } else { none },
-      point,
-    }
-
+    obstacle = @describe(probe.box, seat, point)
     break
   }
 
@@ -473,6 +468,61 @@ pub simd fn Stripe.search(self, query: Query) -> Finding {
     empty_after: if @end_of_taken() == 0 { @last_serial } else { none },
     comparison_count,
   }
+}
+
+inline fn Stripe.describe(self, box: Size, seat: Seat, take point: List<Coordinate>) -> Obstacle {
+  proved require seat < @requests.size
+
+  Obstacle {
+    box,
+    blocker: Ticket { shard: @id, seat, serial: @requests[seat].serial },
+    blocker_number: @requests[seat].number,
+    is_blocker_waiting: if @requests[seat].is_granted() { false } else { none },
+    point,
+  }
+}
+
+// Forgets what has been swept, and returns the serial of any arrival that has no number yet.
+pub fn Stripe.start_sweep(edit self) -> Int? {
+  claim identical(self, Stripe { ..old self, swept: @swept })
+
+  @swept = [0; max_seats / 64]
+  if @unnumbered is not none { @last_serial } else { none }
+}
+
+// Lists each request that's in the way of a probed box, and hasn't been swept.
+pub fn Stripe.sweep(edit self, query: Query) -> List<Obstacle> {
+  claim identical(self, Stripe { ..old self, swept: @swept })
+  claim every found in result { @is_right_obstacle(found, query.footprint, query.cutoff) }
+
+  Query { footprint, cutoff, probes } = query
+  if footprint.field_count() != @setup.layout.field_count { panic(wrong_schema) }
+
+  var found = List<Obstacle>()
+  for probe in probes {
+    if probe.box >= footprint.box_count() { panic("a query's probes are made from its footprint") }
+    (sides, is_write) = (footprint.box(probe.box), footprint.is_write(probe.box))
+    for block in 0..@end_of_taken().ceil_div(seats_per_block) {
+      first = block * seats_per_block
+      left = u16.wrap((@taken[first / 64] & ~@swept[first / 64]) >> (first % 64))
+      if left == 0 { continue }
+
+      matched = matching(@lanes[first * lane_count..][..64], probe.signature)
+      for place in 0..seats_per_block {
+        if ((left >> place) & 1) == 0 or ((matched >> (place * lane_count)) & 1) == 0 { continue }
+        seat = u32(first + place)
+        product = @requests[seat].product else continue
+        if not ((is_write or product.is_write) and cutoff.admits(@requests[seat].number)) {
+          continue
+        }
+
+        found.push(@describe(probe.box, seat, product.shared_point(sides) else continue))
+        set_taken(edit @swept, seat, true)
+      }
+    }
+  }
+
+  found
 }
 
 // It names a request here that's within the cutoff, and a point at which the two conflict.
