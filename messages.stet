@@ -81,7 +81,10 @@ internal data Obstacle {
   // Which of the waiter's boxes has the point.
   box: Size,
   blocker: Ticket,
+  // Its place in line.
   blocker_number: Int,
+  // What callers know it by. This is the same, unless it's a growth.
+  grant_number: Int,
   // This is none if it depends on shards that haven't been asked.
   is_blocker_waiting: Bool?,
   point: List<Coordinate>,

@@ -3,7 +3,7 @@
 //
 // A waiter remembers one blocker, and searches again only once that has left.
 
-part proofs/center
+part grown, proofs/center
 
 // A panic while a shard is being changed would end the process.
 must only panic explicitly
@@ -26,6 +26,8 @@ data Blocker { ticket: Ticket, box: Size }
 type Request {
   // This is none while the seat is free.
   number: Int? = none,
+  // If it's a growth, this is the number of its grant.
+  grant_number: Int? = none,
   box_count: Size = 0,
   // The boxes before this one have no earlier conflict here. Earlier requests only ever leave, so
   // those never need another search.
@@ -51,6 +53,7 @@ pub type Center {
   shelves: Shelves,
   requests: List<Request> = [],
   free_seats: List<Seat> = [],
+  grown: Map<Int, Grown> = Map(),
   swept: SweptShelves = SweptShelves(),
 }
   claim every seat: Int { @is_shelved_right(seat) }
@@ -149,23 +152,35 @@ pub fn Center.forget_stripe(edit self, stripe: StripeId, arrival_count: Int) {
 
 pub fn Center.take_wide_count(edit self) -> Int { replace(edit @wide_count, 0) }
 
+// The center is the earlier one with the offer at the back of the line, and the inspection is
+// right.
+spec fn Center.is_added(
+  self,
+  earlier: Center,
+  offer: Errand,
+  ticket: Ticket,
+  inspection: Inspection,
+) -> Bool {
+  ticket.serial == earlier.next_number
+    and earlier.request(ticket.seat) is none
+    and @request(ticket.seat) is some((number, kept))
+    and number == ticket.serial
+    and identical(kept, offer.footprint)
+    and identical(@cutoff(ticket), offer.cutoff(ticket))
+    and @keeps_others(earlier, ticket.seat)
+    and @is_right_answer(inspection.obstacle, offer.footprint, offer.cutoff(ticket))
+    // It's sent to each of its stripes that may have an earlier request.
+    and (inspection.errand?.stripes else 0) == offer.stripes & earlier.used_stripes
+    and if inspection.errand is some(errand) {
+      identical(errand, Errand { ..offer, stripes: errand.stripes })
+    } else {
+      true
+    }
+}
+
 // Puts a request in line, given the stripes that it has records in. Its serial is its number.
 pub fn Center.add(edit self, offer: Errand) -> (Ticket, Inspection) {
-  claim result.0.serial == old @next_number and (old self).request(result.0.seat) is none
-  claim @request(result.0.seat) is some((number, kept))
-    and number == result.0.serial
-    and identical(kept, offer.footprint)
-  claim @keeps_others(old self, result.0.seat)
-  claim @is_right_answer(result.1.obstacle, offer.footprint, offer.cutoff(result.0))
-  claim identical(@cutoff(result.0), offer.cutoff(result.0))
-
-  // It's sent to each of its stripes that may have an earlier request.
-  claim (result.1.errand?.stripes else 0) == offer.stripes & old @used_stripes
-  claim if result.1.errand is some(errand) {
-    identical(errand.footprint, offer.footprint)
-      and errand.cleared == offer.cleared
-      and identical(errand.excused, offer.excused)
-  }
+  claim @is_added(old self, offer, result.0, result.1)
 
   ticket = @put_in_line(offer)
   obstacle = @obstacle(ticket)
@@ -274,6 +289,7 @@ pub fn Center.release(edit self, ticket: Ticket) {
   edit request = @requests[seat]
   if request.wake.take() is some(wake) { wake.wake_all() }
   request.number = none
+  request.grant_number = none
   request.cleared = 0
   request.blocker = none
   request.errand = none
@@ -451,11 +467,19 @@ fn Center.describe(
 
   theirs = @shelves.footprint(blocker.ticket.seat)
   point = box.shared_point(theirs.box(blocker.box), footprint.box(box_number)) else never
+  request = @requests[blocker.ticket.seat]
+
+  // A growth may cover what its grant has already, and that isn't waited for.
+  is_held = request.grant_number is some(grant)
+    and @is_waiting(request) != false
+    and @holds(grant, point, for_writing: not footprint.is_write(box_number))
+
   Obstacle {
     box: box_number,
     blocker: blocker.ticket,
     blocker_number: blocker.ticket.serial,
-    is_blocker_waiting: @is_waiting(@requests[blocker.ticket.seat]),
+    grant_number: request.grant_number else blocker.ticket.serial,
+    is_blocker_waiting: if is_held { false } else { @is_waiting(request) },
     point,
   }
 }

@@ -201,3 +201,69 @@ test "a request never waits for one that it excuses, but others wait for both" {
   expect center.let_in_by(first) == [writer]
   expect center.let_in_by(writer).is_empty() and center.let_in_by(excused) == [behind]
 }
+
+fn Center.grow(edit self, grant: Ticket, lock: Lock) -> Ticket {
+  offer = Errand {
+    footprint: Frozen.of(Footprint(calendar(), [lock])),
+    stripes: 0,
+    excused: Frozen.of(Set.of([grant.serial])),
+  }
+
+  @add_growth(grant.serial, offer).0
+}
+
+fn Center.start_reader(edit self, first: Int, last: Int) -> Ticket {
+  grant = @read_days(first, last)
+  @start_growing(grant.serial, Frozen.of(Footprint(calendar(), [
+    :reading(:between("day", first, last)),
+  ])))
+  grant
+}
+
+test "a growth goes by its grant's number, and leaves with the grant's other growths" {
+  var center = Center(calendar())
+  grant = center.start_reader(1, 1)
+  kept = center.grow(grant, :writing(:exactly("day", 1)))
+  center.keep_growth(grant.serial)
+  expect center.waiting_growth(grant.serial) is none
+
+  _holder = center.write_days(2, 2)
+  dropped = center.grow(grant, :writing(:exactly("day", 2)))
+  center.release(dropped)
+  stranger = center.write_days(9, 9)
+  expect stranger.seat == dropped.seat and center.waiting_growth(grant.serial) is none
+
+  waiting = center.grow(grant, :writing(:between("day", 2, 3)))
+  expect center.waiting_growth(grant.serial) == waiting
+  behind = [center.read_days(1, 1), center.read_days(3, 3)]
+  expect center.obstacle(behind[0]) is some(first)
+    and first.blocker == kept
+    and first.grant_number == 1
+  expect center.obstacle(behind[1])?.grant_number == 1
+
+  center.release_growths(grant.serial)
+  expect behind.all(reader => center.is_granted(reader))
+  expect center.has(stranger) and center.has(grant) and center.grown.is_empty()
+}
+
+test "a grant that waits for more of a record is said to hold it, if what it has is in the way" {
+  var center = Center(calendar())
+  grant = center.start_reader(1, 1)
+  _ = center.grow(grant, :writing(:exactly("day", 2)))
+  center.keep_growth(grant.serial)
+  _reader = center.read_days(1, 1)
+  _ = center.grow(grant, :writing(:between("day", 1, 3)))
+
+  for (day, is_write, is_waiting) in [
+    (1, false, true),
+    (1, true, false),
+    (2, false, false),
+    (3, true, true),
+  ] {
+    asker = if is_write { center.write_days(day, day) } else { center.read_days(day, day) }
+    expect center.obstacle(asker) is some(found)
+      and found.grant_number == 1
+      and found.is_blocker_waiting == is_waiting
+    center.release(asker)
+  }
+}

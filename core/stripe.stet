@@ -477,6 +477,7 @@ inline fn Stripe.describe(self, box: Size, seat: Seat, take point: List<Coordina
     box,
     blocker: Ticket { shard: @id, seat, serial: @requests[seat].serial },
     blocker_number: @requests[seat].number,
+    grant_number: @requests[seat].number,
     is_blocker_waiting: if @requests[seat].is_granted() { false } else { none },
     point,
   }
