@@ -104,6 +104,9 @@ internal fn Errand.cutoff(self, ticket: Ticket) -> Cutoff {
   Cutoff { limit: ticket.serial, excused: @excused }
 }
 
+// A request's boxes, and whom it may have to wait for.
+internal data Entry { footprint: Frozen<Footprint>, cutoff: Cutoff }
+
 // What the center knows of one of its requests. It's granted if both of these are none.
 internal data Inspection { obstacle: Obstacle?, errand: Errand? }
 

@@ -7,21 +7,21 @@
 
 pub module
 
-part shard
+part growing, shard
 
 import tasks
-import ./core/arbiter { Place }
+import ./core/arbiter { Growths, Place }
 import ./core/center { Center }
 import ./core/condition
 import ./core/footprint
 import ./core/product
 import ./core/record
 import ./core/schema as schemas
-import ./core/scope as scopes { Setup }
+import ./core/scope as scopes { Scope, Setup }
 import ./core/stripe { Stripe }
 import ./messages {
-  Admission, Errand, Finding, Inspection, Key, Numbering, Obstacle, Plan, Query, Route, Standing,
-  StripeId, Ticket, center_id,
+  Admission, Entry, Errand, Finding, Inspection, Key, Numbering, Obstacle, Plan, Query, Route,
+  Standing, StripeId, Ticket, center_id,
 }
 import ./core/box
 import ./core/region
@@ -66,8 +66,9 @@ pub fn LockTable.new(take schema: Schema) -> List<Shard> uses tasks {
 
 pub type Answer = granted(Grant) | waiting(Wait)
 
-// Holds all of a request's locks, until it's dropped or released.
-pub unique type Grant { place: Place }
+// Holds all of a request's locks, and any that it grows by, until it's dropped or released. The
+// growths are dropped first, so that none is left waiting for a grant that has gone.
+pub unique type Grant { growths: Growths? = none, place: Place }
 
 // Keeps a request's place in line, until it's dropped. The conflict is the one that was in its way
 // when this was returned.
@@ -83,9 +84,9 @@ spec fn Answer.locks(self) -> [Lock] {
 
 // Why a request has to wait. Both it and the blocker cover the sample, and at least one writes it.
 pub data Conflict {
-  // The number of an earlier request. There may be others in the way too.
+  // The number of an earlier request, or of a grant that grew. There may be others in the way too.
   blocker: Int,
-  // If this is true, the blocker holds nothing yet, but mustn't be overtaken.
+  // If this is true, the blocker is still waiting for the sample, but mustn't be overtaken.
   is_blocker_waiting: Bool,
   sample: Record,
 }
@@ -97,8 +98,12 @@ Conflict is Shown {
   }
 }
 
-// A wait ran out of time or was canceled. Its request has left the line.
+// A wait ran out of time or was canceled. Its request or growth has left the line.
 pub data GaveUp { reason: tasks.CancelReason, conflict: Conflict }
+
+fn GaveUp.at(conflict: Conflict) -> GaveUp {
+  GaveUp { reason: tasks.cancel_reason() else :timed_out, conflict }
+}
 
 GaveUp is Shown {
   fn text(self) -> Text {
@@ -134,9 +139,7 @@ pub fn Wait.until_granted(take self, timeout: Duration = forever) -> Grant fails
 
   match @poll(timeout) {
     :granted(grant) => grant
-    :waiting(wait) => {
-      fail GaveUp { reason: tasks.cancel_reason() else :timed_out, conflict: wait.conflict }
-    }
+    :waiting(wait) => fail GaveUp.at(wait.conflict)
   }
 }
 
@@ -153,7 +156,7 @@ pub fn Wait.poll(take self, timeout: Duration = 0s) -> Answer uses Locks, tasks 
   answer(place, obstacle)
 }
 
-// A table numbers its requests from 1, in order of arrival.
+// A table numbers its requests from 1, in order of arrival. A growth may use up a number.
 pub fn Wait.number(self) -> Int { @place.number }
 
 pub fn Grant.number(self) -> Int { @place.number }
@@ -186,11 +189,13 @@ pub fn Grant.release(take self) uses Locks { _ = take self }
 
 fn answer(take place: Place, in_the_way: Obstacle?) -> Answer {
   obstacle = in_the_way else return :granted(Grant { place })
-  conflict = Conflict {
-    blocker: obstacle.blocker_number,
+  :waiting(Wait { conflict: explain(place, obstacle), place })
+}
+
+fn explain(place: Place, obstacle: Obstacle) -> Conflict {
+  Conflict {
+    blocker: obstacle.grant_number,
     is_blocker_waiting: obstacle.is_blocker_waiting else panic("the arbiter finds that out"),
     sample: place.sample(obstacle),
   }
-
-  :waiting(Wait { conflict, place })
 }

@@ -166,7 +166,45 @@ internal fn Shard.advance(
   @center().advance(ticket, stripes, cleared)
 }
 
+internal fn Shard.start_growing(edit self, _id: Int, grant_number: Int, first: Frozen<Footprint>) {
+  @center().start_growing(grant_number, first)
+}
+
+internal fn Shard.add_growth(
+  edit self,
+  _id: Int,
+  grant_number: Int,
+  offer: Errand,
+) -> (Ticket, Inspection) {
+  @center().add_growth(grant_number, offer)
+}
+
+internal fn Shard.waiting_growth(self, _id: Int, grant_number: Int) -> Ticket? {
+  @center().waiting_growth(grant_number)
+}
+
+internal fn Shard.keep_growth(edit self, _id: Int, grant_number: Int) {
+  @center().keep_growth(grant_number)
+}
+
+// Returns false if the id is another table's.
+internal fn Shard.release_growths(
+  edit self,
+  _id: Int,
+  table_id: tasks.Notify,
+  grant_number: Int,
+) -> Bool uses tasks {
+  if table_id != @table_id { return false }
+  @center().release_growths(grant_number)
+  true
+}
+
 // Either of those
+
+// Returns none if the request has left.
+internal fn Shard.look_up(self, _id: Int, ticket: Ticket) -> Entry? {
+  if @role is :stripe(stripe) { stripe.look_up(ticket) } else { @center().look_up(ticket) }
+}
 
 internal fn Shard.has(self, _id: Int, key: Key) -> Bool {
   if key.table_id != @table_id { return false }

@@ -12,6 +12,9 @@
 // center, and in each stripe that it has records in. It can do that one shard at a time, because a
 // request is in its shard before it gets its number, and earlier requests only ever leave.
 
+part growth
+
+import tasks
 import ../messages {
   Errand, Inspection, Key, Obstacle, Plan, Query, StripeId, Standing, Ticket, center_id,
   reference_id,
@@ -19,9 +22,11 @@ import ../messages {
 import ../predlocks { Locks }
 import ./box { Coordinate, is_inside }
 import ./cutoff { Cutoff }
+import ./difference { Holding }
 import ./footprint { Footprint, Lock }
 import ./product { Product }
 import ./record { Record }
+import ./rivals { Rivals }
 import ./schema { Mismatch }
 import ./scope { Scope, Setup }
 import ./signature { Layout, Probe, stripe_count }
@@ -36,7 +41,7 @@ const min_reported_comparisons = 4
 // they all get to.
 const review_period = 1009
 
-// A request that's in the table, granted or not.
+// A request or a growth that's in the table, granted or not.
 pub unique type Place { pub readonly key: Key, pub readonly scope: Scope, pub readonly number: Int }
   cleanup leave(key)
 

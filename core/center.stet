@@ -10,7 +10,7 @@ must only panic explicitly
 
 import tasks
 import ../messages {
-  Errand, Inspection, Numbering, Obstacle, Query, Seat, StripeId, Ticket, center_id,
+  Entry, Errand, Inspection, Numbering, Obstacle, Query, Seat, StripeId, Ticket, center_id,
 }
 import ./box { Coordinate, is_inside }
 import ./cutoff { Cutoff }
@@ -315,6 +315,11 @@ pub fn Center.has(self, ticket: Ticket) -> Bool {
   claim result == (@request(ticket.seat)?.0 == ticket.serial)
 
   @requests.get(ticket.seat)?.number == ticket.serial
+}
+
+pub fn Center.look_up(self, ticket: Ticket) -> Entry? {
+  if not @has(ticket) { return none }
+  Entry { footprint: @shelves.shared_footprint(ticket.seat), cutoff: @cutoff(ticket) }
 }
 
 fn Center.ticket_at(self, seat: Seat) -> Ticket {

@@ -66,6 +66,12 @@ fn Holding.trim_region(self, asked: Region, is_write: Bool) -> Region {
   trimmed
 }
 
+// Returns true if the grant doesn't hold the point as strongly as that box of the growth asks.
+pub fn Holding.is_new_in(self, growth: Footprint, box: Size, point: [Coordinate]) -> Bool {
+  if point.size != @held.field_count() { panic("it's another table's point") }
+  not @held.covers(point, growth.is_write(box))
+}
+
 // The growth and the other request conflict at the point, and that's new to the growth's grant.
 pub spec fn Holding.is_new_conflict(
   self,

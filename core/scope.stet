@@ -64,9 +64,18 @@ pub fn Scope.new(
   Scope { setup, shape, locks }
 }
 
-// Gets ready to be added to. This changes no answer.
+// It has the same locks, so its checks answer as they did.
+pub spec fn Scope.is_same_as(self, earlier: Scope) -> Bool {
+  @locks == earlier.locks and identical(@setup, earlier.setup)
+}
+
+pub spec fn Scope.is_more_than(self, earlier: Scope, added: [Lock]) -> Bool {
+  @locks == earlier.locks + added and identical(@setup, earlier.setup)
+}
+
+// Gets ready to be added to.
 pub fn Scope.start_growing(edit self) {
-  claim @locks == old @locks and identical(@setup, old @setup) and @shape is :growing(_)
+  claim @is_same_as(old self) and @shape is :growing(_)
 
   footprint: Footprint = match @shape {
     :product(product) => product.footprint(@setup.schema)
@@ -77,10 +86,17 @@ pub fn Scope.start_growing(edit self) {
   @shape = :growing(Box.of(footprint))
 }
 
+pub fn Scope.held(self) -> read Footprint {
+  claim result.is_of(@locks, @setup.schema)
+
+  :growing(footprint) = @shape else panic("it starts growing first")
+  footprint.value
+}
+
 // Adds the locks that the footprint was made from.
 pub fn Scope.add(edit self, footprint: Footprint, locks: ProofOnly<List<Lock>>) {
   proved require footprint.is_of(locks, @setup.schema)
-  claim @locks == old @locks + locks and identical(@setup, old @setup)
+  claim @is_more_than(old self, locks)
 
   @start_growing()
   :growing(held) = edit @shape else never

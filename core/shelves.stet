@@ -120,6 +120,12 @@ pub fn Shelves.footprint(self, seat: Seat) -> read Footprint {
   @seats[seat].footprint else never
 }
 
+pub fn Shelves.shared_footprint(self, seat: Seat) -> Frozen<Footprint> {
+  proved require @request(seat) is not none
+
+  @seats[seat].footprint else never
+}
+
 pub fn Shelves.add(edit self, seat: Seat, number: Int, take footprint: Frozen<Footprint>) {
   proved require @request(seat) is none and footprint.field_count() == @field_count
   claim @field_count == old @field_count

@@ -16,7 +16,7 @@ must only panic explicitly
 import masks
 import tasks
 import ../messages {
-  Admission, Finding, Numbering, Obstacle, Query, Seat, Standing, StripeId, Ticket,
+  Admission, Entry, Finding, Numbering, Obstacle, Query, Seat, Standing, StripeId, Ticket,
 }
 import ./box { Coordinate, Side, is_inside }
 import ./cutoff { Cutoff }
@@ -658,6 +658,14 @@ inline fn Stripe.newest_conflict(
 
 pub fn Stripe.has(self, ticket: Ticket) -> Bool {
   @requests.get(ticket.seat)?.serial == ticket.serial
+}
+
+pub fn Stripe.look_up(self, ticket: Ticket) -> Entry? {
+  if not @has(ticket) { return none }
+
+  request = @requests[ticket.seat]
+  footprint = (try request.product).footprint(@setup.schema)
+  Entry { footprint: Frozen.of(footprint), cutoff: Cutoff { limit: request.number } }
 }
 
 // Returns what will be woken when the request leaves, or none if it has left.

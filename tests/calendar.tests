@@ -1,0 +1,25 @@
+// Shorthand for tests on a table whose only field is the day.
+
+import predlocks { Field, Grant, Growth, Lock, Record, Schema, Wait }
+
+pub fn schema() -> Schema { Schema([Field { name: "day", domain: :range(1, 365) }]) }
+
+pub fn day(number: Int) -> Record { Record([("day", :number(number))]) }
+
+pub fn reading(first: Int, last: Int) -> Lock { :reading(:between("day", first, last)) }
+
+pub fn writing(first: Int, last: Int) -> Lock { :writing(:between("day", first, last)) }
+
+pub fn hold(lock: Lock) -> Grant { predlocks.acquire([lock], 0s) }
+
+pub fn is_free(lock: Lock) -> Bool { predlocks.request([lock]) is :granted(_) }
+
+pub fn expect_wait(locks: [Lock]) -> Wait {
+  :waiting(wait) = predlocks.request(locks) else panic("it should have had to wait")
+  wait
+}
+
+pub fn expect_growth_to_wait(edit grant: Grant, locks: [Lock]) -> Growth {
+  :waiting(growth) = grant.request_growth(locks) else panic("it should have had to wait")
+  growth
+}
