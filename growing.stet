@@ -3,6 +3,8 @@
 part of predlocks
 
 pub type AlreadyGrowing = arbiter.AlreadyGrowing
+pub type Deadlock = arbiter.Deadlock
+pub type Step = arbiter.Step
 
 pub type GrowthAnswer = granted | waiting(Growth)
 
@@ -19,9 +21,10 @@ spec fn GrowthAnswer.is_true_of(self, scope: Scope, earlier: Scope, locks: [Lock
 }
 
 // Asks to add all of the locks together, and answers at once. Only records that the grant doesn't
-// already hold as strongly can be in anyone's way.
+// already hold as strongly can be in anyone's way. It fails with Deadlock if it would wait for
+// those who wait for this grant.
 pub fn Grant.request_growth(edit self, locks: [Lock]) -> GrowthAnswer
-    fails Mismatch | AlreadyGrowing uses Locks, tasks {
+    fails Mismatch | AlreadyGrowing | Deadlock uses Locks, tasks {
   claim if succeeds {
     result.is_true_of(@place.scope, old @place.scope, locks)
   } else {
@@ -33,10 +36,10 @@ pub fn Grant.request_growth(edit self, locks: [Lock]) -> GrowthAnswer
   :waiting(Growth { conflict: explain(place, obstacle), place, locks: copy locks })
 }
 
-// Asks to add all of the locks together, and waits until they're granted. If it fails, the grant is
-// as it was.
+// Asks to add all of the locks together, and waits until they're granted. A Deadlock comes at once,
+// whatever the timeout. If it fails, the grant is as it was.
 pub fn Grant.grow(edit self, locks: [Lock], timeout: Duration = forever)
-    fails Mismatch | AlreadyGrowing | GaveUp uses Locks, tasks {
+    fails Mismatch | AlreadyGrowing | Deadlock | GaveUp uses Locks, tasks {
   claim if succeeds {
     @place.scope.is_more_than(old @place.scope, locks)
   } else {

@@ -2,7 +2,8 @@
 //
 // There's one rule: a request is granted once no earlier request that conflicts with it is left,
 // whether that one is granted or waiting. So waiters are indexed just as holders are, nobody is
-// overtaken, and waits can't form a cycle, since each one is for an earlier request.
+// overtaken, and waits can't form a circle, since each one is for an earlier request. A grant that
+// grows could form one, and growth.stet refuses that.
 //
 // That depends only on who is left, so a release does nothing for the waiters but wake those that
 // sleep. Whether one has been granted is worked out when somebody asks.
@@ -21,6 +22,7 @@ import ../messages {
 }
 import ../predlocks { Locks }
 import ./box { Coordinate, is_inside }
+import ./circle { Link }
 import ./cutoff { Cutoff }
 import ./difference { Holding }
 import ./footprint { Footprint, Lock }

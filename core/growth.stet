@@ -1,7 +1,10 @@
 // A growth is kept in the center, and waits as any request there does. It differs in two ways:
 //
 // - It excuses its own grant, and anyone who conflicts with it only on what that already holds.
-// - It joins the line while the whole table is held, since it has to know who those are.
+// - It's refused if it would wait for its own grant by way of others.
+//
+// Both are settled while the whole table is held, before it joins the line. So nobody ever sees a
+// growth that's refused, and of two that race to close a circle, the later sees the earlier.
 
 part of arbiter
 
@@ -10,6 +13,36 @@ pub data AlreadyGrowing {}
 
 AlreadyGrowing is Shown {
   fn text(self) -> Text { "the grant already has a growth that's waiting" }
+}
+
+// A growth would have waited for its own grant. The circle begins with that grant, and each step's
+// blocker is the next one's waiter.
+pub data Deadlock { circle: List<Step> }
+
+// One request or grant waits for another. Both cover the sample, and at least one writes it.
+pub data Step { waiter: Int, blocker: Int, sample: Record }
+
+fn Step.sentence(self, verb: Str) -> Text {
+  "request {@waiter} {verb} for request {@blocker} on {@sample}"
+}
+
+Step is Shown {
+  fn text(self) -> Text { @sentence("waits") }
+}
+
+Deadlock is Shown {
+  fn text(self) -> Text {
+    var text = "deadlock: "
+    for at, step in @circle {
+      if at > 0 {
+        text.add(if at == @circle.size - 1 { ", and " } else { ", " })
+      }
+
+      text.add(step.sentence(if at == 0 { "would wait" } else { "waits" }))
+    }
+
+    text
+  }
 }
 
 // Keeps a grant's growths in the table, until it's dropped.
@@ -33,7 +66,8 @@ pub fn Place.start_growing(edit self) -> Growths {
 
 // Adds the locks if they're free, and returns none. Otherwise it returns their place in line, which
 // has the grant's number.
-pub fn Place.grow(edit self, locks: [Lock]) -> (Place, Obstacle)? fails Mismatch | AlreadyGrowing {
+pub fn Place.grow(edit self, locks: [Lock]) -> (Place, Obstacle)?
+    fails Mismatch | AlreadyGrowing | Deadlock {
   claim if succeeds and result is none {
     @scope.is_more_than(old @scope, locks)
   } else {
@@ -52,14 +86,15 @@ pub fn Place.grow(edit self, locks: [Lock]) -> (Place, Obstacle)? fails Mismatch
 
   if Locks.waiting_growth(center_id, @number) is not none { fail AlreadyGrowing {} }
   scope = Scope(setup, :footprint(Frozen.of(asked)), proof_only(locks))
-  stripes = setup.layout.stripes_of_footprint(trimmed)
-  (ticket, inspection) = atomic Locks {
-    Rivals { excused, .. } = Rivals(setup.layout, holding, @number, trimmed)
-    Locks.add_growth(center_id, @number, Errand {
-      footprint: trimmed,
-      stripes,
-      excused: Frozen.of(excused),
-    })
+  (ticket, inspection) = match join_line(setup.layout, holding, @number, trimmed) {
+    :joined(ticket, inspection) => (ticket, inspection)
+    :refused(links) => fail Deadlock {
+      circle: links.map(link => Step {
+        waiter: link.waiter,
+        blocker: link.blocker,
+        sample: setup.schema.record_at(link.point),
+      }),
+    }
   }
 
   growth = Place { key: Key { ..@key, ticket }, scope, number: @number }
@@ -69,6 +104,27 @@ pub fn Place.grow(edit self, locks: [Lock]) -> (Place, Obstacle)? fails Mismatch
 
   @keep(growth, asked, locks)
   none
+}
+
+type Verdict = joined(Ticket, Inspection) | refused(List<Link>)
+
+fn join_line(
+  layout: Layout,
+  holding: Holding,
+  grant_number: Int,
+  footprint: Frozen<Footprint>,
+) -> Verdict {
+  proved require footprint.field_count() == holding.schema.universe.size
+
+  stripes = layout.stripes_of_footprint(footprint)
+  atomic Locks {
+    Rivals { blockers, excused } = Rivals(layout, holding, grant_number, footprint)
+    if circle.find(layout, grant_number, blockers) is some(links) { return :refused(links) }
+
+    offer = Errand { footprint, stripes, excused: Frozen.of(excused) }
+    (ticket, inspection) = Locks.add_growth(center_id, grant_number, offer)
+    :joined(ticket, inspection)
+  }
 }
 
 pub fn Place.is_growth_of(self, grant: Place) -> Bool {

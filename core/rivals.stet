@@ -45,6 +45,6 @@ pub fn Rivals.new(
   rivals
 }
 
-fn look_up(ticket: Ticket) -> Entry {
+pub fn look_up(ticket: Ticket) -> Entry {
   Locks.look_up(ticket.shard, ticket) else panic("nobody leaves while the table is held")
 }
