@@ -374,3 +374,67 @@ test "reads of every hotel skip most comparisons, even where signatures can't te
       and wait.conflict.blocker == 9801
   }
 }
+
+test "a growth sees a thread that has stalled in mid request" {
+  var grant = predlocks.acquire([writing_regions(1)])
+  stalled = stall([writing_regions(1)])
+  if each(false, true) {
+    _ = Locks.issue_number(center_id, stalled.key.ticket.shard, stalled.key.ticket.serial)
+  }
+
+  // It wants only what the grant has, so it's excused.
+  expect grant.request_growth([writing_regions(7)]) is :granted
+  expect settle(stalled).1?.grant_number == grant.number()
+}
+
+test "a stalled thread can be part of a circle" {
+  var grant = predlocks.acquire([writing_regions(1)])
+  stalled = stall([writing_regions(3)])
+  if each(false, true) {
+    _ = Locks.issue_number(center_id, stalled.key.ticket.shard, stalled.key.ticket.serial)
+  }
+
+  expect grant.request_growth([writing_regions(2)]) fails Deadlock { .. }
+}
+
+data GrowingJob { first: Job, more: Job }
+
+type GrowingJobs = List<GrowingJob> where it.size <= 4
+
+// Sees what each thread has been told that it holds.
+type Onlooker { held: List<(Int, Job)> = [] }
+
+locked port Onlookers = Onlooker { add, forget }
+
+fn Onlooker.add(edit self, number: Int, job: Job) -> Bool {
+  @held.push((number, job))
+  not @held.any(((other, theirs)) => other != number and theirs.clashes_with(job))
+}
+
+fn Onlooker.forget(edit self, number: Int) { @held.retain(((other, _)) => other != number) }
+
+// A thread that's refused lets go, and asks for everything at once.
+fn run_growing(job: GrowingJob) {
+  var grant = predlocks.acquire([job.first.lock()])
+  expect Onlookers.add(grant.number(), job.first)
+  grant.grow([job.more.lock()], if job.more.is_impatient { 0s } else { forever }) catch failure {
+    Onlookers.forget(grant.number())
+    if failure is predlocks.GaveUp(_) and job.more.is_impatient { return }
+
+    expect failure is Deadlock(refusal) and refusal.circle[0].waiter == grant.number()
+    grant.release()
+    grant = predlocks.acquire([job.first.lock(), job.more.lock()])
+    expect Onlookers.add(grant.number(), job.first)
+  }
+
+  expect Onlookers.add(grant.number(), job.more)
+  Onlookers.forget(grant.number())
+}
+
+test "threads that grow never clash, and never wait for good" (jobs: GrowingJobs)
+    with Onlookers = Onlooker {} {
+  simulate(only: [], () => {
+    cores.each(jobs.size, at => run_growing(jobs[at]))
+    expect predlocks.request([:writing(:all_of([]))]) is :granted(_)
+  })
+}
