@@ -79,7 +79,7 @@ pub fn Scope.start_growing(edit self) {
 
   footprint: Footprint = match @shape {
     :product(product) => product.footprint(@setup.schema)
-    :footprint(shared) => shared.value
+    :footprint(shared) => copy shared.value
     :growing(_) => return
   }
 
