@@ -183,6 +183,10 @@ internal fn Shard.waiting_growth(self, _id: Int, grant_number: Int) -> Ticket? {
   @center().waiting_growth(grant_number)
 }
 
+internal fn Shard.numbers_of(self, _id: Int, grant_number: Int) -> Set<Int> {
+  @center().numbers_of(grant_number)
+}
+
 internal fn Shard.keep_growth(edit self, _id: Int, grant_number: Int) {
   @center().keep_growth(grant_number)
 }

@@ -35,6 +35,14 @@ pub fn Center.waiting_growth(self, grant_number: Int) -> Ticket? {
   if @has(ticket) { ticket } else { none }
 }
 
+// The places in line of all that a grant holds.
+pub fn Center.numbers_of(self, grant_number: Int) -> Set<Int> {
+  grown = @grown.get(grant_number) else panic(not_growing)
+  var numbers = Set.of([grant_number])
+  for ticket in grown.kept { numbers.add(ticket.serial) }
+  numbers
+}
+
 // Makes the waiting growth, which has been granted, a part of its grant.
 pub fn Center.keep_growth(edit self, grant_number: Int) {
   claim identical(self, Center { ..old self, grown: @grown })

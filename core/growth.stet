@@ -76,7 +76,7 @@ pub fn Place.grow(edit self, locks: [Lock]) -> (Place, Obstacle)?
 
   if not Locks.has(@key.ticket.shard, @key) { panic(wrong_table) }
   setup = @scope.setup
-  asked = Footprint(setup.schema, locks)
+  asked = Frozen.of(Footprint(setup.schema, locks))
   holding = Holding { schema: setup.schema, held: @scope.held() }
   trimmed = Frozen.of(holding.trim(asked))
   if trimmed.box_count() == 0 {
@@ -85,8 +85,8 @@ pub fn Place.grow(edit self, locks: [Lock]) -> (Place, Obstacle)?
   }
 
   if Locks.waiting_growth(center_id, @number) is not none { fail AlreadyGrowing {} }
-  scope = Scope(setup, :footprint(Frozen.of(asked)), proof_only(locks))
-  (ticket, inspection) = match join_line(setup.layout, holding, @number, trimmed) {
+  scope = Scope(setup, :footprint(asked), proof_only(locks))
+  (ticket, inspection) = match join_line(setup, holding, @number, trimmed) {
     :joined(ticket, inspection) => (ticket, inspection)
     :refused(links) => fail Deadlock {
       circle: links.map(link => Step {
@@ -109,22 +109,47 @@ pub fn Place.grow(edit self, locks: [Lock]) -> (Place, Obstacle)?
 type Verdict = joined(Ticket, Inspection) | refused(List<Link>)
 
 fn join_line(
-  layout: Layout,
+  setup: Setup,
   holding: Holding,
   grant_number: Int,
   footprint: Frozen<Footprint>,
 ) -> Verdict {
   proved require footprint.field_count() == holding.schema.universe.size
 
-  stripes = layout.stripes_of_footprint(footprint)
+  stripes = setup.layout.stripes_of_footprint(footprint)
   atomic Locks {
-    Rivals { blockers, excused } = Rivals(layout, holding, grant_number, footprint)
-    if circle.find(layout, grant_number, blockers) is some(links) { return :refused(links) }
+    var excused = numbers_if_unwanted(setup, holding.held, grant_number)
+    if excused is none {
+      Rivals { blockers, excused: found } = Rivals(setup.layout, holding, grant_number, footprint)
+      if circle.find(setup.layout, grant_number, blockers) is some(links) { return :refused(links) }
+      excused = Frozen.of(found)
+    }
 
-    offer = Errand { footprint, stripes, excused: Frozen.of(excused) }
+    offer = Errand { footprint, stripes, excused }
     (ticket, inspection) = Locks.add_growth(center_id, grant_number, offer)
     :joined(ticket, inspection)
   }
+}
+
+// Asking about more boxes than this would slow down a grant that grows many times.
+const max_boxes_to_ask_about = 32
+
+// A shortcut for a small grant that nobody waits for. Its growth can't close a circle, however long
+// the line is, and excuses only the grant's own parts. This returns their numbers.
+fn numbers_if_unwanted(setup: Setup, held: Footprint, grant_number: Int) -> Frozen<Set<Int>>? {
+  if held.box_count() > max_boxes_to_ask_about { return none }
+
+  own = Frozen.of(Locks.numbers_of(center_id, grant_number))
+  cutoff = Cutoff { limit: Int.max_value(), excused: own }
+  var search = Search {
+    cutoff,
+    stripes: setup.layout.stripes_of_footprint(held),
+    cleared: 0,
+    best: Locks.search_center(center_id, Query { footprint: held, cutoff, probes: [] }),
+  }
+
+  search.run(setup, held)
+  if search.best is none { own } else { none }
 }
 
 pub fn Place.is_growth_of(self, grant: Place) -> Bool {

@@ -78,6 +78,30 @@ fn many_growths(name: Str, first: Lock, next: fn(Int) -> Lock) {
   expect_within(2s, name, start)
 }
 
+// Each grant grows to wait for the one before, and the first closes the circle.
+fn long_circle() {
+  start = Clock.monotonic()
+  var grants = List.filled_by(count, at => hold(at + 1)), growths = List<Growth>()
+  for at in 1..count { growths.push(expect_wait(edit grants[at], writing(at, at))) }
+  if expect_refusal(edit grants[0], writing(count, count)) != count { panic("they're all in it") }
+  expect_within(2s, "a long circle", start)
+}
+
+fn queue_of_growths() {
+  start = Clock.monotonic()
+  var grants = List.filled_by(count, at => hold(at + 1)), growths = List<Growth>()
+  for at in 1..count { growths.push(expect_wait(edit grants[at], writing(1, 1))) }
+  expect_within(2s, "a queue of growths", start)
+}
+
+fn many_readers_with_a_queue_behind() {
+  var readers = List.filled_by(count, _ => predlocks.acquire([:reading(:exactly("id", 1))], 0s))
+  _queue = List.filled_by(count, _ => predlocks.request([writing(1, 1)]))
+  start = Clock.monotonic()
+  for at in 0..count { readers[at].grow([writing(at + 2, at + 2)], 0s) }
+  expect_within(2s, "growths of many readers", start)
+}
+
 // What's new here has 100 gaps in each of five fields, and a waiter that overlaps none of it.
 fn over_many_gaps() {
   fields: List<Text> = ["a", "b", "c", "d", "e"]
@@ -98,6 +122,9 @@ fn main() {
     behind_a_queue(place => writing(1, count - place))
     many_growths("a range that gets wider", writing(1, 1), step => writing(1, step))
     many_growths("a reader that writes each id", :reading(:all_of([])), step => writing(step, step))
+    many_readers_with_a_queue_behind()
+    long_circle()
+    queue_of_growths()
   }
 
   over_many_gaps()
