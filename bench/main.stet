@@ -154,6 +154,21 @@ fn threads(count: Int) {
   report("{count.with_noun("thread", "threads")}, each request", count * rounds, start)
 }
 
+// Each thread reads a week in a hotel, and then grows its grant to write it.
+fn growths(count: Int) {
+  start = Clock.monotonic()
+  cores.each(count, thread => {
+    var rng = random.new(thread)
+    for _ in 0..rounds {
+      week = Condition.all_of([some_hotel(edit rng), some_days(edit rng, 7)])
+      var grant = predlocks.acquire([:reading(week)])
+      grant.grow([:writing(week)]) catch predlocks.Deadlock(_) {}
+    }
+  })
+
+  report("{count.with_noun("thread", "threads")}, each read and growth", count * rounds, start)
+}
+
 fn is_wanted(workload: Str) -> Bool {
   Env.args().is_empty() or Env.args().any(name => name == workload)
 }
@@ -172,6 +187,10 @@ fn main() {
     if is_wanted("wide") { wide_request(1_000_000) }
     if is_wanted("threads") {
       for count in [1, 2, 4] { threads(count) }
+    }
+
+    if is_wanted("growths") {
+      for count in [1, 4] { growths(count) }
     }
   }
 }
