@@ -7,7 +7,8 @@
 must only panic explicitly
 
 import ./box { Coordinate, Side, is_inside }
-import ./footprint { Footprint }
+import ./footprint { Footprint, Lock, is_locked, locks_mean_the_same }
+import ./record { Record }
 import ./region { PrunedRegion, Region }
 import ./schema { Schema }
 
@@ -38,6 +39,10 @@ pub fn Holding.trim(self, asked: Footprint) -> Footprint {
   proved require asked.field_count() == @schema.universe.size
   claim @is_trimmed(result, asked)
 
+  proof asked.is_its_regions_everywhere(true)
+  proof asked.is_its_regions_everywhere(false)
+  proof @held.is_its_regions_everywhere(true)
+  proof @held.is_its_regions_everywhere(false)
   Footprint.of_regions(
     PrunedRegion(@trim_region(asked.reads.region, is_write: false), @schema.universe),
     PrunedRegion(@trim_region(asked.writes.region, is_write: true), @schema.universe),
@@ -47,23 +52,66 @@ pub fn Holding.trim(self, asked: Footprint) -> Footprint {
 // Cuts each box once, by the latest held box that it overlaps. That's enough to keep a grant that
 // asks for a little more each time from piling up boxes in the table.
 fn Holding.trim_region(self, asked: Region, is_write: Bool) -> Region {
+  proved require asked.field_count == @schema.universe.size
+  claim result.field_count == asked.field_count
+  claim every point: [Coordinate] {
+    if result.has(point) {
+      asked.has(point)
+    } else {
+      not (asked.has(point) and @is_new(point, is_write))
+    }
+  }
+
   var trimmed = Region.empty(asked.field_count)
   for number in 0..asked.box_count() {
+    invariant trimmed.field_count == asked.field_count
+    invariant every point: [Coordinate] {
+      if trimmed.has(point) {
+        asked.has(point)
+      } else {
+        not (asked.has_before(number, point) and @is_new(point, is_write))
+      }
+    }
+
     sides = asked.box(number)
     pieces = match @held.last_overlap(sides, is_write) {
       some(hole) => Region.difference(sides, hole)
       none => Region.of_box(sides)
     }
 
-    for at in 0..pieces.box_count() {
-      piece = @schema.without_spares(pieces.box(at)) else continue
-      if @new_point(Region.of_box(piece), is_write) is not none {
-        trimmed.add_all(Region.of_box(piece))
-      }
-    }
+    trimmed.add_all(@pieces_with_new_points(pieces, is_write))
   }
 
   trimmed
+}
+
+fn Holding.pieces_with_new_points(self, pieces: Region, is_write: Bool) -> Region {
+  proved require pieces.field_count == @schema.universe.size
+  claim result.field_count == pieces.field_count
+  claim every point: [Coordinate] {
+    if result.has(point) {
+      pieces.has(point)
+    } else {
+      not (pieces.has(point) and @is_new(point, is_write))
+    }
+  }
+
+  var kept = Region.empty(pieces.field_count)
+  for number in 0..pieces.box_count() {
+    invariant kept.field_count == pieces.field_count
+    invariant every point: [Coordinate] {
+      if kept.has(point) {
+        pieces.has(point)
+      } else {
+        not (pieces.has_before(number, point) and @is_new(point, is_write))
+      }
+    }
+
+    piece = Region.of_box(@schema.without_spares(pieces.box(number)) else continue)
+    if @new_point(piece, is_write) is not none { kept.add_all(piece) }
+  }
+
+  kept
 }
 
 // Returns true if the grant doesn't hold the point as strongly as that box of the growth asks.
@@ -85,9 +133,23 @@ pub spec fn Holding.is_new_conflict(
 
 // Returns none if the two conflict only on records that the grant already holds as strongly.
 pub fn Holding.new_conflict(self, growth: Footprint, other: Footprint) -> List<Coordinate>? {
-  require growth.field_count() == @schema.universe.size
-  require other.field_count() == @schema.universe.size
+  proved require growth.field_count() == @schema.universe.size
+  claim every point: [Coordinate] {
+    if result is none { not @is_new_conflict(growth, other, point) }
+  }
 
+  claim if result is some(point) {
+    (growth.has(point, true) and other.has(point, false) and not @held.has(point, true))
+      or (growth.has(point, false) and other.has(point, true) and not @held.has(point, false))
+  }
+
+  if other.field_count() != growth.field_count() { panic("it's another table's footprint") }
+  proof growth.is_its_regions_everywhere(true)
+  proof growth.is_its_regions_everywhere(false)
+  proof other.is_its_regions_everywhere(true)
+  proof other.is_its_regions_everywhere(false)
+  proof @held.is_its_regions_everywhere(true)
+  proof @held.is_its_regions_everywhere(false)
   @new_shared_point(growth.writes.region, other.writes.region, is_write: true)
     else @new_shared_point(growth.writes.region, other.reads.region, is_write: true)
     else @new_shared_point(growth.reads.region, other.writes.region, is_write: false)
@@ -99,6 +161,16 @@ fn Holding.new_shared_point(
   theirs: Region,
   is_write: Bool,
 ) -> List<Coordinate>? {
+  proved require mine.field_count == @schema.universe.size
+    and theirs.field_count == mine.field_count
+  claim if result is some(point) {
+    mine.has(point) and theirs.has(point) and not @held.has(point, is_write)
+  }
+
+  claim every point: [Coordinate] {
+    if result is none and mine.has(point) and theirs.has(point) { not @is_new(point, is_write) }
+  }
+
   var shared = copy mine
   shared.intersect(theirs, @schema.universe)
   @new_point(shared, is_write)
@@ -107,7 +179,22 @@ fn Holding.new_shared_point(
 // Tries a point of each piece. If that's held, it cuts out the box that holds it, and tries the
 // rest.
 fn Holding.new_point(self, take pieces: Region, is_write: Bool) -> List<Coordinate>? {
+  proved require pieces.field_count == @schema.universe.size
+  claim if result is some(point) { (old pieces).has(point) and not @held.has(point, is_write) }
+  claim every point: [Coordinate] {
+    if result is none and (old pieces).has(point) { not @is_new(point, is_write) }
+  }
+
   while pieces.box_count() > 0 {
+    invariant pieces.field_count == @schema.universe.size
+    invariant every point: [Coordinate] {
+      if pieces.has(point) {
+        (old pieces).has(point)
+      } else {
+        not ((old pieces).has(point) and @is_new(point, is_write))
+      }
+    }
+
     last = pieces.box_count() - 1
     real = @schema.without_spares(pieces.box(last))
     pieces.truncate(last)
@@ -115,9 +202,47 @@ fn Holding.new_point(self, take pieces: Region, is_write: Bool) -> List<Coordina
     if @held.has_container(piece, is_write) { continue }
 
     point = piece.map(side => side.sample())
-    hole = @held.last_overlap(point.map(value => value.side()), is_write) else return point
+    spot = point.map(value => value.side())
+    prove is_inside(point, piece) and is_inside(point, spot)
+    hole = @held.last_overlap(spot, is_write) else return point
     pieces.add_all(Region.difference(piece, hole))
   }
 
   none
+}
+
+// The harm, in a caller's terms. If no new conflict is found in a trimmed growth, then the growth
+// gives its grant no possible record, or right to write one, that clashes with the other's locks.
+pub proof fn Holding.no_new_record_is_shared(
+  self,
+  had: [Lock],
+  more: [Lock],
+  asked: Footprint,
+  trimmed: Footprint,
+  theirs: [Lock],
+  other: Footprint,
+  record: Record,
+) {
+  require @held.is_of(had, @schema), asked.is_of(more, @schema), other.is_of(theirs, @schema)
+  require @is_trimmed(trimmed, asked), @schema.is_possible(record)
+  require every point: [Coordinate] { not @is_new_conflict(trimmed, other, point) }
+  claim every for_writing: Bool {
+    if is_locked(more, record, for_writing) and is_locked(theirs, record, not for_writing) {
+      is_locked(had, record, for_writing)
+    }
+  }
+
+  point = @schema.point_for(record)
+  @schema.has_point_for(record)
+  @schema.point_has_no_spare(record, point)
+  prove not @is_new_conflict(trimmed, other, point)
+  prove every for_writing: Bool {
+    @held.has(point, for_writing) == is_locked(had, record, for_writing)
+      and asked.has(point, for_writing) == is_locked(more, record, for_writing)
+      and other.has(point, for_writing) == is_locked(theirs, record, for_writing)
+  } by {
+    locks_mean_the_same(had, @schema, record, point, for_writing)
+    locks_mean_the_same(more, @schema, record, point, for_writing)
+    locks_mean_the_same(theirs, @schema, record, point, for_writing)
+  }
 }

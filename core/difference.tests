@@ -4,12 +4,13 @@ import ./condition { Condition }
 import ./footprint { Lock }
 import ./record { Record }
 import ./schema { Field }
-import ./small_world { is_locked, is_written }
+import ./small_world { is_written }
 
 fn is_plain_new_conflict(record: Record, held: [Lock], asked: [Lock], other: [Lock]) -> Bool {
   writes_anew = is_written(record, asked) and not is_written(record, held)
-  reads_anew = is_locked(record, asked) and not is_locked(record, held)
-  (writes_anew and is_locked(record, other)) or (reads_anew and is_written(record, other))
+  reads_anew = small_world.is_locked(record, asked) and not small_world.is_locked(record, held)
+  (writes_anew and small_world.is_locked(record, other))
+    or (reads_anew and is_written(record, other))
 }
 
 test "a trimmed growth has a new conflict exactly if some record shows one" (seed: u32) {

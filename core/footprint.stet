@@ -107,6 +107,21 @@ proof fn Footprint.is_its_regions(self, point: [Coordinate], for_writing: Bool) 
   }
 }
 
+pub proof fn Footprint.is_its_regions_everywhere(self, for_writing: Bool) {
+  claim every point: [Coordinate] {
+    @has(point, for_writing)
+      == (@writes.region.has(point) or (not for_writing and @reads.region.has(point)))
+  } by {
+    @is_its_regions(point, for_writing)
+  }
+}
+
+pub spec fn Footprint.has_box(self, sides: [Side], for_writing: Bool) -> Bool {
+  sides.size == @field_count() and every point: [Coordinate] {
+    if is_inside(point, sides) { @has(point, for_writing) }
+  }
+}
+
 // Both requests have the point, and at least one of them writes it.
 pub spec fn Footprint.clashes_at(self, other: Footprint, point: [Coordinate]) -> Bool {
   (@has(point, true) and other.has(point, false)) or (@has(point, false) and other.has(point, true))
@@ -234,7 +249,9 @@ pub fn Footprint.covers(self, point: [Coordinate], for_writing: Bool) -> Bool {
 // Returns true if the box lies wholly inside one that's strong enough.
 pub fn Footprint.has_container(self, sides: [Side], for_writing: Bool) -> Bool {
   require sides.size == @field_count()
+  claim if result { @has_box(sides, for_writing) }
 
+  proof @is_its_regions_everywhere(for_writing)
   (not for_writing and @reads.has_container(sides)) or @writes.has_container(sides)
 }
 
@@ -242,7 +259,12 @@ pub fn Footprint.has_container(self, sides: [Side], for_writing: Bool) -> Bool {
 pub fn Footprint.last_overlap(self, sides: [Side], for_writing: Bool) -> [Side]? {
   from self
   require sides.size == @field_count()
+  claim if result is some(found) { @has_box(found, for_writing) }
+  claim every point: [Coordinate] {
+    if result is none and is_inside(point, sides) { not @has(point, for_writing) }
+  }
 
+  proof @is_its_regions_everywhere(for_writing)
   if not for_writing and @reads.last_overlap(sides) is some(found) { return found }
   @writes.last_overlap(sides)
 }

@@ -25,7 +25,14 @@ pub spec fn Region.sides_of(self, number: Int) -> [Side] {
 
 pub spec fn Region.has(self, point: [Coordinate]) -> Bool { @has_before(@count, point) }
 
-spec fn Region.has_before(self, end: Int, point: [Coordinate]) -> Bool {
+// All of the box's records are in the region.
+pub spec fn Region.has_box(self, sides: [Side]) -> Bool {
+  sides.size == @field_count and every point: [Coordinate] {
+    if is_inside(point, sides) { @has(point) }
+  }
+}
+
+pub spec fn Region.has_before(self, end: Int, point: [Coordinate]) -> Bool {
   any number in 0..end { is_inside(point, @sides_of(number)) }
 }
 
@@ -254,7 +261,32 @@ pub fn Region.difference(sides: [Side], hole: [Side]) -> Region {
 
   var pieces = Region.empty(sides.size), rest = copy sides
   for field, gap in hole {
-    for outside in gap.complement() { pieces.push_narrowed(rest, field, outside) }
+    // The rest is the part of the box that's in the hole as far as this field.
+    invariant rest.size == sides.size and pieces.field_count == sides.size
+    invariant every done in 0..field { sides[done].intersection(hole[done]) == rest[done] }
+    invariant every later in field..sides.size { rest[later] == sides[later] }
+    invariant every point: [Coordinate] {
+      pieces.has(point) == (is_inside(point, sides) and not is_inside(point, rest))
+    }
+
+    spec before = pieces
+    choices = gap.complement()
+    for at, outside in choices {
+      invariant pieces.field_count == sides.size
+      invariant every point: [Coordinate] {
+        pieces.has(point)
+          == (before.has(point)
+            or (is_inside(point, rest) and any done in 0..at { choices[done].has(point[field]) }))
+      }
+
+      pieces.push_narrowed(rest, field, outside)
+    }
+
+    prove every point: [Coordinate] {
+      pieces.has(point)
+        == (before.has(point) or (is_inside(point, rest) and not gap.has(point[field])))
+    }
+
     rest[field] = rest[field].intersection(gap) else return pieces
   }
 
@@ -521,6 +553,10 @@ pub fn PrunedRegion.has_container(self, sides: [Side]) -> Bool {
 pub fn PrunedRegion.last_overlap(self, sides: [Side]) -> [Side]? {
   from self
   require sides.size == @region.field_count
+  claim if result is some(found) { @region.has_box(found) }
+  claim every point: [Coordinate] {
+    if result is none and is_inside(point, sides) { not @region.has(point) }
+  }
 
   if @index is some(index) {
     return @region.box((try index.newest_overlap(sides, Cutoff { limit: @region.count })).stamp)

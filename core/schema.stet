@@ -258,9 +258,28 @@ internal spec fn Schema.has_spare(self, point: [Coordinate]) -> Bool {
 // its overlap with any other such box. Returns none if it has no possible record.
 internal fn Schema.without_spares(self, sides: [Side]) -> List<Side>? {
   require sides.size == @universe.size
+  claim if result is some(real) { real.size == sides.size }
+  claim every point: [Coordinate] {
+    if result is some(real) and is_inside(point, real) {
+      is_inside(point, sides)
+    } else {
+      not is_inside(point, sides) or @has_spare(point)
+    }
+  }
 
   var real = copy sides
   for field, side in sides {
+    invariant real.size == sides.size
+    invariant every point: [Coordinate] {
+      if is_inside(point, real) {
+        is_inside(point, sides)
+      } else {
+        not is_inside(point, sides) or @has_spare(point)
+      }
+    }
+
+    invariant every later in field..sides.size { real[later] == sides[later] }
+
     names = @categories[field] else continue
     if side.low != names.count() / 64 { continue }
     bits = side.bits & ((u64(1) << (names.count() % 64)) - 1)

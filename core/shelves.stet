@@ -243,11 +243,15 @@ pub fn Shelves.sweep(
 
   var parts = List<Part>()
   for entry in @writers.index.sweep(sides, cutoff, edit swept.writers) {
+    invariant every part in parts { @is_in_the_way(part.seat, part.box, sides, is_write, cutoff) }
+
     parts.push(@writers.part_of_entry[entry])
   }
 
   if not is_write { return parts }
   for entry in @readers.index.sweep(sides, cutoff, edit swept.readers) {
+    invariant every part in parts { @is_in_the_way(part.seat, part.box, sides, is_write, cutoff) }
+
     parts.push(@readers.part_of_entry[entry])
   }
 

@@ -26,6 +26,15 @@ internal proof fn Schema.point_is_possible(self, record: Record, point: [Coordin
   }
 }
 
+internal proof fn Schema.point_has_no_spare(self, record: Record, point: [Coordinate]) {
+  require @is_possible(record), @is_point_of(point, record)
+  claim not @has_spare(point)
+
+  prove every field in 0..point.size { @has_value_for(record, field) } by {
+    @has_every_field(record, field)
+  }
+}
+
 proof fn Schema.same_value(self, record: Record, point: [Coordinate], name: Str) {
   require @is_possible(record), @is_point_of(point, record)
   claim record.values.has(name) == (@field_named(name) is not none)
