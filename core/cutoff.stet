@@ -6,5 +6,8 @@ must only panic explicitly
 pub data Cutoff { limit: Int, excused: Frozen<Set<Int>>? = none }
 
 pub inline fn Cutoff.admits(self, number: Int) -> Bool {
-  number < @limit and not (@excused is some(excused) and excused.has(number))
+  number < @limit and not (@excused is some(excused) and is_among(excused, number))
 }
+
+// If the lookup is written in `admits`, the index's search loses its version for AVX-512.
+fn is_among(numbers: Set<Int>, number: Int) -> Bool { numbers.has(number) }
