@@ -102,6 +102,40 @@ fn many_readers_with_a_queue_behind() {
   expect_within(2s, "growths of many readers", start)
 }
 
+// Each holder in turn is what the growth waits for, and then a second one has nothing new.
+fn wide_growth_behind_many_holders() {
+  var grant = hold(1), holders = Deque<Grant>()
+  _behind = predlocks.request([writing(1, 1)])
+  for at in 1..=count * 10 { holders.push_back(hold(at * 2)) }
+
+  start = Clock.monotonic()
+  even_ids = Lock.writing(:any_of(List.filled_by(count * 10, at => :exactly("id", at * 2 + 2))))
+  var answer = grant.request_growth([even_ids])
+  while holders.pop_front() is some(holder) {
+    :waiting(growth) = take answer else panic("it was granted over a holder")
+    if growth.conflict.blocker != holder.number() { panic("that isn't the first id's holder") }
+    holder.release()
+    answer = growth.poll(edit grant)
+  }
+
+  grant.check_update(with_id(1), with_id(count * 20))
+  grant.grow([even_ids], 0s)
+  expect_within(10s, "a wide growth", start)
+}
+
+fn many_growths_that_wait() {
+  start = Clock.monotonic()
+  var grant = hold(1)
+  for step in 1..=count {
+    holder = hold(step * 2)
+    growth = expect_wait(edit grant, writing(step * 2, step * 2))
+    holder.release()
+    growth.until_granted(edit grant, 0s)
+  }
+
+  expect_within(2s, "growths that each wait", start)
+}
+
 // What's new here has 100 gaps in each of five fields, and a waiter that overlaps none of it.
 fn over_many_gaps() {
   fields: List<Text> = ["a", "b", "c", "d", "e"]
@@ -123,6 +157,8 @@ fn main() {
     many_growths("a range that gets wider", writing(1, 1), step => writing(1, step))
     many_growths("a reader that writes each id", :reading(:all_of([])), step => writing(step, step))
     many_readers_with_a_queue_behind()
+    wide_growth_behind_many_holders()
+    many_growths_that_wait()
     long_circle()
     queue_of_growths()
   }
