@@ -35,8 +35,14 @@ type Request {
   blocker: Blocker? = none,
   errand: Errand? = none,
   excused: Frozen<Set<Int>>? = none,
+  // A growth that has become part of its grant waits for nobody, and so needn't excuse anybody.
+  is_kept: Bool = false,
   // This is made when somebody first sleeps until the request leaves.
   wake: tasks.Notify? = none,
+}
+
+fn Request.cutoff(self, number: Int) -> Cutoff {
+  Cutoff { limit: if @is_kept { Int.min_value() } else { number }, excused: @excused }
 }
 
 // The last of a stripe's arrivals that was given a number.
@@ -71,7 +77,8 @@ pub spec fn Center.request(self, seat: Int) -> (Int, Footprint)? { @shelves.requ
 
 // The requests that the one with this ticket may have to wait for.
 pub fn Center.cutoff(self, ticket: Ticket) -> Cutoff {
-  Cutoff { limit: ticket.serial, excused: @requests.get(ticket.seat)?.excused }
+  request = @requests.get(ticket.seat) else return Cutoff { limit: ticket.serial }
+  request.cutoff(ticket.serial)
 }
 
 // The request in the seat is within the cutoff, and conflicts with the footprint.
@@ -217,6 +224,7 @@ fn Center.put_in_line(edit self, offer: Errand) -> Ticket {
   request.blocker = conflict?.1
   request.errand = if stripes == 0 { none } else { Errand { ..offer, stripes } }
   request.excused = offer.excused
+  request.is_kept = false
   @shelves.add(seat, number, offer.footprint)
   @next_number += 1
   @request_count += 1

@@ -226,6 +226,7 @@ test "a growth goes by its grant's number, and leaves with the grant's other gro
   kept = center.grow(grant, :writing(:exactly("day", 1)))
   center.keep_growth(grant.serial)
   expect center.waiting_growth(grant.serial) is none
+  expect center.is_granted(kept) and center.requests[kept.seat].excused is none
 
   _holder = center.write_days(2, 2)
   dropped = center.grow(grant, :writing(:exactly("day", 2)))

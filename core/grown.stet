@@ -45,10 +45,15 @@ pub fn Center.numbers_of(self, grant_number: Int) -> Set<Int> {
 
 // Makes the waiting growth, which has been granted, a part of its grant.
 pub fn Center.keep_growth(edit self, grant_number: Int) {
-  claim identical(self, Center { ..old self, grown: @grown })
+  claim identical(@shelves, old @shelves)
 
+  ticket = @waiting_growth(grant_number) else panic("its grant hasn't been released")
   edit grown = @grown.get(grant_number) else panic(not_growing)
-  if grown.waiting.take() is some(ticket) { grown.kept.push(ticket) }
+  grown.waiting = none
+  grown.kept.push(ticket)
+
+  edit request = @requests[ticket.seat]
+  (request.is_kept, request.excused, request.blocker) = (true, none, none)
 }
 
 // Ends all of a grant's growths, granted or not. A second call does nothing.
