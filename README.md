@@ -57,13 +57,60 @@ request is granted as soon as no earlier one that conflicts with it is left, hel
 waiter is never overtaken. Dropping a Grant or a Wait takes it out of the table.
 
 - **Ask for everything in one request.** Threads that do so can't deadlock. One that asks again while
-  it holds a grant can, even with itself, so give that call a timeout.
+  it holds a grant can, even with itself, and nothing detects that. So grow the grant instead, or
+  give that call a timeout.
 - **The package doesn't hold your records.** Call a check before each change, and guard your
   storage's own memory as usual.
 - **A table is provided once,** by a `with` around all the threads that share it. It can't be
   copied, so a program that gives the same one to a second `with` doesn't build.
 - **A table has one schema.** To lock several kinds of record together, add a category field that
   says which kind each is. Using a Wait or releasing a Grant under another table's `with` panics.
+
+## Reading, and then writing
+A holder can add locks to its grant, which is called a growth. If that would end in a deadlock, it's
+refused at once, and the grant keeps what it had.
+
+```stet
+// Reads July, and then writes only the day that it picks.
+fn book_in_july(pick_day: fn() -> Int, book: fn(Record)) {
+  july = Condition.between("day", 182, 212)
+  var grant = predlocks.acquire([:reading(july)])
+  var day = pick_day()
+  grant.grow([:writing(:exactly("day", day))]) catch predlocks.Deadlock(_) {
+    // Others are waiting for this grant, so let it go, and ask for everything in one request.
+    grant.release()
+    grant = predlocks.acquire([:writing(july)])
+    day = pick_day()  // What was read before may have changed.
+  }
+
+  booking = Record([("day", :number(day)), ("kind", :category("beach"))])
+  grant.check_write(booking)
+  book(booking)
+}
+```
+
+After a refusal, asking for the same growth again fails again for as long as the circle lasts. Either
+finish with what the grant has, or undo any changes, release it and start over, as this does.
+
+| Call | What it does |
+|-|-|
+| `grant.grow(locks, timeout)` | Waits for all of the locks together, and adds them. It fails with `Deadlock`, or as `acquire` does. The timeout is optional. |
+| `grant.request_growth(locks)` | Answers at once, with `:granted` or `:waiting(growth)`, or fails with `Deadlock`. |
+| `growth.conflict` | What's in the way, as for a Wait. |
+| `growth.until_granted(edit grant, timeout)` | Goes on as `grow` does. |
+| `growth.poll(edit grant, timeout)` | Answers as `request_growth` does, and keeps its place in line. |
+| `deadlock.circle` | The steps of the circle, from the refused grant on. Each has a `waiter`, its `blocker` and a `sample`. |
+
+A Deadlock prints as `deadlock: request 2 would wait for request 1 on {day: 7}, and request 1 waits
+for request 2 on {day: 3}`.
+
+- **A growth joins the back of the line,** and waits as a request does, but never for its own grant.
+  Only records that the grant doesn't already hold as strongly count.
+- **Until it's granted, the grant is as it was,** and so are its checks. Afterward they count the old
+  and new locks together. Dropping a Growth takes it out of the line, as does releasing its grant.
+- **One growth waits at a time.** Meanwhile another that has anything new fails with
+  `AlreadyGrowing`. Polling a Growth with any grant but its own panics.
+- **A grant keeps its number,** and conflicts name its growths by that. Later numbers may skip.
 
 ## Speed
 Conditions are reduced to boxes on the caller's thread, and the rule for waiting is in
@@ -101,6 +148,13 @@ Every request takes its number under one lock, which holds four threads to about
 requests a second. With five fields, a request in a stripe takes about 300 bytes, and a box in the
 trees about 1 KB.
 
+A growth is kept in the trees, and holds the whole table while it joins the line. A read that grows
+into a write takes 1.5 µs in all, and four threads that do nothing else manage only 230,000 a second
+between them. The search for a circle visits each request that the growth would wait for, directly or
+not, which takes under 10 ms for a queue of 10,000. It's skipped for a small grant that nobody waits
+for. A grant takes about 15 ms to grow by 10,000 single ids. A growth also takes time for each of its
+grant's earlier ones that it crosses, so 1,800 whole days and 1,800 whole prices take 0.4 s.
+
 Alternatives for one field that come together in a conjunction are reduced in about linear time, so
 "every id but these 100,000" takes half a second. These cases are slow:
 
@@ -113,10 +167,10 @@ Alternatives for one field that come together in a conjunction are reduced in ab
   writers of single records, a request takes 9 µs with 100,000 in the table and 50 µs with 400,000.
 
 ## What's proved and what's tested
-NOTES.md has the six rules. The table is in shards: 64 stripes, and a center that has the trees.
+NOTES.md has the eight rules. The table is in shards: 64 stripes, and a center that has the trees.
 Each shard's search is proved. The calls that reach the shards, and that their answers add up to the
 rules while other threads come and go, are only tested. So **rules 1 to 5 aren't proved of the table
-as a whole.**
+as a whole, and rule 7, on deadlocks, is only tested.**
 
 ### Proved, for every schema and every request
 - **A request's boxes have exactly the possible records that its locks describe,** and so does the
@@ -124,17 +178,26 @@ as a whole.**
   they're held to.
 - **Each of the three checks succeeds exactly when** its records are possible and match a lock
   that's strong enough (rule 6). Those are the locks that were asked for, however long the request
-  waited. That assumes that the Locks port is the package's own LockTable.
-- **The center reports a conflict exactly when** an earlier request there has one. It names such a
-  request, and a point that both cover and one writes. That takes in the R-trees, through any
-  inserts and removals, and what a waiter remembers of its last search.
+  waited, with those of each growth that was granted. That assumes that the Locks port is the
+  package's own LockTable.
+- **A growth adds all of its locks to the checks if it's granted, and otherwise none** (rule 8). That
+  it then leaves nothing in the table is only tested.
+- **The boxes that are made for a growth have every record that's new to its grant,** and none that
+  it didn't ask for. If a comparison with another request finds no new conflict, there's none.
+- **The center reports a conflict exactly when** an earlier request or growth there has one, apart
+  from any that a growth excuses. It names such a request, and a point that both cover and one
+  writes. That takes in the R-trees, through any inserts and removals, and what a waiter remembers
+  of its last search.
 - **A stripe misses no conflict** on its own records with a request that it knows to have an earlier
-  number, and reports only real ones, with such a point. An arrival skips that search only if nobody
-  there conflicts with it. A request is sent to a stripe only if all of its records belong there.
+  number and isn't excused, and reports only real ones, with such a point. An arrival skips that
+  search only if nobody there conflicts with it. A request is sent to a stripe only if all of its
+  records belong there.
+- **Each conflict that a shard lists** in the search for a circle is a real one, with such a point.
 - **A search asks about each box** in each stripe that it was sent to and that the box has a record
   in, until it finds a conflict or finds the stripe empty. A request in the center is sent to each
   of its stripes that the center has marked as in use.
-- **A waiter is granted only by looking again,** and never just because it woke or timed out.
+- **A waiting request or growth is granted only by looking again,** and never just because it woke
+  or timed out.
 - **A release takes that request out of its shard,** and no other.
 - **No index, sum or conversion can fail while a stripe or the center is being changed,** where a
   panic would end the process, apart from those under "Checked at run time".
@@ -148,9 +211,14 @@ both requests' boxes, and that every such point is a possible record is only tes
   up to six fields and 20,000 categories, and with a test of every pair of boxes on a catalog. That
   checks grants, blockers, samples and the three checks. Plain tests put a conflict in each box of a
   wide request in turn.
-- **Threads.** Numbering, turn-taking, marking stripes as in use, waking, timeouts and opposite lock
-  orders run on simulated threads, in many orders. Plain tests cover cancels, a thread that stalls
-  in mid request, and that locks are freed by a drop or a panic.
+- **Growths and deadlocks** are compared with another plain version, on random schemas of up to three
+  fields. That checks what's new, whom a growth excuses, that a growth is refused exactly when it
+  would close a circle, each step of that circle, and that everyone is served in the end. That the
+  search for a circle misses no conflict, and that a release frees all of a grant's growths, are
+  only tested too.
+- **Threads.** Numbering, turn-taking, marking stripes as in use, waking, timeouts, opposite lock
+  orders and races to close a circle run on simulated threads, in many orders. Plain tests cover
+  cancels, a thread that stalls in mid request, and that locks are freed by a drop or a panic.
 - **Names.** That each name in the schema is found, which requests are refused, which failure a
   check gives, and turning a sample's point back into a possible record.
 - **Granting.** That a stripe stores the right number for a request and marks the right one as
@@ -159,8 +227,9 @@ both requests' boxes, and that every such point is a possible record is only tes
 - **Skipping most comparisons.** Tests count them in the trees, and in stripes whose signatures all
   look alike, and check that pruning leaves no box inside another. The times above aren't tested.
 - Scripts run four real threads, units of work that are stopped at a limit, 100,000 holders, a queue
-  of 100,000, a request for 100,000 ids and conjunctions of 100,000 ranges. One checks that a table
-  can't be provided twice.
+  of 100,000, a request for 100,000 ids and conjunctions of 100,000 ranges. Others run growths on real
+  threads, behind a queue of 10,000 and in a circle of 10,000. One checks that a table can't be
+  provided twice.
 
 ### In a program that uses the package
 Its `stet prove` goes over the hundred or so claims that the guards rest on, which takes about 12 s
@@ -170,6 +239,6 @@ the first time. After changing a claim here, run slow/as_a_dependency.sh, which 
 These end the process if they fail: that a counter stays below 2^63, that there are fewer than 2^32
 requests and boxes, that a tree's height fits the stack, and that the package sends each shard its
 own kind of call, for its own schema. That last one relies on you leaving the list that
-`LockTable(schema)` returns as it is. Going far past the process's memory limit while a shard is
-being changed ends it too. Outside those changes, any index or sum that isn't proved is checked, and
-a failure is an ordinary panic in the caller.
+`LockTable(schema)` returns as it is. So would any check that failed while a growth holds the whole
+table. Going far past the process's memory limit at those times ends it too. Otherwise, any index or
+sum that isn't proved is checked, and a failure is an ordinary panic in the caller.

@@ -1,5 +1,7 @@
 import cores
-import predlocks { Conflict, Deadlock, Denial, LockTable, Locks, Step }
+import predlocks {
+  Condition, Conflict, Deadlock, Denial, Field, LockTable, Locks, Record, Schema, Step,
+}
 import tasks
 import ./calendar { day, expect_growth_to_wait, expect_wait, hold, is_free, reading, writing }
 
@@ -110,4 +112,42 @@ test "if threads race to close a circle, exactly one is refused" {
     expect ring.count(is_refused => is_refused) == 1
     expect is_free(writing(1, 365))
   })
+}
+
+// This is the example in README.md.
+fn book_in_july(pick_day: fn() -> Int, book: fn(Record)) {
+  july = Condition.between("day", 182, 212)
+  var grant = predlocks.acquire([:reading(july)])
+  var day = pick_day()
+  grant.grow([:writing(:exactly("day", day))]) catch predlocks.Deadlock(_) {
+    // Others are waiting for this grant, so let it go, and ask for everything in one request.
+    grant.release()
+    grant = predlocks.acquire([:writing(july)])
+    day = pick_day()  // What was read before may have changed.
+  }
+
+  booking = Record([("day", :number(day)), ("kind", :category("beach"))])
+  grant.check_write(booking)
+  book(booking)
+}
+
+test "two planners who read and then write both get to book" {
+  schema = Schema([
+    Field { name: "day", domain: :range(1, 365) },
+    Field { name: "kind", domain: :categories(["city", "beach", "ski"]) },
+  ])
+
+  with Locks = LockTable(schema) {
+    start = Clock.monotonic()
+    _ = tasks.map_index(2, planner => {
+      book_in_july(
+        () => {
+          _ = tasks.sleep(1s)
+          190
+        },
+        // The second is refused, and so reads again.
+        _ => { expect Clock.monotonic() - start == [1s, 2s][planner] },
+      )
+    })
+  }
 }
