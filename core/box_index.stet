@@ -150,7 +150,6 @@ simd fn BoxIndex.search(self, id: NodeId, box: [Side], cutoff: Cutoff, edit best
       }
     }
 
-    prove @is_searched(id, slot, box, cutoff, best)
     candidates = without(candidates, slot)
   }
 }
@@ -271,13 +270,11 @@ simd fn BoxIndex.sweep_under(
   var done = before
   var candidates = node.overlapping(early & node.used_slots() & ~before, box, @bounds)
   while candidates != 0 {
-    invariant every entry in found { @is_match(entry, box, cutoff) }
     invariant every slot in 0..fanout {
       if has_bit(candidates, slot) { slot < node.size and @is_candidate(id, slot, box) }
     }
 
     slot = first_of(candidates)
-    prove @is_right_slot(id, slot)
     if not node.is_leaf() {
       if @sweep_under(node.children[slot], box, cutoff, edit swept, edit found) {
         done |= u16(1) << slot

@@ -39,10 +39,7 @@ pub fn Holding.trim(self, asked: Footprint) -> Footprint {
   proved require asked.field_count() == @schema.universe.size
   claim @is_trimmed(result, asked)
 
-  proof asked.is_its_regions_everywhere(true)
-  proof asked.is_its_regions_everywhere(false)
-  proof @held.is_its_regions_everywhere(true)
-  proof @held.is_its_regions_everywhere(false)
+  proof asked.is_its_regions_everywhere()
   Footprint.of_regions(
     PrunedRegion(@trim_region(asked.reads.region, is_write: false), @schema.universe),
     PrunedRegion(@trim_region(asked.writes.region, is_write: true), @schema.universe),
@@ -64,7 +61,6 @@ fn Holding.trim_region(self, asked: Region, is_write: Bool) -> Region {
 
   var trimmed = Region.empty(asked.field_count)
   for number in 0..asked.box_count() {
-    invariant trimmed.field_count == asked.field_count
     invariant every point: [Coordinate] {
       if trimmed.has(point) {
         asked.has(point)
@@ -98,7 +94,6 @@ fn Holding.pieces_with_new_points(self, pieces: Region, is_write: Bool) -> Regio
 
   var kept = Region.empty(pieces.field_count)
   for number in 0..pieces.box_count() {
-    invariant kept.field_count == pieces.field_count
     invariant every point: [Coordinate] {
       if kept.has(point) {
         pieces.has(point)
@@ -144,12 +139,7 @@ pub fn Holding.new_conflict(self, growth: Footprint, other: Footprint) -> List<C
   }
 
   if other.field_count() != growth.field_count() { panic("it's another table's footprint") }
-  proof growth.is_its_regions_everywhere(true)
-  proof growth.is_its_regions_everywhere(false)
-  proof other.is_its_regions_everywhere(true)
-  proof other.is_its_regions_everywhere(false)
-  proof @held.is_its_regions_everywhere(true)
-  proof @held.is_its_regions_everywhere(false)
+  proof growth.is_its_regions_everywhere()
   @new_shared_point(growth.writes.region, other.writes.region, is_write: true)
     else @new_shared_point(growth.writes.region, other.reads.region, is_write: true)
     else @new_shared_point(growth.reads.region, other.writes.region, is_write: false)
@@ -203,7 +193,6 @@ fn Holding.new_point(self, take pieces: Region, is_write: Bool) -> List<Coordina
 
     point = piece.map(side => side.sample())
     spot = point.map(value => value.side())
-    prove is_inside(point, piece) and is_inside(point, spot)
     hole = @held.last_overlap(spot, is_write) else return point
     pieces.add_all(Region.difference(piece, hole))
   }

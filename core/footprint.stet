@@ -107,10 +107,12 @@ proof fn Footprint.is_its_regions(self, point: [Coordinate], for_writing: Bool) 
   }
 }
 
-pub proof fn Footprint.is_its_regions_everywhere(self, for_writing: Bool) {
+pub proof fn Footprint.is_its_regions_everywhere(self) {
   claim every point: [Coordinate] {
-    @has(point, for_writing)
-      == (@writes.region.has(point) or (not for_writing and @reads.region.has(point)))
+    every for_writing: Bool {
+      @has(point, for_writing)
+        == (@writes.region.has(point) or (not for_writing and @reads.region.has(point)))
+    }
   } by {
     @is_its_regions(point, for_writing)
   }
@@ -218,8 +220,6 @@ pub fn Footprint.add_all(edit self, other: Footprint, universe: [Side]) {
     }
   } by {
     @is_its_regions(point, for_writing)
-    (old self).is_its_regions(point, for_writing)
-    other.is_its_regions(point, for_writing)
   }
 }
 
@@ -251,7 +251,7 @@ pub fn Footprint.has_container(self, sides: [Side], for_writing: Bool) -> Bool {
   require sides.size == @field_count()
   claim if result { @has_box(sides, for_writing) }
 
-  proof @is_its_regions_everywhere(for_writing)
+  proof @is_its_regions_everywhere()
   (not for_writing and @reads.has_container(sides)) or @writes.has_container(sides)
 }
 
@@ -264,7 +264,7 @@ pub fn Footprint.last_overlap(self, sides: [Side], for_writing: Bool) -> [Side]?
     if result is none and is_inside(point, sides) { not @has(point, for_writing) }
   }
 
-  proof @is_its_regions_everywhere(for_writing)
+  proof @is_its_regions_everywhere()
   if not for_writing and @reads.last_overlap(sides) is some(found) { return found }
   @writes.last_overlap(sides)
 }

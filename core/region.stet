@@ -272,7 +272,6 @@ pub fn Region.difference(sides: [Side], hole: [Side]) -> Region {
     spec before = pieces
     choices = gap.complement()
     for at, outside in choices {
-      invariant pieces.field_count == sides.size
       invariant every point: [Coordinate] {
         pieces.has(point)
           == (before.has(point)
@@ -578,10 +577,6 @@ pub fn PrunedRegion.add_all(edit self, other: Region, universe: [Side]) {
   }
 
   for number in 0..other.count {
-    invariant every point: [Coordinate] {
-      @region.has(point) == ((old self).region.has(point) or other.has_before(number, point))
-    }
-
     if not @has_container(other.box(number)) { @push(other.box(number)) }
     if @index is none and @region.count > max_unindexed { self = PrunedRegion(@region, universe) }
   }

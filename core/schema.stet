@@ -269,7 +269,6 @@ internal fn Schema.without_spares(self, sides: [Side]) -> List<Side>? {
 
   var real = copy sides
   for field, side in sides {
-    invariant real.size == sides.size
     invariant every point: [Coordinate] {
       if is_inside(point, real) {
         is_inside(point, sides)
@@ -277,8 +276,6 @@ internal fn Schema.without_spares(self, sides: [Side]) -> List<Side>? {
         not is_inside(point, sides) or @has_spare(point)
       }
     }
-
-    invariant every later in field..sides.size { real[later] == sides[later] }
 
     names = @categories[field] else continue
     if side.low != names.count() / 64 { continue }

@@ -243,8 +243,6 @@ pub fn Shelves.sweep(
 
   var parts = List<Part>()
   for entry in @writers.index.sweep(sides, cutoff, edit swept.writers) {
-    invariant every part in parts { @is_in_the_way(part.seat, part.box, sides, is_write, cutoff) }
-
     parts.push(@writers.part_of_entry[entry])
   }
 
