@@ -86,6 +86,9 @@ fn review(is_setup_shared: Bool) {
 fn follow(take plan: Plan, locks: [Lock]) -> (Place, Obstacle?) fails Mismatch {
   claim if succeeds and (old plan).locks == locks { result.0.scope.locks == locks }
 
+  // A first request excuses nobody.
+  claim before Locks.add(_, errand) { errand.excused is none }
+
   // The center is told of every stripe that the request has a record in.
   claim before Locks.add(_, errand) {
     errand.cleared == 0 and every point: [Coordinate] {

@@ -118,6 +118,15 @@ pub spec fn Center.keeps_others(self, earlier: Center, seat: Int) -> Bool {
   }
 }
 
+// Each of the earlier center's requests, but for the one in the seat, waits for whom it did.
+spec fn Center.keeps_cutoffs(self, earlier: Center, seat: Int) -> Bool {
+  earlier.requests.size <= @requests.size and every other, was in earlier.requests {
+    other == seat
+      or (identical(@requests[other].excused, was.excused)
+        and @requests[other].is_kept == was.is_kept)
+  }
+}
+
 pub fn Center.new(schema: Schema) -> Center { Center { shelves: Shelves(schema.universe) } }
 
 // Gives a stripe's arrival its number. Any thread may ask, and gets the same one. Returns none if
@@ -175,6 +184,7 @@ spec fn Center.is_added(
     and identical(kept, offer.footprint)
     and identical(@cutoff(ticket), offer.cutoff(ticket))
     and @keeps_others(earlier, ticket.seat)
+    and @keeps_cutoffs(earlier, ticket.seat)
     and @is_right_answer(inspection.obstacle, offer.footprint, offer.cutoff(ticket))
     // It's sent to each of its stripes that may have an earlier request.
     and (inspection.errand?.stripes else 0) == offer.stripes & earlier.used_stripes
@@ -202,6 +212,7 @@ fn Center.put_in_line(edit self, offer: Errand) -> Ticket {
     and number == result.serial
     and identical(kept, offer.footprint)
   claim @keeps_others(old self, result.seat) and identical(@cutoff(result), offer.cutoff(result))
+  claim @keeps_cutoffs(old self, result.seat)
   claim (@requests[result.seat].errand?.stripes else 0) == offer.stripes & old @used_stripes
   claim if @requests[result.seat].errand is some(errand) {
     identical(errand.footprint, offer.footprint)
@@ -251,6 +262,7 @@ const wrong_schema = "a table's requests are all reduced by its own schema"
 
 fn Center.unused_seat(edit self) -> Seat {
   claim identical(self, Center { ..old self, requests: @requests, free_seats: @free_seats })
+  claim @keeps_cutoffs(old self, -1)
   claim result < @requests.size and @requests[result].number is none and not @free_seats.has(result)
 
   if @free_seats.pop() is some(seat) { return seat }
@@ -283,7 +295,7 @@ fn Center.find_blocker(edit self, ticket: Ticket) -> Blocker? {
 
 // Ends a request, granted or not. A second call does nothing.
 pub fn Center.release(edit self, ticket: Ticket) {
-  claim @keeps_others(old self, ticket.seat)
+  claim @keeps_others(old self, ticket.seat) and @keeps_cutoffs(old self, ticket.seat)
   claim identical(
     @request(ticket.seat),
     if (old self).has(ticket) { none } else { (old self).request(ticket.seat) },
@@ -340,6 +352,7 @@ fn Center.ticket_at(self, seat: Seat) -> Ticket {
 
 // Returns none if the request has left.
 pub fn Center.inspect(edit self, ticket: Ticket) -> Inspection? {
+  claim @keeps_cutoffs(old self, -1)
   claim identical(@shelves, old @shelves) and (result is not none) == (old self).has(ticket)
   claim if result is some(inspection) {
     @request(ticket.seat) is some((_, footprint))
@@ -354,7 +367,7 @@ pub fn Center.inspect(edit self, ticket: Ticket) -> Inspection? {
 
 // Notes how far a search of the stripes got. Returns false if the request has left.
 pub fn Center.advance(edit self, ticket: Ticket, stripes: u64, cleared: Size) -> Bool {
-  claim identical(@shelves, old @shelves)
+  claim identical(@shelves, old @shelves) and @keeps_cutoffs(old self, -1)
 
   // The errand loses only what the search has dealt with.
   claim if result and (old self).requests[ticket.seat].errand is some(was) {

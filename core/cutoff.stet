@@ -6,6 +6,8 @@ must only panic explicitly
 pub data Cutoff { limit: Int, excused: Frozen<Set<Int>>? = none }
 
 pub inline fn Cutoff.admits(self, number: Int) -> Bool {
+  claim if @excused is none { result == (number < @limit) }
+
   number < @limit and not (@excused is some(excused) and is_among(excused, number))
 }
 

@@ -46,6 +46,8 @@ pub fn Center.numbers_of(self, grant_number: Int) -> Set<Int> {
 // Makes the waiting growth, which has been granted, a part of its grant.
 pub fn Center.keep_growth(edit self, grant_number: Int) {
   claim identical(@shelves, old @shelves)
+  claim (old self).waiting_growth(grant_number) is some(kept)
+    and @keeps_cutoffs(old self, kept.seat)
 
   ticket = @waiting_growth(grant_number) else panic("its grant hasn't been released")
   edit grown = @grown.get(grant_number) else panic(not_growing)
