@@ -56,9 +56,9 @@ Two requests conflict when some possible record satisfies both and at least one 
 request is granted as soon as no earlier one that conflicts with it is left, held or waiting, so a
 waiter is never overtaken. Dropping a Grant or a Wait takes it out of the table.
 
-- **Ask for everything in one request.** Threads that do so can't deadlock. One that asks again while
-  it holds a grant can, even with itself, and nothing detects that. So grow the grant instead, or
-  give that call a timeout.
+- **Ask for everything in one request.** Threads that do so can't deadlock. One that asks again
+  while it holds a grant can, even with itself, and nothing detects that. So grow the grant instead,
+  or give that call a timeout.
 - **The package doesn't hold your records.** Call a check before each change, and guard your
   storage's own memory as usual.
 - **A table is provided once,** by a `with` around all the threads that share it. It can't be
@@ -89,8 +89,8 @@ fn book_in_july(pick_day: fn() -> Int, book: fn(Record)) {
 }
 ```
 
-After a refusal, asking for the same growth again fails again for as long as the circle lasts. Either
-finish with what the grant has, or undo any changes, release it and start over, as this does.
+After a refusal, asking for the same growth again fails again for as long as the circle lasts.
+Either finish with what the grant has, or undo any changes, release it and start over, as this does.
 
 | Call | What it does |
 |-|-|
@@ -106,8 +106,9 @@ for request 2 on {day: 3}`.
 
 - **A growth joins the back of the line,** and waits as a request does, but never for its own grant.
   Only records that the grant doesn't already hold as strongly count.
-- **Until it's granted, the grant is as it was,** and so are its checks. Afterward they count the old
-  and new locks together. Dropping a Growth takes it out of the line, as does releasing its grant.
+- **Until it's granted, the grant is as it was,** and so are its checks. Afterward they count the
+  old and new locks together. Dropping a Growth takes it out of the line, as does releasing its
+  grant.
 - **One growth waits at a time.** Meanwhile another that has anything new fails with
   `AlreadyGrowing`. Polling a Growth with any grant but its own panics.
 - **A grant keeps its number,** and conflicts name its growths by that. Later numbers may skip.
@@ -150,10 +151,10 @@ trees about 1 KB.
 
 A growth is kept in the trees, and holds the whole table while it joins the line. A read that grows
 into a write takes 1.5 µs in all, and four threads that do nothing else manage only 230,000 a second
-between them. The search for a circle visits each request that the growth would wait for, directly or
-not, which takes under 10 ms for a queue of 10,000. It's skipped for a small grant that nobody waits
-for. A grant takes about 15 ms to grow by 10,000 single ids. A growth also takes time for each of its
-grant's earlier ones that it crosses, so 1,800 whole days and 1,800 whole prices take 0.4 s.
+between them. The search for a circle visits each request that the growth would wait for, directly
+or not, which takes under 10 ms for a queue of 10,000. It's skipped for a small grant that nobody
+waits for. A grant takes about 15 ms to grow by 10,000 single ids. A growth also takes time for each
+of its grant's earlier ones that it crosses, so 1,800 whole days and 1,800 whole prices take 0.4 s.
 
 Alternatives for one field that come together in a conjunction are reduced in about linear time, so
 "every id but these 100,000" takes half a second. These cases are slow:
@@ -180,8 +181,8 @@ as a whole, and rule 7, on deadlocks, is only tested.**
   that's strong enough (rule 6). Those are the locks that were asked for, however long the request
   waited, with those of each growth that was granted. That assumes that the Locks port is the
   package's own LockTable.
-- **A growth adds all of its locks to the checks if it's granted, and otherwise none** (rule 8). That
-  it then leaves nothing in the table is only tested.
+- **A growth adds all of its locks to the checks if it's granted, and otherwise none** (rule 8).
+  That one which isn't granted leaves nothing in the table is only tested.
 - **The boxes that are made for a growth have every record that's new to its grant,** and none that
   it didn't ask for. If a comparison with another request finds no new conflict, there's none.
 - **The center reports a conflict exactly when** an earlier request or growth there has one, apart
@@ -211,11 +212,11 @@ both requests' boxes, and that every such point is a possible record is only tes
   up to six fields and 20,000 categories, and with a test of every pair of boxes on a catalog. That
   checks grants, blockers, samples and the three checks. Plain tests put a conflict in each box of a
   wide request in turn.
-- **Growths and deadlocks** are compared with another plain version, on random schemas of up to three
-  fields. That checks what's new, whom a growth excuses, that a growth is refused exactly when it
-  would close a circle, each step of that circle, and that everyone is served in the end. That the
-  search for a circle misses no conflict, and that a release frees all of a grant's growths, are
-  only tested too.
+- **Growths and deadlocks** are compared with another plain version, on random schemas of up to
+  three fields. That checks what's new, whom a growth excuses, that a growth is refused exactly when
+  it would close a circle, each step of that circle, and that everyone is served in the end. It also
+  covers that the search for a circle misses no conflict, that only a granted growth is marked as
+  part of its grant, and that a release frees all of a grant's growths.
 - **Threads.** Numbering, turn-taking, marking stripes as in use, waking, timeouts, opposite lock
   orders and races to close a circle run on simulated threads, in many orders. Plain tests cover
   cancels, a thread that stalls in mid request, and that locks are freed by a drop or a panic.
@@ -227,8 +228,8 @@ both requests' boxes, and that every such point is a possible record is only tes
 - **Skipping most comparisons.** Tests count them in the trees, and in stripes whose signatures all
   look alike, and check that pruning leaves no box inside another. The times above aren't tested.
 - Scripts run four real threads, units of work that are stopped at a limit, 100,000 holders, a queue
-  of 100,000, a request for 100,000 ids and conjunctions of 100,000 ranges. Others run growths on real
-  threads, behind a queue of 10,000 and in a circle of 10,000. One checks that a table can't be
+  of 100,000, a request for 100,000 ids and conjunctions of 100,000 ranges. Others run growths on
+  real threads, behind a queue of 10,000 and in a circle of 10,000. One checks that a table can't be
   provided twice.
 
 ### In a program that uses the package
@@ -238,7 +239,8 @@ the first time. After changing a claim here, run slow/as_a_dependency.sh, which 
 ### Checked at run time
 These end the process if they fail: that a counter stays below 2^63, that there are fewer than 2^32
 requests and boxes, that a tree's height fits the stack, and that the package sends each shard its
-own kind of call, for its own schema. That last one relies on you leaving the list that
-`LockTable(schema)` returns as it is. So would any check that failed while a growth holds the whole
-table. Going far past the process's memory limit at those times ends it too. Otherwise, any index or
-sum that isn't proved is checked, and a failure is an ordinary panic in the caller.
+own kind of call, in the right order and for its own schema. That last one relies on you leaving the
+list that `LockTable(schema)` returns as it is. While a shard is being changed or a growth holds the
+whole table, any other failed check ends the process too, as does going far past its memory limit.
+At other times, any index or sum that isn't proved is checked, and a failure is an ordinary panic in
+the caller.
