@@ -149,12 +149,12 @@ Every request takes its number under one lock, which holds four threads to about
 requests a second. With five fields, a request in a stripe takes about 300 bytes, and a box in the
 trees about 1 KB.
 
-A growth is kept in the trees, and holds the whole table while it joins the line. A read that grows
-into a write takes 1.5 µs in all, and four threads that do nothing else manage only 230,000 a second
-between them. The search for a circle visits each request that the growth would wait for, directly
-or not, which takes under 10 ms for a queue of 10,000. It's skipped for a small grant that nobody
-waits for. A grant takes about 15 ms to grow by 10,000 single ids. A growth also takes time for each
-of its grant's earlier ones that it crosses, so 1,800 whole days and 1,800 whole prices take 0.4 s.
+A growth is kept in the trees. A read that grows into a write takes 1.6 µs in all, and four threads
+that do nothing else manage only 270,000 a second between them, since the trees have one lock. The
+search for a circle visits each request that the growth would wait for, directly or not, which takes
+about 10 ms for a queue of 10,000. It's skipped for a small grant that nobody waits for. A grant
+takes about 15 ms to grow by 10,000 single ids. A growth also takes time for each of its grant's
+earlier ones that it crosses, so 1,800 whole days and 1,800 whole prices take 0.4 s.
 
 Alternatives for one field that come together in a conjunction are reduced in about linear time, so
 "every id but these 100,000" takes half a second. These cases are slow:
@@ -219,7 +219,8 @@ both requests' boxes, and that every such point is a possible record is only tes
   part of its grant, and that a release frees all of a grant's growths.
 - **Threads.** Numbering, turn-taking, marking stripes as in use, waking, timeouts, opposite lock
   orders and races to close a circle run on simulated threads, in many orders. Plain tests cover
-  cancels, a thread that stalls in mid request, and that locks are freed by a drop or a panic.
+  cancels, a thread that stalls in mid request or growth, and that locks are freed by a drop or a
+  panic.
 - **Names.** That each name in the schema is found, which requests are refused, which failure a
   check gives, and turning a sample's point back into a possible record.
 - **Granting.** That a stripe stores the right number for a request and marks the right one as
@@ -230,7 +231,7 @@ both requests' boxes, and that every such point is a possible record is only tes
 - Scripts run four real threads, units of work that are stopped at a limit, 100,000 holders, a queue
   of 100,000, a request for 100,000 ids and conjunctions of 100,000 ranges. Others run growths on
   real threads, behind a queue of 10,000 and in a circle of 10,000. One checks that a table can't be
-  provided twice.
+  provided twice, and one that a project can add the package without trusting it.
 
 ### In a program that uses the package
 Its `stet prove` goes over the hundred or so claims that the guards rest on, which takes about 12 s
@@ -240,7 +241,6 @@ the first time. After changing a claim here, run slow/as_a_dependency.sh, which 
 These end the process if they fail: that a counter stays below 2^63, that there are fewer than 2^32
 requests and boxes, that a tree's height fits the stack, and that the package sends each shard its
 own kind of call, in the right order and for its own schema. That last one relies on you leaving the
-list that `LockTable(schema)` returns as it is. While a shard is being changed or a growth holds the
-whole table, any other failed check ends the process too, as does going far past its memory limit.
-At other times, any index or sum that isn't proved is checked, and a failure is an ordinary panic in
-the caller.
+list that `LockTable(schema)` returns as it is. Going far past the process's memory limit while a
+shard is being changed ends it too. Outside those changes, any index or sum that isn't proved is
+checked, and a failure is an ordinary panic in the caller.

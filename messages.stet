@@ -92,23 +92,27 @@ internal data Obstacle {
 
 // The stripes that may have earlier conflicts for a request in the center, with a bit for each. The
 // boxes before cleared are known to have none there.
-internal data Errand {
-  footprint: Frozen<Footprint>,
-  stripes: u64,
-  cleared: Size = 0,
-  // The numbers of earlier requests that it doesn't wait for, here or in the center.
-  excused: Frozen<Set<Int>>? = none,
-}
-
-internal fn Errand.cutoff(self, ticket: Ticket) -> Cutoff {
-  Cutoff { limit: ticket.serial, excused: @excused }
-}
+internal data Errand { footprint: Frozen<Footprint>, stripes: u64, cleared: Size = 0 }
 
 // A request's boxes, and whom it may have to wait for.
-internal data Entry { footprint: Frozen<Footprint>, cutoff: Cutoff }
+internal data Entry {
+  footprint: Frozen<Footprint>,
+  cutoff: Cutoff,
+  // It's a growth that may yet be refused.
+  is_undecided: Bool = false,
+}
 
-// What the center knows of one of its requests. It's granted if both of these are none.
-internal data Inspection { obstacle: Obstacle?, errand: Errand? }
+// What's in the way of one of several queries, which is given by its place in their list.
+internal data Listed { asker: Size, obstacle: Obstacle }
+
+// One request or grant waits for another, and they conflict at the point.
+internal data Link { waiter: Int, blocker: Int, point: List<Coordinate> }
+
+// A growth either stays in line, and excuses the requests with these numbers, or closes a circle.
+internal type Verdict = admitted(Frozen<Set<Int>>) | refused(List<Link>)
+
+// What the center knows of one of its requests. It's granted if the first two are none.
+internal data Inspection { obstacle: Obstacle?, errand: Errand?, cutoff: Cutoff }
 
 internal type Admission =
   | seated(Ticket)

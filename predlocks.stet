@@ -20,8 +20,8 @@ import ./core/schema as schemas
 import ./core/scope as scopes { Scope, Setup }
 import ./core/stripe { Stripe }
 import ./messages {
-  Admission, Entry, Errand, Finding, Inspection, Key, Numbering, Obstacle, Plan, Query, Route,
-  Standing, StripeId, Ticket, center_id,
+  Admission, Entry, Errand, Finding, Inspection, Key, Link, Listed, Numbering, Obstacle, Plan,
+  Query, Route, Standing, StripeId, Ticket, Verdict, center_id,
 }
 import ./core/box
 import ./core/region

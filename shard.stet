@@ -107,10 +107,10 @@ internal fn Shard.settle(
 
 internal fn Shard.search_stripe(self, _id: Int, query: Query) -> Finding { @stripe().search(query) }
 
-internal fn Shard.start_stripe_sweep(edit self, _id: Int) -> Int? { @stripe().start_sweep() }
+internal fn Shard.unnumbered(self, _id: Int) -> Int? { @stripe().unnumbered_serial() }
 
-internal fn Shard.sweep_stripe(edit self, _id: Int, query: Query) -> List<Obstacle> {
-  @stripe().sweep(query)
+internal fn Shard.sweep_stripe(self, _id: Int, queries: [Query]) -> List<Listed> {
+  @stripe().sweep(queries)
 }
 
 internal fn Shard.count_comparisons(edit self, _id: Int, count: Int) {
@@ -150,10 +150,10 @@ internal fn Shard.search_center(self, _id: Int, query: Query) -> Obstacle? {
   @center().search(query)
 }
 
-internal fn Shard.start_center_sweep(edit self, _id: Int) -> u64 { @center().start_sweep() }
+internal fn Shard.used_stripes(self, _id: Int) -> u64 { @center().used_stripes }
 
-internal fn Shard.sweep_center(edit self, _id: Int, query: Query) -> List<Obstacle> {
-  @center().sweep(query)
+internal fn Shard.sweep_center(self, _id: Int, queries: [Query]) -> List<Listed> {
+  @center().sweep(queries)
 }
 
 internal fn Shard.advance(
@@ -170,12 +170,7 @@ internal fn Shard.start_growing(edit self, _id: Int, grant_number: Int, first: F
   @center().start_growing(grant_number, first)
 }
 
-internal fn Shard.add_growth(
-  edit self,
-  _id: Int,
-  grant_number: Int,
-  offer: Errand,
-) -> (Ticket, Inspection) {
+internal fn Shard.add_growth(edit self, _id: Int, grant_number: Int, offer: Errand) -> Ticket {
   @center().add_growth(grant_number, offer)
 }
 
@@ -183,8 +178,17 @@ internal fn Shard.waiting_growth(self, _id: Int, grant_number: Int) -> Ticket? {
   @center().waiting_growth(grant_number)
 }
 
-internal fn Shard.numbers_of(self, _id: Int, grant_number: Int) -> Set<Int> {
-  @center().numbers_of(grant_number)
+internal fn Shard.parts_of(self, _id: Int, grant_number: Int) -> List<(Int, Frozen<Footprint>)> {
+  @center().parts_of(grant_number)
+}
+
+internal fn Shard.decide(edit self, _id: Int, grant_number: Int, ticket: Ticket, verdict: Verdict)
+    uses tasks {
+  @center().decide(grant_number, ticket, verdict)
+}
+
+internal fn Shard.take_refusal(edit self, _id: Int, grant_number: Int) -> List<Link>? {
+  @center().take_refusal(grant_number)
 }
 
 internal fn Shard.keep_growth(edit self, _id: Int, grant_number: Int) {

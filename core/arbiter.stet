@@ -3,7 +3,7 @@
 // There's one rule: a request is granted once no earlier request that conflicts with it is left,
 // whether that one is granted or waiting. So waiters are indexed just as holders are, nobody is
 // overtaken, and waits can't form a circle, since each one is for an earlier request. A grant that
-// grows could form one, and growth.stet refuses that.
+// grows could form one, and verdict.stet refuses that.
 //
 // That depends only on who is left, so a release does nothing for the waiters but wake those that
 // sleep. Whether one has been granted is worked out when somebody asks.
@@ -13,23 +13,23 @@
 // center, and in each stripe that it has records in. It can do that one shard at a time, because a
 // request is in its shard before it gets its number, and earlier requests only ever leave.
 
-part growth
+part growth, verdict
 
 import tasks
 import ../messages {
-  Errand, Inspection, Key, Obstacle, Plan, Query, StripeId, Standing, Ticket, center_id,
+  Errand, Inspection, Key, Link, Obstacle, Plan, Query, StripeId, Standing, Ticket, center_id,
   reference_id,
 }
 import ../predlocks { Locks }
 import ./box { Coordinate, is_inside }
-import ./circle { Link }
+import ./circle
 import ./cutoff { Cutoff }
 import ./difference { Holding }
 import ./footprint { Footprint, Lock }
 import ./product { Product }
 import ./record { Record }
 import ./rivals { Rivals }
-import ./schema { Mismatch }
+import ./schema { Mismatch, Schema }
 import ./scope { Scope, Setup }
 import ./signature { Layout, Probe, stripe_count }
 
@@ -85,9 +85,6 @@ fn review(is_setup_shared: Bool) {
 // the task is stopped.
 fn follow(take plan: Plan, locks: [Lock]) -> (Place, Obstacle?) fails Mismatch {
   claim if succeeds and (old plan).locks == locks { result.0.scope.locks == locks }
-
-  // A first request excuses nobody.
-  claim before Locks.add(_, errand) { errand.excused is none }
 
   // The center is told of every stripe that the request has a record in.
   claim before Locks.add(_, errand) {
@@ -184,6 +181,10 @@ fn Place.explain(self, take first: Outcome) -> Obstacle? {
     }
 
     if obstacle.is_blocker_waiting is not none { return obstacle }
+    if obstacle.grant_number != obstacle.blocker_number {
+      decide_for_another(@scope.setup, obstacle.grant_number, obstacle.blocker)
+    }
+
     theirs = look(@scope.setup, obstacle.blocker)
     if theirs is not :gone {
       return Obstacle { ..obstacle, is_blocker_waiting: theirs is :blocked(_) }
@@ -266,7 +267,7 @@ fn look_from_center(setup: Setup, ticket: Ticket, take inspection: Inspection) -
     are_cleared(
       setup.layout,
       errand.footprint,
-      errand.cutoff(ticket),
+      (old inspection).cutoff,
       errand.stripes,
       errand.cleared,
       errand.footprint.box_count(),
@@ -279,7 +280,7 @@ fn look_from_center(setup: Setup, ticket: Ticket, take inspection: Inspection) -
       and are_cleared(
         setup.layout,
         errand.footprint,
-        errand.cutoff(ticket),
+        (old inspection).cutoff,
         errand.stripes,
         errand.cleared,
         cleared,
@@ -294,7 +295,7 @@ fn look_from_center(setup: Setup, ticket: Ticket, take inspection: Inspection) -
   var best = take inspection.obstacle
   if inspection.errand is some(errand) {
     var search = Search {
-      cutoff: errand.cutoff(ticket),
+      cutoff: inspection.cutoff,
       stripes: errand.stripes,
       cleared: errand.cleared,
       best,

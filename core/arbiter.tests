@@ -387,14 +387,47 @@ test "a growth sees a thread that has stalled in mid request" {
   expect settle(stalled).1?.grant_number == grant.number()
 }
 
-test "a stalled thread can be part of a circle" {
+test "a stalled thread is part of a circle if it has its number, and otherwise comes after the growth" {
   var grant = predlocks.acquire([writing_regions(1)])
   stalled = stall([writing_regions(3)])
   if each(false, true) {
     _ = Locks.issue_number(center_id, stalled.key.ticket.shard, stalled.key.ticket.serial)
+    expect grant.request_growth([writing_regions(2)]) fails Deadlock { .. }
+    expect settle(stalled).0.number == 2
+  } else {
+    expect grant.request_growth([writing_regions(2)]) is :granted
+    expect settle(stalled).0.number == 3
   }
+}
 
-  expect grant.request_growth([writing_regions(2)]) fails Deadlock { .. }
+// A thread that has put a growth in line, and then stalls before it has decided on it.
+fn stall_growth(edit grant: predlocks.Grant, lock: Lock) {
+  _ = grant.request_growth([])
+  footprint = Frozen.of(Footprint(wide_world.schema(), [lock]))
+  _ = Locks.add_growth(center_id, grant.number(), Errand { footprint, stripes: u64.max_value() })
+}
+
+test "nobody is told of a growth that's going to be refused, even if its thread stalls" {
+  var a = predlocks.acquire([writing_regions(1)]), b = predlocks.acquire([writing_regions(2)])
+  _waiting = a.request_growth([writing_regions(2)])
+  stall_growth(edit b, writing_regions(5))
+  expect predlocks.request([writing_regions(4)]) is :granted(_)
+  expect Locks.take_refusal(center_id, b.number()) is some(links) and links.size == 2
+}
+
+test "a growth isn't refused on account of a stalled one that's going to be" {
+  var a = predlocks.acquire([writing_regions(1)]), b = predlocks.acquire([writing_regions(2)])
+  var c = predlocks.acquire([writing_regions(4)])
+  _waiting = a.request_growth([writing_regions(2)])
+  stall_growth(edit b, writing_regions(5))
+  expect c.request_growth([writing_regions(2)]) is :waiting(_)
+}
+
+test "of two growths that close a circle, the later is refused, even if the earlier has stalled" {
+  var a = predlocks.acquire([writing_regions(1)]), b = predlocks.acquire([writing_regions(2)])
+  stall_growth(edit a, writing_regions(2))
+  expect b.request_growth([writing_regions(1)]) fails Deadlock { .. }
+  expect Locks.take_refusal(center_id, a.number()) is none
 }
 
 data GrowingJob { first: Job, more: Job }

@@ -10,7 +10,8 @@ must only panic explicitly
 
 import tasks
 import ../messages {
-  Entry, Errand, Inspection, Numbering, Obstacle, Query, Seat, StripeId, Ticket, center_id,
+  Entry, Errand, Inspection, Link, Listed, Numbering, Obstacle, Query, Seat, StripeId, Ticket,
+  Verdict, center_id,
 }
 import ./box { Coordinate, is_inside }
 import ./cutoff { Cutoff }
@@ -34,15 +35,9 @@ type Request {
   cleared: Size = 0,
   blocker: Blocker? = none,
   errand: Errand? = none,
-  excused: Frozen<Set<Int>>? = none,
-  // A growth that has become part of its grant waits for nobody, and so needn't excuse anybody.
-  is_kept: Bool = false,
+  stage: Stage = :first_request,
   // This is made when somebody first sleeps until the request leaves.
   wake: tasks.Notify? = none,
-}
-
-fn Request.cutoff(self, number: Int) -> Cutoff {
-  Cutoff { limit: if @is_kept { Int.min_value() } else { number }, excused: @excused }
 }
 
 // The last of a stripe's arrivals that was given a number.
@@ -52,7 +47,7 @@ pub type Center {
   next_number: Int = 1,
   request_count: Size = 0,
   // This has a bit for each stripe that may have a request with a number.
-  used_stripes: u64 = 0,
+  pub readonly used_stripes: u64 = 0,
   // How many requests have had records in several stripes, since that was last asked.
   wide_count: Int = 0,
   issued: [Issued; stripe_count] = [Issued {}; stripe_count],
@@ -60,7 +55,6 @@ pub type Center {
   requests: List<Request> = [],
   free_seats: List<Seat> = [],
   grown: Map<Int, Grown> = Map(),
-  swept: SweptShelves = SweptShelves(),
 }
   claim every seat: Int { @is_shelved_right(seat) }
   claim every seat in 0..@requests.size { @knows_its_way(seat) }
@@ -78,7 +72,7 @@ pub spec fn Center.request(self, seat: Int) -> (Int, Footprint)? { @shelves.requ
 // The requests that the one with this ticket may have to wait for.
 pub fn Center.cutoff(self, ticket: Ticket) -> Cutoff {
   request = @requests.get(ticket.seat) else return Cutoff { limit: ticket.serial }
-  request.cutoff(ticket.serial)
+  request.stage.cutoff(ticket.serial)
 }
 
 // The request in the seat is within the cutoff, and conflicts with the footprint.
@@ -119,11 +113,9 @@ pub spec fn Center.keeps_others(self, earlier: Center, seat: Int) -> Bool {
 }
 
 // Each of the earlier center's requests, but for the one in the seat, waits for whom it did.
-spec fn Center.keeps_cutoffs(self, earlier: Center, seat: Int) -> Bool {
+spec fn Center.keeps_stages(self, earlier: Center, seat: Int) -> Bool {
   earlier.requests.size <= @requests.size and every other, was in earlier.requests {
-    other == seat
-      or (identical(@requests[other].excused, was.excused)
-        and @requests[other].is_kept == was.is_kept)
+    other == seat or identical(@requests[other].stage, was.stage)
   }
 }
 
@@ -168,28 +160,21 @@ pub fn Center.forget_stripe(edit self, stripe: StripeId, arrival_count: Int) {
 
 pub fn Center.take_wide_count(edit self) -> Int { replace(edit @wide_count, 0) }
 
-// The center is the earlier one with the offer at the back of the line, and the inspection is
-// right.
-spec fn Center.is_added(
-  self,
-  earlier: Center,
-  offer: Errand,
-  ticket: Ticket,
-  inspection: Inspection,
-) -> Bool {
+// The center is the earlier one with the offer at the back of the line, where it excuses nobody.
+spec fn Center.is_added(self, earlier: Center, offer: Errand, ticket: Ticket) -> Bool {
   ticket.serial == earlier.next_number
     and earlier.request(ticket.seat) is none
+    and @has(ticket)
     and @request(ticket.seat) is some((number, kept))
     and number == ticket.serial
     and identical(kept, offer.footprint)
-    and identical(@cutoff(ticket), offer.cutoff(ticket))
+    and identical(@cutoff(ticket), Cutoff { limit: ticket.serial })
     and @keeps_others(earlier, ticket.seat)
-    and @keeps_cutoffs(earlier, ticket.seat)
-    and @is_right_answer(inspection.obstacle, offer.footprint, offer.cutoff(ticket))
+    and @keeps_stages(earlier, ticket.seat)
     // It's sent to each of its stripes that may have an earlier request.
-    and (inspection.errand?.stripes else 0) == offer.stripes & earlier.used_stripes
-    and if inspection.errand is some(errand) {
-      identical(errand, Errand { ..offer, stripes: errand.stripes })
+    and (@requests[ticket.seat].errand?.stripes else 0) == offer.stripes & earlier.used_stripes
+    and if @requests[ticket.seat].errand is some(errand) {
+      identical(errand.footprint, offer.footprint) and errand.cleared == offer.cleared
     } else {
       true
     }
@@ -197,28 +182,18 @@ spec fn Center.is_added(
 
 // Puts a request in line, given the stripes that it has records in. Its serial is its number.
 pub fn Center.add(edit self, offer: Errand) -> (Ticket, Inspection) {
-  claim @is_added(old self, offer, result.0, result.1)
+  claim @is_added(old self, offer, result.0)
+  claim @is_right_answer(result.1.obstacle, offer.footprint, Cutoff { limit: result.0.serial })
+  claim identical(result.1.errand, @requests[result.0.seat].errand)
+  claim identical(result.1.cutoff, Cutoff { limit: result.0.serial })
 
   ticket = @put_in_line(offer)
   obstacle = @obstacle(ticket)
-  (ticket, Inspection { obstacle, errand: @requests[ticket.seat].errand })
+  (ticket, Inspection { obstacle, errand: @requests[ticket.seat].errand, cutoff: @cutoff(ticket) })
 }
 
 fn Center.put_in_line(edit self, offer: Errand) -> Ticket {
-  claim result.serial == old @next_number
-    and (old self).request(result.seat) is none
-    and @has(result)
-  claim @request(result.seat) is some((number, kept))
-    and number == result.serial
-    and identical(kept, offer.footprint)
-  claim @keeps_others(old self, result.seat) and identical(@cutoff(result), offer.cutoff(result))
-  claim @keeps_cutoffs(old self, result.seat)
-  claim (@requests[result.seat].errand?.stripes else 0) == offer.stripes & old @used_stripes
-  claim if @requests[result.seat].errand is some(errand) {
-    identical(errand.footprint, offer.footprint)
-      and errand.cleared == offer.cleared
-      and identical(errand.excused, offer.excused)
-  }
+  claim @is_added(old self, offer, result)
 
   if offer.footprint.field_count() != @shelves.field_count { panic(wrong_schema) }
   seat = @unused_seat()
@@ -227,15 +202,14 @@ fn Center.put_in_line(edit self, offer: Errand) -> Ticket {
   stripes = offer.stripes & @used_stripes
 
   // A search afterward would have to go down to the request's own boxes.
-  conflict = @first_conflict(offer.footprint, 0, Cutoff { limit: number, excused: offer.excused })
+  conflict = @first_conflict(offer.footprint, 0, Cutoff { limit: number })
   edit request = @requests[seat]
   request.number = number
   request.box_count = offer.footprint.box_count()
   request.cleared = conflict?.0 else request.box_count
   request.blocker = conflict?.1
   request.errand = if stripes == 0 { none } else { Errand { ..offer, stripes } }
-  request.excused = offer.excused
-  request.is_kept = false
+  request.stage = :first_request
   @shelves.add(seat, number, offer.footprint)
   @next_number += 1
   @request_count += 1
@@ -262,7 +236,7 @@ const wrong_schema = "a table's requests are all reduced by its own schema"
 
 fn Center.unused_seat(edit self) -> Seat {
   claim identical(self, Center { ..old self, requests: @requests, free_seats: @free_seats })
-  claim @keeps_cutoffs(old self, -1)
+  claim @keeps_stages(old self, -1)
   claim result < @requests.size and @requests[result].number is none and not @free_seats.has(result)
 
   if @free_seats.pop() is some(seat) { return seat }
@@ -295,7 +269,7 @@ fn Center.find_blocker(edit self, ticket: Ticket) -> Blocker? {
 
 // Ends a request, granted or not. A second call does nothing.
 pub fn Center.release(edit self, ticket: Ticket) {
-  claim @keeps_others(old self, ticket.seat) and @keeps_cutoffs(old self, ticket.seat)
+  claim @keeps_others(old self, ticket.seat) and @keeps_stages(old self, ticket.seat)
   claim identical(
     @request(ticket.seat),
     if (old self).has(ticket) { none } else { (old self).request(ticket.seat) },
@@ -313,7 +287,7 @@ pub fn Center.release(edit self, ticket: Ticket) {
   request.cleared = 0
   request.blocker = none
   request.errand = none
-  request.excused = none
+  request.stage = :first_request
   @request_count -= 1
   @free_seats.push(seat)
 
@@ -339,7 +313,11 @@ pub fn Center.has(self, ticket: Ticket) -> Bool {
 
 pub fn Center.look_up(self, ticket: Ticket) -> Entry? {
   if not @has(ticket) { return none }
-  Entry { footprint: @shelves.shared_footprint(ticket.seat), cutoff: @cutoff(ticket) }
+  Entry {
+    footprint: @shelves.shared_footprint(ticket.seat),
+    cutoff: @cutoff(ticket),
+    is_undecided: @requests[ticket.seat].stage is :undecided,
+  }
 }
 
 fn Center.ticket_at(self, seat: Seat) -> Ticket {
@@ -352,22 +330,23 @@ fn Center.ticket_at(self, seat: Seat) -> Ticket {
 
 // Returns none if the request has left.
 pub fn Center.inspect(edit self, ticket: Ticket) -> Inspection? {
-  claim @keeps_cutoffs(old self, -1)
+  claim @keeps_stages(old self, -1)
   claim identical(@shelves, old @shelves) and (result is not none) == (old self).has(ticket)
   claim if result is some(inspection) {
     @request(ticket.seat) is some((_, footprint))
       and @is_right_answer(inspection.obstacle, footprint, (old self).cutoff(ticket))
+      and identical(inspection.cutoff, (old self).cutoff(ticket))
       and identical(inspection.errand, (old self).requests[ticket.seat].errand)
   }
 
   if not @has(ticket) { return none }
   obstacle = @obstacle(ticket)
-  Inspection { obstacle, errand: @requests[ticket.seat].errand }
+  Inspection { obstacle, errand: @requests[ticket.seat].errand, cutoff: @cutoff(ticket) }
 }
 
 // Notes how far a search of the stripes got. Returns false if the request has left.
 pub fn Center.advance(edit self, ticket: Ticket, stripes: u64, cleared: Size) -> Bool {
-  claim identical(@shelves, old @shelves) and @keeps_cutoffs(old self, -1)
+  claim identical(@shelves, old @shelves) and @keeps_stages(old self, -1)
 
   // The errand loses only what the search has dealt with.
   claim if result and (old self).requests[ticket.seat].errand is some(was) {
@@ -418,17 +397,22 @@ pub fn Center.search(self, query: Query) -> Obstacle? {
   @describe(query.footprint, query.cutoff, box, blocker)
 }
 
-// Forgets what has been swept, and returns the stripes that are in use.
-pub fn Center.start_sweep(edit self) -> u64 {
-  claim identical(self, Center { ..old self, swept: @swept }) and result == @used_stripes
+// Lists each box that's in the way here, for the first query that finds it.
+pub fn Center.sweep(self, queries: [Query]) -> List<Listed> {
+  claim every listed in result {
+    queries.get(listed.asker) is some(query)
+      and @is_right_answer(listed.obstacle, query.footprint, query.cutoff)
+  }
 
-  @swept = SweptShelves()
-  @used_stripes
+  var found = List<Listed>(), swept = SweptShelves()
+  for asker, query in queries {
+    for obstacle in take @sweep_for(query, edit swept) { found.push(Listed { asker, obstacle }) }
+  }
+
+  found
 }
 
-// Lists each box that's in the way here, and hasn't been swept.
-pub fn Center.sweep(edit self, query: Query) -> List<Obstacle> {
-  claim identical(self, Center { ..old self, swept: @swept })
+fn Center.sweep_for(self, query: Query, edit swept: SweptShelves) -> List<Obstacle> {
   claim every found in result { @is_right_answer(found, query.footprint, query.cutoff) }
 
   Query { footprint, cutoff, .. } = query
@@ -436,7 +420,7 @@ pub fn Center.sweep(edit self, query: Query) -> List<Obstacle> {
 
   var found = List<Obstacle>()
   for number in 0..footprint.box_count() {
-    parts = @shelves.sweep(footprint.box(number), footprint.is_write(number), cutoff, edit @swept)
+    parts = @shelves.sweep(footprint.box(number), footprint.is_write(number), cutoff, edit swept)
     for part in parts {
       blocker = Blocker { ticket: @ticket_at(part.seat), box: part.box }
       found.push(@describe(footprint, cutoff, number, blocker))
@@ -512,6 +496,7 @@ fn Center.describe(
 
 // Returns none if it would take a search to tell.
 fn Center.is_waiting(self, request: Request) -> Bool? {
+  if request.stage is :undecided { return none }
   if request.blocker is some(known) and @has(known.ticket) { return true }
   if request.cleared == request.box_count and request.errand is none { false } else { none }
 }

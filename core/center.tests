@@ -36,7 +36,7 @@ fn Center.add_locks(edit self, schema: Schema, locks: [Lock]) -> Ticket {
 }
 
 fn Center.is_granted(edit self, ticket: Ticket) -> Bool {
-  @inspect(ticket) is some(Inspection { obstacle: none, errand: none })
+  @inspect(ticket) is some(Inspection { obstacle: none, errand: none, .. })
 }
 
 // Releases a request, and returns those that this lets in, in order. It asks a copy, since asking
@@ -187,29 +187,17 @@ test "a stripe is forgotten only if nobody has arrived since it was found empty"
   expect center.is_granted(center.write_days(2, 2))
 }
 
-test "a request never waits for one that it excuses, but others wait for both" {
-  var center = Center(calendar())
-  (first, excused, last) = (center.read_days(1, 1), center.read_days(1, 1), center.read_days(1, 1))
-  (writer, _) = center.add(Errand {
-    footprint: Frozen.of(Footprint(calendar(), [:writing(:between("day", 1, 2))])),
+fn Center.offer_growth(edit self, grant: Ticket, lock: Lock) -> Ticket {
+  @add_growth(grant.serial, Errand {
+    footprint: Frozen.of(Footprint(calendar(), [lock])),
     stripes: 0,
-    excused: Frozen.of(Set.of([excused.serial])),
   })
-
-  behind = center.write_days(1, 1)
-  expect center.let_in_by(last).is_empty() and center.obstacle(writer)?.blocker == first
-  expect center.let_in_by(first) == [writer]
-  expect center.let_in_by(writer).is_empty() and center.let_in_by(excused) == [behind]
 }
 
 fn Center.grow(edit self, grant: Ticket, lock: Lock) -> Ticket {
-  offer = Errand {
-    footprint: Frozen.of(Footprint(calendar(), [lock])),
-    stripes: 0,
-    excused: Frozen.of(Set.of([grant.serial])),
-  }
-
-  @add_growth(grant.serial, offer).0
+  growth = @offer_growth(grant, lock)
+  @decide(grant.serial, growth, :admitted(Frozen.of(Set.of([grant.serial]))))
+  growth
 }
 
 fn Center.start_reader(edit self, first: Int, last: Int) -> Ticket {
@@ -220,13 +208,38 @@ fn Center.start_reader(edit self, first: Int, last: Int) -> Ticket {
   grant
 }
 
+test "a growth never waits for one that it excuses, but others wait for both" {
+  var center = Center(calendar())
+  (first, excused, last) =
+    (center.read_days(1, 1), center.start_reader(1, 1), center.read_days(1, 1))
+  writer = center.grow(excused, :writing(:between("day", 1, 2)))
+  behind = center.write_days(1, 1)
+  expect center.let_in_by(last).is_empty() and center.obstacle(writer)?.blocker == first
+  expect center.let_in_by(first) == [writer]
+  expect center.let_in_by(writer).is_empty() and center.let_in_by(excused) == [behind]
+}
+
+test "only the first verdict on a growth counts" {
+  var center = Center(calendar())
+  grant = center.start_reader(1, 1)
+  admitted = center.grow(grant, :writing(:exactly("day", 1)))
+  center.decide(grant.serial, admitted, :refused([]))
+  expect center.is_granted(admitted) and center.take_refusal(grant.serial) is none
+
+  center.release(admitted)
+  refused = center.offer_growth(grant, :writing(:exactly("day", 1)))
+  center.decide(grant.serial, refused, :refused([]))
+  center.decide(grant.serial, refused, :admitted(Frozen.of(Set())))
+  expect not center.has(refused) and center.take_refusal(grant.serial) is not none
+}
+
 test "a growth goes by its grant's number, and leaves with the grant's other growths" {
   var center = Center(calendar())
   grant = center.start_reader(1, 1)
   kept = center.grow(grant, :writing(:exactly("day", 1)))
   center.keep_growth(grant.serial)
   expect center.waiting_growth(grant.serial) is none
-  expect center.is_granted(kept) and center.requests[kept.seat].excused is none
+  expect center.is_granted(kept) and center.cutoff(kept).excused is none
 
   _holder = center.write_days(2, 2)
   dropped = center.grow(grant, :writing(:exactly("day", 2)))

@@ -1,62 +1,69 @@
-// Finds the circle of waits that a new growth would close. The caller holds the whole table.
+// Finds the circle of waits that a new growth would close.
 //
-// A request waits only for earlier ones, so every circle goes through a grant that's waiting to
-// grow, and it's always a new growth that closes one.
+// A request waits only for earlier ones, so the newest thing in a circle is always a growth, and
+// that's the one to refuse. Its search leaves out everything later, and what's earlier only ever
+// leaves. So it can go one shard at a time: a circle that it finds was whole when the growth
+// arrived, and any that it misses has been broken since.
 
-// A panic while the table is held would end the process.
-must only panic explicitly
-
-import ../messages { Entry, Obstacle, Ticket, center_id }
+import ../messages { Entry, Link, Obstacle, Ticket, center_id }
 import ../predlocks { Locks }
-import ./box { Coordinate }
-import ./rivals { look_up }
 import ./signature { Layout }
-import ./sweep { Sweep }
+import ./sweep
 
-// One request or grant waits for another, and they conflict at the point.
-pub data Link { waiter: Int, blocker: Int, point: List<Coordinate> }
+pub type Finding =
+  // A shortest circle, which begins with the growing grant.
+  | circle(List<Link>)
+  | no_circle
+  // It depends on whether this earlier growth, of the grant with this number, is refused.
+  | depends_on(Int, Ticket)
 
 // How the search first came to a grant or a request.
 data Reached { waiter: Int, obstacle: Obstacle }
 
-// Goes outward from the growth's blockers, nearest first. Returns a shortest circle, which begins
-// with the growing grant, or none if there isn't one.
-pub fn find(layout: Layout, grant_number: Int, take blockers: List<Obstacle>) -> List<Link>? {
-  if blockers.is_empty() { return none }
+// Goes outward from the growth's blockers, a step at a time.
+pub fn find(layout: Layout, grant_number: Int, growth: Ticket, blockers: [Obstacle]) -> Finding {
+  var reached = Map<Int, Reached>(), done: Size = 0
+  for obstacle in blockers { reach(edit reached, grant_number, obstacle) }
 
-  var reached = Map<Int, Reached>(), sweep = Sweep(layout), done: Size = 0
-  reach(edit reached, grant_number, blockers)
   while done < reached.size {
-    waiter = reached.key_at(done)
-    if waiting_part(reached.value_at(done).obstacle) is some(ticket) {
-      Entry { footprint, cutoff } = look_up(ticket)
-      reach(edit reached, waiter, sweep.obstacles(footprint, cutoff))
-      if reached.has(grant_number) { return trace_back(reached, grant_number) }
+    var numbers = List<Int>(), waiters = List<Entry>()
+    for at in done..reached.size {
+      ticket = waiting_part(reached.value_at(at).obstacle, growth) else continue
+      waiter = Locks.look_up(ticket.shard, ticket) else continue
+      if waiter.is_undecided { return :depends_on(reached.key_at(at), ticket) }
+      numbers.push(reached.key_at(at))
+      waiters.push(waiter)
     }
 
-    done += 1
+    done = reached.size
+    for listed in sweep.obstacles(layout, waiters) {
+      reach(edit reached, numbers[listed.asker], listed.obstacle)
+    }
+
+    if reached.has(grant_number) { return :circle(trace_back(reached, grant_number)) }
   }
 
-  none
+  :no_circle
 }
 
-fn reach(edit reached: Map<Int, Reached>, waiter: Int, take obstacles: List<Obstacle>) {
-  for obstacle in take obstacles {
-    number = obstacle.grant_number
-    if not reached.has(number) { reached[number] = Reached { waiter, obstacle } }
+fn reach(edit reached: Map<Int, Reached>, waiter: Int, obstacle: Obstacle) {
+  number = obstacle.grant_number
+  if not reached.has(number) { reached[number] = Reached { waiter, obstacle } }
+}
+
+// Returns what the blocker may be waiting with, if that came before the growth.
+fn waiting_part(found: Obstacle, growth: Ticket) -> Ticket? {
+  if Locks.waiting_growth(center_id, found.grant_number) is some(theirs) {
+    return if theirs.serial < growth.serial { theirs } else { none }
   }
-}
 
-// Returns the request or the growth that the blocker may be waiting with.
-fn waiting_part(found: Obstacle) -> Ticket? {
-  if Locks.waiting_growth(center_id, found.grant_number) is some(growth) { return growth }
   if found.is_blocker_waiting == false { none } else { found.blocker }
 }
 
 fn trace_back(reached: Map<Int, Reached>, grant_number: Int) -> List<Link> {
   var links = List<Link>(), blocker = grant_number
   loop {
-    Reached { waiter, obstacle } = reached.get(blocker) else panic("each waiter was reached first")
+    Reached { waiter, obstacle } = reached[blocker]
     links.push(Link { waiter, blocker, point: obstacle.point })
     if waiter == grant_number { return links.reversed() }
     blocker = waiter

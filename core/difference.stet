@@ -111,7 +111,8 @@ fn Holding.pieces_with_new_points(self, pieces: Region, is_write: Bool) -> Regio
 
 // Returns true if the grant doesn't hold the point as strongly as that box of the growth asks.
 pub fn Holding.is_new_in(self, growth: Footprint, box: Size, point: [Coordinate]) -> Bool {
-  if point.size != @held.field_count() { panic("it's another table's point") }
+  require point.size == @held.field_count()
+
   not @held.covers(point, growth.is_write(box))
 }
 
@@ -128,7 +129,8 @@ pub spec fn Holding.is_new_conflict(
 
 // Returns none if the two conflict only on records that the grant already holds as strongly.
 pub fn Holding.new_conflict(self, growth: Footprint, other: Footprint) -> List<Coordinate>? {
-  proved require growth.field_count() == @schema.universe.size
+  require growth.field_count() == @schema.universe.size
+  require other.field_count() == @schema.universe.size
   claim every point: [Coordinate] {
     if result is none { not @is_new_conflict(growth, other, point) }
   }
@@ -138,7 +140,6 @@ pub fn Holding.new_conflict(self, growth: Footprint, other: Footprint) -> List<C
       or (growth.has(point, false) and other.has(point, true) and not @held.has(point, false))
   }
 
-  if other.field_count() != growth.field_count() { panic("it's another table's footprint") }
   proof growth.is_its_regions_everywhere()
   @new_shared_point(growth.writes.region, other.writes.region, is_write: true)
     else @new_shared_point(growth.writes.region, other.reads.region, is_write: true)

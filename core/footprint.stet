@@ -188,6 +188,12 @@ pub fn Footprint.of_regions(take reads: PrunedRegion, take writes: PrunedRegion)
   footprint
 }
 
+pub fn Footprint.empty(field_count: Size) -> Footprint {
+  require field_count > 0
+
+  Footprint.of_regions(PrunedRegion.empty(field_count), PrunedRegion.empty(field_count))
+}
+
 pub fn Footprint.of_region(take region: PrunedRegion, is_write: Bool) -> Footprint {
   nothing = PrunedRegion.empty(region.region.field_count)
   if is_write {

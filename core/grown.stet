@@ -3,12 +3,32 @@
 
 part of center
 
+// What a request in the center is. The last three are a growth's stages, in order.
+type Stage =
+  | first_request
+  // It has its place in line, but may yet be refused.
+  | undecided
+  // It waits for the earlier requests that don't have these numbers.
+  | admitted(Frozen<Set<Int>>)
+  // It has become part of its grant, and waits for nobody.
+  | kept
+
+fn Stage.cutoff(self, number: Int) -> Cutoff {
+  match self {
+    :first_request | :undecided => Cutoff { limit: number }
+    :admitted(excused) => Cutoff { limit: number, excused }
+    :kept => Cutoff { limit: Int.min_value() }
+  }
+}
+
 type Grown {
   // What the grant began with, which may be kept in a stripe.
   first: Frozen<Footprint>,
   kept: List<Ticket> = [],
   // The growth that the holder hasn't been told is granted. It may have left.
   waiting: Ticket? = none,
+  // Why the last growth was refused, until the holder asks.
+  refusal: List<Link>? = none,
 }
 
 const not_growing = "a grant starts growing before its first growth"
@@ -20,14 +40,15 @@ pub fn Center.start_growing(edit self, grant_number: Int, take first: Frozen<Foo
 }
 
 // Puts a growth in line, as add does a request.
-pub fn Center.add_growth(edit self, grant_number: Int, offer: Errand) -> (Ticket, Inspection) {
-  claim @is_added(old self, offer, result.0, result.1)
+pub fn Center.add_growth(edit self, grant_number: Int, offer: Errand) -> Ticket {
+  claim @is_added(old self, offer, result)
 
-  (ticket, inspection) = @add(offer)
+  ticket = @put_in_line(offer)
   @requests[ticket.seat].grant_number = grant_number
+  @requests[ticket.seat].stage = :undecided
   edit grown = @grown.get(grant_number) else panic(not_growing)
   grown.waiting = ticket
-  (ticket, inspection)
+  ticket
 }
 
 pub fn Center.waiting_growth(self, grant_number: Int) -> Ticket? {
@@ -35,27 +56,60 @@ pub fn Center.waiting_growth(self, grant_number: Int) -> Ticket? {
   if @has(ticket) { ticket } else { none }
 }
 
-// The places in line of all that a grant holds.
-pub fn Center.numbers_of(self, grant_number: Int) -> Set<Int> {
-  grown = @grown.get(grant_number) else panic(not_growing)
-  var numbers = Set.of([grant_number])
-  for ticket in grown.kept { numbers.add(ticket.serial) }
-  numbers
+// The place in line and the boxes of each part that a grant holds. It has none once it's released.
+pub fn Center.parts_of(self, grant_number: Int) -> List<(Int, Frozen<Footprint>)> {
+  grown = @grown.get(grant_number) else return []
+  var parts: List<(Int, Frozen<Footprint>)> = [(grant_number, grown.first)]
+  for ticket in grown.kept {
+    if @has(ticket) {
+      parts.push((ticket.serial, @shelves.shared_footprint(ticket.seat)))
+    }
+  }
+
+  parts
+}
+
+// Several threads may work out a verdict, and the first one counts.
+pub fn Center.decide(edit self, grant_number: Int, ticket: Ticket, take verdict: Verdict) {
+  claim @keeps_others(old self, ticket.seat) and @keeps_stages(old self, ticket.seat)
+
+  if not (@has(ticket) and @requests[ticket.seat].stage is :undecided) { return }
+  match take verdict {
+    :admitted(excused) => @move_on(ticket, :admitted(excused))
+    :refused(links) => {
+      @release(ticket)
+      edit grown = @grown.get(grant_number) else panic(not_growing)
+      grown.refusal = links
+    }
+  }
+}
+
+pub fn Center.take_refusal(edit self, grant_number: Int) -> List<Link>? {
+  claim identical(self, Center { ..old self, grown: @grown })
+
+  edit grown = @grown.get(grant_number) else panic(not_growing)
+  grown.refusal.take()
 }
 
 // Makes the waiting growth, which has been granted, a part of its grant.
 pub fn Center.keep_growth(edit self, grant_number: Int) {
   claim identical(@shelves, old @shelves)
-  claim (old self).waiting_growth(grant_number) is some(kept)
-    and @keeps_cutoffs(old self, kept.seat)
+  claim (old self).waiting_growth(grant_number) is some(kept) and @keeps_stages(old self, kept.seat)
 
   ticket = @waiting_growth(grant_number) else panic("its grant hasn't been released")
+  @move_on(ticket, :kept)
   edit grown = @grown.get(grant_number) else panic(not_growing)
   grown.waiting = none
   grown.kept.push(ticket)
+}
 
-  edit request = @requests[ticket.seat]
-  (request.is_kept, request.excused, request.blocker) = (true, none, none)
+// A later stage waits for fewer requests, so the boxes that were cleared still are.
+fn Center.move_on(edit self, ticket: Ticket, take stage: Stage) {
+  proved require @has(ticket) and (stage is :kept or @requests[ticket.seat].stage is :undecided)
+  claim identical(@shelves, old @shelves) and @keeps_stages(old self, ticket.seat)
+
+  @requests[ticket.seat].stage = stage
+  @requests[ticket.seat].blocker = none
 }
 
 // Ends all of a grant's growths, granted or not. A second call does nothing.

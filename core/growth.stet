@@ -3,8 +3,7 @@
 // - It excuses its own grant, and anyone who conflicts with it only on what that already holds.
 // - It's refused if it would wait for its own grant by way of others.
 //
-// Both are settled while the whole table is held, before it joins the line. So nobody ever sees a
-// growth that's refused, and of two that race to close a circle, the later sees the earlier.
+// Both are settled in verdict.stet, straight after it joins the line.
 
 part of arbiter
 
@@ -21,6 +20,10 @@ pub data Deadlock { circle: List<Step> }
 
 // One request or grant waits for another. Both cover the sample, and at least one writes it.
 pub data Step { waiter: Int, blocker: Int, sample: Record }
+
+fn Step.of(link: Link, schema: Schema) -> Step {
+  Step { waiter: link.waiter, blocker: link.blocker, sample: schema.record_at(link.point) }
+}
 
 fn Step.sentence(self, verb: Str) -> Text {
   "request {@waiter} {verb} for request {@blocker} on {@sample}"
@@ -77,8 +80,7 @@ pub fn Place.grow(edit self, locks: [Lock]) -> (Place, Obstacle)?
   if not Locks.has(@key.ticket.shard, @key) { panic(wrong_table) }
   setup = @scope.setup
   asked = Frozen.of(Footprint(setup.schema, locks))
-  holding = Holding { schema: setup.schema, held: @scope.held() }
-  trimmed = Frozen.of(holding.trim(asked))
+  trimmed = Holding { schema: setup.schema, held: @scope.held() }.trim(asked)
   if trimmed.box_count() == 0 {
     @scope.add(asked, proof_only(locks))
     return none
@@ -86,70 +88,21 @@ pub fn Place.grow(edit self, locks: [Lock]) -> (Place, Obstacle)?
 
   if Locks.waiting_growth(center_id, @number) is not none { fail AlreadyGrowing {} }
   scope = Scope(setup, :footprint(asked), proof_only(locks))
-  (ticket, inspection) = match join_line(setup, holding, @number, trimmed) {
-    :joined(ticket, inspection) => (ticket, inspection)
-    :refused(links) => fail Deadlock {
-      circle: links.map(link => Step {
-        waiter: link.waiter,
-        blocker: link.blocker,
-        sample: setup.schema.record_at(link.point),
-      }),
-    }
+  errand = Errand {
+    stripes: setup.layout.stripes_of_footprint(trimmed),
+    footprint: Frozen.of(trimmed),
   }
 
+  ticket = Locks.add_growth(center_id, @number, errand)
   growth = Place { key: Key { ..@key, ticket }, scope, number: @number }
-  if growth.explain(look_from_center(setup, ticket, inspection)) is some(obstacle) {
-    return (growth, obstacle)
+  decide(setup, @scope.held(), @number, ticket)
+  if Locks.take_refusal(center_id, @number) is some(links) {
+    fail Deadlock { circle: links.map(link => Step.of(link, setup.schema)) }
   }
 
+  if growth.obstacle() is some(obstacle) { return (growth, obstacle) }
   @keep(growth, asked, locks)
   none
-}
-
-type Verdict = joined(Ticket, Inspection) | refused(List<Link>)
-
-fn join_line(
-  setup: Setup,
-  holding: Holding,
-  grant_number: Int,
-  footprint: Frozen<Footprint>,
-) -> Verdict {
-  proved require footprint.field_count() == holding.schema.universe.size
-
-  stripes = setup.layout.stripes_of_footprint(footprint)
-  atomic Locks {
-    var excused = numbers_if_unwanted(setup, holding.held, grant_number)
-    if excused is none {
-      Rivals { blockers, excused: found } = Rivals(setup.layout, holding, grant_number, footprint)
-      if circle.find(setup.layout, grant_number, blockers) is some(links) { return :refused(links) }
-      excused = Frozen.of(found)
-    }
-
-    offer = Errand { footprint, stripes, excused }
-    (ticket, inspection) = Locks.add_growth(center_id, grant_number, offer)
-    :joined(ticket, inspection)
-  }
-}
-
-// Asking about more boxes than this would slow down a grant that grows many times.
-const max_boxes_to_ask_about = 32
-
-// A shortcut for a small grant that nobody waits for. Its growth can't close a circle, however long
-// the line is, and excuses only the grant's own parts. This returns their numbers.
-fn numbers_if_unwanted(setup: Setup, held: Footprint, grant_number: Int) -> Frozen<Set<Int>>? {
-  if held.box_count() > max_boxes_to_ask_about { return none }
-
-  own = Frozen.of(Locks.numbers_of(center_id, grant_number))
-  cutoff = Cutoff { limit: Int.max_value(), excused: own }
-  var search = Search {
-    cutoff,
-    stripes: setup.layout.stripes_of_footprint(held),
-    cleared: 0,
-    best: Locks.search_center(center_id, Query { footprint: held, cutoff, probes: [] }),
-  }
-
-  search.run(setup, held)
-  if search.best is none { own } else { none }
 }
 
 pub fn Place.is_growth_of(self, grant: Place) -> Bool {

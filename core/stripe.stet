@@ -16,7 +16,7 @@ must only panic explicitly
 import masks
 import tasks
 import ../messages {
-  Admission, Entry, Finding, Numbering, Obstacle, Query, Seat, Standing, StripeId, Ticket,
+  Admission, Entry, Finding, Listed, Numbering, Obstacle, Query, Seat, Standing, StripeId, Ticket,
 }
 import ./box { Coordinate, Side, is_inside }
 import ./cutoff { Cutoff }
@@ -87,8 +87,6 @@ pub type Stripe {
   comparison_count: Int = 0,
   // If there are any, they have every request that has a number.
   shelves: Box<Shelves>? = none,
-  // The seats that the latest sweep has listed.
-  swept: [u64; max_seats / 64] = [0; max_seats / 64],
 }
   claim @has_right_sizes()
   claim every seat in 0..max_seats { @is_taken(seat) == (@product_in(seat) is not none) }
@@ -464,7 +462,7 @@ pub simd fn Stripe.search(self, query: Query) -> Finding {
 
   Finding {
     obstacle,
-    unnumbered: if @unnumbered is not none { @last_serial } else { none },
+    unnumbered: @unnumbered_serial(),
     empty_after: if @end_of_taken() == 0 { @last_serial } else { none },
     comparison_count,
   }
@@ -483,17 +481,27 @@ inline fn Stripe.describe(self, box: Size, seat: Seat, take point: List<Coordina
   }
 }
 
-// Forgets what has been swept, and returns the serial of any arrival that has no number yet.
-pub fn Stripe.start_sweep(edit self) -> Int? {
-  claim identical(self, Stripe { ..old self, swept: @swept })
-
-  @swept = [0; max_seats / 64]
+// The serial of any arrival that has no number yet.
+pub inline fn Stripe.unnumbered_serial(self) -> Int? {
   if @unnumbered is not none { @last_serial } else { none }
 }
 
-// Lists each request that's in the way of a probed box, and hasn't been swept.
-pub fn Stripe.sweep(edit self, query: Query) -> List<Obstacle> {
-  claim identical(self, Stripe { ..old self, swept: @swept })
+// Lists each request that's in the way of a probed box, for the first query that finds it.
+pub fn Stripe.sweep(self, queries: [Query]) -> List<Listed> {
+  claim every listed in result {
+    queries.get(listed.asker) is some(query)
+      and @is_right_obstacle(listed.obstacle, query.footprint, query.cutoff)
+  }
+
+  var found = List<Listed>(), swept = [u64(0); max_seats / 64]
+  for asker, query in queries {
+    for obstacle in take @sweep_for(query, edit swept) { found.push(Listed { asker, obstacle }) }
+  }
+
+  found
+}
+
+fn Stripe.sweep_for(self, query: Query, edit swept: [u64; max_seats / 64]) -> List<Obstacle> {
   claim every found in result { @is_right_obstacle(found, query.footprint, query.cutoff) }
 
   Query { footprint, cutoff, probes } = query
@@ -501,11 +509,12 @@ pub fn Stripe.sweep(edit self, query: Query) -> List<Obstacle> {
 
   var found = List<Obstacle>()
   for probe in probes {
+    if ((probe.stripes >> @id) & 1) == 0 { continue }
     if probe.box >= footprint.box_count() { panic("a query's probes are made from its footprint") }
     (sides, is_write) = (footprint.box(probe.box), footprint.is_write(probe.box))
     for block in 0..@end_of_taken().ceil_div(seats_per_block) {
       first = block * seats_per_block
-      left = u16.wrap((@taken[first / 64] & ~@swept[first / 64]) >> (first % 64))
+      left = u16.wrap((@taken[first / 64] & ~swept[first / 64]) >> (first % 64))
       if left == 0 { continue }
 
       matched = matching(@lanes[first * lane_count..][..64], probe.signature)
@@ -518,7 +527,7 @@ pub fn Stripe.sweep(edit self, query: Query) -> List<Obstacle> {
         }
 
         found.push(@describe(probe.box, seat, product.shared_point(sides) else continue))
-        set_taken(edit @swept, seat, true)
+        set_taken(edit swept, seat, true)
       }
     }
   }

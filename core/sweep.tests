@@ -1,7 +1,8 @@
 import random
 import ../predlocks { LockTable }
 import ./box
-import ./footprint { Lock }
+import ./cutoff { Cutoff }
+import ./footprint { Footprint, Lock }
 import ./schema { Field, Schema }
 import ./wide_world
 
@@ -23,23 +24,26 @@ test "a sweep misses nobody that a comparison of every pair of boxes finds" (see
     _answers = requests.map(locks => predlocks.request(locks))
     footprints = requests.map(locks => Footprint(schema, locks))
     for _ in 0..3 {
-      var sweep = Sweep(Layout(schema)), listed = Set<Int>()
-      for _ in 0..5 {
-        mine = footprints[rng.below(40)]
+      askers = List.filled_by(5, _ => {
         excused = Set.of(List.filled_by(rng.below(10), _ => 1 + rng.below(40)))
-        limit = 1 + rng.below(41)
-        for found in sweep.obstacles(mine, Cutoff { limit, excused: Frozen.of(excused) }) {
-          theirs = footprints[found.blocker_number - 1]
-          expect found.blocker_number < limit and not excused.has(found.blocker_number)
-          expect mine.covers(found.point, false) and theirs.covers(found.point, false)
-          expect mine.covers(found.point, true) or theirs.covers(found.point, true)
-          listed.add(found.blocker_number)
-        }
+        cutoff = Cutoff { limit: 1 + rng.below(41), excused: Frozen.of(excused) }
+        Entry { footprint: Frozen.of(footprints[rng.below(40)]), cutoff }
+      })
 
-        for number in 1..limit {
+      var listed = Set<Int>()
+      for Listed { asker, obstacle: found } in obstacles(Layout(schema), askers) {
+        (mine, theirs) = (askers[asker].footprint, footprints[found.blocker_number - 1])
+        expect askers[asker].cutoff.admits(found.blocker_number)
+        expect mine.covers(found.point, false) and theirs.covers(found.point, false)
+        expect mine.covers(found.point, true) or theirs.covers(found.point, true)
+        listed.add(found.blocker_number)
+      }
+
+      for asker in askers {
+        for number in 1..=40 {
           expect listed.has(number)
-            or excused.has(number)
-            or not do_conflict(mine, footprints[number - 1])
+            or not asker.cutoff.admits(number)
+            or not do_conflict(asker.footprint, footprints[number - 1])
         }
       }
     }
@@ -51,11 +55,10 @@ test "a sweep lists a box once, in a stripe or in the center" {
   with Locks = LockTable(schema) {
     locks: List<Lock> = [:writing(:exactly("id", 1))]
     _queue = List.filled_by(500, _ => predlocks.request(locks))
-    var sweep = Sweep(Layout(schema))
-    counts = [10, 10, 300, 100, 501].map(limit => {
-      sweep.obstacles(Footprint(schema, locks), Cutoff { limit }).size
-    })
-
+    footprint = Frozen.of(Footprint(schema, locks))
+    askers = [10, 10, 300, 100, 501].map(limit => Entry { footprint, cutoff: Cutoff { limit } })
+    found = obstacles(Layout(schema), askers)
+    counts = List.filled_by(askers.size, at => found.count(listed => listed.asker == at))
     expect counts == [9, 0, 290, 0, 201]
   }
 }

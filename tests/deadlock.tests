@@ -114,6 +114,14 @@ test "if threads race to close a circle, exactly one is refused" {
   })
 }
 
+test "threads that only ever grow to later days are never refused" {
+  simulate(only: [], () => cores.each(4, thread => {
+    first = 1 + thread % 3
+    var grant = predlocks.acquire([writing(first, first)])
+    for later in first + 1..=4 { expect grant.grow([writing(later, later)]) succeeds }
+  }))
+}
+
 // This is the example in README.md.
 fn book_in_july(pick_day: fn() -> Int, book: fn(Record)) {
   july = Condition.between("day", 182, 212)

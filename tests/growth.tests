@@ -187,3 +187,9 @@ test "mixing up grants or tables panics" {
   expect tasks.isolated(grow_in_the_wrong_table) fails tasks.StopReport { .. }
   expect is_free(writing(1, 365))
 }
+
+test "a caller can hold the whole table while it grows" {
+  var a = hold(reading(1, 9))
+  answer = atomic Locks { a.request_growth([writing(5, 5)]) }
+  expect answer is :granted and not is_free(reading(5, 5))
+}

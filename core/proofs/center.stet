@@ -48,7 +48,7 @@ spec fn is_blocked_by(
 spec fn Center.knows_its_way(self, seat: Int) -> Bool {
   request = @requests.get(seat) else return true
   (number, footprint) = @request(seat) else return true
-  cutoff = request.cutoff(number)
+  cutoff = request.stage.cutoff(number)
   request.cleared <= footprint.box_count()
     and (every box in 0..request.cleared { is_clear(@shelves, footprint, cutoff, box) })
     and if request.blocker is some(known) {
@@ -66,8 +66,7 @@ spec fn Center.has_same_requests(self, earlier: Center) -> Bool {
     and every seat, request in @requests {
       request.number == earlier.requests[seat].number
         and identical(request.errand, earlier.requests[seat].errand)
-        and identical(request.excused, earlier.requests[seat].excused)
-        and request.is_kept == earlier.requests[seat].is_kept
+        and identical(request.stage, earlier.requests[seat].stage)
     }
 }
 

@@ -1,0 +1,63 @@
+// Decides whether a growth that has joined the line may stay, and whom it excuses.
+//
+// Its own thread does this at once. Any other that finds the growth in its way meanwhile does it
+// too, so nobody waits for a thread that has stalled, or is told of a growth that's then refused.
+
+part of arbiter
+
+// Asking about more boxes than this would slow down a grant that grows many times.
+const max_boxes_to_ask_about = 32
+
+// Does nothing if the growth has been decided or has left.
+// allow(may-not-terminate): each call is for an earlier growth, whose own thread is deciding it too
+fn decide(setup: Setup, held: Footprint, grant_number: Int, ticket: Ticket) {
+  while Locks.look_up(center_id, ticket) is some(growth) and growth.is_undecided {
+    if numbers_if_unwanted(setup, held, grant_number, ticket) is some(own) {
+      return Locks.decide(center_id, grant_number, ticket, :admitted(own))
+    }
+
+    holding = Holding { schema: setup.schema, held }
+    Rivals { blockers, excused } = Rivals(setup.layout, holding, grant_number, growth)
+    match circle.find(setup.layout, grant_number, ticket, blockers) {
+      :circle(links) => return Locks.decide(center_id, grant_number, ticket, :refused(links))
+      :no_circle =>
+        return Locks.decide(center_id, grant_number, ticket, :admitted(Frozen.of(excused)))
+      :depends_on(other, theirs) => decide_for_another(setup, other, theirs)
+    }
+  }
+}
+
+// The grant's scope is its holder's, so this puts what it holds together again.
+fn decide_for_another(setup: Setup, grant_number: Int, ticket: Ticket) {
+  if Locks.look_up(center_id, ticket)?.is_undecided != true { return }
+
+  var held = Footprint.empty(setup.schema.universe.size)
+  for (_, part) in Locks.parts_of(center_id, grant_number) {
+    held.add_all(part, setup.schema.universe)
+  }
+
+  decide(setup, held, grant_number, ticket)
+}
+
+// A shortcut for a small grant that nobody earlier waits for. Its growth can't close a circle,
+// however long the line is, and excuses only the grant's own parts. This returns their numbers.
+fn numbers_if_unwanted(
+  setup: Setup,
+  held: Footprint,
+  grant_number: Int,
+  growth: Ticket,
+) -> Frozen<Set<Int>>? {
+  if held.box_count() > max_boxes_to_ask_about { return none }
+
+  own = Frozen.of(Set.of(Locks.parts_of(center_id, grant_number).map(((number, _)) => number)))
+  cutoff = Cutoff { limit: growth.serial, excused: own }
+  var search = Search {
+    cutoff,
+    stripes: setup.layout.stripes_of_footprint(held),
+    cleared: 0,
+    best: Locks.search_center(center_id, Query { footprint: held, cutoff, probes: [] }),
+  }
+
+  search.run(setup, held)
+  if search.best is none { own } else { none }
+}
