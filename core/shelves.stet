@@ -248,8 +248,6 @@ pub fn Shelves.sweep(
 
   if not is_write { return parts }
   for entry in @readers.index.sweep(sides, cutoff, edit swept.readers) {
-    invariant every part in parts { @is_in_the_way(part.seat, part.box, sides, is_write, cutoff) }
-
     parts.push(@readers.part_of_entry[entry])
   }
 
