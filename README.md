@@ -234,7 +234,7 @@ both requests' boxes, and that every such point is a possible record is only tes
   provided twice, and one that a project can add the package without trusting it.
 
 ### In a program that uses the package
-Its `stet prove` goes over the hundred or so claims that the guards rest on, which takes about 12 s
+Its `stet prove` goes over the 125 or so claims that the guards rest on, which takes under a minute
 the first time. After changing a claim here, run slow/as_a_dependency.sh, which tries that.
 
 ### Checked at run time
