@@ -1,12 +1,18 @@
 # Notes
 
 ## Open questions about the spec
-- **What happens to a second growth while one waits?** Taken as a failure, `AlreadyGrowing`, which
-  changes nothing. One with nothing new is still granted at once.
+- **What if a narrowing names a record that the grant doesn't hold as strongly?** Taken as a
+  failure, with the `Denial` that a check of such a record gives. Rule 1 forbids just taking it.
+- **What if a narrowing gives back a record that the grant's waiting growth asks for?** Taken as
+  making that record new to the growth, at the growth's place in line, since rules 4 to 6 promise
+  the growth all of its locks. So those who came before the growth go on, and it waits for them.
+  Those who came after it now wait for the growth. If that would close a circle, rule 7 wins, and
+  the narrowing fails with `Deadlock`. It can succeed once the growth is dropped.
 
 ## Rules that must always hold
 A growth is the locks that a holder asks to add to its grant. Only what's new in it counts: the
-records that the grant doesn't already hold as strongly. Rules 1 to 5 treat that as a request.
+records that the grant doesn't already hold as strongly. Rules 1 to 5 treat that as a request. A
+narrowing replaces all that a grant holds with the locks that its holder names.
 
 1. Nobody else holds a lock on a record that I hold for writing, even one that doesn't exist yet.
 2. I wait only if an earlier request, still held or waiting, conflicts with mine: some possible
@@ -16,21 +22,24 @@ records that the grant doesn't already hold as strongly. Rules 1 to 5 treat that
 5. I get all of my conditions together or none, and what I held or waited for is freed however my
    work ends. Releasing a grant frees its growths, and one that's still waiting.
 6. My update is allowed exactly when my granted write locks, with those of my granted growths, cover
-   the record both before and after.
-7. Requests and growths never stay waiting in a circle, and a growth is refused as a deadlock only
-   if it would close a real one. A first request is never refused as one.
+   the record both before and after. A narrowing's locks take the place of those granted before it.
+7. Requests and growths never stay waiting in a circle, and a growth or a narrowing is refused as a
+   deadlock only if it would close a real one. A first request is never refused as one.
 8. A growth that isn't granted leaves my grant exactly as it was.
+9. Once I've narrowed my grant, my checks allow exactly what the locks that I named cover, and
+   nobody is left waiting for what I gave back, unless that's behind my growth that asks for it.
+10. A narrowing that fails leaves my grant exactly as it was.
 
 ## Other rules
 - A number is a 64-bit integer, so nothing lies between 5 and 6. A record is possible if it fits the
   schema, and one that doesn't is refused, never locked.
 - A thread's second request is a stranger's, so it can wait for the thread's first, and no deadlock
   is seen in that.
-- No request or growth is refused for its size.
+- No request, growth or narrowing is refused for its size.
 - A range that's backward or outside its field matches nothing, as does an empty set. A request that
   matches nothing is granted at once, and covers no record.
-- An unknown field or category refuses the whole request or growth, even where it couldn't change
-  the answer.
+- An unknown field or category refuses the whole request, growth or narrowing, even where it
+  couldn't change the answer.
 - A record that's checked needs a possible value for every field, and no other fields.
 - A write lock allows reading, and locks in one request never conflict with each other.
 - An update's two versions may be covered by different write locks, but only of the same grant.
@@ -39,7 +48,11 @@ records that the grant doesn't already hold as strongly. Rules 1 to 5 treat that
 - A growth is named by its grant's number, and may use up a number that no request then gets. If a
   grant both holds the sample against me and waits for more of it, it's said to hold it.
 - A growth's locks count in the checks once a call has said that it's granted. Until then it's the
-  grant's one waiting growth, and can still be dropped.
+  grant's one waiting growth, and can still be dropped, and a narrowing can't name its new records.
+- While one growth waits, a second fails with `AlreadyGrowing` and changes nothing, unless it has
+  nothing new.
+- A narrowing never waits, and uses up no number. A lock that it names may span several of the
+  grant's.
 - A refusal lists a circle with the fewest steps. If two growths race to close one, only the later
   is refused.
 - Conditions may nest as deep as the caller's stack allows. Past that, the caller panics before the
