@@ -81,6 +81,8 @@ internal data Obstacle {
   // Which of the waiter's boxes has the point.
   box: Size,
   blocker: Ticket,
+  // Which boxes the blocker had. Those of a request in a stripe never change.
+  blocker_revision: Int = 0,
   // Its place in line.
   blocker_number: Int,
   // What callers know it by. This is the same, unless it's a growth.

@@ -154,20 +154,20 @@ simd fn BoxIndex.search(self, id: NodeId, box: [Side], cutoff: Cutoff, edit best
   }
 }
 
-// Lists the stamp of each box that overlaps this one.
-pub fn BoxIndex.list_overlaps(self, box: [Side], edit stamps: List<Int>) {
+// Lists each box that overlaps this one.
+pub fn BoxIndex.list_overlaps(self, box: [Side], edit found: List<Match>) {
   require box.size == @field_count
-  claim every entry: Int { @is_listed(entry, box, stamps) }
-  claim every stamp in stamps { @has_stamp(stamp) }
+  claim every entry: Int { @is_listed(entry, box, found) }
+  claim every each in found { @item(each.entry)?.stamp == each.stamp }
 
-  stamps.clear()
-  @list_overlaps_under(@root, box, edit stamps)
+  found.clear()
+  @list_overlaps_under(@root, box, edit found)
   proof @root_leads_to_all()
 }
 
-pub spec fn BoxIndex.is_listed(self, entry: Int, box: [Side], stamps: [Int]) -> Bool {
+pub spec fn BoxIndex.is_listed(self, entry: Int, box: [Side], found: [Match]) -> Bool {
   if @item(entry) is some(item) and do_overlap(item.box, box) {
-    stamps.has(item.stamp)
+    any each in found { each.entry == entry }
   } else {
     true
   }
@@ -178,17 +178,15 @@ pub spec fn BoxIndex.has_stamp(self, stamp: Int) -> Bool {
 }
 
 // allow(deep-input): each call goes one level down the tree
-simd fn BoxIndex.list_overlaps_under(self, id: NodeId, box: [Side], edit stamps: List<Int>) {
+simd fn BoxIndex.list_overlaps_under(self, id: NodeId, box: [Side], edit found: List<Match>) {
   proved require id < @nodes.size and box.size == @field_count
-  proved require every stamp in stamps { @has_stamp(stamp) }
-  claim every stamp in stamps { @has_stamp(stamp) }
-  claim every stamp: Int {
-    if (old stamps).has(stamp) { stamps.has(stamp) }
-  }
+  proved require every each in found { @item(each.entry)?.stamp == each.stamp }
+  claim every each in found { @item(each.entry)?.stamp == each.stamp }
+  claim every each in old found { found.has(each) }
 
   claim every slot in 0..fanout {
     every entry: Int {
-      if @leads_to(id, slot, entry) { @is_listed(entry, box, stamps) }
+      if @leads_to(id, slot, entry) { @is_listed(entry, box, found) }
     }
   }
 
@@ -200,7 +198,7 @@ simd fn BoxIndex.list_overlaps_under(self, id: NodeId, box: [Side], edit stamps:
 
   prove every slot in 0..fanout {
     every entry: Int {
-      if @leads_to(id, slot, entry) { has_bit(candidates, slot) or @is_listed(entry, box, stamps) }
+      if @leads_to(id, slot, entry) { has_bit(candidates, slot) or @is_listed(entry, box, found) }
     }
   } by {
     @overlap_is_candidate(id, slot, entry, box)
@@ -213,18 +211,16 @@ simd fn BoxIndex.list_overlaps_under(self, id: NodeId, box: [Side], edit stamps:
 
     invariant every slot in 0..fanout {
       every entry: Int {
-        if @leads_to(id, slot, entry) {
-          has_bit(candidates, slot) or @is_listed(entry, box, stamps)
-        }
+        if @leads_to(id, slot, entry) { has_bit(candidates, slot) or @is_listed(entry, box, found) }
       }
     }
 
     slot = first_of(candidates)
     if node.is_leaf() {
       prove @item(node.children[slot])?.stamp == node.newest[slot] by { @leaf_has_stamp(id, slot) }
-      stamps.push(node.newest[slot])
+      found.push(Match { entry: node.children[slot], stamp: node.newest[slot] })
     } else {
-      @list_overlaps_under(node.children[slot], box, edit stamps)
+      @list_overlaps_under(node.children[slot], box, edit found)
     }
 
     candidates = without(candidates, slot)

@@ -54,10 +54,11 @@ fn expect_same_answer(
   expect found?.stamp == matching.map(each => each.stamp).max()
   if found is some(one) { expect matching.has(one) }
 
-  var stamps = List<Int>()
-  index.list_overlaps(probe, edit stamps)
-  overlaps = stored.filter_map(each => if overlap(each.box, probe) { each.stamp } else { none })
-  expect stamps.sorted() == overlaps.sorted()
+  var listed = List<Match>()
+  index.list_overlaps(probe, edit listed)
+  overlaps = stored.filter(each => overlap(each.box, probe))
+  expect listed.map(each => (each.entry, each.stamp)).sorted()
+    == overlaps.map(each => (each.entry, each.stamp)).sorted()
   expect index.has_container(probe) == stored.any(each => contains(each.box, probe))
 }
 

@@ -1,9 +1,9 @@
 // The part of the table that gives out numbers, and that can keep any request. Their boxes are on
 // shelves, which are R-trees.
 //
-// A waiter remembers one blocker, and searches again only once that has left.
+// A waiter remembers one blocker, and searches again only once that has left or changed.
 
-part grown, proofs/center
+part grown, refiling, proofs/center
 
 // A panic while a shard is being changed would end the process.
 must only panic explicitly
@@ -13,7 +13,7 @@ import ../messages {
   Entry, Errand, Inspection, Link, Listed, Numbering, Obstacle, Query, Seat, StripeId, Ticket,
   Verdict, center_id,
 }
-import ./box { Coordinate, is_inside }
+import ./box { Coordinate, Side, is_inside }
 import ./cutoff { Cutoff }
 import ./footprint { Footprint, Lock, is_locked, locks_mean_the_same }
 import ./record { Record }
@@ -21,22 +21,24 @@ import ./schema { Schema }
 import ./shelves { Part, Shelves, SweptShelves }
 import ./signature { stripe_count }
 
-// A request that was found in the way, and which of its boxes is.
-data Blocker { ticket: Ticket, box: Size }
+// A request that was found in the way, and which of its boxes was at that revision.
+data Blocker { ticket: Ticket, revision: Int, box: Size }
 
 type Request {
   // This is none while the seat is free.
   number: Int? = none,
   // If it's a growth, this is the number of its grant.
   grant_number: Int? = none,
+  // This goes up whenever the request is given other boxes.
+  revision: Int = 0,
   box_count: Size = 0,
-  // The boxes before this one have no earlier conflict here. Earlier requests only ever leave, so
-  // those never need another search.
+  // The boxes before this one have no earlier conflict here. They need another search only if an
+  // earlier request is given boxes that it didn't have, and that lowers this.
   cleared: Size = 0,
   blocker: Blocker? = none,
   errand: Errand? = none,
   stage: Stage = :first_request,
-  // This is made when somebody first sleeps until the request leaves.
+  // This is made when somebody first sleeps until the request leaves or changes.
   wake: tasks.Notify? = none,
 }
 
@@ -45,6 +47,7 @@ data Issued { serial: Int = 0, number: Int = 0 }
 
 pub type Center {
   next_number: Int = 1,
+  last_revision: Int = 0,
   request_count: Size = 0,
   // This has a bit for each stripe that may have a request with a number.
   pub readonly used_stripes: u64 = 0,
@@ -258,7 +261,7 @@ fn Center.find_blocker(edit self, ticket: Ticket) -> Blocker? {
 
   request = @requests[ticket.seat]
   if request.cleared == request.box_count { return none }
-  if request.blocker is some(known) and @has(known.ticket) { return known }
+  if request.blocker is some(known) and @is_unchanged(known.ticket, known.revision) { return known }
 
   conflict = @first_conflict(@shelves.footprint(ticket.seat), request.cleared, @cutoff(ticket))
   @requests[ticket.seat].cleared = conflict?.0 else @requests[ticket.seat].box_count
@@ -284,6 +287,7 @@ pub fn Center.release(edit self, ticket: Ticket) {
   if request.wake.take() is some(wake) { wake.wake_all() }
   request.number = none
   request.grant_number = none
+  request.revision = 0
   request.cleared = 0
   request.blocker = none
   request.errand = none
@@ -296,7 +300,7 @@ pub fn Center.release(edit self, ticket: Ticket) {
   }
 }
 
-// Returns what will be woken when the request leaves, or none if it has left.
+// Returns what will be woken when the request leaves or changes, or none if it has left.
 pub fn Center.watch(edit self, ticket: Ticket) -> tasks.Notify? {
   if not @has(ticket) { return none }
 
@@ -320,12 +324,14 @@ pub fn Center.look_up(self, ticket: Ticket) -> Entry? {
   }
 }
 
-fn Center.ticket_at(self, seat: Seat) -> Ticket {
-  proved require @request(seat) is not none
-  claim @has(result) and result.seat == seat and result.shard == center_id
+fn Center.blocker_at(self, part: Part) -> Blocker {
+  proved require @request(part.seat) is not none
+  claim @is_unchanged(result.ticket, result.revision) and result.box == part.box
+  claim result.ticket.seat == part.seat and result.ticket.shard == center_id
 
-  number = @requests[seat].number else never
-  Ticket { shard: center_id, seat, serial: number }
+  request = @requests[part.seat]
+  ticket = Ticket { shard: center_id, seat: part.seat, serial: request.number else never }
+  Blocker { ticket, revision: request.revision, box: part.box }
 }
 
 // Returns none if the request has left.
@@ -422,8 +428,7 @@ fn Center.sweep_for(self, query: Query, edit swept: SweptShelves) -> List<Obstac
   for number in 0..footprint.box_count() {
     parts = @shelves.sweep(footprint.box(number), footprint.is_write(number), cutoff, edit swept)
     for part in parts {
-      blocker = Blocker { ticket: @ticket_at(part.seat), box: part.box }
-      found.push(@describe(footprint, cutoff, number, blocker))
+      found.push(@describe(footprint, cutoff, number, @blocker_at(part)))
     }
   }
 
@@ -453,12 +458,9 @@ fn Center.first_conflict(
     // This is what a request remembers as cleared.
     invariant every box in start..number { is_clear(@shelves, footprint, cutoff, box) }
 
-    Part { seat, box } = @shelves.newest_conflict(
-      footprint.box(number),
-      footprint.is_write(number),
-      cutoff,
-    ) else continue
-    return (number, Blocker { ticket: @ticket_at(seat), box })
+    part = @shelves.newest_conflict(footprint.box(number), footprint.is_write(number), cutoff)
+      else continue
+    return (number, @blocker_at(part))
   }
 
   none
@@ -487,6 +489,7 @@ fn Center.describe(
   Obstacle {
     box: box_number,
     blocker: blocker.ticket,
+    blocker_revision: blocker.revision,
     blocker_number: blocker.ticket.serial,
     grant_number: request.grant_number else blocker.ticket.serial,
     is_blocker_waiting: if is_held { false } else { @is_waiting(request) },
@@ -497,6 +500,6 @@ fn Center.describe(
 // Returns none if it would take a search to tell.
 fn Center.is_waiting(self, request: Request) -> Bool? {
   if request.stage is :undecided { return none }
-  if request.blocker is some(known) and @has(known.ticket) { return true }
+  if request.blocker is some(known) and @is_unchanged(known.ticket, known.revision) { return true }
   if request.cleared == request.box_count and request.errand is none { false } else { none }
 }

@@ -281,3 +281,45 @@ test "a grant that waits for more of a record is said to hold it, if what it has
     center.release(asker)
   }
 }
+
+fn writing_days(first: Int, last: Int) -> Frozen<Footprint> {
+  Frozen.of(Footprint(calendar(), [:writing(:between("day", first, last))]))
+}
+
+test "a waiter forgets a blocker that has been narrowed, even if that stays in its way" {
+  var center = Center(calendar())
+  grant = center.write_days(1, 9)
+  center.start_growing(grant.serial, writing_days(1, 9))
+  (freed, still) = (center.read_days(1, 1), center.read_days(1, 9))
+  seen = try center.obstacle(still)
+
+  center.narrow(grant, writing_days(5, 9))
+  expect not center.is_unchanged(grant, seen.blocker_revision)
+  expect center.is_granted(freed) and center.is_granted(grant)
+  expect center.obstacle(still)?.point == [Coordinate { position: 5, bit: 0 }]
+}
+
+test "a narrowing merges a grant's growths into its first part" {
+  var center = Center(calendar())
+  grant = center.start_reader(1, 1)
+  kept = center.grow(grant, :writing(:between("day", 2, 3)))
+  center.keep_growth(grant.serial)
+  (freed, still) = (center.read_days(2, 2), center.read_days(3, 3))
+
+  center.narrow(grant, writing_days(3, 3))
+  expect not center.has(kept) and center.is_granted(freed)
+  expect center.let_in_by(grant) == [still]
+}
+
+test "a request that was clear in the center looks again when a grant is moved there" {
+  var center = Center(calendar())
+  number = (try center.issue_number(5, 1)).number
+  center.start_growing(number, writing_days(1, 9))
+  (reader, unrelated) = (center.read_days(9, 10), center.read_days(10, 10))
+  expect center.obstacle(reader) is none
+
+  moved = center.take_over(number)
+  expect center.obstacle(reader)?.blocker == moved and center.obstacle(unrelated) is none
+  center.release(moved)
+  expect center.obstacle(reader) is none
+}

@@ -10,7 +10,7 @@ type Stage =
   | undecided
   // It waits for the earlier requests that don't have these numbers.
   | admitted(Frozen<Set<Int>>)
-  // It has become part of its grant, and waits for nobody.
+  // It has become part of its grant, or is what a narrowing left, and waits for nobody.
   | kept
 
 fn Stage.cutoff(self, number: Int) -> Cutoff {
@@ -22,7 +22,7 @@ fn Stage.cutoff(self, number: Int) -> Cutoff {
 }
 
 type Grown {
-  // What the grant began with, which may be kept in a stripe.
+  // What the grant began with or was last narrowed to, which may be kept in a stripe.
   first: Frozen<Footprint>,
   kept: List<Ticket> = [],
   // The growth that the holder hasn't been told is granted. It may have left.

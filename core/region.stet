@@ -3,7 +3,7 @@
 must only panic explicitly
 
 import ./box { Coordinate, Side, do_overlap, is_inside }
-import ./box_index { BoxIndex }
+import ./box_index { BoxIndex, Match }
 import ./cutoff { Cutoff }
 
 // Up to this many boxes, trying each is quicker than building an index.
@@ -307,7 +307,7 @@ pub fn Region.intersect(edit self, take other: Region, universe: [Side]) {
   pruned = PrunedRegion(mine, universe).region
   theirs = PrunedRegion(other, universe)
   index = theirs.index else return @add_intersections(pruned, theirs.region)
-  var overlaps = List<Int>()
+  var overlaps = List<Match>()
   for number in 0..pruned.count {
     invariant every point: [Coordinate] {
       @has(point) == (pruned.has_before(number, point) and theirs.region.has(point))
@@ -320,12 +320,14 @@ pub fn Region.intersect(edit self, take other: Region, universe: [Side]) {
   }
 }
 
-// The list has to have the number of each of the other's boxes that overlaps this one.
-fn Region.add_listed_intersections(edit self, sides: [Side], other: Region, numbers: [Int]) {
+// The list has to have each of the other's boxes that overlaps this one, stamped with its number.
+fn Region.add_listed_intersections(edit self, sides: [Side], other: Region, found: [Match]) {
   proved require sides.size == @field_count and other.field_count == @field_count
-  proved require every number in numbers { 0 <= number < other.count }
+  proved require every each in found { 0 <= each.stamp < other.count }
   proved require every at in 0..other.count {
-    if do_overlap(other.sides_of(at), sides) { numbers.has(at) }
+    if do_overlap(other.sides_of(at), sides) {
+      any each in found { each.stamp == at }
+    }
   }
 
   claim @field_count == old @field_count
@@ -333,15 +335,15 @@ fn Region.add_listed_intersections(edit self, sides: [Side], other: Region, numb
     @has(point) == ((old self).has(point) or (is_inside(point, sides) and other.has(point)))
   }
 
-  for at, number in numbers {
+  for at, each in found {
     invariant every point: [Coordinate] {
       @has(point)
         == ((old self).has(point)
           or (is_inside(point, sides)
-            and any done in 0..at { is_inside(point, other.sides_of(numbers[done])) }))
+            and any done in 0..at { is_inside(point, other.sides_of(found[done].stamp)) }))
     }
 
-    @add_intersection(sides, other.box(number))
+    @add_intersection(sides, other.box(each.stamp))
   }
 }
 

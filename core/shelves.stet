@@ -4,7 +4,7 @@ must only panic explicitly
 
 import ../messages { Seat }
 import ./box { Coordinate, Side, do_overlap, is_inside, shared_point_is_overlap }
-import ./box_index { BoxIndex, EntryId, Swept }
+import ./box_index { BoxIndex, EntryId, Match, Swept }
 import ./cutoff { Cutoff }
 import ./footprint { Footprint }
 
@@ -224,6 +224,19 @@ pub fn Shelves.newest_conflict(self, sides: [Side], is_write: Bool, cutoff: Cuto
     entry = (try writer).entry
     @writers.part_of_entry[entry]
   }
+}
+
+// Lists every part that conflicts with the box.
+pub fn Shelves.conflicts(self, sides: [Side], is_write: Bool) -> List<Part> {
+  require sides.size == @field_count
+
+  var found = List<Match>()
+  @writers.index.list_overlaps(sides, edit found)
+  written = found.map(each => @writers.part_of_entry[each.entry])
+  if not is_write { return written }
+
+  @readers.index.list_overlaps(sides, edit found)
+  written + found.map(each => @readers.part_of_entry[each.entry])
 }
 
 pub type SweptShelves { readers: Swept = Swept(), writers: Swept = Swept() }

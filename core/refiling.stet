@@ -1,0 +1,78 @@
+// Changes the boxes at a place in line, which is how the center sees a narrowing.
+
+part of center
+
+// Gives the request in a seat these boxes, or puts one there at an old place in line.
+fn Center.refile(
+  edit self,
+  seat: Seat,
+  number: Int,
+  footprint: Frozen<Footprint>,
+  take stage: Stage,
+) {
+  proved require seat < @requests.size and not @free_seats.has(seat) and number < @next_number
+  proved require @requests[seat].number is none or @requests[seat].number == number
+  claim @request(seat) is some((given, kept)) and given == number and identical(kept, footprint)
+  claim @keeps_others(old self, seat) and @keeps_stages(old self, seat)
+
+  if footprint.field_count() != @shelves.field_count { panic(wrong_schema) }
+  for box in 0..footprint.box_count() {
+    (sides, is_write) = (footprint.box(box), footprint.is_write(box))
+
+    // Whoever is in the way of such a box has taken this request into account already.
+    is_old =
+      @requests[seat].number is not none and @shelves.footprint(seat).has_container(sides, is_write)
+    if not is_old { @make_way_for(sides, is_write) }
+  }
+
+  @shelves.remove(seat)
+  @shelves.add(seat, number, footprint)
+  @last_revision += 1
+
+  edit request = @requests[seat]
+  if request.number is none { @request_count += 1 }
+  if request.wake.take() is some(wake) { wake.wake_all() }
+  request.number = number
+  request.revision = @last_revision
+  request.box_count = footprint.box_count()
+  request.cleared = if stage is :kept { footprint.box_count() } else { 0 }
+  request.blocker = none
+  request.errand = none
+  request.stage = stage
+}
+
+// Has each request that conflicts with the box search again from there.
+fn Center.make_way_for(edit self, sides: [Side], is_write: Bool) {
+  proved require sides.size == @shelves.field_count
+
+  for part in @shelves.conflicts(sides, is_write) {
+    edit request = @requests[part.seat]
+    if part.box < request.cleared { (request.cleared, request.blocker) = (part.box, none) }
+  }
+}
+
+// Returns false if the request has left, or has other boxes than it had at that revision.
+pub fn Center.is_unchanged(self, ticket: Ticket, revision: Int) -> Bool {
+  @has(ticket) and @requests[ticket.seat].revision == revision
+}
+
+// Takes in the first part of a grant that's in a stripe, at the same place in line.
+pub fn Center.take_over(edit self, grant_number: Int) -> Ticket {
+  first = (@grown.get(grant_number) else panic(not_growing)).first
+  if grant_number >= @next_number { panic("a grant has a number that was given out") }
+
+  seat = @unused_seat()
+  @refile(seat, grant_number, first, :kept)
+  Ticket { shard: center_id, seat, serial: grant_number }
+}
+
+// Leaves a grant with one part, at its first place in line. That changes nobody's order, since
+// whoever conflicts with a later part came after that as well.
+pub fn Center.narrow(edit self, first: Ticket, named: Frozen<Footprint>) {
+  edit grown = @grown.get(first.serial) else panic(not_growing)
+  grown.first = named
+  for ticket in replace(edit grown.kept, []) { @release(ticket) }
+
+  if not @has(first) { panic("a grant is moved to the center before it's narrowed") }
+  @refile(first.seat, first.serial, named, :kept)
+}
