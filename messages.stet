@@ -151,6 +151,8 @@ internal data Finding {
   unnumbered: Int?,
   // If nobody is seated, this is how many have been.
   empty_after: Int?,
+  // The stripe has at some time handed a grant over to the center.
+  has_handed_over: Bool,
   // How many requests were compared in full because their signatures didn't rule them out.
   comparison_count: Int,
 }

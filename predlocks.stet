@@ -7,7 +7,7 @@
 
 pub module
 
-part growing, shard
+part growing, narrowing, shard
 
 import tasks
 import ./core/arbiter { Growths, Place }

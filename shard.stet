@@ -121,6 +121,10 @@ internal fn Shard.mark_granted(edit self, _id: Int, ticket: Ticket) -> Bool {
   @stripe().mark_granted(ticket)
 }
 
+internal fn Shard.hand_over(edit self, _id: Int, ticket: Ticket) uses tasks {
+  @stripe().hand_over(ticket)
+}
+
 // The center
 
 fn Shard.center(self) -> edit Center {
@@ -195,6 +199,14 @@ internal fn Shard.keep_growth(edit self, _id: Int, grant_number: Int) {
   @center().keep_growth(grant_number)
 }
 
+internal fn Shard.take_over(edit self, _id: Int, grant_number: Int) -> Ticket uses tasks {
+  @center().take_over(grant_number)
+}
+
+internal fn Shard.narrow(edit self, _id: Int, first: Ticket, named: Frozen<Footprint>) uses tasks {
+  @center().narrow(first, named)
+}
+
 // Returns false if the id is another table's.
 internal fn Shard.release_growths(
   edit self,
@@ -219,7 +231,15 @@ internal fn Shard.has(self, _id: Int, key: Key) -> Bool {
   if @role is :stripe(stripe) { stripe.has(key.ticket) } else { @center().has(key.ticket) }
 }
 
-// Returns what will be woken when the request leaves, or none if it has left.
+internal fn Shard.is_unchanged(self, _id: Int, ticket: Ticket, revision: Int) -> Bool {
+  if @role is :stripe(stripe) {
+    stripe.has(ticket)
+  } else {
+    @center().is_unchanged(ticket, revision)
+  }
+}
+
+// Returns what will be woken when the request leaves or changes, or none if it has left.
 internal fn Shard.watch(edit self, _id: Int, ticket: Ticket) -> tasks.Notify? uses tasks {
   if edit @role is :stripe(stripe) { stripe.watch(ticket) } else { @center().watch(ticket) }
 }

@@ -11,9 +11,11 @@
 // The table is in shards, so that threads seldom wait for each other. A product whose keys all fall
 // in one stripe is kept there, and anything else in the center. A request has to look in the
 // center, and in each stripe that it has records in. It can do that one shard at a time, because a
-// request is in its shard before it gets its number, and earlier requests only ever leave.
+// request is in its shard before it gets its number, and earlier requests only ever leave or
+// shrink. But a grant that's narrowed moves from its stripe to the center, so a search that may
+// have missed it in both places asks the center again.
 
-part growth, verdict
+part growth, narrowing, verdict
 
 import tasks
 import ../messages {
@@ -30,7 +32,7 @@ import ./product { Product }
 import ./record { Record }
 import ./rivals { Rivals }
 import ./schema { Mismatch, Schema }
-import ./scope { Scope, Setup }
+import ./scope { Denial, Scope, Setup }
 import ./signature { Layout, Probe, stripe_count }
 
 // How many of a request's boxes a stripe is asked about at once.
@@ -198,15 +200,19 @@ pub fn Place.sample(self, obstacle: Obstacle) -> Record {
   @scope.setup.schema.record_at(obstacle.point)
 }
 
-// Sleeps until each blocker in turn has left. If a sleep is cut short, returns what's in the way.
+// Sleeps until each blocker in turn has left or changed. If a sleep is cut short, returns what's in
+// the way.
 pub fn Place.wait_for_turn(self) -> Obstacle? {
   claim if result is none { was_seen_granted(@key.ticket) }
 
   loop {
-    blocker = Key { ..@key, ticket: (try @obstacle()).blocker }
-    shard = blocker.ticket.shard
-    wake = Locks.watch(shard, blocker.ticket) else continue
-    if not wake.wait_until(forever, () => not Locks.has(shard, blocker)) { return @obstacle() }
+    Obstacle { blocker, blocker_revision, .. } = try @obstacle()
+    wake = Locks.watch(blocker.shard, blocker) else continue
+    has_changed = wake.wait_until(
+      forever,
+      () => not Locks.is_unchanged(blocker.shard, blocker, blocker_revision),
+    )
+    if not has_changed { return @obstacle() }
   }
 }
 
@@ -257,6 +263,7 @@ fn look_from_stripe(setup: Setup, ticket: Ticket, number: Int, standing: Standin
   }
 
   search.run(setup, footprint)
+  search.look_for_moved(footprint)
   if take search.best is some(obstacle) { return :blocked(obstacle) }
   if Locks.mark_granted(ticket.shard, ticket) { :granted } else { :gone }
 }
@@ -307,6 +314,7 @@ fn look_from_center(setup: Setup, ticket: Ticket, take inspection: Inspection) -
       return :gone
     }
 
+    search.look_for_moved(errand.footprint)
     best = take search.best
   }
 
@@ -381,7 +389,20 @@ spec fn are_cleared(
 }
 
 // A search of some stripes for what's in a request's way. It drops those that it finds empty.
-type Search { cutoff: Cutoff, stripes: u64, cleared: Size, best: Obstacle? }
+type Search {
+  cutoff: Cutoff,
+  stripes: u64,
+  cleared: Size,
+  best: Obstacle?,
+  // One of the stripes has handed a grant over to the center, perhaps since that was asked.
+  may_have_missed: Bool = false,
+}
+
+// Call this after the stripes have been asked.
+fn Search.look_for_moved(edit self, footprint: Footprint) {
+  if @best is not none or not @may_have_missed { return }
+  @best = Locks.search_center(center_id, Query { footprint, cutoff: @cutoff, probes: [] })
+}
 
 spec fn Search.passes(self, box: Int) -> Bool { not (@best is some(best) and best.box <= box) }
 
@@ -522,5 +543,6 @@ fn Search.ask(edit self, stripe: StripeId, query: Query) {
     @stripes &= ~(u64(1) << stripe)
   }
 
+  if finding.has_handed_over { @may_have_missed = true }
   if take finding.obstacle is some(found) { @consider(found) }
 }

@@ -109,6 +109,14 @@ fn Holding.pieces_with_new_points(self, pieces: Region, is_write: Bool) -> Regio
   kept
 }
 
+// Returns a point that the footprint has more strongly than the grant, and whether it writes that.
+pub fn Holding.new_point_in(self, footprint: Footprint) -> (List<Coordinate>, Bool)? {
+  proved require footprint.field_count() == @schema.universe.size
+
+  if @new_point(footprint.writes.region, is_write: true) is some(point) { return (point, true) }
+  (try @new_point(footprint.reads.region, is_write: false), false)
+}
+
 // Returns true if the grant doesn't hold the point as strongly as that box of the growth asks.
 pub fn Holding.is_new_in(self, growth: Footprint, box: Size, point: [Coordinate]) -> Bool {
   require point.size == @held.field_count()

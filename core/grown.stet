@@ -31,7 +31,7 @@ type Grown {
   refusal: List<Link>? = none,
 }
 
-const not_growing = "a grant starts growing before its first growth"
+const not_growing = "a grant starts growing before its first growth or narrowing"
 
 pub fn Center.start_growing(edit self, grant_number: Int, take first: Frozen<Footprint>) {
   claim identical(self, Center { ..old self, grown: @grown })

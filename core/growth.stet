@@ -56,7 +56,7 @@ fn leave_with_growths(table_id: tasks.Notify, grant_number: Int) {
   if not Locks.release_growths(center_id, table_id, grant_number) { panic(wrong_table) }
 }
 
-// Call this once, before a granted request's first growth.
+// Call this once, before a granted request's first growth or narrowing.
 pub fn Place.start_growing(edit self) -> Growths {
   claim @scope.is_same_as(old @scope)
 

@@ -104,6 +104,15 @@ pub fn Scope.add(edit self, footprint: Footprint, locks: ProofOnly<List<Lock>>) 
   @locks = proof_only(@locks + locks)
 }
 
+// Keeps just the locks that the footprint was made from.
+pub fn Scope.narrow(edit self, take footprint: Footprint, locks: ProofOnly<List<Lock>>) {
+  proved require footprint.is_of(locks, @setup.schema)
+  claim @locks == locks and identical(@setup, old @setup)
+
+  @shape = :growing(Box.of(footprint))
+  @locks = locks
+}
+
 // The record is a possible one, and matches the condition of a lock that's strong enough.
 pub spec fn Scope.allows(self, record: Record, for_writing: Bool) -> Bool {
   @setup.schema.is_possible(record) and is_locked(@locks, record, for_writing)

@@ -85,6 +85,8 @@ pub type Stripe {
   unnumbered: Seat? = none,
   // How many comparisons searches have reported in this spell.
   comparison_count: Int = 0,
+  // A grant has left here for the center.
+  has_handed_over: Bool = false,
   // If there are any, they have every request that has a number.
   shelves: Box<Shelves>? = none,
 }
@@ -464,6 +466,7 @@ pub simd fn Stripe.search(self, query: Query) -> Finding {
     obstacle,
     unnumbered: @unnumbered_serial(),
     empty_after: if @end_of_taken() == 0 { @last_serial } else { none },
+    has_handed_over: @has_handed_over,
     comparison_count,
   }
 }
@@ -702,4 +705,12 @@ pub fn Stripe.release(edit self, ticket: Ticket) {
   if edit @shelves is some(shelves) { shelves.remove(seat) }
 
   if not @wakes.is_empty() and @wakes.swap_remove(seat) is some(wake) { wake.wake_all() }
+}
+
+// Lets go of a grant that the center has taken over.
+pub fn Stripe.hand_over(edit self, ticket: Ticket) {
+  claim @keeps_others(old self, ticket.seat) and @has_handed_over
+
+  @release(ticket)
+  @has_handed_over = true
 }

@@ -9,7 +9,7 @@ import ./arbiter { number_for_another }
 import ./signature { Layout }
 
 // Every request that conflicts with an asker and is within its cutoff is listed for some asker,
-// unless it leaves meanwhile. One that has several boxes may come up for each.
+// unless it leaves or shrinks meanwhile. One that has several boxes may come up for each.
 pub fn obstacles(layout: Layout, askers: [Entry]) -> List<Listed> {
   probes = askers.map(asker => {
     List.filled_by(asker.footprint.box_count(), box => layout.probe(asker.footprint, box))
@@ -21,16 +21,17 @@ pub fn obstacles(layout: Layout, askers: [Entry]) -> List<Listed> {
     for probe in probes[at] { left |= probe.stripes }
   }
 
-  var found = Locks.sweep_center(center_id, queries)
+  var in_stripes = List<Listed>()
   left &= Locks.used_stripes(center_id)
   while left != 0 {
     stripe = left.trailing_zeros()
 
     // That arrival may have been given an earlier number than an asker. Any after it can't be.
     if Locks.unnumbered(stripe) is some(serial) { number_for_another(stripe, serial) }
-    found.append(Locks.sweep_stripe(stripe, queries))
+    in_stripes.append(Locks.sweep_stripe(stripe, queries))
     left &= left - 1
   }
 
-  found
+  // The center is asked last, since a grant may move there from its stripe.
+  Locks.sweep_center(center_id, queries) + in_stripes
 }

@@ -1,6 +1,6 @@
 // Shorthand for tests on a table whose only field is the day.
 
-import predlocks { Field, Grant, Growth, Lock, Record, Schema, Wait }
+import predlocks { Conflict, Field, Grant, Growth, Lock, Record, Schema, Wait }
 
 pub fn schema() -> Schema { Schema([Field { name: "day", domain: :range(1, 365) }]) }
 
@@ -13,6 +13,14 @@ pub fn writing(first: Int, last: Int) -> Lock { :writing(:between("day", first, 
 pub fn hold(lock: Lock) -> Grant { predlocks.acquire([lock], 0s) }
 
 pub fn is_free(lock: Lock) -> Bool { predlocks.request([lock]) is :granted(_) }
+
+pub fn holds(blocker: Int, number: Int) -> Conflict {
+  Conflict { blocker, is_blocker_waiting: false, sample: day(number) }
+}
+
+pub fn is_ahead(blocker: Int, number: Int) -> Conflict {
+  Conflict { blocker, is_blocker_waiting: true, sample: day(number) }
+}
 
 pub fn expect_wait(locks: [Lock]) -> Wait {
   :waiting(wait) = predlocks.request(locks) else panic("it should have had to wait")

@@ -1,16 +1,8 @@
-import predlocks {
-  AlreadyGrowing, Conflict, Denial, GaveUp, Grant, Lock, LockTable, Locks, Mismatch,
-}
+import predlocks { AlreadyGrowing, Denial, GaveUp, Grant, Lock, LockTable, Locks, Mismatch }
 import sim
 import tasks
-import ./calendar { day, expect_growth_to_wait, expect_wait, hold, is_free, reading, writing }
-
-fn holds(blocker: Int, number: Int) -> Conflict {
-  Conflict { blocker, is_blocker_waiting: false, sample: day(number) }
-}
-
-fn is_ahead(blocker: Int, number: Int) -> Conflict {
-  Conflict { blocker, is_blocker_waiting: true, sample: day(number) }
+import ./calendar {
+  day, expect_growth_to_wait, expect_wait, hold, holds, is_ahead, is_free, reading, writing,
 }
 
 with Locks = LockTable(calendar.schema())

@@ -1,0 +1,11 @@
+// Giving back part of a grant, which is called a narrowing.
+
+part of predlocks
+
+// Keeps just these locks, and gives the rest back. It never waits. It fails with a Denial if they
+// cover a record that the grant doesn't hold as strongly. If it fails, the grant is as it was.
+pub fn Grant.narrow(edit self, locks: [Lock]) fails Mismatch | Denial | AlreadyGrowing
+    uses Locks, tasks {
+  if @growths is none { @growths = @place.start_growing() }
+  @place.narrow(locks)
+}

@@ -1,0 +1,175 @@
+import predlocks {
+  Condition, Conflict, Denial, Field, Grant, Lock, LockTable, Locks, Mismatch, Record, Schema, Wait,
+}
+import sim
+import tasks
+import ./calendar {
+  day, expect_growth_to_wait, expect_wait, hold, holds, is_ahead, is_free, reading, writing,
+}
+
+fn expect_grant(take wait: Wait) -> Grant { wait.until_granted(0s) }
+
+fn expect_still_waiting(take wait: Wait, conflict: Conflict) -> Wait {
+  :waiting(still) = wait.poll() else panic("it should still have had to wait")
+  expect still.conflict == conflict
+  still
+}
+
+with Locks = LockTable(calendar.schema())
+
+test "those who waited only for what's given back go on" {
+  var a = hold(writing(182, 212))
+  b = expect_wait([writing(185, 185)])
+  var c = expect_wait([reading(189, 190)])
+  a.narrow([writing(190, 190)])
+  _b = expect_grant(b)
+  c = expect_still_waiting(c, holds(1, 190))
+  expect a.check_write(day(190)) succeeds
+  expect a.check_read(day(185)) fails Denial.cannot_read(day(185))
+  expect a.number() == 1
+
+  a.release()
+  expect c.poll() is :granted(_)
+}
+
+test "narrowing to a read lets readers in, but not past a writer" {
+  var a = hold(writing(1, 9))
+  b = expect_wait([reading(5, 5)])
+  var c = expect_wait([writing(5, 5)])
+  d = expect_wait([reading(5, 5)])
+  a.narrow([reading(1, 9)])
+  reader = expect_grant(b)
+  c = expect_still_waiting(c, holds(reader.number(), 5))
+  _d = expect_still_waiting(d, is_ahead(c.number(), 5))
+  expect a.check_read(day(5)) succeeds
+  expect a.check_write(day(5)) fails Denial.cannot_write(day(5))
+
+  reader.release()
+  _c = expect_still_waiting(c, holds(1, 5))
+}
+
+test "locks that came from growths are narrowed like the first ones" {
+  var a = hold(reading(1, 9))
+  a.grow([writing(5, 5)], 0s)
+  a.grow([writing(20, 20)], 0s)
+  b = expect_wait([reading(20, 20)])
+  c = expect_wait([reading(5, 5)])
+  a.narrow([writing(20, 20)])
+  reader = expect_grant(c)
+  _b = expect_still_waiting(b, holds(1, 20))
+  expect a.check_update(day(5), day(20)) fails Denial.cannot_change_from(day(5))
+  expect expect_growth_to_wait(edit a, [writing(5, 5)]).conflict == holds(reader.number(), 5)
+}
+
+test "two readers that narrow let each other's growths in" {
+  var a = hold(reading(1, 9)), b = hold(reading(1, 9))
+  first = expect_growth_to_wait(edit a, [writing(3, 3)])
+  b.narrow([reading(7, 7)])
+  expect first.poll(edit a) is :granted
+
+  second = expect_growth_to_wait(edit b, [writing(7, 7)])
+  expect second.conflict == holds(1, 7)
+  a.narrow([writing(3, 3)])
+  expect second.poll(edit b) is :granted
+}
+
+test "an unknown field changes nothing, and a grant with no locks can still grow" {
+  var a = hold(writing(1, 9)), b = expect_wait([reading(5, 5)])
+  week = Lock.reading(:exactly("week", 1))
+  expect a.narrow([writing(1, 1), week]) fails Mismatch.unknown_field("week")
+  expect a.check_write(day(5)) succeeds
+  b = expect_still_waiting(b, holds(1, 5))
+
+  a.narrow([])
+  _b = expect_grant(b)
+  expect a.check_read(day(1)) fails Denial.cannot_read(day(1))
+  expect a.request_growth([writing(30, 30)]) is :granted
+  expect expect_wait([reading(30, 30)]).conflict == holds(1, 30)
+}
+
+test "a narrowing can't name what the grant doesn't hold as strongly" {
+  var a = hold(reading(1, 9))
+  a.grow([writing(10, 12)], 0s)
+  b = expect_wait([writing(1, 1)])
+  expect a.narrow([reading(5, 13)]) fails Denial.cannot_read(day(13))
+  expect a.narrow([writing(9, 12)]) fails Denial.cannot_write(day(9))
+  expect a.check_read(day(1)) succeeds and is_free(writing(13, 13))
+  _b = expect_still_waiting(b, holds(1, 1))
+
+  // One lock may span several of the grant's, and days that can't exist aren't asked for.
+  a.narrow([reading(-5, 12), writing(400, 500)])
+  expect is_free(reading(2, 365)) and not is_free(writing(12, 12))
+  expect a.narrow([writing(12, 12)]) fails Denial.cannot_write(day(12))
+}
+
+fn stay(first: Int, last: Int, kinds: List<Text>) -> Condition {
+  :all_of([:between("day", first, last), :one_of("kind", kinds)])
+}
+
+test "a narrowing wakes a thread that's blocked on what it gives back" {
+  schema = Schema([
+    Field { name: "day", domain: :range(1, 365) },
+    Field { name: "kind", domain: :categories(["city", "beach", "ski"]) },
+  ])
+
+  // A grant on one day is kept in a stripe.
+  (first, last, read_day) = each((182, 212, 200), (190, 190, 190))
+  with Locks = LockTable(schema) {
+    start = Clock.monotonic()
+    tasks.each_index(2, task => {
+      if task == 1 {
+        _ = tasks.sleep(1s)
+        _b = predlocks.acquire([:writing(stay(190, 190, ["beach"]))])
+        expect Clock.monotonic() - start == 3s
+        return
+      }
+
+      var a = hold(writing(first, last))
+      _ = tasks.sleep(2s)
+      expect a.narrow([:writing(stay(first, last, ["spa"]))]) fails Mismatch
+      a.narrow([:writing(stay(first, last, ["city", "ski", "beach"]))])
+      _ = tasks.sleep(1s)
+      a.narrow([:writing(stay(first, last, ["city", "ski"]))])
+      _ = tasks.sleep(1s)
+      sample = Record([("day", :number(read_day)), ("kind", :category("city"))])
+      expect expect_wait([reading(read_day, read_day)]).conflict
+        == Conflict { blocker: 1, is_blocker_waiting: false, sample }
+    })
+  }
+}
+
+test "a grant in a stripe keeps its waiters, in that stripe and in the center" {
+  var a = hold(writing(5, 5))
+  near = expect_wait([reading(5, 5)])
+  wide = if each(false, true) { expect_wait([reading(1, 9)]) } else { none }
+  a.narrow([writing(5, 5)])
+  still = expect_still_waiting(near, holds(1, 5))
+  if take wide is some(wait) { _ = expect_still_waiting(wait, holds(1, 5)) }
+
+  a.release()
+  expect_grant(still).release()
+  expect is_free(writing(1, 365))
+}
+
+fn narrow_in_the_wrong_table() {
+  with Locks = LockTable(calendar.schema()) {
+    var a = hold(writing(1, 1))
+    with Locks = LockTable(calendar.schema()) { a.narrow([]) }
+  }
+}
+
+test "narrowing under another table panics" {
+  sim.allow_panics(1)
+  expect tasks.isolated(narrow_in_the_wrong_table) fails tasks.StopReport { .. }
+}
+
+test "a panic frees what a narrowing left" {
+  sim.allow_panics(1)
+  expect tasks.isolated(() => {
+    var a = hold(writing(1, 1))
+    a.narrow([reading(1, 1)])
+    if not is_free(writing(1, 1)) { panic("a bug in the caller") }
+  }) fails tasks.StopReport { .. }
+
+  expect is_free(writing(1, 365))
+}
