@@ -174,8 +174,18 @@ internal fn Shard.start_growing(edit self, _id: Int, grant_number: Int, first: F
   @center().start_growing(grant_number, first)
 }
 
-internal fn Shard.add_growth(edit self, _id: Int, grant_number: Int, offer: Errand) -> Ticket {
-  @center().add_growth(grant_number, offer)
+internal fn Shard.add_growth(
+  edit self,
+  _id: Int,
+  grant_number: Int,
+  offer: Errand,
+  asked: Frozen<Footprint>,
+) -> Ticket {
+  @center().add_growth(grant_number, offer, asked)
+}
+
+internal fn Shard.asked_for(self, _id: Int, grant_number: Int) -> (Ticket, Frozen<Footprint>)? {
+  @center().asked_for(grant_number)
 }
 
 internal fn Shard.waiting_growth(self, _id: Int, grant_number: Int) -> Ticket? {

@@ -404,7 +404,12 @@ test "a stalled thread is part of a circle if it has its number, and otherwise c
 fn stall_growth(edit grant: predlocks.Grant, lock: Lock) {
   _ = grant.request_growth([])
   footprint = Frozen.of(Footprint(wide_world.schema(), [lock]))
-  _ = Locks.add_growth(center_id, grant.number(), Errand { footprint, stripes: u64.max_value() })
+  _ = Locks.add_growth(
+    center_id,
+    grant.number(),
+    Errand { footprint, stripes: u64.max_value() },
+    footprint,
+  )
 }
 
 test "nobody is told of a growth that's going to be refused, even if its thread stalls" {

@@ -188,10 +188,8 @@ test "a stripe is forgotten only if nobody has arrived since it was found empty"
 }
 
 fn Center.offer_growth(edit self, grant: Ticket, lock: Lock) -> Ticket {
-  @add_growth(grant.serial, Errand {
-    footprint: Frozen.of(Footprint(calendar(), [lock])),
-    stripes: 0,
-  })
+  footprint = Frozen.of(Footprint(calendar(), [lock]))
+  @add_growth(grant.serial, Errand { footprint, stripes: 0 }, footprint)
 }
 
 fn Center.grow(edit self, grant: Ticket, lock: Lock) -> Ticket {

@@ -154,6 +154,17 @@ pub fn Holding.new_conflict(self, growth: Footprint, other: Footprint) -> List<C
     else @new_shared_point(growth.reads.region, other.writes.region, is_write: false)
 }
 
+// Returns true if the grant had some of what a growth asks for, and no longer has it as strongly.
+pub fn Holding.has_lost_some_of(self, asked: Footprint, had: Footprint) -> Bool {
+  require asked.field_count() == @schema.universe.size
+  require had.field_count() == @schema.universe.size
+
+  lost = @new_shared_point(asked.writes.region, had.writes.region, is_write: true)
+    else @new_shared_point(asked.reads.region, had.writes.region, is_write: false)
+    else @new_shared_point(asked.reads.region, had.reads.region, is_write: false)
+  lost is not none
+}
+
 fn Holding.new_shared_point(
   self,
   mine: Region,

@@ -27,6 +27,8 @@ type Grown {
   kept: List<Ticket> = [],
   // The growth that the holder hasn't been told is granted. It may have left.
   waiting: Ticket? = none,
+  // All that it asked for, of which its boxes have only what's new.
+  asked: Frozen<Footprint>? = none,
   // Why the last growth was refused, until the holder asks.
   refusal: List<Link>? = none,
 }
@@ -40,7 +42,12 @@ pub fn Center.start_growing(edit self, grant_number: Int, take first: Frozen<Foo
 }
 
 // Puts a growth in line, as add does a request.
-pub fn Center.add_growth(edit self, grant_number: Int, offer: Errand) -> Ticket {
+pub fn Center.add_growth(
+  edit self,
+  grant_number: Int,
+  offer: Errand,
+  asked: Frozen<Footprint>,
+) -> Ticket {
   claim @is_added(old self, offer, result)
 
   ticket = @put_in_line(offer)
@@ -48,12 +55,18 @@ pub fn Center.add_growth(edit self, grant_number: Int, offer: Errand) -> Ticket 
   @requests[ticket.seat].stage = :undecided
   edit grown = @grown.get(grant_number) else panic(not_growing)
   grown.waiting = ticket
+  grown.asked = asked
   ticket
 }
 
 pub fn Center.waiting_growth(self, grant_number: Int) -> Ticket? {
   ticket = try (try @grown.get(grant_number)).waiting
   if @has(ticket) { ticket } else { none }
+}
+
+// Returns the waiting growth, and all that it asked for.
+pub fn Center.asked_for(self, grant_number: Int) -> (Ticket, Frozen<Footprint>)? {
+  (try @waiting_growth(grant_number), try (try @grown.get(grant_number)).asked)
 }
 
 // The place in line and the boxes of each part that a grant holds. It has none once it's released.
@@ -100,6 +113,7 @@ pub fn Center.keep_growth(edit self, grant_number: Int) {
   @move_on(ticket, :kept)
   edit grown = @grown.get(grant_number) else panic(not_growing)
   grown.waiting = none
+  grown.asked = none
   grown.kept.push(ticket)
 }
 

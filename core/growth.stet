@@ -93,7 +93,7 @@ pub fn Place.grow(edit self, locks: [Lock]) -> (Place, Obstacle)?
     footprint: Frozen.of(trimmed),
   }
 
-  ticket = Locks.add_growth(center_id, @number, errand)
+  ticket = Locks.add_growth(center_id, @number, errand, asked)
   growth = Place { key: Key { ..@key, ticket }, scope, number: @number }
   decide(setup, @scope.held(), @number, ticket)
   if Locks.take_refusal(center_id, @number) is some(links) {

@@ -13,7 +13,11 @@ pub fn Place.narrow(edit self, locks: [Lock]) fails Mismatch | Denial | AlreadyG
     fail if is_write { Denial.cannot_write(sample) } else { Denial.cannot_read(sample) }
   }
 
-  if Locks.waiting_growth(center_id, @number) is not none { fail AlreadyGrowing {} }
+  if Locks.asked_for(center_id, @number) is some((_, asked))
+      and Holding { schema: setup.schema, held: named }.has_lost_some_of(asked, @scope.held()) {
+    fail AlreadyGrowing {}
+  }
+
   @move_to_center()
   Locks.narrow(center_id, @key.ticket, named)
   @scope.narrow(named, proof_only(locks))

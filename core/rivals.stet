@@ -16,7 +16,8 @@ pub data Rivals {
 }
 
 pub fn Rivals.new(layout: Layout, holding: Holding, grant_number: Int, growth: Entry) -> Rivals {
-  var rivals = Rivals { blockers: [], excused: Set() }, seen = Set<Int>()
+  // A narrowing may later move any of the grant's boxes to its first part.
+  var rivals = Rivals { blockers: [], excused: Set.of([grant_number]) }, seen = Set<Int>()
   for Listed { obstacle: found, .. } in sweep.obstacles(layout, [growth]) {
     if not seen.add(found.blocker_number) { continue }
     if found.grant_number == grant_number {

@@ -1,5 +1,6 @@
 import predlocks {
-  Condition, Conflict, Denial, Field, Grant, Lock, LockTable, Locks, Mismatch, Record, Schema, Wait,
+  Condition, Conflict, Deadlock, Denial, Field, Grant, Lock, LockTable, Locks, Mismatch, Record,
+  Schema, Wait,
 }
 import sim
 import tasks
@@ -71,6 +72,36 @@ test "two readers that narrow let each other's growths in" {
   expect second.conflict == holds(1, 7)
   a.narrow([writing(3, 3)])
   expect second.poll(edit b) is :granted
+}
+
+test "a growth that's waiting keeps its place, and a deadlock goes by what's left" {
+  var a = hold(writing(1, 9))
+  b = hold(writing(20, 20))
+  growth = expect_growth_to_wait(edit a, [writing(20, 20)])
+  c = expect_wait([reading(20, 20)])
+  wait = expect_wait([writing(9, 9)])
+  a.narrow([writing(1, 1)])
+  var d = expect_grant(wait)
+  _behind = expect_growth_to_wait(edit d, [writing(20, 20)])
+
+  b.release()
+  expect growth.poll(edit a) is :granted
+  _c = expect_still_waiting(c, holds(1, 20))
+  expect a.check_update(day(1), day(20)) succeeds
+  expect a.check_write(day(9)) fails Denial.cannot_write(day(9))
+  expect a.request_growth([writing(9, 9)]) fails Deadlock { .. }
+}
+
+test "a growth doesn't come to wait for what its own grant is narrowed to" {
+  var a = hold(reading(1, 1))
+  a.grow([reading(5, 5)], 0s)
+  b = hold(reading(5, 5))
+  _waits_for_a = expect_wait([writing(1, 1)])
+  growth = expect_growth_to_wait(edit a, [writing(5, 5)])
+  expect a.narrow([writing(5, 5)]) fails Denial.cannot_write(day(5))
+  a.narrow([reading(5, 5)])
+  b.release()
+  expect growth.poll(edit a) is :granted
 }
 
 test "an unknown field changes nothing, and a grant with no locks can still grow" {
