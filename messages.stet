@@ -102,6 +102,8 @@ internal data Entry {
   cutoff: Cutoff,
   // It's a growth that may yet be refused.
   is_undecided: Bool = false,
+  // For a growth, this says when it arrived or was last renewed.
+  revision: Int = 0,
 }
 
 // What's in the way of one of several queries, which is given by its place in their list.
@@ -113,8 +115,17 @@ internal data Link { waiter: Int, blocker: Int, point: List<Coordinate> }
 // A growth either stays in line, and excuses the requests with these numbers, or closes a circle.
 internal type Verdict = admitted(Frozen<Set<Int>>) | refused(List<Link>)
 
+// New boxes and excuses for a waiting growth whose grant is being narrowed. They close no circle
+// unless one of the grants that the search reached has a growth whose revision is past the horizon.
+internal data Renewal {
+  errand: Errand,
+  excused: Frozen<Set<Int>>,
+  horizon: Int,
+  reached: List<Int>,
+}
+
 // What the center knows of one of its requests. It's granted if the first two are none.
-internal data Inspection { obstacle: Obstacle?, errand: Errand?, cutoff: Cutoff }
+internal data Inspection { obstacle: Obstacle?, errand: Errand?, cutoff: Cutoff, revision: Int }
 
 internal type Admission =
   | seated(Ticket)

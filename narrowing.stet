@@ -3,9 +3,9 @@
 part of predlocks
 
 // Keeps just these locks, and gives the rest back. It never waits. It fails with a Denial if they
-// cover a record that the grant doesn't hold as strongly. If it fails, the grant is as it was.
-pub fn Grant.narrow(edit self, locks: [Lock]) fails Mismatch | Denial | AlreadyGrowing
-    uses Locks, tasks {
+// cover a record that the grant doesn't hold as strongly, and with Deadlock if its waiting growth
+// would then wait for those who wait for this grant. If it fails, the grant is as it was.
+pub fn Grant.narrow(edit self, locks: [Lock]) fails Mismatch | Denial | Deadlock uses Locks, tasks {
   if @growths is none { @growths = @place.start_growing() }
   @place.narrow(locks)
 }

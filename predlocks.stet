@@ -21,7 +21,7 @@ import ./core/scope as scopes { Scope, Setup }
 import ./core/stripe { Stripe }
 import ./messages {
   Admission, Entry, Errand, Finding, Inspection, Key, Link, Listed, Numbering, Obstacle, Plan,
-  Query, Route, Standing, StripeId, Ticket, Verdict, center_id,
+  Query, Renewal, Route, Standing, StripeId, Ticket, Verdict, center_id,
 }
 import ./core/box
 import ./core/region

@@ -164,10 +164,11 @@ internal fn Shard.advance(
   edit self,
   _id: Int,
   ticket: Ticket,
+  revision: Int,
   stripes: u64,
   cleared: Size,
 ) -> Bool {
-  @center().advance(ticket, stripes, cleared)
+  @center().advance(ticket, revision, stripes, cleared)
 }
 
 internal fn Shard.start_growing(edit self, _id: Int, grant_number: Int, first: Frozen<Footprint>) {
@@ -215,6 +216,18 @@ internal fn Shard.take_over(edit self, _id: Int, grant_number: Int) -> Ticket us
 
 internal fn Shard.narrow(edit self, _id: Int, first: Ticket, named: Frozen<Footprint>) uses tasks {
   @center().narrow(first, named)
+}
+
+internal fn Shard.last_revision(self, _id: Int) -> Int { @center().last_revision }
+
+internal fn Shard.narrow_and_renew(
+  edit self,
+  _id: Int,
+  first: Ticket,
+  named: Frozen<Footprint>,
+  renewal: Renewal,
+) -> Bool uses tasks {
+  @center().narrow_and_renew(first, named, renewal)
 }
 
 // Returns false if the id is another table's.

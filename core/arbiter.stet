@@ -19,12 +19,12 @@ part growth, narrowing, verdict
 
 import tasks
 import ../messages {
-  Errand, Inspection, Key, Link, Obstacle, Plan, Query, StripeId, Standing, Ticket, center_id,
-  reference_id,
+  Entry, Errand, Inspection, Key, Link, Obstacle, Plan, Query, Renewal, StripeId, Standing, Ticket,
+  center_id, reference_id,
 }
 import ../predlocks { Locks }
 import ./box { Coordinate, is_inside }
-import ./circle
+import ./circle { Prospect }
 import ./cutoff { Cutoff }
 import ./difference { Holding }
 import ./footprint { Footprint, Lock }
@@ -282,7 +282,7 @@ fn look_from_center(setup: Setup, ticket: Ticket, take inspection: Inspection) -
   }
 
   // The center is told to forget only what has been searched.
-  claim before Locks.advance(_, _, stripes, cleared) {
+  claim before Locks.advance(_, _, _, stripes, cleared) {
     (old inspection).errand is some(errand)
       and are_cleared(
         setup.layout,
@@ -310,7 +310,10 @@ fn look_from_center(setup: Setup, ticket: Ticket, take inspection: Inspection) -
 
     search.run(setup, errand.footprint)
     has_learned = search.cleared > errand.cleared or search.stripes != errand.stripes
-    if has_learned and not Locks.advance(center_id, ticket, search.stripes, search.cleared) {
+    if has_learned
+        and not Locks.advance(
+          center_id, ticket, inspection.revision, search.stripes, search.cleared,
+        ) {
       return :gone
     }
 

@@ -10,8 +10,8 @@ must only panic explicitly
 
 import tasks
 import ../messages {
-  Entry, Errand, Inspection, Link, Listed, Numbering, Obstacle, Query, Seat, StripeId, Ticket,
-  Verdict, center_id,
+  Entry, Errand, Inspection, Link, Listed, Numbering, Obstacle, Query, Renewal, Seat, StripeId,
+  Ticket, Verdict, center_id,
 }
 import ./box { Coordinate, Side, is_inside }
 import ./cutoff { Cutoff }
@@ -29,7 +29,7 @@ type Request {
   number: Int? = none,
   // If it's a growth, this is the number of its grant.
   grant_number: Int? = none,
-  // This goes up whenever the request is given other boxes.
+  // A growth takes the center's next revision, as does any request that's given other boxes.
   revision: Int = 0,
   box_count: Size = 0,
   // The boxes before this one have no earlier conflict here. They need another search only if an
@@ -47,7 +47,7 @@ data Issued { serial: Int = 0, number: Int = 0 }
 
 pub type Center {
   next_number: Int = 1,
-  last_revision: Int = 0,
+  pub readonly last_revision: Int = 0,
   request_count: Size = 0,
   // This has a bit for each stripe that may have a request with a number.
   pub readonly used_stripes: u64 = 0,
@@ -192,7 +192,19 @@ pub fn Center.add(edit self, offer: Errand) -> (Ticket, Inspection) {
 
   ticket = @put_in_line(offer)
   obstacle = @obstacle(ticket)
-  (ticket, Inspection { obstacle, errand: @requests[ticket.seat].errand, cutoff: @cutoff(ticket) })
+  (ticket, @inspection(ticket, obstacle))
+}
+
+inline fn Center.inspection(self, ticket: Ticket, take obstacle: Obstacle?) -> Inspection {
+  proved require @has(ticket)
+
+  request = @requests[ticket.seat]
+  Inspection {
+    obstacle,
+    errand: request.errand,
+    cutoff: @cutoff(ticket),
+    revision: request.revision,
+  }
 }
 
 fn Center.put_in_line(edit self, offer: Errand) -> Ticket {
@@ -321,6 +333,7 @@ pub fn Center.look_up(self, ticket: Ticket) -> Entry? {
     footprint: @shelves.shared_footprint(ticket.seat),
     cutoff: @cutoff(ticket),
     is_undecided: @requests[ticket.seat].stage is :undecided,
+    revision: @requests[ticket.seat].revision,
   }
 }
 
@@ -347,15 +360,24 @@ pub fn Center.inspect(edit self, ticket: Ticket) -> Inspection? {
 
   if not @has(ticket) { return none }
   obstacle = @obstacle(ticket)
-  Inspection { obstacle, errand: @requests[ticket.seat].errand, cutoff: @cutoff(ticket) }
+  @inspection(ticket, obstacle)
 }
 
-// Notes how far a search of the stripes got. Returns false if the request has left.
-pub fn Center.advance(edit self, ticket: Ticket, stripes: u64, cleared: Size) -> Bool {
+// Notes how far a search of the stripes got, unless that was for other boxes than the request has
+// now. Returns false if it has left.
+pub fn Center.advance(
+  edit self,
+  ticket: Ticket,
+  revision: Int,
+  stripes: u64,
+  cleared: Size,
+) -> Bool {
   claim identical(@shelves, old @shelves) and @keeps_stages(old self, -1)
 
   // The errand loses only what the search has dealt with.
-  claim if result and (old self).requests[ticket.seat].errand is some(was) {
+  claim if not (old self).is_unchanged(ticket, revision) { identical(self, old self) }
+  claim if (old self).is_unchanged(ticket, revision)
+      and (old self).requests[ticket.seat].errand is some(was) {
     if @requests[ticket.seat].errand is some(now) {
       identical(now, Errand {
         ..was,
@@ -368,7 +390,7 @@ pub fn Center.advance(edit self, ticket: Ticket, stripes: u64, cleared: Size) ->
     }
   }
 
-  if not @has(ticket) { return false }
+  if not @is_unchanged(ticket, revision) { return @has(ticket) }
 
   edit request = @requests[ticket.seat]
   edit errand = request.errand else return true

@@ -1,49 +1,82 @@
-// Finds the circle of waits that a new growth would close.
+// Finds the circle of waits that a new growth, or a renewed one, would close.
 //
 // A request waits only for earlier ones, so the newest thing in a circle is always a growth, and
 // that's the one to refuse. Its search leaves out everything later, and what's earlier only ever
 // leaves. So it can go one shard at a time: a circle that it finds was whole when the growth
 // arrived, and any that it misses has been broken since.
+//
+// Renewing a growth makes it the newest, though it keeps its place in line, so growths are told
+// apart by their revisions. Nobody sees a renewal until it has been decided. So its search has to
+// be done again if a grant that it reached has begun to wait meanwhile.
 
 import ../messages { Entry, Link, Obstacle, Ticket, center_id }
 import ../predlocks { Locks }
+import ./box { Coordinate }
+import ./footprint { Footprint }
 import ./signature { Layout }
 import ./sweep
 
 pub type Finding =
   // A shortest circle, which begins with the growing grant.
   | circle(List<Link>)
-  | no_circle
+  // These are the grants and requests that it would wait for, directly or not.
+  | no_circle(List<Int>)
   // It depends on whether this earlier growth, of the grant with this number, is refused.
   | depends_on(Int, Ticket)
 
 // How the search first came to a grant or a request.
 data Reached { waiter: Int, obstacle: Obstacle }
 
-// Goes outward from the growth's blockers, a step at a time.
-pub fn find(layout: Layout, grant_number: Int, growth: Ticket, blockers: [Obstacle]) -> Finding {
+// The boxes that a grant and its growth would have after a narrowing, which the table hasn't seen.
+pub data Prospect { held: read Footprint, growth: read Footprint, growth_number: Int }
+
+fn Prospect.conflict_with(self, waiter: Entry) -> List<Coordinate>? {
+  if @held.conflict_with(waiter.footprint) is some(point) { return point }
+  if waiter.cutoff.admits(@growth_number) { @growth.conflict_with(waiter.footprint) } else { none }
+}
+
+// Goes outward from the growth's blockers, a step at a time. It leaves out the growths whose
+// revisions are past the horizon.
+pub fn find(
+  layout: Layout,
+  grant_number: Int,
+  horizon: Int,
+  blockers: [Obstacle],
+  prospect: Prospect? = none,
+) -> Finding {
   var reached = Map<Int, Reached>(), done: Size = 0
   for obstacle in blockers { reach(edit reached, grant_number, obstacle) }
 
   while done < reached.size {
     var numbers = List<Int>(), waiters = List<Entry>()
     for at in done..reached.size {
-      ticket = waiting_part(reached.value_at(at).obstacle, growth) else continue
+      ticket = waiting_part(reached.value_at(at).obstacle) else continue
       waiter = Locks.look_up(ticket.shard, ticket) else continue
-      if waiter.is_undecided { return :depends_on(reached.key_at(at), ticket) }
-      numbers.push(reached.key_at(at))
+      if waiter.revision > horizon { continue }
+
+      number = reached.key_at(at)
+      if waiter.is_undecided { return :depends_on(number, ticket) }
+      if prospect?.conflict_with(waiter) is some(point) {
+        return :circle(trace_back(reached, Link { waiter: number, blocker: grant_number, point }))
+      }
+
+      numbers.push(number)
       waiters.push(waiter)
     }
 
     done = reached.size
     for listed in sweep.obstacles(layout, waiters) {
-      reach(edit reached, numbers[listed.asker], listed.obstacle)
+      waiter = numbers[listed.asker]
+      if listed.obstacle.grant_number != grant_number {
+        reach(edit reached, waiter, listed.obstacle)
+      } else if prospect is none {
+        last = Link { waiter, blocker: grant_number, point: listed.obstacle.point }
+        return :circle(trace_back(reached, last))
+      }
     }
-
-    if reached.has(grant_number) { return :circle(trace_back(reached, grant_number)) }
   }
 
-  :no_circle
+  :no_circle(reached.keys())
 }
 
 fn reach(edit reached: Map<Int, Reached>, waiter: Int, obstacle: Obstacle) {
@@ -51,17 +84,15 @@ fn reach(edit reached: Map<Int, Reached>, waiter: Int, obstacle: Obstacle) {
   if not reached.has(number) { reached[number] = Reached { waiter, obstacle } }
 }
 
-// Returns what the blocker may be waiting with, if that came before the growth.
-fn waiting_part(found: Obstacle, growth: Ticket) -> Ticket? {
-  if Locks.waiting_growth(center_id, found.grant_number) is some(theirs) {
-    return if theirs.serial < growth.serial { theirs } else { none }
-  }
-
+// Returns what the blocker may be waiting with.
+fn waiting_part(found: Obstacle) -> Ticket? {
+  if Locks.waiting_growth(center_id, found.grant_number) is some(theirs) { return theirs }
   if found.is_blocker_waiting == false { none } else { found.blocker }
 }
 
-fn trace_back(reached: Map<Int, Reached>, grant_number: Int) -> List<Link> {
-  var links = List<Link>(), blocker = grant_number
+fn trace_back(reached: Map<Int, Reached>, take last: Link) -> List<Link> {
+  grant_number = last.blocker
+  var blocker = last.waiter, links: List<Link> = [last]
   loop {
     Reached { waiter, obstacle } = reached[blocker]
     links.push(Link { waiter, blocker, point: obstacle.point })

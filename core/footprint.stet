@@ -274,3 +274,16 @@ pub fn Footprint.last_overlap(self, sides: [Side], for_writing: Bool) -> [Side]?
   if not for_writing and @reads.last_overlap(sides) is some(found) { return found }
   @writes.last_overlap(sides)
 }
+
+// Returns a point that both have, and at least one of them writes. It's quickest if the other has
+// fewer boxes.
+pub fn Footprint.conflict_with(self, other: Footprint) -> List<Coordinate>? {
+  require other.field_count() == @field_count()
+
+  for number in 0..other.box_count() {
+    mine = @last_overlap(other.box(number), for_writing: not other.is_write(number)) else continue
+    return box.shared_point(mine, other.box(number))
+  }
+
+  none
+}

@@ -53,6 +53,8 @@ pub fn Center.add_growth(
   ticket = @put_in_line(offer)
   @requests[ticket.seat].grant_number = grant_number
   @requests[ticket.seat].stage = :undecided
+  @last_revision += 1
+  @requests[ticket.seat].revision = @last_revision
   edit grown = @grown.get(grant_number) else panic(not_growing)
   grown.waiting = ticket
   grown.asked = asked

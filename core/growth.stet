@@ -18,6 +18,10 @@ AlreadyGrowing is Shown {
 // blocker is the next one's waiter.
 pub data Deadlock { circle: List<Step> }
 
+fn Deadlock.of(links: [Link], schema: Schema) -> Deadlock {
+  Deadlock { circle: links.map(link => Step.of(link, schema)) }
+}
+
 // One request or grant waits for another. Both cover the sample, and at least one writes it.
 pub data Step { waiter: Int, blocker: Int, sample: Record }
 
@@ -96,9 +100,7 @@ pub fn Place.grow(edit self, locks: [Lock]) -> (Place, Obstacle)?
   ticket = Locks.add_growth(center_id, @number, errand, asked)
   growth = Place { key: Key { ..@key, ticket }, scope, number: @number }
   decide(setup, @scope.held(), @number, ticket)
-  if Locks.take_refusal(center_id, @number) is some(links) {
-    fail Deadlock { circle: links.map(link => Step.of(link, setup.schema)) }
-  }
+  if Locks.take_refusal(center_id, @number) is some(links) { fail Deadlock.of(links, setup.schema) }
 
   if growth.obstacle() is some(obstacle) { return (growth, obstacle) }
   @keep(growth, asked, locks)

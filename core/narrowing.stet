@@ -1,9 +1,13 @@
 // A narrowing is one change to the center. A stripe keeps only products, so a grant that's in one
 // is moved to the center first, which changes no answer.
+//
+// A waiting growth has no boxes for much of what its grant held, and excuses those who wait for
+// that. If the grant gives any of it back, the growth is renewed in the same change: it gets the
+// boxes and the excuses that it would have had if the grant had been narrow all along.
 
 part of arbiter
 
-pub fn Place.narrow(edit self, locks: [Lock]) fails Mismatch | Denial | AlreadyGrowing {
+pub fn Place.narrow(edit self, locks: [Lock]) fails Mismatch | Denial | Deadlock {
   if not Locks.has(@key.ticket.shard, @key) { panic(wrong_table) }
   setup = @scope.setup
   named = Frozen.of(Footprint(setup.schema, locks))
@@ -13,14 +17,45 @@ pub fn Place.narrow(edit self, locks: [Lock]) fails Mismatch | Denial | AlreadyG
     fail if is_write { Denial.cannot_write(sample) } else { Denial.cannot_read(sample) }
   }
 
-  if Locks.asked_for(center_id, @number) is some((_, asked))
+  if Locks.asked_for(center_id, @number) is some((growth, asked))
       and Holding { schema: setup.schema, held: named }.has_lost_some_of(asked, @scope.held()) {
-    fail AlreadyGrowing {}
+    loop {
+      renewal = plan_renewal(setup, @number, named, growth, asked)
+      @move_to_center()
+      if Locks.narrow_and_renew(center_id, @key.ticket, named, renewal) { break }
+    }
+  } else {
+    @move_to_center()
+    Locks.narrow(center_id, @key.ticket, named)
   }
 
-  @move_to_center()
-  Locks.narrow(center_id, @key.ticket, named)
   @scope.narrow(named, proof_only(locks))
+}
+
+// Works out what the growth would be if its grant held only what's named. It changes nothing.
+fn plan_renewal(
+  setup: Setup,
+  grant_number: Int,
+  named: Footprint,
+  ticket: Ticket,
+  asked: Footprint,
+) -> Renewal fails Deadlock {
+  holding = Holding { schema: setup.schema, held: named }
+  footprint = Frozen.of(holding.trim(asked))
+  growth = Entry { footprint, cutoff: Cutoff { limit: ticket.serial } }
+  prospect = Prospect { held: named, growth: footprint, growth_number: ticket.serial }
+  loop {
+    horizon = Locks.last_revision(center_id)
+    Rivals { blockers, excused } = Rivals(setup.layout, holding, grant_number, growth)
+    match circle.find(setup.layout, grant_number, horizon, blockers, prospect) {
+      :circle(links) => fail Deadlock.of(links, setup.schema)
+      :depends_on(other, theirs) => decide_for_another(setup, other, theirs)
+      :no_circle(reached) => {
+        errand = Errand { footprint, stripes: setup.layout.stripes_of_footprint(footprint) }
+        return Renewal { errand, excused: Frozen.of(excused), horizon, reached }
+      }
+    }
+  }
 }
 
 // The grant is in both shards for a moment, and has a Place for each in case the task is stopped.

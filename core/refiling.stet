@@ -76,3 +76,26 @@ pub fn Center.narrow(edit self, first: Ticket, named: Frozen<Footprint>) {
   if not @has(first) { panic("a grant is moved to the center before it's narrowed") }
   @refile(first.seat, first.serial, named, :kept)
 }
+
+// Narrows a grant, and renews its growth if that's still waiting. Returns false and changes nothing
+// if the renewal is out of date.
+pub fn Center.narrow_and_renew(
+  edit self,
+  first: Ticket,
+  named: Frozen<Footprint>,
+  renewal: Renewal,
+) -> Bool {
+  Renewal { errand, excused, horizon, reached } = renewal
+  for number in reached {
+    if @waiting_growth(number) is some(theirs) and @requests[theirs.seat].revision > horizon {
+      return false
+    }
+  }
+
+  @narrow(first, named)
+  growth = @waiting_growth(first.serial) else return true
+  @refile(growth.seat, growth.serial, errand.footprint, :admitted(excused))
+  stripes = errand.stripes & @used_stripes
+  if stripes != 0 { @requests[growth.seat].errand = Errand { ..errand, stripes } }
+  true
+}

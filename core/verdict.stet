@@ -18,9 +18,9 @@ fn decide(setup: Setup, held: Footprint, grant_number: Int, ticket: Ticket) {
 
     holding = Holding { schema: setup.schema, held }
     Rivals { blockers, excused } = Rivals(setup.layout, holding, grant_number, growth)
-    match circle.find(setup.layout, grant_number, ticket, blockers) {
+    match circle.find(setup.layout, grant_number, growth.revision, blockers) {
       :circle(links) => return Locks.decide(center_id, grant_number, ticket, :refused(links))
-      :no_circle =>
+      :no_circle(_) =>
         return Locks.decide(center_id, grant_number, ticket, :admitted(Frozen.of(excused)))
       :depends_on(other, theirs) => decide_for_another(setup, other, theirs)
     }

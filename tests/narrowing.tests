@@ -1,6 +1,6 @@
 import predlocks {
   Condition, Conflict, Deadlock, Denial, Field, Grant, Lock, LockTable, Locks, Mismatch, Record,
-  Schema, Wait,
+  Schema, Step, Wait,
 }
 import sim
 import tasks
@@ -102,6 +102,77 @@ test "a growth doesn't come to wait for what its own grant is narrowed to" {
   a.narrow([reading(5, 5)])
   b.release()
   expect growth.poll(edit a) is :granted
+}
+
+test "a growth waits for what its grant gives back, behind those who came before it" {
+  var a = hold(writing(1, 9))
+  earlier = expect_wait([reading(5, 5)])
+  b = hold(writing(20, 20))
+  growth = expect_growth_to_wait(edit a, [writing(5, 20)])
+  (later, unwanted) = (expect_wait([reading(6, 6)]), expect_wait([writing(4, 4)]))
+
+  // The growth may be free to go, without having been told.
+  var blocker: Grant? = b
+  if each(false, true) { blocker = none }
+  a.narrow([writing(1, 1)])
+  blocker = none
+  reader = expect_grant(earlier)
+  _unwanted = expect_grant(unwanted)
+  still = expect_still_waiting(later, is_ahead(1, 6))
+  expect a.check_read(day(6)) fails Denial.cannot_read(day(6))
+  :waiting(again) = growth.poll(edit a) else panic("day 5 has a reader")
+  expect again.conflict == holds(reader.number(), 5)
+
+  reader.release()
+  expect again.poll(edit a) is :granted
+  expect a.check_update(day(5), day(20)) succeeds
+  _later = expect_still_waiting(still, holds(1, 6))
+}
+
+test "dropping a growth frees what its grant gave back" {
+  var a = hold(writing(5, 5))
+  _b = hold(writing(20, 20))
+  growth = expect_growth_to_wait(edit a, [reading(5, 20)])
+  wait = expect_wait([writing(5, 5)])
+  a.narrow([])
+  still = expect_still_waiting(wait, is_ahead(1, 5))
+  _ = take growth
+  expect still.poll() is :granted(_)
+}
+
+test "a narrowing that would put its growth in a circle fails, and changes nothing" {
+  var a = hold(writing(1, 9))
+  both = expect_wait([writing(1, 1), writing(5, 5)])
+  b = hold(writing(20, 20))
+  growth = expect_growth_to_wait(edit a, [writing(5, 20)])
+  circle = [
+    Step { waiter: 1, blocker: 2, sample: day(5) },
+    Step { waiter: 2, blocker: 1, sample: day(1) },
+  ].list()
+  expect a.narrow([writing(1, 1)]) fails Deadlock { circle }
+  expect a.check_write(day(9)) succeeds and not is_free(reading(2, 2))
+
+  b.release()
+  if each(false, true) { growth.until_granted(edit a, 0s) } else { _ = take growth }
+  a.narrow([writing(1, 1)])
+  _both = expect_still_waiting(both, holds(1, 1))
+}
+
+test "that circle may go through a later growth, and end at the narrowed grant's own" {
+  var a = hold(writing(5, 5)), b = hold(writing(30, 30))
+  _both = expect_wait([writing(5, 5), writing(30, 30)])
+  _holder = hold(writing(20, 20))
+  _growth = expect_growth_to_wait(edit a, [writing(5, 20)])
+
+  // B's growth would close a circle only if A's waited for the request that waits for B.
+  _later = expect_growth_to_wait(edit b, [writing(10, 10)])
+  expect a.narrow([]) fails Deadlock {
+    circle: [
+      Step { waiter: 1, blocker: 3, sample: day(5) },
+      Step { waiter: 3, blocker: 2, sample: day(30) },
+      Step { waiter: 2, blocker: 1, sample: day(10) },
+    ],
+  }
 }
 
 test "an unknown field changes nothing, and a grant with no locks can still grow" {
