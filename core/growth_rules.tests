@@ -1,21 +1,36 @@
-// The rules for growths, tried on the whole table through its public calls. The plain version is
-// written from the rules' words, and knows a request or a growth only as a set of records.
+// The rules for growths and narrowings, tried on the whole table through its public calls. The
+// plain version is written from the rules' words, and knows a request or a growth only as a set of
+// records.
 
 import random { Rng }
 import ../predlocks {
-  AlreadyGrowing, Conflict, Deadlock, Grant, Growth, Lock, LockTable, Locks, Record, Wait,
+  AlreadyGrowing, Condition, Conflict, Deadlock, Denial, Grant, Growth, Lock, LockTable, Locks,
+  Record, Wait,
 }
 import ./any_world { World }
 import ./small_world { is_locked, is_written }
 
 // A request, or what's new in a growth. The sets have places in the list of the world's records.
-data Part { grant: Int, asked: List<Lock>, had: List<Lock>, locked: Set<Int>, written: Set<Int> }
+data Part {
+  grant: Int,
+  asked: List<Lock>,
+  had: List<Lock>,
+  // What each narrowing since it was granted has named.
+  narrowings: List<List<Lock>> = [],
+  locked: Set<Int>,
+  written: Set<Int>,
+}
 
 fn Part.locks(self, record: Record) -> Bool {
-  @writes(record) or (is_locked(record, @asked) and not is_locked(record, @had))
+  (@asked_to_write(record) or (is_locked(record, @asked) and not is_locked(record, @had)))
+    and @narrowings.all(named => is_locked(record, named))
 }
 
 fn Part.writes(self, record: Record) -> Bool {
+  @asked_to_write(record) and @narrowings.all(named => is_written(record, named))
+}
+
+fn Part.asked_to_write(self, record: Record) -> Bool {
   is_written(record, @asked) and not is_written(record, @had)
 }
 
@@ -93,6 +108,23 @@ fn Plain.expect_refusal(self, grant: Int, refusal: Deadlock) {
   for at, step in circle {
     expect step.blocker == circle[(at + 1) % circle.size].waiter
     expect not @reasons(step.waiter, step.blocker, step.sample).is_empty()
+  }
+}
+
+// Each part keeps its place. Those that were granted lose whatever isn't named, and what's new in a
+// waiting growth goes by what the grant has now.
+fn Plain.narrow(edit self, grant: Int, named: [Lock], is_growing: Bool) {
+  kept = Part(grant, named, [], @records)
+  last = @last_of(grant)
+  for at, edit part in @line {
+    if part.grant != grant { continue }
+    if is_growing and at == last {
+      part = Part(grant, part.asked, named, @records)
+    } else {
+      part.narrowings.push(copy named)
+      part.locked = part.locked.intersection(kept.locked)
+      part.written = part.written.intersection(kept.written)
+    }
   }
 }
 
@@ -179,6 +211,35 @@ fn Caller.grow(edit self, edit plain: Plain, locks: [Lock]) {
   @take_growth_answer(plain, answer)
 }
 
+fn Caller.narrow(edit self, edit plain: Plain, named: [Lock]) {
+  edit grant = @grant else return
+  extra = Part(@number, named, @locks, plain.records)
+  var narrowed = copy plain
+  narrowed.narrow(@number, named, is_growing: @growth is not none)
+  grant.narrow(named) catch failure {
+    match failure {
+      Denial(:cannot_write(sample)) => {
+        expect plain.world.is_possible(sample) and extra.writes(sample)
+      }
+      Denial(:cannot_read(sample)) => {
+        expect plain.world.is_possible(sample) and extra.locks(sample) and not extra.writes(sample)
+      }
+      Deadlock(refusal) => {
+        expect extra.locked.is_empty()
+        narrowed.expect_refusal(@number, refusal)
+      }
+      else => panic("it failed with {failure}")
+    }
+
+    return
+  }
+
+  expect extra.locked.is_empty() and narrowed.circle_size(@number) is none
+  expect grant.number() == @number
+  plain = narrowed
+  @locks = copy named
+}
+
 fn Caller.drop_growth(edit self, edit plain: Plain) {
   if @growth.take() is not none { _ = plain.line.remove(plain.last_of(@number)) }
 }
@@ -216,7 +277,26 @@ fn next_locks(edit rng: Rng, world: World, percent_reads: Int) -> List<Lock> {
   })
 }
 
-fn expect_rules_kept(edit rng: Rng, world: World, size: Size) {
+// Most of these name only what's held.
+fn fewer_locks(edit rng: Rng, world: World, held: [Lock]) -> List<Lock> {
+  var named = List<Lock>()
+  for lock in held {
+    :reading(condition) | :writing(condition) = lock
+    :reading(other) | :writing(other) = world.random_locks(edit rng)[0]
+    part = Condition.all_of([condition, other])
+    match rng.below(12) {
+      0..=3 => named.push(lock)
+      4 | 5 => named.push(:reading(condition))
+      6 | 7 => named.push(if lock is :writing(_) { :writing(part) } else { :reading(part) })
+      8 => named.push(if rng.below(2) == 0 { :writing(part) } else { :reading(other) })
+      else => {}
+    }
+  }
+
+  named
+}
+
+fn expect_rules_kept(edit rng: Rng, world: World, size: Size, may_narrow: Bool) {
   var plain = Plain { world, records: world.records_and_neighbors() }, callers = List<Caller>()
   percent_reads = [30, 70][rng.below(2)]
   for _ in 0..100 {
@@ -228,10 +308,22 @@ fn expect_rules_kept(edit rng: Rng, world: World, size: Size) {
     before = plain.records[rng.below(plain.records.size)]
     callers[at].expect_checks(before, plain.records[rng.below(plain.records.size)])
     expect_one_writer(callers, before)
-    match rng.below(10) {
+    match rng.below(if may_narrow { 15 } else { 10 }) {
       0..=4 => callers[at].grow(edit plain, next_locks(edit rng, world, percent_reads))
       5..=7 => callers[at].poll(plain)
       8 => callers[at].drop_growth(edit plain)
+      10..=12 => {
+        named = fewer_locks(edit rng, world, callers[at].locks)
+        callers[at].narrow(edit plain, named)
+      }
+
+      // A growth that repeats what's held is the kind that a narrowing affects.
+      13 | 14 => {
+        locks = callers[at].locks + next_locks(edit rng, world, percent_reads)
+        callers[at].grow(edit plain, locks)
+        named = fewer_locks(edit rng, world, callers[at].locks)
+        callers[at].narrow(edit plain, named)
+      }
       else => {
         number = callers.remove(at).number
         plain.line.retain(part => part.grant != number)
@@ -242,15 +334,21 @@ fn expect_rules_kept(edit rng: Rng, world: World, size: Size) {
   expect_all_served(edit plain, callers)
 }
 
-test "on any schema, growths and refusals agree with a version that tries every record" (
-  seed: u32,
-) {
+fn try_random_world(seed: u32, may_narrow: Bool) {
   var rng = random.new(seed)
   world = World.small(edit rng)
   with Locks = LockTable(world.schema()) {
     // A stripe that's told of this many comparisons keeps R-trees.
     for stripe in 0..[0, 0, 32, 64][rng.below(4)] { Locks.count_comparisons(stripe, 1_000_000) }
-    expect_rules_kept(edit rng, world, [2, 4, 8, 12][rng.below(4)])
+    expect_rules_kept(edit rng, world, [2, 4, 8, 12][rng.below(4)], may_narrow)
     expect predlocks.request([:writing(:all_of([]))]) is :granted(_)
   }
 }
+
+test "on any schema, growths and refusals agree with a version that tries every record" (
+  seed: u32,
+) {
+  try_random_world(seed, may_narrow: false)
+}
+
+test "so do narrowings, among growths" (seed: u32) { try_random_world(seed, may_narrow: true) }
