@@ -321,3 +321,40 @@ test "a request that was clear in the center looks again when a grant is moved t
   center.release(moved)
   expect center.obstacle(reader) is none
 }
+
+// The grant has days 1 to 9, and a growth that waits for day 20. It's renewed to want day 5 too.
+fn Center.start_renewal(edit self) -> (Ticket, Ticket, Renewal) {
+  grant = @start_reader(1, 9)
+  _holder = @write_days(20, 20)
+  growth = @grow(grant, :writing(:exactly("day", 20)))
+  errand = Errand { footprint: writing_days(5, 20), stripes: 1 << 5 }
+  excused = Frozen.of(Set.of([grant.serial]))
+  (grant, growth, Renewal { errand, excused, horizon: @last_revision, reached: [] })
+}
+
+test "a search of the stripes for a growth's old boxes doesn't count for its new ones" {
+  var center = Center(calendar())
+  _ = center.issue_number(5, 1)
+  (grant, growth, renewal) = center.start_renewal()
+  earlier = try center.inspect(growth)
+  expect center.narrow_and_renew(grant, writing_days(9, 8), renewal)
+  expect center.advance(growth, earlier.revision, 0, 1)
+
+  later = try center.inspect(growth)
+  expect later.errand?.stripes == 1 << 5
+  expect center.advance(growth, later.revision, 0, 1) and center.inspect(growth)?.errand is none
+}
+
+test "a renewal is out of date only while a grant that it reached has a newer growth" {
+  var center = Center(calendar())
+  (reached, stranger) = (center.start_reader(30, 30), center.start_reader(40, 40))
+  (grant, _, planned) = center.start_renewal()
+  renewal = Renewal { ..planned, reached: [reached.serial] }
+  _ = center.grow(stranger, :writing(:exactly("day", 41)))
+  newer = center.grow(reached, :writing(:exactly("day", 31)))
+  expect not center.narrow_and_renew(grant, writing_days(9, 8), renewal)
+  expect center.is_unchanged(grant, 0)
+
+  center.release(newer)
+  expect center.narrow_and_renew(grant, writing_days(9, 8), renewal)
+}
