@@ -1,6 +1,6 @@
 // Real threads read two days, and then grow their grants to move a bed from one to the other.
-// Others add all the beds up. None of them has a timeout, so a circle that isn't refused would hang
-// this.
+// Some get there by narrowing too. Others add all the beds up. None of them has a timeout, so a
+// circle that isn't refused would hang this.
 
 import cores
 import predlocks { Deadlock, Field, Lock, LockTable, Locks, Schema }
@@ -37,6 +37,20 @@ fn move_bed(from: Int, to: Int) {
   Beds.set(to, arrived)
 }
 
+// The growth asks again for the first day, which the grant then gives back.
+fn move_bed_by_narrowing(from: Int, to: Int) {
+  var grant = predlocks.acquire([:writing(:between("day", from, from + to % 2))])
+  answer = grant.request_growth([writing(from), writing(to)])
+  grant.narrow(if answer is :granted { [writing(from), writing(to)] } else { [] })
+  if take answer is :waiting(growth) { growth.until_granted(edit grant) }
+
+  (left, arrived) = (Beds.on(from) - 1, Beds.on(to) + 1)
+  Beds.set(to, arrived)
+  Beds.set(from, left)
+  grant.narrow([reading(from)])
+  if Beds.on(from) != left { panic("day {from} changed under a read lock") }
+}
+
 fn audit() {
   var grant = predlocks.acquire([]), total = 0
   for day in 0..day_count {
@@ -48,12 +62,16 @@ fn audit() {
 }
 
 // Work that's refused has changed nothing, and is skipped.
-fn work(thread: Int) {
+fn work(thread: Int, may_narrow: Bool) {
   var rng = random.new(thread)
   for _ in 0..rounds {
     from = rng.below(day_count)
     to = (from + 1 + rng.below(day_count - 1)) % day_count
-    (if rng.below(10) == 0 { audit() } else { move_bed(from, to) }) catch Deadlock(_) {}
+    match rng.below(10) {
+      0 => audit() catch Deadlock(_) {}
+      1..=6 if may_narrow => move_bed_by_narrowing(from, to) catch Deadlock(_) {}
+      else => move_bed(from, to) catch Deadlock(_) {}
+    }
   }
 }
 
@@ -71,12 +89,29 @@ fn stop_in_mid_growth() {
   }
 }
 
+fn stop_in_mid_narrowing() {
+  _holder = predlocks.acquire([writing(2)])
+  for _ in 0..100 {
+    tasks.isolated(limits: tasks.Limits { cpu: :total(1ms) }, () => {
+      loop {
+        var grant = predlocks.acquire([writing(0)], 0s)
+        _growth = grant.request_growth([writing(0), writing(2)])
+        grant.narrow([reading(0)])
+      }
+    }) catch tasks.StopReport(_) {}
+  }
+}
+
 fn main() {
   schema = Schema([Field { name: "day", domain: :range(0, day_count - 1) }])
   with Locks = LockTable(schema), Beds = Calendar { beds: List.filled(day_count, beds_per_day) } {
-    cores.each(4, thread => work(thread))
-    audit()
+    for may_narrow in [false, true] {
+      cores.each(4, thread => work(thread, may_narrow))
+      audit()
+    }
+
     stop_in_mid_growth()
+    stop_in_mid_narrowing()
     predlocks.acquire([:writing(:all_of([]))], 0s).release()
   }
 }
