@@ -6,6 +6,14 @@ part of predlocks
 // cover a record that the grant doesn't hold as strongly, and with Deadlock if its waiting growth
 // would then wait for those who wait for this grant. If it fails, the grant is as it was.
 pub fn Grant.narrow(edit self, locks: [Lock]) fails Mismatch | Denial | Deadlock uses Locks, tasks {
+  claim if succeeds {
+    @place.scope.is_narrowed_to(old @place.scope, locks)
+  } else {
+    @place.scope.is_same_as(old @place.scope)
+  }
+
+  claim @number() == (old self).number()
+
   if @growths is none { @growths = @place.start_growing() }
   @place.narrow(locks)
 }

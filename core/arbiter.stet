@@ -27,7 +27,7 @@ import ./box { Coordinate, is_inside }
 import ./circle { Prospect }
 import ./cutoff { Cutoff }
 import ./difference { Holding }
-import ./footprint { Footprint, Lock }
+import ./footprint { Footprint, Lock, is_locked }
 import ./product { Product }
 import ./record { Record }
 import ./rivals { Rivals }

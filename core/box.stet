@@ -101,6 +101,13 @@ pub proof fn shared_point_is_overlap(point: [Coordinate], a: [Side], b: [Side]) 
   claim if is_inside(point, a) and is_inside(point, b) { do_overlap(a, b) }
 }
 
+pub spec fn point_in_both(a: [Side], b: [Side]) -> [Coordinate] {
+  claim if do_overlap(a, b) { is_inside(result, a) and is_inside(result, b) }
+
+  range_list(0, min(a.size, b.size))
+    .map(field => (a[field].intersection(b[field]) else a[field]).sample())
+}
+
 pub fn covers(box: [Side], point: [Coordinate]) -> Bool {
   require box.size == point.size
   claim result == is_inside(point, box)

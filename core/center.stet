@@ -13,7 +13,7 @@ import ../messages {
   Entry, Errand, Inspection, Link, Listed, Numbering, Obstacle, Query, Renewal, Seat, StripeId,
   Ticket, Verdict, center_id,
 }
-import ./box { Coordinate, Side, is_inside }
+import ./box { Coordinate, Side, do_overlap, is_inside, point_in_both }
 import ./cutoff { Cutoff }
 import ./footprint { Footprint, Lock, is_locked, locks_mean_the_same }
 import ./record { Record }
@@ -67,6 +67,7 @@ pub type Center {
       and @requests[seat].number is none
       and every earlier in 0..at { @free_seats[earlier] != seat }
   }
+  claim 0 <= @last_revision and every request in @requests { request.revision <= @last_revision }
   claim every issued in @issued { issued.number < @next_number }
 
 // The number and footprint of the request in a seat.
@@ -266,7 +267,7 @@ fn Center.find_blocker(edit self, ticket: Ticket) -> Blocker? {
   proved require @has(ticket)
   claim @has_same_requests(old self)
   claim if result is some(blocker) {
-    @has(blocker.ticket) and @requests[ticket.seat].blocker == blocker
+    @is_unchanged(blocker.ticket, blocker.revision) and @requests[ticket.seat].blocker == blocker
   } else {
     @requests[ticket.seat].cleared == @requests[ticket.seat].box_count
   }
@@ -472,7 +473,7 @@ fn Center.first_conflict(
 
   claim if result is some((box, blocker)) {
     start <= box
-      and @has(blocker.ticket)
+      and @is_unchanged(blocker.ticket, blocker.revision)
       and is_blocked_by(@shelves, footprint, cutoff, box, blocker)
   }
 

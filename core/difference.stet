@@ -109,10 +109,24 @@ fn Holding.pieces_with_new_points(self, pieces: Region, is_write: Bool) -> Regio
   kept
 }
 
+pub spec fn Holding.has_all_of(self, footprint: Footprint) -> Bool {
+  every point: [Coordinate] {
+    every for_writing: Bool {
+      not (footprint.has(point, for_writing) and @is_new(point, for_writing))
+    }
+  }
+}
+
 // Returns a point that the footprint has more strongly than the grant, and whether it writes that.
 pub fn Holding.new_point_in(self, footprint: Footprint) -> (List<Coordinate>, Bool)? {
   proved require footprint.field_count() == @schema.universe.size
+  claim if result is some((point, is_write)) {
+    footprint.has(point, is_write) and not @held.has(point, is_write)
+  }
 
+  claim if result is none { @has_all_of(footprint) }
+
+  proof footprint.is_its_regions_everywhere()
   if @new_point(footprint.writes.region, is_write: true) is some(point) { return (point, true) }
   (try @new_point(footprint.reads.region, is_write: false), false)
 }
@@ -159,6 +173,15 @@ pub fn Holding.has_lost_some_of(self, asked: Footprint, had: Footprint) -> Bool 
   require asked.field_count() == @schema.universe.size
   require had.field_count() == @schema.universe.size
 
+  // Otherwise the boxes that were made for the growth still have all that's new.
+  claim every trimmed: Footprint {
+    if not result and Holding { schema: @schema, held: had }.is_trimmed(trimmed, asked) {
+      @is_trimmed(trimmed, asked)
+    }
+  }
+
+  proof asked.is_its_regions_everywhere()
+  proof had.is_its_regions_everywhere()
   lost = @new_shared_point(asked.writes.region, had.writes.region, is_write: true)
     else @new_shared_point(asked.reads.region, had.writes.region, is_write: false)
     else @new_shared_point(asked.reads.region, had.reads.region, is_write: false)
@@ -254,4 +277,28 @@ pub proof fn Holding.no_new_record_is_shared(
     locks_mean_the_same(more, @schema, record, point, for_writing)
     locks_mean_the_same(theirs, @schema, record, point, for_writing)
   }
+}
+
+// The harm, in a caller's terms. Locks whose boxes have nothing new allow no possible record, or
+// right to write one, that the grant's didn't.
+pub proof fn Holding.no_record_is_gained(
+  self,
+  had: [Lock],
+  named: [Lock],
+  footprint: Footprint,
+  record: Record,
+  for_writing: Bool,
+) {
+  require @held.is_of(had, @schema), footprint.is_of(named, @schema), @has_all_of(footprint)
+  claim if @schema.is_possible(record) and is_locked(named, record, for_writing) {
+    is_locked(had, record, for_writing)
+  }
+
+  if not @schema.is_possible(record) { return }
+  point = @schema.point_for(record)
+  @schema.has_point_for(record)
+  @schema.point_has_no_spare(record, point)
+  locks_mean_the_same(had, @schema, record, point, for_writing)
+  locks_mean_the_same(named, @schema, record, point, for_writing)
+  prove not (footprint.has(point, for_writing) and @is_new(point, for_writing))
 }

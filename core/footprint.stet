@@ -279,10 +279,21 @@ pub fn Footprint.last_overlap(self, sides: [Side], for_writing: Bool) -> [Side]?
 // fewer boxes.
 pub fn Footprint.conflict_with(self, other: Footprint) -> List<Coordinate>? {
   require other.field_count() == @field_count()
+  claim if result is some(point) {
+    @clashes_at(other, point)
+  } else {
+    every point: [Coordinate] { not @clashes_at(other, point) }
+  }
 
   for number in 0..other.box_count() {
+    invariant every done in 0..number {
+      every point: [Coordinate] {
+        not (is_inside(point, other.sides(done)) and @has(point, not other.writes_box(done)))
+      }
+    }
+
     mine = @last_overlap(other.box(number), for_writing: not other.is_write(number)) else continue
-    return box.shared_point(mine, other.box(number))
+    return box.shared_point(mine, other.box(number)) else panic("the two overlap")
   }
 
   none

@@ -62,7 +62,7 @@ fn leave_with_growths(table_id: tasks.Notify, grant_number: Int) {
 
 // Call this once, before a granted request's first growth or narrowing.
 pub fn Place.start_growing(edit self) -> Growths {
-  claim @scope.is_same_as(old @scope)
+  claim @scope.is_same_as(old @scope) and @number == old @number
 
   if not Locks.has(@key.ticket.shard, @key) { panic(wrong_table) }
   @scope.start_growing()

@@ -8,6 +8,14 @@
 part of arbiter
 
 pub fn Place.narrow(edit self, locks: [Lock]) fails Mismatch | Denial | Deadlock {
+  claim if succeeds {
+    @scope.is_narrowed_to(old @scope, locks)
+  } else {
+    @scope.is_same_as(old @scope)
+  }
+
+  claim @number == old @number
+
   if not Locks.has(@key.ticket.shard, @key) { panic(wrong_table) }
   setup = @scope.setup
   named = Frozen.of(Footprint(setup.schema, locks))
@@ -15,6 +23,16 @@ pub fn Place.narrow(edit self, locks: [Lock]) fails Mismatch | Denial | Deadlock
   if holding.new_point_in(named) is some((point, is_write)) {
     sample = setup.schema.record_at(point)
     fail if is_write { Denial.cannot_write(sample) } else { Denial.cannot_read(sample) }
+  }
+
+  prove every record: Record {
+    every for_writing: Bool {
+      if setup.schema.is_possible(record) and is_locked(locks, record, for_writing) {
+        @scope.allows(record, for_writing)
+      }
+    }
+  } by {
+    holding.no_record_is_gained(@scope.locks, locks, named, record, for_writing)
   }
 
   if Locks.asked_for(center_id, @number) is some((growth, asked))
@@ -40,6 +58,8 @@ fn plan_renewal(
   ticket: Ticket,
   asked: Footprint,
 ) -> Renewal fails Deadlock {
+  require asked.field_count() == setup.schema.universe.size
+
   holding = Holding { schema: setup.schema, held: named }
   footprint = Frozen.of(holding.trim(asked))
   growth = Entry { footprint, cutoff: Cutoff { limit: ticket.serial } }
@@ -60,6 +80,8 @@ fn plan_renewal(
 
 // The grant is in both shards for a moment, and has a Place for each in case the task is stopped.
 fn Place.move_to_center(edit self) {
+  claim identical(@scope, old @scope) and @number == old @number
+
   if @key.ticket.shard == center_id { return }
 
   scope = copy @scope

@@ -16,14 +16,8 @@ fn Center.refile(
   claim @keeps_others(old self, seat) and @keeps_stages(old self, seat)
 
   if footprint.field_count() != @shelves.field_count { panic(wrong_schema) }
-  for box in 0..footprint.box_count() {
-    (sides, is_write) = (footprint.box(box), footprint.is_write(box))
-
-    // Whoever is in the way of such a box has taken this request into account already.
-    is_old =
-      @requests[seat].number is not none and @shelves.footprint(seat).has_container(sides, is_write)
-    if not is_old { @make_way_for(sides, is_write) }
-  }
+  @make_way_for_all(seat, footprint)
+  spec before = self
 
   @shelves.remove(seat)
   @shelves.add(seat, number, footprint)
@@ -39,13 +33,45 @@ fn Center.refile(
   request.blocker = none
   request.errand = none
   request.stage = stage
+
+  prove every other: Int { @is_shelved_right(other) } by { prove before.is_shelved_right(other) }
+  prove @knows_its_way(seat)
+  prove every other in 0..@requests.size { other == seat or @knows_its_way(other) } by {
+    prove before.knows_its_way(other) and before.is_shelved_right(other)
+    if other != seat and @request(other) is some((theirs, mine)) {
+      cutoff = @requests[other].stage.cutoff(theirs)
+      prove every box in 0..@requests[other].cleared { is_clear(@shelves, mine, cutoff, box) } by {
+        before.stays_clear(@shelves, seat, footprint, other, mine, cutoff, box)
+      }
+    }
+  }
+}
+
+fn Center.make_way_for_all(edit self, seat: Seat, footprint: Footprint) {
+  proved require seat < @requests.size and footprint.field_count() == @shelves.field_count
+  claim @remembers_less_than(old self) and @is_ready_for(seat, footprint, footprint.box_count())
+
+  for box in 0..footprint.box_count() {
+    invariant @remembers_less_than(old self) and @is_ready_for(seat, footprint, box)
+
+    // Whoever is in the way of a box that's inside an old one has taken it into account already.
+    (sides, is_write) = (footprint.box(box), footprint.is_write(box))
+    is_old =
+      @requests[seat].number is not none and @shelves.footprint(seat).has_container(sides, is_write)
+    if not is_old { @make_way_for(sides, is_write) }
+  }
 }
 
 // Has each request that conflicts with the box search again from there.
 fn Center.make_way_for(edit self, sides: [Side], is_write: Bool) {
   proved require sides.size == @shelves.field_count
+  claim @remembers_less_than(old self) and @has_made_way_for(sides, is_write)
 
-  for part in @shelves.conflicts(sides, is_write) {
+  parts = @shelves.conflicts(sides, is_write)
+  for at, part in parts {
+    invariant @remembers_less_than(old self)
+    invariant every done in 0..at { @requests[parts[done].seat].cleared <= parts[done].box }
+
     edit request = @requests[part.seat]
     if part.box < request.cleared { (request.cleared, request.blocker) = (part.box, none) }
   }
@@ -56,8 +82,20 @@ pub fn Center.is_unchanged(self, ticket: Ticket, revision: Int) -> Bool {
   @has(ticket) and @requests[ticket.seat].revision == revision
 }
 
+// The request is here, with just these boxes.
+spec fn Center.keeps_as(self, ticket: Ticket, footprint: Footprint) -> Bool {
+  @request(ticket.seat) is some((number, kept))
+    and number == ticket.serial
+    and identical(kept, footprint)
+}
+
 // Takes in the first part of a grant that's in a stripe, at the same place in line.
 pub fn Center.take_over(edit self, grant_number: Int) -> Ticket {
+  claim result.serial == grant_number
+    and (old self).request(result.seat) is none
+    and @keeps_others(old self, result.seat)
+  claim (old self).grown.get(grant_number) is some(grown) and @keeps_as(result, grown.first)
+
   first = (@grown.get(grant_number) else panic(not_growing)).first
   if grant_number >= @next_number { panic("a grant has a number that was given out") }
 
@@ -69,6 +107,8 @@ pub fn Center.take_over(edit self, grant_number: Int) -> Ticket {
 // Leaves a grant with one part, at its first place in line. That changes nobody's order, since
 // whoever conflicts with a later part came after that as well.
 pub fn Center.narrow(edit self, first: Ticket, named: Frozen<Footprint>) {
+  claim @keeps_as(first, named)
+
   edit grown = @grown.get(first.serial) else panic(not_growing)
   grown.first = named
   for ticket in replace(edit grown.kept, []) { @release(ticket) }
@@ -85,6 +125,8 @@ pub fn Center.narrow_and_renew(
   named: Frozen<Footprint>,
   renewal: Renewal,
 ) -> Bool {
+  claim if not result { identical(self, old self) }
+
   Renewal { errand, excused, horizon, reached } = renewal
   for number in reached {
     if @waiting_growth(number) is some(theirs) and @requests[theirs.seat].revision > horizon {

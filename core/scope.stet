@@ -73,6 +73,15 @@ pub spec fn Scope.is_more_than(self, earlier: Scope, added: [Lock]) -> Bool {
   @locks == earlier.locks + added and identical(@setup, earlier.setup)
 }
 
+// It has just these locks, and they allow nothing that the earlier scope didn't.
+pub spec fn Scope.is_narrowed_to(self, earlier: Scope, named: [Lock]) -> Bool {
+  @locks == named and identical(@setup, earlier.setup) and every record: Record {
+    every for_writing: Bool {
+      if @allows(record, for_writing) { earlier.allows(record, for_writing) }
+    }
+  }
+}
+
 // Gets ready to be added to.
 pub fn Scope.start_growing(edit self) {
   claim @is_same_as(old self) and @shape is :growing(_)

@@ -229,6 +229,17 @@ pub fn Shelves.newest_conflict(self, sides: [Side], is_write: Bool, cutoff: Cuto
 // Lists every part that conflicts with the box.
 pub fn Shelves.conflicts(self, sides: [Side], is_write: Bool) -> List<Part> {
   require sides.size == @field_count
+  claim every part in result { @request(part.seat) is not none }
+  claim every seat: Seat {
+    every box: Size {
+      if @request(seat) is some((_, footprint))
+          and box < footprint.box_count()
+          and (is_write or footprint.writes_box(box))
+          and do_overlap(footprint.sides(box), sides) {
+        result.has(Part { seat, box })
+      }
+    }
+  }
 
   var found = List<Match>()
   @writers.index.list_overlaps(sides, edit found)

@@ -25,6 +25,36 @@ spec fn is_clear(shelves: Shelves, footprint: Footprint, cutoff: Cutoff, box: In
   }
 }
 
+// Two boxes overlap, and at least one of them is written.
+spec fn do_clash(footprint: Footprint, box: Int, sides: [Side], is_write: Bool) -> Bool {
+  (is_write or footprint.writes_box(box)) and do_overlap(footprint.sides(box), sides)
+}
+
+// No request remembers being clear of a box that conflicts with this one.
+spec fn Center.has_made_way_for(self, sides: [Side], is_write: Bool) -> Bool {
+  every seat in 0..@requests.size {
+    every box in 0..@requests[seat].cleared {
+      not (@request(seat) is some((_, footprint)) and do_clash(footprint, box, sides, is_write))
+    }
+  }
+}
+
+// That's so of each box before the end, unless the request in the seat has all of it already.
+spec fn Center.is_ready_for(self, seat: Int, footprint: Footprint, end: Int) -> Bool {
+  every box in 0..end {
+    (sides, is_write) = (footprint.sides(box), footprint.writes_box(box))
+    @has_made_way_for(sides, is_write)
+      or (@request(seat) is some((_, had)) and had.has_box(sides, is_write))
+  }
+}
+
+// The requests are the same, and each may have forgotten some of its last search.
+spec fn Center.remembers_less_than(self, earlier: Center) -> Bool {
+  identical(self, Center { ..earlier, requests: @requests })
+    and @has_same_requests(earlier)
+    and every seat, request in @requests { request.cleared <= earlier.requests[seat].cleared }
+}
+
 spec fn is_blocked_by(
   shelves: Shelves,
   footprint: Footprint,
@@ -44,7 +74,7 @@ spec fn is_blocked_by(
 }
 
 // What a request remembers of its last search is still true. Its blocker's number is never given
-// out again, so a newcomer in that seat can't be mistaken for it.
+// out again, and nor is a revision, so nothing later in that seat can be mistaken for it.
 spec fn Center.knows_its_way(self, seat: Int) -> Bool {
   request = @requests.get(seat) else return true
   (number, footprint) = @request(seat) else return true
@@ -53,11 +83,52 @@ spec fn Center.knows_its_way(self, seat: Int) -> Bool {
     and (every box in 0..request.cleared { is_clear(@shelves, footprint, cutoff, box) })
     and if request.blocker is some(known) {
       known.ticket.serial < number
+        and known.revision <= @last_revision
         and (@request(known.ticket.seat)?.0 != known.ticket.serial
+          or @requests.get(known.ticket.seat)?.revision != known.revision
           or is_blocked_by(@shelves, footprint, cutoff, request.cleared, known))
     } else {
       true
     }
+}
+
+// Giving the request in a seat new boxes, once the center is ready for them, leaves any other's
+// cleared boxes clear.
+proof fn Center.stays_clear(
+  self,
+  later: Shelves,
+  seat: Int,
+  footprint: Footprint,
+  other: Int,
+  mine: Footprint,
+  cutoff: Cutoff,
+  box: Int,
+) {
+  require @is_ready_for(seat, footprint, footprint.box_count())
+  require 0 <= other < @requests.size and 0 <= box < @requests[other].cleared
+  require @request(other) is some((_, kept)) and identical(kept, mine),
+    is_clear(@shelves, mine, cutoff, box)
+  require later.request(seat) is some((number, given))
+    and identical(given, footprint)
+    and (@request(seat) is none or @request(seat)?.0 == number)
+  require every rest: Int {
+    rest == seat or identical(later.request(rest), @request(rest))
+  }
+
+  claim is_clear(later, mine, cutoff, box)
+
+  (sides, is_write) = (mine.sides(box), mine.writes_box(box))
+  prove every theirs: Int {
+    not later.is_in_the_way(seat, theirs, sides, is_write, cutoff)
+  } by {
+    if later.is_in_the_way(seat, theirs, sides, is_write, cutoff) {
+      prove do_clash(mine, box, footprint.sides(theirs), footprint.writes_box(theirs))
+      prove not @has_made_way_for(footprint.sides(theirs), footprint.writes_box(theirs))
+      point = point_in_both(footprint.sides(theirs), sides)
+      prove is_inside(point, footprint.sides(theirs)) and is_inside(point, sides)
+      @shelves.point_is_in_the_way(seat, sides, is_write, cutoff, point)
+    }
+  }
 }
 
 spec fn Center.has_same_requests(self, earlier: Center) -> Bool {
@@ -65,6 +136,7 @@ spec fn Center.has_same_requests(self, earlier: Center) -> Bool {
     and @requests.size == earlier.requests.size
     and every seat, request in @requests {
       request.number == earlier.requests[seat].number
+        and request.revision == earlier.requests[seat].revision
         and identical(request.errand, earlier.requests[seat].errand)
         and identical(request.stage, earlier.requests[seat].stage)
     }
