@@ -81,6 +81,7 @@ fn book_in_july(pick_day: fn() -> Int, book: fn(Record)) {
     grant.release()
     grant = predlocks.acquire([:writing(july)])
     day = pick_day()  // What was read before may have changed.
+    grant.narrow([:writing(:exactly("day", day))])  // Others may have the rest of July.
   }
 
   booking = Record([("day", :number(day)), ("kind", :category("beach"))])
@@ -112,6 +113,26 @@ for request 2 on {day: 3}`.
 - **One growth waits at a time.** Meanwhile another that has anything new fails with
   `AlreadyGrowing`. Polling a Growth with any grant but its own panics.
 - **A grant keeps its number,** and conflicts name its growths by that. Later numbers may skip.
+
+## Giving some back
+A holder can narrow its grant to the locks that it still needs, as the planner above does once it has
+picked a day. Releasing and asking again would let somebody else take that day in between.
+
+| Call | What it does |
+|-|-|
+| `grant.narrow(locks)` | Keeps just these locks, and never waits. If it fails, the grant is as it was. |
+
+- **The checks then answer by those locks alone,** whether the old ones came from the request or from
+  growths. Naming for reading what was held for writing lets other readers in. An empty list gives
+  everything back. The grant keeps its number, and can grow or narrow again.
+- **Those who waited only for what's given back go on,** and the rest keep their places.
+- **It can't add anything.** If the locks cover a record that the grant doesn't hold as strongly, it
+  fails with the `Denial` that a check of that record gives. An unknown field or category fails as
+  it does in a request.
+- **A waiting growth keeps its place, and still gets all of its locks.** If you give back a record
+  that it asks for, those who asked for that before the growth go on, and it waits for them. Those
+  who asked after it stay behind it. If that would close a circle, the narrowing fails with
+  `Deadlock`. Drop the growth, or wait for it, and narrow again.
 
 ## Speed
 Conditions are reduced to boxes on the caller's thread, and the rule for waiting is in
@@ -156,6 +177,11 @@ about 10 ms for a queue of 10,000. It's skipped for a small grant that nobody wa
 takes about 15 ms to grow by 10,000 single ids. A growth also takes time for each of its grant's
 earlier ones that it crosses, so 1,800 whole days and 1,800 whole prices take 0.4 s.
 
+A narrowed grant is kept in the trees too. Giving back 10,000 ids one at a time, each to its own
+waiter, takes about 15 ms. Each narrowing wakes all the threads that sleep behind the grant, and they
+look again. One that gives back what a waiting growth asks for also searches for a circle, and does
+so again if somebody that it reached has begun to wait meanwhile.
+
 Alternatives for one field that come together in a conjunction are reduced in about linear time, so
 "every id but these 100,000" takes half a second. These cases are slow:
 
@@ -168,10 +194,11 @@ Alternatives for one field that come together in a conjunction are reduced in ab
   writers of single records, a request takes 9 µs with 100,000 in the table and 50 µs with 400,000.
 
 ## What's proved and what's tested
-NOTES.md has the eight rules. The table is in shards: 64 stripes, and a center that has the trees.
+NOTES.md has the ten rules. The table is in shards: 64 stripes, and a center that has the trees.
 Each shard's search is proved. The calls that reach the shards, and that their answers add up to the
 rules while other threads come and go, are only tested. So **rules 1 to 5 aren't proved of the table
-as a whole, and rule 7, on deadlocks, is only tested.**
+as a whole, and rule 7, on deadlocks, is only tested. Rules 9 and 10 are proved of a grant's checks,
+and only tested of the table.**
 
 ### Proved, for every schema and every request
 - **A request's boxes have exactly the possible records that its locks describe,** and so does the
@@ -179,16 +206,19 @@ as a whole, and rule 7, on deadlocks, is only tested.**
   they're held to.
 - **Each of the three checks succeeds exactly when** its records are possible and match a lock
   that's strong enough (rule 6). Those are the locks that were asked for, however long the request
-  waited, with those of each growth that was granted. That assumes that the Locks port is the
-  package's own LockTable.
+  waited, or else those of the last narrowing, with those of each growth that was granted since.
+  That assumes that the Locks port is the package's own LockTable.
 - **A growth adds all of its locks to the checks if it's granted, and otherwise none** (rule 8).
   That one which isn't granted leaves nothing in the table is only tested.
+- **A narrowing leaves the checks with just the locks that it named, and they allow nothing that
+  they didn't before.** If it fails, they're as they were (rules 9 and 10). When it fails, and what
+  it does to the table, are only tested.
 - **The boxes that are made for a growth have every record that's new to its grant,** and none that
   it didn't ask for. If a comparison with another request finds no new conflict, there's none.
 - **The center reports a conflict exactly when** an earlier request or growth there has one, apart
   from any that a growth excuses. It names such a request, and a point that both cover and one
   writes. That takes in the R-trees, through any inserts and removals, and what a waiter remembers
-  of its last search.
+  of its last search, even after a grant is narrowed or moved there.
 - **A stripe misses no conflict** on its own records with a request that it knows to have an earlier
   number and isn't excused, and reports only real ones, with such a point. An arrival skips that
   search only if nobody there conflicts with it. A request is sent to a stripe only if all of its
@@ -217,6 +247,10 @@ both requests' boxes, and that every such point is a possible record is only tes
   it would close a circle, each step of that circle, and that everyone is served in the end. It also
   covers that the search for a circle misses no conflict, that only a granted growth is marked as
   part of its grant, and that a release frees all of a grant's growths.
+- **Narrowings** are compared with that version too. That checks who goes on, what the rest are told,
+  what a waiting growth then waits for, and that a narrowing fails exactly when it names too much or
+  would close a circle. On simulated threads they race with requests, sleepers, growths and each
+  other, which covers that no search misses a grant as it moves from its stripe to the center.
 - **Threads.** Numbering, turn-taking, marking stripes as in use, waking, timeouts, opposite lock
   orders and races to close a circle run on simulated threads, in many orders. Plain tests cover
   cancels, a thread that stalls in mid request or growth, and that locks are freed by a drop or a
@@ -230,8 +264,9 @@ both requests' boxes, and that every such point is a possible record is only tes
   look alike, and check that pruning leaves no box inside another. The times above aren't tested.
 - Scripts run four real threads, units of work that are stopped at a limit, 100,000 holders, a queue
   of 100,000, a request for 100,000 ids and conjunctions of 100,000 ranges. Others run growths on
-  real threads, behind a queue of 10,000 and in a circle of 10,000. One checks that a table can't be
-  provided twice, and one that a project can add the package without trusting it.
+  real threads, behind a queue of 10,000 and in a circle of 10,000, and narrowings on real threads,
+  before 10,000 waiters and to 100,000 ids. One checks that a table can't be provided twice, and one
+  that a project can add the package without trusting it.
 
 ### In a program that uses the package
 Its `stet prove` goes over the 125 or so claims that the guards rest on, which takes under a minute

@@ -131,7 +131,8 @@ fn book_in_july(pick_day: fn() -> Int, book: fn(Record)) {
     // Others are waiting for this grant, so let it go, and ask for everything in one request.
     grant.release()
     grant = predlocks.acquire([:writing(july)])
-    day = pick_day()  // What was read before may have changed.
+    day = pick_day()                                // What was read before may have changed.
+    grant.narrow([:writing(:exactly("day", day))])  // Others may have the rest of July.
   }
 
   booking = Record([("day", :number(day)), ("kind", :category("beach"))])
@@ -155,6 +156,29 @@ test "two planners who read and then write both get to book" {
         },
         // The second is refused, and so reads again.
         _ => { expect Clock.monotonic() - start == [1s, 2s][planner] },
+      )
+    })
+  }
+}
+
+test "the planner who starts over books with only the day that it picked" {
+  schema = Schema([
+    Field { name: "day", domain: :range(1, 365) },
+    Field { name: "kind", domain: :categories(["city", "beach", "ski"]) },
+  ])
+
+  with Locks = LockTable(schema) {
+    tasks.each_index(2, planner => {
+      book_in_july(
+        () => {
+          _ = tasks.sleep(1s)
+          190
+        },
+        _ => {
+          if planner == 1 {
+            expect is_free(writing(191, 212)) and not is_free(reading(190, 190))
+          }
+        },
       )
     })
   }
