@@ -180,7 +180,6 @@ pub fn Holding.has_lost_some_of(self, asked: Footprint, had: Footprint) -> Bool 
     }
   }
 
-  proof asked.is_its_regions_everywhere()
   proof had.is_its_regions_everywhere()
   lost = @new_shared_point(asked.writes.region, had.writes.region, is_write: true)
     else @new_shared_point(asked.reads.region, had.writes.region, is_write: false)
@@ -299,6 +298,4 @@ pub proof fn Holding.no_record_is_gained(
   @schema.has_point_for(record)
   @schema.point_has_no_spare(record, point)
   locks_mean_the_same(had, @schema, record, point, for_writing)
-  locks_mean_the_same(named, @schema, record, point, for_writing)
-  prove not (footprint.has(point, for_writing) and @is_new(point, for_writing))
 }

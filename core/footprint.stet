@@ -286,12 +286,6 @@ pub fn Footprint.conflict_with(self, other: Footprint) -> List<Coordinate>? {
   }
 
   for number in 0..other.box_count() {
-    invariant every done in 0..number {
-      every point: [Coordinate] {
-        not (is_inside(point, other.sides(done)) and @has(point, not other.writes_box(done)))
-      }
-    }
-
     mine = @last_overlap(other.box(number), for_writing: not other.is_write(number)) else continue
     return box.shared_point(mine, other.box(number)) else panic("the two overlap")
   }

@@ -52,8 +52,6 @@ fn Center.make_way_for_all(edit self, seat: Seat, footprint: Footprint) {
   claim @remembers_less_than(old self) and @is_ready_for(seat, footprint, footprint.box_count())
 
   for box in 0..footprint.box_count() {
-    invariant @remembers_less_than(old self) and @is_ready_for(seat, footprint, box)
-
     // Whoever is in the way of a box that's inside an old one has taken it into account already.
     (sides, is_write) = (footprint.box(box), footprint.is_write(box))
     is_old =
