@@ -115,16 +115,16 @@ for request 2 on {day: 3}`.
 - **A grant keeps its number,** and conflicts name its growths by that. Later numbers may skip.
 
 ## Giving some back
-A holder can narrow its grant to the locks that it still needs, as the planner above does once it has
-picked a day. Releasing and asking again would let somebody else take that day in between.
+A holder can narrow its grant to the locks that it still needs, as the planner above does once it
+has picked a day. Releasing and asking again would let somebody else take that day in between.
 
 | Call | What it does |
 |-|-|
 | `grant.narrow(locks)` | Keeps just these locks, and never waits. If it fails, the grant is as it was. |
 
-- **The checks then answer by those locks alone,** whether the old ones came from the request or from
-  growths. Naming for reading what was held for writing lets other readers in. An empty list gives
-  everything back. The grant keeps its number, and can grow or narrow again.
+- **The checks then answer by those locks alone,** whether the old ones came from the request or
+  from growths. Naming for reading what was held for writing lets other readers in. An empty list
+  gives everything back. The grant keeps its number, and can grow or narrow again.
 - **Those who waited only for what's given back go on,** and the rest keep their places.
 - **It can't add anything.** If the locks cover a record that the grant doesn't hold as strongly, it
   fails with the `Denial` that a check of that record gives. An unknown field or category fails as
@@ -178,9 +178,9 @@ takes about 15 ms to grow by 10,000 single ids. A growth also takes time for eac
 earlier ones that it crosses, so 1,800 whole days and 1,800 whole prices take 0.4 s.
 
 A narrowed grant is kept in the trees too. Giving back 10,000 ids one at a time, each to its own
-waiter, takes about 15 ms. Each narrowing wakes all the threads that sleep behind the grant, and they
-look again. One that gives back what a waiting growth asks for also searches for a circle, and does
-so again if somebody that it reached has begun to wait meanwhile.
+waiter, takes about 15 ms. Each narrowing wakes all the threads that sleep behind the grant, and
+they look again. One that gives back what a waiting growth asks for also searches for a circle, and
+does so again if somebody that it reached has begun to wait meanwhile.
 
 Alternatives for one field that come together in a conjunction are reduced in about linear time, so
 "every id but these 100,000" takes half a second. These cases are slow:
@@ -197,8 +197,8 @@ Alternatives for one field that come together in a conjunction are reduced in ab
 NOTES.md has the ten rules. The table is in shards: 64 stripes, and a center that has the trees.
 Each shard's search is proved. The calls that reach the shards, and that their answers add up to the
 rules while other threads come and go, are only tested. So **rules 1 to 5 aren't proved of the table
-as a whole, and rule 7, on deadlocks, is only tested. Rules 9 and 10 are proved of a grant's checks,
-and only tested of the table.**
+as a whole, and rule 7, on deadlocks, is only tested. Rules 9 and 10 are proved of a grant's
+checks, and only tested of the table.**
 
 ### Proved, for every schema and every request
 - **A request's boxes have exactly the possible records that its locks describe,** and so does the
@@ -269,7 +269,7 @@ both requests' boxes, and that every such point is a possible record is only tes
   that a project can add the package without trusting it.
 
 ### In a program that uses the package
-Its `stet prove` goes over the 125 or so claims that the guards rest on, which takes under a minute
+Its `stet prove` goes over the 130 or so claims that the guards rest on, which takes under a minute
 the first time. After changing a claim here, run slow/as_a_dependency.sh, which tries that.
 
 ### Checked at run time

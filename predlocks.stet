@@ -66,8 +66,8 @@ pub fn LockTable.new(take schema: Schema) -> List<Shard> uses tasks {
 
 pub type Answer = granted(Grant) | waiting(Wait)
 
-// Holds all of a request's locks, and any that it grows by, until it's dropped or released. The
-// growths are dropped first, so that none is left waiting for a grant that has gone.
+// Holds all of a request's locks, and any that it grows by, until it's narrowed, dropped or
+// released. The growths are dropped first, so that none is left waiting for a grant that has gone.
 pub unique type Grant { growths: Growths? = none, place: Place }
 
 // Keeps a request's place in line, until it's dropped. The conflict is the one that was in its way

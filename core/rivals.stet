@@ -7,7 +7,7 @@ import ./signature { Layout }
 import ./sweep
 
 // Everyone earlier whose boxes conflict with a growth's is in one of these. Earlier requests only
-// ever leave, so this is worked out once.
+// ever leave or give something back, so this is worked out again only if the growth is renewed.
 pub data Rivals {
   // Each has a point that's new to the grant.
   blockers: List<Obstacle>,
