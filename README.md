@@ -120,7 +120,8 @@ has picked a day. Releasing and asking again would let somebody else take that d
 
 | Call | What it does |
 |-|-|
-| `grant.narrow(locks)` | Keeps just these locks, and never waits. If it fails, the grant is as it was. |
+| `grant.narrow(locks)` | Keeps just these locks, and never waits. If it fails, the grant is as it
+was. |
 
 - **The checks then answer by those locks alone,** whether the old ones came from the request or
   from growths. Naming for reading what was held for writing lets other readers in. An empty list
@@ -247,10 +248,10 @@ both requests' boxes, and that every such point is a possible record is only tes
   it would close a circle, each step of that circle, and that everyone is served in the end. It also
   covers that the search for a circle misses no conflict, that only a granted growth is marked as
   part of its grant, and that a release frees all of a grant's growths.
-- **Narrowings** are compared with that version too. That checks who goes on, what the rest are told,
-  what a waiting growth then waits for, and that a narrowing fails exactly when it names too much or
-  would close a circle. On simulated threads they race with requests, sleepers, growths and each
-  other, which covers that no search misses a grant as it moves from its stripe to the center.
+- **Narrowings** are compared with that version too. That checks who goes on, what the rest are
+  told, what a waiting growth then waits for, and that a narrowing fails exactly when it names too
+  much or would close a circle. On simulated threads they race with requests, sleepers, growths and
+  each other, which covers that no search misses a grant as it moves from its stripe to the center.
 - **Threads.** Numbering, turn-taking, marking stripes as in use, waking, timeouts, opposite lock
   orders and races to close a circle run on simulated threads, in many orders. Plain tests cover
   cancels, a thread that stalls in mid request or growth, and that locks are freed by a drop or a
