@@ -317,9 +317,10 @@ fn expect_rules_kept(edit rng: Rng, world: World, size: Size, may_narrow: Bool) 
         callers[at].narrow(edit plain, named)
       }
 
-      // A growth that repeats what's held is the kind that a narrowing affects.
+      // A growth that repeats what's held is the kind that a narrowing affects. Repeating all of
+      // a long list would double it each time.
       13 | 14 => {
-        locks = callers[at].locks + next_locks(edit rng, world, percent_reads)
+        locks = copy callers[at].locks.last_items(8) + next_locks(edit rng, world, percent_reads)
         callers[at].grow(edit plain, locks)
         named = fewer_locks(edit rng, world, callers[at].locks)
         callers[at].narrow(edit plain, named)
@@ -352,3 +353,7 @@ test "on any schema, growths and refusals agree with a version that tries every 
 }
 
 test "so do narrowings, among growths" (seed: u32) { try_random_world(seed, may_narrow: true) }
+
+test "and so does a grant that grows and narrows dozens of times" {
+  try_random_world(3016251657, may_narrow: true)
+}
