@@ -120,8 +120,7 @@ has picked a day. Releasing and asking again would let somebody else take that d
 
 | Call | What it does |
 |-|-|
-| `grant.narrow(locks)` | Keeps just these locks, and never waits. If it fails, the grant is as it
-was. |
+| `grant.narrow(locks)` | Keeps just these locks, and never waits. If it fails, nothing changes. |
 
 - **The checks then answer by those locks alone,** whether the old ones came from the request or
   from growths. Naming for reading what was held for writing lets other readers in. An empty list
@@ -195,11 +194,14 @@ Alternatives for one field that come together in a conjunction are reduced in ab
   writers of single records, a request takes 9 µs with 100,000 in the table and 50 µs with 400,000.
 
 ## What's proved and what's tested
-NOTES.md has the ten rules. The table is in shards: 64 stripes, and a center that has the trees.
-Each shard's search is proved. The calls that reach the shards, and that their answers add up to the
-rules while other threads come and go, are only tested. So **rules 1 to 5 aren't proved of the table
-as a whole, and rule 7, on deadlocks, is only tested. Rules 9 and 10 are proved of a grant's
-checks, and only tested of the table.**
+NOTES.md has the ten rules. **What a grant's checks allow is proved. These are only tested: that two
+grants never conflict, that nobody is overtaken or waits without cause (rules 1 to 5), and that
+deadlocks are refused (rule 7).** So is what a growth or a narrowing does to the table.
+
+The table is in shards: 64 stripes, and a center that has the trees. Each shard's search is proved,
+but not that their answers add up to the rules while other threads come and go. Below, a growth
+*excuses* those that it needn't wait for: its own grant, and anyone who conflicts with it only on
+what that already holds.
 
 ### Proved, for every schema and every request
 - **A request's boxes have exactly the possible records that its locks describe,** and so does the
@@ -211,9 +213,8 @@ checks, and only tested of the table.**
   That assumes that the Locks port is the package's own LockTable.
 - **A growth adds all of its locks to the checks if it's granted, and otherwise none** (rule 8).
   That one which isn't granted leaves nothing in the table is only tested.
-- **A narrowing leaves the checks with just the locks that it named, and they allow nothing that
-  they didn't before.** If it fails, they're as they were (rules 9 and 10). When it fails, and what
-  it does to the table, are only tested.
+- **After a narrowing, the checks allow just what it named, and nothing that they didn't before.**
+  If it fails, they're as they were (rules 9 and 10). Which narrowings fail is only tested.
 - **The boxes that are made for a growth have every record that's new to its grant,** and none that
   it didn't ask for. If a comparison with another request finds no new conflict, there's none.
 - **The center reports a conflict exactly when** an earlier request or growth there has one, apart
@@ -226,17 +227,20 @@ checks, and only tested of the table.**
   records belong there.
 - **Each conflict that a shard lists** in the search for a circle is a real one, with such a point.
 - **A search asks about each box** in each stripe that it was sent to and that the box has a record
-  in, until it finds a conflict or finds the stripe empty. A request in the center is sent to each
-  of its stripes that the center has marked as in use.
-- **A waiting request or growth is granted only by looking again,** and never just because it woke
-  or timed out.
+  in, until it finds a conflict or finds the stripe empty. A new request in the center is sent to
+  each of its stripes that the center has marked as in use. That a growth is, too, is only tested.
+- **A poll grants a request or a growth only after looking again,** and never just because it woke
+  or timed out. That `acquire`, `grow` and `until_granted` go by the poll's answer is only tested.
 - **A release takes that request out of its shard,** and no other.
 - **No index, sum or conversion can fail while a stripe or the center is being changed,** where a
   panic would end the process, apart from those under "Checked at run time".
 
-The proofs are about calls that return. They show that a name is never taken for another, but a
-record counts as possible only if its names are found. A shard's conflict is proved to be a point in
-both requests' boxes, and that every such point is a possible record is only tested.
+The proofs leave three gaps:
+
+- They're about calls that return, so they don't show that a narrowing answers at once. REVIEWS.md
+  has a case where it doesn't.
+- A field or a category is never taken for another, but that each one is found is only tested.
+- A conflict is a point in both requests' boxes, but that it's a possible record is only tested.
 
 ### Only tested
 - **The whole table** is compared with a plain version that knows only records, on random schemas of
