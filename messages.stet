@@ -104,6 +104,10 @@ internal data Entry {
   is_undecided: Bool = false,
   // For a growth, this says when it arrived or was last renewed.
   revision: Int = 0,
+  // This is the same, except that a renewal counts from when it was proposed.
+  turn: Int = 0,
+  // The turn of a renewal that has been proposed, and may yet be refused.
+  renewal_turn: Int? = none,
 }
 
 // What's in the way of one of several queries, which is given by its place in their list.
@@ -115,14 +119,8 @@ internal data Link { waiter: Int, blocker: Int, point: List<Coordinate> }
 // A growth either stays in line, and excuses the requests with these numbers, or closes a circle.
 internal type Verdict = admitted(Frozen<Set<Int>>) | refused(List<Link>)
 
-// New boxes and excuses for a waiting growth whose grant is being narrowed. They close no circle
-// unless one of the grants that the search reached has a growth whose revision is past the horizon.
-internal data Renewal {
-  errand: Errand,
-  excused: Frozen<Set<Int>>,
-  horizon: Int,
-  reached: List<Int>,
-}
+// A narrowing, with the new boxes that it would give its grant's waiting growth.
+internal data Renewal { first: Ticket, named: Frozen<Footprint>, growth: Ticket, errand: Errand }
 
 // What the center knows of one of its requests. It's granted if the first two are none.
 internal data Inspection { obstacle: Obstacle?, errand: Errand?, cutoff: Cutoff, revision: Int }

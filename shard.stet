@@ -220,14 +220,22 @@ internal fn Shard.narrow(edit self, _id: Int, first: Ticket, named: Frozen<Footp
 
 internal fn Shard.last_revision(self, _id: Int) -> Int { @center().last_revision }
 
-internal fn Shard.narrow_and_renew(
+internal fn Shard.propose_renewal(edit self, _id: Int, renewal: Renewal) -> Int {
+  @center().propose_renewal(renewal)
+}
+
+internal fn Shard.proposed_renewal(self, _id: Int, grant_number: Int, turn: Int) -> Renewal? {
+  @center().proposed_renewal(grant_number, turn)
+}
+
+internal fn Shard.decide_renewal(
   edit self,
   _id: Int,
-  first: Ticket,
-  named: Frozen<Footprint>,
-  renewal: Renewal,
-) -> Bool uses tasks {
-  @center().narrow_and_renew(first, named, renewal)
+  grant_number: Int,
+  turn: Int,
+  verdict: Verdict,
+) uses tasks {
+  @center().decide_renewal(grant_number, turn, verdict)
 }
 
 // Returns false if the id is another table's.

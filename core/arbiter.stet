@@ -20,11 +20,11 @@ part growth, narrowing, verdict
 import tasks
 import ../messages {
   Entry, Errand, Inspection, Key, Link, Obstacle, Plan, Query, Renewal, StripeId, Standing, Ticket,
-  center_id, reference_id,
+  Verdict, center_id, reference_id,
 }
 import ../predlocks { Locks }
 import ./box { Coordinate, is_inside }
-import ./circle { Prospect }
+import ./circle { Horizon, Prospect }
 import ./cutoff { Cutoff }
 import ./difference { Holding }
 import ./footprint { Footprint, Lock, is_locked }

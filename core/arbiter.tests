@@ -435,6 +435,40 @@ test "of two growths that close a circle, the later is refused, even if the earl
   expect Locks.take_refusal(center_id, a.number()) is none
 }
 
+// A grant in the center, whose growth is waiting, proposes to give everything back and then stalls.
+fn stall_renewal(grant: predlocks.Grant) -> Int {
+  (growth, footprint) = Locks.asked_for(center_id, grant.number()) else panic("it has a growth")
+  Locks.propose_renewal(center_id, Renewal {
+    first: grant.place.key.ticket,
+    named: Frozen.of(Footprint(wide_world.schema(), [])),
+    growth,
+    errand: Errand { footprint, stripes: u64.max_value() },
+  })
+}
+
+fn writing_day(day: Int) -> Lock { :writing(:exactly("day", day)) }
+
+test "a stalled narrowing holds nobody up, and a later growth that closes its circle is refused" {
+  var a = predlocks.acquire([writing_day(1)]), b = predlocks.acquire([writing_day(2)])
+  _holder = predlocks.acquire([writing_day(3)])
+  _both = predlocks.request([writing_day(1), writing_day(2)])
+  _growth = a.request_growth([writing_day(1), writing_day(3), writing_day(4)])
+  turn = stall_renewal(a)
+  expect b.request_growth([writing_day(4)]) fails Deadlock { .. }
+  expect Locks.proposed_renewal(center_id, a.number(), turn) is none
+  expect Locks.take_refusal(center_id, a.number()) is none
+}
+
+test "a narrowing is refused for an earlier growth that closes its circle, even if that has stalled" {
+  var a = predlocks.acquire([writing_day(1)]), b = predlocks.acquire([writing_day(2)])
+  _holder = predlocks.acquire([writing_day(3)])
+  _both = predlocks.request([writing_day(1), writing_day(2)])
+  _growth = a.request_growth([writing_day(1), writing_day(3), writing_day(4)])
+  stall_growth(edit b, writing_day(4))
+  expect a.narrow([]) fails Deadlock { .. }
+  expect Locks.take_refusal(center_id, b.number()) is none
+}
+
 data GrowingJob { first: Job, more: Job }
 
 type GrowingJobs = List<GrowingJob> where it.size <= 4

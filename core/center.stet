@@ -31,6 +31,8 @@ type Request {
   grant_number: Int? = none,
   // A growth takes the center's next revision, as does any request that's given other boxes.
   revision: Int = 0,
+  // This is the same, except that a renewed growth has the revision that its proposal took.
+  turn: Int = 0,
   box_count: Size = 0,
   // The boxes before this one have no earlier conflict here. They need another search only if an
   // earlier request is given boxes that it didn't have, and that lowers this.
@@ -301,6 +303,7 @@ pub fn Center.release(edit self, ticket: Ticket) {
   request.number = none
   request.grant_number = none
   request.revision = 0
+  request.turn = 0
   request.cleared = 0
   request.blocker = none
   request.errand = none
@@ -330,11 +333,15 @@ pub fn Center.has(self, ticket: Ticket) -> Bool {
 
 pub fn Center.look_up(self, ticket: Ticket) -> Entry? {
   if not @has(ticket) { return none }
+
+  request = @requests[ticket.seat]
   Entry {
     footprint: @shelves.shared_footprint(ticket.seat),
     cutoff: @cutoff(ticket),
-    is_undecided: @requests[ticket.seat].stage is :undecided,
-    revision: @requests[ticket.seat].revision,
+    is_undecided: request.stage is :undecided,
+    revision: request.revision,
+    turn: request.turn,
+    renewal_turn: if request.grant_number is some(grant) { @renewal_turn(grant) } else { none },
   }
 }
 

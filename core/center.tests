@@ -322,22 +322,26 @@ test "a request that was clear in the center looks again when a grant is moved t
   expect center.obstacle(reader) is none
 }
 
-// The grant has days 1 to 9, and a growth that waits for day 20. It's renewed to want day 5 too.
-fn Center.start_renewal(edit self) -> (Ticket, Ticket, Renewal) {
-  grant = @start_reader(1, 9)
+// The grant has days 1 to 9, and a growth that waits for day 20. It proposes to give them all back,
+// and have the growth want day 5 too. This returns the grant, the growth and the proposal's turn.
+fn Center.start_renewal(edit self) -> (Ticket, Ticket, Int) {
+  first = @start_reader(1, 9)
   _holder = @write_days(20, 20)
-  growth = @grow(grant, :writing(:exactly("day", 20)))
+  growth = @grow(first, :writing(:exactly("day", 20)))
   errand = Errand { footprint: writing_days(5, 20), stripes: 1 << 5 }
-  excused = Frozen.of(Set.of([grant.serial]))
-  (grant, growth, Renewal { errand, excused, horizon: @last_revision, reached: [] })
+  (first, growth, @propose_renewal(Renewal { first, named: writing_days(9, 8), growth, errand }))
+}
+
+fn Center.admit_renewal(edit self, grant: Ticket, turn: Int) {
+  @decide_renewal(grant.serial, turn, :admitted(Frozen.of(Set.of([grant.serial]))))
 }
 
 test "a search of the stripes for a growth's old boxes doesn't count for its new ones" {
   var center = Center(calendar())
   _ = center.issue_number(5, 1)
-  (grant, growth, renewal) = center.start_renewal()
+  (grant, growth, turn) = center.start_renewal()
   earlier = try center.inspect(growth)
-  expect center.narrow_and_renew(grant, writing_days(9, 8), renewal)
+  center.admit_renewal(grant, turn)
   expect center.advance(growth, earlier.revision, 0, 1)
 
   later = try center.inspect(growth)
@@ -345,16 +349,27 @@ test "a search of the stripes for a growth's old boxes doesn't count for its new
   expect center.advance(growth, later.revision, 0, 1) and center.inspect(growth)?.errand is none
 }
 
-test "a renewal is out of date only while a grant that it reached has a newer growth" {
+test "only the first verdict on a renewal counts, and none counts for the next one" {
   var center = Center(calendar())
-  (reached, stranger) = (center.start_reader(30, 30), center.start_reader(40, 40))
-  (grant, _, planned) = center.start_renewal()
-  renewal = Renewal { ..planned, reached: [reached.serial] }
-  _ = center.grow(stranger, :writing(:exactly("day", 41)))
-  newer = center.grow(reached, :writing(:exactly("day", 31)))
-  expect not center.narrow_and_renew(grant, writing_days(9, 8), renewal)
+  (grant, _, turn) = center.start_renewal()
+  renewal = try center.proposed_renewal(grant.serial, turn)
+  center.decide_renewal(grant.serial, turn, :refused([]))
+  expect center.take_refusal(grant.serial) is not none
+
+  next = center.propose_renewal(renewal)
+  center.admit_renewal(grant, turn)
   expect center.is_unchanged(grant, 0)
 
-  center.release(newer)
-  expect center.narrow_and_renew(grant, writing_days(9, 8), renewal)
+  center.admit_renewal(grant, next)
+  center.decide_renewal(grant.serial, next, :refused([]))
+  expect not center.is_unchanged(grant, 0) and center.take_refusal(grant.serial) is none
+}
+
+test "a narrowing isn't refused on account of a growth that has left" {
+  var center = Center(calendar())
+  (grant, growth, turn) = center.start_renewal()
+  center.release(growth)
+  center.decide_renewal(grant.serial, turn, :refused([]))
+  expect center.take_refusal(grant.serial) is none
+  expect center.is_granted(center.write_days(1, 9))
 }

@@ -5,9 +5,10 @@
 // leaves. So it can go one shard at a time: a circle that it finds was whole when the growth
 // arrived, and any that it misses has been broken since.
 //
-// Renewing a growth makes it the newest, though it keeps its place in line, so growths are told
-// apart by their revisions. Nobody sees a renewal until it has been decided. So its search has to
-// be done again if a grant that it reached has begun to wait meanwhile.
+// Renewing a growth makes it the newest, though it keeps its place in line, so growths are put in
+// order by their turns. A renewal takes its turn when it's proposed, and whatever comes after that
+// is left to find any circle that it closes. So a search is done again only for what was undecided
+// when its turn came, however many others come and go.
 
 import ../messages { Entry, Link, Obstacle, Ticket, center_id }
 import ../predlocks { Locks }
@@ -19,10 +20,14 @@ import ./sweep
 pub type Finding =
   // A shortest circle, which begins with the growing grant.
   | circle(List<Link>)
-  // These are the grants and requests that it would wait for, directly or not.
-  | no_circle(List<Int>)
+  | no_circle
   // It depends on whether this earlier growth, of the grant with this number, is refused.
-  | depends_on(Int, Ticket)
+  | depends_on_growth(Int, Ticket)
+  // Or on that grant's renewal, which has this turn. It may have been decided during the search.
+  | depends_on_renewal(Int, Int)
+
+// A search leaves out the growths that are after its turn. It began at the center's revision.
+pub data Horizon { turn: Int, revision: Int }
 
 // How the search first came to a grant or a request.
 data Reached { waiter: Int, obstacle: Obstacle }
@@ -35,14 +40,13 @@ fn Prospect.conflict_with(self, waiter: Entry) -> List<Coordinate>? {
   if waiter.cutoff.admits(@growth_number) { @growth.conflict_with(waiter.footprint) } else { none }
 }
 
-// Goes outward from the growth's blockers, a step at a time. It leaves out the growths whose
-// revisions are past the horizon.
+// Goes outward from the growth's blockers, a step at a time.
 pub fn find(
   layout: Layout,
   grant_number: Int,
-  horizon: Int,
+  horizon: Horizon,
   blockers: [Obstacle],
-  prospect: Prospect? = none,
+  prospect: Prospect?,
 ) -> Finding {
   var reached = Map<Int, Reached>(), done: Size = 0
   for obstacle in blockers { reach(edit reached, grant_number, obstacle) }
@@ -52,10 +56,16 @@ pub fn find(
     for at in done..reached.size {
       ticket = waiting_part(reached.value_at(at).obstacle) else continue
       waiter = Locks.look_up(ticket.shard, ticket) else continue
-      if waiter.revision > horizon { continue }
+      if waiter.turn > horizon.turn { continue }
 
       number = reached.key_at(at)
-      if waiter.is_undecided { return :depends_on(number, ticket) }
+      if waiter.is_undecided { return :depends_on_growth(number, ticket) }
+      if waiter.renewal_turn is some(turn) and turn < horizon.turn {
+        return :depends_on_renewal(number, turn)
+      }
+
+      // The search may have come here by way of what that narrowing gave back.
+      if waiter.revision > horizon.revision { return :depends_on_renewal(number, waiter.turn) }
       if prospect?.conflict_with(waiter) is some(point) {
         return :circle(trace_back(reached, Link { waiter: number, blocker: grant_number, point }))
       }
@@ -76,7 +86,7 @@ pub fn find(
     }
   }
 
-  :no_circle(reached.keys())
+  :no_circle
 }
 
 fn reach(edit reached: Map<Int, Reached>, waiter: Int, obstacle: Obstacle) {

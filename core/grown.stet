@@ -29,7 +29,8 @@ type Grown {
   waiting: Ticket? = none,
   // All that it asked for, of which its boxes have only what's new.
   asked: Frozen<Footprint>? = none,
-  // Why the last growth was refused, until the holder asks.
+  proposal: Box<Proposal>? = none,
+  // Why the last growth or renewal was refused, until the holder asks.
   refusal: List<Link>? = none,
 }
 
@@ -55,6 +56,7 @@ pub fn Center.add_growth(
   @requests[ticket.seat].stage = :undecided
   @last_revision += 1
   @requests[ticket.seat].revision = @last_revision
+  @requests[ticket.seat].turn = @last_revision
   edit grown = @grown.get(grant_number) else panic(not_growing)
   grown.waiting = ticket
   grown.asked = asked

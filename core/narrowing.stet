@@ -3,7 +3,8 @@
 //
 // A waiting growth has no boxes for much of what its grant held, and excuses those who wait for
 // that. If the grant gives any of it back, the growth is renewed in the same change: it gets the
-// boxes and the excuses that it would have had if the grant had been narrow all along.
+// boxes and the excuses that it would have had if the grant had been narrow all along. That may
+// close a circle, so it's proposed first, and then decided in verdict.stet as a new growth is.
 
 part of arbiter
 
@@ -35,47 +36,22 @@ pub fn Place.narrow(edit self, locks: [Lock]) fails Mismatch | Denial | Deadlock
     holding.no_record_is_gained(@scope.locks, locks, named, record, for_writing)
   }
 
+  @move_to_center()
+  narrowed = Holding { schema: setup.schema, held: named }
   if Locks.asked_for(center_id, @number) is some((growth, asked))
-      and Holding { schema: setup.schema, held: named }.has_lost_some_of(asked, @scope.held()) {
-    loop {
-      renewal = plan_renewal(setup, @number, named, growth, asked)
-      @move_to_center()
-      if Locks.narrow_and_renew(center_id, @key.ticket, named, renewal) { break }
+      and narrowed.has_lost_some_of(asked, @scope.held()) {
+    footprint = Frozen.of(narrowed.trim(asked))
+    errand = Errand { footprint, stripes: setup.layout.stripes_of_footprint(footprint) }
+    turn = Locks.propose_renewal(center_id, Renewal { first: @key.ticket, named, growth, errand })
+    decide_renewal(setup, @number, turn)
+    if Locks.take_refusal(center_id, @number) is some(links) {
+      fail Deadlock.of(links, setup.schema)
     }
   } else {
-    @move_to_center()
     Locks.narrow(center_id, @key.ticket, named)
   }
 
   @scope.narrow(named, proof_only(locks))
-}
-
-// Works out what the growth would be if its grant held only what's named. It changes nothing.
-fn plan_renewal(
-  setup: Setup,
-  grant_number: Int,
-  named: Footprint,
-  ticket: Ticket,
-  asked: Footprint,
-) -> Renewal fails Deadlock {
-  require asked.field_count() == setup.schema.universe.size
-
-  holding = Holding { schema: setup.schema, held: named }
-  footprint = Frozen.of(holding.trim(asked))
-  growth = Entry { footprint, cutoff: Cutoff { limit: ticket.serial } }
-  prospect = Prospect { held: named, growth: footprint, growth_number: ticket.serial }
-  loop {
-    horizon = Locks.last_revision(center_id)
-    Rivals { blockers, excused } = Rivals(setup.layout, holding, grant_number, growth)
-    match circle.find(setup.layout, grant_number, horizon, blockers, prospect) {
-      :circle(links) => fail Deadlock.of(links, setup.schema)
-      :depends_on(other, theirs) => decide_for_another(setup, other, theirs)
-      :no_circle(reached) => {
-        errand = Errand { footprint, stripes: setup.layout.stripes_of_footprint(footprint) }
-        return Renewal { errand, excused: Frozen.of(excused), horizon, reached }
-      }
-    }
-  }
 }
 
 // The grant is in both shards for a moment, and has a Place for each in case the task is stopped.

@@ -1,4 +1,5 @@
-// Decides whether a growth that has joined the line may stay, and whom it excuses.
+// Decides whether a growth that has joined the line may stay, or one that's waiting may be renewed,
+// and whom it then excuses.
 //
 // Its own thread does this at once. Any other that finds the growth in its way meanwhile does it
 // too, so nobody waits for a thread that has stalled, or is told of a growth that's then refused.
@@ -9,22 +10,48 @@ part of arbiter
 const max_boxes_to_ask_about = 32
 
 // Does nothing if the growth has been decided or has left.
-// allow(may-not-terminate): each call is for an earlier growth, whose own thread is deciding it too
 fn decide(setup: Setup, held: Footprint, grant_number: Int, ticket: Ticket) {
   while Locks.look_up(center_id, ticket) is some(growth) and growth.is_undecided {
     if numbers_if_unwanted(setup, held, grant_number, ticket) is some(own) {
       return Locks.decide(center_id, grant_number, ticket, :admitted(own))
     }
 
-    holding = Holding { schema: setup.schema, held }
-    Rivals { blockers, excused } = Rivals(setup.layout, holding, grant_number, growth)
-    match circle.find(setup.layout, grant_number, growth.revision, blockers) {
-      :circle(links) => return Locks.decide(center_id, grant_number, ticket, :refused(links))
-      :no_circle(_) =>
-        return Locks.decide(center_id, grant_number, ticket, :admitted(Frozen.of(excused)))
-      :depends_on(other, theirs) => decide_for_another(setup, other, theirs)
-    }
+    verdict = judge(setup, held, grant_number, growth, prospect: none) else continue
+    return Locks.decide(center_id, grant_number, ticket, verdict)
   }
+}
+
+// Does nothing if the renewal has been decided.
+fn decide_renewal(setup: Setup, grant_number: Int, turn: Int) {
+  while Locks.proposed_renewal(center_id, grant_number, turn) is some(renewal) {
+    (named, footprint, number) = (renewal.named, renewal.errand.footprint, renewal.growth.serial)
+    growth = Entry { footprint, cutoff: Cutoff { limit: number }, turn }
+    prospect = Prospect { held: named, growth: footprint, growth_number: number }
+    verdict = judge(setup, named, grant_number, growth, prospect) else continue
+    return Locks.decide_renewal(center_id, grant_number, turn, verdict)
+  }
+}
+
+// Returns none if something with an earlier turn had to be decided first. That has then been done.
+// allow(may-not-terminate): each call is for an earlier turn, whose own thread is deciding it too
+fn judge(
+  setup: Setup,
+  held: Footprint,
+  grant_number: Int,
+  growth: Entry,
+  prospect: Prospect?,
+) -> Verdict? {
+  horizon = Horizon { turn: growth.turn, revision: Locks.last_revision(center_id) }
+  holding = Holding { schema: setup.schema, held }
+  Rivals { blockers, excused } = Rivals(setup.layout, holding, grant_number, growth)
+  match circle.find(setup.layout, grant_number, horizon, blockers, prospect) {
+    :circle(links) => return :refused(links)
+    :no_circle => return :admitted(Frozen.of(excused))
+    :depends_on_growth(other, ticket) => decide_for_another(setup, other, ticket)
+    :depends_on_renewal(other, turn) => decide_renewal(setup, other, turn)
+  }
+
+  none
 }
 
 // The grant's scope is its holder's, so this puts what it holds together again.
