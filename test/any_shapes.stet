@@ -1,0 +1,154 @@
+// Whatever shapes their locks have, growths and narrowings answer at once and in little memory.
+// This draws the shapes, and core/growth_rules.tests checks the answers at a smaller size.
+
+import predlocks {
+  Answer, Condition, Deadlock, Field, Grant, GrowthAnswer, Lock, LockTable, Locks, Schema,
+}
+import random { Rng }
+import tasks
+
+const count = 10_000
+const little_memory = tasks.Limits { memory: 200 << 20 }
+
+// Any two of these overlap. The first three have a box for each of `count` even numbers.
+type Shape = ids | prices | diagonal | band_of_ids | band_of_prices | square | corner
+
+fn Shape.parts(self) -> List<Condition> {
+  (some_ids, some_prices) =
+    (Condition.at_most("id", count * 3), Condition.at_most("price", count * 3))
+  evens = List.filled_by(count, at => at * 2 + 2)
+  match self {
+    :ids => evens.map(id => :exactly("id", id))
+    :prices => evens.map(price => :exactly("price", price))
+    :diagonal => evens.map(both => :all_of([:exactly("id", both), :exactly("price", both)]))
+    :band_of_ids => [some_ids]
+    :band_of_prices => [some_prices]
+    :square => [:all_of([some_ids, some_prices])]
+    :corner => [:all_of([:exactly("id", count * 2), :exactly("price", count * 2)])]
+  }
+}
+
+data Wish { shape: Shape, is_write: Bool }
+
+fn Wish.new(edit rng: Rng) -> Wish {
+  Wish { shape: Shape.all[rng.below(Shape.all.size)], is_write: rng.below(4) > 0 }
+}
+
+fn Wish.locks(self) -> List<Lock> {
+  @shape.parts().map(part => if @is_write { Lock.writing(part) } else { Lock.reading(part) })
+}
+
+fn writing(id: Int, price: Int) -> Lock {
+  :writing(:all_of([:exactly("id", id), :exactly("price", price)]))
+}
+
+// What a narrowing keeps.
+type Kept = everything | first_half | second_half | just_reading | nothing
+
+fn Kept.of(self, held: Wish) -> List<Lock> {
+  locks = held.locks()
+  match self {
+    :everything => locks
+    :first_half => copy locks[..locks.size / 2]
+    :second_half => copy locks[locks.size / 2..]
+    :just_reading => Wish { ..held, is_write: false }.locks()
+    :nothing => []
+  }
+}
+
+data Scene {
+  held: Wish,
+  // The grant got that by growing, and not in its first request.
+  has_grown: Bool,
+  others: Wish,
+  // Each of the others' boxes is a request of its own.
+  is_crowd: Bool,
+  wanted: Wish,
+  // Somebody holds a record that the last of the even ids has, and one that the last price has.
+  has_blocker: Bool,
+  kept: Kept,
+}
+
+fn Scene.new(edit rng: Rng) -> Scene {
+  Scene {
+    held: Wish(edit rng),
+    has_grown: rng.below(2) == 0,
+    others: Wish(edit rng),
+    is_crowd: rng.below(2) == 0,
+    wanted: Wish(edit rng),
+    has_blocker: rng.below(2) == 0,
+    kept: Kept.all[rng.below(Kept.all.size)],
+  }
+}
+
+fn Scene.expect_at_once(self, name: Str, start: MonotonicTime) {
+  time = Clock.monotonic() - start
+  if time >= 1s {
+    Console.print("{name} took {time} in {self}")
+    panic("it should have answered at once")
+  }
+}
+
+// These cross the ends of the even ids and prices, so that cutting them out of a growth's boxes
+// leaves those much as they were.
+fn edges() -> List<Lock> {
+  [
+    :writing(:all_of([:at_most("id", count * 4), :exactly("price", 999_999)])),
+    :writing(:all_of([:exactly("id", 999_999), :at_most("price", count * 4)])),
+  ]
+}
+
+fn Scene.play(self) {
+  var grant = predlocks.acquire(if @has_grown { [] } else { @held.locks() }, 0s)
+  grant.grow(@held.locks(), 0s)
+  grant.grow(edges(), 0s)
+
+  var blocker: Answer? = none
+  if @has_blocker {
+    blocker = predlocks.request([writing(count * 2, 500_000), writing(500_000, count * 2)])
+  }
+
+  locks = @others.locks()
+  _others = if @is_crowd {
+    locks.map(lock => predlocks.request([lock]))
+  } else {
+    List.filled_by(1, _ => predlocks.request(locks))
+  }
+
+  (wanted, kept) = (@wanted.locks(), @kept.of(@held))
+  var start = Clock.monotonic()
+  answer: GrowthAnswer? = grant.request_growth(wanted) catch Deadlock(_) { none }
+  @expect_at_once("the growth", start)
+
+  // Somebody waits for this grant, so its growth searches the first one's for a circle.
+  var second = predlocks.acquire([writing(900_000, 900_000)], 0s)
+  _behind = predlocks.request([writing(900_000, 900_000)])
+  start = Clock.monotonic()
+  second.grow([writing(999_999, 1)], 0s) catch predlocks.GaveUp(_) {}
+  @expect_at_once("the second growth", start)
+
+  start = Clock.monotonic()
+  grant.narrow(kept) catch Deadlock(_) {}
+  @expect_at_once("the narrowing", start)
+
+  blocker = none
+  some(:waiting(growth)) = take answer else return
+  start = Clock.monotonic()
+  _polled = growth.poll(edit grant)
+  @expect_at_once("the poll", start)
+}
+
+fn main() {
+  schema = Schema([
+    Field { name: "id", domain: :range(1, 1_000_000) },
+    Field { name: "price", domain: :range(1, 1_000_000) },
+  ])
+
+  var rng = random.new(1)
+  for _ in 0..150 {
+    scene = Scene(edit rng)
+    tasks.isolated(limits: little_memory, () => {
+      with Locks = LockTable(schema) { scene.play() }
+    })
+  }
+}
