@@ -163,9 +163,9 @@ pub fn Holding.new_conflict(self, growth: Footprint, other: Footprint) -> List<C
   }
 
   proof growth.is_its_regions_everywhere()
-  @new_shared_point(growth.writes.region, other.writes.region, is_write: true)
-    else @new_shared_point(growth.writes.region, other.reads.region, is_write: true)
-    else @new_shared_point(growth.reads.region, other.writes.region, is_write: false)
+  @new_shared_point(growth.writes, other.writes, is_write: true)
+    else @new_shared_point(growth.writes, other.reads, is_write: true)
+    else @new_shared_point(growth.reads, other.writes, is_write: false)
 }
 
 // Returns true if the grant had some of what a growth asks for, and no longer has it as strongly.
@@ -181,31 +181,122 @@ pub fn Holding.has_lost_some_of(self, asked: Footprint, had: Footprint) -> Bool 
   }
 
   proof had.is_its_regions_everywhere()
-  lost = @new_shared_point(asked.writes.region, had.writes.region, is_write: true)
-    else @new_shared_point(asked.reads.region, had.writes.region, is_write: false)
-    else @new_shared_point(asked.reads.region, had.reads.region, is_write: false)
+  lost = @new_shared_point(asked.writes, had.writes, is_write: true)
+    else @new_shared_point(asked.reads, had.writes, is_write: false)
+    else @new_shared_point(asked.reads, had.reads, is_write: false)
   lost is not none
 }
 
+// What's left to try of a region: its boxes before the end, and pieces of the one after those.
+data Walk { region: read Region, end: Size, pieces: Region }
+
+fn Walk.new(region: Region) -> Walk {
+  Walk { region, end: region.box_count(), pieces: Region.empty(region.field_count) }
+}
+
+spec fn Walk.is_of(self, region: Region) -> Bool {
+  identical(@region, region)
+    and @end <= region.box_count()
+    and @pieces.field_count == region.field_count
+    and every point: [Coordinate] {
+      if @pieces.has(point) { region.has(point) }
+    }
+}
+
+spec fn Walk.has(self, point: [Coordinate]) -> Bool {
+  @region.has_before(@end, point) or @pieces.has(point)
+}
+
+fn Walk.is_over(self) -> Bool { @end == 0 and @pieces.box_count() == 0 }
+
+// Two regions can have an overlap for each pair of their boxes, so those are never listed. A walk
+// over either region settles it, and often one is far shorter, as when each of its boxes is held
+// whole. So the two take turns.
 fn Holding.new_shared_point(
   self,
-  mine: Region,
-  theirs: Region,
+  mine: PrunedRegion,
+  theirs: PrunedRegion,
   is_write: Bool,
 ) -> List<Coordinate>? {
-  proved require mine.field_count == @schema.universe.size
-    and theirs.field_count == mine.field_count
+  proved require mine.region.field_count == @schema.universe.size
+    and theirs.region.field_count == mine.region.field_count
   claim if result is some(point) {
-    mine.has(point) and theirs.has(point) and not @held.has(point, is_write)
+    mine.region.has(point) and theirs.region.has(point) and not @held.has(point, is_write)
   }
 
   claim every point: [Coordinate] {
-    if result is none and mine.has(point) and theirs.has(point) { not @is_new(point, is_write) }
+    if result is none and mine.region.has(point) and theirs.region.has(point) {
+      not @is_new(point, is_write)
+    }
   }
 
-  var shared = copy mine
-  shared.intersect(theirs, @schema.universe)
-  @new_point(shared, is_write)
+  var my_walk = Walk(mine.region), their_walk = Walk(theirs.region)
+  while not (my_walk.is_over() or their_walk.is_over()) {
+    invariant my_walk.is_of(mine.region) and their_walk.is_of(theirs.region)
+    invariant every point: [Coordinate] {
+      if mine.region.has(point) and theirs.region.has(point) and @is_new(point, is_write) {
+        my_walk.has(point) and their_walk.has(point)
+      }
+    }
+
+    if @take_step(edit my_walk, theirs, is_write) is some(point) { return point }
+    if @take_step(edit their_walk, mine, is_write) is some(point) { return point }
+  }
+
+  none
+}
+
+// Tries a point that the next piece shares with the other region. If that's held, it cuts the box
+// that holds it out of the whole piece.
+fn Holding.take_step(
+  self,
+  edit walk: Walk,
+  other: PrunedRegion,
+  is_write: Bool,
+) -> List<Coordinate>? {
+  proved require walk.is_of(walk.region) and not walk.is_over()
+  proved require walk.region.field_count == @schema.universe.size
+    and other.region.field_count == @schema.universe.size
+  claim walk.is_of((old walk).region)
+  claim if result is some(point) {
+    walk.region.has(point) and other.region.has(point) and not @held.has(point, is_write)
+  }
+
+  claim every point: [Coordinate] {
+    if result is none and (old walk).has(point) and other.region.has(point) {
+      walk.has(point) or not @is_new(point, is_write)
+    }
+  }
+
+  if walk.pieces.box_count() == 0 {
+    walk.end -= 1
+    walk.pieces = Region.of_box(walk.region.box(walk.end))
+  }
+
+  piece = try @next_piece(edit walk.pieces, is_write)
+  point = box.shared_point(piece, try other.last_overlap(piece)) else panic("the two overlap")
+  hole = @held.last_overlap(point.map(value => value.side()), is_write) else return point
+  walk.pieces.add_all(Region.difference(piece, hole))
+  none
+}
+
+// Takes out the last piece, and returns its records, unless it's plain that none of them is new.
+fn Holding.next_piece(self, edit pieces: Region, is_write: Bool) -> List<Side>? {
+  proved require pieces.field_count == @schema.universe.size and pieces.box_count() > 0
+  claim pieces.field_count == old pieces.field_count
+  claim if result is some(piece) { piece.size == pieces.field_count }
+  claim every point: [Coordinate] {
+    if pieces.has(point) or (result is some(piece) and is_inside(point, piece)) {
+      (old pieces).has(point)
+    } else {
+      not ((old pieces).has(point) and @is_new(point, is_write))
+    }
+  }
+
+  last = pieces.box_count() - 1
+  real = @schema.without_spares(pieces.box(last))
+  pieces.truncate(last)
+  if @held.has_container(try real, is_write) { none } else { real }
 }
 
 // Tries a point of each piece. If that's held, it cuts out the box that holds it, and tries the
@@ -227,12 +318,7 @@ fn Holding.new_point(self, take pieces: Region, is_write: Bool) -> List<Coordina
       }
     }
 
-    last = pieces.box_count() - 1
-    real = @schema.without_spares(pieces.box(last))
-    pieces.truncate(last)
-    piece = real else continue
-    if @held.has_container(piece, is_write) { continue }
-
+    piece = @next_piece(edit pieces, is_write) else continue
     point = piece.map(side => side.sample())
     spot = point.map(value => value.side())
     hole = @held.last_overlap(spot, is_write) else return point
