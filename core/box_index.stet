@@ -6,7 +6,6 @@ part proofs/box_index
 
 must only panic explicitly
 
-import masks
 import ./box { Side, do_overlap }
 import ./cutoff { Cutoff }
 import ./node { Node, NodeId, first_of, passes, span_of, without }
@@ -104,8 +103,7 @@ simd fn BoxIndex.search(self, id: NodeId, box: [Side], cutoff: Cutoff, edit best
   decreases @nodes[id].level
 
   node = @nodes[id]
-  var candidates =
-    node.overlapping(masks.bitmask_x16(slot => node.oldest[slot] < cutoff.limit), box, @bounds)
+  var candidates = node.overlapping(node.slots_before(cutoff.limit), box, @bounds)
   spec first_candidates = candidates
 
   prove every slot in 0..fanout {
@@ -152,6 +150,118 @@ simd fn BoxIndex.search(self, id: NodeId, box: [Side], cutoff: Cutoff, edit best
 
     candidates = without(candidates, slot)
   }
+}
+
+// What searches with one cutoff have found to be outside it. A node has a bit for each slot that
+// has nothing else under it. It means nothing once the index has changed.
+pub type Dismissed { slots: Map<NodeId, u16> = Map() }
+
+pub fn Dismissed.new() -> Dismissed { Dismissed {} }
+
+fn Dismissed.slots_of(self, id: NodeId) -> u16 { @slots.get(id) else 0 }
+
+fn Dismissed.add(edit self, id: NodeId, slots: u16) {
+  claim every other: NodeId {
+    @slots_of(other) == (old self).slots_of(other) | if other == id { slots } else { 0 }
+  }
+
+  if slots != 0 { @slots[id] = @slots_of(id) | slots }
+}
+
+pub spec fn BoxIndex.is_rightly_dismissed(self, dismissed: Dismissed, cutoff: Cutoff) -> Bool {
+  every id: NodeId {
+    every slot in 0..fanout {
+      if has_bit(dismissed.slots_of(id), slot) { @is_outside(id, slot, cutoff) }
+    }
+  }
+}
+
+// Returns true if a box within the cutoff overlaps this one. Of the boxes that the cutoff excuses,
+// a run of calls looks at each only once.
+pub fn BoxIndex.has_overlap(self, box: [Side], cutoff: Cutoff, edit dismissed: Dismissed) -> Bool {
+  require box.size == @field_count
+  proved require @is_rightly_dismissed(dismissed, cutoff)
+  claim @is_rightly_dismissed(dismissed, cutoff)
+  claim every entry: Int {
+    if @is_match(entry, box, cutoff) { result }
+  }
+
+  proof @root_leads_to_all()
+  @look_under(@root, box, cutoff, edit dismissed) is :overlap
+}
+
+type Sighting = overlap | no_overlap | nothing_within_cutoff
+
+// allow(deep-input): each call goes one level down the tree
+fn BoxIndex.look_under(
+  self,
+  id: NodeId,
+  box: [Side],
+  cutoff: Cutoff,
+  edit dismissed: Dismissed,
+) -> Sighting {
+  proved require id < @nodes.size and box.size == @field_count
+  proved require @is_rightly_dismissed(dismissed, cutoff)
+  claim @is_rightly_dismissed(dismissed, cutoff)
+  claim every slot in 0..fanout {
+    match result {
+      :overlap => true
+      :no_overlap => @is_searched(id, slot, box, cutoff, none)
+      :nothing_within_cutoff => @is_outside(id, slot, cutoff)
+    }
+  }
+
+  claim terminates
+  decreases @nodes[id].level
+
+  node = @nodes[id]
+  open = node.slots_before(cutoff.limit) & node.used_slots() & ~dismissed.slots_of(id)
+  var candidates = node.overlapping(open, box, @bounds), outside: u16 = 0
+  prove every slot in 0..fanout {
+    (has_bit(open, slot) or @is_outside(id, slot, cutoff))
+      and (has_bit(candidates, slot) or @is_searched(id, slot, box, cutoff, none))
+  } by {
+    prove every entry: Int {
+      if @leads_to(id, slot, entry) {
+        @item(entry) is some(item)
+          and node.oldest[slot] <= item.stamp
+          and (@is_candidate(id, slot, box) or not do_overlap(item.box, box))
+      }
+    } by {
+      @hull_has_all_below(id, slot, entry)
+      @overlap_is_candidate(id, slot, entry, box)
+    }
+  }
+
+  while candidates != 0 {
+    invariant @is_rightly_dismissed(dismissed, cutoff)
+    invariant every slot in 0..fanout {
+      if has_bit(candidates, slot) {
+        slot < node.size
+      } else {
+        @is_searched(id, slot, box, cutoff, none)
+      }
+    }
+
+    invariant every slot in 0..fanout {
+      if has_bit(outside, slot) { @is_outside(id, slot, cutoff) }
+    }
+
+    slot = first_of(candidates)
+    sighting: Sighting = if node.is_leaf() {
+      proof @leaf_has_stamp(id, slot)
+      if cutoff.admits(node.newest[slot]) { :overlap } else { :nothing_within_cutoff }
+    } else {
+      @look_under(node.children[slot], box, cutoff, edit dismissed)
+    }
+
+    if sighting is :overlap { return sighting }
+    if sighting is :nothing_within_cutoff { outside |= u16(1) << slot }
+    candidates = without(candidates, slot)
+  }
+
+  dismissed.add(id, outside)
+  if outside == open { :nothing_within_cutoff } else { :no_overlap }
 }
 
 // Lists each box that overlaps this one.
@@ -262,7 +372,7 @@ simd fn BoxIndex.sweep_under(
 
   node = @nodes[id]
   before = swept.slots.get(id) else 0
-  early = masks.bitmask_x16(slot => node.oldest[slot] < cutoff.limit)
+  early = node.slots_before(cutoff.limit)
   var done = before
   var candidates = node.overlapping(early & node.used_slots() & ~before, box, @bounds)
   while candidates != 0 {

@@ -62,6 +62,17 @@ fn expect_same_answer(
   expect index.has_container(probe) == stored.any(each => contains(each.box, probe))
 }
 
+fn expect_same_answers_in_a_run(edit rng: Rng, index: BoxIndex, stored: [Stored]) {
+  excused = Set.of(List.filled_by([100, 1000, 2000][rng.below(3)], _ => rng.below(300)))
+  cutoff = Cutoff { limit: rng.below(400), excused: Frozen.of(excused) }
+  var dismissed = Dismissed()
+  for _ in 0..50 {
+    probe = random_box(edit rng)
+    expect index.has_overlap(probe, cutoff, edit dismissed)
+      == stored.any(each => cutoff.admits(each.stamp) and overlap(each.box, probe))
+  }
+}
+
 // A hull that's too large would give right answers slowly, so comparing answers wouldn't show it.
 fn expect_exact_hulls(index: BoxIndex, id: NodeId) {
   node = index.nodes[id]
@@ -100,6 +111,7 @@ test "the index finds what a search of every box does" (seed: u32) {
     }
 
     expect_exact_hulls(index, index.root)
+    expect_same_answers_in_a_run(edit rng, index, stored)
   }
 }
 

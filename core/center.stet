@@ -18,7 +18,7 @@ import ./cutoff { Cutoff }
 import ./footprint { Footprint, Lock, is_locked, locks_mean_the_same }
 import ./record { Record }
 import ./schema { Schema }
-import ./shelves { Part, Shelves, SweptShelves }
+import ./shelves { DismissedShelves, Part, Shelves, SweptShelves }
 import ./signature { stripe_count }
 
 // A request that was found in the way, and which of its boxes was at that revision.
@@ -484,12 +484,17 @@ fn Center.first_conflict(
       and is_blocked_by(@shelves, footprint, cutoff, box, blocker)
   }
 
+  // Each of a growth's boxes may cross each of those that it excuses.
+  may_cross = cutoff.excused is not none and footprint.box_count() - start > 1
+  var dismissed = DismissedShelves()
   for number in start..footprint.box_count() {
     // This is what a request remembers as cleared.
     invariant every box in start..number { is_clear(@shelves, footprint, cutoff, box) }
+    invariant @shelves.is_rightly_dismissed(dismissed, cutoff)
 
-    part = @shelves.newest_conflict(footprint.box(number), footprint.is_write(number), cutoff)
-      else continue
+    (sides, is_write) = (footprint.box(number), footprint.is_write(number))
+    if may_cross and not @shelves.has_conflict(sides, is_write, cutoff, edit dismissed) { continue }
+    part = @shelves.newest_conflict(sides, is_write, cutoff) else continue
     return (number, @blocker_at(part))
   }
 

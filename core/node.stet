@@ -90,6 +90,13 @@ pub inline fn Node.used_slots(self) -> u16 {
   0xffff >> (fanout - @size)
 }
 
+// Returns the slots that have a stamp below the limit under them.
+pub inline fn Node.slots_before(self, limit: Int) -> u16 {
+  claim every slot in 0..fanout { has_bit(result, slot) == (@oldest[slot] < limit) }
+
+  masks.bitmask_x16(slot => @oldest[slot] < limit)
+}
+
 // An unused slot may still hold an old child, but those all come after the ones in use.
 pub fn Node.slot_of(self, child: u32) -> Slot {
   proved require @has_child(child)

@@ -4,7 +4,7 @@ must only panic explicitly
 
 import ../messages { Seat }
 import ./box { Coordinate, Side, do_overlap, is_inside, shared_point_is_overlap }
-import ./box_index { BoxIndex, EntryId, Match, Swept }
+import ./box_index { BoxIndex, Dismissed, EntryId, Match, Swept }
 import ./cutoff { Cutoff }
 import ./footprint { Footprint }
 
@@ -224,6 +224,40 @@ pub fn Shelves.newest_conflict(self, sides: [Side], is_write: Bool, cutoff: Cuto
     entry = (try writer).entry
     @writers.part_of_entry[entry]
   }
+}
+
+pub type DismissedShelves { readers: Dismissed = Dismissed(), writers: Dismissed = Dismissed() }
+
+pub fn DismissedShelves.new() -> DismissedShelves { DismissedShelves {} }
+
+pub spec fn Shelves.is_rightly_dismissed(
+  self,
+  dismissed: DismissedShelves,
+  cutoff: Cutoff,
+) -> Bool {
+  @readers.index.is_rightly_dismissed(dismissed.readers, cutoff)
+    and @writers.index.is_rightly_dismissed(dismissed.writers, cutoff)
+}
+
+// Returns true if a request within the cutoff conflicts with the box.
+pub fn Shelves.has_conflict(
+  self,
+  sides: [Side],
+  is_write: Bool,
+  cutoff: Cutoff,
+  edit dismissed: DismissedShelves,
+) -> Bool {
+  require sides.size == @field_count
+  proved require @is_rightly_dismissed(dismissed, cutoff)
+  claim @is_rightly_dismissed(dismissed, cutoff)
+  claim every seat: Int {
+    every box: Int {
+      if @is_in_the_way(seat, box, sides, is_write, cutoff) { result }
+    }
+  }
+
+  @writers.index.has_overlap(sides, cutoff, edit dismissed.writers)
+    or (is_write and @readers.index.has_overlap(sides, cutoff, edit dismissed.readers))
 }
 
 // Lists every part that conflicts with the box.

@@ -199,6 +199,12 @@ spec fn BoxIndex.is_searched(
   }
 }
 
+spec fn BoxIndex.is_outside(self, id: Int, slot: Int, cutoff: Cutoff) -> Bool {
+  every entry: Int {
+    if @leads_to(id, slot, entry) and @item(entry) is some(item) { not cutoff.admits(item.stamp) }
+  }
+}
+
 spec fn BoxIndex.improves(
   self,
   best: Match?,
