@@ -535,6 +535,7 @@ fn Center.describe(
 // Returns none if it would take a search to tell.
 fn Center.is_waiting(self, request: Request) -> Bool? {
   if request.stage is :undecided { return none }
+  if request.stage is :kept { return false }
   if request.blocker is some(known) and @is_unchanged(known.ticket, known.revision) { return true }
   if request.cleared == request.box_count and request.errand is none { false } else { none }
 }

@@ -322,6 +322,19 @@ test "a request that was clear in the center looks again when a grant is moved t
   expect center.obstacle(reader) is none
 }
 
+test "so does each, if the grant's boxes cross too many others to list" {
+  var center = Center(calendar())
+  number = (try center.issue_number(5, 1)).number
+  days = Footprint(calendar(), List.filled_by(30, at => :writing(:exactly("day", at * 2 + 1))))
+  center.start_growing(number, Frozen.of(days))
+  crossing = List.filled_by(5, _ => center.read_days(1, 50))
+  (last, unrelated) = (center.read_days(59, 59), center.read_days(60, 60))
+
+  moved = center.take_over(number)
+  expect crossing.all(reader => center.obstacle(reader)?.blocker == moved)
+  expect center.obstacle(last)?.blocker == moved and center.obstacle(unrelated) is none
+}
+
 // The grant has days 1 to 9, and a growth that waits for day 20. It proposes to give them all back,
 // and have the growth want day 5 too. This returns the grant, the growth and the proposal's turn.
 fn Center.start_renewal(edit self) -> (Ticket, Ticket, Int) {

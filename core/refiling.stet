@@ -52,17 +52,23 @@ fn Center.make_way_for_all(edit self, seat: Seat, footprint: Footprint) {
   proved require seat < @requests.size and footprint.field_count() == @shelves.field_count
   claim @remembers_less_than(old self) and @is_ready_for(seat, footprint, footprint.box_count())
 
+  var listed_count = 0
   for box in 0..footprint.box_count() {
     // Whoever is in the way of a box that's inside an old one has taken it into account already.
     (sides, is_write) = (footprint.box(box), footprint.is_write(box))
     is_old =
       @requests[seat].number is not none and @shelves.footprint(seat).has_container(sides, is_write)
-    if not is_old { @make_way_for(sides, is_write) }
+    if is_old { continue }
+
+    // Each box may cross each of the others here. Past this, it's quicker if they all search again.
+    if listed_count > @shelves.most_boxes() { return @forget_searches() }
+    listed_count = listed_count.saturating_add(@make_way_for(sides, is_write))
   }
 }
 
-// Has each request that conflicts with the box search again from there.
-fn Center.make_way_for(edit self, sides: [Side], is_write: Bool) {
+// Has each request that conflicts with the box search again from there. Returns how many of their
+// boxes did.
+fn Center.make_way_for(edit self, sides: [Side], is_write: Bool) -> Size {
   proved require sides.size == @shelves.field_count
   claim @remembers_less_than(old self) and @has_made_way_for(sides, is_write)
 
@@ -73,6 +79,20 @@ fn Center.make_way_for(edit self, sides: [Side], is_write: Bool) {
 
     edit request = @requests[part.seat]
     if part.box < request.cleared { (request.cleared, request.blocker) = (part.box, none) }
+  }
+
+  parts.size
+}
+
+fn Center.forget_searches(edit self) {
+  claim @remembers_less_than(old self) and every request in @requests { request.cleared == 0 }
+
+  for seat in 0..@requests.size {
+    invariant @remembers_less_than(old self)
+    invariant every done in 0..seat { @requests[done].cleared == 0 }
+
+    edit request = @requests[seat]
+    (request.cleared, request.blocker) = (0, none)
   }
 }
 

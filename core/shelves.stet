@@ -126,6 +126,9 @@ pub fn Shelves.shared_footprint(self, seat: Seat) -> Frozen<Footprint> {
   @seats[seat].footprint else never
 }
 
+// The most boxes that there have been on each shelf, added together.
+pub fn Shelves.most_boxes(self) -> Int { @readers.part_of_entry.size + @writers.part_of_entry.size }
+
 pub fn Shelves.add(edit self, seat: Seat, number: Int, take footprint: Frozen<Footprint>) {
   proved require @request(seat) is none and footprint.field_count() == @field_count
   claim @field_count == old @field_count
