@@ -116,8 +116,9 @@ internal data Listed { asker: Size, obstacle: Obstacle }
 // One request or grant waits for another, and they conflict at the point.
 internal data Link { waiter: Int, blocker: Int, point: List<Coordinate> }
 
-// A growth either stays in line, and excuses the requests with these numbers, or closes a circle.
-internal type Verdict = admitted(Frozen<Set<Int>>) | refused(List<Link>)
+// A growth either closes a circle, or stays in line. Then it excuses the requests with these
+// numbers, and has to wait for nobody outside the center and these stripes.
+internal type Verdict = admitted(Frozen<Set<Int>>, stripes: u64) | refused(List<Link>)
 
 // A narrowing, with the new boxes that it would give its grant's waiting growth.
 internal data Renewal { first: Ticket, named: Frozen<Footprint>, growth: Ticket, errand: Errand }

@@ -192,9 +192,13 @@ fn Center.offer_growth(edit self, grant: Ticket, lock: Lock) -> Ticket {
   @add_growth(grant.serial, Errand { footprint, stripes: 0 }, footprint)
 }
 
+fn admission(grant: Ticket) -> Verdict {
+  :admitted(Frozen.of(Set.of([grant.serial])), u64.max_value())
+}
+
 fn Center.grow(edit self, grant: Ticket, lock: Lock) -> Ticket {
   growth = @offer_growth(grant, lock)
-  @decide(grant.serial, growth, :admitted(Frozen.of(Set.of([grant.serial]))))
+  @decide(grant.serial, growth, admission(grant))
   growth
 }
 
@@ -227,7 +231,7 @@ test "only the first verdict on a growth counts" {
   center.release(admitted)
   refused = center.offer_growth(grant, :writing(:exactly("day", 1)))
   center.decide(grant.serial, refused, :refused([]))
-  center.decide(grant.serial, refused, :admitted(Frozen.of(Set())))
+  center.decide(grant.serial, refused, admission(grant))
   expect not center.has(refused) and center.take_refusal(grant.serial) is not none
 }
 
@@ -345,16 +349,12 @@ fn Center.start_renewal(edit self) -> (Ticket, Ticket, Int) {
   (first, growth, @propose_renewal(Renewal { first, named: writing_days(9, 8), growth, errand }))
 }
 
-fn Center.admit_renewal(edit self, grant: Ticket, turn: Int) {
-  @decide_renewal(grant.serial, turn, :admitted(Frozen.of(Set.of([grant.serial]))))
-}
-
 test "a search of the stripes for a growth's old boxes doesn't count for its new ones" {
   var center = Center(calendar())
   _ = center.issue_number(5, 1)
   (grant, growth, turn) = center.start_renewal()
   earlier = try center.inspect(growth)
-  center.admit_renewal(grant, turn)
+  center.decide_renewal(grant.serial, turn, admission(grant))
   expect center.advance(growth, earlier.revision, 0, 1)
 
   later = try center.inspect(growth)
@@ -370,10 +370,10 @@ test "only the first verdict on a renewal counts, and none counts for the next o
   expect center.take_refusal(grant.serial) is not none
 
   next = center.propose_renewal(renewal)
-  center.admit_renewal(grant, turn)
+  center.decide_renewal(grant.serial, turn, admission(grant))
   expect center.is_unchanged(grant, 0)
 
-  center.admit_renewal(grant, next)
+  center.decide_renewal(grant.serial, next, admission(grant))
   center.decide_renewal(grant.serial, next, :refused([]))
   expect not center.is_unchanged(grant, 0) and center.take_refusal(grant.serial) is none
 }

@@ -92,7 +92,10 @@ pub fn Center.decide(edit self, grant_number: Int, ticket: Ticket, take verdict:
 
   if not (@has(ticket) and @requests[ticket.seat].stage is :undecided) { return }
   match take verdict {
-    :admitted(excused) => @move_on(ticket, :admitted(excused))
+    :admitted(excused, stripes) => {
+      _ = @advance(ticket, @requests[ticket.seat].revision, stripes, cleared: 0)
+      @move_on(ticket, :admitted(excused))
+    }
     :refused(links) => {
       @release(ticket)
       edit grown = @grown.get(grant_number) else panic(not_growing)

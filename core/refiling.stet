@@ -178,7 +178,7 @@ pub fn Center.decide_renewal(edit self, grant_number: Int, turn: Int, take verdi
 
   match take verdict {
     :refused(links) => grown.refusal = links
-    :admitted(excused) => {
+    :admitted(excused, with_blockers) => {
       @narrow(first, named)
       if not @has(growth) {
         panic("a narrowing leaves its grant's waiting growth in line")
@@ -186,7 +186,7 @@ pub fn Center.decide_renewal(edit self, grant_number: Int, turn: Int, take verdi
 
       @refile(growth.seat, growth.serial, errand.footprint, :admitted(excused))
       @requests[growth.seat].turn = turn
-      stripes = errand.stripes & @used_stripes
+      stripes = errand.stripes & with_blockers & @used_stripes
       if stripes != 0 { @requests[growth.seat].errand = Errand { ..errand, stripes } }
     }
   }

@@ -1,6 +1,6 @@
 // Finds whom a new growth has to wait for.
 
-import ../messages { Entry, Listed, Obstacle }
+import ../messages { Entry, Listed, Obstacle, center_id }
 import ../predlocks { Locks }
 import ./difference { Holding }
 import ./signature { Layout }
@@ -34,4 +34,15 @@ pub fn Rivals.new(layout: Layout, holding: Holding, grant_number: Int, growth: E
   }
 
   rivals
+}
+
+// Returns a bit for each stripe that has a blocker. A search of another would only compare each of
+// the growth's boxes with each request that it excuses there.
+pub fn Rivals.stripes(self) -> u64 {
+  var stripes: u64 = 0
+  for Obstacle { blocker, .. } in @blockers {
+    if blocker.shard != center_id { stripes |= u64(1) << blocker.shard }
+  }
+
+  stripes
 }

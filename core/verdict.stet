@@ -13,7 +13,7 @@ const max_boxes_to_ask_about = 32
 fn decide(setup: Setup, held: Footprint, grant_number: Int, ticket: Ticket) {
   while Locks.look_up(center_id, ticket) is some(growth) and growth.is_undecided {
     if numbers_if_unwanted(setup, held, grant_number, ticket) is some(own) {
-      return Locks.decide(center_id, grant_number, ticket, :admitted(own))
+      return Locks.decide(center_id, grant_number, ticket, :admitted(own, u64.max_value()))
     }
 
     verdict = judge(setup, held, grant_number, growth, prospect: none) else continue
@@ -43,10 +43,10 @@ fn judge(
 ) -> Verdict? {
   horizon = Horizon { turn: growth.turn, revision: Locks.last_revision(center_id) }
   holding = Holding { schema: setup.schema, held }
-  Rivals { blockers, excused } = Rivals(setup.layout, holding, grant_number, growth)
-  match circle.find(setup.layout, grant_number, horizon, blockers, prospect) {
+  rivals = Rivals(setup.layout, holding, grant_number, growth)
+  match circle.find(setup.layout, grant_number, horizon, rivals.blockers, prospect) {
     :circle(links) => return :refused(links)
-    :no_circle => return :admitted(Frozen.of(excused))
+    :no_circle => return :admitted(Frozen.of(rivals.excused), rivals.stripes())
     :depends_on_growth(other, ticket) => decide_for_another(setup, other, ticket)
     :depends_on_renewal(other, turn) => decide_renewal(setup, other, turn)
   }
