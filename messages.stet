@@ -7,7 +7,9 @@ import ./core/cutoff { Cutoff }
 import ./core/footprint { Footprint, Lock }
 import ./core/product { Product }
 import ./core/scope { Setup }
+import ./core/shelves { SweptShelves }
 import ./core/signature { Probe, stripe_count }
+import ./core/stripe { SweptStripe }
 
 // The stripes come first among the shards. Then there's the center, and last is the reference,
 // which seldom changes, so that threads can read it side by side.
@@ -112,6 +114,12 @@ internal data Entry {
 
 // What's in the way of one of several queries, which is given by its place in their list.
 internal data Listed { asker: Size, obstacle: Obstacle }
+
+// What each shard has listed so far in one sweep.
+internal data Sweep {
+  center: SweptShelves = SweptShelves(),
+  stripes: Map<Int, SweptStripe> = Map(),
+}
 
 // One request or grant waits for another, and they conflict at the point.
 internal data Link { waiter: Int, blocker: Int, point: List<Coordinate> }

@@ -18,10 +18,10 @@ import ./core/product
 import ./core/record
 import ./core/schema as schemas
 import ./core/scope as scopes { Scope, Setup }
-import ./core/stripe { Stripe }
+import ./core/stripe { Stripe, SweptStripe }
 import ./messages {
   Admission, Entry, Errand, Finding, Inspection, Key, Link, Listed, Numbering, Obstacle, Plan,
-  Query, Renewal, Route, Standing, StripeId, Ticket, Verdict, center_id,
+  Query, Renewal, Route, Standing, StripeId, Sweep, Ticket, Verdict, center_id,
 }
 import ./core/box
 import ./core/region

@@ -109,8 +109,8 @@ internal fn Shard.search_stripe(self, _id: Int, query: Query) -> Finding { @stri
 
 internal fn Shard.unnumbered(self, _id: Int) -> Int? { @stripe().unnumbered_serial() }
 
-internal fn Shard.sweep_stripe(self, _id: Int, queries: [Query]) -> List<Listed> {
-  @stripe().sweep(queries)
+internal fn Shard.sweep_stripe(self, id: Int, queries: [Query], edit sweep: Sweep) -> List<Listed> {
+  @stripe().sweep(queries, edit sweep.stripes.get_or_insert(id, SweptStripe()))
 }
 
 internal fn Shard.count_comparisons(edit self, _id: Int, count: Int) {
@@ -156,8 +156,13 @@ internal fn Shard.search_center(self, _id: Int, query: Query) -> Obstacle? {
 
 internal fn Shard.used_stripes(self, _id: Int) -> u64 { @center().used_stripes }
 
-internal fn Shard.sweep_center(self, _id: Int, queries: [Query]) -> List<Listed> {
-  @center().sweep(queries)
+internal fn Shard.sweep_center(
+  self,
+  _id: Int,
+  queries: [Query],
+  edit sweep: Sweep,
+) -> List<Listed> {
+  @center().sweep(queries, edit sweep.center)
 }
 
 internal fn Shard.advance(

@@ -11,6 +11,7 @@ import ./cutoff { Cutoff }
 import ./node { Node, NodeId, first_of, passes, span_of, without }
 import ./placement { Yardstick }
 import ./row { Slot, Span, fanout }
+import ./swept { Swept }
 
 // Names a box for as long as it's in the index. After that, the number is used again.
 pub type EntryId = u32
@@ -337,24 +338,24 @@ simd fn BoxIndex.list_overlaps_under(self, id: NodeId, box: [Side], edit found: 
   }
 }
 
-// What a sweep has listed. A node has a bit for each slot that has nothing else under it. It means
-// nothing once the index has changed.
-pub type Swept { slots: Map<NodeId, u16> = Map() }
-
-pub fn Swept.new() -> Swept { Swept {} }
-
 // Lists the boxes that overlap this one and are stamped within the cutoff, apart from those that
-// have been swept.
-pub fn BoxIndex.sweep(self, box: [Side], cutoff: Cutoff, edit swept: Swept) -> List<EntryId> {
+// have been swept. One may be listed again if the index has changed nearby.
+pub fn BoxIndex.sweep(
+  self,
+  box: [Side],
+  cutoff: Cutoff,
+  edit swept: Swept,
+  edit dismissed: Dismissed,
+) -> List<EntryId> {
   require box.size == @field_count
   claim every entry in result { @is_match(entry, box, cutoff) }
 
   var found = List<EntryId>()
-  _ = @sweep_under(@root, box, cutoff, edit swept, edit found)
+  _ = @sweep_under(@root, box, cutoff, edit swept, edit dismissed, edit found)
   found
 }
 
-// Returns true if everything under the node has now been swept.
+// Returns true if nothing under the node is left to list within the cutoff.
 // allow(deep-input): each call goes one level down the tree
 simd fn BoxIndex.sweep_under(
   self,
@@ -362,6 +363,7 @@ simd fn BoxIndex.sweep_under(
   box: [Side],
   cutoff: Cutoff,
   edit swept: Swept,
+  edit dismissed: Dismissed,
   edit found: List<EntryId>,
 ) -> Bool {
   proved require id < @nodes.size and box.size == @field_count
@@ -371,31 +373,37 @@ simd fn BoxIndex.sweep_under(
   decreases @nodes[id].level
 
   node = @nodes[id]
-  before = swept.slots.get(id) else 0
-  early = node.slots_before(cutoff.limit)
-  var done = before
-  var candidates = node.overlapping(early & node.used_slots() & ~before, box, @bounds)
+  rest = swept.rest_of(id, node)
+  open = rest.slots_before(cutoff.limit) & node.used_slots() & ~dismissed.slots_of(id)
+  var candidates = node.overlapping(rest.overlapping(open, box, @bounds), box, @bounds)
+  var listed: u16 = 0, outside: u16 = 0
   while candidates != 0 {
     invariant every slot in 0..fanout {
       if has_bit(candidates, slot) { slot < node.size and @is_candidate(id, slot, box) }
     }
 
     slot = first_of(candidates)
+    child = node.children[slot]
     if not node.is_leaf() {
-      if @sweep_under(node.children[slot], box, cutoff, edit swept, edit found) {
-        done |= u16(1) << slot
+      if @sweep_under(child, box, cutoff, edit swept, edit dismissed, edit found) {
+        outside |= u16(1) << slot
       }
+
+      swept.refit(id, node, slot, @nodes[child])
     } else if cutoff.admits(node.newest[slot]) {
       proof @candidate_overlaps(id, slot, box)
-      found.push(node.children[slot])
-      done |= u16(1) << slot
+      found.push(child)
+      listed |= u16(1) << slot
+    } else {
+      outside |= u16(1) << slot
     }
 
     candidates = without(candidates, slot)
   }
 
-  if done != before { swept.slots[id] = done }
-  done == node.used_slots()
+  swept.take_out(id, node, listed)
+  dismissed.add(id, outside)
+  (listed | outside) == open
 }
 
 // Returns true if the box lies wholly inside one of the index's.

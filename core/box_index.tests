@@ -115,6 +115,40 @@ test "the index finds what a search of every box does" (seed: u32) {
   }
 }
 
+// Stamps are used again here, as they are when a grant is narrowed.
+test "a sweep misses no box, however the index changes between its calls" (seed: u32) {
+  var rng = random.new(seed), index = BoxIndex(universe), stored = List<Stored>()
+  var swept = Swept(), listed = Set<EntryId>()
+  for percent_inserts in [100, 50, 5, 90] {
+    for _ in 0..30 {
+      change_count = [0, 1, 40][rng.below(3)]
+      for _ in 0..change_count {
+        if rng.below(100) < percent_inserts {
+          (box, stamp) = (random_box(edit rng), rng.below(300))
+          stored.push(Stored { entry: index.insert(box, stamp), box, stamp })
+        } else if not stored.is_empty() {
+          entry = stored.swap_remove(rng.below(stored.size)).entry
+          index.remove(entry)
+          _ = listed.swap_remove(entry)
+        }
+      }
+
+      excused = Set.of(List.filled_by([0, 500][rng.below(2)], _ => rng.below(300)))
+      cutoff = Cutoff { limit: rng.below(400), excused: Frozen.of(excused) }
+      var dismissed = Dismissed()
+      for _ in 0..3 {
+        probe = if rng.below(10) == 0 { copy universe } else { random_box(edit rng) }
+        listed.extend(index.sweep(probe, cutoff, edit swept, edit dismissed))
+        expect stored.all(each => {
+          listed.has(each.entry) or not (cutoff.admits(each.stamp) and overlap(each.box, probe))
+        })
+
+        expect index.sweep(probe, cutoff, edit swept, edit dismissed).is_empty()
+      }
+    }
+  }
+}
+
 test "memory follows how many boxes there are, and not how many there have been" {
   var index = BoxIndex(universe), entries = Deque<EntryId>()
   for stamp in 0..5000 {

@@ -433,14 +433,14 @@ pub fn Center.search(self, query: Query) -> Obstacle? {
   @describe(query.footprint, query.cutoff, box, blocker)
 }
 
-// Lists each box that's in the way here, for the first query that finds it.
-pub fn Center.sweep(self, queries: [Query]) -> List<Listed> {
+// Lists each box that's in the way here and hasn't been swept, for the first query that finds it.
+pub fn Center.sweep(self, queries: [Query], edit swept: SweptShelves) -> List<Listed> {
   claim every listed in result {
     queries.get(listed.asker) is some(query)
       and @is_right_answer(listed.obstacle, query.footprint, query.cutoff)
   }
 
-  var found = List<Listed>(), swept = SweptShelves()
+  var found = List<Listed>()
   for asker, query in queries {
     for obstacle in take @sweep_for(query, edit swept) { found.push(Listed { asker, obstacle }) }
   }
@@ -454,10 +454,10 @@ fn Center.sweep_for(self, query: Query, edit swept: SweptShelves) -> List<Obstac
   Query { footprint, cutoff, .. } = query
   if footprint.field_count() != @shelves.field_count { panic(wrong_schema) }
 
-  var found = List<Obstacle>()
+  var found = List<Obstacle>(), dismissed = DismissedShelves()
   for number in 0..footprint.box_count() {
-    parts = @shelves.sweep(footprint.box(number), footprint.is_write(number), cutoff, edit swept)
-    for part in parts {
+    (sides, is_write) = (footprint.box(number), footprint.is_write(number))
+    for part in @shelves.sweep(sides, is_write, cutoff, edit swept, edit dismissed) {
       found.push(@describe(footprint, cutoff, number, @blocker_at(part)))
     }
   }

@@ -10,7 +10,7 @@
 // is left to find any circle that it closes. So a search is done again only for what was undecided
 // when its turn came, however many others come and go.
 
-import ../messages { Entry, Link, Obstacle, Ticket, center_id }
+import ../messages { Entry, Link, Obstacle, Sweep, Ticket, center_id }
 import ../predlocks { Locks }
 import ./box { Coordinate }
 import ./footprint { Footprint }
@@ -48,7 +48,7 @@ pub fn find(
   blockers: [Obstacle],
   prospect: Prospect?,
 ) -> Finding {
-  var reached = Map<Int, Reached>(), done: Size = 0
+  var reached = Map<Int, Reached>(), done: Size = 0, so_far = Sweep {}
   for obstacle in blockers { reach(edit reached, grant_number, obstacle) }
 
   while done < reached.size {
@@ -75,7 +75,7 @@ pub fn find(
     }
 
     done = reached.size
-    for listed in sweep.obstacles(layout, waiters) {
+    for listed in sweep.obstacles(layout, waiters, edit so_far) {
       waiter = numbers[listed.asker]
       if listed.obstacle.grant_number != grant_number {
         reach(edit reached, waiter, listed.obstacle)

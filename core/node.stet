@@ -17,6 +17,8 @@ pub type Node {
   // The range of stamps under each child.
   pub readonly oldest: [Int; fanout] = [Int.max_value(); fanout],
   pub readonly newest: [Int; fanout] = [Int.min_value(); fanout],
+  // This changes whenever a child comes or goes, or a box is about to be added under one.
+  pub readonly version: u64 = 0,
   // There's a row for each field.
   pub readonly rows: List<Row>,
 }
@@ -259,6 +261,7 @@ pub fn Node.push(edit self, child: u32) -> Slot {
   slot: Slot = @size
   @children[slot] = child
   @size += 1
+  @version +%= 1
   slot
 }
 
@@ -273,6 +276,16 @@ pub fn Node.widen(edit self, slot: Slot, box: [Side], stamp: Int) {
   set_all(edit @rows, slot, (field, span) => span.hull(Span.of(box[field])))
   @oldest[slot] = min(@oldest[slot], stamp)
   @newest[slot] = max(@newest[slot], stamp)
+  @version +%= 1
+}
+
+// Gives a slot a hull that no search finds.
+pub fn Node.clear_hull(edit self, slot: Slot) {
+  claim @differs_only_in(old self, slot)
+
+  set_all(edit @rows, slot, (_, _) => Span {})
+  @oldest[slot] = Int.max_value()
+  @newest[slot] = Int.min_value()
 }
 
 // Gives one slot a new span in each row.
@@ -375,4 +388,5 @@ pub fn Node.swap_remove(edit self, slot: Slot) {
   @oldest[last] = Int.max_value()
   @newest[last] = Int.min_value()
   @size = last
+  @version +%= 1
 }

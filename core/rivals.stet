@@ -1,6 +1,6 @@
 // Finds whom a new growth has to wait for.
 
-import ../messages { Entry, Listed, Obstacle, center_id }
+import ../messages { Entry, Listed, Obstacle, Sweep, center_id }
 import ../predlocks { Locks }
 import ./difference { Holding }
 import ./signature { Layout }
@@ -18,7 +18,8 @@ pub data Rivals {
 pub fn Rivals.new(layout: Layout, holding: Holding, grant_number: Int, growth: Entry) -> Rivals {
   // A narrowing may later move any of the grant's boxes to its first part.
   var rivals = Rivals { blockers: [], excused: Set.of([grant_number]) }, seen = Set<Int>()
-  for Listed { obstacle: found, .. } in sweep.obstacles(layout, [growth]) {
+  var so_far = Sweep {}
+  for Listed { obstacle: found, .. } in sweep.obstacles(layout, [growth], edit so_far) {
     if not seen.add(found.blocker_number) { continue }
     if found.grant_number == grant_number {
       rivals.excused.add(found.blocker_number)

@@ -4,9 +4,10 @@ must only panic explicitly
 
 import ../messages { Seat }
 import ./box { Coordinate, Side, do_overlap, is_inside, shared_point_is_overlap }
-import ./box_index { BoxIndex, Dismissed, EntryId, Match, Swept }
+import ./box_index { BoxIndex, Dismissed, EntryId, Match }
 import ./cutoff { Cutoff }
 import ./footprint { Footprint }
+import ./swept { Swept }
 
 // One box of a request.
 pub data Part { seat: Seat, box: Size }
@@ -298,17 +299,18 @@ pub fn Shelves.sweep(
   is_write: Bool,
   cutoff: Cutoff,
   edit swept: SweptShelves,
+  edit dismissed: DismissedShelves,
 ) -> List<Part> {
   require sides.size == @field_count
   claim every part in result { @is_in_the_way(part.seat, part.box, sides, is_write, cutoff) }
 
   var parts = List<Part>()
-  for entry in @writers.index.sweep(sides, cutoff, edit swept.writers) {
+  for entry in @writers.index.sweep(sides, cutoff, edit swept.writers, edit dismissed.writers) {
     parts.push(@writers.part_of_entry[entry])
   }
 
   if not is_write { return parts }
-  for entry in @readers.index.sweep(sides, cutoff, edit swept.readers) {
+  for entry in @readers.index.sweep(sides, cutoff, edit swept.readers, edit dismissed.readers) {
     parts.push(@readers.part_of_entry[entry])
   }
 

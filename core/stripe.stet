@@ -489,16 +489,24 @@ pub inline fn Stripe.unnumbered_serial(self) -> Int? {
   if @unnumbered is not none { @last_serial } else { none }
 }
 
-// Lists each request that's in the way of a probed box, for the first query that finds it.
-pub fn Stripe.sweep(self, queries: [Query]) -> List<Listed> {
+// What a sweep has listed here. Whoever takes one of those seats later is too late to be wanted.
+pub type SweptStripe { seats: [u64; max_seats / 64] = [0; max_seats / 64] }
+
+pub fn SweptStripe.new() -> SweptStripe { SweptStripe {} }
+
+// Lists each request that's in the way of a probed box and hasn't been swept, for the first query
+// that finds it.
+pub fn Stripe.sweep(self, queries: [Query], edit swept: SweptStripe) -> List<Listed> {
   claim every listed in result {
     queries.get(listed.asker) is some(query)
       and @is_right_obstacle(listed.obstacle, query.footprint, query.cutoff)
   }
 
-  var found = List<Listed>(), swept = [u64(0); max_seats / 64]
+  var found = List<Listed>()
   for asker, query in queries {
-    for obstacle in take @sweep_for(query, edit swept) { found.push(Listed { asker, obstacle }) }
+    for obstacle in take @sweep_for(query, edit swept.seats) {
+      found.push(Listed { asker, obstacle })
+    }
   }
 
   found

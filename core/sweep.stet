@@ -1,16 +1,18 @@
 // Lists everyone that's in the way of any of several requests.
 //
-// A queue of n requests has about n² / 2 conflicts. So each shard is asked about them all at once,
-// and skips what it has listed for one of them when it comes to the next.
+// A queue of n requests has about n² / 2 conflicts, and each of a line of waiters may conflict with
+// the same crowd. So each shard skips what it has listed for one asker when it comes to the next,
+// in this call or a later one.
 
-import ../messages { Entry, Listed, Query, center_id }
+import ../messages { Entry, Listed, Query, Sweep, center_id }
 import ../predlocks { Locks }
 import ./arbiter { number_for_another }
 import ./signature { Layout }
 
-// Every request that conflicts with an asker and is within its cutoff is listed for some asker,
-// unless it leaves or shrinks meanwhile. One that has several boxes may come up for each.
-pub fn obstacles(layout: Layout, askers: [Entry]) -> List<Listed> {
+// Every request that conflicts with an asker and is within its cutoff is listed for some asker of
+// this sweep, unless it leaves or shrinks meanwhile. One may come up more than once. The askers all
+// have to have been in line when the sweep began.
+pub fn obstacles(layout: Layout, askers: [Entry], edit sweep: Sweep) -> List<Listed> {
   probes = askers.map(asker => {
     List.filled_by(asker.footprint.box_count(), box => layout.probe(asker.footprint, box))
   })
@@ -28,10 +30,10 @@ pub fn obstacles(layout: Layout, askers: [Entry]) -> List<Listed> {
 
     // That arrival may have been given an earlier number than an asker. Any after it can't be.
     if Locks.unnumbered(stripe) is some(serial) { number_for_another(stripe, serial) }
-    in_stripes.append(Locks.sweep_stripe(stripe, queries))
+    in_stripes.append(Locks.sweep_stripe(stripe, queries, edit sweep))
     left &= left - 1
   }
 
   // The center is asked last, since a grant may move there from its stripe.
-  Locks.sweep_center(center_id, queries) + in_stripes
+  Locks.sweep_center(center_id, queries, edit sweep) + in_stripes
 }

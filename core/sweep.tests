@@ -30,8 +30,8 @@ test "a sweep misses nobody that a comparison of every pair of boxes finds" (see
         Entry { footprint: Frozen.of(footprints[rng.below(40)]), cutoff }
       })
 
-      var listed = Set<Int>()
-      for Listed { asker, obstacle: found } in obstacles(Layout(schema), askers) {
+      var listed = Set<Int>(), sweep = Sweep {}
+      for Listed { asker, obstacle: found } in obstacles(Layout(schema), askers, edit sweep) {
         (mine, theirs) = (askers[asker].footprint, footprints[found.blocker_number - 1])
         expect askers[asker].cutoff.admits(found.blocker_number)
         expect mine.covers(found.point, false) and theirs.covers(found.point, false)
@@ -57,8 +57,10 @@ test "a sweep lists a box once, in a stripe or in the center" {
     _queue = List.filled_by(500, _ => predlocks.request(locks))
     footprint = Frozen.of(Footprint(schema, locks))
     askers = [10, 10, 300, 100, 501].map(limit => Entry { footprint, cutoff: Cutoff { limit } })
-    found = obstacles(Layout(schema), askers)
+    var sweep = Sweep {}
+    found = obstacles(Layout(schema), askers, edit sweep)
     counts = List.filled_by(askers.size, at => found.count(listed => listed.asker == at))
     expect counts == [9, 0, 290, 0, 201]
+    expect obstacles(Layout(schema), askers, edit sweep).is_empty()
   }
 }

@@ -1,0 +1,51 @@
+// What a sweep has yet to list in one index.
+//
+// A sweep only reads the index, so it takes what it lists out of its own copies of the nodes. Their
+// hulls shrink, and it never comes that way again for the sake of a box that it has listed. Other
+// threads may change the index between its calls, so a copy counts only while its node is the same.
+
+must only panic explicitly
+
+import ./node { Node, NodeId }
+import ./row { Slot, fanout }
+
+pub type Swept { copies: Map<NodeId, Node> = Map() }
+
+pub fn Swept.new() -> Swept { Swept {} }
+
+fn is_copy(copied: Node, node: Node) -> Bool {
+  copied.version == node.version and copied.size == node.size and copied.rows.size == node.rows.size
+}
+
+fn Swept.has_copy(self, id: NodeId, node: Node) -> Bool {
+  @copies.get(id) is some(copied) and is_copy(copied, node)
+}
+
+// The node, with hulls that have at least all that's left under it.
+pub fn Swept.rest_of(self, id: NodeId, node: Node) -> read Node {
+  claim result.rows.size == node.rows.size
+
+  if @copies.get(id) is some(copied) and is_copy(copied, node) { copied } else { node }
+}
+
+// Notes that the boxes in these slots of a leaf have been listed.
+pub fn Swept.take_out(edit self, id: NodeId, leaf: Node, slots: u16) {
+  if slots == 0 { return }
+  if not @has_copy(id, leaf) { @copies[id] = leaf }
+
+  edit copied = @copies.get(id) else never
+  for slot in 0..fanout {
+    if ((slots >> slot) & 1) == 1 { copied.clear_hull(slot) }
+  }
+}
+
+// Shrinks a slot's hull to what's left in its child.
+pub fn Swept.refit(edit self, id: NodeId, node: Node, slot: Slot, child: Node) {
+  proved require slot < node.size
+    and node.children[slot] != id
+    and child.rows.size == node.rows.size
+
+  if not @has_copy(node.children[slot], child) { return }
+  if not @has_copy(id, node) { @copies[id] = node }
+  @copies.edit_two(id, node.children[slot], (copied, below) => { _ = copied.fit(slot, below) })
+}
