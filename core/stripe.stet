@@ -24,7 +24,7 @@ import ./footprint { Footprint }
 import ./product { Product, is_within }
 import ./schema { Schema }
 import ./scope { Setup }
-import ./shelves { Shelves }
+import ./shelves { DismissedShelves, Shelves, SweptShelves }
 import ./signature { Probe, Signature, conflict_is_found, lane_count }
 
 // Past these, a search of the center's R-trees is quicker than a scan.
@@ -394,7 +394,11 @@ pub fn Stripe.count_comparisons(edit self, count: Int) {
 
   if @shelves is not none { return }
   @comparison_count = @comparison_count.saturating_add(count)
-  if @comparison_count < max_comparisons { return }
+  if @comparison_count >= max_comparisons { @shelves = Box.of(@new_shelves()) }
+}
+
+fn Stripe.new_shelves(self) -> Shelves {
+  claim are_shelved(@requests, result, @setup.schema, @requests.size)
 
   var shelves = Shelves(@setup.schema.universe)
   for seat, request in @requests {
@@ -403,7 +407,7 @@ pub fn Stripe.count_comparisons(edit self, count: Int) {
     request.shelve(edit shelves, u32(seat), @setup.schema)
   }
 
-  @shelves = Box.of(shelves)
+  shelves
 }
 
 // Returns the request's number and what's known of it, or none if it has left.
@@ -489,8 +493,14 @@ pub inline fn Stripe.unnumbered_serial(self) -> Int? {
   if @unnumbered is not none { @last_serial } else { none }
 }
 
-// What a sweep has listed here. Whoever takes one of those seats later is too late to be wanted.
-pub type SweptStripe { seats: [u64; max_seats / 64] = [0; max_seats / 64] }
+// What a sweep has done here. Whoever is seated after it began is too late to be wanted.
+pub type SweptStripe {
+  listed: [u64; max_seats / 64] = [0; max_seats / 64],
+  comparison_count: Int = 0,
+  // It makes shelves of its own once it has done enough comparisons, and then sweeps those.
+  shelves: Box<Shelves>? = none,
+  on_shelves: SweptShelves = SweptShelves(),
+}
 
 pub fn SweptStripe.new() -> SweptStripe { SweptStripe {} }
 
@@ -504,46 +514,70 @@ pub fn Stripe.sweep(self, queries: [Query], edit swept: SweptStripe) -> List<Lis
 
   var found = List<Listed>()
   for asker, query in queries {
-    for obstacle in take @sweep_for(query, edit swept.seats) {
-      found.push(Listed { asker, obstacle })
+    for obstacle in take @sweep_for(query, edit swept) { found.push(Listed { asker, obstacle }) }
+  }
+
+  found
+}
+
+fn Stripe.sweep_for(self, query: Query, edit swept: SweptStripe) -> List<Obstacle> {
+  claim every found in result { @is_right_obstacle(found, query.footprint, query.cutoff) }
+
+  Query { footprint, cutoff, probes } = query
+  if footprint.field_count() != @setup.layout.field_count { panic(wrong_schema) }
+
+  var found = List<Obstacle>(), dismissed = DismissedShelves()
+  for probe in probes {
+    if ((probe.stripes >> @id) & 1) == 0 { continue }
+    if probe.box >= footprint.box_count() { panic("a query's probes are made from its footprint") }
+    (sides, is_write) = (footprint.box(probe.box), footprint.is_write(probe.box))
+    if swept.shelves is none and swept.comparison_count >= max_comparisons {
+      swept.shelves = Box.of(@new_shelves())
+    }
+
+    seats = if swept.shelves is some(shelves) {
+      if shelves.field_count != sides.size { panic(wrong_schema) }
+      shelves.sweep(sides, is_write, cutoff, edit swept.on_shelves, edit dismissed)
+        .map(part => part.seat)
+    } else {
+      @unlisted_candidates(probe.signature, swept.listed)
+    }
+
+    swept.comparison_count = swept.comparison_count.saturating_add(seats.size)
+    for seat in seats {
+      request = @requests.get(seat) else panic("a stripe never has fewer seats than it had")
+      product = request.product else continue
+      if not ((is_write or product.is_write) and cutoff.admits(request.number)) { continue }
+
+      found.push(@describe(probe.box, seat, product.shared_point(sides) else continue))
+      set_taken(edit swept.listed, seat, true)
     }
   }
 
   found
 }
 
-fn Stripe.sweep_for(self, query: Query, edit swept: [u64; max_seats / 64]) -> List<Obstacle> {
-  claim every found in result { @is_right_obstacle(found, query.footprint, query.cutoff) }
+inline fn Stripe.unlisted_candidates(
+  self,
+  probe: Signature,
+  listed: [u64; max_seats / 64],
+) -> List<Seat> {
+  var seats = List<Seat>()
+  for block in 0..@end_of_taken().ceil_div(seats_per_block) {
+    first = block * seats_per_block
+    left = u16.wrap((@taken[first / 64] & ~listed[first / 64]) >> (first % 64))
+    if left == 0 { continue }
 
-  Query { footprint, cutoff, probes } = query
-  if footprint.field_count() != @setup.layout.field_count { panic(wrong_schema) }
-
-  var found = List<Obstacle>()
-  for probe in probes {
-    if ((probe.stripes >> @id) & 1) == 0 { continue }
-    if probe.box >= footprint.box_count() { panic("a query's probes are made from its footprint") }
-    (sides, is_write) = (footprint.box(probe.box), footprint.is_write(probe.box))
-    for block in 0..@end_of_taken().ceil_div(seats_per_block) {
-      first = block * seats_per_block
-      left = u16.wrap((@taken[first / 64] & ~swept[first / 64]) >> (first % 64))
-      if left == 0 { continue }
-
-      matched = matching(@lanes[first * lane_count..][..64], probe.signature)
-      for place in 0..seats_per_block {
-        if ((left >> place) & 1) == 0 or ((matched >> (place * lane_count)) & 1) == 0 { continue }
-        seat = u32(first + place)
-        product = @requests[seat].product else continue
-        if not ((is_write or product.is_write) and cutoff.admits(@requests[seat].number)) {
-          continue
-        }
-
-        found.push(@describe(probe.box, seat, product.shared_point(sides) else continue))
-        set_taken(edit swept, seat, true)
+    matched = matching(@lanes[first * lane_count..][..64], probe) & u64(0x1111_1111_1111_1111)
+    if matched == 0 { continue }
+    for place in 0..seats_per_block {
+      if ((left >> place) & 1) == 1 and ((matched >> (place * lane_count)) & 1) == 1 {
+        seats.push(u32(first + place))
       }
     }
   }
 
-  found
+  seats
 }
 
 // It names a request here that's within the cutoff, and a point at which the two conflict.

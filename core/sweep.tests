@@ -64,3 +64,32 @@ test "a sweep lists a box once, in a stripe or in the center" {
     expect obstacles(Layout(schema), askers, edit sweep).is_empty()
   }
 }
+
+// All of these days look alike in a signature, and all of these hotels are in one stripe.
+fn stay(day: Int) -> Lock {
+  :writing(:all_of([:exactly("hotel", day % 16 * 64), :exactly("day", day)]))
+}
+
+test "a sweep that has made many comparisons in a stripe still misses nobody" {
+  schema = Schema([
+    Field { name: "day", domain: :range(0, 2_147_483_647) },
+    Field { name: "hotel", domain: :range(0, 1023) },
+  ])
+
+  with Locks = LockTable(schema) {
+    var grants = List.filled_by(400, day => predlocks.acquire([stay(day)]))
+    var sweep = Sweep {}
+    for day in 0..400 {
+      // One that hasn't been listed leaves, and a later request takes its seat.
+      if day == 100 {
+        _ = grants.pop()
+        grants.push(predlocks.acquire([stay(399)]))
+      }
+
+      footprint = Frozen.of(Footprint(schema, [:reading(:exactly("day", day))]))
+      asker = Entry { footprint, cutoff: Cutoff { limit: 401 } }
+      expect obstacles(Layout(schema), [asker], edit sweep).map(each => each.obstacle.grant_number)
+        == if day < 399 { [day + 1].list() } else { [] }
+    }
+  }
+}
