@@ -177,21 +177,27 @@ pub spec fn BoxIndex.is_rightly_dismissed(self, dismissed: Dismissed, cutoff: Cu
   }
 }
 
-// Returns true if a box within the cutoff overlaps this one. Of the boxes that the cutoff excuses,
-// a run of calls looks at each only once.
-pub fn BoxIndex.has_overlap(self, box: [Side], cutoff: Cutoff, edit dismissed: Dismissed) -> Bool {
+// Finds any box within the cutoff that overlaps this one, which can be far quicker than finding the
+// newest. Of the boxes that the cutoff excuses, a run of calls looks at each only once.
+pub fn BoxIndex.any_overlap(
+  self,
+  box: [Side],
+  cutoff: Cutoff,
+  edit dismissed: Dismissed,
+) -> Match? {
   require box.size == @field_count
   proved require @is_rightly_dismissed(dismissed, cutoff)
   claim @is_rightly_dismissed(dismissed, cutoff)
+  claim if result is some(found) { @item(found.entry)?.stamp == found.stamp }
   claim every entry: Int {
-    if @is_match(entry, box, cutoff) { result }
+    if @is_match(entry, box, cutoff) { result is not none }
   }
 
   proof @root_leads_to_all()
-  @look_under(@root, box, cutoff, edit dismissed) is :overlap
+  if @look_under(@root, box, cutoff, edit dismissed) is :overlap(found) { found } else { none }
 }
 
-type Sighting = overlap | no_overlap | nothing_within_cutoff
+type Sighting = overlap(Match) | no_overlap | nothing_within_cutoff
 
 // allow(deep-input): each call goes one level down the tree
 fn BoxIndex.look_under(
@@ -206,7 +212,7 @@ fn BoxIndex.look_under(
   claim @is_rightly_dismissed(dismissed, cutoff)
   claim every slot in 0..fanout {
     match result {
-      :overlap => true
+      :overlap(found) => @item(found.entry)?.stamp == found.stamp
       :no_overlap => @is_searched(id, slot, box, cutoff, none)
       :nothing_within_cutoff => @is_outside(id, slot, cutoff)
     }
@@ -251,12 +257,13 @@ fn BoxIndex.look_under(
     slot = first_of(candidates)
     sighting: Sighting = if node.is_leaf() {
       proof @leaf_has_stamp(id, slot)
-      if cutoff.admits(node.newest[slot]) { :overlap } else { :nothing_within_cutoff }
+      found = Match { entry: node.children[slot], stamp: node.newest[slot] }
+      if cutoff.admits(found.stamp) { :overlap(found) } else { :nothing_within_cutoff }
     } else {
       @look_under(node.children[slot], box, cutoff, edit dismissed)
     }
 
-    if sighting is :overlap { return sighting }
+    if sighting is :overlap(_) { return sighting }
     if sighting is :nothing_within_cutoff { outside |= u16(1) << slot }
     candidates = without(candidates, slot)
   }

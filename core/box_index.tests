@@ -68,8 +68,11 @@ fn expect_same_answers_in_a_run(edit rng: Rng, index: BoxIndex, stored: [Stored]
   var dismissed = Dismissed()
   for _ in 0..50 {
     probe = random_box(edit rng)
-    expect index.has_overlap(probe, cutoff, edit dismissed)
-      == stored.any(each => cutoff.admits(each.stamp) and overlap(each.box, probe))
+    matching = stored.filter(each => cutoff.admits(each.stamp) and overlap(each.box, probe))
+    expect match index.any_overlap(probe, cutoff, edit dismissed) {
+      some(found) => matching.any(each => each.entry == found.entry and each.stamp == found.stamp)
+      none => matching.is_empty()
+    }
   }
 }
 

@@ -274,7 +274,7 @@ fn Holding.take_step(
   }
 
   piece = try @next_piece(edit walk.pieces, is_write)
-  point = box.shared_point(piece, try other.last_overlap(piece)) else panic("the two overlap")
+  point = box.shared_point(piece, try other.any_overlap(piece)) else panic("the two overlap")
   hole = @held.last_overlap(point.map(value => value.side()), is_write) else return point
   walk.pieces.add_all(Region.difference(piece, hole))
   none

@@ -3,7 +3,7 @@
 must only panic explicitly
 
 import ./box { Coordinate, Side, do_overlap, is_inside }
-import ./box_index { BoxIndex, Match }
+import ./box_index { BoxIndex, Dismissed, Match }
 import ./cutoff { Cutoff }
 
 // Up to this many boxes, trying each is quicker than building an index.
@@ -568,6 +568,20 @@ pub fn PrunedRegion.last_overlap(self, sides: [Side]) -> [Side]? {
   }
 
   none
+}
+
+// The same, but it returns whichever it finds first.
+pub fn PrunedRegion.any_overlap(self, sides: [Side]) -> [Side]? {
+  from self
+  require sides.size == @region.field_count
+  claim if result is some(found) { @region.has_box(found) }
+  claim every point: [Coordinate] {
+    if result is none and is_inside(point, sides) { not @region.has(point) }
+  }
+
+  index = @index else return @last_overlap(sides)
+  var dismissed = Dismissed()
+  @region.box((try index.any_overlap(sides, Cutoff { limit: @region.count }, edit dismissed)).stamp)
 }
 
 // Takes time for the boxes that are added, and not for those that are there.

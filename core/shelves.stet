@@ -260,8 +260,8 @@ pub fn Shelves.has_conflict(
     }
   }
 
-  @writers.index.has_overlap(sides, cutoff, edit dismissed.writers)
-    or (is_write and @readers.index.has_overlap(sides, cutoff, edit dismissed.readers))
+  @writers.index.any_overlap(sides, cutoff, edit dismissed.writers) is not none
+    or (is_write and @readers.index.any_overlap(sides, cutoff, edit dismissed.readers) is not none)
 }
 
 // Lists every part that conflicts with the box.

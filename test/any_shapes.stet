@@ -138,6 +138,27 @@ fn Scene.play(self) {
   @expect_at_once("the poll", start)
 }
 
+// Few draws have the most boxes crossing, so these are always tried.
+fn crossing_scenes() -> List<Scene> {
+  shapes: List<(Shape, Shape, Shape)> = [
+    (:square, :ids, :prices),
+    (:square, :prices, :ids),
+    (:square, :diagonal, :ids),
+    (:ids, :prices, :band_of_ids),
+    (:ids, :diagonal, :prices),
+  ]
+
+  shapes.flat_map(((held, others, wanted)) => [false, true].map(is_crowd => Scene {
+    held: Wish { shape: held, is_write: true },
+    has_grown: true,
+    others: Wish { shape: others, is_write: true },
+    is_crowd,
+    wanted: Wish { shape: wanted, is_write: true },
+    has_blocker: true,
+    kept: :everything,
+  }))
+}
+
 fn main() {
   schema = Schema([
     Field { name: "id", domain: :range(1, 1_000_000) },
@@ -145,8 +166,7 @@ fn main() {
   ])
 
   var rng = random.new(1)
-  for _ in 0..150 {
-    scene = Scene(edit rng)
+  for scene in crossing_scenes() + List.filled_by(150, _ => Scene(edit rng)) {
     tasks.isolated(limits: little_memory, () => {
       with Locks = LockTable(schema) { scene.play() }
     })
