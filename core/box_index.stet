@@ -409,7 +409,7 @@ simd fn BoxIndex.sweep_under(
   }
 
   swept.take_out(id, node, listed)
-  dismissed.add(id, outside)
+  if cutoff.excused is not none { dismissed.add(id, outside) }
   (listed | outside) == open
 }
 

@@ -229,6 +229,15 @@ pub fn Footprint.add_all(edit self, other: Footprint, universe: [Side]) {
   }
 }
 
+// All the records of these numbered requests.
+pub fn Footprint.of_parts(parts: [(Int, Frozen<Footprint>)], universe: [Side]) -> Footprint {
+  require universe.size > 0 and every (_, part) in parts { part.field_count() == universe.size }
+
+  var all = Footprint.empty(universe.size)
+  for (_, part) in parts { all.add_all(part, universe) }
+  all
+}
+
 pub fn Footprint.box_count(self) -> Size { @box_count }
 
 pub fn Footprint.is_write(self, number: Size) -> Bool { number < @write_count }

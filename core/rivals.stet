@@ -3,6 +3,7 @@
 import ../messages { Entry, Listed, Obstacle, Sweep, center_id }
 import ../predlocks { Locks }
 import ./difference { Holding }
+import ./footprint { Footprint }
 import ./signature { Layout }
 import ./sweep
 
@@ -15,17 +16,32 @@ pub data Rivals {
   excused: Set<Int>,
 }
 
+// A growth with no more boxes than this is quick to compare with each waiter in turn.
+const max_small_growth = 32
+
 pub fn Rivals.new(layout: Layout, holding: Holding, grant_number: Int, growth: Entry) -> Rivals {
+  var so_far = Sweep {}, seen = Set<Int>(), listed = sweep.obstacles(layout, [growth], edit so_far)
+  listed.retain(each => seen.add(each.obstacle.blocker_number))
+
   // A narrowing may later move any of the grant's boxes to its first part.
-  var rivals = Rivals { blockers: [], excused: Set.of([grant_number]) }, seen = Set<Int>()
-  var so_far = Sweep {}
-  for Listed { obstacle: found, .. } in sweep.obstacles(layout, [growth], edit so_far) {
-    if not seen.add(found.blocker_number) { continue }
+  var rivals = Rivals { blockers: [], excused: Set.of([grant_number]) }
+  if growth.footprint.box_count() > max_small_growth {
+    waiters = listed.filter_map(each => {
+      found = each.obstacle
+      if found.grant_number == grant_number { return none }
+      if holding.is_new_in(growth.footprint, found.box, found.point) { return none }
+      (found.blocker_number, (try Locks.look_up(found.blocker.shard, found.blocker)).footprint)
+    })
+
+    rivals.excuse_together(holding, growth.footprint, waiters)
+  }
+
+  for Listed { obstacle: found, .. } in listed {
     if found.grant_number == grant_number {
       rivals.excused.add(found.blocker_number)
     } else if holding.is_new_in(growth.footprint, found.box, found.point) {
       rivals.blockers.push(found)
-    } else {
+    } else if not rivals.excused.has(found.blocker_number) {
       other = Locks.look_up(found.blocker.shard, found.blocker) else continue
       match holding.new_conflict(growth.footprint, other.footprint) {
         some(point) => rivals.blockers.push(Obstacle { ..found, point })
@@ -35,6 +51,27 @@ pub fn Rivals.new(layout: Layout, holding: Holding, grant_number: Int, growth: E
   }
 
   rivals
+}
+
+// Each waiter may cross each of the growth's boxes, so this compares it with all of theirs at once.
+// If any of them wants something new, it tries each half.
+// allow(deep-input): each call has half as many waiters
+fn Rivals.excuse_together(
+  edit self,
+  holding: Holding,
+  growth: Footprint,
+  waiters: [(Int, Frozen<Footprint>)],
+) {
+  decreases waiters.size
+
+  if waiters.size < 2 { return }
+  if holding.new_conflict(growth, Footprint.of_parts(waiters, holding.schema.universe)) is none {
+    for (number, _) in waiters { @excused.add(number) }
+    return
+  }
+
+  @excuse_together(holding, growth, waiters[..waiters.size / 2])
+  @excuse_together(holding, growth, waiters[waiters.size / 2..])
 }
 
 // Returns a bit for each stripe that has a blocker. A search of another would only compare each of

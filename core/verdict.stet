@@ -58,11 +58,7 @@ fn judge(
 fn decide_for_another(setup: Setup, grant_number: Int, ticket: Ticket) {
   if Locks.look_up(center_id, ticket)?.is_undecided != true { return }
 
-  var held = Footprint.empty(setup.schema.universe.size)
-  for (_, part) in Locks.parts_of(center_id, grant_number) {
-    held.add_all(part, setup.schema.universe)
-  }
-
+  held = Footprint.of_parts(Locks.parts_of(center_id, grant_number), setup.schema.universe)
   decide(setup, held, grant_number, ticket)
 }
 

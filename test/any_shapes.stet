@@ -10,8 +10,17 @@ import tasks
 const count = 10_000
 const little_memory = tasks.Limits { memory: 200 << 20 }
 
-// Any two of these overlap. The first three have a box for each of `count` even numbers.
-type Shape = ids | prices | diagonal | band_of_ids | band_of_prices | square | corner
+// Any two of these overlap. The first five have a box for each of `count` even numbers.
+type Shape =
+  | ids
+  | prices
+  | cheap_ids
+  | prices_of_low_ids
+  | diagonal
+  | band_of_ids
+  | band_of_prices
+  | square
+  | corner
 
 fn Shape.parts(self) -> List<Condition> {
   (some_ids, some_prices) =
@@ -20,6 +29,8 @@ fn Shape.parts(self) -> List<Condition> {
   match self {
     :ids => evens.map(id => :exactly("id", id))
     :prices => evens.map(price => :exactly("price", price))
+    :cheap_ids => evens.map(id => :all_of([:exactly("id", id), copy some_prices]))
+    :prices_of_low_ids => evens.map(price => :all_of([copy some_ids, :exactly("price", price)]))
     :diagonal => evens.map(both => :all_of([:exactly("id", both), :exactly("price", both)]))
     :band_of_ids => [some_ids]
     :band_of_prices => [some_prices]
@@ -144,6 +155,8 @@ fn crossing_scenes() -> List<Scene> {
     (:square, :ids, :prices),
     (:square, :prices, :ids),
     (:square, :diagonal, :ids),
+    (:cheap_ids, :prices, :ids),
+    (:prices_of_low_ids, :ids, :prices),
     (:ids, :prices, :band_of_ids),
     (:ids, :diagonal, :prices),
   ]
