@@ -381,7 +381,8 @@ simd fn BoxIndex.sweep_under(
 
   node = @nodes[id]
   rest = swept.rest_of(id, node)
-  open = rest.slots_before(cutoff.limit) & node.used_slots() & ~dismissed.slots_of(id)
+  var open = rest.slots_before(cutoff.limit) & node.used_slots()
+  if cutoff.excused is not none { open &= ~dismissed.slots_of(id) }
   var candidates = node.overlapping(rest.overlapping(open, box, @bounds), box, @bounds)
   var listed: u16 = 0, outside: u16 = 0
   while candidates != 0 {

@@ -4,6 +4,7 @@ import ../messages { Entry, Listed, Obstacle, Sweep, center_id }
 import ../predlocks { Locks }
 import ./difference { Holding }
 import ./footprint { Footprint }
+import ./shelves { SweptShelves }
 import ./signature { Layout }
 import ./sweep
 
@@ -20,7 +21,8 @@ pub data Rivals {
 const max_small_growth = 32
 
 pub fn Rivals.new(layout: Layout, holding: Holding, grant_number: Int, growth: Entry) -> Rivals {
-  var so_far = Sweep {}, seen = Set<Int>(), listed = sweep.obstacles(layout, [growth], edit so_far)
+  var so_far = Sweep { center: SweptShelves(is_for_one_box: growth.footprint.box_count() == 1) }
+  var seen = Set<Int>(), listed = sweep.obstacles(layout, [growth], edit so_far)
   listed.retain(each => seen.add(each.obstacle.blocker_number))
 
   // A narrowing may later move any of the grant's boxes to its first part.

@@ -288,9 +288,11 @@ pub fn Shelves.conflicts(self, sides: [Side], is_write: Bool) -> List<Part> {
   written + found.map(each => @readers.part_of_entry[each.entry])
 }
 
-pub type SweptShelves { readers: Swept = Swept(), writers: Swept = Swept() }
+pub type SweptShelves { readers: Swept, writers: Swept }
 
-pub fn SweptShelves.new() -> SweptShelves { SweptShelves {} }
+pub fn SweptShelves.new(is_for_one_box: Bool = false) -> SweptShelves {
+  SweptShelves { readers: Swept(is_for_one_box), writers: Swept(is_for_one_box) }
+}
 
 // Lists the parts of requests within the cutoff that conflict with the box, and haven't been swept.
 pub fn Shelves.sweep(

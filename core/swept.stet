@@ -9,9 +9,10 @@ must only panic explicitly
 import ./node { Node, NodeId }
 import ./row { Slot, fanout }
 
-pub type Swept { copies: Map<NodeId, Node> = Map() }
+pub type Swept { is_for_one_box: Bool, copies: Map<NodeId, Node> = Map() }
 
-pub fn Swept.new() -> Swept { Swept {} }
+// A sweep that asks about just one box needn't remember anything.
+pub fn Swept.new(is_for_one_box: Bool = false) -> Swept { Swept { is_for_one_box } }
 
 fn is_copy(copied: Node, node: Node) -> Bool {
   copied.version == node.version and copied.size == node.size and copied.rows.size == node.rows.size
@@ -30,7 +31,7 @@ pub fn Swept.rest_of(self, id: NodeId, node: Node) -> read Node {
 
 // Notes that the boxes in these slots of a leaf have been listed.
 pub fn Swept.take_out(edit self, id: NodeId, leaf: Node, slots: u16) {
-  if slots == 0 { return }
+  if slots == 0 or @is_for_one_box { return }
   if not @has_copy(id, leaf) { @copies[id] = leaf }
 
   edit copied = @copies.get(id) else never
