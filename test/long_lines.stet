@@ -55,6 +55,8 @@ fn behind_readers(is_in_circle: Bool) {
   }
 }
 
+const scene_size = 10_000
+
 // Those that every booking waits for. The last kind is kept in stripes, as far as they have room.
 type Crowd = same_readers | various_readers | writers_of_two_prices | readers_of_one_price
 
@@ -103,11 +105,11 @@ fn Signal.get(self) -> Stage { @stage }
 
 fn Scene.play(self) {
   var rng = random.new(1), others = List<Answer>()
-  (kept, last) = (writing(900_000, 900_000), writing(count + 10, count + 10))
+  (kept, last) = (writing(900_000, 900_000), writing(scene_size + 10, scene_size + 10))
   var a = predlocks.acquire(if @is_narrowing { [kept, last] } else { [kept] }, 0s)
   others.push(predlocks.request([kept]))
   others.push(predlocks.request([writing(999_999, 999_999)]))
-  for at in 0..count {
+  for at in 0..scene_size {
     others.push(predlocks.request([@crowd.lock(edit rng, at, 800_000)]))
     if @bystanders is :readers_of_one_id {
       others.push(predlocks.request([:reading(:exactly("id", 50_000 + rng.below(50_000)))]))
@@ -117,16 +119,16 @@ fn Scene.play(self) {
     }
   }
 
-  others.append(line_up(count, @is_in_circle))
+  others.append(line_up(scene_size, @is_in_circle))
   _growth = a.request_growth(if @is_narrowing { [last, writing(999_999, 999_999)] } else { [] })
   if @bystanders is :another_crowd {
-    for at in 0..count {
-      others.push(predlocks.request([@crowd.lock(edit rng, at, count)]))
+    for at in 0..scene_size {
+      others.push(predlocks.request([@crowd.lock(edit rng, at, scene_size)]))
     }
   }
 
   Signals.set(:searching)
-  expect_soon(2s, "{self}", if @is_in_circle { count + 1 } else { 0 }, () => {
+  expect_soon(2s, "{self}", if @is_in_circle { scene_size + 1 } else { 0 }, () => {
     if @is_narrowing { a.narrow([kept]) } else { expect_wait(edit a, last) }
   })
 
@@ -137,7 +139,7 @@ fn Scene.keep_busy(self) {
   var rng = random.new(2)
   while Signals.get() is :starting and tasks.sleep(1ms) is :woke {}
   while @is_busy and Signals.get() is :searching {
-    _answer = predlocks.request([@crowd.lock(edit rng, rng.below(count), count)])
+    _answer = predlocks.request([@crowd.lock(edit rng, rng.below(scene_size), scene_size)])
   }
 }
 
