@@ -380,10 +380,10 @@ simd fn BoxIndex.sweep_under(
   decreases @nodes[id].level
 
   node = @nodes[id]
-  rest = swept.rest_of(id, node)
-  var open = rest.slots_before(cutoff.limit) & node.used_slots()
+  (early, near) = swept.slots_left(id, node, cutoff.limit, box, @bounds)
+  var open = early & node.used_slots()
   if cutoff.excused is not none { open &= ~dismissed.slots_of(id) }
-  var candidates = node.overlapping(rest.overlapping(open, box, @bounds), box, @bounds)
+  var candidates = node.overlapping(open & near, box, @bounds)
   var listed: u16 = 0, outside: u16 = 0
   while candidates != 0 {
     invariant every slot in 0..fanout {
@@ -393,11 +393,14 @@ simd fn BoxIndex.sweep_under(
     slot = first_of(candidates)
     child = node.children[slot]
     if not node.is_leaf() {
+      count_before = found.size
       if @sweep_under(child, box, cutoff, edit swept, edit dismissed, edit found) {
         outside |= u16(1) << slot
       }
 
-      swept.refit(id, node, slot, @nodes[child])
+      if found.size > count_before or swept.has_lost_a_copy {
+        swept.refit(id, node, slot, @nodes[child])
+      }
     } else if cutoff.admits(node.newest[slot]) {
       proof @candidate_overlaps(id, slot, box)
       found.push(child)

@@ -484,16 +484,20 @@ fn Center.first_conflict(
       and is_blocked_by(@shelves, footprint, cutoff, box, blocker)
   }
 
-  // Each of a growth's boxes may cross each of those that it excuses.
-  may_cross = cutoff.excused is not none and footprint.box_count() - start > 1
   var dismissed = DismissedShelves()
   for number in start..footprint.box_count() {
     // This is what a request remembers as cleared.
     invariant every box in start..number { is_clear(@shelves, footprint, cutoff, box) }
     invariant @shelves.is_rightly_dismissed(dismissed, cutoff)
 
+    // Each of a growth's boxes may cross each of those that it excuses. Most searches end at the
+    // first or second, and needn't take notes.
+    takes_notes = cutoff.excused is not none and number >= start + 2
     (sides, is_write) = (footprint.box(number), footprint.is_write(number))
-    if may_cross and not @shelves.has_conflict(sides, is_write, cutoff, edit dismissed) { continue }
+    if takes_notes and not @shelves.has_conflict(sides, is_write, cutoff, edit dismissed) {
+      continue
+    }
+
     part = @shelves.newest_conflict(sides, is_write, cutoff) else continue
     return (number, @blocker_at(part))
   }

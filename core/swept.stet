@@ -6,10 +6,16 @@
 
 must only panic explicitly
 
+import ./box { Side }
 import ./node { Node, NodeId }
 import ./row { Slot, fanout }
 
-pub type Swept { is_for_one_box: Bool, copies: Map<NodeId, Node> = Map() }
+pub type Swept {
+  is_for_one_box: Bool,
+  copies: Map<NodeId, Node> = Map(),
+  // Until then, a hull can shrink only when something under it is listed.
+  pub readonly has_lost_a_copy: Bool = false,
+}
 
 // A sweep that asks about just one box needn't remember anything.
 pub fn Swept.new(is_for_one_box: Bool = false) -> Swept { Swept { is_for_one_box } }
@@ -22,11 +28,26 @@ fn Swept.has_copy(self, id: NodeId, node: Node) -> Bool {
   @copies.get(id) is some(copied) and is_copy(copied, node)
 }
 
-// The node, with hulls that have at least all that's left under it.
-pub fn Swept.rest_of(self, id: NodeId, node: Node) -> read Node {
-  claim result.rows.size == node.rows.size
+// Returns the node's slots that may have something left under them before the limit, and those
+// where that may overlap the box.
+pub inline fn Swept.slots_left(
+  edit self,
+  id: NodeId,
+  node: Node,
+  limit: Int,
+  box: [Side],
+  bounds: [Side],
+) -> (u16, u16) {
+  proved require box.size == node.rows.size and bounds.size == node.rows.size
 
-  if @copies.get(id) is some(copied) and is_copy(copied, node) { copied } else { node }
+  copied = @copies.get(id) else return (node.slots_before(limit), u16.max_value())
+  if not is_copy(copied, node) {
+    @has_lost_a_copy = true
+    return (node.slots_before(limit), u16.max_value())
+  }
+
+  early = copied.slots_before(limit)
+  (early, copied.overlapping(early, box, bounds))
 }
 
 // Notes that the boxes in these slots of a leaf have been listed.
