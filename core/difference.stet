@@ -273,6 +273,8 @@ fn Holding.take_step(
     walk.pieces = Region.of_box(walk.region.box(walk.end))
   }
 
+  // The shared point is a real record. It's in the last block of categories only if one of the two
+  // boxes begins there, and then that one has no spare bits.
   piece = try @next_piece(edit walk.pieces, is_write)
   point = box.shared_point(piece, try other.any_overlap(piece)) else panic("the two overlap")
   hole = @held.last_overlap(point.map(value => value.side()), is_write) else return point

@@ -28,13 +28,7 @@ pub fn Rivals.new(layout: Layout, holding: Holding, grant_number: Int, growth: E
   // A narrowing may later move any of the grant's boxes to its first part.
   var rivals = Rivals { blockers: [], excused: Set.of([grant_number]) }
   if growth.footprint.box_count() > max_small_growth {
-    waiters = listed.filter_map(each => {
-      found = each.obstacle
-      if found.grant_number == grant_number { return none }
-      if holding.is_new_in(growth.footprint, found.box, found.point) { return none }
-      (found.blocker_number, (try Locks.look_up(found.blocker.shard, found.blocker)).footprint)
-    })
-
+    waiters = met_on_what_is_held(listed, holding, grant_number, growth.footprint)
     rivals.excuse_together(holding, growth.footprint, waiters)
   }
 
@@ -53,6 +47,23 @@ pub fn Rivals.new(layout: Layout, holding: Holding, grant_number: Int, growth: E
   }
 
   rivals
+}
+
+// Returns the number and the boxes of each stranger whose conflict may not be a new one.
+fn met_on_what_is_held(
+  listed: [Listed],
+  holding: Holding,
+  grant_number: Int,
+  growth: Footprint,
+) -> List<(Int, Frozen<Footprint>)> {
+  listed.filter_map(each => {
+    Obstacle { box, point, blocker, blocker_number, .. } = each.obstacle
+    if each.obstacle.grant_number == grant_number or holding.is_new_in(growth, box, point) {
+      return none
+    }
+
+    (blocker_number, (try Locks.look_up(blocker.shard, blocker)).footprint)
+  })
 }
 
 // Each waiter may cross each of the growth's boxes, so this compares it with all of theirs at once.

@@ -13,7 +13,7 @@ import ./row { Slot, fanout }
 pub type Swept {
   is_for_one_box: Bool,
   copies: Map<NodeId, Node> = Map(),
-  // Until then, a hull can shrink only when something under it is listed.
+  // Until a copy has gone out of date, a hull needs refitting only if a box under it is listed.
   pub readonly has_lost_a_copy: Bool = false,
 }
 
