@@ -1,13 +1,7 @@
 # Notes
 
 ## Open questions about the spec
-- **What if a narrowing names a record that the grant doesn't hold as strongly?** Taken as a
-  failure, with the `Denial` that a check of such a record gives. Rule 1 forbids just taking it.
-- **What if a narrowing gives back a record that the grant's waiting growth asks for?** Taken as
-  making that record new to the growth, at the growth's place in line, since rules 4 to 6 promise
-  the growth all of its locks. So those who came before the growth go on, and it waits for them.
-  Those who came after it now wait for the growth. If that would close a circle, rule 7 wins, and
-  the narrowing fails with `Deadlock`. It can succeed once the growth is dropped.
+None.
 
 ## Rules that must always hold
 A growth is the locks that a holder asks to add to its grant. Only what's new in it counts: the
@@ -24,11 +18,13 @@ narrowing replaces all that a grant holds with the locks that its holder names.
 6. My update is allowed exactly when my granted write locks, with those of my granted growths, cover
    the record both before and after. A narrowing's locks take the place of those granted before it.
 7. Requests and growths never stay waiting in a circle, and a growth or a narrowing is refused as a
-   deadlock only if it would close a real one. A first request is never refused as one.
+   deadlock exactly when it would close a real one, also while other threads come and go. A first
+   request is never refused as one.
 8. A growth that isn't granted leaves my grant exactly as it was.
 9. Once I've narrowed my grant, my checks allow exactly what the locks that I named cover, and
    nobody is left waiting for what I gave back, unless that's behind my growth that asks for it.
 10. A narrowing that fails leaves my grant exactly as it was.
+11. My narrowing answers, however long other threads go on asking, growing and giving up.
 
 ## Other rules
 - A number is a 64-bit integer, so nothing lies between 5 and 6. A record is possible if it fits the
@@ -53,8 +49,8 @@ narrowing replaces all that a grant holds with the locks that its holder names.
   nothing new.
 - A narrowing never waits, and uses up no number. A lock that it names may span several of the
   grant's.
-- A refusal lists a circle with the fewest steps. If two growths race to close one, only the later
-  is refused.
+- A refusal lists a circle with the fewest steps. If two growths or narrowings race to close one,
+  only the later is refused.
 - Conditions may nest as deep as the caller's stack allows. Past that, the caller panics before the
   table is touched.
 - A table keeps the memory of its busiest moment, and uses it again.
