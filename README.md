@@ -172,31 +172,63 @@ trees about 1 KB.
 
 A growth is kept in the trees. A read that grows into a write takes 1.6 µs in all, and four threads
 that do nothing else manage only 270,000 a second between them, since the trees have one lock. The
-search for a circle visits each request that the growth would wait for, directly or not, which takes
-about 10 ms for a queue of 10,000. It's skipped for a small grant that nobody waits for. A grant
-takes about 15 ms to grow by 10,000 single ids. A growth also takes time for each of its grant's
-earlier ones that it crosses, so 1,800 whole days and 1,800 whole prices take 0.4 s.
+search for a circle visits each request that the growth would wait for, directly or not. That takes
+about 10 ms for a queue of 10,000, and 60 ms for 30,000 readers and a line of 30,000 bookings that
+each overlap the next. It's skipped for a small grant that nobody waits for. A grant takes about
+15 ms to grow by 10,000 single ids, or 50 ms if 10,000 requests wait for what it holds of them.
 
 A narrowed grant is kept in the trees too. Giving back 10,000 ids one at a time, each to its own
-waiter, takes about 15 ms. Each narrowing wakes all the threads that sleep behind the grant, and
-they look again. One that gives back what a waiting growth asks for also searches for a circle, and
-does so again if somebody that it reached has begun to wait meanwhile.
+waiter, takes about 15 ms. One that gives back what a waiting growth asks for also searches for a
+circle. Other threads can't keep it searching, however long they go on asking, growing and giving
+up.
 
 Alternatives for one field that come together in a conjunction are reduced in about linear time, so
-"every id but these 100,000" takes half a second. These cases are slow:
+"every id but these 100,000" takes half a second.
 
+### Slow requests
 - **A conjunction of alternatives on different fields takes a box for each combination,** so limit
   the size of conditions from untrusted callers. A set counts as one alternative for each block of
-  64 categories that it touches. Three sets of 200 among 20,000 take 5 s and 1.6 GB.
+  64 categories that it touches, so at worst for each of its categories. Three sets of 200 among
+  20,000 then make 8 million boxes, which take up to 21 s and 4.6 GB.
+- **To reckon the memory,** multiply the sets' sizes, counting none as more than its field has
+  blocks. Allow 200 bytes for each of those boxes and each field of the schema, whether or not the
+  condition names it. So three sets of 100 take up to 0.6 GB with three fields, and 2 GB with ten.
+  Allow twice as much for a growth or a narrowing, and more if what's held cuts a growth's boxes up.
 - **Each part of a conjunction whose alternatives span fields goes over all the boxes so far.**
   Leaving out 1,000 single pairs of values takes 4 s.
 - **The trees skip less when requests limit different fields.** Among readers of one field each and
   writers of single records, a request takes 9 µs with 100,000 in the table and 50 µs with 400,000.
 
+### Slow growths and narrowings
+A thread that finds a new growth in its way helps with its search for a circle, and heeds its own
+timeout only after that.
+
+- **A box that's held only by many of the grant's together takes time for each of them.** If a grant
+  has 10,000 ids as separate boxes, growing by 10,000 prices of all those ids takes 18 s, as does
+  narrowing to them. So can comparing a growth with its grant's waiters, or with what a narrowing
+  gives back, if both sides have many boxes that cross like that.
+- **Each search for a circle starts afresh.** Giving back 10,000 ids one at a time takes 25 s in all
+  if the grant's waiting growth asks for them too. Refusing 10,000 readers of the same records, who
+  each try to write one, takes 13 s.
+- **Whatever meets a waiting growth takes time for each of its grant's earlier growths.** After
+  100,000 of those, each request behind it takes over 1 ms. After 10,000, a search for a circle that
+  meets 10,000 of its boxes takes over a second.
+- **A growth takes time for each of its grant's earlier ones that it crosses,** so 1,800 whole days
+  and 1,800 whole prices, one at a time, take 0.5 s.
+- **Each of a growth's boxes, and each step of a search, asks every stripe that it has records in.**
+  A line of 30,000 takes about a second if the stripes are full. So does a growth by 10,000 ids that
+  has a blocker in every stripe, where 10,000 requests wait for what its grant holds.
+- **The trees skip less for these too.** A growth by 10,000 prices can take over half a second among
+  10,000 ids and 10,000 scattered records.
+- **Each narrowing wakes all the threads that sleep behind the grant,** and they look again. Giving
+  back 10,000 ids, one every 0.1 ms, takes 6 s longer if their waiters sleep. 30,000 take 70 s
+  longer.
+
 ## What's proved and what's tested
-NOTES.md has the ten rules. **What a grant's checks allow is proved. These are only tested: that two
-grants never conflict, that nobody is overtaken or waits without cause (rules 1 to 5), and that
-deadlocks are refused (rule 7).** So is what a growth or a narrowing does to the table.
+NOTES.md has the eleven rules. **What a grant's checks allow is proved. These are only tested: that
+two grants never conflict, that nobody is overtaken or waits without cause (rules 1 to 5), and that
+deadlocks are refused (rule 7).** So is what a growth or a narrowing does to the table, and that a
+narrowing always answers (rule 11).
 
 The table is in shards: 64 stripes, and a center that has the trees. Each shard's search is proved,
 but not that their answers add up to the rules while other threads come and go. Below, a growth
@@ -228,7 +260,8 @@ what that already holds.
 - **Each conflict that a shard lists** in the search for a circle is a real one, with such a point.
 - **A search asks about each box** in each stripe that it was sent to and that the box has a record
   in, until it finds a conflict or finds the stripe empty. A new request in the center is sent to
-  each of its stripes that the center has marked as in use. That a growth is, too, is only tested.
+  each of its stripes that the center has marked as in use. That a growth is sent to each stripe
+  where it has a blocker is only tested.
 - **A poll grants a request or a growth only after looking again,** and never just because it woke
   or timed out. That `acquire`, `grow` and `until_granted` go by the poll's answer is only tested.
 - **A release takes that request out of its shard,** and no other.
@@ -237,8 +270,7 @@ what that already holds.
 
 The proofs leave three gaps:
 
-- They're about calls that return, so they don't show that a narrowing answers at once. REVIEWS.md
-  has a case where it doesn't.
+- They're about calls that return, so that a growth or a narrowing answers at once is only tested.
 - A field or a category is never taken for another, but that each one is found is only tested.
 - A conflict is a point in both requests' boxes, but that it's a possible record is only tested.
 
@@ -256,10 +288,11 @@ The proofs leave three gaps:
   told, what a waiting growth then waits for, and that a narrowing fails exactly when it names too
   much or would close a circle. On simulated threads they race with requests, sleepers, growths and
   each other, which covers that no search misses a grant as it moves from its stripe to the center.
+  Growths and narrowings that race have to be refused just as they would be in some order.
 - **Threads.** Numbering, turn-taking, marking stripes as in use, waking, timeouts, opposite lock
   orders and races to close a circle run on simulated threads, in many orders. Plain tests cover
-  cancels, a thread that stalls in mid request or growth, and that locks are freed by a drop or a
-  panic.
+  cancels, a thread that stalls in mid request, growth or narrowing, and that locks are freed by a
+  drop or a panic.
 - **Names.** That each name in the schema is found, which requests are refused, which failure a
   check gives, and turning a sample's point back into a possible record.
 - **Granting.** That a stripe stores the right number for a request and marks the right one as
@@ -267,11 +300,14 @@ The proofs leave three gaps:
 - **Which blocker is named,** and whether it's said to be waiting.
 - **Skipping most comparisons.** Tests count them in the trees, and in stripes whose signatures all
   look alike, and check that pruning leaves no box inside another. The times above aren't tested.
-- Scripts run four real threads, units of work that are stopped at a limit, 100,000 holders, a queue
-  of 100,000, a request for 100,000 ids and conjunctions of 100,000 ranges. Others run growths on
-  real threads, behind a queue of 10,000 and in a circle of 10,000, and narrowings on real threads,
-  before 10,000 waiters and to 100,000 ids. One checks that a table can't be provided twice, and one
-  that a project can add the package without trusting it.
+- **Answering at once.** Scripts give growths and narrowings a second or two: on drawn shapes of
+  10,000 boxes to a side, within 200 MB, through long lines past drawn crowds, and on real threads
+  while others keep asking, growing and giving up.
+- Other scripts run four real threads, units of work that are stopped at a limit, 100,000 holders, a
+  queue of 100,000, a request for 100,000 ids and conjunctions of 100,000 ranges. More run growths
+  on real threads, behind a queue of 10,000 and in a circle of 10,000, and narrowings on real
+  threads, before 10,000 waiters and to 100,000 ids. One checks that a table can't be provided
+  twice, and one that a project can add the package without trusting it.
 
 ### In a program that uses the package
 Its `stet prove` goes over the 130 or so claims that the guards rest on, which takes under a minute
