@@ -241,7 +241,6 @@ fn BoxIndex.look_under(
   }
 
   while candidates != 0 {
-    invariant @is_rightly_dismissed(dismissed, cutoff)
     invariant every slot in 0..fanout {
       if has_bit(candidates, slot) {
         slot < node.size

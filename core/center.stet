@@ -488,7 +488,6 @@ fn Center.first_conflict(
   for number in start..footprint.box_count() {
     // This is what a request remembers as cleared.
     invariant every box in start..number { is_clear(@shelves, footprint, cutoff, box) }
-    invariant @shelves.is_rightly_dismissed(dismissed, cutoff)
 
     // Each of a growth's boxes may cross each of those that it excuses. Most searches end at the
     // first or second, and needn't take notes.

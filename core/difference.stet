@@ -232,7 +232,6 @@ fn Holding.new_shared_point(
 
   var my_walk = Walk(mine.region), their_walk = Walk(theirs.region)
   while not (my_walk.is_over() or their_walk.is_over()) {
-    invariant my_walk.is_of(mine.region) and their_walk.is_of(theirs.region)
     invariant every point: [Coordinate] {
       if mine.region.has(point) and theirs.region.has(point) and @is_new(point, is_write) {
         my_walk.has(point) and their_walk.has(point)
@@ -311,7 +310,6 @@ fn Holding.new_point(self, take pieces: Region, is_write: Bool) -> List<Coordina
   }
 
   while pieces.box_count() > 0 {
-    invariant pieces.field_count == @schema.universe.size
     invariant every point: [Coordinate] {
       if pieces.has(point) {
         (old pieces).has(point)

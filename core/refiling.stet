@@ -88,7 +88,6 @@ fn Center.forget_searches(edit self) {
   claim @remembers_less_than(old self) and every request in @requests { request.cleared == 0 }
 
   for seat in 0..@requests.size {
-    invariant @remembers_less_than(old self)
     invariant every done in 0..seat { @requests[done].cleared == 0 }
 
     edit request = @requests[seat]
