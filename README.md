@@ -310,7 +310,7 @@ The proofs leave three gaps:
   twice, and one that a project can add the package without trusting it.
 
 ### In a program that uses the package
-Its `stet prove` goes over the 130 or so claims that the guards rest on, which takes under a minute
+Its `stet prove` goes over the 140 or so claims that the guards rest on, which takes under a minute
 the first time. After changing a claim here, run slow/as_a_dependency.sh, which tries that.
 
 ### Checked at run time
