@@ -15,42 +15,35 @@ narrowing replaces all that a grant holds with the locks that its holder names.
 4. A later request that conflicts with mine is never granted ahead of me.
 5. I get all of my conditions together or none, and what I held or waited for is freed however my
    work ends. Releasing a grant frees its growths, and one that's still waiting.
-6. My update is allowed exactly when my granted write locks, with those of my granted growths, cover
-   the record both before and after. A narrowing's locks take the place of those granted before it.
+6. My checks allow exactly what my granted locks cover, and an update needs write locks on the
+   record both before and after. My locks are those of my request, or else of my last narrowing,
+   with those of each growth that has been granted since.
 7. Requests and growths never stay waiting in a circle, and a growth or a narrowing is refused as a
-   deadlock exactly when it would close a real one, also while other threads come and go. A first
-   request is never refused as one.
-8. A growth that isn't granted leaves my grant exactly as it was.
-9. Once I've narrowed my grant, my checks allow exactly what the locks that I named cover, and
-   nobody is left waiting for what I gave back, unless that's behind my growth that asks for it.
-10. A narrowing that fails leaves my grant exactly as it was.
-11. My narrowing answers, however long other threads go on asking, growing and giving up.
+   deadlock exactly when it would close a real one, also while other threads come and go. If two
+   race to close one, only the later is refused. A first request is never refused as one.
+8. A growth that isn't granted, or a narrowing that fails, leaves my grant exactly as it was.
+9. Once I've narrowed my grant, nobody is left waiting for what I gave back, unless that's behind my
+   growth that asks for it.
+10. My narrowing answers, however long other threads go on asking, growing and giving up.
 
 ## Other rules
-- A number is a 64-bit integer, so nothing lies between 5 and 6. A record is possible if it fits the
-  schema, and one that doesn't is refused, never locked.
-- A thread's second request is a stranger's, so it can wait for the thread's first, and no deadlock
-  is seen in that.
+- A number is a 64-bit integer, so nothing lies between 5 and 6.
+- A record is possible if it has a value that the schema allows for every field, and no other
+  fields. Any other is refused by the checks, and is never locked.
 - No request, growth or narrowing is refused for its size.
 - A range that's backward or outside its field matches nothing, as does an empty set. A request that
   matches nothing is granted at once, and covers no record.
 - An unknown field or category refuses the whole request, growth or narrowing, even where it
   couldn't change the answer.
-- A record that's checked needs a possible value for every field, and no other fields.
-- A write lock allows reading, and locks in one request never conflict with each other.
+- Locks in one request never conflict with each other.
 - An update's two versions may be covered by different write locks, but only of the same grant.
-- A wait names one request that's in its way, though there may be more. Within the overlap that it
-  found, the sample has the numbers nearest to zero and the earliest categories in the schema.
-- A growth is named by its grant's number, and may use up a number that no request then gets. If a
-  grant both holds the sample against me and waits for more of it, it's said to hold it.
+- Within the overlap that a wait found, its sample has the numbers nearest to zero and the earliest
+  categories in the schema.
+- If a grant both holds the sample against me and waits for more of it, it's said to hold it.
 - A growth's locks count in the checks once a call has said that it's granted. Until then it's the
   grant's one waiting growth, and can still be dropped, and a narrowing can't name its new records.
-- While one growth waits, a second fails with `AlreadyGrowing` and changes nothing, unless it has
-  nothing new.
-- A narrowing never waits, and uses up no number. A lock that it names may span several of the
-  grant's.
-- A refusal lists a circle with the fewest steps. If two growths or narrowings race to close one,
-  only the later is refused.
+- A narrowing uses up no number. A lock that it names may span several of the grant's.
+- A refusal lists a circle with the fewest steps.
 - Conditions may nest as deep as the caller's stack allows. Past that, the caller panics before the
   table is touched.
 - A table keeps the memory of its busiest moment, and uses it again.

@@ -225,10 +225,10 @@ timeout only after that.
   longer.
 
 ## What's proved and what's tested
-NOTES.md has the eleven rules. **What a grant's checks allow is proved. These are only tested: that
+NOTES.md has the ten rules. **What a grant's checks allow is proved. These are only tested: that
 two grants never conflict, that nobody is overtaken or waits without cause (rules 1 to 5), and that
 deadlocks are refused (rule 7).** So is what a growth or a narrowing does to the table, and that a
-narrowing always answers (rule 11).
+narrowing always answers (rule 10).
 
 The table is in shards: 64 stripes, and a center that has the trees. Each shard's search is proved,
 but not that their answers add up to the rules while other threads come and go. Below, a growth
@@ -246,7 +246,7 @@ what that already holds.
 - **A growth adds all of its locks to the checks if it's granted, and otherwise none** (rule 8).
   That one which isn't granted leaves nothing in the table is only tested.
 - **After a narrowing, the checks allow just what it named, and nothing that they didn't before.**
-  If it fails, they're as they were (rules 9 and 10). Which narrowings fail is only tested.
+  If it fails, they're as they were (rules 6 and 8). Which narrowings fail is only tested.
 - **The boxes that are made for a growth have every record that's new to its grant,** and none that
   it didn't ask for. If a comparison with another request finds no new conflict, there's none.
 - **The center reports a conflict exactly when** an earlier request or growth there has one, apart
