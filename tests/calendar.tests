@@ -31,3 +31,11 @@ pub fn expect_growth_to_wait(edit grant: Grant, locks: [Lock]) -> Growth {
   :waiting(growth) = grant.request_growth(locks) else panic("it should have had to wait")
   growth
 }
+
+pub fn expect_grant(take wait: Wait) -> Grant { wait.until_granted(0s) }
+
+pub fn expect_still_waiting(take wait: Wait, conflict: Conflict) -> Wait {
+  :waiting(still) = wait.poll() else panic("it should still have had to wait")
+  expect still.conflict == conflict
+  still
+}

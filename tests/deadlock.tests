@@ -79,6 +79,56 @@ test "a circle can't go through somebody that a growth excuses" {
   expect a.request_growth([writing(35, 35)]) is :waiting(_)
 }
 
+test "a growth that would close two circles is refused with the shorter" {
+  var a = hold(writing(1, 1)), b = hold(writing(2, 2)), c = hold(writing(3, 3))
+  _c_growth = expect_growth_to_wait(edit c, [writing(1, 1)])
+  _b_growth = expect_growth_to_wait(edit b, [writing(3, 3)])
+  expect a.grow([writing(2, 3)]) fails Deadlock { circle: steps([(1, 3, 3), (3, 1, 1)]) }
+  expect a.grow([writing(2, 2)]) fails Deadlock { circle: steps([(1, 2, 2), (2, 3, 3), (3, 1, 1)]) }
+}
+
+fn stay(id: Int, first: Int, last: Int) -> Condition {
+  :all_of([:exactly("id", id), :between("day", first, last)])
+}
+
+fn id_and_day(id: Int, number: Int) -> Record {
+  Record([("id", :number(id)), ("day", :number(number))])
+}
+
+// A growth with this many boxes is compared with all of its grant's waiters together.
+test "a large growth doesn't overtake the one waiter that wants something new, wherever that is" {
+  schema = Schema([
+    Field { name: "id", domain: :range(1, 1000) },
+    Field { name: "day", domain: :range(1, 365) },
+  ])
+
+  even_ids = Condition.any_of(List.filled_by(40, at => :exactly("id", at * 2 + 2)))
+  e_id = each(2, 4, 6)
+  with Locks = LockTable(schema) {
+    var a = predlocks.acquire([writing(182, 212), writing(335, 365)], 0s)
+    var waits = [2, 4, 6].map(id => {
+      expect_wait([:writing(if id == e_id { stay(id, 212, 213) } else { stay(id, 183, 189) })])
+    })
+
+    e = waits.remove(e_id / 2 - 1)
+    circle: List<Step> = [
+      Step { waiter: a.number(), blocker: e.number(), sample: id_and_day(e_id, 213) },
+      Step { waiter: e.number(), blocker: a.number(), sample: id_and_day(e_id, 212) },
+    ]
+
+    record = id_and_day(2, 10)
+    expect a.request_growth([:reading(even_ids)]) fails Deadlock { circle }
+    expect a.check_read(record) fails Denial.cannot_read(record)
+
+    _ = take e
+    expect a.request_growth([:reading(even_ids)]) is :granted
+    expect a.check_read(record) succeeds
+    for wait in take waits {
+      expect wait.poll() is :waiting(still) and still.conflict.blocker == a.number()
+    }
+  }
+}
+
 test "a refusal prints as a sentence" {
   refusal = Deadlock { circle: steps([(1, 2, 2), (2, 3, 3), (3, 1, 1)]) }
   expect "{refusal}"

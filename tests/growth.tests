@@ -2,7 +2,8 @@ import predlocks { AlreadyGrowing, Denial, GaveUp, Grant, Lock, LockTable, Locks
 import sim
 import tasks
 import ./calendar {
-  day, expect_growth_to_wait, expect_wait, hold, holds, is_ahead, is_free, reading, writing,
+  day, expect_growth_to_wait, expect_still_waiting, expect_wait, hold, holds, is_ahead, is_free,
+  reading, writing,
 }
 
 with Locks = LockTable(calendar.schema())
@@ -138,6 +139,22 @@ test "only one growth waits at a time" {
   growth.until_granted(edit a, 0s)
   a.grow([writing(6, 6)], 0s)
   expect a.check_update(day(5), day(6)) succeeds
+}
+
+test "a growth that's free to go blocks others, but is still waiting until it's polled" {
+  var a = hold(reading(1, 9))
+  b = hold(reading(5, 5))
+  growth = expect_growth_to_wait(edit a, [writing(5, 5)])
+  var c = expect_wait([reading(5, 5)])
+  b.release()
+  c = expect_still_waiting(c, holds(a.number(), 5))
+  expect a.check_write(day(5)) fails Denial.cannot_write(day(5))
+  expect a.grow([writing(6, 6)]) fails AlreadyGrowing {}
+  expect "{AlreadyGrowing {}}" == "the grant already has a growth that's waiting"
+
+  _ = take growth
+  expect c.poll() is :granted(_)
+  expect a.check_read(day(5)) succeeds
 }
 
 test "a growth sleeps until its blocker leaves, and wakes those behind it when it gives up" {

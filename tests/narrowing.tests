@@ -1,19 +1,12 @@
 import predlocks {
   Condition, Conflict, Deadlock, Denial, Field, Grant, Lock, LockTable, Locks, Mismatch, Record,
-  Schema, Step, Wait,
+  Schema, Step,
 }
 import sim
 import tasks
 import ./calendar {
-  day, expect_growth_to_wait, expect_wait, hold, holds, is_ahead, is_free, reading, writing,
-}
-
-fn expect_grant(take wait: Wait) -> Grant { wait.until_granted(0s) }
-
-fn expect_still_waiting(take wait: Wait, conflict: Conflict) -> Wait {
-  :waiting(still) = wait.poll() else panic("it should still have had to wait")
-  expect still.conflict == conflict
-  still
+  day, expect_grant, expect_growth_to_wait, expect_still_waiting, expect_wait, hold, holds,
+  is_ahead, is_free, reading, writing,
 }
 
 with Locks = LockTable(calendar.schema())
@@ -127,6 +120,31 @@ test "a growth waits for what its grant gives back, behind those who came before
   expect again.poll(edit a) is :granted
   expect a.check_update(day(5), day(20)) succeeds
   _later = expect_still_waiting(still, holds(1, 6))
+}
+
+test "a growth keeps its place and all of its locks through two narrowings" {
+  var a = hold(writing(1, 9))
+  (b, c) = (expect_wait([writing(3, 3)]), expect_wait([writing(7, 7)]))
+  d = hold(writing(20, 20))
+  growth = expect_growth_to_wait(edit a, [writing(1, 20)])
+  var e = expect_wait([reading(8, 8)])
+
+  a.narrow([writing(1, 5)])
+  c_grant = expect_grant(c)
+  b_still = expect_still_waiting(b, holds(a.number(), 3))
+  a.narrow([])
+  b_grant = expect_grant(b_still)
+
+  c_grant.release()
+  d.release()
+  :waiting(still) = growth.poll(edit a) else panic("B holds day 3")
+  expect still.conflict == holds(b_grant.number(), 3)
+  e = expect_still_waiting(e, is_ahead(a.number(), 8))
+
+  b_grant.release()
+  expect still.poll(edit a) is :granted
+  expect a.check_update(day(1), day(20)) succeeds
+  _e = expect_still_waiting(e, holds(a.number(), 8))
 }
 
 test "dropping a growth frees what its grant gave back" {
