@@ -1,5 +1,7 @@
 import cores
 import sim
+import ./tests/calendar { expect_wait }
+import ./tests/threads { Access, Referee, Referees }
 
 fn holidays() -> Schema {
   Schema([
@@ -15,11 +17,6 @@ fn holiday(day: Int, kind: Str) -> Record {
 fn days(first: Int, last: Int) -> Condition { :between("day", first, last) }
 
 fn july_beaches() -> Condition { :all_of([days(182, 212), :one_of("kind", ["beach"])]) }
-
-fn expect_wait(locks: [Lock]) -> Wait {
-  :waiting(wait) = request(locks) else panic("it should have had to wait")
-  wait
-}
 
 fn is_free(locks: [Lock]) -> Bool { request(locks) is :granted(_) }
 
@@ -167,36 +164,16 @@ data Job { first: Day, second: Day, writes_first: Bool, writes_second: Bool, is_
 
 type Jobs = List<Job> where it.size <= 5
 
-fn Job.uses_day(self, day: Int) -> Bool { day == @first or day == @second }
-
-fn Job.writes_day(self, day: Int) -> Bool {
-  (@writes_first and day == @first) or (@writes_second and day == @second)
-}
-
-fn Job.clashes_with(self, other: Job) -> Bool {
-  any day in 1..5 {
-    (@writes_day(day) and other.uses_day(day)) or (@uses_day(day) and other.writes_day(day))
-  }
+fn Job.access(self) -> Access {
+  var written = Set<Int>()
+  if @writes_first { written.add(@first) }
+  if @writes_second { written.add(@second) }
+  Access { locked: Set.of([Int(@first), Int(@second)]), written }
 }
 
 fn lock_on(day: Day, is_write: Bool) -> Lock {
   if is_write { :writing(days(day, day)) } else { :reading(days(day, day)) }
 }
-
-// Sees who is at work, without asking the table.
-type Referee { working: Map<Int, Job> = Map(), started: Map<Int, Job> = Map() }
-
-locked port Referees = Referee { start, finish }
-
-fn Referee.start(edit self, number: Int, job: Job) -> Bool {
-  is_alone = not @working.any((_, other) => other.clashes_with(job))
-  was_overtaken = @started.any((later, other) => later > number and other.clashes_with(job))
-  @working[number] = job
-  @started[number] = job
-  is_alone and not was_overtaken
-}
-
-fn Referee.finish(edit self, number: Int) { _ = @working.swap_remove(number) }
 
 type Outcome = fair | unfair | gave_up
 
@@ -206,14 +183,14 @@ fn run(job: Job) -> Outcome {
     return :gave_up
   }
 
-  is_fair = Referees.start(grant.number(), job)
+  is_fair = Referees.start(grant.number(), job.access())
   _ = tasks.sleep(10ms)
   Referees.finish(grant.number())
   if is_fair { :fair } else { :unfair }
 }
 
 test "threads that clash take turns in order, and every patient one is served" (jobs: Jobs)
-    with Referees = Referee {} {
+    with Referees = Referee() {
   outcomes = simulate(only: [], () => cores.map(jobs, job => run(job)))
   for number, outcome in outcomes {
     expect outcome == :fair or (outcome == :gave_up and jobs[number].is_impatient)
@@ -222,8 +199,7 @@ test "threads that clash take turns in order, and every patient one is served" (
   expect is_free([:writing(:all_of([]))])
 }
 
-test "threads that name the same days in opposite orders don't deadlock"
-    with Referees = Referee {} {
+test "threads that name the same days in opposite orders don't deadlock" with Referees = Referee() {
   jobs = [(1, 2), (2, 1), (2, 3), (3, 1)].map(((first, second)) => {
     Job { first, second, writes_first: true, writes_second: true, is_impatient: false }
   })

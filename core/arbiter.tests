@@ -3,6 +3,8 @@ import random { Rng }
 import sim
 import tasks
 import ../predlocks { Answer, Conflict, LockTable }
+import ../tests/calendar { poll }
+import ../tests/threads { Access, Onlooker, Onlookers, Referee, Referees }
 import ./box
 import ./condition { Condition }
 import ./schema { Field, Schema }
@@ -59,13 +61,6 @@ fn expect_same_answer(schema: Schema, answer: Answer, request: PlainRequest, liv
       expect is_blocker_waiting == (blocker.blocker(live) is not none)
       expect clashes(request.footprint, at, blocker.footprint).has(schema.point_of(sample))
     }
-  }
-}
-
-fn poll(take answer: Answer) -> Answer {
-  match take answer {
-    :granted(grant) => :granted(grant)
-    :waiting(wait) => wait.poll()
   }
 }
 
@@ -139,12 +134,12 @@ fn catalog_locks(edit rng: Rng) -> List<Lock> {
   ]
 }
 
-test "they agree on a holiday catalog" {
+test "on a holiday catalog, answers agree with a comparison of every pair of boxes" {
   var rng = random.new(1)
   expect_same_as_plain(edit rng, 100, catalog_locks)
 }
 
-test "they agree on a queue that overflows from its stripe into the center" {
+test "a queue that overflows into the center agrees with a comparison of every pair of boxes" {
   var rng = random.new(1)
   expect_same_as_plain(edit rng, 60, (edit draw) => {
     day = in_region(1, [:between("day", draw.below(3), 2)])
@@ -167,24 +162,9 @@ fn Job.lock(self) -> Lock {
   if @is_write { :writing(:one_of("region", names)) } else { :reading(:one_of("region", names)) }
 }
 
-fn Job.clashes_with(self, other: Job) -> Bool {
-  (@regions & other.regions) != 0 and (@is_write or other.is_write)
+fn Job.access(self) -> Access {
+  Access([0, 1, 2].filter(bit => ((@regions >> bit) & 1) == 1), @is_write)
 }
-
-// Sees who is at work, without asking the table.
-type Referee { working: Map<Int, Job> = Map(), started: Map<Int, Job> = Map() }
-
-locked port Referees = Referee { start, finish }
-
-fn Referee.start(edit self, number: Int, job: Job) -> Bool {
-  is_alone = not @working.any((_, other) => other.clashes_with(job))
-  was_overtaken = @started.any((later, other) => later > number and other.clashes_with(job))
-  @working[number] = job
-  @started[number] = job
-  is_alone and not was_overtaken
-}
-
-fn Referee.finish(edit self, number: Int) { _ = @working.swap_remove(number) }
 
 // Returns the request's number, and its blocker's if it had to wait.
 fn run(job: Job) -> (Int, Int?) {
@@ -198,7 +178,7 @@ fn run(job: Job) -> (Int, Int?) {
     }
   }
 
-  expect Referees.start(grant.number(), job)
+  expect Referees.start(grant.number(), job.access())
   Referees.finish(grant.number())
   (grant.number(), blocker)
 }
@@ -210,24 +190,25 @@ fn expect_turns_taken(jobs: [Job]) {
     earlier = blocker else continue
     theirs =
       results.find_where(((other, _)) => other == earlier) else panic("nobody has that number")
-    expect earlier < number and jobs[at].clashes_with(jobs[theirs])
+    expect earlier < number and jobs[at].access().clashes_with(jobs[theirs].access())
   }
 
   expect predlocks.request([:writing(:all_of([]))]) is :granted(_)
 }
 
 test "threads in any shards are numbered with no gaps, and take turns in that order" (jobs: Jobs)
-    with Referees = Referee {} {
+    with Referees = Referee() {
   simulate(only: [], () => expect_turns_taken(jobs))
 }
 
-test "that holds when they all arrive in one stripe, or race one in the center"
-    with Referees = Referee {} {
+test "threads that all arrive in one stripe, or race one in the center, take turns in order"
+    with Referees = Referee() {
   jobs = [1, 1, 1, each(1, 5)].map(regions => Job { regions, is_write: true, is_impatient: false })
   simulate(only: [], () => expect_turns_taken(jobs))
 }
 
-test "it holds while stripes are setting up shelves" (jobs: Jobs) with Referees = Referee {} {
+test "threads take turns in order while stripes are setting up shelves" (jobs: Jobs)
+    with Referees = Referee() {
   simulate(only: [], () => cores.each(2, thread => {
     if thread == 0 { return expect_turns_taken(jobs) }
     for stripe in 0..2 { Locks.count_comparisons(stripe, 1_000_000) }
@@ -473,22 +454,10 @@ data GrowingJob { first: Job, more: Job }
 
 type GrowingJobs = List<GrowingJob> where it.size <= 4
 
-// Sees what each thread has been told that it holds.
-type Onlooker { held: List<(Int, Job)> = [] }
-
-locked port Onlookers = Onlooker { add, forget }
-
-fn Onlooker.add(edit self, number: Int, job: Job) -> Bool {
-  @held.push((number, job))
-  not @held.any(((other, theirs)) => other != number and theirs.clashes_with(job))
-}
-
-fn Onlooker.forget(edit self, number: Int) { @held.retain(((other, _)) => other != number) }
-
 // A thread that's refused lets go, and asks for everything at once.
 fn run_growing(job: GrowingJob) {
   var grant = predlocks.acquire([job.first.lock()])
-  expect Onlookers.add(grant.number(), job.first)
+  expect Onlookers.add(grant.number(), job.first.access())
   grant.grow([job.more.lock()], if job.more.is_impatient { 0s } else { forever }) catch failure {
     Onlookers.forget(grant.number())
     if failure is predlocks.GaveUp(_) and job.more.is_impatient { return }
@@ -496,15 +465,15 @@ fn run_growing(job: GrowingJob) {
     expect failure is Deadlock(refusal) and refusal.circle[0].waiter == grant.number()
     grant.release()
     grant = predlocks.acquire([job.first.lock(), job.more.lock()])
-    expect Onlookers.add(grant.number(), job.first)
+    expect Onlookers.add(grant.number(), job.first.access())
   }
 
-  expect Onlookers.add(grant.number(), job.more)
+  expect Onlookers.add(grant.number(), job.more.access())
   Onlookers.forget(grant.number())
 }
 
 test "threads that grow never clash, and never wait for good" (jobs: GrowingJobs)
-    with Onlookers = Onlooker {} {
+    with Onlookers = Onlooker() {
   simulate(only: [], () => {
     cores.each(jobs.size, at => run_growing(jobs[at]))
     expect predlocks.request([:writing(:all_of([]))]) is :granted(_)

@@ -326,7 +326,7 @@ test "a request that was clear in the center looks again when a grant is moved t
   expect center.obstacle(reader) is none
 }
 
-test "so does each, if the grant's boxes cross too many others to list" {
+test "everyone looks again when a grant moved to the center crosses too many boxes to list" {
   var center = Center(calendar())
   number = (try center.issue_number(5, 1)).number
   days = Footprint(calendar(), List.filled_by(30, at => :writing(:exactly("day", at * 2 + 1))))

@@ -352,8 +352,12 @@ test "on any schema, growths and refusals agree with a version that tries every 
   try_random_world(seed, may_narrow: false)
 }
 
-test "so do narrowings, among growths" (seed: u32) { try_random_world(seed, may_narrow: true) }
+test "on any schema, narrowings among growths agree with a version that tries every record" (
+  seed: u32,
+) {
+  try_random_world(seed, may_narrow: true)
+}
 
-test "and so does a grant that grows and narrows dozens of times" {
+test "a grant that grows and narrows dozens of times agrees with a version that tries every record" {
   try_random_world(3016251657, may_narrow: true)
 }

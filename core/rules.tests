@@ -5,6 +5,7 @@ import random { Rng }
 import ../predlocks {
   Answer, Condition, Denial, Field, Grant, Lock, LockTable, Locks, Record, Schema,
 }
+import ../tests/calendar { poll }
 import ./any_world { World }
 import ./small_world { is_locked, is_written }
 
@@ -70,13 +71,6 @@ fn PlainRequest.pick(self, edit rng: Rng, records: [Record]) -> Record {
       own[rng.below(own.size)]
     }
   ]
-}
-
-fn poll(take answer: Answer) -> Answer {
-  match take answer {
-    :granted(grant) => :granted(grant)
-    :waiting(wait) => wait.poll()
-  }
 }
 
 // Fills a table, keeps replacing its requests and then empties it, polling some along the way.
@@ -152,7 +146,7 @@ test "a request in the center is held up by a conflict in any one of its many bo
   }
 }
 
-test "so is a request in a stripe" {
+test "a request in a stripe is held up by a conflict in any one of its many boxes" {
   schema = Schema(["x", "y", "key"].map(name => Field { name, domain: :range(0, 1000) }))
   wide = Condition.all_of([even_numbers("x", 10), even_numbers("y", 10), :exactly("key", 5)])
   records = List.filled_by(100, number => {

@@ -56,7 +56,9 @@ test "requests that conflict share a stripe, and a bit in every lane" (seed: u32
   expect_no_conflict_missed(wide)
 }
 
-test "that holds for any ranges of a key that's a number" (ends: List<Int>) {
+test "overlapping ranges of a number key share a stripe, and a bit in every lane" (
+  ends: List<Int>,
+) {
   schema = Schema([Field { name: "id", domain: :range(Int.min_value(), Int.max_value()) }])
   sorted = (ends.first_items(6) + [Int.min_value(), -1, 0, 63, 64, Int.max_value()]).sorted()
   var boxes = List<Summed>()

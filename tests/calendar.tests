@@ -1,6 +1,6 @@
-// Shorthand for tests on a table whose only field is the day.
+// Shorthand for tests, most of which have a table whose only field is the day.
 
-import predlocks { Conflict, Field, Grant, Growth, Lock, Record, Schema, Wait }
+import predlocks { Answer, Conflict, Field, Grant, Growth, Lock, Record, Schema, Wait }
 
 pub fn schema() -> Schema { Schema([Field { name: "day", domain: :range(1, 365) }]) }
 
@@ -38,4 +38,12 @@ pub fn expect_still_waiting(take wait: Wait, conflict: Conflict) -> Wait {
   :waiting(still) = wait.poll() else panic("it should still have had to wait")
   expect still.conflict == conflict
   still
+}
+
+// Asks again, if the answer was to wait.
+pub fn poll(take answer: Answer) -> Answer {
+  match take answer {
+    :granted(grant) => :granted(grant)
+    :waiting(wait) => wait.poll()
+  }
 }

@@ -4,8 +4,8 @@
 import cores
 import predlocks { Deadlock, Grant, Growth, Lock, LockTable, Locks }
 import random { Rng }
-import tasks
 import ./calendar { hold, writing }
+import ./threads { at_hour }
 
 // Each of three planners writes two of the first six days, and a stranger writes this one.
 const strangers_day = 9
@@ -49,10 +49,6 @@ fn Move.make(self, edit grant: Grant, edit growth: Growth?) -> Bool {
   }
 
   false
-}
-
-fn at_hour(start: MonotonicTime, hours: Int) {
-  _ = tasks.sleep(start + 1h * hours - Clock.monotonic())
 }
 
 // Planners whose turns are the same race. This says whose moves are refused.

@@ -80,7 +80,7 @@ fn grow_and_give_up() -> Bool {
   is_free(reading(5, 6)) and not is_free(writing(9, 9))
 }
 
-test "so does one that's canceled" {
+test "a growth that's canceled leaves the grant as it was, and lets others go on" {
   _b = hold(reading(5, 5))
   expect tasks.cancel_when(grow_and_give_up, () => {})
 }

@@ -176,7 +176,7 @@ test "a narrowing that would put its growth in a circle fails, and changes nothi
   _both = expect_still_waiting(both, holds(1, 1))
 }
 
-test "that circle may go through a later growth, and end at the narrowed grant's own" {
+test "a narrowing's circle may go through a later growth, and end at its own grant's growth" {
   var a = hold(writing(5, 5)), b = hold(writing(30, 30))
   _both = expect_wait([writing(5, 5), writing(30, 30)])
   _holder = hold(writing(20, 20))

@@ -2,13 +2,8 @@
 
 import cores
 import predlocks { Deadlock, Lock, LockTable, Locks, Record }
-import tasks
 import ./calendar { day, expect_growth_to_wait, expect_wait, hold, is_free, reading, writing }
-
-// Threads that sleep until the same hour then race. The sleeps are far longer than any delay.
-fn at_hour(start: MonotonicTime, hours: Int) {
-  _ = tasks.sleep(start + 1h * hours - Clock.monotonic())
-}
+import ./threads { Access, Onlooker, Onlookers, at_hour }
 
 with Locks = LockTable(calendar.schema())
 
@@ -131,7 +126,7 @@ fn narrow_against_another(start: MonotonicTime, base: Int, other: Int) -> Bool {
   is_refused
 }
 
-test "so is one of two narrowings" {
+test "if two narrowings race to close a circle, exactly one is refused" {
   simulate(only: [], () => {
     start = Clock.monotonic()
     refusals = cores.map([(10, 20), (20, 10)], ((base, other)) => {
@@ -154,24 +149,12 @@ data Job { held: Span, more: Span, kept: Bool? }
 
 type Jobs = List<Job> where it.size <= 4
 
-// Sees what each grant's checks allow.
-type Onlooker { uses: List<(Int, Int, Bool)> = [] }
-
-locked port Onlookers = Onlooker { add, forget }
-
-fn Onlooker.add(edit self, grant: Int, number: Int, is_write: Bool) -> Bool {
-  @uses.push((grant, number, is_write))
-  not @uses.any(((other, theirs, writes)) => {
-    other != grant and theirs == number and (is_write or writes)
-  })
-}
-
-fn Onlooker.forget(edit self, grant: Int) { @uses.retain(((other, _, _)) => other != grant) }
-
+// Shows the onlooker what the grant's checks allow.
 fn use_all(grant: predlocks.Grant) {
   for number in 1..=3 {
     if grant.check_read(day(number)) succeeds {
-      expect Onlookers.add(grant.number(), number, grant.check_write(day(number)) succeeds)
+      is_write = grant.check_write(day(number)) succeeds
+      expect Onlookers.add(grant.number(), Access([number], is_write))
     }
   }
 
@@ -197,7 +180,7 @@ fn run(job: Job) {
 }
 
 test "threads that grow and narrow never clash, and never wait for good" (jobs: Jobs)
-    with Onlookers = Onlooker {} {
+    with Onlookers = Onlooker() {
   simulate(only: [], () => {
     cores.each(jobs.size, at => run(jobs[at]))
     expect is_free(writing(1, 365))
