@@ -320,3 +320,10 @@ own kind of call, in the right order and for its own schema. That last one relie
 list that `LockTable(schema)` returns as it is. Going far past the process's memory limit while a
 shard is being changed ends it too. Outside those changes, any index or sum that isn't proved is
 checked, and a failure is an ordinary panic in the caller.
+
+## Where the tests are
+- **Beside a file,** as in core/center.tests, are the tests that look inside it.
+- **tests/** has tests of the public calls, on simulated time and threads. `stet test` runs both of
+  these kinds, and calendar.tests and threads.tests have the helpers that they share.
+- **test/** has scripts, for what only a built program shows: real threads, real time, memory and
+  the largest inputs. `stet test --scripts` runs them too. Their helpers are in test/helpers/.

@@ -1,11 +1,11 @@
 // Whatever shapes their locks have, growths and narrowings answer at once and in little memory.
 // This draws the shapes, and core/growth_rules.tests checks the answers at a smaller size.
 
-import predlocks {
-  Answer, Condition, Deadlock, Field, Grant, GrowthAnswer, Lock, LockTable, Locks, Schema,
-}
+import predlocks { Answer, Condition, Deadlock, GrowthAnswer, Lock, LockTable, Locks }
 import random { Rng }
 import tasks
+import ./helpers/calls { expect_within }
+import ./helpers/ids { just, schema_of }
 
 const count = 10_000
 const little_memory = tasks.Limits { memory: 200 << 20 }
@@ -49,9 +49,7 @@ fn Wish.locks(self) -> List<Lock> {
   @shape.parts().map(part => if @is_write { Lock.writing(part) } else { Lock.reading(part) })
 }
 
-fn writing(id: Int, price: Int) -> Lock {
-  :writing(:all_of([:exactly("id", id), :exactly("price", price)]))
-}
+fn writing_record(id: Int, price: Int) -> Lock { :writing(just(id, "price", price)) }
 
 // What a narrowing keeps.
 type Kept = everything | first_half | second_half | just_reading | nothing
@@ -92,14 +90,6 @@ fn Scene.new(edit rng: Rng) -> Scene {
   }
 }
 
-fn Scene.expect_at_once(self, name: Str, start: MonotonicTime) {
-  time = Clock.monotonic() - start
-  if time >= 1s {
-    Console.print("{name} took {time} in {self}")
-    panic("it should have answered at once")
-  }
-}
-
 // These cross the ends of the even ids and prices, so that cutting them out of a growth's boxes
 // leaves those much as they were.
 fn edges() -> List<Lock> {
@@ -116,7 +106,8 @@ fn Scene.play(self) {
 
   var blocker: Answer? = none
   if @has_blocker {
-    blocker = predlocks.request([writing(count * 2, 500_000), writing(500_000, count * 2)])
+    blocker =
+      predlocks.request([writing_record(count * 2, 500_000), writing_record(500_000, count * 2)])
   }
 
   locks = @others.locks()
@@ -127,26 +118,23 @@ fn Scene.play(self) {
   }
 
   (wanted, kept) = (@wanted.locks(), @kept.of(@held))
-  var start = Clock.monotonic()
-  answer: GrowthAnswer? = grant.request_growth(wanted) catch Deadlock(_) { none }
-  @expect_at_once("the growth", start)
+  var answer: GrowthAnswer? = expect_within(1s, "the growth in {self}", () => {
+    grant.request_growth(wanted) catch Deadlock(_) { return none }
+  })
 
   // Somebody waits for this grant, so its growth searches the first one's for a circle.
-  var second = predlocks.acquire([writing(900_000, 900_000)], 0s)
-  _behind = predlocks.request([writing(900_000, 900_000)])
-  start = Clock.monotonic()
-  second.grow([writing(999_999, 1)], 0s) catch predlocks.GaveUp(_) {}
-  @expect_at_once("the second growth", start)
+  var second = predlocks.acquire([writing_record(900_000, 900_000)], 0s)
+  _behind = predlocks.request([writing_record(900_000, 900_000)])
+  expect_within(1s, "the second growth in {self}", () => {
+    second.grow([writing_record(999_999, 1)], 0s) catch predlocks.GaveUp(_) {}
+  })
 
-  start = Clock.monotonic()
-  grant.narrow(kept) catch Deadlock(_) {}
-  @expect_at_once("the narrowing", start)
+  expect_within(1s, "the narrowing in {self}", () => grant.narrow(kept) catch Deadlock(_) {})
 
   blocker = none
-  some(:waiting(growth)) = take answer else return
-  start = Clock.monotonic()
-  _polled = growth.poll(edit grant)
-  @expect_at_once("the poll", start)
+  expect_within(1s, "the poll in {self}", () => {
+    if answer.take() is some(:waiting(growth)) { answer = growth.poll(edit grant) }
+  })
 }
 
 // Few draws have the most boxes crossing, so these are always tried.
@@ -173,11 +161,7 @@ fn crossing_scenes() -> List<Scene> {
 }
 
 fn main() {
-  schema = Schema([
-    Field { name: "id", domain: :range(1, 1_000_000) },
-    Field { name: "price", domain: :range(1, 1_000_000) },
-  ])
-
+  schema = schema_of(["id", "price"])
   var rng = random.new(1)
   for scene in crossing_scenes() + List.filled_by(150, _ => Scene(edit rng)) {
     tasks.isolated(limits: little_memory, () => {

@@ -1,9 +1,11 @@
 // Growths and narrowings answer at once on real threads, however long the others go on.
 
 import cores
-import predlocks { Deadlock, Field, Grant, Lock, LockTable, Locks, Record, Schema, Step, Wait }
+import predlocks { Deadlock, Grant, LockTable, Locks, Step }
 import random
 import tasks
+import ./helpers/calls { circle_of, expect_wait, expect_within, hold }
+import ./helpers/ids { reading, schema_of, with_id, writing }
 
 const count = 10_000
 
@@ -22,38 +24,9 @@ fn Progress.end(edit self) { @is_over = true }
 
 fn Progress.has_ended(self) -> Bool { @is_over }
 
-fn with_id(id: Int) -> Record { Record([("id", :number(id))]) }
-
-fn reading(first: Int, last: Int) -> Lock { :reading(:between("id", first, last)) }
-
-fn writing(first: Int, last: Int) -> Lock { :writing(:between("id", first, last)) }
-
-fn hold(lock: Lock) -> Grant { predlocks.acquire([lock], 0s) }
-
-fn expect_wait(lock: Lock) -> Wait {
-  :waiting(wait) = predlocks.request([lock]) else panic("it should have had to wait")
-  wait
-}
-
 fn may_write(grant: Grant, id: Int) -> Bool {
   grant.check_write(with_id(id)) catch predlocks.Denial(_) { return false }
   true
-}
-
-// Returns the circle if the call is refused, and otherwise no steps.
-fn circle_within_1s<E>(name: Str, call: fn() fails Deadlock | E) -> List<Step> fails E {
-  start = Clock.monotonic()
-  circle = {
-    call()
-    List<Step>()
-  } catch Deadlock(refusal) {
-    refusal.circle
-  }
-
-  time = Clock.monotonic() - start
-  Console.print("{name}: {time.ms()} ms")
-  if time >= 1s { panic("{name} took {time}") }
-  circle
 }
 
 fn keep_going<E>(round: fn() fails E) fails E {
@@ -65,8 +38,6 @@ fn keep_going<E>(round: fn() fails E) fails E {
 fn wait_for(started_count: Int) {
   while Race.started() < started_count and tasks.sleep(1ms) is :woke {}
 }
-
-fn schema() -> Schema { Schema([Field { name: "id", domain: :range(1, 1_000_000) }]) }
 
 fn retry_growth() {
   var grant = hold(reading(3, 3))
@@ -82,7 +53,10 @@ fn narrow_behind_a_queue(closes_circle: Bool) {
   growth = a.request_growth([writing(2, 3)])
   if growth is :granted { panic("id 3 has readers") }
 
-  circle = circle_within_1s("a narrowing among retries", () => a.narrow([writing(1, 1)]))
+  circle = expect_within(1s, "a narrowing among retries", () => {
+    circle_of(() => a.narrow([writing(1, 1)]))
+  })
+
   Race.end()
   steps: List<Step> = [
     Step { waiter: a.number(), blocker: last.number(), sample: with_id(2) },
@@ -95,7 +69,7 @@ fn narrow_behind_a_queue(closes_circle: Bool) {
 }
 
 fn among_retries(closes_circle: Bool) {
-  with Locks = LockTable(schema()), Race = Progress {} {
+  with Locks = LockTable(schema_of(["id"])), Race = Progress {} {
     _d = hold(writing(9, 9))
     cores.each(4, thread => {
       if thread == 0 { narrow_behind_a_queue(closes_circle) } else { retry_growth() }
@@ -148,8 +122,13 @@ fn grow_and_narrow(name: Str, is_in_circle: Bool) {
   Race.start()
   wait_for(7)
 
-  grown = circle_within_1s("a growth {name}", () => { _wait = b.request_growth([writing(2, 2)]) })
-  narrowed = circle_within_1s("a narrowing {name}", () => a.narrow([writing(1, 1)]))
+  grown = expect_within(1s, "a growth {name}", () => {
+    circle_of(() => { _wait = b.request_growth([writing(2, 2)]) })
+  })
+
+  narrowed =
+    expect_within(1s, "a narrowing {name}", () => { circle_of(() => a.narrow([writing(1, 1)])) })
+
   Race.end()
   if grown.size != 3 * Int(is_in_circle) or narrowed.size != 2 * Int(is_in_circle) {
     panic("the circles have {grown.size} and {narrowed.size} steps")
@@ -157,7 +136,7 @@ fn grow_and_narrow(name: Str, is_in_circle: Bool) {
 }
 
 fn among(habits: [Habit], is_in_circle: Bool) {
-  with Locks = LockTable(schema()), Race = Progress {} {
+  with Locks = LockTable(schema_of(["id"])), Race = Progress {} {
     _d = hold(writing(9, 9))
     cores.each(4, thread => {
       if thread > 0 { return follow_habits(habits, thread) }

@@ -6,33 +6,23 @@ import cores
 import predlocks { Deadlock, Field, Lock, LockTable, Locks, Schema }
 import random
 import tasks
+import ./helpers/beds { Beds, Calendar, WrongTotal, beds_per_day }
 
 const day_count = 6
-const beds_per_day = 100
 const rounds = 20_000
 
-data WrongTotal { total: Int }
+fn reading_day(day: Int) -> Lock { :reading(:exactly("day", day)) }
 
-type Calendar { beds: List<Int> }
-
-locked port Beds = Calendar { on, set }
-
-fn Calendar.on(self, day: Int) -> Int { @beds[day] }
-
-fn Calendar.set(edit self, day: Int, beds: Int) { @beds[day] = beds }
-
-fn reading(day: Int) -> Lock { :reading(:exactly("day", day)) }
-
-fn writing(day: Int) -> Lock { :writing(:exactly("day", day)) }
+fn writing_day(day: Int) -> Lock { :writing(:exactly("day", day)) }
 
 // What's read before a growth has to be true after it, or beds are lost.
 fn move_bed(from: Int, to: Int) {
-  var grant = predlocks.acquire([reading(from)])
+  var grant = predlocks.acquire([reading_day(from)])
   left = Beds.on(from) - 1
-  grant.grow([reading(to)])
+  grant.grow([reading_day(to)])
   arrived = Beds.on(to) + 1
-  grant.grow([writing(from)])
-  grant.grow([writing(to)])
+  grant.grow([writing_day(from)])
+  grant.grow([writing_day(to)])
   Beds.set(from, left)
   Beds.set(to, arrived)
 }
@@ -40,14 +30,14 @@ fn move_bed(from: Int, to: Int) {
 // The growth asks again for the first day, which the grant then gives back.
 fn move_bed_by_narrowing(from: Int, to: Int) {
   var grant = predlocks.acquire([:writing(:between("day", from, from + to % 2))])
-  answer = grant.request_growth([writing(from), writing(to)])
-  grant.narrow(if answer is :granted { [writing(from), writing(to)] } else { [] })
+  answer = grant.request_growth([writing_day(from), writing_day(to)])
+  grant.narrow(if answer is :granted { [writing_day(from), writing_day(to)] } else { [] })
   if take answer is :waiting(growth) { growth.until_granted(edit grant) }
 
   (left, arrived) = (Beds.on(from) - 1, Beds.on(to) + 1)
   Beds.set(to, arrived)
   Beds.set(from, left)
-  grant.narrow([reading(from)])
+  grant.narrow([reading_day(from)])
   if Beds.on(from) != left { panic("day {from} changed under a read lock") }
 }
 
@@ -77,26 +67,26 @@ fn work(thread: Int, may_narrow: Bool) {
 
 // A limit can stop a unit of work between any two of the steps that a growth takes.
 fn stop_in_mid_growth() {
-  _holder = predlocks.acquire([writing(2)])
+  _holder = predlocks.acquire([writing_day(2)])
   for _ in 0..100 {
     tasks.isolated(limits: tasks.Limits { cpu: :total(1ms) }, () => {
       loop {
-        var grant = predlocks.acquire([reading(0)], 0s)
-        grant.grow([writing(0), writing(1)], 0s)
-        _growth = grant.request_growth([writing(2), writing(3)])
+        var grant = predlocks.acquire([reading_day(0)], 0s)
+        grant.grow([writing_day(0), writing_day(1)], 0s)
+        _growth = grant.request_growth([writing_day(2), writing_day(3)])
       }
     }) catch tasks.StopReport(_) {}
   }
 }
 
 fn stop_in_mid_narrowing() {
-  _holder = predlocks.acquire([writing(2)])
+  _holder = predlocks.acquire([writing_day(2)])
   for _ in 0..100 {
     tasks.isolated(limits: tasks.Limits { cpu: :total(1ms) }, () => {
       loop {
-        var grant = predlocks.acquire([writing(0)], 0s)
-        _growth = grant.request_growth([writing(0), writing(2)])
-        grant.narrow([reading(0)])
+        var grant = predlocks.acquire([writing_day(0)], 0s)
+        _growth = grant.request_growth([writing_day(0), writing_day(2)])
+        grant.narrow([reading_day(0)])
       }
     }) catch tasks.StopReport(_) {}
   }
@@ -104,7 +94,7 @@ fn stop_in_mid_narrowing() {
 
 fn main() {
   schema = Schema([Field { name: "day", domain: :range(0, day_count - 1) }])
-  with Locks = LockTable(schema), Beds = Calendar { beds: List.filled(day_count, beds_per_day) } {
+  with Locks = LockTable(schema), Beds = Calendar(day_count) {
     for may_narrow in [false, true] {
       cores.each(4, thread => work(thread, may_narrow))
       audit()

@@ -1,13 +1,12 @@
 // Sizes at which comparing every pair of requests or boxes would take far too long.
 
-import predlocks { Answer, Condition, Field, LockTable, Locks, Record, Schema }
+import predlocks { Answer, Condition, Field, LockTable, Locks, Schema }
 import tasks
+import ./helpers/ids { with_id }
 
 const count = 100_000
 
 fn write_id(id: Int) -> Answer { predlocks.request([:writing(:exactly("id", id))]) }
-
-fn with_id(id: Int) -> Record { Record([("id", :number(id))]) }
 
 // Each holder in turn is what the wide request waits for.
 fn wide_request_behind_many_holders() {

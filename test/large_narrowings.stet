@@ -1,23 +1,10 @@
 // Sizes at which a narrowing mustn't take time for each waiter, or for each earlier growth.
 
-import predlocks { Condition, Conflict, Field, Grant, Lock, LockTable, Locks, Record, Schema, Wait }
+import predlocks { Conflict, Grant, LockTable, Locks, Wait }
+import ./helpers/calls { expect_wait, expect_within }
+import ./helpers/ids { even, schema_of, with_id, writing }
 
 const count = 10_000
-
-fn with_id(id: Int) -> Record { Record([("id", :number(id))]) }
-
-fn writing(first: Int, last: Int) -> Lock { :writing(:between("id", first, last)) }
-
-fn expect_within(limit: Duration, name: Str, start: MonotonicTime) {
-  time = Clock.monotonic() - start
-  Console.print("{name}: {time.ms()} ms")
-  if time >= limit { panic("{name} took {time}") }
-}
-
-fn expect_wait(lock: Lock) -> Wait {
-  :waiting(wait) = predlocks.request([lock]) else panic("it should have had to wait")
-  wait
-}
 
 fn expect_held(take wait: Wait, grant: Grant, id: Int) -> Wait {
   :waiting(still) = wait.poll() else panic("id {id} wasn't given back")
@@ -29,15 +16,17 @@ fn expect_held(take wait: Wait, grant: Grant, id: Int) -> Wait {
 // The grant has every id up to the count, and gives them back to their waiters one at a time.
 fn give_back_each(name: Str, take grant: Grant) {
   var waits = Deque<Wait>(), granted = List<Grant>()
-  start = Clock.monotonic()
-  for id in 1..count { waits.push_back(expect_wait(writing(id, id))) }
-  last = expect_wait(writing(count, count))
-  for id in 1..count {
-    grant.narrow([writing(id + 1, count)])
-    granted.push((waits.pop_front() else panic("each id has a waiter")).until_granted(0s))
-  }
+  last = expect_within(2s, name, () => {
+    for id in 1..count { waits.push_back(expect_wait(writing(id, id))) }
+    for_last_id = expect_wait(writing(count, count))
+    for id in 1..count {
+      grant.narrow([writing(id + 1, count)])
+      granted.push((waits.pop_front() else panic("each id has a waiter")).until_granted(0s))
+    }
 
-  expect_within(2s, name, start)
+    for_last_id
+  })
+
   _still = expect_held(last, grant, count)
 }
 
@@ -51,34 +40,29 @@ fn with_a_growth_waiting() {
   _holder = predlocks.acquire([writing(999_999, 999_999)], 0s)
   var grant = predlocks.acquire([writing(1, count)], 0s)
   _growth = grant.request_growth([writing(999_999, 999_999)])
-  give_back_each("the same while a growth waits", grant)
-}
-
-fn even_ids(size: Size) -> Condition {
-  :any_of(List.filled_by(size, at => :exactly("id", at * 2 + 2)))
+  give_back_each("giving back each id while a growth waits", grant)
 }
 
 fn to_many_boxes() {
   var grant = predlocks.acquire([writing(1, 1_000_000)], 0s)
-  start = Clock.monotonic()
-  grant.narrow([:writing(even_ids(count * 10))])
-  grant.narrow([:reading(even_ids(count * 10))])
-  grant.check_read(with_id(count * 20))
-  predlocks.acquire([writing(3, 3), :reading(:exactly("id", 4))], 0s).release()
-  expect_within(10s, "narrowings to many boxes", start)
+  expect_within(10s, "narrowings to many boxes", () => {
+    grant.narrow([:writing(even("id", count * 10))])
+    grant.narrow([:reading(even("id", count * 10))])
+    grant.check_read(with_id(count * 20))
+    predlocks.acquire([writing(3, 3), :reading(:exactly("id", 4))], 0s).release()
+  })
 }
 
 // What a waiter has found free isn't searched again after each narrowing.
 fn before_a_wide_waiter() {
   var grant = predlocks.acquire([writing(1, count * 2)], 0s)
-  var wait = expect_wait(:writing(even_ids(count)))
-  start = Clock.monotonic()
-  for step in 1..=count {
-    grant.narrow([writing(step * 2, count * 2)])
-    wait = expect_held(wait, grant, step * 2)
-  }
-
-  expect_within(2s, "narrowings before a wide waiter", start)
+  var wait: Wait? = expect_wait(:writing(even("id", count)))
+  expect_within(2s, "narrowings before a wide waiter", () => {
+    for step in 1..=count {
+      grant.narrow([writing(step * 2, count * 2)])
+      wait = expect_held(wait.take() else panic("each step puts it back"), grant, step * 2)
+    }
+  })
 }
 
 fn renewal_behind_a_queue() {
@@ -86,15 +70,15 @@ fn renewal_behind_a_queue() {
   _holder = predlocks.acquire([writing(3, 3)], 0s)
   _queue = List.filled_by(count, _ => expect_wait(writing(2, 2)))
   _growth = grant.request_growth([writing(2, 3)])
-  start = Clock.monotonic()
-  grant.narrow([writing(1, 1)])
-  expect_within(1s, "a growth that's renewed behind a queue", start)
+  expect_within(1s, "a growth that's renewed behind a queue", () => {
+    grant.narrow([writing(1, 1)])
+  })
 }
 
 fn main() {
-  with Locks = LockTable(Schema([Field { name: "id", domain: :range(1, 1_000_000) }])) {
-    give_back_each("the ticket's case", predlocks.acquire([writing(1, count)], 0s))
-    give_back_each("the same after many growths", grown_one_at_a_time())
+  with Locks = LockTable(schema_of(["id"])) {
+    give_back_each("giving back each id of a range", predlocks.acquire([writing(1, count)], 0s))
+    give_back_each("giving back each id after many growths", grown_one_at_a_time())
     with_a_growth_waiting()
     to_many_boxes()
     before_a_wide_waiter()

@@ -1,20 +1,13 @@
 // Sizes at which a search for a circle mustn't go over a crowd again at each step of a long line.
 
 import cores
-import predlocks { Answer, Condition, Deadlock, Field, Grant, Lock, LockTable, Locks, Schema }
+import predlocks { Answer, Condition, Lock, LockTable, Locks }
 import random { Rng }
-import tasks
+import ./helpers/calls { circle_of, expect_growth_to_wait, expect_within }
+import ./helpers/ids { schema_of, writing }
+import ./helpers/stages { Signal, Signals, sleep_during }
 
 const count = 30_000
-
-fn schema() -> Schema {
-  Schema([
-    Field { name: "id", domain: :range(1, 1_000_000) },
-    Field { name: "price", domain: :range(1, 1_000_000) },
-  ])
-}
-
-fn writing(first: Int, last: Int) -> Lock { :writing(:between("id", first, last)) }
 
 // Each booking waits for the one before it. The first may wait for id 900,000 too.
 fn line_up(length: Size, is_in_circle: Bool) -> List<Answer> {
@@ -25,33 +18,21 @@ fn line_up(length: Size, is_in_circle: Bool) -> List<Answer> {
   })
 }
 
-fn expect_soon<E>(limit: Duration, name: Str, step_count: Int, call: fn() fails Deadlock | E)
-    fails E {
-  var found = 0
-  start = Clock.monotonic()
-  call() catch Deadlock(refusal) { found = refusal.circle.size }
-  time = Clock.monotonic() - start
-  Console.print("{name}: {time.ms()} ms")
-  if found != step_count { panic("the circle has {found} steps") }
-  if time >= limit { panic("{name} took {time}") }
-}
-
-fn expect_wait(edit grant: Grant, lock: Lock) {
-  answer = grant.request_growth([lock])
-  if answer is :granted { panic("it should have had to wait") }
-}
-
 fn behind_readers(is_in_circle: Bool) {
-  with Locks = LockTable(schema()) {
+  with Locks = LockTable(schema_of(["id", "price"])) {
     var a = predlocks.acquire([writing(900_000, 900_000)], 0s)
     _b = predlocks.request([writing(900_000, 900_000)])
     _readers =
       List.filled_by(count, _ => predlocks.acquire([:reading(:at_most("id", 800_000))], 0s))
     _line = line_up(count, is_in_circle)
     (limit, step_count) = if is_in_circle { (2s, count + 1) } else { (1s, 0) }
-    expect_soon(limit, "a growth behind readers and a line", step_count, () => {
-      expect_wait(edit a, writing(count + 10, count + 10))
+    circle = expect_within(limit, "a growth behind readers and a line", () => {
+      circle_of(() => {
+        _ = expect_growth_to_wait(edit a, writing(count + 10, count + 10))
+      })
     })
+
+    if circle.size != step_count { panic("the circle has {circle.size} steps") }
   }
 }
 
@@ -93,16 +74,6 @@ fn Scene.new(edit rng: Rng) -> Scene {
   }
 }
 
-type Stage = starting | searching | over
-
-type Signal { stage: Stage = :starting }
-
-locked port Signals = Signal { set, get }
-
-fn Signal.set(edit self, stage: Stage) { @stage = stage }
-
-fn Signal.get(self) -> Stage { @stage }
-
 fn Scene.play(self) {
   var rng = random.new(1), others = List<Answer>()
   (kept, last) = (writing(900_000, 900_000), writing(scene_size + 10, scene_size + 10))
@@ -127,18 +98,20 @@ fn Scene.play(self) {
     }
   }
 
-  Signals.set(:searching)
-  expect_soon(2s, "{self}", if @is_in_circle { scene_size + 1 } else { 0 }, () => {
-    if @is_narrowing { a.narrow([kept]) } else { expect_wait(edit a, last) }
-  })
+  Signals.set(:in_call)
+  circle = expect_within(2s, "{self}", () => circle_of(() => {
+    if @is_narrowing { a.narrow([kept]) } else { _ = expect_growth_to_wait(edit a, last) }
+  }))
 
-  Signals.set(:over)
+  step_count = if @is_in_circle { scene_size + 1 } else { 0 }
+  if circle.size != step_count { panic("the circle has {circle.size} steps") }
+  Signals.set(:after_call)
 }
 
 fn Scene.keep_busy(self) {
   var rng = random.new(2)
-  while Signals.get() is :starting and tasks.sleep(1ms) is :woke {}
-  while @is_busy and Signals.get() is :searching {
+  sleep_during(:before_call)
+  while @is_busy and Signals.get() is :in_call {
     _answer = predlocks.request([@crowd.lock(edit rng, rng.below(scene_size), scene_size)])
   }
 }
@@ -149,7 +122,7 @@ fn main() {
   var rng = random.new(1)
   for _ in 0..20 {
     scene = Scene(edit rng)
-    with Locks = LockTable(schema()), Signals = Signal {} {
+    with Locks = LockTable(schema_of(["id", "price"])), Signals = Signal() {
       cores.each(2, thread => if thread == 0 { scene.play() } else { scene.keep_busy() })
     }
   }

@@ -5,24 +5,14 @@ import cores
 import predlocks { Condition, Field, LockTable, Locks, Schema }
 import random
 import tasks
+import ./helpers/beds { Beds, Calendar, WrongTotal, beds_per_day }
 
 const thread_count = 4
 const rounds = 50_000
 const day_count = 4
-const beds_per_day = 100
 
 // The first two share a stripe.
 const regions = [0, 64, 1]
-
-data WrongTotal { total: Int }
-
-type Calendar { beds: List<Int> }
-
-locked port Beds = Calendar { on, set }
-
-fn Calendar.on(self, place: Int) -> Int { @beds[place] }
-
-fn Calendar.set(edit self, place: Int, beds: Int) { @beds[place] = beds }
 
 fn in_regions(first: Int, end: Int) -> Condition {
   :one_of("region", regions[first..end].map(region => "region {region}"))
@@ -76,8 +66,7 @@ fn main() {
     Field { name: "region", domain: :categories(List.filled_by(100, number => "region {number}")) },
   ])
 
-  beds = List.filled(regions.size * day_count, beds_per_day)
-  with Locks = LockTable(schema), Beds = Calendar { beds } {
+  with Locks = LockTable(schema), Beds = Calendar(regions.size * day_count) {
     numbers = cores.map(List.filled_by(thread_count, thread => thread), thread => work(thread))
     if numbers.flatten().sorted() != List.filled_by(thread_count * rounds, at => at + 1) {
       panic("a number was skipped or given out twice")

@@ -4,20 +4,10 @@
 import cores
 import predlocks { Field, Lock, LockTable, Locks, Schema }
 import random
+import ./helpers/beds { Beds, Calendar, WrongTotal, beds_per_day }
 
 const day_count = 16
-const beds_per_day = 100
 const rounds = 50_000
-
-data WrongTotal { total: Int }
-
-type Calendar { beds: List<Int> }
-
-locked port Beds = Calendar { on, set }
-
-fn Calendar.on(self, day: Int) -> Int { @beds[day] }
-
-fn Calendar.set(edit self, day: Int, beds: Int) { @beds[day] = beds }
 
 fn move_bed(from: Int, to: Int, timeout: Duration) {
   locks: List<Lock> = [:writing(:exactly("day", from)), :writing(:exactly("day", to))]
@@ -48,7 +38,7 @@ fn work(thread: Int) {
 
 fn main() {
   schema = Schema([Field { name: "day", domain: :range(0, day_count - 1) }])
-  with Locks = LockTable(schema), Beds = Calendar { beds: List.filled(day_count, beds_per_day) } {
+  with Locks = LockTable(schema), Beds = Calendar(day_count) {
     cores.each(4, thread => work(thread))
     audit()
 
