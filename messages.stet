@@ -99,18 +99,7 @@ internal data Obstacle {
 internal data Errand { footprint: Frozen<Footprint>, stripes: u64, cleared: Size = 0 }
 
 // A request's boxes, and whom it may have to wait for.
-internal data Entry {
-  footprint: Frozen<Footprint>,
-  cutoff: Cutoff,
-  // It's a growth that may yet be refused.
-  is_undecided: Bool = false,
-  // For a growth, this says when it arrived or was last renewed.
-  revision: Int = 0,
-  // This is the same, except that a renewal counts from when it was proposed.
-  turn: Int = 0,
-  // The turn of a renewal that has been proposed, and may yet be refused.
-  renewal_turn: Int? = none,
-}
+internal data Entry { footprint: Frozen<Footprint>, cutoff: Cutoff }
 
 // What's in the way of one of several queries, which is given by its place in their list.
 internal data Listed { asker: Size, obstacle: Obstacle }
@@ -124,12 +113,48 @@ internal data Sweep {
 // One request or grant waits for another, and they conflict at the point.
 internal data Link { waiter: Int, blocker: Int, point: List<Coordinate> }
 
-// A growth either closes a circle, or stays in line. Then it excuses the requests with these
-// numbers, and has to wait for nobody outside the center and these stripes.
+// A new growth or a renewal that may yet be refused. core/verdict.stet explains both.
+internal data Proposal {
+  grant_number: Int,
+  // The center counts proposals, and this is their order. It has nothing to do with the line's.
+  turn: Int,
+  growth: Ticket,
+  // The boxes that the growth would wait with.
+  offer: Errand,
+  // This is what makes it a renewal.
+  narrowing: Narrowing?,
+}
+
+// The growth as it would stand in line, before it excuses anybody.
+internal fn Proposal.entry(self) -> Entry {
+  Entry { footprint: @offer.footprint, cutoff: Cutoff { limit: @growth.serial } }
+}
+
+// A grant's first part, and all that the grant is to keep.
+internal data Narrowing { first: Ticket, named: Frozen<Footprint> }
+
+// A proposal either closes a circle, or its growth stays in line. Then that excuses the requests
+// with these numbers, and has to wait for nobody outside the center and these stripes.
 internal type Verdict = admitted(Frozen<Set<Int>>, stripes: u64) | refused(List<Link>)
 
-// A narrowing, with the new boxes that it would give its grant's waiting growth.
-internal data Renewal { first: Ticket, named: Frozen<Footprint>, growth: Ticket, errand: Errand }
+// Where a search for a circle stands in time.
+internal data Horizon {
+  // The turn of the proposal that it's for.
+  turn: Int,
+  // The center's last revision when the search began.
+  revision: Int,
+}
+
+// What a search for a circle finds of another grant's waiting growth.
+internal type SeenGrowth =
+  | absent
+  // It got its boxes at a later turn, so any circle through it is for that turn's search to find.
+  | later
+  // It depends on this proposal, which has an earlier turn.
+  | undecided(Proposal)
+  // An earlier turn renewed it after the search began.
+  | just_renewed
+  | waiting(Entry)
 
 // What the center knows of one of its requests. It's granted if the first two are none.
 internal data Inspection { obstacle: Obstacle?, errand: Errand?, cutoff: Cutoff, revision: Int }

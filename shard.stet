@@ -180,16 +180,6 @@ internal fn Shard.start_growing(edit self, _id: Int, grant_number: Int, first: F
   @center().start_growing(grant_number, first)
 }
 
-internal fn Shard.add_growth(
-  edit self,
-  _id: Int,
-  grant_number: Int,
-  offer: Errand,
-  asked: Frozen<Footprint>,
-) -> Ticket {
-  @center().add_growth(grant_number, offer, asked)
-}
-
 internal fn Shard.asked_for(self, _id: Int, grant_number: Int) -> (Ticket, Frozen<Footprint>)? {
   @center().asked_for(grant_number)
 }
@@ -200,15 +190,6 @@ internal fn Shard.waiting_growth(self, _id: Int, grant_number: Int) -> Ticket? {
 
 internal fn Shard.parts_of(self, _id: Int, grant_number: Int) -> List<(Int, Frozen<Footprint>)> {
   @center().parts_of(grant_number)
-}
-
-internal fn Shard.decide(edit self, _id: Int, grant_number: Int, ticket: Ticket, verdict: Verdict)
-    uses tasks {
-  @center().decide(grant_number, ticket, verdict)
-}
-
-internal fn Shard.take_refusal(edit self, _id: Int, grant_number: Int) -> List<Link>? {
-  @center().take_refusal(grant_number)
 }
 
 internal fn Shard.keep_growth(edit self, _id: Int, grant_number: Int) {
@@ -225,22 +206,46 @@ internal fn Shard.narrow(edit self, _id: Int, first: Ticket, named: Frozen<Footp
 
 internal fn Shard.last_revision(self, _id: Int) -> Int { @center().last_revision }
 
-internal fn Shard.propose_renewal(edit self, _id: Int, renewal: Renewal) -> Int {
-  @center().propose_renewal(renewal)
-}
-
-internal fn Shard.proposed_renewal(self, _id: Int, grant_number: Int, turn: Int) -> Renewal? {
-  @center().proposed_renewal(grant_number, turn)
-}
-
-internal fn Shard.decide_renewal(
+internal fn Shard.propose_growth(
   edit self,
   _id: Int,
   grant_number: Int,
-  turn: Int,
-  verdict: Verdict,
-) uses tasks {
-  @center().decide_renewal(grant_number, turn, verdict)
+  offer: Errand,
+  asked: Frozen<Footprint>,
+) -> Proposal {
+  @center().propose_growth(grant_number, offer, asked)
+}
+
+internal fn Shard.propose_renewal(
+  edit self,
+  _id: Int,
+  growth: Ticket,
+  offer: Errand,
+  narrowing: Narrowing,
+) -> Proposal {
+  @center().propose_renewal(growth, offer, narrowing)
+}
+
+internal fn Shard.proposal(self, _id: Int, grant_number: Int) -> Proposal? {
+  @center().proposal(grant_number)
+}
+
+internal fn Shard.growth_seen_from(
+  self,
+  _id: Int,
+  grant_number: Int,
+  horizon: Horizon,
+) -> SeenGrowth {
+  @center().growth_seen_from(grant_number, horizon)
+}
+
+internal fn Shard.decide(edit self, _id: Int, grant_number: Int, turn: Int, verdict: Verdict)
+    uses tasks {
+  @center().decide(grant_number, turn, verdict)
+}
+
+internal fn Shard.take_refusal(edit self, _id: Int, grant_number: Int) -> List<Link>? {
+  @center().take_refusal(grant_number)
 }
 
 // Returns false if the id is another table's.

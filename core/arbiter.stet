@@ -19,12 +19,12 @@ part growth, narrowing, verdict
 
 import tasks
 import ../messages {
-  Entry, Errand, Inspection, Key, Link, Obstacle, Plan, Query, Renewal, StripeId, Standing, Ticket,
-  Verdict, center_id, reference_id,
+  Errand, Horizon, Inspection, Key, Link, Narrowing, Obstacle, Plan, Proposal, Query, StripeId,
+  Standing, Ticket, Verdict, center_id, reference_id,
 }
 import ../predlocks { Locks }
 import ./box { Coordinate, is_inside }
-import ./circle { Horizon, Prospect }
+import ./circle
 import ./cutoff { Cutoff }
 import ./difference { Holding }
 import ./footprint { Footprint, Lock, is_locked }
@@ -33,7 +33,7 @@ import ./record { Record }
 import ./rivals { Rivals }
 import ./schema { Mismatch, Schema }
 import ./scope { Denial, Scope, Setup }
-import ./signature { Layout, Probe, stripe_count }
+import ./signature { Layout, Probe, every_stripe, stripe_count }
 
 // How many of a request's boxes a stripe is asked about at once.
 const boxes_per_query = 32
@@ -183,10 +183,7 @@ fn Place.explain(self, take first: Outcome) -> Obstacle? {
     }
 
     if obstacle.is_blocker_waiting is not none { return obstacle }
-    if obstacle.grant_number != obstacle.blocker_number {
-      decide_for_another(@scope.setup, obstacle.grant_number, obstacle.blocker)
-    }
-
+    decide_blocker(@scope.setup, obstacle)
     theirs = look(@scope.setup, obstacle.blocker)
     if theirs is not :gone {
       return Obstacle { ..obstacle, is_blocker_waiting: theirs is :blocked(_) }

@@ -385,10 +385,10 @@ test "a stalled thread is part of a circle if it has its number, and otherwise c
 fn stall_growth(edit grant: predlocks.Grant, lock: Lock) {
   _ = grant.request_growth([])
   footprint = Frozen.of(Footprint(wide_world.schema(), [lock]))
-  _ = Locks.add_growth(
+  _ = Locks.propose_growth(
     center_id,
     grant.number(),
-    Errand { footprint, stripes: u64.max_value() },
+    Errand { footprint, stripes: every_stripe },
     footprint,
   )
 }
@@ -417,14 +417,16 @@ test "of two growths that close a circle, the later is refused, even if the earl
 }
 
 // A grant in the center, whose growth is waiting, proposes to give everything back and then stalls.
-fn stall_renewal(grant: predlocks.Grant) -> Int {
+fn stall_renewal(grant: predlocks.Grant) {
   (growth, footprint) = Locks.asked_for(center_id, grant.number()) else panic("it has a growth")
-  Locks.propose_renewal(center_id, Renewal {
-    first: grant.place.key.ticket,
-    named: Frozen.of(Footprint(wide_world.schema(), [])),
+  named = Frozen.of(Footprint(wide_world.schema(), []))
+  narrowing = Narrowing { first: grant.place.key.ticket, named }
+  _ = Locks.propose_renewal(
+    center_id,
     growth,
-    errand: Errand { footprint, stripes: u64.max_value() },
-  })
+    Errand { footprint, stripes: every_stripe },
+    narrowing,
+  )
 }
 
 fn writing_day(day: Int) -> Lock { :writing(:exactly("day", day)) }
@@ -434,9 +436,9 @@ test "a stalled narrowing holds nobody up, and a later growth that closes its ci
   _holder = predlocks.acquire([writing_day(3)])
   _both = predlocks.request([writing_day(1), writing_day(2)])
   _growth = a.request_growth([writing_day(1), writing_day(3), writing_day(4)])
-  turn = stall_renewal(a)
+  stall_renewal(a)
   expect b.request_growth([writing_day(4)]) fails Deadlock { .. }
-  expect Locks.proposed_renewal(center_id, a.number(), turn) is none
+  expect Locks.proposal(center_id, a.number()) is none
   expect Locks.take_refusal(center_id, a.number()) is none
 }
 

@@ -3,15 +3,15 @@
 //
 // A waiter remembers one blocker, and searches again only once that has left or changed.
 
-part grown, refiling, proofs/center
+part grown, proposals, refiling, proofs/center
 
 // A panic while a shard is being changed would end the process.
 must only panic explicitly
 
 import tasks
 import ../messages {
-  Entry, Errand, Inspection, Link, Listed, Numbering, Obstacle, Query, Renewal, Seat, StripeId,
-  Ticket, Verdict, center_id,
+  Entry, Errand, Horizon, Inspection, Link, Listed, Narrowing, Numbering, Obstacle, Proposal, Query,
+  Seat, SeenGrowth, StripeId, Ticket, Verdict, center_id,
 }
 import ./box { Coordinate, Side, do_overlap, is_inside, point_in_both }
 import ./cutoff { Cutoff }
@@ -29,10 +29,8 @@ type Request {
   number: Int? = none,
   // If it's a growth, this is the number of its grant.
   grant_number: Int? = none,
-  // A growth takes the center's next revision, as does any request that's given other boxes.
+  // This is 0 until it's given other boxes. Each time, it takes the center's next revision.
   revision: Int = 0,
-  // This is the same, except that a renewed growth has the revision that its proposal took.
-  turn: Int = 0,
   box_count: Size = 0,
   // The boxes before this one have no earlier conflict here. They need another search only if an
   // earlier request is given boxes that it didn't have, and that lowers this.
@@ -50,6 +48,7 @@ data Issued { serial: Int = 0, number: Int = 0 }
 pub type Center {
   next_number: Int = 1,
   pub readonly last_revision: Int = 0,
+  last_turn: Int = 0,
   request_count: Size = 0,
   // This has a bit for each stripe that may have a request with a number.
   pub readonly used_stripes: u64 = 0,
@@ -217,7 +216,7 @@ fn Center.put_in_line(edit self, offer: Errand) -> Ticket {
   seat = @unused_seat()
   spec before = self
   number = @next_number
-  stripes = offer.stripes & @used_stripes
+  errand = @errand_for(offer)
 
   // A search afterward would have to go down to the request's own boxes.
   conflict = @first_conflict(offer.footprint, 0, Cutoff { limit: number })
@@ -226,7 +225,7 @@ fn Center.put_in_line(edit self, offer: Errand) -> Ticket {
   request.box_count = offer.footprint.box_count()
   request.cleared = conflict?.0 else request.box_count
   request.blocker = conflict?.1
-  request.errand = if stripes == 0 { none } else { Errand { ..offer, stripes } }
+  request.errand = errand
   request.stage = :first_request
   @shelves.add(seat, number, offer.footprint)
   @next_number += 1
@@ -248,6 +247,12 @@ fn Center.put_in_line(edit self, offer: Errand) -> Ticket {
   }
 
   Ticket { shard: center_id, seat, serial: number }
+}
+
+// Leaves out the stripes that can't have an earlier request.
+inline fn Center.errand_for(self, offer: Errand) -> Errand? {
+  stripes = offer.stripes & @used_stripes
+  if stripes == 0 { none } else { Errand { ..offer, stripes } }
 }
 
 const wrong_schema = "a table's requests are all reduced by its own schema"
@@ -303,7 +308,6 @@ pub fn Center.release(edit self, ticket: Ticket) {
   request.number = none
   request.grant_number = none
   request.revision = 0
-  request.turn = 0
   request.cleared = 0
   request.blocker = none
   request.errand = none
@@ -332,17 +336,13 @@ pub fn Center.has(self, ticket: Ticket) -> Bool {
 }
 
 pub fn Center.look_up(self, ticket: Ticket) -> Entry? {
-  if not @has(ticket) { return none }
+  if @has(ticket) { @entry(ticket) } else { none }
+}
 
-  request = @requests[ticket.seat]
-  Entry {
-    footprint: @shelves.shared_footprint(ticket.seat),
-    cutoff: @cutoff(ticket),
-    is_undecided: request.stage is :undecided,
-    revision: request.revision,
-    turn: request.turn,
-    renewal_turn: if request.grant_number is some(grant) { @renewal_turn(grant) } else { none },
-  }
+fn Center.entry(self, ticket: Ticket) -> Entry {
+  proved require @has(ticket)
+
+  Entry { footprint: @shelves.shared_footprint(ticket.seat), cutoff: @cutoff(ticket) }
 }
 
 fn Center.blocker_at(self, part: Part) -> Blocker {

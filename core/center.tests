@@ -1,5 +1,6 @@
 import random { Rng }
 import ./schema { Field }
+import ./signature { every_stripe }
 import ./small_world { is_written }
 
 // The plain version knows a request as the records that it covers, by their places in a list of
@@ -32,7 +33,7 @@ fn must_wait(request: PlainRequest, live: [PlainRequest]) -> Bool {
 }
 
 fn Center.add_locks(edit self, schema: Schema, locks: [Lock]) -> Ticket {
-  @add(Errand { footprint: Frozen.of(Footprint(schema, locks)), stripes: u64.max_value() }).0
+  @add(Errand { footprint: Frozen.of(Footprint(schema, locks)), stripes: every_stripe }).0
 }
 
 fn Center.is_granted(edit self, ticket: Ticket) -> Bool {
@@ -187,19 +188,19 @@ test "a stripe is forgotten only if nobody has arrived since it was found empty"
   expect center.is_granted(center.write_days(2, 2))
 }
 
-fn Center.offer_growth(edit self, grant: Ticket, lock: Lock) -> Ticket {
+fn Center.offer_growth(edit self, grant: Ticket, lock: Lock) -> Proposal {
   footprint = Frozen.of(Footprint(calendar(), [lock]))
-  @add_growth(grant.serial, Errand { footprint, stripes: 0 }, footprint)
+  @propose_growth(grant.serial, Errand { footprint, stripes: 0 }, footprint)
 }
 
 fn admission(grant: Ticket) -> Verdict {
-  :admitted(Frozen.of(Set.of([grant.serial])), u64.max_value())
+  :admitted(Frozen.of(Set.of([grant.serial])), every_stripe)
 }
 
 fn Center.grow(edit self, grant: Ticket, lock: Lock) -> Ticket {
-  growth = @offer_growth(grant, lock)
-  @decide(grant.serial, growth, admission(grant))
-  growth
+  proposal = @offer_growth(grant, lock)
+  @decide(grant.serial, proposal.turn, admission(grant))
+  proposal.growth
 }
 
 fn Center.start_reader(edit self, first: Int, last: Int) -> Ticket {
@@ -224,15 +225,27 @@ test "a growth never waits for one that it excuses, but others wait for both" {
 test "only the first verdict on a growth counts" {
   var center = Center(calendar())
   grant = center.start_reader(1, 1)
-  admitted = center.grow(grant, :writing(:exactly("day", 1)))
-  center.decide(grant.serial, admitted, :refused([]))
-  expect center.is_granted(admitted) and center.take_refusal(grant.serial) is none
+  admitted = center.offer_growth(grant, :writing(:exactly("day", 1)))
+  center.decide(grant.serial, admitted.turn, admission(grant))
+  center.decide(grant.serial, admitted.turn, :refused([]))
+  expect center.is_granted(admitted.growth) and center.take_refusal(grant.serial) is none
 
-  center.release(admitted)
+  center.release(admitted.growth)
   refused = center.offer_growth(grant, :writing(:exactly("day", 1)))
-  center.decide(grant.serial, refused, :refused([]))
-  center.decide(grant.serial, refused, admission(grant))
-  expect not center.has(refused) and center.take_refusal(grant.serial) is not none
+  center.decide(grant.serial, refused.turn, :refused([]))
+  center.decide(grant.serial, refused.turn, admission(grant))
+  expect not center.has(refused.growth) and center.take_refusal(grant.serial) is not none
+}
+
+test "a verdict does nothing for a growth that has left, or for whoever has its seat now" {
+  var center = Center(calendar())
+  grant = center.start_reader(1, 1)
+  proposal = center.offer_growth(grant, :writing(:exactly("day", 1)))
+  center.release(proposal.growth)
+  stranger = center.write_days(1, 1)
+  center.decide(grant.serial, proposal.turn, each(admission(grant), :refused([])))
+  expect stranger.seat == proposal.growth.seat and center.take_refusal(grant.serial) is none
+  expect center.obstacle(stranger)?.blocker == grant
 }
 
 test "a growth goes by its grant's number, and leaves with the grant's other growths" {
@@ -345,8 +358,9 @@ fn Center.start_renewal(edit self) -> (Ticket, Ticket, Int) {
   first = @start_reader(1, 9)
   _holder = @write_days(20, 20)
   growth = @grow(first, :writing(:exactly("day", 20)))
-  errand = Errand { footprint: writing_days(5, 20), stripes: 1 << 5 }
-  (first, growth, @propose_renewal(Renewal { first, named: writing_days(9, 8), growth, errand }))
+  offer = Errand { footprint: writing_days(5, 20), stripes: 1 << 5 }
+  proposal = @propose_renewal(growth, offer, Narrowing { first, named: writing_days(9, 8) })
+  (first, growth, proposal.turn)
 }
 
 test "a search of the stripes for a growth's old boxes doesn't count for its new ones" {
@@ -354,7 +368,7 @@ test "a search of the stripes for a growth's old boxes doesn't count for its new
   _ = center.issue_number(5, 1)
   (grant, growth, turn) = center.start_renewal()
   earlier = try center.inspect(growth)
-  center.decide_renewal(grant.serial, turn, admission(grant))
+  center.decide(grant.serial, turn, admission(grant))
   expect center.advance(growth, earlier.revision, 0, 1)
 
   later = try center.inspect(growth)
@@ -365,16 +379,16 @@ test "a search of the stripes for a growth's old boxes doesn't count for its new
 test "only the first verdict on a renewal counts, and none counts for the next one" {
   var center = Center(calendar())
   (grant, _, turn) = center.start_renewal()
-  renewal = try center.proposed_renewal(grant.serial, turn)
-  center.decide_renewal(grant.serial, turn, :refused([]))
+  renewal = try center.proposal(grant.serial)
+  center.decide(grant.serial, turn, :refused([]))
   expect center.take_refusal(grant.serial) is not none
 
-  next = center.propose_renewal(renewal)
-  center.decide_renewal(grant.serial, turn, admission(grant))
+  next = center.propose_renewal(renewal.growth, renewal.offer, try renewal.narrowing).turn
+  center.decide(grant.serial, turn, admission(grant))
   expect center.is_unchanged(grant, 0)
 
-  center.decide_renewal(grant.serial, next, admission(grant))
-  center.decide_renewal(grant.serial, next, :refused([]))
+  center.decide(grant.serial, next, admission(grant))
+  center.decide(grant.serial, next, :refused([]))
   expect not center.is_unchanged(grant, 0) and center.take_refusal(grant.serial) is none
 }
 
@@ -382,7 +396,23 @@ test "a narrowing isn't refused on account of a growth that has left" {
   var center = Center(calendar())
   (grant, growth, turn) = center.start_renewal()
   center.release(growth)
-  center.decide_renewal(grant.serial, turn, :refused([]))
+  center.decide(grant.serial, turn, :refused([]))
   expect center.take_refusal(grant.serial) is none
   expect center.is_granted(center.write_days(1, 9))
+}
+
+test "a search for a circle sees a growth as of its own turn" {
+  var center = Center(calendar())
+  (grant, _, turn) = center.start_renewal()
+  (earlier, later) =
+    (Horizon { turn: turn - 1, revision: 0 }, Horizon { turn: turn + 1, revision: 0 })
+  expect center.growth_seen_from(grant.serial, earlier) is :waiting(_)
+  expect center.growth_seen_from(grant.serial, later) is :undecided(proposal)
+    and proposal.turn == turn
+
+  center.decide(grant.serial, turn, admission(grant))
+  expect center.growth_seen_from(grant.serial, earlier) is :later
+  expect center.growth_seen_from(grant.serial, later) is :just_renewed
+  again = Horizon { ..later, revision: center.last_revision }
+  expect center.growth_seen_from(grant.serial, again) is :waiting(_)
 }

@@ -1,72 +1,49 @@
-// Finds the circle of waits that a new growth, or a renewed one, would close.
+// Finds the circle of waits that a proposal would close.
 //
-// A request waits only for earlier ones, so the newest thing in a circle is always a growth, and
-// that's the one to refuse. Its search leaves out everything later, and what's earlier only ever
-// leaves. So it can go one shard at a time: a circle that it finds was whole when the growth
-// arrived, and any that it misses has been broken since.
-//
-// Renewing a growth makes it the newest, though it keeps its place in line, so growths are put in
-// order by their turns. A renewal takes its turn when it's proposed, and whatever comes after that
-// is left to find any circle that it closes. So a search is done again only for what was undecided
-// when its turn came, however many others come and go.
+// A request waits only for earlier ones, so every circle has a growth in it, and the one whose turn
+// was last is to be refused. Its search leaves out all later turns, and what's earlier only ever
+// leaves once it's decided. So it can go one shard at a time: a circle that it finds was whole when
+// its turn came, and any that it misses has been broken since. It's done again only for what was
+// undecided at that turn, however many others come and go.
 
-import ../messages { Entry, Link, Obstacle, Sweep, Ticket, center_id }
+import ../messages { Entry, Horizon, Link, Obstacle, Proposal, Sweep, center_id }
 import ../predlocks { Locks }
 import ./box { Coordinate }
-import ./footprint { Footprint }
 import ./signature { Layout }
 import ./sweep
 
 pub type Finding =
-  // A shortest circle, which begins with the growing grant.
+  // A shortest circle, which begins with the proposal's grant.
   | circle(List<Link>)
   | no_circle
-  // It depends on whether this earlier growth, of the grant with this number, is refused.
-  | depends_on_growth(Int, Ticket)
-  // Or on that grant's renewal, which has this turn. It may have been decided during the search.
-  | depends_on_renewal(Int, Int)
-
-// A search leaves out the growths that are after its turn. It began at the center's revision.
-pub data Horizon { turn: Int, revision: Int }
+  // This earlier proposal has to be decided first.
+  | depends_on(Proposal)
+  // An earlier renewal was admitted meanwhile. The search may have gone by way of what that gave
+  // back, and has to be done again.
+  | out_of_date
 
 // How the search first came to a grant or a request.
 data Reached { waiter: Int, obstacle: Obstacle }
 
-// The boxes that a grant and its growth would have after a narrowing, which the table hasn't seen.
-pub data Prospect { held: read Footprint, growth: read Footprint, growth_number: Int }
-
-fn Prospect.conflict_with(self, waiter: Entry) -> List<Coordinate>? {
-  if @held.conflict_with(waiter.footprint) is some(point) { return point }
-  if waiter.cutoff.admits(@growth_number) { @growth.conflict_with(waiter.footprint) } else { none }
-}
-
 // Goes outward from the growth's blockers, a step at a time.
-pub fn find(
-  layout: Layout,
-  grant_number: Int,
-  horizon: Horizon,
-  blockers: [Obstacle],
-  prospect: Prospect?,
-) -> Finding {
+pub fn find(layout: Layout, proposal: Proposal, horizon: Horizon, blockers: [Obstacle]) -> Finding {
+  grant_number = proposal.grant_number
   var reached = Map<Int, Reached>(), done: Size = 0, so_far = Sweep {}
   for obstacle in blockers { reach(edit reached, grant_number, obstacle) }
 
   while done < reached.size {
     var numbers = List<Int>(), waiters = List<Entry>()
     for at in done..reached.size {
-      ticket = waiting_part(reached.value_at(at).obstacle) else continue
-      waiter = Locks.look_up(ticket.shard, ticket) else continue
-      if waiter.turn > horizon.turn { continue }
-
       number = reached.key_at(at)
-      if waiter.is_undecided { return :depends_on_growth(number, ticket) }
-      if waiter.renewal_turn is some(turn) and turn < horizon.turn {
-        return :depends_on_renewal(number, turn)
+      waiter = match Locks.growth_seen_from(center_id, number, horizon) {
+        :absent => waiting_request(reached.value_at(at).obstacle) else continue
+        :later => continue
+        :undecided(earlier) => return :depends_on(earlier)
+        :just_renewed => return :out_of_date
+        :waiting(growth) => growth
       }
 
-      // The search may have come here by way of what that narrowing gave back.
-      if waiter.revision > horizon.revision { return :depends_on_renewal(number, waiter.turn) }
-      if prospect?.conflict_with(waiter) is some(point) {
+      if conflict_with_renewal(waiter, proposal) is some(point) {
         return :circle(trace_back(reached, Link { waiter: number, blocker: grant_number, point }))
       }
 
@@ -79,7 +56,7 @@ pub fn find(
       waiter = numbers[listed.asker]
       if listed.obstacle.grant_number != grant_number {
         reach(edit reached, waiter, listed.obstacle)
-      } else if prospect is none {
+      } else if proposal.narrowing is none {
         last = Link { waiter, blocker: grant_number, point: listed.obstacle.point }
         return :circle(trace_back(reached, last))
       }
@@ -89,15 +66,24 @@ pub fn find(
   :no_circle
 }
 
+// The table still has a renewal's old boxes, so what it says of that grant doesn't count. This
+// returns a point at which the waiter would wait for the new ones.
+fn conflict_with_renewal(waiter: Entry, proposal: Proposal) -> List<Coordinate>? {
+  narrowing = try proposal.narrowing
+  if narrowing.named.conflict_with(waiter.footprint) is some(point) { return point }
+  if not waiter.cutoff.admits(proposal.growth.serial) { return none }
+  proposal.offer.footprint.conflict_with(waiter.footprint)
+}
+
 fn reach(edit reached: Map<Int, Reached>, waiter: Int, obstacle: Obstacle) {
   number = obstacle.grant_number
   if not reached.has(number) { reached[number] = Reached { waiter, obstacle } }
 }
 
-// Returns what the blocker may be waiting with.
-fn waiting_part(found: Obstacle) -> Ticket? {
-  if Locks.waiting_growth(center_id, found.grant_number) is some(theirs) { return theirs }
-  if found.is_blocker_waiting == false { none } else { found.blocker }
+// Returns none if the blocker has left, or is known not to be waiting.
+fn waiting_request(found: Obstacle) -> Entry? {
+  if found.is_blocker_waiting == false { return none }
+  Locks.look_up(found.blocker.shard, found.blocker)
 }
 
 fn trace_back(reached: Map<Int, Reached>, take last: Link) -> List<Link> {

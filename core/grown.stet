@@ -21,16 +21,24 @@ fn Stage.cutoff(self, number: Int) -> Cutoff {
   }
 }
 
+// A growth that its holder hasn't been told is granted.
+data WaitingGrowth {
+  ticket: Ticket,
+  // All that it asked for, of which its boxes have only what's new.
+  asked: Frozen<Footprint>,
+  // The turn of the proposal that gave it those boxes.
+  turn: Int,
+}
+
 type Grown {
   // What the grant began with or was last narrowed to, which may be kept in a stripe.
   first: Frozen<Footprint>,
   kept: List<Ticket> = [],
-  // The growth that the holder hasn't been told is granted. It may have left.
-  waiting: Ticket? = none,
-  // All that it asked for, of which its boxes have only what's new.
-  asked: Frozen<Footprint>? = none,
-  proposal: Box<Proposal>? = none,
-  // Why the last growth or renewal was refused, until the holder asks.
+  // This may have left.
+  waiting: WaitingGrowth? = none,
+  // The holder has this decided before it makes another.
+  proposal: Proposal? = none,
+  // Why the last proposal was refused, until the holder asks.
   refusal: List<Link>? = none,
 }
 
@@ -42,35 +50,15 @@ pub fn Center.start_growing(edit self, grant_number: Int, take first: Frozen<Foo
   @grown[grant_number] = Grown { first }
 }
 
-// Puts a growth in line, as add does a request.
-pub fn Center.add_growth(
-  edit self,
-  grant_number: Int,
-  offer: Errand,
-  asked: Frozen<Footprint>,
-) -> Ticket {
-  claim @is_added(old self, offer, result)
-
-  ticket = @put_in_line(offer)
-  @requests[ticket.seat].grant_number = grant_number
-  @requests[ticket.seat].stage = :undecided
-  @last_revision += 1
-  @requests[ticket.seat].revision = @last_revision
-  @requests[ticket.seat].turn = @last_revision
-  edit grown = @grown.get(grant_number) else panic(not_growing)
-  grown.waiting = ticket
-  grown.asked = asked
-  ticket
-}
-
 pub fn Center.waiting_growth(self, grant_number: Int) -> Ticket? {
-  ticket = try (try @grown.get(grant_number)).waiting
+  ticket = (try (try @grown.get(grant_number)).waiting).ticket
   if @has(ticket) { ticket } else { none }
 }
 
 // Returns the waiting growth, and all that it asked for.
 pub fn Center.asked_for(self, grant_number: Int) -> (Ticket, Frozen<Footprint>)? {
-  (try @waiting_growth(grant_number), try (try @grown.get(grant_number)).asked)
+  WaitingGrowth { ticket, asked, .. } = try (try @grown.get(grant_number)).waiting
+  if @has(ticket) { (ticket, asked) } else { none }
 }
 
 // The place in line and the boxes of each part that a grant holds. It has none once it's released.
@@ -86,31 +74,6 @@ pub fn Center.parts_of(self, grant_number: Int) -> List<(Int, Frozen<Footprint>)
   parts
 }
 
-// Several threads may work out a verdict, and the first one counts.
-pub fn Center.decide(edit self, grant_number: Int, ticket: Ticket, take verdict: Verdict) {
-  claim @keeps_others(old self, ticket.seat) and @keeps_stages(old self, ticket.seat)
-
-  if not (@has(ticket) and @requests[ticket.seat].stage is :undecided) { return }
-  match take verdict {
-    :admitted(excused, stripes) => {
-      _ = @advance(ticket, @requests[ticket.seat].revision, stripes, cleared: 0)
-      @move_on(ticket, :admitted(excused))
-    }
-    :refused(links) => {
-      @release(ticket)
-      edit grown = @grown.get(grant_number) else panic(not_growing)
-      grown.refusal = links
-    }
-  }
-}
-
-pub fn Center.take_refusal(edit self, grant_number: Int) -> List<Link>? {
-  claim identical(self, Center { ..old self, grown: @grown })
-
-  edit grown = @grown.get(grant_number) else panic(not_growing)
-  grown.refusal.take()
-}
-
 // Makes the waiting growth, which has been granted, a part of its grant.
 pub fn Center.keep_growth(edit self, grant_number: Int) {
   claim identical(@shelves, old @shelves)
@@ -120,7 +83,6 @@ pub fn Center.keep_growth(edit self, grant_number: Int) {
   @move_on(ticket, :kept)
   edit grown = @grown.get(grant_number) else panic(not_growing)
   grown.waiting = none
-  grown.asked = none
   grown.kept.push(ticket)
 }
 
@@ -136,7 +98,7 @@ fn Center.move_on(edit self, ticket: Ticket, take stage: Stage) {
 // Ends all of a grant's growths, granted or not. A second call does nothing.
 pub fn Center.release_growths(edit self, grant_number: Int) {
   grown = @grown.swap_remove(grant_number) else return
-  if grown.waiting is some(ticket) { @release(ticket) }
+  if grown.waiting is some(waiting) { @release(waiting.ticket) }
   for ticket in grown.kept { @release(ticket) }
 }
 

@@ -92,16 +92,9 @@ pub fn Place.grow(edit self, locks: [Lock]) -> (Place, Obstacle)?
 
   if Locks.waiting_growth(center_id, @number) is not none { fail AlreadyGrowing {} }
   scope = Scope(setup, :footprint(asked), proof_only(locks))
-  errand = Errand {
-    stripes: setup.layout.stripes_of_footprint(trimmed),
-    footprint: Frozen.of(trimmed),
-  }
-
-  ticket = Locks.add_growth(center_id, @number, errand, asked)
-  growth = Place { key: Key { ..@key, ticket }, scope, number: @number }
-  decide(setup, @scope.held(), @number, ticket)
-  if Locks.take_refusal(center_id, @number) is some(links) { fail Deadlock.of(links, setup.schema) }
-
+  proposal = Locks.propose_growth(center_id, @number, offer_of(setup, trimmed), asked)
+  growth = Place { key: Key { ..@key, ticket: proposal.growth }, scope, number: @number }
+  decide_or_fail(setup, @scope.held(), proposal)
   if growth.obstacle() is some(obstacle) { return (growth, obstacle) }
   @keep(growth, asked, locks)
   none

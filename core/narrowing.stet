@@ -2,9 +2,8 @@
 // is moved to the center first, which changes no answer.
 //
 // A waiting growth has no boxes for much of what its grant held, and excuses those who wait for
-// that. If the grant gives any of it back, the growth is renewed in the same change: it gets the
-// boxes and the excuses that it would have had if the grant had been narrow all along. That may
-// close a circle, so it's proposed first, and then decided in verdict.stet as a new growth is.
+// that. If the grant gives any of it back, the growth is renewed in the same change. That may close
+// a circle, so it's proposed first, and decided in verdict.stet.
 
 part of arbiter
 
@@ -40,13 +39,9 @@ pub fn Place.narrow(edit self, locks: [Lock]) fails Mismatch | Denial | Deadlock
   narrowed = Holding { schema: setup.schema, held: named }
   if Locks.asked_for(center_id, @number) is some((growth, asked))
       and narrowed.has_lost_some_of(asked, @scope.held()) {
-    footprint = Frozen.of(narrowed.trim(asked))
-    errand = Errand { footprint, stripes: setup.layout.stripes_of_footprint(footprint) }
-    turn = Locks.propose_renewal(center_id, Renewal { first: @key.ticket, named, growth, errand })
-    decide_renewal(setup, @number, turn)
-    if Locks.take_refusal(center_id, @number) is some(links) {
-      fail Deadlock.of(links, setup.schema)
-    }
+    offer = offer_of(setup, narrowed.trim(asked))
+    narrowing = Narrowing { first: @key.ticket, named }
+    decide_or_fail(setup, named, Locks.propose_renewal(center_id, growth, offer, narrowing))
   } else {
     Locks.narrow(center_id, @key.ticket, named)
   }

@@ -28,7 +28,6 @@ fn Center.refile(
   if request.wake.take() is some(wake) { wake.wake_all() }
   request.number = number
   request.revision = @last_revision
-  request.turn = @last_revision
   request.box_count = footprint.box_count()
   request.cleared = if stage is :kept { footprint.box_count() } else { 0 }
   request.blocker = none
@@ -133,60 +132,4 @@ pub fn Center.narrow(edit self, first: Ticket, named: Frozen<Footprint>) {
 
   if not @has(first) { panic("a grant is moved to the center before it's narrowed") }
   @refile(first.seat, first.serial, named, :kept)
-}
-
-// A renewal that hasn't been decided. Only searches for circles see it.
-data Proposal { renewal: Renewal, turn: Int }
-
-// Returns the renewal's turn.
-pub fn Center.propose_renewal(edit self, take renewal: Renewal) -> Int {
-  claim identical(self, Center { ..old self, grown: @grown, last_revision: result })
-
-  @last_revision += 1
-  edit grown = @grown.get(renewal.first.serial) else panic(not_growing)
-  grown.proposal = Box.of(Proposal { renewal, turn: @last_revision })
-  @last_revision
-}
-
-fn Center.renewal_turn(self, grant_number: Int) -> Int? {
-  (try (try @grown.get(grant_number)).proposal).turn
-}
-
-// Returns none once the renewal that has this turn has been decided.
-pub fn Center.proposed_renewal(self, grant_number: Int, turn: Int) -> Renewal? {
-  proposal = try (try @grown.get(grant_number)).proposal
-  if proposal.turn == turn { proposal.renewal } else { none }
-}
-
-// Unless it's refused, narrows the grant, and renews its growth if that's still waiting. Several
-// threads may work out a verdict, and the first one counts.
-pub fn Center.decide_renewal(edit self, grant_number: Int, turn: Int, take verdict: Verdict) {
-  claim if (old self).proposed_renewal(grant_number, turn) is some(renewal) {
-    if (old verdict) is :refused(_) and (old self).has(renewal.growth) {
-      identical(self, Center { ..old self, grown: @grown })
-    }
-  } else {
-    identical(self, old self)
-  }
-
-  Renewal { first, named, growth, errand } = @proposed_renewal(grant_number, turn) else return
-  is_growing = @has(growth)
-  edit grown = @grown.get(grant_number) else panic(not_growing)
-  grown.proposal = none
-  if not is_growing { return @narrow(first, named) }
-
-  match take verdict {
-    :refused(links) => grown.refusal = links
-    :admitted(excused, with_blockers) => {
-      @narrow(first, named)
-      if not @has(growth) {
-        panic("a narrowing leaves its grant's waiting growth in line")
-      }
-
-      @refile(growth.seat, growth.serial, errand.footprint, :admitted(excused))
-      @requests[growth.seat].turn = turn
-      stripes = errand.stripes & with_blockers & @used_stripes
-      if stripes != 0 { @requests[growth.seat].errand = Errand { ..errand, stripes } }
-    }
-  }
 }

@@ -16,6 +16,9 @@ import ./schema { Schema }
 pub const stripe_count = 64
 pub const lane_count = 4
 
+// A set of stripes has a bit for each.
+pub const every_stripe = u64.max_value()
+
 // The first lane's low half is for what a request locks, and its high half for what it writes.
 pub data Signature { lanes: [u32; lane_count] }
 

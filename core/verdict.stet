@@ -1,79 +1,93 @@
-// Decides whether a growth that has joined the line may stay, or one that's waiting may be renewed,
-// and whom it then excuses.
+// Decides on a proposal, which is a change that would give a grant somebody new to wait for. It's
+// refused if that would close a circle, and otherwise told whom it excuses. There are two kinds:
 //
-// Its own thread does this at once. Any other that finds the growth in its way meanwhile does it
-// too, so nobody waits for a thread that has stalled, or is told of a growth that's then refused.
+// - A new growth.
+// - A renewal, which is a narrowing that gives back some of what the grant's waiting growth asks
+//   for. The growth gets the boxes and the excuses that it would have had if the grant had been
+//   narrow all along.
+//
+// Each proposal takes a turn, and is judged as if those with earlier turns had all been decided and
+// those with later ones hadn't been made. So of two that close a circle, the later is refused. Its
+// own thread decides it at once. Any other that needs the verdict meanwhile works that out too, so
+// nobody waits for a thread that has stalled.
+//
+// The two kinds differ only because a new growth goes to the back of the line, while a renewed one
+// keeps its place:
+//
+// - A new growth is put in line at once, so that nobody overtakes it, and a refusal takes it out.
+//   Whoever finds it in the way has it decided, and so is never told of one that's then refused.
+// - A renewal changes nothing until it's admitted, since what a narrowing has given back can't be
+//   taken again. So its search for a circle goes by the proposal's boxes, and not the table's.
+// - Only a new growth can skip that search. Those who could lead back to its grant are all ahead of
+//   it in line, but they may be behind a renewed one.
 
 part of arbiter
 
 // Asking about more boxes than this would slow down a grant that grows many times.
 const max_boxes_to_ask_about = 32
 
-// Does nothing if the growth has been decided or has left.
-fn decide(setup: Setup, held: Footprint, grant_number: Int, ticket: Ticket) {
-  while Locks.look_up(center_id, ticket) is some(growth) and growth.is_undecided {
-    if numbers_if_unwanted(setup, held, grant_number, ticket) is some(own) {
-      return Locks.decide(center_id, grant_number, ticket, :admitted(own, u64.max_value()))
-    }
+fn offer_of(setup: Setup, take footprint: Footprint) -> Errand {
+  Errand { stripes: setup.layout.stripes_of_footprint(footprint), footprint: Frozen.of(footprint) }
+}
 
-    verdict = judge(setup, held, grant_number, growth, prospect: none) else continue
-    return Locks.decide(center_id, grant_number, ticket, verdict)
+// The holder calls this for its own proposal.
+fn decide_or_fail(setup: Setup, held: Footprint, proposal: Proposal) fails Deadlock {
+  decide(setup, held, proposal)
+  links = Locks.take_refusal(center_id, proposal.grant_number) else return
+  fail Deadlock.of(links, setup.schema)
+}
+
+// Held is what the grant has while the growth waits. This does nothing if there's been a verdict.
+fn decide(setup: Setup, held: Footprint, proposal: Proposal) {
+  while Locks.proposal(center_id, proposal.grant_number)?.turn == proposal.turn {
+    verdict = admit_without_search(setup, held, proposal) else judge(setup, held, proposal)
+    Locks.decide(center_id, proposal.grant_number, proposal.turn, verdict else continue)
+    return
   }
 }
 
-// Does nothing if the renewal has been decided.
-fn decide_renewal(setup: Setup, grant_number: Int, turn: Int) {
-  while Locks.proposed_renewal(center_id, grant_number, turn) is some(renewal) {
-    (named, footprint, number) = (renewal.named, renewal.errand.footprint, renewal.growth.serial)
-    growth = Entry { footprint, cutoff: Cutoff { limit: number }, turn }
-    prospect = Prospect { held: named, growth: footprint, growth_number: number }
-    verdict = judge(setup, named, grant_number, growth, prospect) else continue
-    return Locks.decide_renewal(center_id, grant_number, turn, verdict)
+// The grant's scope is its holder's, so this works out again what it holds.
+fn decide_for_another(setup: Setup, proposal: Proposal) {
+  if proposal.narrowing is some(narrowing) { return decide(setup, narrowing.named, proposal) }
+
+  parts = Locks.parts_of(center_id, proposal.grant_number)
+  decide(setup, Footprint.of_parts(parts, setup.schema.universe), proposal)
+}
+
+// Does nothing unless the blocker is a new growth that may yet be refused.
+fn decide_blocker(setup: Setup, obstacle: Obstacle) {
+  if obstacle.grant_number == obstacle.blocker_number { return }
+
+  proposal = Locks.proposal(center_id, obstacle.grant_number) else return
+  if proposal.growth == obstacle.blocker and proposal.narrowing is none {
+    decide_for_another(setup, proposal)
   }
 }
 
-// Returns none if something with an earlier turn had to be decided first. That has then been done.
+// Returns none if an earlier proposal held the search up. That one has then been decided.
 // allow(may-not-terminate): each call is for an earlier turn, whose own thread is deciding it too
-fn judge(
-  setup: Setup,
-  held: Footprint,
-  grant_number: Int,
-  growth: Entry,
-  prospect: Prospect?,
-) -> Verdict? {
-  horizon = Horizon { turn: growth.turn, revision: Locks.last_revision(center_id) }
+fn judge(setup: Setup, held: Footprint, proposal: Proposal) -> Verdict? {
+  horizon = Horizon { turn: proposal.turn, revision: Locks.last_revision(center_id) }
   holding = Holding { schema: setup.schema, held }
-  rivals = Rivals(setup.layout, holding, grant_number, growth)
-  match circle.find(setup.layout, grant_number, horizon, rivals.blockers, prospect) {
+  rivals = Rivals(setup.layout, holding, proposal.grant_number, proposal.entry())
+  match circle.find(setup.layout, proposal, horizon, rivals.blockers) {
     :circle(links) => return :refused(links)
     :no_circle => return :admitted(Frozen.of(rivals.excused), rivals.stripes())
-    :depends_on_growth(other, ticket) => decide_for_another(setup, other, ticket)
-    :depends_on_renewal(other, turn) => decide_renewal(setup, other, turn)
+    :depends_on(earlier) => decide_for_another(setup, earlier)
+    :out_of_date => {}
   }
 
   none
 }
 
-// The grant's scope is its holder's, so this puts what it holds together again.
-fn decide_for_another(setup: Setup, grant_number: Int, ticket: Ticket) {
-  if Locks.look_up(center_id, ticket)?.is_undecided != true { return }
+// A shortcut for the new growth of a small grant that nobody earlier waits for. It can't close a
+// circle, however long the line is, and excuses only the grant's own parts.
+fn admit_without_search(setup: Setup, held: Footprint, proposal: Proposal) -> Verdict? {
+  if proposal.narrowing is not none or held.box_count() > max_boxes_to_ask_about { return none }
 
-  held = Footprint.of_parts(Locks.parts_of(center_id, grant_number), setup.schema.universe)
-  decide(setup, held, grant_number, ticket)
-}
-
-// A shortcut for a small grant that nobody earlier waits for. Its growth can't close a circle,
-// however long the line is, and excuses only the grant's own parts. This returns their numbers.
-fn numbers_if_unwanted(
-  setup: Setup,
-  held: Footprint,
-  grant_number: Int,
-  growth: Ticket,
-) -> Frozen<Set<Int>>? {
-  if held.box_count() > max_boxes_to_ask_about { return none }
-
-  own = Frozen.of(Set.of(Locks.parts_of(center_id, grant_number).map(((number, _)) => number)))
-  cutoff = Cutoff { limit: growth.serial, excused: own }
+  parts = Locks.parts_of(center_id, proposal.grant_number)
+  own = Frozen.of(Set.of(parts.map(((number, _)) => number)))
+  cutoff = Cutoff { limit: proposal.growth.serial, excused: own }
   var search = Search {
     cutoff,
     stripes: setup.layout.stripes_of_footprint(held),
@@ -82,5 +96,5 @@ fn numbers_if_unwanted(
   }
 
   search.run(setup, held)
-  if search.best is none { own } else { none }
+  if search.best is none { :admitted(own, every_stripe) } else { none }
 }
