@@ -7,9 +7,9 @@ import ./core/cutoff { Cutoff }
 import ./core/footprint { Footprint, Lock }
 import ./core/product { Product }
 import ./core/scope { Setup }
-import ./core/shelves { SweptShelves }
+import ./core/shelves { ShelvesSweep }
 import ./core/signature { Probe, stripe_count }
-import ./core/stripe { SweptStripe }
+import ./core/stripe { StripeSweep }
 
 // The stripes come first among the shards. Then there's the center, and last is the reference,
 // which seldom changes, so that threads can read it side by side.
@@ -104,10 +104,10 @@ internal data Entry { footprint: Frozen<Footprint>, cutoff: Cutoff }
 // What's in the way of one of several queries, which is given by its place in their list.
 internal data Listed { asker: Size, obstacle: Obstacle }
 
-// What each shard has listed so far in one sweep.
+// What one sweep remembers of each shard. core/notes.stet says what that is, for a single index.
 internal data Sweep {
-  center: SweptShelves = SweptShelves(),
-  stripes: Map<Int, SweptStripe> = Map(),
+  center: ShelvesSweep = ShelvesSweep {},
+  stripes: Map<Int, StripeSweep> = Map(),
 }
 
 // One request or grant waits for another, and they conflict at the point.

@@ -18,7 +18,7 @@ import ./core/product
 import ./core/record
 import ./core/schema as schemas
 import ./core/scope as scopes { Scope, Setup }
-import ./core/stripe { Stripe, SweptStripe }
+import ./core/stripe { Stripe, StripeSweep }
 import ./messages {
   Admission, Entry, Errand, Finding, Horizon, Inspection, Key, Link, Listed, Narrowing, Numbering,
   Obstacle, Plan, Proposal, Query, Route, SeenGrowth, Standing, StripeId, Sweep, Ticket, Verdict,

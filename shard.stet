@@ -110,7 +110,7 @@ internal fn Shard.search_stripe(self, _id: Int, query: Query) -> Finding { @stri
 internal fn Shard.unnumbered(self, _id: Int) -> Int? { @stripe().unnumbered_serial() }
 
 internal fn Shard.sweep_stripe(self, id: Int, queries: [Query], edit sweep: Sweep) -> List<Listed> {
-  @stripe().sweep(queries, edit sweep.stripes.get_or_insert(id, SweptStripe()))
+  @stripe().sweep(queries, edit sweep.stripes.get_or_insert(id, StripeSweep()))
 }
 
 internal fn Shard.count_comparisons(edit self, _id: Int, count: Int) {

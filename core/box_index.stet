@@ -11,9 +11,9 @@ must only panic explicitly
 import ./box { Side, do_overlap }
 import ./cutoff { Cutoff }
 import ./node { Node, NodeId, first_of, passes, span_of, without }
+import ./notes { ExcusedSlots, IndexSweep }
 import ./placement { Yardstick }
 import ./row { Slot, Span, fanout }
-import ./swept { Swept }
 
 // Names a box for as long as it's in the index. After that, the number is used again.
 pub type EntryId = u32

@@ -65,11 +65,11 @@ fn expect_same_answer(
 fn expect_same_answers_in_a_run(edit rng: Rng, index: BoxIndex, stored: [Stored]) {
   excused = Set.of(List.filled_by([100, 1000, 2000][rng.below(3)], _ => rng.below(300)))
   cutoff = Cutoff { limit: rng.below(400), excused: Frozen.of(excused) }
-  var dismissed = Dismissed()
+  var notes = ExcusedSlots()
   for _ in 0..50 {
     probe = random_box(edit rng)
     matching = stored.filter(each => cutoff.admits(each.stamp) and overlap(each.box, probe))
-    expect match index.any_overlap(probe, cutoff, edit dismissed) {
+    expect match index.any_overlap_in_query(probe, cutoff, edit notes) {
       some(found) => matching.any(each => each.entry == found.entry and each.stamp == found.stamp)
       none => matching.is_empty()
     }
@@ -121,7 +121,7 @@ test "the index finds what a search of every box does" (seed: u32) {
 // Stamps are used again here, as they are when a grant is narrowed.
 test "a sweep misses no box, however the index changes between its calls" (seed: u32) {
   var rng = random.new(seed), index = BoxIndex(universe), stored = List<Stored>()
-  var swept = Swept(), listed = Set<EntryId>()
+  var notes = IndexSweep(), listed = Set<EntryId>()
   for percent_inserts in [100, 50, 5, 90] {
     for _ in 0..30 {
       change_count = [0, 1, 40][rng.below(3)]
@@ -138,15 +138,15 @@ test "a sweep misses no box, however the index changes between its calls" (seed:
 
       excused = Set.of(List.filled_by([0, 500][rng.below(2)], _ => rng.below(300)))
       cutoff = Cutoff { limit: rng.below(400), excused: Frozen.of(excused) }
-      var dismissed = Dismissed()
+      notes.start_query(cutoff)
       for _ in 0..3 {
         probe = if rng.below(10) == 0 { copy universe } else { random_box(edit rng) }
-        listed.extend(index.sweep(probe, cutoff, edit swept, edit dismissed))
+        listed.extend(index.sweep(probe, cutoff, edit notes))
         expect stored.all(each => {
           listed.has(each.entry) or not (cutoff.admits(each.stamp) and overlap(each.box, probe))
         })
 
-        expect index.sweep(probe, cutoff, edit swept, edit dismissed).is_empty()
+        expect index.sweep(probe, cutoff, edit notes).is_empty()
       }
     }
   }

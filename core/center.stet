@@ -18,8 +18,11 @@ import ./cutoff { Cutoff }
 import ./footprint { Footprint, Lock, is_locked, locks_mean_the_same }
 import ./record { Record }
 import ./schema { Schema }
-import ./shelves { DismissedShelves, Part, Shelves, SweptShelves }
+import ./shelves { Part, Shelves, ShelvesSweep, is_clear }
 import ./signature { stripe_count }
+
+// Most searches end within this many boxes, and would lose by taking notes.
+const usual_search_length = 2
 
 // A request that was found in the way, and which of its boxes was at that revision.
 data Blocker { ticket: Ticket, revision: Int, box: Size }
@@ -433,8 +436,8 @@ pub fn Center.search(self, query: Query) -> Obstacle? {
   @describe(query.footprint, query.cutoff, box, blocker)
 }
 
-// Lists each box that's in the way here and hasn't been swept, for the first query that finds it.
-pub fn Center.sweep(self, queries: [Query], edit swept: SweptShelves) -> List<Listed> {
+// Lists each box that's in the way here and is new to the sweep, for the first query that finds it.
+pub fn Center.sweep(self, queries: [Query], edit notes: ShelvesSweep) -> List<Listed> {
   claim every listed in result {
     queries.get(listed.asker) is some(query)
       and @is_right_answer(listed.obstacle, query.footprint, query.cutoff)
@@ -442,22 +445,23 @@ pub fn Center.sweep(self, queries: [Query], edit swept: SweptShelves) -> List<Li
 
   var found = List<Listed>()
   for asker, query in queries {
-    for obstacle in take @sweep_for(query, edit swept) { found.push(Listed { asker, obstacle }) }
+    for obstacle in take @sweep_for(query, edit notes) { found.push(Listed { asker, obstacle }) }
   }
 
   found
 }
 
-fn Center.sweep_for(self, query: Query, edit swept: SweptShelves) -> List<Obstacle> {
+fn Center.sweep_for(self, query: Query, edit notes: ShelvesSweep) -> List<Obstacle> {
   claim every found in result { @is_right_answer(found, query.footprint, query.cutoff) }
 
   Query { footprint, cutoff, .. } = query
   if footprint.field_count() != @shelves.field_count { panic(wrong_schema) }
 
-  var found = List<Obstacle>(), dismissed = DismissedShelves()
+  var found = List<Obstacle>()
+  notes.start_query(cutoff)
   for number in 0..footprint.box_count() {
     (sides, is_write) = (footprint.box(number), footprint.is_write(number))
-    for part in @shelves.sweep(sides, is_write, cutoff, edit swept, edit dismissed) {
+    for part in @shelves.sweep(sides, is_write, cutoff, edit notes) {
       found.push(@describe(footprint, cutoff, number, @blocker_at(part)))
     }
   }
@@ -484,21 +488,24 @@ fn Center.first_conflict(
       and is_blocked_by(@shelves, footprint, cutoff, box, blocker)
   }
 
-  var dismissed = DismissedShelves()
-  for number in start..footprint.box_count() {
-    // This is what a request remembers as cleared.
-    invariant every box in start..number { is_clear(@shelves, footprint, cutoff, box) }
+  var number = start
+  while number < footprint.box_count() {
+    decreases footprint.box_count() - number
 
-    // Each of a growth's boxes may cross each of those that it excuses. Most searches end at the
-    // first or second, and needn't take notes.
-    takes_notes = cutoff.excused is not none and number >= start + 2
+    // This is what a request remembers as cleared.
+    invariant start <= number
+      and every box in start..number { is_clear(@shelves, footprint, cutoff, box) }
+
     (sides, is_write) = (footprint.box(number), footprint.is_write(number))
-    if takes_notes and not @shelves.has_conflict(sides, is_write, cutoff, edit dismissed) {
-      continue
+    if @shelves.newest_conflict(sides, is_write, cutoff) is some(part) {
+      return (number, @blocker_at(part))
     }
 
-    part = @shelves.newest_conflict(sides, is_write, cutoff) else continue
-    return (number, @blocker_at(part))
+    // Each of a growth's boxes may cross each of those that it excuses, so a long search skips on.
+    number += 1
+    if cutoff.excused is not none and number >= start + usual_search_length {
+      number = @shelves.first_blocked_box(footprint, number, cutoff)
+    }
   }
 
   none

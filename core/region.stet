@@ -3,7 +3,7 @@
 must only panic explicitly
 
 import ./box { Coordinate, Side, do_overlap, is_inside }
-import ./box_index { BoxIndex, Dismissed, Match }
+import ./box_index { BoxIndex, Match }
 import ./cutoff { Cutoff }
 
 // Up to this many boxes, trying each is quicker than building an index.
@@ -580,8 +580,7 @@ pub fn PrunedRegion.any_overlap(self, sides: [Side]) -> [Side]? {
   }
 
   index = @index else return @last_overlap(sides)
-  var dismissed = Dismissed()
-  @region.box((try index.any_overlap(sides, Cutoff { limit: @region.count }, edit dismissed)).stamp)
+  @region.box((try index.any_overlap(sides, Cutoff { limit: @region.count })).stamp)
 }
 
 // Takes time for the boxes that are added, and not for those that are there.

@@ -1,10 +1,9 @@
 // Finds whom a new growth has to wait for.
 
-import ../messages { Entry, Listed, Obstacle, Sweep, center_id }
+import ../messages { Entry, Listed, Obstacle, center_id }
 import ../predlocks { Locks }
 import ./difference { Holding }
 import ./footprint { Footprint }
-import ./shelves { SweptShelves }
 import ./signature { Layout }
 import ./sweep
 
@@ -21,9 +20,7 @@ pub data Rivals {
 const max_small_growth = 32
 
 pub fn Rivals.new(layout: Layout, holding: Holding, grant_number: Int, growth: Entry) -> Rivals {
-  var so_far = Sweep { center: SweptShelves(is_for_one_box: growth.footprint.box_count() == 1) }
-  var seen = Set<Int>(), listed = sweep.obstacles(layout, [growth], edit so_far)
-  listed.retain(each => seen.add(each.obstacle.blocker_number))
+  listed = sweep.obstacles_of(layout, growth)
 
   // A narrowing may later move any of the grant's boxes to its first part.
   var rivals = Rivals { blockers: [], excused: Set.of([grant_number]) }

@@ -4,10 +4,10 @@ must only panic explicitly
 
 import ../messages { Seat }
 import ./box { Coordinate, Side, do_overlap, is_inside, shared_point_is_overlap }
-import ./box_index { BoxIndex, Dismissed, EntryId, Match }
+import ./box_index { BoxIndex, EntryId, Match }
 import ./cutoff { Cutoff }
 import ./footprint { Footprint }
-import ./swept { Swept }
+import ./notes { ExcusedSlots, IndexSweep }
 
 // One box of a request.
 pub data Part { seat: Seat, box: Size }
@@ -89,6 +89,21 @@ pub spec fn Shelves.is_in_the_way(
     and 0 <= box < footprint.box_count()
     and (is_write or footprint.writes_box(box))
     and do_overlap(footprint.sides(box), sides)
+}
+
+// No request within the cutoff conflicts with this box of the footprint.
+pub spec fn is_clear(shelves: Shelves, footprint: Footprint, cutoff: Cutoff, box: Int) -> Bool {
+  every seat: Int {
+    every theirs: Int {
+      not shelves.is_in_the_way(
+        seat,
+        theirs,
+        footprint.sides(box),
+        footprint.writes_box(box),
+        cutoff,
+      )
+    }
+  }
 }
 
 pub proof fn Shelves.point_is_in_the_way(
@@ -230,38 +245,31 @@ pub fn Shelves.newest_conflict(self, sides: [Side], is_write: Bool, cutoff: Cuto
   }
 }
 
-pub type DismissedShelves { readers: Dismissed = Dismissed(), writers: Dismissed = Dismissed() }
+// Of the footprint's boxes from start on, returns the first that a request within the cutoff
+// conflicts with, or else their count. It looks at each box that the cutoff excuses only once.
+pub fn Shelves.first_blocked_box(self, footprint: Footprint, start: Size, cutoff: Cutoff) -> Size {
+  proved require footprint.field_count() == @field_count and start <= footprint.box_count()
+  claim start <= result <= footprint.box_count()
+  claim every box in start..result { is_clear(self, footprint, cutoff, box) }
 
-pub fn DismissedShelves.new() -> DismissedShelves { DismissedShelves {} }
+  var in_writers = ExcusedSlots(), in_readers = ExcusedSlots()
+  for number in start..footprint.box_count() {
+    invariant @writers.index.is_rightly_excused(in_writers, cutoff)
+      and @readers.index.is_rightly_excused(in_readers, cutoff)
+    invariant every box in start..number { is_clear(self, footprint, cutoff, box) }
 
-pub spec fn Shelves.is_rightly_dismissed(
-  self,
-  dismissed: DismissedShelves,
-  cutoff: Cutoff,
-) -> Bool {
-  @readers.index.is_rightly_dismissed(dismissed.readers, cutoff)
-    and @writers.index.is_rightly_dismissed(dismissed.writers, cutoff)
-}
+    sides = footprint.box(number)
+    if @writers.index.any_overlap_in_query(sides, cutoff, edit in_writers) is not none {
+      return number
+    }
 
-// Returns true if a request within the cutoff conflicts with the box.
-pub fn Shelves.has_conflict(
-  self,
-  sides: [Side],
-  is_write: Bool,
-  cutoff: Cutoff,
-  edit dismissed: DismissedShelves,
-) -> Bool {
-  require sides.size == @field_count
-  proved require @is_rightly_dismissed(dismissed, cutoff)
-  claim @is_rightly_dismissed(dismissed, cutoff)
-  claim every seat: Int {
-    every box: Int {
-      if @is_in_the_way(seat, box, sides, is_write, cutoff) { result }
+    if footprint.is_write(number)
+        and @readers.index.any_overlap_in_query(sides, cutoff, edit in_readers) is not none {
+      return number
     }
   }
 
-  @writers.index.any_overlap(sides, cutoff, edit dismissed.writers) is not none
-    or (is_write and @readers.index.any_overlap(sides, cutoff, edit dismissed.readers) is not none)
+  footprint.box_count()
 }
 
 // Lists every part that conflicts with the box.
@@ -288,31 +296,37 @@ pub fn Shelves.conflicts(self, sides: [Side], is_write: Bool) -> List<Part> {
   written + found.map(each => @readers.part_of_entry[each.entry])
 }
 
-pub type SweptShelves { readers: Swept, writers: Swept }
+// What a sweep remembers of both shelves.
+pub data ShelvesSweep { readers: IndexSweep = IndexSweep(), writers: IndexSweep = IndexSweep() }
 
-pub fn SweptShelves.new(is_for_one_box: Bool = false) -> SweptShelves {
-  SweptShelves { readers: Swept(is_for_one_box), writers: Swept(is_for_one_box) }
+pub fn ShelvesSweep.for_one_box() -> ShelvesSweep {
+  ShelvesSweep { readers: IndexSweep.for_one_box(), writers: IndexSweep.for_one_box() }
 }
 
-// Lists the parts of requests within the cutoff that conflict with the box, and haven't been swept.
+pub inline fn ShelvesSweep.start_query(edit self, cutoff: Cutoff) {
+  @readers.start_query(cutoff)
+  @writers.start_query(cutoff)
+}
+
+// Lists the parts of requests within the query's cutoff that conflict with the box, apart from
+// those that the sweep has listed.
 pub fn Shelves.sweep(
   self,
   sides: [Side],
   is_write: Bool,
   cutoff: Cutoff,
-  edit swept: SweptShelves,
-  edit dismissed: DismissedShelves,
+  edit notes: ShelvesSweep,
 ) -> List<Part> {
   require sides.size == @field_count
   claim every part in result { @is_in_the_way(part.seat, part.box, sides, is_write, cutoff) }
 
   var parts = List<Part>()
-  for entry in @writers.index.sweep(sides, cutoff, edit swept.writers, edit dismissed.writers) {
+  for entry in @writers.index.sweep(sides, cutoff, edit notes.writers) {
     parts.push(@writers.part_of_entry[entry])
   }
 
   if not is_write { return parts }
-  for entry in @readers.index.sweep(sides, cutoff, edit swept.readers, edit dismissed.readers) {
+  for entry in @readers.index.sweep(sides, cutoff, edit notes.readers) {
     parts.push(@readers.part_of_entry[entry])
   }
 

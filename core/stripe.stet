@@ -24,7 +24,7 @@ import ./footprint { Footprint }
 import ./product { Product, is_within }
 import ./schema { Schema }
 import ./scope { Setup }
-import ./shelves { DismissedShelves, Shelves, SweptShelves }
+import ./shelves { Shelves, ShelvesSweep }
 import ./signature { Probe, Signature, conflict_is_found, lane_count }
 
 // Past these, a search of the center's R-trees is quicker than a scan.
@@ -493,20 +493,21 @@ pub inline fn Stripe.unnumbered_serial(self) -> Int? {
   if @unnumbered is not none { @last_serial } else { none }
 }
 
-// What a sweep has done here. Whoever is seated after it began is too late to be wanted.
-pub type SweptStripe {
+// What a sweep remembers of a stripe. Whoever is seated after it began is too late to be wanted.
+pub type StripeSweep {
+  // This has a bit for each seat whose request has been listed.
   listed: [u64; max_seats / 64] = [0; max_seats / 64],
   comparison_count: Int = 0,
   // It makes shelves of its own once it has done enough comparisons, and then sweeps those.
   shelves: Box<Shelves>? = none,
-  on_shelves: SweptShelves = SweptShelves(),
+  on_shelves: ShelvesSweep = ShelvesSweep {},
 }
 
-pub fn SweptStripe.new() -> SweptStripe { SweptStripe {} }
+pub fn StripeSweep.new() -> StripeSweep { StripeSweep {} }
 
-// Lists each request that's in the way of a probed box and hasn't been swept, for the first query
+// Lists each request that's in the way of a probed box and is new to the sweep, for the first query
 // that finds it.
-pub fn Stripe.sweep(self, queries: [Query], edit swept: SweptStripe) -> List<Listed> {
+pub fn Stripe.sweep(self, queries: [Query], edit notes: StripeSweep) -> List<Listed> {
   claim every listed in result {
     queries.get(listed.asker) is some(query)
       and @is_right_obstacle(listed.obstacle, query.footprint, query.cutoff)
@@ -514,43 +515,43 @@ pub fn Stripe.sweep(self, queries: [Query], edit swept: SweptStripe) -> List<Lis
 
   var found = List<Listed>()
   for asker, query in queries {
-    for obstacle in take @sweep_for(query, edit swept) { found.push(Listed { asker, obstacle }) }
+    for obstacle in take @sweep_for(query, edit notes) { found.push(Listed { asker, obstacle }) }
   }
 
   found
 }
 
-fn Stripe.sweep_for(self, query: Query, edit swept: SweptStripe) -> List<Obstacle> {
+fn Stripe.sweep_for(self, query: Query, edit notes: StripeSweep) -> List<Obstacle> {
   claim every found in result { @is_right_obstacle(found, query.footprint, query.cutoff) }
 
   Query { footprint, cutoff, probes } = query
   if footprint.field_count() != @setup.layout.field_count { panic(wrong_schema) }
 
-  var found = List<Obstacle>(), dismissed = DismissedShelves()
+  var found = List<Obstacle>()
+  notes.on_shelves.start_query(cutoff)
   for probe in probes {
     if ((probe.stripes >> @id) & 1) == 0 { continue }
     if probe.box >= footprint.box_count() { panic("a query's probes are made from its footprint") }
     (sides, is_write) = (footprint.box(probe.box), footprint.is_write(probe.box))
-    if swept.shelves is none and swept.comparison_count >= max_comparisons {
-      swept.shelves = Box.of(@new_shelves())
+    if notes.shelves is none and notes.comparison_count >= max_comparisons {
+      notes.shelves = Box.of(@new_shelves())
     }
 
-    seats = if swept.shelves is some(shelves) {
+    seats = if notes.shelves is some(shelves) {
       if shelves.field_count != sides.size { panic(wrong_schema) }
-      shelves.sweep(sides, is_write, cutoff, edit swept.on_shelves, edit dismissed)
-        .map(part => part.seat)
+      shelves.sweep(sides, is_write, cutoff, edit notes.on_shelves).map(part => part.seat)
     } else {
-      @unlisted_candidates(probe.signature, swept.listed)
+      @unlisted_candidates(probe.signature, notes.listed)
     }
 
-    swept.comparison_count = swept.comparison_count.saturating_add(seats.size)
+    notes.comparison_count = notes.comparison_count.saturating_add(seats.size)
     for seat in seats {
       request = @requests.get(seat) else panic("a stripe never has fewer seats than it had")
       product = request.product else continue
       if not ((is_write or product.is_write) and cutoff.admits(request.number)) { continue }
 
       found.push(@describe(probe.box, seat, product.shared_point(sides) else continue))
-      set_taken(edit swept.listed, seat, true)
+      set_taken(edit notes.listed, seat, true)
     }
   }
 

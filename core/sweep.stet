@@ -7,6 +7,7 @@
 import ../messages { Entry, Listed, Query, Sweep, center_id }
 import ../predlocks { Locks }
 import ./arbiter { number_for_another }
+import ./shelves { ShelvesSweep }
 import ./signature { Layout }
 
 // Every request that conflicts with an asker and is within its cutoff is listed for some asker of
@@ -36,4 +37,13 @@ pub fn obstacles(layout: Layout, askers: [Entry], edit sweep: Sweep) -> List<Lis
 
   // The center is asked last, since a grant may move there from its stripe.
   Locks.sweep_center(center_id, queries, edit sweep) + in_stripes
+}
+
+// A whole sweep for one asker, which lists each request only once.
+pub fn obstacles_of(layout: Layout, asker: Entry) -> List<Listed> {
+  is_one_box = asker.footprint.box_count() == 1
+  var sweep = if is_one_box { Sweep { center: ShelvesSweep.for_one_box() } } else { Sweep {} }
+  var seen = Set<Int>(), listed = obstacles(layout, [asker], edit sweep)
+  listed.retain(each => seen.add(each.obstacle.blocker_number))
+  listed
 }

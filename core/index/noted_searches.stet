@@ -1,49 +1,44 @@
-// The searches that take notes, so that a run of them needn't look at the same boxes again.
+// The searches that can skip what they've seen for an earlier box. notes.stet says what they keep.
 
 part of box_index
 
-// What searches with one cutoff have found to be outside it. A node has a bit for each slot that
-// has nothing else under it. It means nothing once the index has changed.
-pub type Dismissed { slots: Map<NodeId, u16> = Map() }
-
-pub fn Dismissed.new() -> Dismissed { Dismissed {} }
-
-fn Dismissed.slots_of(self, id: NodeId) -> u16 { @slots.get(id) else 0 }
-
-fn Dismissed.add(edit self, id: NodeId, slots: u16) {
-  claim every other: NodeId {
-    @slots_of(other) == (old self).slots_of(other) | if other == id { slots } else { 0 }
-  }
-
-  if slots != 0 { @slots[id] = @slots_of(id) | slots }
-}
-
-pub spec fn BoxIndex.is_rightly_dismissed(self, dismissed: Dismissed, cutoff: Cutoff) -> Bool {
+pub spec fn BoxIndex.is_rightly_excused(self, excused: ExcusedSlots, cutoff: Cutoff) -> Bool {
   every id: NodeId {
     every slot in 0..fanout {
-      if has_bit(dismissed.slots_of(id), slot) { @is_outside(id, slot, cutoff) }
+      if has_bit(excused.of(id), slot) { @is_outside(id, slot, cutoff) }
     }
   }
 }
 
 // Finds any box within the cutoff that overlaps this one, which can be far quicker than finding the
-// newest. Of the boxes that the cutoff excuses, a run of calls looks at each only once.
-pub fn BoxIndex.any_overlap(
+// newest.
+pub fn BoxIndex.any_overlap(self, box: [Side], cutoff: Cutoff) -> Match? {
+  require box.size == @field_count
+  claim @is_some_overlap(result, box, cutoff)
+
+  var excused = ExcusedSlots()
+  @any_overlap_in_query(box, cutoff, edit excused)
+}
+
+// Does that for one of a query's boxes. The whole query looks at each excused box only once.
+pub fn BoxIndex.any_overlap_in_query(
   self,
   box: [Side],
   cutoff: Cutoff,
-  edit dismissed: Dismissed,
+  edit excused: ExcusedSlots,
 ) -> Match? {
   require box.size == @field_count
-  proved require @is_rightly_dismissed(dismissed, cutoff)
-  claim @is_rightly_dismissed(dismissed, cutoff)
-  claim if result is some(found) { @item(found.entry)?.stamp == found.stamp }
-  claim every entry: Int {
-    if @is_match(entry, box, cutoff) { result is not none }
-  }
+  proved require @is_rightly_excused(excused, cutoff)
+  claim @is_rightly_excused(excused, cutoff) and @is_some_overlap(result, box, cutoff)
 
   proof @root_leads_to_all()
-  if @look_under(@root, box, cutoff, edit dismissed) is :overlap(found) { found } else { none }
+  if @look_under(@root, box, cutoff, edit excused) is :overlap(found) { found } else { none }
+}
+
+// The answer has its entry's stamp, and is none only if nothing matches.
+pub spec fn BoxIndex.is_some_overlap(self, answer: Match?, box: [Side], cutoff: Cutoff) -> Bool {
+  found = answer else return every entry: Int { not @is_match(entry, box, cutoff) }
+  @item(found.entry)?.stamp == found.stamp
 }
 
 type Sighting = overlap(Match) | no_overlap | nothing_within_cutoff
@@ -54,11 +49,11 @@ fn BoxIndex.look_under(
   id: NodeId,
   box: [Side],
   cutoff: Cutoff,
-  edit dismissed: Dismissed,
+  edit excused: ExcusedSlots,
 ) -> Sighting {
   proved require id < @nodes.size and box.size == @field_count
-  proved require @is_rightly_dismissed(dismissed, cutoff)
-  claim @is_rightly_dismissed(dismissed, cutoff)
+  proved require @is_rightly_excused(excused, cutoff)
+  claim @is_rightly_excused(excused, cutoff)
   claim every slot in 0..fanout {
     match result {
       :overlap(found) => @item(found.entry)?.stamp == found.stamp
@@ -71,7 +66,7 @@ fn BoxIndex.look_under(
   decreases @nodes[id].level
 
   node = @nodes[id]
-  open = node.slots_before(cutoff.limit) & node.used_slots() & ~dismissed.slots_of(id)
+  open = node.slots_before(cutoff.limit) & node.used_slots() & ~excused.of(id)
   var candidates = node.overlapping(open, box, @bounds), outside: u16 = 0
   prove every slot in 0..fanout {
     (has_bit(open, slot) or @is_outside(id, slot, cutoff))
@@ -108,7 +103,7 @@ fn BoxIndex.look_under(
       found = Match { entry: node.children[slot], stamp: node.newest[slot] }
       if cutoff.admits(found.stamp) { :overlap(found) } else { :nothing_within_cutoff }
     } else {
-      @look_under(node.children[slot], box, cutoff, edit dismissed)
+      @look_under(node.children[slot], box, cutoff, edit excused)
     }
 
     if sighting is :overlap(_) { return sighting }
@@ -116,24 +111,18 @@ fn BoxIndex.look_under(
     candidates = without(candidates, slot)
   }
 
-  dismissed.add(id, outside)
+  excused.add(id, outside)
   if outside == open { :nothing_within_cutoff } else { :no_overlap }
 }
 
 // Lists the boxes that overlap this one and are stamped within the cutoff, apart from those that
-// have been swept. One may be listed again if the index has changed nearby.
-pub fn BoxIndex.sweep(
-  self,
-  box: [Side],
-  cutoff: Cutoff,
-  edit swept: Swept,
-  edit dismissed: Dismissed,
-) -> List<EntryId> {
+// the sweep has listed. One may be listed again if the index has changed nearby.
+pub fn BoxIndex.sweep(self, box: [Side], cutoff: Cutoff, edit notes: IndexSweep) -> List<EntryId> {
   require box.size == @field_count
   claim every entry in result { @is_match(entry, box, cutoff) }
 
   var found = List<EntryId>()
-  _ = @sweep_under(@root, box, cutoff, edit swept, edit dismissed, edit found)
+  _ = @sweep_under(@root, box, cutoff, edit notes, edit found)
   found
 }
 
@@ -144,8 +133,7 @@ simd fn BoxIndex.sweep_under(
   id: NodeId,
   box: [Side],
   cutoff: Cutoff,
-  edit swept: Swept,
-  edit dismissed: Dismissed,
+  edit notes: IndexSweep,
   edit found: List<EntryId>,
 ) -> Bool {
   proved require id < @nodes.size and box.size == @field_count
@@ -155,9 +143,8 @@ simd fn BoxIndex.sweep_under(
   decreases @nodes[id].level
 
   node = @nodes[id]
-  (early, near) = swept.slots_left(id, node, cutoff.limit, box, @bounds)
-  var open = early & node.used_slots()
-  if cutoff.excused is not none { open &= ~dismissed.slots_of(id) }
+  (left, near) = notes.slots_left(id, node, cutoff, box, @bounds)
+  open = left & node.used_slots()
   var candidates = node.overlapping(open & near, box, @bounds)
   var listed: u16 = 0, outside: u16 = 0
   while candidates != 0 {
@@ -169,13 +156,8 @@ simd fn BoxIndex.sweep_under(
     child = node.children[slot]
     if not node.is_leaf() {
       count_before = found.size
-      if @sweep_under(child, box, cutoff, edit swept, edit dismissed, edit found) {
-        outside |= u16(1) << slot
-      }
-
-      if found.size > count_before or swept.has_lost_a_copy {
-        swept.refit(id, node, slot, @nodes[child])
-      }
+      if @sweep_under(child, box, cutoff, edit notes, edit found) { outside |= u16(1) << slot }
+      notes.leave_child(id, node, slot, @nodes[child], has_listed: found.size > count_before)
     } else if cutoff.admits(node.newest[slot]) {
       proof @candidate_overlaps(id, slot, box)
       found.push(child)
@@ -187,7 +169,6 @@ simd fn BoxIndex.sweep_under(
     candidates = without(candidates, slot)
   }
 
-  swept.take_out(id, node, listed)
-  if cutoff.excused is not none { dismissed.add(id, outside) }
+  notes.leave_node(id, node, listed, outside)
   (listed | outside) == open
 }

@@ -10,21 +10,6 @@ spec fn Center.is_shelved_right(self, seat: Int) -> Bool {
     and footprint.box_count() == @requests[seat].box_count
 }
 
-// No request within the cutoff conflicts with this box of the footprint.
-spec fn is_clear(shelves: Shelves, footprint: Footprint, cutoff: Cutoff, box: Int) -> Bool {
-  every seat: Int {
-    every theirs: Int {
-      not shelves.is_in_the_way(
-        seat,
-        theirs,
-        footprint.sides(box),
-        footprint.writes_box(box),
-        cutoff,
-      )
-    }
-  }
-}
-
 // Two boxes overlap, and at least one of them is written.
 spec fn do_clash(footprint: Footprint, box: Int, sides: [Side], is_write: Bool) -> Bool {
   (is_write or footprint.writes_box(box)) and do_overlap(footprint.sides(box), sides)
