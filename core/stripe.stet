@@ -33,6 +33,9 @@ const max_candidates = 32
 
 const seats_per_block = 16
 
+// A scan of a block has a bit for each lane. Its answer for a seat is in that of the first lane.
+const first_lanes: u64 = 0x1111_1111_1111_1111
+
 // A free seat's signature, which no probe finds.
 const blank = Signature { lanes: [0; lane_count] }
 
@@ -302,17 +305,21 @@ inline fn Stripe.next_candidate(self, probe: Signature, from: Size, end: Size) -
     invariant every seat in from..block * seats_per_block { not @is_candidate(seat, probe) }
 
     first = block * seats_per_block
-    matched = matching(@lanes[first * lane_count..][..64], probe)
-    prove every place in 0..seats_per_block {
-      has_bit(matched, place * lane_count) == @is_candidate(first + place, probe)
-    }
-
-    place = first_place(matched, max(from - first, 0)) else continue
-
+    place = first_place(@scan_block(first, probe), max(from - first, 0)) else continue
     return u32(first + place)
   }
 
   none
+}
+
+// Tries the probe on the block that begins at this seat. Read the answer with first_place.
+inline fn Stripe.scan_block(self, first: Size, probe: Signature) -> u64 {
+  proved require first + seats_per_block <= @requests.size
+  claim every place in 0..seats_per_block {
+    has_bit(result, place * lane_count) == @is_candidate(first + place, probe)
+  }
+
+  matching(@lanes[first * lane_count..][..64], probe)
 }
 
 // Sets every fourth bit, for each of a block's seats that the probe finds.
@@ -356,6 +363,7 @@ inline fn none_of_four(bits: u64) -> u64 {
   ~(pairs | (pairs >> 2))
 }
 
+// Of the places in a block from the given one on, returns the first that a scan found.
 inline fn first_place(matched: u64, from: Int) -> Int? {
   require 0 <= from < seats_per_block
   claim if result is some(place) {
@@ -366,7 +374,7 @@ inline fn first_place(matched: u64, from: Int) -> Int? {
     if from <= place < (result else seats_per_block) { not has_bit(matched, place * lane_count) }
   }
 
-  left = matched & (u64(0x1111_1111_1111_1111) <<% (from * lane_count))
+  left = matched & (first_lanes <<% (from * lane_count))
   if left == 0 { none } else { left.trailing_zeros() / lane_count }
 }
 
@@ -558,6 +566,7 @@ fn Stripe.sweep_for(self, query: Query, edit notes: StripeSweep) -> List<Obstacl
   found
 }
 
+// A long sweep soon lists whole blocks, and this doesn't scan those.
 inline fn Stripe.unlisted_candidates(
   self,
   probe: Signature,
@@ -569,12 +578,13 @@ inline fn Stripe.unlisted_candidates(
     left = u16.wrap((@taken[first / 64] & ~listed[first / 64]) >> (first % 64))
     if left == 0 { continue }
 
-    matched = matching(@lanes[first * lane_count..][..64], probe) & u64(0x1111_1111_1111_1111)
-    if matched == 0 { continue }
-    for place in 0..seats_per_block {
-      if ((left >> place) & 1) == 1 and ((matched >> (place * lane_count)) & 1) == 1 {
-        seats.push(u32(first + place))
-      }
+    matched = @scan_block(first, probe)
+    var from = 0
+    while from < seats_per_block and first_place(matched, from) is some(place) {
+      decreases seats_per_block - from
+
+      if ((left >> place) & 1) == 1 { seats.push(u32(first + place)) }
+      from = place + 1
     }
   }
 
