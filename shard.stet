@@ -188,8 +188,12 @@ internal fn Shard.waiting_growth(self, _id: Int, grant_number: Int) -> Ticket? {
   @center().waiting_growth(grant_number)
 }
 
-internal fn Shard.parts_of(self, _id: Int, grant_number: Int) -> List<(Int, Frozen<Footprint>)> {
-  @center().parts_of(grant_number)
+internal fn Shard.part_numbers(self, _id: Int, grant_number: Int) -> Set<Int> {
+  @center().part_numbers(grant_number)
+}
+
+internal fn Shard.part_footprints(self, _id: Int, grant_number: Int) -> List<Frozen<Footprint>> {
+  @center().part_footprints(grant_number)
 }
 
 internal fn Shard.keep_growth(edit self, _id: Int, grant_number: Int) {

@@ -245,8 +245,7 @@ fn Holding.new_shared_point(
   none
 }
 
-// Tries a point that the next piece shares with the other region. If that's held, it cuts the box
-// that holds it out of the whole piece.
+// Tries a point that the next piece shares with the other region.
 fn Holding.take_step(
   self,
   edit walk: Walk,
@@ -276,9 +275,34 @@ fn Holding.take_step(
   // boxes begins there, and then that one has no spare bits.
   piece = try @next_piece(edit walk.pieces, is_write)
   point = box.shared_point(piece, try other.any_overlap(piece)) else panic("the two overlap")
-  hole = @held.last_overlap(point.map(value => value.side()), is_write) else return point
-  walk.pieces.add_all(Region.difference(piece, hole))
-  none
+  if @try_point(point, piece, edit walk.pieces, is_write) { point } else { none }
+}
+
+// Returns true if the grant doesn't hold the point. Otherwise it cuts the box that holds the point
+// out of the whole piece, and puts the rest among the pieces that are left to try.
+fn Holding.try_point(
+  self,
+  point: [Coordinate],
+  piece: [Side],
+  edit pieces: Region,
+  is_write: Bool,
+) -> Bool {
+  proved require pieces.field_count == @schema.universe.size
+    and piece.size == pieces.field_count
+    and point.size == piece.size
+  claim pieces.field_count == old pieces.field_count
+  claim if result {
+    not @held.has(point, is_write) and identical(pieces, old pieces)
+  }
+
+  claim every other: [Coordinate] {
+    was_left = (old pieces).has(other) or is_inside(other, piece)
+    if pieces.has(other) { was_left } else { result or not (was_left and @is_new(other, is_write)) }
+  }
+
+  hole = @held.last_overlap(point.map(value => value.side()), is_write) else return true
+  pieces.add_all(Region.difference(piece, hole))
+  false
 }
 
 // Takes out the last piece, and returns its records, unless it's plain that none of them is new.
@@ -300,8 +324,7 @@ fn Holding.next_piece(self, edit pieces: Region, is_write: Bool) -> List<Side>? 
   if @held.has_container(try real, is_write) { none } else { real }
 }
 
-// Tries a point of each piece. If that's held, it cuts out the box that holds it, and tries the
-// rest.
+// Tries a point of each piece, until one is new or no piece is left.
 fn Holding.new_point(self, take pieces: Region, is_write: Bool) -> List<Coordinate>? {
   proved require pieces.field_count == @schema.universe.size
   claim if result is some(point) { (old pieces).has(point) and not @held.has(point, is_write) }
@@ -320,9 +343,7 @@ fn Holding.new_point(self, take pieces: Region, is_write: Bool) -> List<Coordina
 
     piece = @next_piece(edit pieces, is_write) else continue
     point = piece.map(side => side.sample())
-    spot = point.map(value => value.side())
-    hole = @held.last_overlap(spot, is_write) else return point
-    pieces.add_all(Region.difference(piece, hole))
+    if @try_point(point, piece, edit pieces, is_write) { return point }
   }
 
   none

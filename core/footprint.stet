@@ -229,12 +229,12 @@ pub fn Footprint.add_all(edit self, other: Footprint, universe: [Side]) {
   }
 }
 
-// All the records of these numbered requests.
-pub fn Footprint.of_parts(parts: [(Int, Frozen<Footprint>)], universe: [Side]) -> Footprint {
-  require universe.size > 0 and every (_, part) in parts { part.field_count() == universe.size }
+// All the records that any of these has.
+pub fn Footprint.union(parts: [Frozen<Footprint>], universe: [Side]) -> Footprint {
+  require universe.size > 0 and every part in parts { part.field_count() == universe.size }
 
   var all = Footprint.empty(universe.size)
-  for (_, part) in parts { all.add_all(part, universe) }
+  for part in parts { all.add_all(part, universe) }
   all
 }
 
@@ -300,4 +300,11 @@ pub fn Footprint.conflict_with(self, other: Footprint) -> List<Coordinate>? {
   }
 
   none
+}
+
+// The old form of union. Footprint is public, so this stays for any program that calls it.
+pub fn Footprint.of_parts(parts: [(Int, Frozen<Footprint>)], universe: [Side]) -> Footprint {
+  require universe.size > 0 and every (_, part) in parts { part.field_count() == universe.size }
+
+  Footprint.union(parts.map(((_, part)) => part), universe)
 }

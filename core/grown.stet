@@ -61,14 +61,20 @@ pub fn Center.asked_for(self, grant_number: Int) -> (Ticket, Frozen<Footprint>)?
   if @has(ticket) { (ticket, asked) } else { none }
 }
 
-// The place in line and the boxes of each part that a grant holds. It has none once it's released.
-pub fn Center.parts_of(self, grant_number: Int) -> List<(Int, Frozen<Footprint>)> {
+// The place in line of each part that a grant holds. It has none once it's released.
+pub fn Center.part_numbers(self, grant_number: Int) -> Set<Int> {
+  grown = @grown.get(grant_number) else return Set()
+  var numbers = Set.of([grant_number])
+  for ticket in grown.kept { numbers.add(ticket.serial) }
+  numbers
+}
+
+// The boxes of each of those parts.
+pub fn Center.part_footprints(self, grant_number: Int) -> List<Frozen<Footprint>> {
   grown = @grown.get(grant_number) else return []
-  var parts: List<(Int, Frozen<Footprint>)> = [(grant_number, grown.first)]
+  var parts: List<Frozen<Footprint>> = [grown.first]
   for ticket in grown.kept {
-    if @has(ticket) {
-      parts.push((ticket.serial, @shelves.shared_footprint(ticket.seat)))
-    }
+    if @has(ticket) { parts.push(@shelves.shared_footprint(ticket.seat)) }
   }
 
   parts

@@ -50,8 +50,8 @@ fn decide(setup: Setup, held: Footprint, proposal: Proposal) {
 fn decide_for_another(setup: Setup, proposal: Proposal) {
   if proposal.narrowing is some(narrowing) { return decide(setup, narrowing.named, proposal) }
 
-  parts = Locks.parts_of(center_id, proposal.grant_number)
-  decide(setup, Footprint.of_parts(parts, setup.schema.universe), proposal)
+  parts = Locks.part_footprints(center_id, proposal.grant_number)
+  decide(setup, Footprint.union(parts, setup.schema.universe), proposal)
 }
 
 // Does nothing unless the blocker is a new growth that may yet be refused.
@@ -69,7 +69,7 @@ fn decide_blocker(setup: Setup, obstacle: Obstacle) {
 fn judge(setup: Setup, held: Footprint, proposal: Proposal) -> Verdict? {
   horizon = Horizon { turn: proposal.turn, revision: Locks.last_revision(center_id) }
   holding = Holding { schema: setup.schema, held }
-  rivals = Rivals(setup.layout, holding, proposal.grant_number, proposal.entry())
+  rivals = Rivals(setup.layout, holding, proposal)
   match circle.find(setup.layout, proposal, horizon, rivals.blockers) {
     :circle(links) => return :refused(links)
     :no_circle => return :admitted(Frozen.of(rivals.excused), rivals.stripes())
@@ -85,8 +85,7 @@ fn judge(setup: Setup, held: Footprint, proposal: Proposal) -> Verdict? {
 fn admit_without_search(setup: Setup, held: Footprint, proposal: Proposal) -> Verdict? {
   if proposal.narrowing is not none or held.box_count() > max_boxes_to_ask_about { return none }
 
-  parts = Locks.parts_of(center_id, proposal.grant_number)
-  own = Frozen.of(Set.of(parts.map(((number, _)) => number)))
+  own = Frozen.of(Locks.part_numbers(center_id, proposal.grant_number))
   cutoff = Cutoff { limit: proposal.growth.serial, excused: own }
   var search = Search {
     cutoff,
