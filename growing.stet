@@ -31,7 +31,7 @@ pub fn Grant.request_growth(edit self, locks: [Lock]) -> GrowthAnswer
     @place.scope.is_same_as(old @place.scope)
   }
 
-  if @growths is none { @growths = @place.start_growing() }
+  @prepare_to_change()
   (place, obstacle) = @place.grow(locks) else return :granted
   :waiting(Growth { conflict: explain(place, obstacle), place, locks: copy locks })
 }

@@ -14,6 +14,6 @@ pub fn Grant.narrow(edit self, locks: [Lock]) fails Mismatch | Denial | Deadlock
 
   claim @number() == (old self).number()
 
-  if @growths is none { @growths = @place.start_growing() }
+  @prepare_to_change()
   @place.narrow(locks)
 }

@@ -10,7 +10,7 @@ pub module
 part growing, narrowing, shard
 
 import tasks
-import ./core/arbiter { Growths, Place }
+import ./core/arbiter { Tracking, Place }
 import ./core/center { Center }
 import ./core/condition
 import ./core/footprint
@@ -68,8 +68,8 @@ pub fn LockTable.new(take schema: Schema) -> List<Shard> uses tasks {
 pub type Answer = granted(Grant) | waiting(Wait)
 
 // Holds all of a request's locks, and any that it grows by, until it's narrowed, dropped or
-// released. The growths are dropped first, so that none is left waiting for a grant that has gone.
-pub unique type Grant { growths: Growths? = none, place: Place }
+// released. Its tracking is dropped first, so that no growth outlasts the grant.
+pub unique type Grant { tracking: Tracking? = none, place: Place }
 
 // Keeps a request's place in line, until it's dropped. The conflict is the one that was in its way
 // when this was returned.
@@ -187,6 +187,13 @@ pub fn Grant.check_update(self, before: Record, after: Record) fails Denial | Mi
 
 // Frees the locks now, and not at the end of the block.
 pub fn Grant.release(take self) uses Locks { _ = take self }
+
+// Call this before a growth or a narrowing. Most grants have neither, and are never tracked.
+fn Grant.prepare_to_change(edit self) {
+  claim @place.scope.is_same_as(old @place.scope) and @number() == (old self).number()
+
+  if @tracking is none { @tracking = @place.start_tracking() }
+}
 
 fn answer(take place: Place, in_the_way: Obstacle?) -> Answer {
   obstacle = in_the_way else return :granted(Grant { place })

@@ -176,8 +176,8 @@ internal fn Shard.advance(
   @center().advance(ticket, revision, stripes, cleared)
 }
 
-internal fn Shard.start_growing(edit self, _id: Int, grant_number: Int, first: Frozen<Footprint>) {
-  @center().start_growing(grant_number, first)
+internal fn Shard.start_tracking(edit self, _id: Int, grant_number: Int, first: Frozen<Footprint>) {
+  @center().start_tracking(grant_number, first)
 }
 
 internal fn Shard.asked_for(self, _id: Int, grant_number: Int) -> (Ticket, Frozen<Footprint>)? {
@@ -253,14 +253,14 @@ internal fn Shard.take_refusal(edit self, _id: Int, grant_number: Int) -> List<L
 }
 
 // Returns false if the id is another table's.
-internal fn Shard.release_growths(
+internal fn Shard.stop_tracking(
   edit self,
   _id: Int,
   table_id: tasks.Notify,
   grant_number: Int,
 ) -> Bool uses tasks {
   if table_id != @table_id { return false }
-  @center().release_growths(grant_number)
+  @center().stop_tracking(grant_number)
   true
 }
 

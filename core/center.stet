@@ -3,7 +3,7 @@
 //
 // A waiter remembers one blocker, and searches again only once that has left or changed.
 
-part grown, proposals, refiling, proofs/center
+part proposals, refiling, tracking, proofs/center
 
 // A panic while a shard is being changed would end the process.
 must only panic explicitly
@@ -61,7 +61,7 @@ pub type Center {
   shelves: Shelves,
   requests: List<Request> = [],
   free_seats: List<Seat> = [],
-  grown: Map<Int, Grown> = Map(),
+  tracked: Map<Int, TrackedGrant> = Map(),
 }
   claim every seat: Int { @is_shelved_right(seat) }
   claim every seat in 0..@requests.size { @knows_its_way(seat) }

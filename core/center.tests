@@ -205,7 +205,7 @@ fn Center.grow(edit self, grant: Ticket, lock: Lock) -> Ticket {
 
 fn Center.start_reader(edit self, first: Int, last: Int) -> Ticket {
   grant = @read_days(first, last)
-  @start_growing(grant.serial, Frozen.of(Footprint(calendar(), [
+  @start_tracking(grant.serial, Frozen.of(Footprint(calendar(), [
     :reading(:between("day", first, last)),
   ])))
   grant
@@ -270,9 +270,9 @@ test "a growth goes by its grant's number, and leaves with the grant's other gro
     and first.grant_number == 1
   expect center.obstacle(behind[1])?.grant_number == 1
 
-  center.release_growths(grant.serial)
+  center.stop_tracking(grant.serial)
   expect behind.all(reader => center.is_granted(reader))
-  expect center.has(stranger) and center.has(grant) and center.grown.is_empty()
+  expect center.has(stranger) and center.has(grant) and center.tracked.is_empty()
 }
 
 test "a grant that waits for more of a record is said to hold it, if what it has is in the way" {
@@ -304,7 +304,7 @@ fn writing_days(first: Int, last: Int) -> Frozen<Footprint> {
 test "a waiter forgets a blocker that has been narrowed, even if that stays in its way" {
   var center = Center(calendar())
   grant = center.write_days(1, 9)
-  center.start_growing(grant.serial, writing_days(1, 9))
+  center.start_tracking(grant.serial, writing_days(1, 9))
   (freed, still) = (center.read_days(1, 1), center.read_days(1, 9))
   seen = try center.obstacle(still)
 
@@ -329,7 +329,7 @@ test "a narrowing merges a grant's growths into its first part" {
 test "a request that was clear in the center looks again when a grant is moved there" {
   var center = Center(calendar())
   number = (try center.issue_number(5, 1)).number
-  center.start_growing(number, writing_days(1, 9))
+  center.start_tracking(number, writing_days(1, 9))
   (reader, unrelated) = (center.read_days(9, 10), center.read_days(10, 10))
   expect center.obstacle(reader) is none
 
@@ -343,7 +343,7 @@ test "everyone looks again when a grant moved to the center crosses too many box
   var center = Center(calendar())
   number = (try center.issue_number(5, 1)).number
   days = Footprint(calendar(), List.filled_by(30, at => :writing(:exactly("day", at * 2 + 1))))
-  center.start_growing(number, Frozen.of(days))
+  center.start_tracking(number, Frozen.of(days))
   crossing = List.filled_by(5, _ => center.read_days(1, 50))
   (last, unrelated) = (center.read_days(59, 59), center.read_days(60, 60))
 

@@ -52,23 +52,23 @@ Deadlock is Shown {
   }
 }
 
-// Keeps a grant's growths in the table, until it's dropped.
-pub unique type Growths { table_id: tasks.Notify, grant_number: Int }
-  cleanup leave_with_growths(table_id, grant_number)
+// Has the center track a grant that grows or narrows. Dropping it ends all of the grant's growths.
+pub unique type Tracking { table_id: tasks.Notify, grant_number: Int }
+  cleanup stop_tracking(table_id, grant_number)
 
-fn leave_with_growths(table_id: tasks.Notify, grant_number: Int) {
-  if not Locks.release_growths(center_id, table_id, grant_number) { panic(wrong_table) }
+fn stop_tracking(table_id: tasks.Notify, grant_number: Int) {
+  if not Locks.stop_tracking(center_id, table_id, grant_number) { panic(wrong_table) }
 }
 
 // Call this once, before a granted request's first growth or narrowing.
-pub fn Place.start_growing(edit self) -> Growths {
+pub fn Place.start_tracking(edit self) -> Tracking {
   claim @scope.is_same_as(old @scope) and @number == old @number
 
   if not Locks.has(@key.ticket.shard, @key) { panic(wrong_table) }
-  @scope.start_growing()
+  @scope.make_editable()
   first = Frozen.of(copy @scope.held())
-  Locks.start_growing(center_id, @number, first)
-  Growths { table_id: @key.table_id, grant_number: @number }
+  Locks.start_tracking(center_id, @number, first)
+  Tracking { table_id: @key.table_id, grant_number: @number }
 }
 
 // Adds the locks if they're free, and returns none. Otherwise it returns their place in line, which

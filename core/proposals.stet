@@ -16,8 +16,8 @@ pub fn Center.propose_growth(
   @requests[ticket.seat].grant_number = grant_number
   @requests[ticket.seat].stage = :undecided
   proposal = @propose(grant_number, ticket, offer, narrowing: none)
-  edit grown = @grown.get(grant_number) else panic(not_growing)
-  grown.waiting = WaitingGrowth { ticket, asked, turn: proposal.turn }
+  edit grant = @tracked.get(grant_number) else panic(not_tracked)
+  grant.waiting = WaitingGrowth { ticket, asked, turn: proposal.turn }
   proposal
 }
 
@@ -28,7 +28,7 @@ pub fn Center.propose_renewal(
   offer: Errand,
   narrowing: Narrowing,
 ) -> Proposal {
-  claim identical(self, Center { ..old self, grown: @grown, last_turn: result.turn })
+  claim identical(self, Center { ..old self, tracked: @tracked, last_turn: result.turn })
 
   @propose(narrowing.first.serial, growth, offer, narrowing)
 }
@@ -40,28 +40,28 @@ fn Center.propose(
   offer: Errand,
   narrowing: Narrowing?,
 ) -> Proposal {
-  claim identical(self, Center { ..old self, grown: @grown, last_turn: result.turn })
+  claim identical(self, Center { ..old self, tracked: @tracked, last_turn: result.turn })
   claim result.growth == growth
 
   @last_turn += 1
   proposal = Proposal { grant_number, turn: @last_turn, growth, offer, narrowing }
-  edit grown = @grown.get(grant_number) else panic(not_growing)
-  grown.proposal = proposal
+  edit grant = @tracked.get(grant_number) else panic(not_tracked)
+  grant.proposal = proposal
   proposal
 }
 
 // Returns the grant's proposal, until that has been decided.
 pub fn Center.proposal(self, grant_number: Int) -> Proposal? {
-  (try @grown.get(grant_number)).proposal
+  (try @tracked.get(grant_number)).proposal
 }
 
 // Says what a search for a circle should make of the grant's waiting growth.
 pub fn Center.growth_seen_from(self, grant_number: Int, horizon: Horizon) -> SeenGrowth {
-  grown = @grown.get(grant_number) else return :absent
-  WaitingGrowth { ticket, turn, .. } = grown.waiting else return :absent
+  grant = @tracked.get(grant_number) else return :absent
+  WaitingGrowth { ticket, turn, .. } = grant.waiting else return :absent
   if not @has(ticket) { return :absent }
   if turn > horizon.turn { return :later }
-  if grown.proposal is some(proposal) and proposal.turn < horizon.turn {
+  if grant.proposal is some(proposal) and proposal.turn < horizon.turn {
     return :undecided(proposal)
   }
 
@@ -76,7 +76,7 @@ pub fn Center.decide(edit self, grant_number: Int, turn: Int, take verdict: Verd
       @keeps_others(old self, proposal.growth.seat)
         and @keeps_stages(old self, proposal.growth.seat)
     } else if (old verdict) is :refused(_) and (old self).has(proposal.growth) {
-      identical(self, Center { ..old self, grown: @grown })
+      identical(self, Center { ..old self, tracked: @tracked })
     }
   } else {
     identical(self, old self)
@@ -84,8 +84,8 @@ pub fn Center.decide(edit self, grant_number: Int, turn: Int, take verdict: Verd
 
   if @proposal(grant_number)?.turn != turn { return }
 
-  edit grown = @grown.get(grant_number) else panic(not_growing)
-  proposal = grown.proposal.take() else never
+  edit grant = @tracked.get(grant_number) else panic(not_tracked)
+  proposal = grant.proposal.take() else never
   if not @has(proposal.growth) {
     // A growth that has left closes no circle.
     if proposal.narrowing is some(narrowing) { @narrow(narrowing.first, narrowing.named) }
@@ -99,7 +99,7 @@ pub fn Center.decide(edit self, grant_number: Int, turn: Int, take verdict: Verd
     }
     :refused(links) => {
       if proposal.narrowing is none { @release(proposal.growth) }
-      (@grown.get(grant_number) else panic(not_growing)).refusal = links
+      (@tracked.get(grant_number) else panic(not_tracked)).refusal = links
     }
   }
 }
@@ -112,8 +112,8 @@ fn Center.renew(edit self, proposal: Proposal, narrowing: Narrowing) {
 
   @refile(growth.seat, growth.serial, offer.footprint, :undecided)
   @requests[growth.seat].errand = @errand_for(offer)
-  edit grown = @grown.get(grant_number) else panic(not_growing)
-  edit waiting = grown.waiting else panic(renewed_in_line)
+  edit grant = @tracked.get(grant_number) else panic(not_tracked)
+  edit waiting = grant.waiting else panic(renewed_in_line)
   waiting.turn = turn
 }
 
@@ -132,8 +132,8 @@ fn Center.admit(edit self, growth: Ticket, take excused: Frozen<Set<Int>>, strip
 }
 
 pub fn Center.take_refusal(edit self, grant_number: Int) -> List<Link>? {
-  claim identical(self, Center { ..old self, grown: @grown })
+  claim identical(self, Center { ..old self, tracked: @tracked })
 
-  edit grown = @grown.get(grant_number) else panic(not_growing)
-  grown.refusal.take()
+  edit grant = @tracked.get(grant_number) else panic(not_tracked)
+  grant.refusal.take()
 }

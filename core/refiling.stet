@@ -111,9 +111,9 @@ pub fn Center.take_over(edit self, grant_number: Int) -> Ticket {
   claim result.serial == grant_number
     and (old self).request(result.seat) is none
     and @keeps_others(old self, result.seat)
-  claim (old self).grown.get(grant_number) is some(grown) and @keeps_as(result, grown.first)
+  claim (old self).tracked.get(grant_number) is some(grant) and @keeps_as(result, grant.first)
 
-  first = (@grown.get(grant_number) else panic(not_growing)).first
+  first = (@tracked.get(grant_number) else panic(not_tracked)).first
   if grant_number >= @next_number { panic("a grant has a number that was given out") }
 
   seat = @unused_seat()
@@ -126,9 +126,9 @@ pub fn Center.take_over(edit self, grant_number: Int) -> Ticket {
 pub fn Center.narrow(edit self, first: Ticket, named: Frozen<Footprint>) {
   claim @keeps_as(first, named)
 
-  edit grown = @grown.get(first.serial) else panic(not_growing)
-  grown.first = named
-  for ticket in replace(edit grown.kept, []) { @release(ticket) }
+  edit grant = @tracked.get(first.serial) else panic(not_tracked)
+  grant.first = named
+  for ticket in replace(edit grant.kept, []) { @release(ticket) }
 
   if not @has(first) { panic("a grant is moved to the center before it's narrowed") }
   @refile(first.seat, first.serial, named, :kept)

@@ -27,8 +27,8 @@ Denial is Shown {
 pub type Shape =
   | product(Frozen<Product>)
   | footprint(Frozen<Footprint>)
-  // This isn't shared with the table, so adding to it never copies it.
-  | growing(Box<Footprint>)
+  // This isn't shared with the table, so changing it never copies it.
+  | editable(Box<Footprint>)
 
 // What never changes about a table.
 pub data Setup { schema: Frozen<Schema>, layout: Layout }
@@ -42,7 +42,7 @@ pub spec fn Shape.is_of(self, locks: [Lock], schema: Schema) -> Bool {
   match self {
     :product(product) => product.is_of(locks, schema)
     :footprint(footprint) => footprint.is_of(locks, schema)
-    :growing(footprint) => footprint.is_of(locks, schema)
+    :editable(footprint) => footprint.is_of(locks, schema)
   }
 }
 
@@ -82,23 +82,23 @@ pub spec fn Scope.is_narrowed_to(self, earlier: Scope, named: [Lock]) -> Bool {
   }
 }
 
-// Gets ready to be added to.
-pub fn Scope.start_growing(edit self) {
-  claim @is_same_as(old self) and @shape is :growing(_)
+// Gets ready to be added to or narrowed.
+pub fn Scope.make_editable(edit self) {
+  claim @is_same_as(old self) and @shape is :editable(_)
 
   footprint: Footprint = match @shape {
     :product(product) => product.footprint(@setup.schema)
     :footprint(shared) => copy shared.value
-    :growing(_) => return
+    :editable(_) => return
   }
 
-  @shape = :growing(Box.of(footprint))
+  @shape = :editable(Box.of(footprint))
 }
 
 pub fn Scope.held(self) -> read Footprint {
   claim result.is_of(@locks, @setup.schema)
 
-  :growing(footprint) = @shape else panic("it starts growing first")
+  :editable(footprint) = @shape else panic("it's made editable first")
   footprint.value
 }
 
@@ -107,8 +107,8 @@ pub fn Scope.add(edit self, footprint: Footprint, locks: ProofOnly<List<Lock>>) 
   proved require footprint.is_of(locks, @setup.schema)
   claim @is_more_than(old self, locks)
 
-  @start_growing()
-  :growing(held) = edit @shape else never
+  @make_editable()
+  :editable(held) = edit @shape else never
   held.add_all(footprint, @setup.schema.universe)
   @locks = proof_only(@locks + locks)
 }
@@ -118,7 +118,7 @@ pub fn Scope.narrow(edit self, take footprint: Footprint, locks: ProofOnly<List<
   proved require footprint.is_of(locks, @setup.schema)
   claim @locks == locks and identical(@setup, old @setup)
 
-  @shape = :growing(Box.of(footprint))
+  @shape = :editable(Box.of(footprint))
   @locks = locks
 }
 
@@ -147,7 +147,7 @@ pub fn Scope.check_update(self, before: Record, after: Record) fails Denial | Mi
   proof @product_is_exact(before, true)
   is_still_covered = match @shape {
     :product(product) => product.still_covers(@setup.schema, before, after)
-    :footprint(_) | :growing(_) => @covers(after, for_writing: true)
+    :footprint(_) | :editable(_) => @covers(after, for_writing: true)
   }
 
   if not is_still_covered { fail Denial.cannot_change_to(after) }
@@ -162,7 +162,7 @@ fn Scope.covers(self, record: Record, for_writing: Bool) -> Bool fails Mismatch 
     :product(product) =>
       product.covers(@setup.schema, record) and (product.is_write or not for_writing)
     :footprint(footprint) => @boxes_cover(footprint, record, for_writing)
-    :growing(footprint) => @boxes_cover(footprint, record, for_writing)
+    :editable(footprint) => @boxes_cover(footprint, record, for_writing)
   }
 }
 

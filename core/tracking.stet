@@ -1,5 +1,5 @@
-// The center keeps each growth as a request of its own, with a new place in line. This remembers
-// which grant they belong to.
+// The center keeps each growth as a request of its own, with a new place in line. So from a grant's
+// first growth or narrowing on, it tracks which of those are the grant's parts.
 
 part of center
 
@@ -30,7 +30,7 @@ data WaitingGrowth {
   turn: Int,
 }
 
-type Grown {
+type TrackedGrant {
   // What the grant began with or was last narrowed to, which may be kept in a stripe.
   first: Frozen<Footprint>,
   kept: List<Ticket> = [],
@@ -42,38 +42,38 @@ type Grown {
   refusal: List<Link>? = none,
 }
 
-const not_growing = "a grant starts growing before its first growth or narrowing"
+const not_tracked = "a grant is tracked from before its first growth or narrowing"
 
-pub fn Center.start_growing(edit self, grant_number: Int, take first: Frozen<Footprint>) {
-  claim identical(self, Center { ..old self, grown: @grown })
+pub fn Center.start_tracking(edit self, grant_number: Int, take first: Frozen<Footprint>) {
+  claim identical(self, Center { ..old self, tracked: @tracked })
 
-  @grown[grant_number] = Grown { first }
+  @tracked[grant_number] = TrackedGrant { first }
 }
 
 pub fn Center.waiting_growth(self, grant_number: Int) -> Ticket? {
-  ticket = (try (try @grown.get(grant_number)).waiting).ticket
+  ticket = (try (try @tracked.get(grant_number)).waiting).ticket
   if @has(ticket) { ticket } else { none }
 }
 
 // Returns the waiting growth, and all that it asked for.
 pub fn Center.asked_for(self, grant_number: Int) -> (Ticket, Frozen<Footprint>)? {
-  WaitingGrowth { ticket, asked, .. } = try (try @grown.get(grant_number)).waiting
+  WaitingGrowth { ticket, asked, .. } = try (try @tracked.get(grant_number)).waiting
   if @has(ticket) { (ticket, asked) } else { none }
 }
 
 // The place in line of each part that a grant holds. It has none once it's released.
 pub fn Center.part_numbers(self, grant_number: Int) -> Set<Int> {
-  grown = @grown.get(grant_number) else return Set()
+  grant = @tracked.get(grant_number) else return Set()
   var numbers = Set.of([grant_number])
-  for ticket in grown.kept { numbers.add(ticket.serial) }
+  for ticket in grant.kept { numbers.add(ticket.serial) }
   numbers
 }
 
 // The boxes of each of those parts.
 pub fn Center.part_footprints(self, grant_number: Int) -> List<Frozen<Footprint>> {
-  grown = @grown.get(grant_number) else return []
-  var parts: List<Frozen<Footprint>> = [grown.first]
-  for ticket in grown.kept {
+  grant = @tracked.get(grant_number) else return []
+  var parts: List<Frozen<Footprint>> = [grant.first]
+  for ticket in grant.kept {
     if @has(ticket) { parts.push(@shelves.shared_footprint(ticket.seat)) }
   }
 
@@ -87,9 +87,9 @@ pub fn Center.keep_growth(edit self, grant_number: Int) {
 
   ticket = @waiting_growth(grant_number) else panic("its grant hasn't been released")
   @move_on(ticket, :kept)
-  edit grown = @grown.get(grant_number) else panic(not_growing)
-  grown.waiting = none
-  grown.kept.push(ticket)
+  edit grant = @tracked.get(grant_number) else panic(not_tracked)
+  grant.waiting = none
+  grant.kept.push(ticket)
 }
 
 // A later stage waits for fewer requests, so the boxes that were cleared still are.
@@ -101,20 +101,20 @@ fn Center.move_on(edit self, ticket: Ticket, take stage: Stage) {
   @requests[ticket.seat].blocker = none
 }
 
-// Ends all of a grant's growths, granted or not. A second call does nothing.
-pub fn Center.release_growths(edit self, grant_number: Int) {
-  grown = @grown.swap_remove(grant_number) else return
-  if grown.waiting is some(waiting) { @release(waiting.ticket) }
-  for ticket in grown.kept { @release(ticket) }
+// Forgets the grant, and ends all of its growths, granted or not. A second call does nothing.
+pub fn Center.stop_tracking(edit self, grant_number: Int) {
+  grant = @tracked.swap_remove(grant_number) else return
+  if grant.waiting is some(waiting) { @release(waiting.ticket) }
+  for ticket in grant.kept { @release(ticket) }
 }
 
-// Returns true if a grant that has started growing holds the point.
+// Returns true if a tracked grant holds the point.
 fn Center.holds(self, grant_number: Int, point: [Coordinate], for_writing: Bool) -> Bool {
   proved require point.size == @shelves.field_count
 
-  grown = @grown.get(grant_number) else panic(not_growing)
-  if grown.first.field_count() != point.size { panic(wrong_schema) }
-  grown.first.covers(point, for_writing) or grown.kept.any(ticket => {
+  grant = @tracked.get(grant_number) else panic(not_tracked)
+  if grant.first.field_count() != point.size { panic(wrong_schema) }
+  grant.first.covers(point, for_writing) or grant.kept.any(ticket => {
     @has(ticket) and @shelves.footprint(ticket.seat).covers(point, for_writing)
   })
 }
