@@ -184,11 +184,8 @@ internal spec fn Query.is_in_order(self) -> Bool {
   }
 }
 
-internal spec fn Finding.passes(self, box: Int) -> Bool {
-  not (@obstacle is some(found) and found.box <= box)
-}
-
-internal data Finding {
+// A stripe's answer to a query.
+internal data StripeReport {
   obstacle: Obstacle?,
   // The serial of an arrival that was left out, because it has no number yet.
   unnumbered: Int?,
@@ -198,4 +195,8 @@ internal data Finding {
   has_handed_over: Bool,
   // How many requests were compared in full because their signatures didn't rule them out.
   comparison_count: Int,
+}
+
+internal spec fn StripeReport.passes(self, box: Int) -> Bool {
+  not (@obstacle is some(found) and found.box <= box)
 }

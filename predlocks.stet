@@ -20,9 +20,9 @@ import ./core/schema as schemas
 import ./core/scope as scopes { Scope, Setup }
 import ./core/stripe { Stripe, StripeSweep }
 import ./messages {
-  Admission, Entry, Errand, Finding, Horizon, Inspection, Key, Link, Listed, Narrowing, Numbering,
-  Obstacle, Plan, Proposal, Query, Route, SeenGrowth, Standing, StripeId, Sweep, Ticket, Verdict,
-  center_id,
+  Admission, Entry, Errand, Horizon, Inspection, Key, Link, Listed, Narrowing, Numbering, Obstacle,
+  Plan, Proposal, Query, Route, SeenGrowth, Standing, StripeId, StripeReport, Sweep, Ticket,
+  Verdict, center_id,
 }
 import ./core/box
 import ./core/region

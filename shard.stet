@@ -105,7 +105,9 @@ internal fn Shard.settle(
   @stripe().standing(ticket)
 }
 
-internal fn Shard.search_stripe(self, _id: Int, query: Query) -> Finding { @stripe().search(query) }
+internal fn Shard.search_stripe(self, _id: Int, query: Query) -> StripeReport {
+  @stripe().search(query)
+}
 
 internal fn Shard.unnumbered(self, _id: Int) -> Int? { @stripe().unnumbered_serial() }
 

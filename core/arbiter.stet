@@ -328,9 +328,7 @@ spec fn was_cleared_in_center(footprint: Footprint, cutoff: Cutoff) -> Bool {
 }
 
 spec fn was_found_empty(stripe: Int) -> Bool {
-  any Locks.search_stripe(id, _) returned finding {
-    id == stripe and finding.empty_after is not none
-  }
+  any Locks.search_stripe(id, _) returned report { id == stripe and report.empty_after is not none }
 }
 
 // The stripe was asked about the box, in a way that its claims cover, and found nothing in its way.
@@ -341,8 +339,8 @@ spec fn was_cleared(
   stripe: Int,
   box: Int,
 ) -> Bool {
-  any Locks.search_stripe(id, query) returned finding {
-    id == stripe and finding.passes(box) and is_asked(query, layout, footprint, cutoff, box)
+  any Locks.search_stripe(id, query) returned report {
+    id == stripe and report.passes(box) and is_asked(query, layout, footprint, cutoff, box)
   }
 }
 
@@ -520,29 +518,29 @@ fn Search.run_batch(edit self, layout: Layout, footprint: Footprint, end: Size) 
 
 fn Search.ask(edit self, stripe: StripeId, query: Query) {
   claim @cleared == old @cleared and @is_no_better_than(old self) and @keeps_stripes(old self)
-  claim any Locks.search_stripe(id, asked) returned finding {
+  claim any Locks.search_stripe(id, asked) returned report {
     id == stripe
       and identical(asked, query)
-      and not (finding.obstacle is some(found) and @passes(found.box))
+      and not (report.obstacle is some(found) and @passes(found.box))
   }
 
-  var finding = Locks.search_stripe(stripe, query)
+  var report = Locks.search_stripe(stripe, query)
 
   // That arrival may have been given an earlier number than this request. Any after it can't be.
-  if finding.unnumbered is some(serial) {
+  if report.unnumbered is some(serial) {
     number_for_another(stripe, serial)
-    finding = Locks.search_stripe(stripe, query)
+    report = Locks.search_stripe(stripe, query)
   }
 
-  if finding.comparison_count >= min_reported_comparisons {
-    Locks.count_comparisons(stripe, finding.comparison_count)
+  if report.comparison_count >= min_reported_comparisons {
+    Locks.count_comparisons(stripe, report.comparison_count)
   }
 
-  if finding.empty_after is some(arrival_count) {
+  if report.empty_after is some(arrival_count) {
     Locks.forget_stripe(center_id, stripe, arrival_count)
     @stripes &= ~(u64(1) << stripe)
   }
 
-  if finding.has_handed_over { @may_have_missed = true }
-  if take finding.obstacle is some(found) { @consider(found) }
+  if report.has_handed_over { @may_have_missed = true }
+  if take report.obstacle is some(found) { @consider(found) }
 }

@@ -12,7 +12,7 @@ import ./box { Coordinate }
 import ./signature { Layout }
 import ./sweep
 
-pub type Finding =
+pub type Conclusion =
   // A shortest circle, which begins with the proposal's grant.
   | circle(List<Link>)
   | no_circle
@@ -26,7 +26,12 @@ pub type Finding =
 data Reached { waiter: Int, obstacle: Obstacle }
 
 // Goes outward from the growth's blockers, a step at a time.
-pub fn find(layout: Layout, proposal: Proposal, horizon: Horizon, blockers: [Obstacle]) -> Finding {
+pub fn find(
+  layout: Layout,
+  proposal: Proposal,
+  horizon: Horizon,
+  blockers: [Obstacle],
+) -> Conclusion {
   grant_number = proposal.grant_number
   var reached = Map<Int, Reached>(), done: Size = 0, so_far = Sweep {}
   for obstacle in blockers { reach(edit reached, grant_number, obstacle) }

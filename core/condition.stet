@@ -95,7 +95,7 @@ internal fn Condition.add_to(self, edit region: Region, schema: Schema) fails Mi
   }
 
   var matching = Conjunction(schema.universe)
-  @narrow(edit matching, schema)
+  @restrict(edit matching, schema)
   region.add_all(matching.into_region(schema.universe))
 }
 
@@ -107,7 +107,7 @@ spec fn is_possible(matching: Conjunction, schema: Schema) -> Bool {
 
 // Removes the records that don't match the condition. It goes on even if nothing is left, so that a
 // misspelled name is always reported.
-fn Condition.narrow(self, edit matching: Conjunction, schema: Schema) fails Mismatch {
+fn Condition.restrict(self, edit matching: Conjunction, schema: Schema) fails Mismatch {
   proved require is_possible(matching, schema)
   claim matching.field_count() == (old matching).field_count()
   claim if succeeds {
@@ -117,11 +117,11 @@ fn Condition.narrow(self, edit matching: Conjunction, schema: Schema) fails Mism
   }
 
   match self {
-    :exactly(name, number) => narrow_to_range(edit matching, schema, name, number, number)
-    :between(name, low, high) => narrow_to_range(edit matching, schema, name, low, high)
-    :at_least(name, low) => narrow_to_range(edit matching, schema, name, low, Int.max_value())
-    :at_most(name, high) => narrow_to_range(edit matching, schema, name, Int.min_value(), high)
-    :one_of(name, categories) => narrow_to_categories(edit matching, schema, name, categories)
+    :exactly(name, number) => restrict_to_range(edit matching, schema, name, number, number)
+    :between(name, low, high) => restrict_to_range(edit matching, schema, name, low, high)
+    :at_least(name, low) => restrict_to_range(edit matching, schema, name, low, Int.max_value())
+    :at_most(name, high) => restrict_to_range(edit matching, schema, name, Int.min_value(), high)
+    :one_of(name, categories) => restrict_to_categories(edit matching, schema, name, categories)
     :all_of(parts) => for done, part in parts {
       invariant every point: [Coordinate] {
         matching.has(point)
@@ -129,7 +129,7 @@ fn Condition.narrow(self, edit matching: Conjunction, schema: Schema) fails Mism
             and every at in 0..done { parts[at].holds_at(schema, point) })
       }
 
-      part.narrow(edit matching, schema)
+      part.restrict(edit matching, schema)
     }
     :any_of(_) => {
       var alternatives = Region.empty(schema.universe.size)
@@ -139,7 +139,7 @@ fn Condition.narrow(self, edit matching: Conjunction, schema: Schema) fails Mism
   }
 }
 
-fn narrow_to_range(edit matching: Conjunction, schema: Schema, name: Str, low: Int, high: Int)
+fn restrict_to_range(edit matching: Conjunction, schema: Schema, name: Str, low: Int, high: Int)
     fails Mismatch {
   proved require is_possible(matching, schema)
   claim matching.field_count() == (old matching).field_count()
@@ -154,10 +154,10 @@ fn narrow_to_range(edit matching: Conjunction, schema: Schema, name: Str, low: I
 
   field = schema.find_number_field(name)
 
-  if low <= high { matching.narrow(field, Side { low, high, bits: 1 }) } else { matching.clear() }
+  if low <= high { matching.restrict(field, Side { low, high, bits: 1 }) } else { matching.clear() }
 }
 
-fn narrow_to_categories(edit matching: Conjunction, schema: Schema, name: Str, categories: [Text])
+fn restrict_to_categories(edit matching: Conjunction, schema: Schema, name: Str, categories: [Text])
     fails Mismatch {
   proved require is_possible(matching, schema)
   claim matching.field_count() == (old matching).field_count()
@@ -182,10 +182,10 @@ fn narrow_to_categories(edit matching: Conjunction, schema: Schema, name: Str, c
 
   blocks = sides_of(values)
   if blocks is [block] {
-    matching.narrow(field, block)
+    matching.restrict(field, block)
   } else {
     var chosen = Region.of_box(schema.universe)
-    chosen.narrow_to_any(field, blocks)
+    chosen.restrict_to_any(field, blocks)
     matching.intersect(chosen, schema.universe)
   }
 }

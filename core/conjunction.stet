@@ -3,7 +3,7 @@
 // Taking each into the result as it comes would go over all the boxes so far each time. So a run of
 // regions that are alternatives for the same field, as in "every id but these", is set aside, and
 // intersected by halves. That isn't done for the others, since their boxes can multiply, and would
-// do so faster without the earlier regions to narrow them.
+// do so faster without the earlier regions to restrict them.
 
 must only panic explicitly
 
@@ -28,14 +28,14 @@ pub fn Conjunction.new(universe: [Side]) -> Conjunction {
 }
 
 // Keeps only the records whose value for the field is in the limit.
-pub fn Conjunction.narrow(edit self, field: Size, limit: Side) {
+pub fn Conjunction.restrict(edit self, field: Size, limit: Side) {
   proved require field < @field_count()
   claim @field_count() == (old self).field_count()
   claim every point: [Coordinate] {
     @has(point) == ((old self).has(point) and limit.has(point[field]))
   }
 
-  @region.narrow(field, limit)
+  @region.restrict(field, limit)
 }
 
 // Keeps no records.

@@ -73,7 +73,7 @@ pub fn Product.reduce(schema: Schema, locks: [Lock]) -> Product? fails Mismatch 
   [lock] = locks else return none
   var draft = Draft {}
   is_product = match lock {
-    :reading(condition) | :writing(condition) => draft.narrow(schema, condition, max_nesting)
+    :reading(condition) | :writing(condition) => draft.restrict(schema, condition, max_nesting)
   }
 
   if not is_product { return none }
@@ -101,7 +101,7 @@ spec fn is_tidy(limits: [Limit], schema: Schema) -> Bool {
 spec fn Draft.is_tidy(self, schema: Schema) -> Bool { is_tidy(@used(), schema) }
 
 // It has those of the earlier draft's points that meet the condition.
-spec fn Draft.narrows(self, earlier: Draft, schema: Schema, condition: Condition) -> Bool {
+spec fn Draft.restricts(self, earlier: Draft, schema: Schema, condition: Condition) -> Bool {
   every point: [Coordinate] {
     if is_inside(point, schema.universe) {
       is_within(point, @used())
@@ -129,10 +129,10 @@ spec fn Limit.has(self, point: [Coordinate]) -> Bool {
 }
 
 // allow(deep-input): levels_left limits the depth
-fn Draft.narrow(edit self, schema: Schema, condition: Condition, levels_left: Size) -> Bool
+fn Draft.restrict(edit self, schema: Schema, condition: Condition, levels_left: Size) -> Bool
     fails Mismatch {
   proved require @is_tidy(schema)
-  claim if succeeds and result { @is_tidy(schema) and @narrows(old self, schema, condition) }
+  claim if succeeds and result { @is_tidy(schema) and @restricts(old self, schema, condition) }
   decreases levels_left
 
   :all_of(parts) = condition else return @add_choice(schema, condition)
@@ -147,7 +147,7 @@ fn Draft.narrow(edit self, schema: Schema, condition: Condition, levels_left: Si
     }
 
     is_product = if part is :all_of(_) {
-      @narrow(schema, part, levels_left - 1)
+      @restrict(schema, part, levels_left - 1)
     } else {
       @add_choice(schema, part)
     }
@@ -160,7 +160,7 @@ fn Draft.narrow(edit self, schema: Schema, condition: Condition, levels_left: Si
 
 fn Draft.add_choice(edit self, schema: Schema, condition: Condition) -> Bool fails Mismatch {
   proved require @is_tidy(schema)
-  claim if succeeds and result { @is_tidy(schema) and @narrows(old self, schema, condition) }
+  claim if succeeds and result { @is_tidy(schema) and @restricts(old self, schema, condition) }
 
   start = @size
   is_choice = match condition {
@@ -616,10 +616,10 @@ pub fn Product.footprint(self, schema: Schema) -> Footprint {
     spec before = region
     field = @limits[start].field
     if end == start + 1 {
-      region.narrow(field, @limits[start].side)
+      region.restrict(field, @limits[start].side)
     } else {
       choices = @limits[start..end].map(limit => limit.side)
-      region.narrow_to_any(field, choices)
+      region.restrict_to_any(field, choices)
     }
 
     prove every point: [Coordinate] {

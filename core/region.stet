@@ -186,7 +186,7 @@ pub fn Region.varying_field(self) -> Size? {
 }
 
 // Keeps only the records whose value for the field is in the limit.
-pub fn Region.narrow(edit self, field: Size, limit: Side) {
+pub fn Region.restrict(edit self, field: Size, limit: Side) {
   require field < @field_count
   claim @field_count == old @field_count
   claim every point: [Coordinate] {
@@ -213,7 +213,7 @@ pub fn Region.narrow(edit self, field: Size, limit: Side) {
 
 // Keeps only the records whose value for the field is in one of the choices. Each box becomes one
 // for each choice that it meets.
-pub fn Region.narrow_to_any(edit self, field: Size, choices: [Side]) {
+pub fn Region.restrict_to_any(edit self, field: Size, choices: [Side]) {
   require field < @field_count
   claim @field_count == old @field_count
   claim every point: [Coordinate] {
@@ -232,14 +232,14 @@ pub fn Region.narrow_to_any(edit self, field: Size, choices: [Side]) {
               and any done in 0..at { choices[done].has(point[field]) }))
       }
 
-      copies.push_narrowed(@box(number), field, choice)
+      copies.push_restricted(@box(number), field, choice)
     }
   }
 
   self = copies
 }
 
-inline fn Region.push_narrowed(edit self, box: [Side], field: Size, limit: Side) {
+inline fn Region.push_restricted(edit self, box: [Side], field: Size, limit: Side) {
   proved require box.size == @field_count and field < box.size
   claim @field_count == old @field_count
   claim every point: [Coordinate] {
@@ -249,6 +249,20 @@ inline fn Region.push_narrowed(edit self, box: [Side], field: Size, limit: Side)
   side = box[field].intersection(limit) else return
   @push(box)
   @set_side(@count - 1, field, side)
+}
+
+// The old names of restrict and restrict_to_any. Region is public, so these stay for any program
+// that calls them.
+pub fn Region.narrow(edit self, field: Size, limit: Side) {
+  require field < @field_count
+
+  @restrict(field, limit)
+}
+
+pub fn Region.narrow_to_any(edit self, field: Size, choices: [Side]) {
+  require field < @field_count
+
+  @restrict_to_any(field, choices)
 }
 
 // The records of a box that aren't in the hole.
@@ -278,7 +292,7 @@ pub fn Region.difference(sides: [Side], hole: [Side]) -> Region {
             or (is_inside(point, rest) and any done in 0..at { choices[done].has(point[field]) }))
       }
 
-      pieces.push_narrowed(rest, field, outside)
+      pieces.push_restricted(rest, field, outside)
     }
 
     prove every point: [Coordinate] {

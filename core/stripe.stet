@@ -16,7 +16,8 @@ must only panic explicitly
 import masks
 import tasks
 import ../messages {
-  Admission, Entry, Finding, Listed, Numbering, Obstacle, Query, Seat, Standing, StripeId, Ticket,
+  Admission, Entry, Listed, Numbering, Obstacle, Query, Seat, Standing, StripeId, StripeReport,
+  Ticket,
 }
 import ./box { Coordinate, Side, is_inside }
 import ./cutoff { Cutoff }
@@ -447,7 +448,7 @@ pub fn Stripe.mark_granted(edit self, ticket: Ticket) -> Bool {
 }
 
 // Finds what's in the way of the first of the probed boxes that has a conflict here.
-pub simd fn Stripe.search(self, query: Query) -> Finding {
+pub simd fn Stripe.search(self, query: Query) -> StripeReport {
   claim if result.obstacle is some(found) {
     @is_right_obstacle(found, query.footprint, query.cutoff)
   }
@@ -474,7 +475,7 @@ pub simd fn Stripe.search(self, query: Query) -> Finding {
     break
   }
 
-  Finding {
+  StripeReport {
     obstacle,
     unnumbered: @unnumbered_serial(),
     empty_after: if @end_of_taken() == 0 { @last_serial } else { none },
