@@ -298,7 +298,7 @@ test "a thread that's stopped before it has its number leaves nothing behind" {
 }
 
 test "a busy thread gets a setup of its own, and short units of work don't pile theirs up" {
-  for _ in 0..review_period { _ = predlocks.request([writing_regions(1)]) }
+  for _ in 0..review.period { _ = predlocks.request([writing_regions(1)]) }
   expect not Locks.plan(reference_id, []).is_setup_shared
 
   for _ in 0..100 { tasks.isolated(() => Locks.give_own_setup(reference_id)) }
@@ -307,12 +307,12 @@ test "a busy thread gets a setup of its own, and short units of work don't pile 
 
 test "stripes are given up while wide requests are common, and those in them still count" {
   in_stripe = predlocks.acquire([writing_regions(2)])
-  for _ in 0..review_period { _ = predlocks.request([writing_regions(5)]) }
+  for _ in 0..review.period { _ = predlocks.request([writing_regions(5)]) }
   in_center = predlocks.acquire([writing_regions(4)])
   expect in_stripe.place.key.ticket.shard == 0 and in_center.place.key.ticket.shard == center_id
   expect predlocks.request([writing_regions(2)]) is :waiting(wait) and wait.conflict.blocker == 1
 
-  for _ in 0..review_period { _ = predlocks.request([writing_regions(1)]) }
+  for _ in 0..review.period { _ = predlocks.request([writing_regions(1)]) }
   :waiting(back) = predlocks.request([writing_regions(4)]) else panic("that's held")
   expect back.place.key.ticket.shard == 1 and back.conflict.blocker == in_center.number()
 }

@@ -64,7 +64,7 @@ fn stop_tracking(table_id: tasks.Notify, grant_number: Int) {
 pub fn Place.start_tracking(edit self) -> Tracking {
   claim @scope.is_same_as(old @scope) and @number == old @number
 
-  if not Locks.has(@key.ticket.shard, @key) { panic(wrong_table) }
+  @check_table()
   @scope.make_editable()
   first = Frozen.of(copy @scope.held())
   Locks.start_tracking(center_id, @number, first)
@@ -81,7 +81,7 @@ pub fn Place.grow(edit self, locks: [Lock]) -> (Place, Obstacle)?
     @scope.is_same_as(old @scope)
   }
 
-  if not Locks.has(@key.ticket.shard, @key) { panic(wrong_table) }
+  @check_table()
   setup = @scope.setup
   asked = Frozen.of(Footprint(setup.schema, locks))
   trimmed = Holding { schema: setup.schema, held: @scope.held() }.trim(asked)

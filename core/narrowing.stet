@@ -16,7 +16,7 @@ pub fn Place.narrow(edit self, locks: [Lock]) fails Mismatch | Denial | Deadlock
 
   claim @number == old @number
 
-  if not Locks.has(@key.ticket.shard, @key) { panic(wrong_table) }
+  @check_table()
   setup = @scope.setup
   named = Frozen.of(Footprint(setup.schema, locks))
   holding = Holding { schema: setup.schema, held: @scope.held() }
