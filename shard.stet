@@ -112,7 +112,7 @@ internal fn Shard.search_stripe(self, _id: Int, query: Query) -> StripeReport {
 internal fn Shard.unnumbered(self, _id: Int) -> Int? { @stripe().unnumbered_serial() }
 
 internal fn Shard.sweep_stripe(self, id: Int, queries: [Query], edit sweep: Sweep) -> List<Listed> {
-  @stripe().sweep(queries, edit sweep.stripes.get_or_insert(id, StripeSweep()))
+  @stripe().sweep(queries, edit sweep.stripes.get_or_insert_by(id, () => StripeSweep()))
 }
 
 internal fn Shard.count_comparisons(edit self, _id: Int, count: Int) {

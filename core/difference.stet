@@ -280,7 +280,7 @@ fn Holding.take_step(
 
 // Returns true if the grant doesn't hold the point. Otherwise it cuts the box that holds the point
 // out of the whole piece, and puts the rest among the pieces that are left to try.
-fn Holding.try_point(
+inline fn Holding.try_point(
   self,
   point: [Coordinate],
   piece: [Side],

@@ -46,13 +46,13 @@ fn Center.propose(
   @last_turn += 1
   proposal = Proposal { grant_number, turn: @last_turn, growth, offer, narrowing }
   edit grant = @tracked.get(grant_number) else panic(not_tracked)
-  grant.proposal = proposal
+  grant.proposal = Box.of(proposal)
   proposal
 }
 
 // Returns the grant's proposal, until that has been decided.
 pub fn Center.proposal(self, grant_number: Int) -> Proposal? {
-  (try @tracked.get(grant_number)).proposal
+  (try (try @tracked.get(grant_number)).proposal).value
 }
 
 // Says what a search for a circle should make of the grant's waiting growth.
@@ -62,7 +62,7 @@ pub fn Center.growth_seen_from(self, grant_number: Int, horizon: Horizon) -> See
   if not @has(ticket) { return :absent }
   if turn > horizon.turn { return :later }
   if grant.proposal is some(proposal) and proposal.turn < horizon.turn {
-    return :undecided(proposal)
+    return :undecided(proposal.value)
   }
 
   if @requests[ticket.seat].revision > horizon.revision { return :just_renewed }
@@ -85,7 +85,7 @@ pub fn Center.decide(edit self, grant_number: Int, turn: Int, take verdict: Verd
   if @proposal(grant_number)?.turn != turn { return }
 
   edit grant = @tracked.get(grant_number) else panic(not_tracked)
-  proposal = grant.proposal.take() else never
+  proposal = (grant.proposal.take() else never).value
   if not @has(proposal.growth) {
     // A growth that has left closes no circle.
     if proposal.narrowing is some(narrowing) { @narrow(narrowing.first, narrowing.named) }

@@ -41,6 +41,7 @@ pub fn Rivals.new(layout: Layout, holding: Holding, proposal: Proposal) -> Rival
   }
 
   if waiters.is_empty() { return rivals }
+  rivals.excused.reserve(waiters.size)
   rivals.excuse_together(holding, growth, waiters)
   rivals.blockers.retain(found => not rivals.excused.has(found.blocker_number))
   rivals

@@ -313,7 +313,7 @@ inline fn Stripe.next_candidate(self, probe: Signature, from: Size, end: Size) -
   none
 }
 
-// Tries the probe on the block that begins at this seat. Read the answer with first_place.
+// Tries the probe on the block that begins at this seat. Only the bits in first_lanes count.
 inline fn Stripe.scan_block(self, first: Size, probe: Signature) -> u64 {
   proved require first + seats_per_block <= @requests.size
   claim every place in 0..seats_per_block {
@@ -579,13 +579,11 @@ inline fn Stripe.unlisted_candidates(
     left = u16.wrap((@taken[first / 64] & ~listed[first / 64]) >> (first % 64))
     if left == 0 { continue }
 
-    matched = @scan_block(first, probe)
-    var from = 0
-    while from < seats_per_block and first_place(matched, from) is some(place) {
-      decreases seats_per_block - from
-
+    var matched = @scan_block(first, probe) & first_lanes
+    while matched != 0 {
+      place = matched.trailing_zeros() / lane_count
       if ((left >> place) & 1) == 1 { seats.push(u32(first + place)) }
-      from = place + 1
+      matched &= matched - 1
     }
   }
 

@@ -37,7 +37,7 @@ type TrackedGrant {
   // This may have left.
   waiting: WaitingGrowth? = none,
   // The holder has this decided before it makes another.
-  proposal: Proposal? = none,
+  proposal: Box<Proposal>? = none,
   // Why the last proposal was refused, until the holder asks.
   refusal: List<Link>? = none,
 }
