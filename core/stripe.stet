@@ -649,13 +649,11 @@ inline fn Stripe.find_conflict(
       }
     } by {
       prove shelves.request(seat) is some((_, shelved)) and shelved.has(point, not is_write)
-      shelves.point_is_in_the_way(seat, sides, is_write, cutoff, point)
     }
 
     part = try shelves.newest_conflict(sides, is_write, cutoff)
     theirs = shelves.footprint(part.seat)
     point = box.shared_point(theirs.box(part.box), sides) else never
-    prove theirs.has(point, not is_write)
     return (part.seat, point)
   }
 
@@ -667,7 +665,6 @@ inline fn Stripe.find_conflict(
       }
     }
   } by {
-    prove @is_signed_right(seat)
     if @product_in(seat) is some(other) {
       conflict_is_found(
         probe.signature,

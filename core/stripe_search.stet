@@ -98,6 +98,8 @@ fn Search.run_batch(edit self, layout: Layout, footprint: Footprint, end: Size) 
   for box in @cleared..end {
     // The probes are in order, one for each box, which is what a stripe's claims ask of a query.
     invariant probes.size == box - @cleared
+
+    // Each was made for its own box.
     invariant every at, probe in probes {
       probe.box == @cleared + at
         and layout.is_probe_for(probe, footprint.sides(probe.box), footprint.writes_box(probe.box))

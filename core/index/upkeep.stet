@@ -178,6 +178,7 @@ fn BoxIndex.refit(edit self, id: NodeId, slot: Slot) -> ignorable Bool {
   prove @is_right_slot(id, slot)
   has_changed = fit(edit @nodes, id, slot, @nodes[id].children[slot])
 
+  // The hull can only have shrunk, so those above it still contain it.
   prove every other in 0..@nodes.size {
     every at in 0..@nodes[other].size { @is_right_slot(other, at) }
   } by {
