@@ -255,12 +255,20 @@ inline fn Region.push_restricted(edit self, box: [Side], field: Size, limit: Sid
 // that calls them.
 pub fn Region.narrow(edit self, field: Size, limit: Side) {
   require field < @field_count
+  claim @field_count == old @field_count
+  claim every point: [Coordinate] {
+    @has(point) == ((old self).has(point) and limit.has(point[field]))
+  }
 
   @restrict(field, limit)
 }
 
 pub fn Region.narrow_to_any(edit self, field: Size, choices: [Side]) {
   require field < @field_count
+  claim @field_count == old @field_count
+  claim every point: [Coordinate] {
+    @has(point) == ((old self).has(point) and any choice in choices { choice.has(point[field]) })
+  }
 
   @restrict_to_any(field, choices)
 }
