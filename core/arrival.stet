@@ -49,16 +49,17 @@ fn follow(take plan: Plan, locks: [Lock]) -> (Place, Obstacle?) fails Mismatch {
     :unreduced => Footprint(setup.schema, locks)
   }
 
-  errand = Errand {
-    stripes: setup.layout.stripes_of_footprint(footprint),
-    footprint: Frozen.of(footprint),
-  }
-
+  errand = offer_of(setup, footprint)
   (ticket, inspection) = Locks.add(center_id, errand)
   scope = Scope(setup, :footprint(take errand.footprint), described)
   place = Place { key: Key { table_id, ticket }, scope, number: ticket.serial }
   obstacle = place.explain(look_from_center(place.scope.setup, ticket, inspection))
   (place, obstacle)
+}
+
+// What the center is given for a request or a growth: its boxes, and the stripes that they reach.
+inline fn offer_of(setup: Setup, take footprint: Footprint) -> Errand {
+  Errand { stripes: setup.layout.stripes_of_footprint(footprint), footprint: Frozen.of(footprint) }
 }
 
 // Returns none if the stripe turns the request away.

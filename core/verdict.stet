@@ -26,10 +26,6 @@ part of arbiter
 // Asking about more boxes than this would slow down a grant that grows many times.
 const max_boxes_to_ask_about = 32
 
-fn offer_of(setup: Setup, take footprint: Footprint) -> Errand {
-  Errand { stripes: setup.layout.stripes_of_footprint(footprint), footprint: Frozen.of(footprint) }
-}
-
 // The holder calls this for its own proposal.
 fn decide_or_fail(setup: Setup, held: Footprint, proposal: Proposal) fails Deadlock {
   decide(setup, held, proposal)
@@ -40,9 +36,9 @@ fn decide_or_fail(setup: Setup, held: Footprint, proposal: Proposal) fails Deadl
 // Held is what the grant has while the growth waits. This does nothing if there's been a verdict.
 fn decide(setup: Setup, held: Footprint, proposal: Proposal) {
   while Locks.proposal(center_id, proposal.grant_number)?.turn == proposal.turn {
-    verdict = admit_without_search(setup, held, proposal) else judge(setup, held, proposal)
-    Locks.decide(center_id, proposal.grant_number, proposal.turn, verdict else continue)
-    return
+    verdict =
+      admit_without_search(setup, held, proposal) else judge(setup, held, proposal) else continue
+    return Locks.decide(center_id, proposal.grant_number, proposal.turn, verdict)
   }
 }
 
